@@ -32,3 +32,48 @@ pub fn crowded_shop(seed: u32, row_count: Size, time_span: Int) -> List<Row> {
 
   rows
 }
+
+pub const hour = 3600
+pub const day = 24 * hour
+
+// Ten days of honest shopping, with half of it on the fifth. Everyone reviews some of five
+// bestsellers and some of 400 other products, in one sitting, and one in 100 is ten times as busy.
+pub fn festival(seed: u32, shopper_count: Size) -> List<Row> {
+  var rng = random.new(seed), rows = List<Row>()
+  for shopper in 0..shopper_count {
+    reviewer = "shopper{shopper}"
+    start = if rng.chance(0.5) { 4 * day + rng.below(day) } else { rng.below(10 * day) }
+    for _ in 0..3 {
+      rows.push(Row { reviewer, product: "hit{rng.below(5)}", time: start + rng.below(hour) })
+    }
+
+    for _ in 0..rng.between(1, 5) * if shopper % 100 == 0 { 10 } else { 1 } {
+      rows.push(Row {
+        reviewer,
+        product: "item{min(rng.below(400), rng.below(400))}",
+        time: start + rng.below(hour),
+        stars: rng.between(1, 5),
+      })
+    }
+  }
+
+  rows
+}
+
+// Members NAME0, NAME1 and so on each review all the products, within hours of each other, starting
+// in the middle of the festival's rush.
+pub fn ring(name: Str, member_count: Size, products: [Text]) -> List<Row> {
+  var rows = List<Row>()
+  for member in 0..member_count {
+    for i, product in products {
+      time = 4 * day + i * 5 * hour + member * 600
+      rows.push(Row { reviewer: "{name}{member}", product, time })
+    }
+  }
+
+  rows
+}
+
+pub fn items(first: Int, count: Size) -> List<Text> {
+  List.filled_by(count, i => "item{first + i}")
+}

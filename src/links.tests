@@ -1,0 +1,49 @@
+import ./samples { Row, day, hour }
+
+const usual = Criteria { window: 72 * hour, min_shared: 3 }
+
+fn linked_names(rows: [Row]) -> List<(Text, Text)> {
+  input = samples.records_of(rows)
+  timeline = Timeline.new(input, 100)
+  find(timeline, usual, 19, 1)
+    .map(link => (input.reviewers[link.first], input.reviewers[link.second]))
+}
+
+test "a ring's pairs are linked, and the shoppers around them aren't" {
+  rows = samples.festival(1, 600) + samples.ring("ring", 3, samples.items(300, 6))
+  expect linked_names(rows) == [("ring0", "ring1"), ("ring0", "ring2"), ("ring1", "ring2")]
+}
+
+test "a flash sale explains its buyers' overlap" {
+  // Ninety people each review six of the same ten products in an hour, on an otherwise quiet day.
+  var rows = samples.festival(1, 300), rng = random.new(2)
+  for buyer in 0..90 {
+    for product in rng.sample(samples.items(500, 10), 6) {
+      rows.push(Row { reviewer: "buyer{buyer}", product, time: 20 * day + rng.below(hour) })
+    }
+  }
+
+  expect linked_names(rows) == []
+}
+
+test "a score that only ties with a shuffled one isn't a link" {
+  // There's nobody to swap with, so every shuffle has the same pair.
+  rows = samples.ring("pair", 2, samples.items(0, 5))
+    + [Row { reviewer: "other", product: "x", time: 0 }]
+  expect linked_names(rows) == []
+}
+
+test "a bar is the best score of the pairs that are at most as busy" (
+  scores: List<(Level, Level, u8)>,
+  later_scores: List<(Level, Level, u8)>,
+  busier: Level,
+  quieter: Level,
+) {
+  var bars = Bars {}, later = Bars {}
+  for (a, b, score) in scores { bars.raise(a, b, score) }
+  for (a, b, score) in later_scores { later.raise(a, b, score) }
+  bars.merge(later)
+
+  rivals = (scores + later_scores).filter(((a, b, _)) => a <= busier and b <= quieter)
+  expect bars.get(busier, quieter) == (rivals.map(rival => Int(rival.2)).max() else 0)
+}
