@@ -1,17 +1,46 @@
-// ringfinder FILE
+// ringfinder [OPTIONS] FILE
 //
 // Reads review records, and reports the groups of reviewers that seem to act together.
 import cli
 import io
+import json
 import system
+import ./groups
+import ./links
+import ./pairs
 import ./records
+import ./report
+import ./weights
 
 // Finds groups of reviewers whose overlap is too great for a shopping rush to explain.
 data Options {
   file: cli.FileOrDash,  // CSV with the columns reviewer, product, time and rating, or - for stdin
+  window: WindowOption = 72h,  // reviews this far apart aren't evidence
+  // a product with N reviews isn't evidence (default: 3 * sqrt(reviewers))
+  bestseller: BestsellerSize?,
+  min_shared: pairs.MinShared = 3,    // a link needs N shared products that are evidence
+  min_links: groups.MinLinks = 3,     // a member needs links to N other members
+  shuffles: links.ShuffleCount = 19,  // compare with N shuffled histories
+  seed: Int = 1,                      // choose other shuffles
+  all_links: Bool,                    // show all of a member's links, and not just the strongest
 }
 
+type WindowOption = Duration where it >= 1s, "must be at least 1s"
+type BestsellerSize = Int where it >= 1
+
 Options is cli.Cli { file as "FILE" }
+
+fn Options.settings(self, reviewer_count: Size) -> report.Settings {
+  report.Settings {
+    window_seconds: @window.seconds(),
+    bestseller_size: @bestseller else weights.default_bestseller_size(reviewer_count),
+    min_shared: @min_shared,
+    min_links: @min_links,
+    shuffles: @shuffles,
+    seed: @seed,
+    all_links: @all_links,
+  }
+}
 
 // The ways that a run can fail. Each one holds the message for the user.
 type Failure = bad_input(Text) | read_failed(Text) | write_failed(Text)
@@ -24,7 +53,8 @@ fn read_records(file: cli.FileOrDash) -> records.Records {
 
 fn run(options: Options) {
   input = read_records(options.file)
-  output = "{input.reviews.size} reviews\n"
+  findings = report.build(input, options.settings(input.reviewers.size))
+  output = json.encode(findings) + "\n"
   io.with_stdout(printer => printer(output)) catch e {
     fail Failure.write_failed("the output is incomplete: {e.text()}")
   }

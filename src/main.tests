@@ -10,7 +10,7 @@ fn with_tool(scene: fn()) {
 
 test "records come from a file or from standard input" with scenarios {
   with_tool(() => {
-    expect run_command("one.csv") == CommandResult { stdout: "1 reviews\n" }
+    expect run_command("one.csv").stdout.contains(`"review_count":1,`)
     expect run_command("-", input: one_review) == run_command("one.csv")
   })
 }
@@ -35,5 +35,26 @@ test "a reader that goes away ends the tool with 141" with scenarios {
     process = start_command("one.csv")
     process.close_output()
     expect process.wait_for_exit(1m) == 141
+  })
+}
+
+test "each option reaches the search" with scenarios {
+  with_tool(() => {
+    options =
+      "--window 2h --bestseller 7 --min-shared 4 --min-links 5 --shuffles 6 --seed 8 --all-links"
+    expect run_command("one.csv {options}").stdout.starts_with(
+      `{"settings":{"window_seconds":7200,"bestseller_size":7,"min_shared":4,"min_links":5,`
+        + `"shuffles":6,"seed":8,"all_links":true},`
+    )
+  })
+}
+
+test "an option that would weaken the rules is refused" with scenarios {
+  option = each("--window 0s", "--bestseller 0", "--min-shared 1", "--min-links 1", "--shuffles 0")
+  with_tool(() => {
+    refused = run_command("one.csv {option}")
+    expect refused.exit_code == 2
+      and refused.stdout == ""
+      and refused.stderr.contains(option.cut(' ').0)
   })
 }

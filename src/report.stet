@@ -1,0 +1,185 @@
+// Runs the whole search, and gathers what a person needs in order to judge each group.
+import json { Json }
+import ./groups { Group, MinLinks }
+import ./intersect { Match, is_rising }
+import ./links { Link, ShuffleCount }
+import ./pairs { Criteria, MinShared }
+import ./ratings { Average, Tally }
+import ./records { Records, Review, UnixTime }
+import ./timeline { Timeline }
+import ./weights { Rarity, Window }
+
+pub data Settings {
+  window_seconds: Window,
+  bestseller_size: Int,
+  min_shared: MinShared,
+  min_links: MinLinks,
+  shuffles: ShuffleCount,
+  seed: Int,
+  all_links: Bool,  // Otherwise the report shows only each member's `min_links` strongest.
+}
+
+pub data Report {
+  settings: Settings,
+  review_count: Int,
+  replaced_count: Int,
+  reviewer_count: Int,
+  product_count: Int,
+  bestseller_count: Int,
+  link_count: Int,  // This includes links that aren't in any group.
+  groups: List<Finding>,
+}
+
+// `products` has everything that any member reviewed, starting with what most of them did.
+pub data Finding { link_count: Int, members: List<Member>, products: List<Impact> }
+
+pub data Member { reviewer: Text, review_count: Int, link_count: Int, links: List<Evidence> }
+
+// `shared` has every product that both reviewed, even those that are worth no points.
+pub data Evidence { partner: Text, score: Int, bar: Int, shared: List<Shared> }
+
+pub data Shared { product: Text, gap_seconds: Int, points: Int }
+
+pub data Impact {
+  product: Text,
+  is_bestseller: Bool,
+  first_by_group: Moment,
+  last_by_group: Moment,
+  overall: Rating,
+  by_group: Rating,
+  without_group: Rating,
+  without_any_group: Rating,
+}
+
+pub data Rating { review_count: Int, average: Average? }
+
+pub Report is Json
+pub Rating is Json { writes_null = true }
+
+pub fn build(input: Records, settings: Settings) -> Report {
+  timeline = Timeline.new(input, settings.bestseller_size)
+  criteria = Criteria { window: settings.window_seconds, min_shared: settings.min_shared }
+  all_links = links.find(timeline, criteria, settings.shuffles, settings.seed)
+  found = groups.find(all_links, input.reviewers.size, settings.min_links)
+  sources = Sources.new(input, settings, timeline.rarities, found)
+
+  Report {
+    settings,
+    review_count: input.reviews.size,
+    replaced_count: input.replaced_count,
+    reviewer_count: input.reviewers.size,
+    product_count: input.products.size,
+    bestseller_count: List
+      .filled_by(input.products.size, i => sources.is_bestseller(i))
+      .count(is_one => is_one),
+    link_count: all_links.size,
+    groups: List.filled_by(found.size, number => sources.finding(found[number], u32(number))),
+  }
+}
+
+// One member's reviews, including those of bestsellers. The two lists are in the same order.
+type History { products: List<u32>, reviews: List<Review> } where is_rising(products)
+
+// What the findings are made from. It only has the members' histories and their products' ratings.
+type Sources {
+  input: read Records,
+  settings: Settings,
+  rarities: [Rarity],
+  histories: Map<u32, History>,
+  splits: Map<u32, ratings.Split>,
+}
+
+fn Sources.new(input: Records, settings: Settings, rarities: [Rarity], found: [Group]) -> Sources {
+  var group_of = List<u32?>.filled(input.reviewers.size, none)
+  for number, group in found {
+    for member in group.members { group_of[member] = u32(number) }
+  }
+
+  by_members = input.reviews.filter(review => group_of[review.reviewer] is not none)
+  var histories = Map<u32, History>(), splits = Map<u32, ratings.Split>()
+  for member, reviews in by_members.group_by(review => review.reviewer) {
+    histories[member] = History { products: reviews.map(review => review.product), reviews }
+  }
+
+  for product in Set.of(by_members.map(review => review.product)) {
+    splits[product] = ratings.split(input.reviews_of(product), group_of)
+  }
+
+  Sources { input, settings, rarities, histories, splits }
+}
+
+fn Sources.history(self, member: u32) -> read History {
+  @histories.get(member) else panic("every member has reviews")
+}
+
+fn Sources.is_bestseller(self, product: Size) -> Bool {
+  @input.reviews_of(product).size >= @settings.bestseller_size
+}
+
+fn Sources.finding(self, group: Group, number: u32) -> Finding {
+  var links_of = Map<u32, List<Link>>()
+  for link in group.links.sorted_by(link => -link.score) {
+    links_of.get_or_insert(link.first, []).push(link)
+    links_of.get_or_insert(link.second, []).push(link)
+  }
+
+  members = group.members.map(member => {
+    @member(member, links_of.get(member) else panic("every member has links"))
+  })
+
+  reviews = group.members.flat_map(member => @history(member).reviews)
+  var products = reviews.group_by(review => review.product).map((product, by_group) => {
+    @impact(product, number, by_group.map(review => review.time).sorted())
+  })
+
+  products.sort_by(
+    impact => (impact.is_bestseller, -impact.by_group.review_count, impact.product[..])
+  )
+  Finding { link_count: group.links.size, members, products }
+}
+
+fn Sources.member(self, member: u32, strongest_first: [Link]) -> Member {
+  shown = if @settings.all_links { strongest_first } else { strongest_first[..@settings.min_links] }
+  Member {
+    reviewer: @input.reviewers[member],
+    review_count: @history(member).reviews.size,
+    link_count: strongest_first.size,
+    links: shown.map(link => @evidence(member, link)),
+  }
+}
+
+fn Sources.evidence(self, member: u32, link: Link) -> Evidence {
+  partner = if link.first == member { link.second } else { link.first }
+  own = @history(member)
+  other = @history(partner)
+  var matches = List<Match>()
+  intersect.find_shared(own.products, other.products, edit matches)
+
+  shared = matches.map(both => {
+    product = own.products[both.left]
+    gap_seconds = (own.reviews[both.left].time - other.reviews[both.right].time).abs()
+    points = weights.weight(@rarities[product], gap_seconds, @settings.window_seconds)
+    Shared { product: @input.products[product], gap_seconds, points }
+  })
+
+  Evidence { partner: @input.reviewers[partner], score: link.score, bar: link.bar, shared }
+}
+
+// `times` are those of the group's reviews of the product, in order.
+fn Sources.impact(self, product: u32, group: u32, times: [UnixTime]) -> Impact {
+  split = @splits.get(product) else panic("every product that a member reviewed has been split")
+  Impact {
+    product: @input.products[product],
+    is_bestseller: @is_bestseller(product),
+    first_by_group: Moment.from_seconds(times[0]),
+    last_by_group: Moment.from_seconds(times[times.size - 1]),
+    overall: rating(split.all),
+    by_group: rating(split.by_group.get(group) else panic("the group reviewed this product")),
+    without_group: rating(split.without(group)),
+    without_any_group: rating(split.outside_groups),
+  }
+}
+
+fn rating(tally: Tally) -> Rating {
+  Rating { review_count: tally.reviews, average: tally.average() }
+}

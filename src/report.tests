@@ -1,0 +1,122 @@
+import ./samples { Row, day, hour }
+
+const usual = Settings {
+  window_seconds: 72 * hour,
+  bestseller_size: 75,
+  min_shared: 3,
+  min_links: 3,
+  shuffles: 19,
+  seed: 1,
+  all_links: false,
+}
+
+fn report_on(rows: [Row], settings: Settings = usual) -> Report {
+  build(samples.records_of(rows), settings)
+}
+
+fn names_in(report: Report) -> List<List<Text>> {
+  report.groups.map(group => group.members.map(member => member.reviewer))
+}
+
+test "two rings are found in a festival, and nobody else is" {
+  rings = samples.ring("a", 4, samples.items(300, 7)) + samples.ring("b", 5, samples.items(306, 7))
+  expect names_in(report_on(samples.festival(1, 600) + rings))
+    == [["b0", "b1", "b2", "b3", "b4"], ["a0", "a1", "a2", "a3"]]
+}
+
+test "an honest festival has no groups" {
+  expect report_on(samples.festival(each(1, 2, 3), 600)).groups == []
+}
+
+test "people who review the same bestsellers in step aren't a group" {
+  hits = List.filled_by(5, i => "hit{i}")
+  rows = samples.festival(1, 600) + samples.ring("fan", 6, hits + samples.items(300, 2))
+  expect report_on(rows).groups == []
+}
+
+test "reviewing bestsellers as well doesn't hide a ring" {
+  hits = List.filled_by(5, i => "hit{i}")
+  rows = samples.festival(1, 600) + samples.ring("a", 4, samples.items(300, 7) + hits)
+  expect names_in(report_on(rows)) == [["a0", "a1", "a2", "a3"]]
+}
+
+test "the same rare products, weeks apart, aren't evidence" {
+  var rows = samples.festival(1, 600)
+  for member in 0..4 {
+    for product in samples.items(300, 7) {
+      rows.push(Row { reviewer: "a{member}", product, time: member * 14 * day })
+    }
+  }
+
+  expect report_on(rows).groups == []
+}
+
+test "a product's rating is given without each group, and without them all" {
+  rows = samples.festival(1, 600)
+    + samples.ring("a", 5, ["both", "only a"] + samples.items(300, 5))
+    + samples.ring("b", 4, ["both"] + samples.items(310, 6))
+    + [Row { reviewer: "honest", product: "both", time: 0, stars: 1 }]
+  products = report_on(rows).groups[0].products
+  expect products[0] == Impact {
+    product: "both",
+    is_bestseller: false,
+    first_by_group: Moment.from_seconds(4 * day),
+    last_by_group: Moment.from_seconds(4 * day + 2400),
+    overall: Rating { review_count: 10, average: 4.60 },
+    by_group: Rating { review_count: 5, average: 5.00 },
+    without_group: Rating { review_count: 5, average: 4.20 },
+    without_any_group: Rating { review_count: 1, average: 1.00 },
+  }
+
+  expect products[6].product == "only a"
+    and products[6].without_group == Rating { review_count: 0, average: none }
+}
+
+// Holds a report against the rules, going only by the records.
+fn expect_sound(input: Records, report: Report) {
+  settings = report.settings
+  var products_of = Map<Text, Set<Text>>(), popularity = Map<Text, Int>()
+  for review in input.reviews {
+    products_of.get_or_insert(input.reviewers[review.reviewer], Set())
+      .add(input.products[review.product])
+    popularity.increment(input.products[review.product])
+  }
+
+  for group in report.groups {
+    names = group.members.map(member => member.reviewer)
+    for member in group.members {
+      partners = Set.of(member.links.map(link => link.partner))
+      expect partners.size
+        == if settings.all_links { member.link_count } else { settings.min_links }
+      expect partners.size >= settings.min_links and not partners.has(member.reviewer)
+      for link in member.links {
+        own = products_of.get(member.reviewer) else panic("that's a reviewer")
+        other = products_of.get(link.partner) else panic("that's a reviewer")
+        counted = link.shared.filter(shared => shared.points > 0)
+        expect names.has(link.partner)
+        expect link.shared.map(shared => shared.product) == own.intersection(other).keys().sorted()
+        expect counted.sum(shared => shared.points) == link.score and link.score > link.bar
+        expect counted.size >= settings.min_shared
+        expect counted.all(
+          shared => (popularity.get(shared.product) else 0) < settings.bestseller_size
+        )
+      }
+    }
+  }
+}
+
+test "every member's evidence stands up" (seed: u32, size: u8, all_links: Bool) {
+  products = List.filled_by(4 + size % 9, i => "p{i * 3}")
+  rows = samples.crowded_shop(seed, size, 9 * day) + samples.ring("ring", 3 + size % 4, products)
+  input = samples.records_of(rows)
+  settings = Settings { ..usual, bestseller_size: 12, min_links: 2, shuffles: 1, seed, all_links }
+  expect_sound(input, build(input, settings))
+}
+
+test "a large ring's evidence stands up" {
+  products = ["hit0"] + samples.items(300, 20)
+  input = samples.records_of(samples.festival(1, 600) + samples.ring("a", 12, products))
+  report = build(input, Settings { ..usual, all_links: each(false, true) })
+  expect report.groups.map(group => group.link_count) == [12 * 11 / 2]
+  expect_sound(input, report)
+}
