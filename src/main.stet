@@ -9,6 +9,7 @@ import ./groups
 import ./links
 import ./pairs
 import ./records
+import ./render
 import ./report
 import ./weights
 
@@ -23,6 +24,7 @@ data Options {
   shuffles: links.ShuffleCount = 19,  // compare with N shuffled histories
   seed: Int = 1,                      // choose other shuffles
   all_links: Bool,                    // show all of a member's links, and not just the strongest
+  json: Bool,                         // print the report as JSON
 }
 
 type WindowOption = Duration where it >= 1s, "must be at least 1s"
@@ -54,7 +56,7 @@ fn read_records(file: cli.FileOrDash) -> records.Records {
 fn run(options: Options) {
   input = read_records(options.file)
   findings = report.build(input, options.settings(input.reviewers.size))
-  output = json.encode(findings) + "\n"
+  output = if options.json { json.encode(findings) + "\n" } else { render.text(findings) }
   io.with_stdout(printer => printer(output)) catch e {
     fail Failure.write_failed("the output is incomplete: {e.text()}")
   }

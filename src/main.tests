@@ -10,7 +10,16 @@ fn with_tool(scene: fn()) {
 
 test "records come from a file or from standard input" with scenarios {
   with_tool(() => {
-    expect run_command("one.csv").stdout.contains(`"review_count":1,`)
+    expect run_command("one.csv") == CommandResult {
+      stdout: """
+        Read 1 review of 1 product by 1 reviewer.
+        Set aside 0 bestsellers (3 or more reviews).
+        0 pairs overlapped more than any as busy did in 19 shuffles.
+        Found no groups.
+
+        """,
+    }
+
     expect run_command("-", input: one_review) == run_command("one.csv")
   })
 }
@@ -42,7 +51,7 @@ test "each option reaches the search" with scenarios {
   with_tool(() => {
     options =
       "--window 2h --bestseller 7 --min-shared 4 --min-links 5 --shuffles 6 --seed 8 --all-links"
-    expect run_command("one.csv {options}").stdout.starts_with(
+    expect run_command("one.csv --json {options}").stdout.starts_with(
       `{"settings":{"window_seconds":7200,"bestseller_size":7,"min_shared":4,"min_links":5,`
         + `"shuffles":6,"seed":8,"all_links":true},`
     )
@@ -56,5 +65,12 @@ test "an option that would weaken the rules is refused" with scenarios {
     expect refused.exit_code == 2
       and refused.stdout == ""
       and refused.stderr.contains(option.cut(' ').0)
+  })
+}
+
+test "a file with only a header has no groups" with scenarios {
+  with_tool(() => {
+    expect run_command("-", input: "reviewer,product,time,rating\n").stdout
+      .ends_with("Found no groups.\n")
   })
 }

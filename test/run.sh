@@ -20,7 +20,7 @@ expect_text() {
 
 printf 'reviewer,product,time,rating\nann,mug,2026-11-11,5\n' > in
 expect_exit 0 "$PROGRAM" in
-expect_text out '"review_count":1,'
+expect_text out 'Found no groups.'
 
 expect_exit 2 "$PROGRAM" missing
 expect_text err 'no such file or folder'
