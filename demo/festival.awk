@@ -1,0 +1,70 @@
+# Prints made-up reviews from a ten-day shopping festival that peaks on 11 November 2026.
+#
+#   awk -v shoppers=5000 -v rings=2 -f demo/festival.awk > reviews.csv
+#
+# Honest reviewers are named shopperN. Member M of paid ring R is ringR-M.
+
+# This is Park and Miller's generator, since each awk has a different rand().
+function uniform() {
+  state = state * 48271 % 2147483647
+  return state / 2147483647
+}
+
+function below(n) { return int(uniform() * n) }
+
+# The Nth most popular product sells about 1/N as well as the first.
+function popular_product() { return int(exp(uniform() * log(products))) }
+
+# Half of all the shopping happens on the peak day.
+function shopping_time() { return uniform() < 0.5 ? peak + below(day) : peak - 5 * day + below(10 * day) }
+
+function review(reviewer, product, time, rating) {
+  printf "%s,item%d,%d,%d\n", reviewer, product, time, rating
+}
+
+# Each product has a quality of its own, from 1.5 to 4.5 stars.
+function honest_review(reviewer, product, time,   rating) {
+  rating = int(2 + product * 7 % 4 + 2 * (uniform() - uniform()) - 0.5 * uniform())
+  review(reviewer, product, time, rating < 1 ? 1 : rating > 5 ? 5 : rating)
+}
+
+# Most people write a few reviews in one sitting, and a few write hundreds.
+function shopper(name,   count, i, time) {
+  count = int(2 / (uniform() + 0.0002) ^ 0.6)
+  for (i = 0; i < count; i++) {
+    if (i % 5 == 0) time = shopping_time()
+    honest_review(name, popular_product(), time + below(3600))
+  }
+}
+
+# Members give five stars to most of eight obscure products, each within 12 hours of its order, and
+# review some popular ones to blend in.
+function ring(number,   size, member, i, name, targets, ordered) {
+  for (i = 0; i < 8; i++) {
+    targets[i] = int(products / 10) + below(int(products * 0.9))
+    ordered[i] = shopping_time()
+  }
+
+  size = 5 + (number - 1) * 3 % 20
+  for (member = 1; member <= size; member++) {
+    name = "ring" number "-" member
+    for (i = 0; i < 8; i++) {
+      if (i != member % 8) review(name, targets[i], ordered[i] + below(day / 2), 5)
+    }
+
+    for (i = 0; i < 4; i++) honest_review(name, popular_product(), shopping_time())
+  }
+}
+
+BEGIN {
+  if (shoppers == "") shoppers = 5000
+  if (rings == "") rings = 2
+  state = seed == "" ? 2026 : seed
+  products = 200 + int(shoppers / 10)
+  day = 86400
+  peak = 1794355200
+
+  print "reviewer,product,time,rating"
+  for (n = 1; n <= shoppers; n++) shopper("shopper" n)
+  for (n = 1; n <= rings; n++) ring(n)
+}

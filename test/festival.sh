@@ -1,0 +1,19 @@
+#!/bin/sh
+# Runs the built program, $PROGRAM, on a made-up festival. It has to report each planted ring as a
+# group of its own, with all of its members and no honest shopper.
+set -eu
+
+awk -v shoppers="${SHOPPERS:-200000}" -v rings=40 -f "$(dirname "$0")/../demo/festival.awk" > reviews.csv
+"$PROGRAM" reviews.csv > report
+
+cut -d, -f1 reviews.csv | grep '^ring' | sort -u > planted
+awk '$2 == "has" && $1 != "--json" { print $1 }' report | sort > reported
+diff planted reported
+
+# There are 40 groups, and 40 combinations of a group and a ring.
+grep -q '^Found 40 groups' report
+combinations=$(awk -F '[ -]' '/^Group/ { group = $2 } /^ring/ { print group, $1 }' report | sort -u | wc -l)
+[ "$combinations" -eq 40 ]
+
+# The report doesn't depend on the order of the rows, or on how the threads were scheduled.
+{ head -n 1 reviews.csv; tail -n +2 reviews.csv | sort -t, -k3; } | "$PROGRAM" - | diff report -
