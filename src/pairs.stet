@@ -62,6 +62,8 @@ fn ProductLists.of(self, reviewer: Size) -> [u32] {
   @products[@starts[reviewer]..@starts[reviewer + 1]]
 }
 
+fn ProductLists.prefetch(self, reviewer: Size) { @products.prefetch(@starts[reviewer]) }
+
 // A review's crowd is a range of `Index.crowds`.
 data Entry { time: UnixTime, crowd_start: u32, crowd_end: u32 }
 
@@ -135,11 +137,12 @@ fn Index.score(self, quieter: Size, busier: Size, edit matches: List<Match>) -> 
   if counted >= @criteria.min_shared { total } else { none }
 }
 
-// One thread's scratch space. It has to be given reviewers in rising order, since that's what tells
-// a fresh mark from a stale one without clearing them.
-type Search { marks: List<u32>, crowds: List<Entry> = [], candidates: List<u32> = [] }
+// One thread's scratch space. A mark says how often a reviewer has been met, counting up from
+// `unmet`. That rises with each search, so that the marks seldom have to be cleared. They're bytes
+// because the search is limited by how many of them fit in the cache.
+type Search { marks: List<u8>, unmet: u8 = 0, crowds: List<Entry> = [], candidates: List<u32> = [] }
 
-fn Search.new(index: Index) -> Search { Search { marks: List.filled(index.lists.count(), u32(0)) } }
+fn Search.new(index: Index) -> Search { Search { marks: List.filled(index.lists.count(), u8(0)) } }
 
 // Sets `candidates` to the busier reviewers who might have a score with this one.
 fn Search.find_candidates(edit self, index: Index, reviewer: Size) {
@@ -147,13 +150,22 @@ fn Search.find_candidates(edit self, index: Index, reviewer: Size) {
   @crowds.extend(index.entries_of(reviewer))
   @crowds.sort_by(entry => entry.crowd_end - entry.crowd_start)
   @crowds.truncate(@crowds.size - (index.criteria.min_shared - 2))
+  for entry in @crowds { index.crowds.prefetch(entry.crowd_start) }
 
-  met_once = u32(2 * reviewer + 1)
-  met_twice = met_once + 1
+  if @unmet > 255 - 2 {
+    @marks.fill(0)
+    @unmet = 0
+  }
+
+  met_once = @unmet + 1
+  met_twice = @unmet + 2
+  @unmet = met_twice
+
+  edit marks = @marks[..]
   @candidates.clear()
   for entry in @crowds {
     for other in index.crowds[entry.crowd_start..entry.crowd_end] {
-      edit mark = @marks[other]
+      edit mark = marks[other]
       if mark < met_once {
         mark = met_once
       } else if mark == met_once {
@@ -162,4 +174,6 @@ fn Search.find_candidates(edit self, index: Index, reviewer: Size) {
       }
     }
   }
+
+  for other in @candidates { index.lists.prefetch(other) }
 }

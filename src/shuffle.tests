@@ -52,15 +52,17 @@ test "reviewers stay in their own periods, and every order there is equally like
   }
 }
 
-test "products whose sketch bits collide are still swapped" {
-  // The names sort in this order, so the last product's number is 64.
-  timeline = timeline_of(List.filled_by(65, i => Row {
-    reviewer: "r{i.zero_pad(2)}",
-    product: "p{i.zero_pad(2)}",
-    time: 0,
-  }))
-
-  var authors = copy timeline.authors, sketches = List.filled(65, sketch_bit(0))
-  swap_if_allowed(timeline, edit authors, edit sketches, 0, 64)
-  expect authors[0] == 64 and authors[64] == 0
+test "a false alarm from the filter doesn't stop a swap, and a repeated product does" {
+  timeline = timeline_of([
+    Row { reviewer: "ann", product: "hat", time: 0 },
+    Row { reviewer: "ann", product: "mug", time: 0 },
+    Row { reviewer: "bob", product: "mug", time: 1 },
+    Row { reviewer: "cat", product: "pen", time: 0 },
+  ])
+  var authors = copy timeline.authors, seen = Seen { words: [0xffff_ffff_ffff_ffff] }
+  swap_if_allowed(timeline, edit authors, edit seen, 0, 2)
+  swap_if_allowed(timeline, edit authors, edit seen, 2, 0)
+  expect authors == [0, 0, 1, 2]
+  swap_if_allowed(timeline, edit authors, edit seen, 0, 3)
+  expect authors == [2, 0, 1, 0]
 }
