@@ -27,7 +27,14 @@ fn Group.checked(take group_links: List<Link>, min_links: MinLinks) -> Group {
   claim result.min_links == min_links
 
   var counts = Map<u32, Int>()
-  for link in group_links {
+  for i, link in group_links {
+    invariant every member: u32 {
+      (counts.get(member) else 0)
+        == group_links[..i].count(l => l.first == member or l.second == member)
+    }
+
+    invariant every done in group_links[..i] { counts.has(done.first) and counts.has(done.second) }
+
     counts.increment(link.first)
     counts.increment(link.second)
   }

@@ -12,6 +12,14 @@ fn Tally.add(edit self, review: Review) {
 
 // Halves round up. With no reviews, there's no rating.
 pub fn Tally.average(self) -> Average? {
+  require @reviews >= 0, @stars >= 0
+  claim (result is none) == (@reviews == 0)
+
+  // It's within half a hundredth of the exact average.
+  claim if result is some(average) {
+    (2 * (average.units * @reviews - 100 * @stars)).abs() <= @reviews
+  }
+
   if @reviews == 0 { return none }
   Average.units((200 * @stars + @reviews) / (2 * @reviews))
 }
@@ -31,6 +39,22 @@ pub fn Split.without(self, group: u32) -> Tally {
 // `group_of` has an item for each reviewer. It takes one pass however many groups there are, since
 // a bestseller may have a million reviews, and some from every group.
 pub fn split(reviews: [Review], group_of: [u32?]) -> Split {
+  require every review in reviews { review.reviewer < group_of.size }
+  claim result.all.reviews == reviews.size
+    and result.all.stars == reviews.sum(review => Int(review.stars))
+  claim result.outside_groups.reviews == reviews.count(review => group_of[review.reviewer] is none)
+  claim result.outside_groups.stars
+    == reviews.sum(review => if group_of[review.reviewer] is none { Int(review.stars) } else { 0 })
+  claim every group: u32 {
+    result.without(group).reviews == reviews.count(review => group_of[review.reviewer] != group)
+      and result.without(group).stars
+        == reviews.sum(review => if group_of[review.reviewer] != group {
+          Int(review.stars)
+        } else {
+          0
+        })
+  }
+
   var totals = Split {}
   for review in reviews {
     totals.all.add(review)
