@@ -1,3 +1,4 @@
+import random
 import ./records { Records }
 import ./samples
 
@@ -76,4 +77,20 @@ test "the search finds what comparing everyone does, when there are many pairs" 
   criteria = Criteria { window: each(8, 30), min_shared: each(2, 3, 5) }
   expected = compare_everyone(input, 18, criteria)
   expect expected.size > 20 and search_all(input, 18, criteria) == expected
+}
+
+test "marks from earlier searches change nothing, even after they've run out" {
+  timeline = Timeline.new(samples.records_of(samples.crowded_shop(7, 150, 20)), 18)
+  index = Index.new(timeline, timeline.authors, Criteria { window: 8, min_shared: 3 })
+  var reused = Search.new(index), rng = random.new(1), candidate_count = 0
+  for _ in 0..600 {
+    reviewer = rng.below(index.lists.count())
+    var fresh = Search.new(index)
+    fresh.find_candidates(index, reviewer)
+    reused.find_candidates(index, reviewer)
+    expect reused.candidates == fresh.candidates
+    candidate_count += fresh.candidates.size
+  }
+
+  expect candidate_count > 100
 }
