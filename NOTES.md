@@ -15,3 +15,20 @@
 5. No pair is overlooked: the links are those that comparing everyone with everyone would find.
 6. A rating "without the group" is the average of exactly the reviews that others wrote.
 7. The same records and options give the same report, whatever the order of the rows.
+
+## Other rules
+- Of two reviews by one reviewer of one product at the same time, the higher rating counts.
+- Names are compared exactly, so `Ann` and `ann` are two reviewers. Control characters in a name are
+  shown as U+FFFD, except in JSON.
+- One bad row stops the run, and the message gives its line.
+- A date with no time means midnight UTC. Any plain number is read as seconds, even `20261111`.
+- Fractions of a second are dropped, in times and in `--window`.
+- Ratings play no part in the score, so a ring that posts low ratings is found too.
+- "At most as busy" goes by levels of 1 review, 2 to 3, 4 to 7 and so on, not counting bestsellers.
+- A shuffle's period lasts at least 24 hours and has at least 500 reviews, unless there are fewer in
+  all. Reviews of bestsellers aren't counted or moved.
+- A pair that only ties with a shuffled pair isn't linked.
+- Two rings with a link between their members are reported as one group.
+- Groups are listed by the total score of their links, highest first.
+- The text lists the products that at least two members reviewed. JSON lists all that any member did.
+- An average is rounded to two places, with halves going up. With no reviews left, it's `null` in JSON.
