@@ -2,7 +2,8 @@
 #
 #   awk -v shoppers=5000 -v rings=2 -f demo/festival.awk > reviews.csv
 #
-# Honest reviewers are named shopperN. Member M of paid ring R is ringR-M.
+# Honest reviewers are named shopperN. Member M of paid ring R is ringR-M. With
+# -v large_ring=N, there's one more ring, of N members.
 
 # This is Park and Miller's generator, since each awk has a different rand().
 function uniform() {
@@ -39,13 +40,12 @@ function shopper(name,   count, i, time) {
 
 # Members give five stars to most of eight obscure products, each within 12 hours of its order, and
 # review some popular ones to blend in.
-function ring(number,   size, member, i, name, targets, ordered) {
+function ring(number, size,   member, i, name, targets, ordered) {
   for (i = 0; i < 8; i++) {
     targets[i] = int(products / 10) + below(int(products * 0.9))
     ordered[i] = shopping_time()
   }
 
-  size = 5 + (number - 1) * 3 % 20
   for (member = 1; member <= size; member++) {
     name = "ring" number "-" member
     for (i = 0; i < 8; i++) {
@@ -66,5 +66,6 @@ BEGIN {
 
   print "reviewer,product,time,rating"
   for (n = 1; n <= shoppers; n++) shopper("shopper" n)
-  for (n = 1; n <= rings; n++) ring(n)
+  for (n = 1; n <= rings; n++) ring(n, 5 + (n - 1) * 3 % 20)
+  if (large_ring) ring(rings + 1, large_ring)
 }
