@@ -1,3 +1,4 @@
+import ./plain { Rules, Scored }
 import ./samples { Row, day, hour }
 
 const usual = Criteria { window: 72 * hour, min_shared: 3 }
@@ -52,4 +53,28 @@ test "a bar is the best score of the pairs that are at most as busy" (
 
   rivals = (scores + later_scores).filter(((a, b, _)) => a <= busier and b <= quieter)
   expect bars.get(busier, quieter) == (rivals.map(rival => Int(rival.2)).max() else 0)
+}
+
+fn expect_plain_links(rows: [Row], rules: Rules, shuffles: ShuffleCount, seed: Int) -> Size {
+  input = samples.records_of(rows)
+  criteria = Criteria { window: rules.window, min_shared: rules.min_shared }
+  found = find(Timeline.new(input, rules.bestseller_size), criteria, shuffles, seed).map(link => {
+    (first, second) = (input.reviewers[link.first], input.reviewers[link.second])
+    (Scored { first, second, score: link.score }, link.bar)
+  })
+
+  expect found == plain.links(rows, rules, shuffles, seed)
+  found.size
+}
+
+test "a crowded shop has the plain version's links" (seed: u32, size: u8, a: u8, b: u8, c: u8) {
+  rules = Rules { window: 1 + a % 24, min_shared: 2 + b % 4, bestseller_size: 25 - Int(c % 24) }
+  _ = expect_plain_links(samples.crowded_shop(seed, size, 20), rules, 1 + seed % 3, seed)
+}
+
+test "a festival has the plain version's links" {
+  set_time_limit(120s)
+  rows = samples.festival(1, 600) + samples.ring("ring", 5, samples.items(300, 6))
+  rules = Rules { window: 72 * hour, min_shared: each(2, 3), bestseller_size: each(100, 9999) }
+  expect expect_plain_links(rows, rules, 2, 7) >= 10
 }
