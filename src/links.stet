@@ -6,7 +6,8 @@
 import parallel
 import random
 import ./pairs { Criteria, Pair }
-import ./shuffle { Periods }
+import ./shuffle { Shuffler }
+import ./slots { Owner }
 import ./timeline { Timeline }
 
 pub type ShuffleCount = Int where it >= 1
@@ -22,10 +23,10 @@ pub fn find(
   seed: Int,
 ) -> List<Link> {
   bars = bars_from_shuffles(timeline, criteria, shuffles, seed)
-  parts = pairs.fold(timeline, timeline.authors, criteria, List<Link>(), (edit found, pair) => {
-    bar = bars.get(level(timeline, pair.busier), level(timeline, pair.quieter))
+  parts = pairs.fold(timeline, timeline.real, criteria, List<Link>(), (edit found, pair) => {
+    bar = bars.get(level(pair.busier), level(pair.quieter))
     if pair.score > bar {
-      (a, b) = (timeline.reviewers[pair.busier], timeline.reviewers[pair.quieter])
+      (a, b) = (timeline.reviewers[pair.busier.rank], timeline.reviewers[pair.quieter.rank])
       found.push(Link { first: min(a, b), second: max(a, b), score: pair.score, bar })
     }
   })
@@ -37,16 +38,16 @@ pub fn find(
 const shuffle_part_count = 20
 
 fn bars_from_shuffles(timeline: Timeline, criteria: Criteria, shuffles: Int, seed: Int) -> Bars {
-  periods = Periods.new(timeline.times)
+  shuffler = Shuffler.new(timeline)
   parallel.fold(
     shuffles,
     shuffle_part_count,
     Bars {},
     (edit bars, i) => {
       var rng = random.stream(seed, i)
-      authors = shuffle.shuffled_authors(timeline, periods, edit rng)
-      parts = pairs.fold(timeline, authors, criteria, Bars {}, (edit part, pair) => {
-        part.raise(level(timeline, pair.busier), level(timeline, pair.quieter), pair.score)
+      history = shuffler.shuffle(edit rng)
+      parts = pairs.fold(timeline, history, criteria, Bars {}, (edit part, pair) => {
+        part.raise(level(pair.busier), level(pair.quieter), pair.score)
       })
 
       for part in parts { bars.merge(part) }
@@ -60,7 +61,7 @@ const level_count = 33
 
 type Level = Int where 0 <= it < level_count
 
-fn level(timeline: Timeline, rank: Size) -> Level { timeline.review_counts[rank].bit_width() }
+fn level(reviewer: Owner) -> Level { reviewer.count.bit_width() }
 
 // There's a bar for each level of the busier reviewer, and within that, of the quieter one.
 type Bars { scores: [[Int; level_count]; level_count] = [[0; level_count]; level_count] }

@@ -8,7 +8,8 @@
 import parallel
 import ./intersect { Match, is_rising }
 import ./records { UnixTime }
-import ./timeline { Timeline }
+import ./slots { Owner }
+import ./timeline { ByProduct, History, Timeline }
 import ./weights { Rarity, Window }
 
 // One shared product is a coincidence, so a pair always needs at least two.
@@ -16,8 +17,8 @@ pub type MinShared = Int where it >= 2
 
 pub data Criteria { window: Window, min_shared: MinShared }
 
-// The reviewers are given by rank, and `busier` is the lower of the two.
-pub data Pair { busier: u32, quieter: u32, score: Int }
+// `busier` has the lower rank.
+pub data Pair { busier: Owner, quieter: Owner, score: Int }
 
 // The reviewers are dealt into this many parts, which are searched in parallel.
 const part_count = 8
@@ -26,19 +27,23 @@ const part_count = 8
 // the search adds to its own copy of `empty`, and those are returned.
 pub inline fn fold<T: Copy + Owned>(
   timeline: Timeline,
-  authors: [u32],
+  history: History,
   criteria: Criteria,
   empty: T,
   add: pure fn(edit T, Pair),
 ) -> List<T> {
-  index = Index.new(timeline, authors, criteria)
+  index = Index.new(timeline, history, criteria)
   parallel.filled_by(part_count, part => {
     var total = copy empty, search = Search.new(index), matches = List<Match>()
     for reviewer in part..index.lists.count() by part_count {
       search.find_candidates(index, reviewer)
       for busier in search.candidates {
         score = index.score(reviewer, busier, edit matches) else continue
-        add(edit total, Pair { busier, quieter: u32(reviewer), score })
+        add(edit total, Pair {
+          busier: index.owners[busier],
+          quieter: index.owners[reviewer],
+          score,
+        })
       }
     }
 
@@ -71,28 +76,33 @@ data Entry { time: UnixTime, crowd_start: u32, crowd_end: u32 }
 type Index {
   criteria: Criteria,
   rarities: List<Rarity>,
+  owners: List<Owner>,
   lists: ProductLists,
   entries: List<Entry>,  // There's one for each of `lists.products`.
   crowds: List<u32>,     // The reviews' authors, in order of product and then time.
 }
 
-fn Index.new(timeline: Timeline, authors: [u32], criteria: Criteria) -> Index {
-  reviewer_count = timeline.review_counts.partition_point(count => count >= criteria.min_shared)
-  var starts: List<u32> = [0], total: u32 = 0
-  for count in timeline.review_counts[..reviewer_count] {
-    total += count
-    starts.push(total)
+fn Index.new(timeline: Timeline, history: History, criteria: Criteria) -> Index {
+  var owners = List<Owner>(), starts: List<u32> = [0], total: u32 = 0
+  for class in timeline.layout.classes_from(criteria.min_shared) {
+    for i in 0..class.size {
+      owners.push(class.owner(i))
+      total += class.count
+      starts.push(total)
+    }
   }
 
+  reviews = ByProduct.new(timeline, 0)
+  slots_end = timeline.layout.end_of(criteria.min_shared)
   var products = List.filled(total, u32(0)), next = copy starts
   var entries = List.filled(total, Entry { time: 0, crowd_start: 0, crowd_end: 0 })
   var crowds = List<u32>(), times = List<UnixTime>()
   for product in 0..timeline.rarities.size {
     first = crowds.size
     times.clear()
-    for review in timeline.product_starts[product]..timeline.product_starts[product + 1] {
-      if authors[review] < reviewer_count {
-        crowds.push(authors[review])
+    for review in reviews.of(product) {
+      if history.slots[review] < slots_end {
+        crowds.push(timeline.layout.owner(history.slots[review]).rank)
         times.push(timeline.times[review])
       }
     }
@@ -111,7 +121,7 @@ fn Index.new(timeline: Timeline, authors: [u32], criteria: Criteria) -> Index {
   }
 
   lists = ProductLists { starts, products }
-  Index { criteria, rarities: timeline.rarities, lists, entries, crowds }
+  Index { criteria, rarities: timeline.rarities, owners, lists, entries, crowds }
 }
 
 fn Index.entries_of(self, reviewer: Size) -> [Entry] {

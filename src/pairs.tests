@@ -7,13 +7,12 @@ type Scored = (Int, Int, Int)
 
 fn search_all(input: Records, bestseller_size: Int, criteria: Criteria) -> List<Scored> {
   timeline = Timeline.new(input, bestseller_size)
-  parts =
-    fold(timeline, timeline.authors, criteria, List<Pair>(), (edit all, pair) => all.push(pair))
+  parts = fold(timeline, timeline.real, criteria, List<Pair>(), (edit all, pair) => all.push(pair))
   var scored = List<Scored>()
   for part in parts {
     for pair in part {
-      a = Int(timeline.reviewers[pair.busier])
-      b = Int(timeline.reviewers[pair.quieter])
+      a = Int(timeline.reviewers[pair.busier.rank])
+      b = Int(timeline.reviewers[pair.quieter.rank])
       scored.push((min(a, b), max(a, b), pair.score))
     }
   }
@@ -81,7 +80,7 @@ test "the search finds what comparing everyone does, when there are many pairs" 
 
 test "marks from earlier searches change nothing, even after they've run out" {
   timeline = Timeline.new(samples.records_of(samples.crowded_shop(7, 150, 20)), 18)
-  index = Index.new(timeline, timeline.authors, Criteria { window: 8, min_shared: 3 })
+  index = Index.new(timeline, timeline.real, Criteria { window: 8, min_shared: 3 })
   var reused = Search.new(index), rng = random.new(1), candidate_count = 0
   for _ in 0..600 {
     reviewer = rng.below(index.lists.count())

@@ -33,6 +33,16 @@ pub fn crowded_shop(seed: u32, row_count: Size, time_span: Int) -> List<Row> {
   rows
 }
 
+// A shop with more products, where a few reviewers write most of the reviews.
+pub fn lopsided_shop(seed: u32, row_count: Size, time_span: Int) -> List<Row> {
+  var rng = random.new(seed)
+  List.filled_by(row_count, _ => Row {
+    reviewer: "r{if rng.chance(0.6) { min(rng.below(4), rng.below(4)) } else { rng.below(60) }}",
+    product: "p{rng.below(1 + rng.below(300))}",
+    time: rng.below(time_span),
+  })
+}
+
 pub const hour = 3600
 pub const day = 24 * hour
 

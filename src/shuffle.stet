@@ -3,11 +3,13 @@
 // A shuffle only swaps the authors of two reviews from the same *period*. So every product keeps
 // its reviews at their exact times, and every reviewer stays as busy in each period as they really
 // were. The rush is still there, and all that's lost is who chose which product.
-import parallel
+import hint
 import random
-import splitmix
+import cpu/simd512
+import ./codes { Code }
 import ./records { UnixTime }
-import ./timeline { Timeline }
+import ./slots { Layout, Owner, row_size }
+import ./timeline { ByProduct, History, Timeline }
 
 const min_period_seconds = 24 * 60 * 60
 
@@ -15,115 +17,192 @@ const min_period_seconds = 24 * 60 * 60
 // the ring as it was, and make it look like chance, so a period runs on until it has this many.
 const min_period_reviews = 500
 
-// A swap spends most of its time waiting for memory, so we fetch what this many need at once.
-const batch_size = 64
-
-// The timeline's reviews in order of time, and the positions in that list at which periods end.
-pub type Periods { reviews: List<u32>, ends: List<Size> }
-
-pub fn Periods.new(times: [UnixTime], min_reviews: Size = min_period_reviews) -> Periods {
-  var reviews = List.filled_by(times.size, i => u32(i))
-  parallel.sort_by_int(edit reviews, review => times[review])
-
+// Returns where each period ends in `times`, which have to be in order.
+fn period_ends(times: [UnixTime], min_reviews: Size) -> List<Size> {
   var ends = List<Size>(), start: Size = 0
-  for i in 1..reviews.size {
-    time = times[reviews[i]]
-    is_long_enough = time - times[reviews[start]] >= min_period_seconds and i - start >= min_reviews
-    if is_long_enough and reviews.size - i >= min_reviews and time > times[reviews[i - 1]] {
-      ends.push(i)
-      start = i
+  while start + min_reviews < times.size {
+    earliest = max(times[start] + min_period_seconds, times[start + max(min_reviews, 1) - 1] + 1)
+    start = times.partition_point(time => time < earliest)
+    if times.size - start < max(min_reviews, 1) { break }
+    ends.push(start)
+  }
+
+  ends.push(times.size)
+  ends
+}
+
+// Someone with this many reviews is a *giant*. It would take too long to read all of their slots
+// for each swap, so their products are kept in a set.
+const min_giant_reviews = 4096
+
+// It has each giant's rank with each of their products.
+type GiantReviews = Set<(u32, u32)>
+
+// What all the shuffles of a timeline need.
+pub type Shuffler {
+  timeline: read Timeline,
+  period_ends: List<Size>,
+  with_shared_codes: ByProduct,
+  giants_end: Size,  // The slots before this one are giants'.
+  giant_reviews: GiantReviews,
+}
+
+// Tests ask for shorter periods and smaller giants.
+pub fn Shuffler.new(
+  timeline: Timeline,
+  min_reviews: Size = min_period_reviews,
+  giant_size: Size = min_giant_reviews,
+) -> Shuffler {
+  require giant_size > row_size
+
+  giants_end = timeline.layout.end_of(giant_size)
+  var giant_reviews = GiantReviews()
+  for review, slot in timeline.real.slots {
+    if slot < giants_end {
+      giant_reviews.add((timeline.layout.owner(slot).rank, timeline.products[review]))
     }
   }
 
-  ends.push(reviews.size)
-  Periods { reviews, ends }
+  Shuffler {
+    timeline,
+    period_ends: period_ends(timeline.times, min_reviews),
+    with_shared_codes: ByProduct.new(timeline, timeline.codes.first_shared),
+    giants_end,
+    giant_reviews,
+  }
 }
 
-// Returns a new author for each of the timeline's reviews. It's a Fisher-Yates shuffle of each
-// period, which skips any swap that would have someone review a product twice.
-pub fn shuffled_authors(timeline: Timeline, periods: Periods, edit rng: random.Rng) -> List<u32> {
-  // Each product's reviews are a fixed range of this list, so they keep their number too.
-  claim result.size == timeline.authors.size
-  claim is_permutation(result, timeline.authors)
+// A Fisher-Yates shuffle of each period, which skips any swap that would have someone review a
+// product twice.
+pub fn Shuffler.shuffle(self, edit rng: random.Rng) -> History {
+  // Each review keeps its product and each slot its owner, so nobody's count changes.
+  tested claim is_permutation(result.slots, @timeline.real.slots)
 
-  var authors = copy timeline.authors, seen = Seen.new(timeline.authors.size)
-  for review, author in authors { seen.add(author, timeline.products[review]) }
-
-  var start = 0, partners = [u32(0); batch_size]
-  for end in periods.ends {
-    for at in start..end by batch_size {
-      batch = periods.reviews[at..min(at + batch_size, end)]
-      for k in 0..batch.size { partners[k] = periods.reviews[rng.between(start, at + k)] }
-      for k, review in batch {
-        seen.prefetch(authors[review], timeline.products[partners[k]])
-        seen.prefetch(authors[partners[k]], timeline.products[review])
-      }
-
-      for k, review in batch {
-        swap_if_allowed(timeline, edit authors, edit seen, review, partners[k])
-      }
-    }
-
+  var history = copy @timeline.real, giant_reviews = copy @giant_reviews, start: Size = 0
+  for end in @period_ends {
+    @shuffle_period(
+      edit history.slots,
+      edit history.codes,
+      edit giant_reviews,
+      start,
+      end,
+      edit rng,
+    )
     start = end
   }
 
-  authors
+  history
 }
 
-inline fn swap_if_allowed(
-  timeline: Timeline,
-  edit authors: [u32],
-  edit seen: Seen,
-  first: u32,
-  second: u32,
-) {
-  claim is_permutation(authors, old authors)
+// A swap would spend most of its time waiting for memory. So its partner is drawn this many swaps
+// ahead, and halfway from there the two authors' rows are fetched.
+const lead = 64
 
-  (a, a_product) = (authors[first], timeline.products[first])
-  (b, b_product) = (authors[second], timeline.products[second])
-  if a_product != b_product {
-    if seen.may_have(a, b_product) and has_reviewed(timeline, authors, a, b_product) { return }
-    if seen.may_have(b, a_product) and has_reviewed(timeline, authors, b, a_product) { return }
+simd fn Shuffler.shuffle_period(
+  self,
+  edit slots: [u32],
+  edit codes: [Code],
+  edit giant_reviews: GiantReviews,
+  start: Size,
+  end: Size,
+  edit rng: random.Rng,
+) {
+  require start <= end <= slots.size
+
+  simd512.enable()
+  layout = @timeline.layout
+  long_end = layout.end_of(row_size + 1)
+  var partners = [u32(0); lead]
+  for review in start..min(start + lead, end) {
+    partners[review % lead] = u32(rng.between(start, review))
   }
 
-  authors.swap(first, second)
-  seen.add(a, b_product)
-  seen.add(b, a_product)
+  for review in start..end {
+    partner = partners[review % lead]
+    if review + lead < end {
+      drawn = rng.between(start, review + lead)
+      partners[review % lead] = u32(drawn)
+      slots.prefetch(drawn)
+
+      soon = review + lead / 2
+      codes.prefetch(slots[soon])
+      codes.prefetch(slots[partners[soon % lead]])
+    }
+
+    (a, b) = (slots[review], slots[partner])
+    (a_code, b_code) = (codes[a], codes[b])
+    var may_repeat = row_has(codes, a, b_code) | row_has(codes, b, a_code)
+    if min(a, b) < long_end {
+      (long, short) = (min(a, b), max(a, b))
+      may_repeat |= long < @giants_end
+        or run_has(codes, layout.first_in_row(long), codes[short])
+        or (short < long_end and run_has(codes, layout.first_in_row(short), codes[long]))
+    }
+
+    if may_repeat and not @approve(slots, codes, edit giant_reviews, review, partner) { continue }
+    slots.swap(review, partner)
+    (codes[a], codes[b]) = (b_code, a_code)
+  }
 }
 
-simd fn has_reviewed(timeline: Timeline, authors: [u32], reviewer: u32, product: Size) -> Bool {
+// Looks at the whole row that a slot is in, whoever owns the rest of it.
+inline fn row_has(codes: [Code], slot: u32, code: Code) -> Bool {
+  row = codes.chunk(slot / row_size, row_size)
+  var found: u32 = 0
+  for k in 0..row_size {
+    found |= if row[k] == code { u32(1) << k } else { 0 }
+  }
+
+  found != 0
+}
+
+inline fn run_has(codes: [Code], owner: Owner, code: Code) -> Bool {
   var is_found = false
-  for author in authors[timeline.product_starts[product]..timeline.product_starts[product + 1]] {
-    is_found |= author == reviewer
+  for slot in owner.start..owner.start + owner.count by row_size {
+    is_found |= row_has(codes, slot, code)
   }
 
   is_found
 }
 
-// A Bloom filter of every product that each reviewer has had so far. It usually saves us from
-// searching a product's authors.
-type Seen { words: List<u64> }
+// Says whether two reviews may swap authors. If so, it notes the swap in `giant_reviews`.
+fn Shuffler.approve(
+  self,
+  slots: [u32],
+  codes: [Code],
+  edit giant_reviews: GiantReviews,
+  first: Size,
+  second: Size,
+) -> Bool {
+  hint.no_inline()
+  (a, a_product) = (@timeline.layout.owner(slots[first]), @timeline.products[first])
+  (b, b_product) = (@timeline.layout.owner(slots[second]), @timeline.products[second])
+  if a_product == b_product { return true }
+  if @has_reviewed(slots, codes, giant_reviews, a, b_product) { return false }
+  if @has_reviewed(slots, codes, giant_reviews, b, a_product) { return false }
 
-fn Seen.new(review_count: Size) -> Seen {
-  Seen { words: List.filled(review_count / 4 + 1, u64(0)) }
+  for (owner, lost, gained) in [(a, a_product, b_product), (b, b_product, a_product)] {
+    if owner.start < @giants_end {
+      _ = giant_reviews.swap_remove((owner.rank, lost))
+      giant_reviews.add((owner.rank, gained))
+    }
+  }
+
+  true
 }
 
-inline fn Seen.add(edit self, reviewer: u32, product: u32) {
-  (word, bits) = @place(reviewer, product)
-  @words[word] |= bits
-}
+fn Shuffler.has_reviewed(
+  self,
+  slots: [u32],
+  codes: [Code],
+  giant_reviews: GiantReviews,
+  owner: Owner,
+  product: u32,
+) -> Bool {
+  if owner.start < @giants_end { return giant_reviews.has((owner.rank, product)) }
 
-inline fn Seen.may_have(self, reviewer: u32, product: u32) -> Bool {
-  (word, bits) = @place(reviewer, product)
-  (@words[word] & bits) == bits
-}
-
-inline fn Seen.prefetch(self, reviewer: u32, product: u32) {
-  @words.prefetch(@place(reviewer, product).0)
-}
-
-inline fn Seen.place(self, reviewer: u32, product: u32) -> (Int, u64) {
-  hash = splitmix.mix((u64(reviewer) << 32) | product)
-  bits = (u64(1) << (hash & 63)) | (u64(1) << ((hash >> 6) & 63)) | (u64(1) << ((hash >> 12) & 63))
-  (Int(hash.mul_high(u64(@words.size))), bits)
+  code = @timeline.codes.of_product[product]
+  if not codes[owner.start..owner.start + owner.count].has(code) { return false }
+  not @timeline.codes.is_shared(code)
+    or @with_shared_codes.of(product).any(review => owner.has(slots[review]))
 }

@@ -1,12 +1,21 @@
+import ./codes { no_code }
+import ./plain
 import ./samples { Row }
 
 const day = 86_400
 
-fn timeline_of(rows: [Row]) -> Timeline { Timeline.new(samples.records_of(rows), Int.max_value()) }
+fn timeline_of(rows: [Row], max_codes: Code = no_code) -> Timeline {
+  Timeline.new(samples.records_of(rows), Int.max_value(), max_codes)
+}
+
+fn authors_in(timeline: Timeline, history: History) -> List<u32> {
+  history.slots.map(slot => timeline.layout.owner(slot).rank)
+}
 
 // Returns how many different products each reviewer has, and how many different reviewers each
 // product has. So a shuffle that repeats a review comes up short.
-fn distinct_counts(timeline: Timeline, authors: [u32]) -> (Map<u32, Int>, Map<u32, Int>) {
+fn distinct_counts(timeline: Timeline, history: History) -> (Map<u32, Int>, Map<u32, Int>) {
+  authors = authors_in(timeline, history)
   var by_reviewer = Map<u32, Int>(), by_product = Map<u32, Int>()
   for (author, product) in Set.of(
     List.filled_by(authors.size, i => (authors[i], timeline.products[i]))
@@ -21,16 +30,29 @@ fn distinct_counts(timeline: Timeline, authors: [u32]) -> (Map<u32, Int>, Map<u3
 test "a shuffle keeps every reviewer's and every product's count" (seed: u32, size: u8, least: u8) {
   timeline = timeline_of(samples.crowded_shop(seed, 2 * Int(size), 4 * day))
   var rng = random.new(seed)
-  authors = shuffled_authors(timeline, Periods.new(timeline.times, least), edit rng)
-  expect distinct_counts(timeline, authors) == distinct_counts(timeline, timeline.authors)
+  history = Shuffler.new(timeline, least).shuffle(edit rng)
+  expect distinct_counts(timeline, history) == distinct_counts(timeline, timeline.real)
+}
+
+// Some reviewers here have runs of several rows, and may be giants. Codes may be shared.
+test "a shuffle is the plain version's" (seed: u32, size: u8, least: u8, codes: u8, giants: u8) {
+  rows = samples.lopsided_shop(seed, 2 * Int(size), 4 * day)
+  input = samples.records_of(rows)
+  timeline = Timeline.new(input, Int.max_value(), 1 + u16(codes))
+  var rng = random.new(seed), plain_rng = random.new(seed)
+  history = Shuffler.new(timeline, least, row_size + 1 + giants / 2).shuffle(edit rng)
+  expected = plain.History.new(rows, Int.max_value()).shuffled(least, edit plain_rng)
+  expect authors_in(timeline, history).map(rank => input.reviewers[timeline.reviewers[rank]])
+    == expected.reviews.map(row => row.reviewer)
+  expect history.slots.map(slot => history.codes[slot])
+    == timeline.products.map(product => timeline.codes.of_product[product])
 }
 
 test "a period lasts a day, has enough reviews and doesn't split a tie" {
-  expect Periods.new([0, 1, day - 1, day, 2 * day], 1).ends == [3, 4, 5]
-  expect Periods.new([0, day, 2 * day, 3 * day, 4 * day], 2).ends == [2, 5]
-  expect Periods.new([0, day, day, 2 * day, 3 * day], 2).ends == [3, 5]
-  expect Periods.new([day, 0], 1).reviews == [1, 0]
-  expect Periods.new([]).ends == [0]
+  expect period_ends([0, 1, day - 1, day, 2 * day], 1) == [3, 4, 5]
+  expect period_ends([0, day, 2 * day, 3 * day, 4 * day], 2) == [2, 5]
+  expect period_ends([0, day, day, 2 * day, 3 * day], 2) == [3, 5]
+  expect period_ends([], 500) == [0]
 }
 
 test "reviewers stay in their own periods, and every order there is equally likely" {
@@ -40,29 +62,31 @@ test "reviewers stay in their own periods, and every order there is equally like
     time: i / 3 * day,
   }))
 
-  periods = Periods.new(timeline.times, 1)
+  shuffler = Shuffler.new(timeline, 1)
   var rng = random.new(1), seen = Map<List<u32>, Int>()
   for _ in 0..3600 {
-    seen.increment(shuffled_authors(timeline, periods, edit rng))
+    seen.increment(authors_in(timeline, shuffler.shuffle(edit rng)))
   }
 
   expect seen.size == 6 * 6
   for authors, count in seen {
-    expect authors[..3].sorted() == [0, 1, 2] and 60 < count < 140
+    expect authors[..3].sorted() == authors_in(timeline, timeline.real)[..3].sorted()
+    expect 60 < count < 140
   }
 }
 
-test "a false alarm from the filter doesn't stop a swap, and a repeated product does" {
-  timeline = timeline_of([
+test "a shared code doesn't stop a swap, and a repeated product does" {
+  rows = [
     Row { reviewer: "ann", product: "hat", time: 0 },
     Row { reviewer: "ann", product: "mug", time: 0 },
     Row { reviewer: "bob", product: "mug", time: 1 },
-    Row { reviewer: "cat", product: "pen", time: 0 },
-  ])
-  var authors = copy timeline.authors, seen = Seen { words: [0xffff_ffff_ffff_ffff] }
-  swap_if_allowed(timeline, edit authors, edit seen, 0, 2)
-  swap_if_allowed(timeline, edit authors, edit seen, 2, 0)
-  expect authors == [0, 0, 1, 2]
-  swap_if_allowed(timeline, edit authors, edit seen, 0, 3)
-  expect authors == [2, 0, 1, 0]
+    Row { reviewer: "cat", product: "pen", time: 2 },
+  ]
+  timeline = timeline_of(rows, 1)
+  shuffler = Shuffler.new(timeline)
+  real = timeline.real
+  var no_giants = GiantReviews()
+  expect not shuffler.approve(real.slots, real.codes, edit no_giants, 0, 2)
+  expect not shuffler.approve(real.slots, real.codes, edit no_giants, 2, 0)
+  expect shuffler.approve(real.slots, real.codes, edit no_giants, 0, 3)
 }

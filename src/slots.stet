@@ -28,6 +28,8 @@ pub type Layout {
   rows: List<Owner> = [],  // the first owner in each row
 }
 
+pub fn Layout.new() -> Layout { Layout {} }
+
 // Adds `size` reviewers who have `count` slots each, which has to be fewer than those before them.
 pub fn Layout.add_class(edit self, count: u32, size: u32) {
   require count > 0

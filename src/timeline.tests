@@ -11,8 +11,9 @@ test "bestsellers are left out, and the busiest reviewer comes first" {
     """)
   timeline = Timeline.new(input, 3)
   expect timeline.rarities == [0, 100, 200]
-  expect timeline.products == [1, 1, 2] and timeline.product_starts == [0, 0, 2, 3]
-  expect timeline.times == [10, 20, 30]
-  expect timeline.authors == [0, 1, 0]
-  expect timeline.reviewers == [2, 1] and timeline.review_counts == [2, 1]
+  expect timeline.products == [1, 1, 2] and timeline.times == [10, 20, 30]
+  expect timeline.real.slots.map(slot => timeline.layout.owner(slot).rank) == [0, 1, 0]
+  expect timeline.real.slots.map(slot => timeline.real.codes[slot]) == [0, 0, 1]
+  expect timeline.reviewers == [2, 1]
+  expect timeline.layout.classes.map(class => (class.count, class.size)) == [(2, 1), (1, 1)]
 }
