@@ -1,0 +1,138 @@
+// Scores every pair of reviewers that has enough in common, in a real or a shuffled history.
+//
+// Almost all pairs share too little to have a score, and are ruled out without being visited. A
+// review's *crowd* is the reviews of the same product that are within the window of it. If a pair
+// shares `min_shared` products, each is in that many of the other's crowds. So a reviewer can pass
+// over their `min_shared - 2` largest crowds, and will still meet every such partner twice. Only
+// those who are met twice have their lists intersected.
+import parallel
+import ./intersect { Match }
+import ./pairs { Criteria, Pair, ReviewLists, Scoreboard }
+import ./records { UnixTime }
+import ./slots { Owner }
+import ./timeline { ByProduct, History, Timeline }
+
+// The reviewers are dealt into this many parts, which are searched in parallel.
+const part_count = 8
+
+// Adds each pair that has at least `min_shared` products with some weight.
+pub fn search(timeline: Timeline, history: History, criteria: Criteria, edit board: Scoreboard) {
+  index = Index.new(timeline, history, criteria)
+  blank = Scoreboard { bars: board.bars, is_real: board.is_real }
+  parts = parallel.filled_by(part_count, part => {
+    var found = copy blank, searcher = Search.new(index), matches = List<Match>()
+    for quieter in part..index.owners.size by part_count {
+      searcher.find_candidates(index, quieter)
+      for busier in searcher.candidates {
+        score = index.lists.score(quieter, busier, timeline.rarities, criteria, edit matches)
+          else continue
+        found.add(Pair { busier: index.owners[busier], quieter: index.owners[quieter], score })
+      }
+    }
+
+    found
+  })
+
+  for part in take parts { board.merge(part) }
+}
+
+// A review's crowd is a range of `Index.crowds`.
+data Entry { crowd_start: u32, crowd_end: u32 }
+
+// A history, arranged for the search. It only has the reviewers with at least `min_shared` reviews.
+type Index {
+  criteria: Criteria,
+  owners: List<Owner>,
+  lists: ReviewLists,
+  entries: List<Entry>,  // There's one for each review in `lists`.
+  crowds: List<u32>,     // The reviews' authors, in order of product and then time.
+}
+
+fn Index.new(timeline: Timeline, history: History, criteria: Criteria) -> Index {
+  var owners = List<Owner>(), starts: List<u32> = [0], total: u32 = 0
+  for class in timeline.layout.classes_from(criteria.min_shared) {
+    for i in 0..class.size {
+      owners.push(class.owner(i))
+      total += class.count
+      starts.push(total)
+    }
+  }
+
+  reviews = ByProduct.new(timeline, 0)
+  slots_end = timeline.layout.end_of(criteria.min_shared)
+  var products = List.filled(total, u32(0)), next = copy starts
+  var list_times = List<UnixTime>.filled(total, 0)
+  var entries = List.filled(total, Entry { crowd_start: 0, crowd_end: 0 })
+  var crowds = List<u32>(), times = List<UnixTime>()
+  for product in 0..timeline.rarities.size {
+    first = crowds.size
+    times.clear()
+    for review in reviews.of(product) {
+      if history.slots[review] < slots_end {
+        crowds.push(timeline.layout.owner(history.slots[review]).rank)
+        times.push(timeline.times[review])
+      }
+    }
+
+    // The products come in order, so each reviewer's list is sorted as it fills.
+    var low = 0, high = 0
+    for i, time in times {
+      while time - times[low] >= criteria.window { low += 1 }
+      while high < times.size and times[high] - time < criteria.window { high += 1 }
+
+      edit at = next[crowds[first + i]]
+      products[at] = u32(product)
+      list_times[at] = time
+      entries[at] = Entry { crowd_start: u32(first + low), crowd_end: u32(first + high) }
+      at += 1
+    }
+  }
+
+  lists = ReviewLists { starts, products, times: list_times }
+  Index { criteria, owners, lists, entries, crowds }
+}
+
+fn Index.entries_of(self, reviewer: Size) -> [Entry] {
+  @entries[@lists.starts[reviewer]..@lists.starts[reviewer + 1]]
+}
+
+// One thread's scratch space. A mark says how often a reviewer has been met, counting up from
+// `unmet`. That rises with each search, so that the marks seldom have to be cleared. They're bytes
+// because the search is limited by how many of them fit in the cache.
+type Search { marks: List<u8>, unmet: u8 = 0, crowds: List<Entry> = [], candidates: List<u32> = [] }
+
+fn Search.new(index: Index) -> Search { Search { marks: List.filled(index.owners.size, u8(0)) } }
+
+// Sets `candidates` to the busier reviewers who might have a score with this one.
+fn Search.find_candidates(edit self, index: Index, reviewer: Size) {
+  @crowds.clear()
+  @crowds.extend(index.entries_of(reviewer))
+  @crowds.sort_by(entry => entry.crowd_end - entry.crowd_start)
+  @crowds.truncate(@crowds.size - (index.criteria.min_shared - 2))
+  for entry in @crowds { index.crowds.prefetch(entry.crowd_start) }
+
+  if @unmet > 255 - 2 {
+    @marks.fill(0)
+    @unmet = 0
+  }
+
+  met_once = @unmet + 1
+  met_twice = @unmet + 2
+  @unmet = met_twice
+
+  edit marks = @marks[..]
+  @candidates.clear()
+  for entry in @crowds {
+    for other in index.crowds[entry.crowd_start..entry.crowd_end] {
+      edit mark = marks[other]
+      if mark < met_once {
+        mark = met_once
+      } else if mark == met_once {
+        mark = met_twice
+        if other < reviewer { @candidates.push(other) }
+      }
+    }
+  }
+
+  for other in @candidates { index.lists.products.prefetch(index.lists.starts[other]) }
+}
