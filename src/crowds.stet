@@ -36,6 +36,22 @@ pub fn search(timeline: Timeline, history: History, criteria: Criteria, edit boa
   for part in take parts { board.merge(part) }
 }
 
+// Roughly how many reviewers a search meets, counting each meeting once.
+pub fn total_size(timeline: Timeline, window: Int) -> Int {
+  var recent = List.filled(timeline.rarities.size, u32(0)), oldest: Size = 0, total = 0
+  for review, product in timeline.products {
+    while timeline.times[review] - timeline.times[oldest] >= window {
+      recent[timeline.products[oldest]] -= 1
+      oldest += 1
+    }
+
+    total += recent[product]
+    recent[product] += 1
+  }
+
+  total
+}
+
 // A review's crowd is a range of `Index.crowds`.
 data Entry { crowd_start: u32, crowd_end: u32 }
 

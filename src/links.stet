@@ -3,9 +3,10 @@
 import parallel
 import random
 import ./crowds
+import ./overlaps { Budget }
 import ./pairs { Bars, Criteria, Scoreboard }
 import ./shuffle { Shuffler }
-import ./timeline { Timeline }
+import ./timeline { History, Timeline }
 
 pub type ShuffleCount = Int where it >= 1
 
@@ -18,28 +19,66 @@ pub fn find(
   criteria: Criteria,
   shuffles: ShuffleCount,
   seed: Int,
+  histories_at_once: Int = 4,
 ) -> List<Link> {
   shuffler = Shuffler.new(timeline)
-  chance = parallel.fold(
-    shuffles,
-    shuffle_part_count,
-    Scoreboard { bars: Bars.new(), is_real: false },
-    (edit board, i) => {
-      var rng = random.stream(seed, i)
-      crowds.search(timeline, shuffler.shuffle(edit rng), criteria, edit board)
-    },
-    (edit board, take later) => board.merge(later),
+  done = parallel.work_through(
+    Agenda { shuffles },
+    histories_at_once,
+    next: (edit agenda) => agenda.next(),
+    run: (take job) => run(shuffler, timeline, criteria, seed, job),
+    finish: (edit agenda, take job) => agenda.finish(job),
   )
 
-  var real = Scoreboard { bars: chance.bars, is_real: true }
-  crowds.search(timeline, timeline.real, criteria, edit real)
-  found = real.kept.map(pair => {
+  bars = done.board.bars
+  var found = done.board.kept.filter(pair => pair.score > bars.of(pair)).map(pair => {
     (a, b) = (timeline.reviewers[pair.busier.rank], timeline.reviewers[pair.quieter.rank])
-    Link { first: min(a, b), second: max(a, b), score: pair.score, bar: real.bars.of(pair) }
+    Link { first: min(a, b), second: max(a, b), score: pair.score, bar: bars.of(pair) }
   })
 
-  found.sorted_by(link => (link.first, link.second))
+  found.sort_by(link => (link.first, link.second))
+  found.dedup()
+  found
 }
 
-// At most this many shuffled histories are in memory at once.
-const shuffle_part_count = 20
+// The search of one history. It starts with the bars as they stand, which may still rise, so the
+// order in which jobs finish only changes how much work they can skip.
+data Job { shuffle: Int, board: Scoreboard, is_by_crowds: Bool }
+
+type Agenda {
+  shuffles: Int,
+  started: Int = 0,
+  finished: Int = 0,
+  board: Scoreboard = Scoreboard { bars: Bars.new(), is_real: false },
+  is_by_crowds: Bool = false,  // Once one job has had to search by crowds, the rest do.
+}
+
+// The real history comes last. It waits for some bars, or it would keep every pair that it scored.
+fn Agenda.next(edit self) -> Job? {
+  is_real = @started == @shuffles
+  if @started > @shuffles or (is_real and @finished == 0) { return none }
+  @started += 1
+  board = Scoreboard { bars: @board.bars, is_real }
+  Job { shuffle: @started - 1, board, is_by_crowds: @is_by_crowds }
+}
+
+fn Agenda.finish(edit self, take job: Job) {
+  @finished += 1
+  @is_by_crowds |= job.is_by_crowds
+  @board.merge(take job.board)
+}
+
+fn run(
+  shuffler: Shuffler,
+  timeline: Timeline,
+  criteria: Criteria,
+  seed: Int,
+  take job: Job,
+) -> Job {
+  var rng = random.stream(seed, job.shuffle), budget = Budget.new(timeline, criteria)
+  var history = if job.board.is_real { copy timeline.real } else { shuffler.shuffle(edit rng) }
+  job.is_by_crowds = job.is_by_crowds
+    or not overlaps.search(timeline, edit history, criteria, edit budget, edit job.board)
+  if job.is_by_crowds { crowds.search(timeline, history, criteria, edit job.board) }
+  job
+}

@@ -63,3 +63,15 @@ test "a festival has the plain version's links" {
   rules = Rules { window: 72 * hour, min_shared: each(2, 3), bestseller_size: each(100, 9999) }
   expect expect_plain_links(rows, rules, 2, 7) >= 10
 }
+
+test "a shop that's searched by crowds has the plain version's links" {
+  rows = List.filled_by(40 * 20, i => Row {
+    reviewer: "r{i / 20}",
+    product: "p{i % 20}",
+    time: i * day,
+  })
+    + samples.ring("other", 99, ["other"])
+    + samples.ring("ring", 3, samples.items(0, 4))
+  rules = Rules { window: day, min_shared: 3, bestseller_size: 999 }
+  expect expect_plain_links(rows, rules, 3, 1) == 3
+}

@@ -4,13 +4,14 @@
 import parallel
 import ./codes { Code, Codes, no_code }
 import ./records { Records, UnixTime }
-import ./slots { Layout }
+import ./slots { Layout, row_size }
 import ./weights { Rarity }
 
 // Says who wrote each of a timeline's reviews, whether really or after a shuffle.
 pub data History {
-  slots: List<u32>,   // For each review, this has one of its author's slots.
-  codes: List<Code>,  // For each slot, this has the code of its review's product.
+  slots: List<u32>,  // For each review, this has one of its author's slots.
+  // For each slot, this has the code of its review's product, and then a spare row.
+  codes: List<Code>,
 }
 
 pub type Timeline {
@@ -53,7 +54,7 @@ pub fn Timeline.new(input: Records, bestseller_size: Int, max_codes: Code = no_c
     for i, reviewer in same { next_slots[reviewer] = class.owner(u32(i)).start }
   }
 
-  var items = List<Item>(), slot_codes = List.filled(layout.slot_count(), no_code)
+  var items = List<Item>(), slot_codes = List.filled(layout.slot_count() + row_size, no_code)
   for review in input.reviews {
     if rarities[review.product] == 0 { continue }
     edit slot = next_slots[review.reviewer]
