@@ -38,9 +38,10 @@ pub fn search(timeline: Timeline, history: History, criteria: Criteria, edit boa
 
 // Roughly how many reviewers a search meets, counting each meeting once.
 pub fn total_size(timeline: Timeline, window: Int) -> Int {
+  times = timeline.times.of_each_review()
   var recent = List.filled(timeline.rarities.size, u32(0)), oldest: Size = 0, total = 0
   for review, product in timeline.products {
-    while timeline.times[review] - timeline.times[oldest] >= window {
+    while times[review] - times[oldest] >= window {
       recent[timeline.products[oldest]] -= 1
       oldest += 1
     }
@@ -75,6 +76,7 @@ fn Index.new(timeline: Timeline, history: History, criteria: Criteria) -> Index 
   }
 
   reviews = ByProduct.new(timeline, 0)
+  review_times = timeline.times.of_each_review()
   slots_end = timeline.layout.end_of(criteria.min_shared)
   var products = List.filled(total, u32(0)), next = copy starts
   var list_times = List<UnixTime>.filled(total, 0)
@@ -86,7 +88,7 @@ fn Index.new(timeline: Timeline, history: History, criteria: Criteria) -> Index 
     for review in reviews.of(product) {
       if history.slots[review] < slots_end {
         crowds.push(timeline.layout.owner(history.slots[review]).rank)
-        times.push(timeline.times[review])
+        times.push(review_times[review])
       }
     }
 

@@ -5,22 +5,27 @@ import random
 import ./crowds
 import ./overlaps { Budget }
 import ./pairs { Bars, Criteria, Scoreboard }
+import ./records { Records }
 import ./shuffle { Shuffler }
 import ./timeline { History, Timeline }
 
 pub type ShuffleCount = Int where it >= 1
 
-// The reviewers are numbered as in `Records`.
+// The reviewers are numbered by their places in `Links.reviewers`.
 pub data Link { first: u32, second: u32, score: Int, bar: Int } where first < second and score > bar
 
-// Returns the links, in order of their reviewers.
+// `reviewers` has the number in `Records` of everyone who has a link, in order of their names. The
+// links are in order of their reviewers.
+pub data Links { reviewers: List<u32>, all: List<Link> }
+
 pub fn find(
+  input: Records,
   timeline: Timeline,
   criteria: Criteria,
   shuffles: ShuffleCount,
   seed: Int,
   histories_at_once: Int = 4,
-) -> List<Link> {
+) -> Links {
   shuffler = Shuffler.new(timeline)
   done = parallel.work_through(
     Agenda { shuffles },
@@ -31,14 +36,24 @@ pub fn find(
   )
 
   bars = done.board.bars
-  var found = done.board.kept.filter(pair => pair.score > bars.of(pair)).map(pair => {
-    (a, b) = (timeline.reviewers[pair.busier.rank], timeline.reviewers[pair.quieter.rank])
+  linked = done.board.kept.filter(pair => pair.score > bars.of(pair))
+  var numbers = Map<u32, u32>()
+  for pair in linked {
+    (numbers[pair.busier.rank], numbers[pair.quieter.rank]) = (0, 0)
+  }
+
+  ranks = numbers.keys().sorted_by(rank => input.name_of(timeline.reviewers[rank]))
+  for number, rank in ranks { numbers[rank] = u32(number) }
+
+  var all = linked.map(pair => {
+    a = numbers.get(pair.busier.rank) else panic("everyone with a link has a number")
+    b = numbers.get(pair.quieter.rank) else panic("everyone with a link has a number")
     Link { first: min(a, b), second: max(a, b), score: pair.score, bar: bars.of(pair) }
   })
 
-  found.sort_by(link => (link.first, link.second))
-  found.dedup()
-  found
+  all.sort_by_int(link => link.first * ranks.size + link.second)
+  all.dedup()
+  Links { reviewers: ranks.map(rank => timeline.reviewers[rank]), all }
 }
 
 // The search of one history. It starts with the bars as they stand, which may still rise, so the

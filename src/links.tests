@@ -11,9 +11,17 @@ fn added_links(rows: [Row]) -> List<(Text, Text)> {
 
 fn linked_names(rows: [Row]) -> List<(Text, Text)> {
   input = samples.records_of(rows)
-  timeline = Timeline.new(input, 100)
-  find(timeline, usual, 19, 1)
-    .map(link => (input.reviewers[link.first], input.reviewers[link.second]))
+  named(input, find(input, Timeline.new(input, 100), usual, 19, 1))
+    .map(((pair, _)) => (pair.first, pair.second))
+}
+
+// Returns each link with its bar.
+fn named(input: Records, found: Links) -> List<(Scored, Int)> {
+  found.all.map(link => {
+    first = input.name_of(found.reviewers[link.first])
+    second = input.name_of(found.reviewers[link.second])
+    (Scored { first, second, score: link.score }, link.bar)
+  })
 }
 
 test "a ring's pairs are linked, and none of them to a shopper" {
@@ -43,11 +51,8 @@ test "a score that only ties with a shuffled one isn't a link" {
 fn expect_plain_links(rows: [Row], rules: Rules, shuffles: ShuffleCount, seed: Int) -> Size {
   input = samples.records_of(rows)
   criteria = Criteria { window: rules.window, min_shared: rules.min_shared }
-  found = find(Timeline.new(input, rules.bestseller_size), criteria, shuffles, seed).map(link => {
-    (first, second) = (input.reviewers[link.first], input.reviewers[link.second])
-    (Scored { first, second, score: link.score }, link.bar)
-  })
-
+  timeline = Timeline.new(input, rules.bestseller_size)
+  found = named(input, find(input, timeline, criteria, shuffles, seed))
   expect found == plain.links(rows, rules, shuffles, seed)
   found.size
 }

@@ -8,6 +8,7 @@ import system
 import ./groups
 import ./links
 import ./pairs
+import ./reading
 import ./records
 import ./render
 import ./report
@@ -50,12 +51,12 @@ type Failure = bad_input(Text) | read_failed(Text) | write_failed(Text)
 fn read_records(file: cli.FileOrDash) -> records.Records {
   bytes = io.reader_or_stdin(file.path()).read_all() catch e { fail Failure.read_failed("{e}") }
   text = bytes.utf8() else fail Failure.bad_input("the input isn't UTF-8")
-  records.parse(text) catch e { fail Failure.bad_input("line {e.line}: {e.reason}") }
+  reading.parse(text, workers: 4) catch e { fail Failure.bad_input("line {e.line}: {e.reason}") }
 }
 
 fn run(options: Options) {
   input = read_records(options.file)
-  findings = report.build(input, options.settings(input.reviewers.size))
+  findings = report.build(input, options.settings(input.reviewer_count), 4)
   output = if options.json { json.encode(findings) + "\n" } else { render.text(findings) }
   io.with_stdout(printer => printer(output)) catch e {
     fail Failure.write_failed("the output is incomplete: {e.text()}")

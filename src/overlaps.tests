@@ -2,15 +2,10 @@ import random
 import ./codes { no_code }
 import ./pairs { Pair }
 import ./plain { Rules, Scored }
-import ./records { Records }
 import ./samples { Row, day }
 import ./slots { Owner }
 
 fn endless_budget(timeline: Timeline) -> Budget { Budget { timeline, window: 1, steps: 1 << 60 } }
-
-fn name_of(input: Records, timeline: Timeline, owner: Owner) -> Text {
-  input.reviewers[timeline.reviewers[owner.rank]]
-}
 
 fn pair_of(counts: Map<Text, Int>, scored: Scored) -> Pair {
   owners = [scored.first, scored.second]
@@ -41,12 +36,7 @@ fn expect_plain_pairs(rows: [Row], rules: Rules, max_codes: Code, sample: Int) -
   expect search(timeline, edit history, criteria, edit budget, edit real)
   expect shuffled.bars == all_bars.bars
 
-  var found = real.kept
-    .map(pair => {
-      (a, b) = (name_of(input, timeline, pair.busier), name_of(input, timeline, pair.quieter))
-      Scored { first: min(a, b), second: max(a, b), score: pair.score }
-    })
-    .sorted_by(pair => (pair.first[..], pair.second[..]))
+  var found = samples.named(real.kept, input, timeline)
   found.dedup()
   expect found == all.filter(scored => scored.score > some_bars.bars.of(pair_of(counts, scored)))
   found.size

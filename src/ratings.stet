@@ -26,8 +26,8 @@ pub fn Tally.average(self) -> Average? {
 
 // One product's reviews, split by the group that wrote them.
 pub type Split {
-  pub readonly all: Tally = Tally {},
-  pub readonly outside_groups: Tally = Tally {},
+  pub readonly all: Tally,
+  pub readonly outside_groups: Tally,
   pub readonly by_group: Map<u32, Tally> = Map(),
 }
 
@@ -36,32 +36,37 @@ pub fn Split.without(self, group: u32) -> Tally {
   Tally { reviews: @all.reviews - removed.reviews, stars: @all.stars - removed.stars }
 }
 
-// `group_of` has an item for each reviewer. It takes one pass however many groups there are, since
-// a bestseller may have a million reviews, and some from every group.
-pub fn split(reviews: [Review], group_of: [u32?]) -> Split {
-  require every review in reviews { review.reviewer < group_of.size }
-  claim result.all.reviews == reviews.size
-    and result.all.stars == reviews.sum(review => Int(review.stars))
-  claim result.outside_groups.reviews == reviews.count(review => group_of[review.reviewer] is none)
+// A bestseller may have a million reviews, so this only goes through those that members wrote.
+// `group_of` has an item for each reviewer.
+pub fn split(all: Tally, by_members: [Review], group_of: [u32?]) -> Split {
+  require every review in by_members { review.reviewer < group_of.size }
+  claim result.all == all
+  claim result.outside_groups.reviews
+    == all.reviews - by_members.count(review => group_of[review.reviewer] is not none)
   claim result.outside_groups.stars
-    == reviews.sum(review => if group_of[review.reviewer] is none { Int(review.stars) } else { 0 })
+    == all.stars - by_members.sum(review => if group_of[review.reviewer] is none {
+      0
+    } else {
+      Int(review.stars)
+    })
+
   claim every group: u32 {
-    result.without(group).reviews == reviews.count(review => group_of[review.reviewer] != group)
+    result.without(group).reviews
+        == all.reviews - by_members.count(review => group_of[review.reviewer] == group)
       and result.without(group).stars
-        == reviews.sum(review => if group_of[review.reviewer] != group {
+        == all.stars - by_members.sum(review => if group_of[review.reviewer] == group {
           Int(review.stars)
         } else {
           0
         })
   }
 
-  var totals = Split {}
-  for review in reviews {
-    totals.all.add(review)
+  var totals = Split { all, outside_groups: all }
+  for review in by_members {
     if group_of[review.reviewer] is some(group) {
       totals.by_group.get_or_insert(group, Tally {}).add(review)
-    } else {
-      totals.outside_groups.add(review)
+      totals.outside_groups.reviews -= 1
+      totals.outside_groups.stars -= review.stars
     }
   }
 

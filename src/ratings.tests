@@ -24,7 +24,9 @@ test "a rating without a group has exactly the other reviews" (
     stars: rows[i].1,
   })
 
-  totals = split(reviews, rows.map(row => row.0.map(number => u32(number))))
+  group_of = rows.map(row => row.0.map(number => u32(number)))
+  by_members = reviews.filter(review => group_of[review.reviewer] is not none)
+  totals = split(plain_tally(rows.map(row => row.1)), by_members, group_of)
   expect totals.all == plain_tally(rows.map(row => row.1))
   expect totals.without(group) == plain_tally(rows.filter(row => row.0 != group).map(row => row.1))
   expect totals.outside_groups == plain_tally(rows.filter(row => row.0 is none).map(row => row.1))

@@ -1,137 +1,211 @@
-// Reads review records from CSV, and numbers their reviewers and products.
-import csv
+// The review records, with their reviewers and products numbered.
 import parallel
-import time
+import ./intake { Intake, Page, shard_count }
+import ./names { Hasher, NameList, Numbering }
+import ./ratings { Tally }
 
 pub type Stars = u8 where 1 <= it <= 5
 
 // Seconds since 1970, in the years 0 to 9999.
-pub type UnixTime = Int where -62_167_219_200 <= it <= 253_402_300_799
+pub type UnixTime = Int where earliest_time <= it <= 253_402_300_799
 
-// `reviewer` and `product` are positions in the lists of names in `Records`.
+const earliest_time = -62_167_219_200
+
 pub data Review { reviewer: u32, product: u32, time: UnixTime, stars: Stars }
 
-// Nothing here depends on the order of the input's rows. The names are sorted, and the reviews are
-// in order of product, then time, then reviewer. Nobody has two reviews of one product.
+// A review's time and stars. Of two reviews, the one with the greater stamp counts.
+pub type Stamp = u64 where it < 1 << 48
+
+pub fn stamp(time: UnixTime, stars: Stars) -> Stamp { (u64(time - earliest_time) << 3) | stars }
+
+fn time_of(of: Stamp) -> Int { Int(of >> 3) + earliest_time }
+
+fn stars_of(of: Stamp) -> u8 { u8(of & 7) }
+
+// Products are numbered in order of their names. Reviewers' numbers depend on the hasher and on the
+// order of the rows, so nothing that's reported may. Nobody has two reviews of one product.
 pub type Records {
-  pub readonly reviewers: List<Text>,
-  pub readonly products: List<Text>,
-  pub readonly reviews: List<Review>,
+  pub readonly products: NameList,
+  pub readonly tallies: List<Tally>,  // for each product
+  pub readonly shards: List<Shard>,
+  pub readonly reviewer_count: Size,
   pub readonly replaced_count: Size,  // These were dropped for a later review of the same product.
-  product_starts: List<Int>,
 }
 
-pub fn Records.reviews_of(self, product: Size) -> [Review] {
-  @reviews[@product_starts[product]..@product_starts[product + 1]]
+pub fn Records.review_count(self) -> Int { @tallies.sum(tally => tally.reviews) }
+
+fn Records.shard_of(self, reviewer: u32) -> read Shard {
+  @shards[@shards.partition_point(shard => shard.first_reviewer <= reviewer) - 1]
 }
 
-pub data BadInput { line: Size, reason: Text }
+pub fn Records.name_of(self, reviewer: u32) -> Str {
+  shard = @shard_of(reviewer)
+  shard.names.get(reviewer - shard.first_reviewer)
+}
 
-// Where each of the columns that we read is in a row.
-data Columns { reviewer: Size, product: Size, time: Size, rating: Size }
+// They're in order of product.
+pub fn Records.reviews_by(self, reviewer: u32) -> List<Review> {
+  shard = @shard_of(reviewer)
+  index = reviewer - shard.first_reviewer
+  var reviews = List<Review>()
+  for at in shard.starts[index]..shard.starts[index + 1] {
+    (product, time, stars) = (shard.product(at), shard.time(at), stars_of(shard.stamp(at)))
+    reviews.push(Review { reviewer, product, time, stars })
+  }
 
-pub fn parse(text: Str) -> Records {
-  var reviewers = Numbering {}, products = Numbering {}, reviews = List<Review>()
-  {
-    var reader = csv.named_reader(text, ',')
-    columns = find_columns(reader.names)
-    while reader.next() {
-      row = reader.row
-      line = reader.line
-      reviews.push(Review {
-        reviewer: reviewers.number(parse_name(row[columns.reviewer], "reviewer", line)),
-        product: products.number(parse_name(row[columns.product], "product", line)),
-        time: parse_time(row[columns.time], line),
-        stars: parse_stars(row[columns.rating], line),
+  reviews.sorted_by(review => review.product)
+}
+
+// Some of the reviewers, and their reviews. `starts` says where each one's begin and end.
+pub type Shard {
+  pub readonly first_reviewer: u32 = 0,
+  pub readonly starts: List<u32>,
+  names: NameList,
+  reviews: List<u8>,  // Each is a product in 4 bytes, and a stamp in 6.
+}
+
+const review_bytes = 10
+
+pub fn Shard.reviewer_count(self) -> Size { @names.count() }
+
+pub inline fn Shard.product(self, at: Size) -> u32 { @reviews.load_le32(at * review_bytes) }
+
+pub inline fn Shard.time(self, at: Size) -> Int { time_of(@stamp(at)) }
+
+inline fn Shard.stamp(self, at: Size) -> Stamp { @reviews.load_le64(at * review_bytes + 2) >> 16 }
+
+// The intakes have to have one hasher. The work is shared among `workers` threads.
+pub fn Records.new(take intakes: List<Intake>, workers: Size) -> Records {
+  require intakes.size > 0, workers > 0
+
+  hasher = copy intakes[0].hasher
+  var pages = List.filled_by(shard_count, shard => {
+    List.filled_by(intakes.size, i => intakes[i].take_pages(shard))
+  })
+
+  (products, product_numbers) = number_products(intakes)
+  bounds = List.filled_by(workers + 1, worker => shard_count * worker / workers)
+  parts = parallel.map_parts(edit pages, bounds, (_, edit part) => {
+    var builder = Builder.new(hasher, products.count())
+    for edit shard_pages in part { builder.add_shard(shard_pages.take(), product_numbers) }
+    (take builder.shards, take builder.products, builder.replaced_count)
+  })
+
+  var shards = List<Shard>(), tallies = List.filled(products.count(), Tally {})
+  var reviewer_count: u32 = 0, replaced_count = 0
+  for (part_shards, part_products, part_replaced) in take parts {
+    shards.append(part_shards)
+    replaced_count += part_replaced
+    for i, edit tally in tallies {
+      tally.reviews += part_products[i].reviews
+      tally.stars += part_products[i].stars
+    }
+  }
+
+  for edit shard in shards {
+    shard.first_reviewer = reviewer_count
+    reviewer_count += u32(shard.reviewer_count())
+  }
+
+  Records { products, tallies, shards, reviewer_count, replaced_count }
+}
+
+// Returns all the products in order, and for each intake, what its numbers become.
+fn number_products(take intakes: List<Intake>) -> (NameList, List<List<u32>>) {
+  var first = intakes.remove(0)
+  var numbers = [List.filled_by(first.products.names.count(), i => u32(i))].list()
+  for other in intakes { numbers.push(first.products.absorb(other.products)) }
+
+  (products, positions) = first.products.sorted()
+  numbers.parallel_each((_, edit some_numbers) => {
+    for edit number in some_numbers { number = positions[number] }
+  })
+
+  (products, numbers)
+}
+
+data Entry { reviewer: u32, product: u32, stamp: Stamp }
+
+// A product's reviews so far. `last_kept` is the number of the latest of them, counting from 1
+// through all of a builder's shards.
+data ProductSoFar { last_kept: u32 = 0, reviews: u32 = 0, stars: Int = 0 }
+
+type Builder {
+  hasher: Hasher,
+  products: List<ProductSoFar>,
+  shards: List<Shard> = [],
+  kept_count: u32 = 0,
+  replaced_count: Size = 0,
+
+  // Scratch space for one shard.
+  reviewers: Numbering,
+  entries: List<Entry> = [],
+  by_reviewer: List<Entry> = [],
+}
+
+fn Builder.new(hasher: Hasher, product_count: Size) -> Builder {
+  products = List.filled(product_count, ProductSoFar {})
+  Builder { hasher, products, reviewers: Numbering.new(hasher) }
+}
+
+// There are pages, and numbers for their products, from each intake.
+simd fn Builder.add_shard(edit self, take pages: List<List<Page>>, product_numbers: [List<u32>]) {
+  hasher = copy @hasher
+  @reviewers.clear()
+  @entries.clear()
+  for i, intake_pages in pages {
+    numbers = product_numbers[i][..]
+    for at, page in intake_pages {
+      if intake_pages.get(at + 1) is some(next) { next.prefetch() }
+      page.each_row(hasher, (name, key, product, row_stamp) => {
+        reviewer = @reviewers.number(name, key, hasher.hash(key))
+        @entries.push(Entry { reviewer, product: numbers[product], stamp: row_stamp })
       })
     }
-  } catch csv.ParseError(e) {
-    fail BadInput { line: e.line, reason: "{e.kind.message()}" }
   }
 
-  (reviewer_names, reviewer_ranks) = reviewers.sorted()
-  (product_names, product_ranks) = products.sorted()
-  for edit review in reviews {
-    review.reviewer = reviewer_ranks[review.reviewer]
-    review.product = product_ranks[review.product]
+  var next = List.filled(@reviewers.names.count() + 1, u32(0))
+  for entry in @entries { next[Int(entry.reviewer) + 1] += 1 }
+  for i in 1..next.size { next[i] += next[i - 1] }
+  @by_reviewer.truncate(@entries.size)
+  @by_reviewer.grow_to(@entries.size, Entry { reviewer: 0, product: 0, stamp: 0 })
+  for entry in @entries {
+    @by_reviewer[next[entry.reviewer]] = entry
+    next[entry.reviewer] += 1
   }
 
-  arrange(reviewer_names, product_names, reviews)
+  @shards.push(@keep_latest())
 }
 
-fn find_columns(names: [Text]) -> Columns {
-  Columns {
-    reviewer: find_column(names, "reviewer"),
-    product: find_column(names, "product"),
-    time: find_column(names, "time"),
-    rating: find_column(names, "rating"),
-  }
-}
-
-fn find_column(names: [Text], wanted: Str) -> Size {
-  names.find_where(name => name == wanted)
-    else fail BadInput { line: 1, reason: "the header has no column named {wanted}" }
-}
-
-fn parse_name(cell: Str, column: Str, line: Size) -> Str {
-  from cell
-
-  if cell.is_blank() { fail BadInput { line, reason: "the {column} is blank" } }
-  cell
-}
-
-fn parse_time(cell: Str, line: Size) -> UnixTime {
-  reason = "the time must be like 2026-11-11T08:30:00Z, 2026-11-11 or 1794385800"
-  seconds = seconds_since_1970(cell) else fail BadInput { line, reason }
-  UnixTime.of(seconds) else fail BadInput { line, reason }
-}
-
-fn seconds_since_1970(cell: Str) -> Int? {
-  if cell.to_int() is some(seconds) { return seconds }
-  if time.parse(cell) is some(moment) { return moment.seconds() }
-  time.Date.parse(cell).map(date => date.start_of_day().seconds())
-}
-
-fn parse_stars(cell: Str, line: Size) -> Stars {
-  reason = "the rating must be a whole number from 1 to 5"
-  number = cell.to_int() else fail BadInput { line, reason }
-  Stars.of(number) else fail BadInput { line, reason }
-}
-
-// Gives each name the next number when it's first seen.
-type Numbering { numbers: Map<Text, u32> = Map() }
-
-fn Numbering.number(edit self, name: Str) -> u32 {
-  @numbers.get_or_insert(name, u32(@numbers.size))
-}
-
-// Returns the names in order, and for each number, the position of its name among them.
-fn Numbering.sorted(self) -> (List<Text>, List<u32>) {
-  var entries = @numbers.entry_list()
-  parallel.sort_owned(edit entries, (a, b) => a.key < b.key)
-
-  var ranks = List.filled(entries.size, u32(0))
-  for rank, entry in entries { ranks[entry.value] = u32(rank) }
-  (entries.map(entry => entry.key), ranks)
-}
-
-// Sorts the reviews, and keeps only each reviewer's latest one of each product.
-fn arrange(
-  take reviewers: List<Text>,
-  take products: List<Text>,
-  take all: List<Review>,
-) -> Records {
-  parallel.sort_by(edit all, review => (review.product, review.reviewer, review.time, review.stars))
-
-  var reviews = List<Review>(), product_starts = List.filled(products.size + 1, 0)
-  for i, review in all {
-    is_replaced = all.get(i + 1) is some(next)
-      and next.product == review.product
-      and next.reviewer == review.reviewer
-    if not is_replaced { reviews.push(review) }
-    product_starts[Int(review.product) + 1] = reviews.size
+// Keeps each reviewer's latest review of each product.
+inline fn Builder.keep_latest(edit self) -> Shard {
+  var starts = List.filled(@reviewers.names.count() + 1, u32(0)), count: u32 = 0
+  edit entries = @by_reviewer[..]
+  for i in 0..entries.size {
+    if entries.get(i + 16) is some(soon) { @products.prefetch(soon.product) }
+    entry = copy entries[i]
+    edit product = @products[entry.product]
+    if product.last_kept > @kept_count + starts[entry.reviewer] {
+      edit kept = entries[product.last_kept - @kept_count - 1].stamp
+      product.stars += Int(stars_of(max(kept, entry.stamp))) - stars_of(kept)
+      kept = max(kept, entry.stamp)
+    } else {
+      entries[count] = entry
+      count += 1
+      starts[Int(entry.reviewer) + 1] = count
+      product.last_kept = @kept_count + count
+      product.reviews += 1
+      product.stars += stars_of(entry.stamp)
+    }
   }
 
-  parallel.parts(edit reviews, product_starts, (_, edit part) => part.sort_by_int(r => r.time))
-  Records { reviewers, products, replaced_count: all.size - reviews.size, reviews, product_starts }
+  var reviews = List.filled(Int(count) * review_bytes, u8(0))
+  for i, entry in entries[..count] {
+    reviews.store_le64(i * review_bytes + 2, entry.stamp << 16)
+    reviews.store_le32(i * review_bytes, entry.product)
+  }
+
+  @kept_count += count
+  @replaced_count += entries.size - count
+  Shard { starts, names: copy @reviewers.names, reviews }
 }

@@ -56,23 +56,22 @@ pub data Rating { review_count: Int, average: Average? }
 pub Report is Json
 pub Rating is Json { writes_null = true }
 
-pub fn build(input: Records, settings: Settings) -> Report {
+// At most `workers` histories are searched at once.
+pub fn build(input: Records, settings: Settings, workers: Size = 2) -> Report {
   timeline = Timeline.new(input, settings.bestseller_size)
   criteria = Criteria { window: settings.window_seconds, min_shared: settings.min_shared }
-  all_links = links.find(timeline, criteria, settings.shuffles, settings.seed)
-  found = groups.find(all_links, input.reviewers.size, settings.min_links)
-  sources = Sources.new(input, settings, timeline.rarities, found)
+  linked = links.find(input, timeline, criteria, settings.shuffles, settings.seed, workers)
+  found = groups.find(linked.all, linked.reviewers.size, settings.min_links)
+  sources = Sources.new(input, settings, timeline.rarities, linked.reviewers, found)
 
   Report {
     settings,
-    review_count: input.reviews.size,
+    review_count: input.review_count(),
     replaced_count: input.replaced_count,
-    reviewer_count: input.reviewers.size,
-    product_count: input.products.size,
-    bestseller_count: List
-      .filled_by(input.products.size, i => sources.is_bestseller(i))
-      .count(is_one => is_one),
-    link_count: all_links.size,
+    reviewer_count: input.reviewer_count,
+    product_count: input.products.count(),
+    bestseller_count: input.tallies.count(tally => tally.reviews >= settings.bestseller_size),
+    link_count: linked.all.size,
     groups: List.filled_by(found.size, number => sources.finding(found[number], u32(number))),
   }
 }
@@ -81,31 +80,40 @@ pub fn build(input: Records, settings: Settings) -> Report {
 type History { products: List<u32>, reviews: List<Review> } where is_rising(products)
 
 // What the findings are made from. It only has the members' histories and their products' ratings.
+// Reviewers are numbered as they are in the links, and `reviewers` has their numbers in `input`.
 type Sources {
   input: read Records,
   settings: Settings,
   rarities: [Rarity],
+  reviewers: [u32],
   histories: Map<u32, History>,
   splits: Map<u32, ratings.Split>,
 }
 
-fn Sources.new(input: Records, settings: Settings, rarities: [Rarity], found: [Group]) -> Sources {
-  var group_of = List<u32?>.filled(input.reviewers.size, none)
-  for number, group in found {
-    for member in group.members { group_of[member] = u32(number) }
-  }
-
-  by_members = input.reviews.filter(review => group_of[review.reviewer] is not none)
+fn Sources.new(
+  input: Records,
+  settings: Settings,
+  rarities: [Rarity],
+  reviewers: [u32],
+  found: [Group],
+) -> Sources {
+  var group_of = List<u32?>.filled(reviewers.size, none), by_members = List<Review>()
   var histories = Map<u32, History>(), splits = Map<u32, ratings.Split>()
-  for member, reviews in by_members.group_by(review => review.reviewer) {
-    histories[member] = History { products: reviews.map(review => review.product), reviews }
+  for number, group in found {
+    for member in group.members {
+      group_of[member] = u32(number)
+      reviews =
+        input.reviews_by(reviewers[member]).map(review => Review { ..review, reviewer: member })
+      by_members.extend(reviews)
+      histories[member] = History { products: reviews.map(review => review.product), reviews }
+    }
   }
 
-  for product in Set.of(by_members.map(review => review.product)) {
-    splits[product] = ratings.split(input.reviews_of(product), group_of)
+  for product, reviews in by_members.group_by(review => review.product) {
+    splits[product] = ratings.split(input.tallies[product], reviews, group_of)
   }
 
-  Sources { input, settings, rarities, histories, splits }
+  Sources { input, settings, rarities, reviewers, histories, splits }
 }
 
 fn Sources.history(self, member: u32) -> read History {
@@ -113,7 +121,7 @@ fn Sources.history(self, member: u32) -> read History {
 }
 
 fn Sources.is_bestseller(self, product: Size) -> Bool {
-  @input.reviews_of(product).size >= @settings.bestseller_size
+  @input.tallies[product].reviews >= @settings.bestseller_size
 }
 
 fn Sources.finding(self, group: Group, number: u32) -> Finding {
@@ -141,7 +149,7 @@ fn Sources.finding(self, group: Group, number: u32) -> Finding {
 fn Sources.member(self, member: u32, strongest_first: [Link]) -> Member {
   shown = if @settings.all_links { strongest_first } else { strongest_first[..@settings.min_links] }
   Member {
-    reviewer: @input.reviewers[member],
+    reviewer: @input.name_of(@reviewers[member]),
     review_count: @history(member).reviews.size,
     link_count: strongest_first.size,
     links: shown.map(link => @evidence(member, link)),
@@ -159,17 +167,22 @@ fn Sources.evidence(self, member: u32, link: Link) -> Evidence {
     product = own.products[both.left]
     gap_seconds = (own.reviews[both.left].time - other.reviews[both.right].time).abs()
     points = weights.weight(@rarities[product], gap_seconds, @settings.window_seconds)
-    Shared { product: @input.products[product], gap_seconds, points }
+    Shared { product: @input.products.get(product), gap_seconds, points }
   })
 
-  Evidence { partner: @input.reviewers[partner], score: link.score, bar: link.bar, shared }
+  Evidence {
+    partner: @input.name_of(@reviewers[partner]),
+    score: link.score,
+    bar: link.bar,
+    shared,
+  }
 }
 
 // `times` are those of the group's reviews of the product, in order.
 fn Sources.impact(self, product: u32, group: u32, times: [UnixTime]) -> Impact {
   split = @splits.get(product) else panic("every product that a member reviewed has been split")
   Impact {
-    product: @input.products[product],
+    product: @input.products.get(product),
     is_bestseller: @is_bestseller(product),
     first_by_group: Moment.from_seconds(times[0]),
     last_by_group: Moment.from_seconds(times[times.size - 1]),

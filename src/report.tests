@@ -76,10 +76,9 @@ test "a product's rating is given without each group, and without them all" {
 fn expect_sound(input: Records, report: Report) {
   settings = report.settings
   var products_of = Map<Text, Set<Text>>(), popularity = Map<Text, Int>()
-  for review in input.reviews {
-    products_of.get_or_insert(input.reviewers[review.reviewer], Set())
-      .add(input.products[review.product])
-    popularity.increment(input.products[review.product])
+  for row in samples.rows_in(input) {
+    products_of.get_or_insert(row.reviewer, Set()).add(row.product)
+    popularity.increment(row.product)
   }
 
   for group in report.groups {

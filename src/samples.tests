@@ -1,6 +1,10 @@
 // Made-up records for the tests of several modules.
 import random
+import ./pairs { Pair }
+import ./plain { Scored }
+import ./reading
 import ./records { Records }
+import ./timeline { Timeline }
 
 pub data Row { reviewer: Text, product: Text, time: Int, stars: Int = 5 }
 
@@ -14,7 +18,35 @@ pub fn csv_of(rows: [Row]) -> Text {
 }
 
 pub fn records_of(rows: [Row]) -> Records {
-  records.parse(csv_of(rows)) catch e { panic("a sample is valid, but {e.reason}") }
+  reading.parse(csv_of(rows)) catch e { panic("a sample is valid, but {e.reason}") }
+}
+
+// The records' reviews, in order of time, product and reviewer.
+pub fn rows_in(input: Records) -> List<Row> {
+  var rows = List<Row>()
+  for reviewer in 0..u32(input.reviewer_count) {
+    for review in input.reviews_by(reviewer) {
+      rows.push(Row {
+        reviewer: input.name_of(reviewer),
+        product: input.products.get(review.product),
+        time: review.time,
+        stars: review.stars,
+      })
+    }
+  }
+
+  rows.sorted_by(row => (row.time, row.product[..], row.reviewer[..]))
+}
+
+// The pairs by name, in order.
+pub fn named(found: [Pair], input: Records, timeline: Timeline) -> List<Scored> {
+  scored = found.map(pair => {
+    a = input.name_of(timeline.reviewers[pair.busier.rank])
+    b = input.name_of(timeline.reviewers[pair.quieter.rank])
+    Scored { first: min(a, b), second: max(a, b), score: pair.score }
+  })
+
+  scored.sorted_by(pair => (pair.first[..], pair.second[..]))
 }
 
 // A small, crowded shop, where overlaps, repeated reviews and equal times are common. Some

@@ -55,11 +55,12 @@ fn review_lists(timeline: Timeline, slots: [u32], owners: [Owner]) -> ReviewList
     starts.push(starts[i] + owner.count)
   }
 
-  // Each key is a product, above the position of the review.
-  var keys = List.filled(wanted.number().size, u64(0))
+  // Each key is a product, above the number of the review's time.
+  var keys = List.filled(wanted.number().size, u64(0)), time: Size = 0
   for review, slot in slots {
     if wanted.has(slot) {
-      keys[wanted.number_of(slot)] = (u64(timeline.products[review]) << 32) | u64(review)
+      while timeline.times.starts[time + 1] <= review { time += 1 }
+      keys[wanted.number_of(slot)] = (u64(timeline.products[review]) << 32) | u64(time)
     }
   }
 
@@ -67,7 +68,7 @@ fn review_lists(timeline: Timeline, slots: [u32], owners: [Owner]) -> ReviewList
   ReviewLists {
     starts,
     products: keys.map(key => u32(key >> 32)),
-    times: keys.map(key => timeline.times[u32.wrap(key)]),
+    times: keys.map(key => timeline.times.values[u32.wrap(key)]),
   }
 }
 

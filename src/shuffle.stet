@@ -7,9 +7,8 @@ import hint
 import random
 import cpu/simd512
 import ./codes { Code }
-import ./records { UnixTime }
 import ./slots { Layout, Owner, row_size }
-import ./timeline { ByProduct, History, Timeline }
+import ./timeline { ByProduct, History, Timeline, Times }
 
 const min_period_seconds = 24 * 60 * 60
 
@@ -17,17 +16,20 @@ const min_period_seconds = 24 * 60 * 60
 // the ring as it was, and make it look like chance, so a period runs on until it has this many.
 const min_period_reviews = 500
 
-// Returns where each period ends in `times`, which have to be in order.
-fn period_ends(times: [UnixTime], min_reviews: Size) -> List<Size> {
-  var ends = List<Size>(), start: Size = 0
-  while start + min_reviews < times.size {
-    earliest = max(times[start] + min_period_seconds, times[start + max(min_reviews, 1) - 1] + 1)
-    start = times.partition_point(time => time < earliest)
-    if times.size - start < max(min_reviews, 1) { break }
-    ends.push(start)
+// Returns where each period ends among the reviews.
+fn period_ends(times: Times, min_reviews: Size) -> List<Size> {
+  total = Int(times.starts[times.values.size])
+  var ends = List<Size>(), first: Size = 0
+  for i in 1..times.values.size {
+    end = Int(times.starts[i])
+    is_long_enough = times.values[i] - times.values[first] >= min_period_seconds
+    if is_long_enough and min(end - times.starts[first], total - end) >= min_reviews {
+      ends.push(end)
+      first = i
+    }
   }
 
-  ends.push(times.size)
+  ends.push(total)
   ends
 }
 

@@ -42,17 +42,22 @@ test "a shuffle is the plain version's" (seed: u32, size: u8, least: u8, codes: 
   var rng = random.new(seed), plain_rng = random.new(seed)
   history = Shuffler.new(timeline, least, row_size + 1 + giants / 2).shuffle(edit rng)
   expected = plain.History.new(rows, Int.max_value()).shuffled(least, edit plain_rng)
-  expect authors_in(timeline, history).map(rank => input.reviewers[timeline.reviewers[rank]])
+  expect authors_in(timeline, history).map(rank => "{input.name_of(timeline.reviewers[rank])}")
     == expected.reviews.map(row => row.reviewer)
   expect history.slots.map(slot => history.codes[slot])
     == timeline.products.map(product => timeline.codes.of_product[product])
 }
 
+fn ends_of(times: [Int], min_reviews: Size) -> List<Size> {
+  rows = List.filled_by(times.size, i => Row { reviewer: "r{i}", product: "p{i}", time: times[i] })
+  period_ends(timeline_of(rows).times, min_reviews)
+}
+
 test "a period lasts a day, has enough reviews and doesn't split a tie" {
-  expect period_ends([0, 1, day - 1, day, 2 * day], 1) == [3, 4, 5]
-  expect period_ends([0, day, 2 * day, 3 * day, 4 * day], 2) == [2, 5]
-  expect period_ends([0, day, day, 2 * day, 3 * day], 2) == [3, 5]
-  expect period_ends([], 500) == [0]
+  expect ends_of([0, 1, day - 1, day, 2 * day], 1) == [3, 4, 5]
+  expect ends_of([0, day, 2 * day, 3 * day, 4 * day], 2) == [2, 5]
+  expect ends_of([0, day, day, 2 * day, 3 * day], 2) == [3, 5]
+  expect ends_of([], 500) == [0]
 }
 
 test "reviewers stay in their own periods, and every order there is equally likely" {

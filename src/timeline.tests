@@ -1,5 +1,10 @@
+import random
+import ./plain
+import ./reading
+import ./samples { Row }
+
 test "bestsellers are left out, and the busiest reviewer comes first" {
-  input = records.parse("""
+  input = reading.parse("""
     reviewer,product,time,rating
     ann,hit,1,5
     bob,hit,2,5
@@ -11,9 +16,31 @@ test "bestsellers are left out, and the busiest reviewer comes first" {
     """)
   timeline = Timeline.new(input, 3)
   expect timeline.rarities == [0, 100, 200]
-  expect timeline.products == [1, 1, 2] and timeline.times == [10, 20, 30]
+  expect timeline.products == [1, 1, 2] and timeline.times.of_each_review() == [10, 20, 30]
   expect timeline.real.slots.map(slot => timeline.layout.owner(slot).rank) == [0, 1, 0]
   expect timeline.real.slots.map(slot => timeline.real.codes[slot]) == [0, 0, 1]
-  expect timeline.reviewers == [2, 1]
+  expect timeline.reviewers.map(reviewer => "{input.name_of(reviewer)}") == ["cat", "bob"]
   expect timeline.layout.classes.map(class => (class.count, class.size)) == [(2, 1), (1, 1)]
+}
+
+test "reviews are in the plain version's order" (seed: u32, size: u8, span: u8, strays: List<u32>) {
+  var rng = random.new(seed)
+  rows = samples.lopsided_shop(seed, 2 * Int(size), 1 << (span % 37)) + strays.map(time => Row {
+    reviewer: "r{rng.below(9)}",
+    product: "p0",
+    time: 50 * (Int(time) - (1 << 30)),
+  })
+
+  input = samples.records_of(rows)
+  timeline = Timeline.new(input, 12)
+  times = timeline.times.of_each_review()
+  found = List.filled_by(times.size, i => Row {
+    reviewer: input.name_of(timeline.reviewers[timeline.layout.owner(timeline.real.slots[i]).rank]),
+    product: input.products.get(timeline.products[i]),
+    time: times[i],
+  })
+
+  expect found == plain.History.new(rows, 12).reviews
+  expect Set.of(timeline.real.slots).size == times.size
+  expect timeline.layout.classes.sum(class => class.count * class.size) == times.size
 }
