@@ -9,6 +9,12 @@ import ./records { Stamp }
 // Where a name is in some text.
 pub data Span { start: Size, size: Size }
 
+pub inline fn Span.of(self, text: [u8]) -> [u8] {
+  from text
+
+  text[@start..@start + @size]
+}
+
 pub data Row { reviewer: Span, product: Span, stamp: Stamp }
 
 const shard_bits = 9
@@ -53,8 +59,7 @@ pub simd fn Intake.add(edit self, text: [u8], rows: [Row]) {
   for (_, hash) in @product_keys { @products.prefetch_key(hash) }
   for i, row in rows {
     (product_key, hash) = @product_keys[i]
-    name = text[row.product.start..row.product.start + row.product.size]
-    product = @products.number(name, product_key, hash)
+    product = @products.number(row.product.of(text), product_key, hash)
 
     key = hasher.key(text, row.reviewer.start, row.reviewer.size)
     shard = hasher.hash(key) >> (64 - shard_bits)
@@ -70,7 +75,7 @@ pub simd fn Intake.add(edit self, text: [u8], rows: [Row]) {
     if key.size > key_bytes {
       out.store_le64(4, row.stamp)
       out.store_le64(header_bytes, u64(key.size))
-      out[header_bytes + 8..size].copy_from(text[row.reviewer.start..][..key.size])
+      out[header_bytes + 8..size].copy_from(row.reviewer.of(text))
     } else {
       out.store_le64(4, row.stamp | (u64(key.size) << 48))
       out.store_le64(header_bytes, key.first)

@@ -2,16 +2,20 @@
 //
 // Reads review records, and reports the groups of reviewers that seem to act together.
 import cli
+import cores
 import io
 import json
 import system
 import ./groups
+import ./input
 import ./links
+import ./names { Hasher }
 import ./pairs
 import ./reading
 import ./records
 import ./render
 import ./report
+import ./rows
 import ./weights
 
 // Finds groups of reviewers whose overlap is too great for a shopping rush to explain.
@@ -48,15 +52,26 @@ fn Options.settings(self, reviewer_count: Size) -> report.Settings {
 // The ways that a run can fail. Each one holds the message for the user.
 type Failure = bad_input(Text) | read_failed(Text) | write_failed(Text)
 
-fn read_records(file: cli.FileOrDash) -> records.Records {
-  bytes = io.reader_or_stdin(file.path()).read_all() catch e { fail Failure.read_failed("{e}") }
-  text = bytes.utf8() else fail Failure.bad_input("the input isn't UTF-8")
-  reading.parse(text, workers: 4) catch e { fail Failure.bad_input("line {e.line}: {e.reason}") }
+fn read_records(file: cli.FileOrDash, workers: Size) -> records.Records {
+  hasher = Hasher.new(Random.bytes(8).load_le64(0))
+  intakes = input.read(file.path(), hasher, workers) catch failure {
+    fail match failure {
+      io.Error(e) => Failure.read_failed("{e}")
+      reading.NotUtf8(_) => Failure.bad_input("the input isn't UTF-8")
+      rows.BadInput(e) => Failure.bad_input("line {e.line}: {e.reason}")
+    }
+  }
+
+  records.Records.new(intakes, workers)
 }
 
+// Each thread has its own history in memory, and its own table of the products.
+const max_workers = 10
+
 fn run(options: Options) {
-  input = read_records(options.file)
-  findings = report.build(input, options.settings(input.reviewer_count), 4)
+  workers = min(cores.count(), max_workers)
+  all = read_records(options.file, workers)
+  findings = report.build(all, options.settings(all.reviewer_count), workers)
   output = if options.json { json.encode(findings) + "\n" } else { render.text(findings) }
   io.with_stdout(printer => printer(output)) catch e {
     fail Failure.write_failed("the output is incomplete: {e.text()}")

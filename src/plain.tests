@@ -1,12 +1,62 @@
-// The plainest way to find the links, for tests to compare the program with. It works on names, and
-// calls nothing that it checks.
+// The plainest way to read rows and find links, for tests to compare the program with. It works on
+// names, and calls nothing that it checks.
+import csv
 import random
+import time
+import ./rows { BadInput }
 import ./samples { Row, day }
 
 // The names are in order.
 pub data Scored { first: Text, second: Text, score: Int }
 
 pub data Rules { window: Int, min_shared: Int, bestseller_size: Int }
+
+// Reads the whole text with the library.
+pub fn parse(text: Str) -> List<Row> {
+  var rows = List<Row>()
+  {
+    var reader = csv.named_reader(text, ',')
+    for name in ["reviewer", "product", "time", "rating"] {
+      if not reader.names.has(name) {
+        fail BadInput { line: 1, reason: "the header has no column named {name}" }
+      }
+    }
+
+    while reader.next() { rows.push(parse_row(reader)) }
+  } catch csv.ParseError(e) {
+    fail BadInput { line: e.line, reason: "{e.kind.message()}" }
+  }
+
+  rows
+}
+
+fn parse_row(reader: csv.Reader) -> Row {
+  line = reader.line
+  for name in ["reviewer", "product"] {
+    if cell(reader, name).is_blank() { fail BadInput { line, reason: "the {name} is blank" } }
+  }
+
+  written = cell(reader, "time")
+  seconds = written.to_int()
+    else time.parse(written).map(moment => moment.seconds())
+    else time.Date.parse(written).map(date => date.start_of_day().seconds())
+    else Int.max_value()
+  if not (-62_167_219_200 <= seconds <= 253_402_300_799) {
+    reason = "the time must be like 2026-11-11T08:30:00Z, 2026-11-11 or 1794385800"
+    fail BadInput { line, reason }
+  }
+
+  stars = cell(reader, "rating").to_int() else 0
+  if not (1 <= stars <= 5) {
+    fail BadInput { line, reason: "the rating must be a whole number from 1 to 5" }
+  }
+
+  Row { reviewer: cell(reader, "reviewer"), product: cell(reader, "product"), time: seconds, stars }
+}
+
+fn cell(reader: csv.Reader, column: Str) -> Text {
+  reader.get(column) else panic("the header has that column")
+}
 
 // Keeps each reviewer's latest review of each product, in order of time, product and reviewer.
 pub fn latest(rows: [Row]) -> List<Row> {

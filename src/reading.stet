@@ -1,75 +1,114 @@
-// Reads review records from CSV.
-import csv
-import time
-import ./intake { Intake, Row, Span }
+// Reads review records from CSV a piece at a time, so that the input is never all in memory.
+import ./intake { Intake, Row }
 import ./names { Hasher, key_bytes }
-import ./records { Records, Stars, UnixTime }
+import ./records { Records }
+import ./rows { BadInput, Columns }
 
-pub data BadInput { line: Size, reason: Text }
+pub data NotUtf8 {}
 
-// Where each of the columns that we read is in a row.
-data Columns { reviewer: Size, product: Size, time: Size, rating: Size }
+// A piece is small enough to stay in the cache while it's read.
+pub const piece_bytes = 1 << 16
 
-pub fn parse(text: Str, hasher: Hasher = Hasher.new(0), workers: Size = 2) -> Records {
-  var all = Intake.new(hasher), cells = List<u8>(), rows = List<Row>()
-  {
-    var reader = csv.named_reader(text, ',')
-    columns = find_columns(reader.names)
-    while reader.next() {
-      row = reader.row
-      line = reader.line
-      rows.push(Row {
-        reviewer: add_name(edit cells, row[columns.reviewer], "reviewer", line),
-        product: add_name(edit cells, row[columns.product], "product", line),
-        stamp: records.stamp(
-          parse_time(row[columns.time], line),
-          parse_stars(row[columns.rating], line),
-        ),
-      })
+// `fill` fills the slice that it's given unless the input ends first, and returns the count. If
+// `columns` is none, the input starts with its header. Otherwise it starts at some later row, and
+// a failure's line counts from there.
+pub fn read<E>(
+  hasher: Hasher,
+  columns: Columns?,
+  piece_size: Size,
+  fill: fn(edit [u8]) -> Size fails E,
+) -> (Intake, Columns) {
+  require piece_size > 0
+
+  var reader = Reader { intake: Intake.new(hasher), columns }, problem: BadInput? = none
+  var buffer = List.filled(piece_size + key_bytes, u8(0)), size: Size = 0
+  loop {
+    room = buffer.size - key_bytes
+    size += fill(edit buffer[size..room])
+    is_last = size < room
+    end = if is_last { size } else { reader.end_of_rows(buffer[..size]) }
+    if end == 0 and not is_last {
+      buffer.grow_by(room, 0)
+      continue
     }
-  } catch csv.ParseError(e) {
-    fail BadInput { line: e.line, reason: "{e.kind.message()}" }
+
+    // Input that isn't UTF-8 is refused as that, wherever its first bad row is.
+    text = buffer[..end].utf8() else fail NotUtf8 {}
+    if problem is none {
+      reader.add(text, buffer) catch BadInput(e) { problem = e }
+    }
+
+    if is_last { break }
+    buffer.copy_items(end, 0, size - end)
+    size -= end
   }
 
-  cells.grow_by(key_bytes, 0)
-  for some_rows in rows.chunks(1000) { all.add(cells, some_rows) }
+  if problem is some(e) { fail e }
+  (take reader.intake, reader.columns else panic("the header has been read"))
+}
+
+pub fn parse(
+  text: [u8],
+  hasher: Hasher = Hasher.new(0),
+  workers: Size = 2,
+  piece_size: Size = piece_bytes,
+) -> Records {
+  var at: Size = 0
+  (all, _) = read(hasher, none, piece_size, (edit into) => {
+    count = min(into.size, text.size - at)
+    into[..count].copy_from(text[at..at + count])
+    at += count
+    count
+  })
+
   Records.new([all], workers)
 }
 
-fn find_columns(names: [Text]) -> Columns {
-  Columns {
-    reviewer: find_column(names, "reviewer"),
-    product: find_column(names, "product"),
-    time: find_column(names, "time"),
-    rating: find_column(names, "rating"),
+type Reader {
+  intake: Intake,
+  columns: Columns?,
+  lines_before: Size = 0,
+
+  // Scratch space for one piece.
+  starts: List<u32> = [],
+  cells: List<u8> = [],
+  rows: List<Row> = [],
+}
+
+// Returns where the last whole row ends, or 0 if there's none. A line ends a row if an even number
+// of quotes come before it.
+fn Reader.end_of_rows(self, text: [u8]) -> Size {
+  var end = text.size, quotes = if text.has('"') { count_of('"', text) } else { 0 }
+  loop {
+    line_end = text[..end].find_last('\n') else return 0
+    quotes -= count_of('"', text[line_end..end])
+    end = line_end
+    if quotes % 2 == 0 { break }
   }
+
+  is_before_header = @columns is none
+    and (text[..end].strip_prefix("\u{feff}") else text[..end]).all(byte => byte is '\r' | '\n')
+  if is_before_header { 0 } else { end + 1 }
 }
 
-fn find_column(names: [Text], wanted: Str) -> Size {
-  names.find_where(name => name == wanted)
-    else fail BadInput { line: 1, reason: "the header has no column named {wanted}" }
-}
+simd fn count_of(wanted: u8, text: [u8]) -> Size { text.count(byte => byte == wanted) }
 
-fn add_name(edit cells: List<u8>, cell: Str, column: Str, line: Size) -> Span {
-  if cell.is_blank() { fail BadInput { line, reason: "the {column} is blank" } }
-  cells.extend(cell)
-  Span { start: cells.size - cell.size, size: cell.size }
-}
+// `text` has whole rows, and `padded` is the same with `key_bytes` or more after it.
+fn Reader.add(edit self, text: Str, padded: [u8]) {
+  if @columns is some(columns) and rows.read_quickly(text, columns, edit @starts, edit @rows) {
+    @intake.add(padded, @rows)
+    @lines_before += @rows.size
+    return
+  }
 
-fn parse_time(cell: Str, line: Size) -> UnixTime {
-  reason = "the time must be like 2026-11-11T08:30:00Z, 2026-11-11 or 1794385800"
-  seconds = seconds_since_1970(cell) else fail BadInput { line, reason }
-  UnixTime.of(seconds) else fail BadInput { line, reason }
-}
+  @cells.clear()
+  @rows.clear()
+  header = @columns.map(known => known.header()) else ""
+  @columns = rows.read_any(header + text, edit @cells, edit @rows) catch e {
+    fail BadInput { ..e, line: @lines_before + e.line - Int(not header.is_empty()) }
+  }
 
-fn seconds_since_1970(cell: Str) -> Int? {
-  if cell.to_int() is some(seconds) { return seconds }
-  if time.parse(cell) is some(moment) { return moment.seconds() }
-  time.Date.parse(cell).map(date => date.start_of_day().seconds())
-}
-
-fn parse_stars(cell: Str, line: Size) -> Stars {
-  reason = "the rating must be a whole number from 1 to 5"
-  number = cell.to_int() else fail BadInput { line, reason }
-  Stars.of(number) else fail BadInput { line, reason }
+  @cells.grow_by(key_bytes, 0)
+  @intake.add(@cells, @rows)
+  @lines_before += count_of('\n', text)
 }

@@ -1,3 +1,5 @@
+import random
+import ./plain
 import ./samples
 import ./reading
 
@@ -50,6 +52,89 @@ test "damaged input is read or refused" (position: u8, new_byte: Ascii?) {
   var input = copy "{header}ann,\"mug\",2026-11-11T08:30:00Z,5\nbob,pen,2026-11-11,1\n".bytes
   index = Int(position) % input.size
   if new_byte is some(byte) { input[index] = byte } else { input.truncate(index) }
-  rows = rows_of(input.utf8_lossy()) catch reading.BadInput(_) { return }
+  rows = rows_of(input.utf8_lossy()) catch BadInput(_) { return }
   expect rows.size <= 2
+}
+
+const usual_cells = [
+  ("reviewer", ["ann", "bob", "a name of more than twenty-four bytes", "\u{feff}cat", " é"]),
+  ("product", ["mug", "pen", "hat", "cup", "杯"]),
+  (
+    "time",
+    ["2026-11-11T08:30:00Z", "2026-11-11T08:30:59Z", "2026-11-11T08:31:07Z", "-7", "2026-11-11"],
+  ),
+  ("rating", ["1", "2", "5", "+3", "04"]),
+  ("text", ["", "good", "bad", "so so", "x"]),
+]
+
+const odd_cells = [
+  "",
+  " ",
+  "\u{a0}",
+  "0",
+  "6",
+  "\r",
+  "a\rb",
+  "\n",
+  ",",
+  "\"",
+  "a\"b",
+  "\"4\"",
+  "\"a,\n\"\"b\"",
+  "2026-11-11T08:30:60Z",
+  "2026-11-11T08:30:0xZ",
+  "2026-11-11T08:30:00z",
+  "2026-02-30T08:30:00Z",
+  "2026-11-11T08:30.00Z",
+  "2026-11-11T08:30:00+01:00",
+  "9999-12-31T23:59:60Z",
+]
+
+// The columns come in any order, and about `odd_count` of the cells and line endings are unusual.
+fn any_export(seed: u32, row_count: Size, odd_count: Size) -> Text {
+  var rng = random.new(seed), order = List.filled_by(4 + rng.below(2), i => i)
+  rng.shuffle(edit order)
+  ending = ["\n", "\r\n"][rng.below(2)]
+  var text =
+    ["", "", "\u{feff}", "\n\r\n\n"][rng.below(4)] + order.map(i => usual_cells[i].0).join(",")
+  for _ in 0..row_count {
+    text.add(if rng.below(4 * row_count) < odd_count { "\n\n" } else { ending })
+    text.add(
+      order
+        .map(i => {
+          is_odd = rng.below(5 * row_count) < odd_count
+          "{if is_odd { odd_cells[rng.below(odd_cells.size)] } else { usual_cells[i].1[rng.below(5)] }}"
+        })
+        .join(",")
+    )
+  }
+
+  if rng.chance(0.8) { text + ending } else { text }
+}
+
+test "pieces of any size give the plain version's rows, or its problem" (
+  seed: u32,
+  row_count: u8,
+  odd_count: u8,
+  piece_size: u8,
+) {
+  text = any_export(seed, row_count % 40, odd_count % 4)
+  expected = plain.parse(text) catch BadInput(problem) {
+    _ = parse(text, piece_size: 1 + Int(piece_size)) catch BadInput(found) {
+      expect found == problem
+      return
+    }
+
+    panic("that should have been refused")
+  }
+
+  input = parse(text, piece_size: 1 + Int(piece_size))
+  expect samples.rows_in(input) == plain.latest(expected)
+  expect input.review_count() + input.replaced_count == expected.size
+}
+
+test "input that isn't UTF-8 is refused as that, even after a bad row" {
+  text =
+    concat([header, each("", "a bad row\n"), "ann,mug,1,5\n".repeat(9), [u8(0xff)], ",mug,1,5\n"])
+  expect parse(text, piece_size: each(30, 999)) fails NotUtf8 {}
 }

@@ -18,7 +18,7 @@ pub fn csv_of(rows: [Row]) -> Text {
 }
 
 pub fn records_of(rows: [Row]) -> Records {
-  reading.parse(csv_of(rows)) catch e { panic("a sample is valid, but {e.reason}") }
+  reading.parse(csv_of(rows)) catch _ { panic("a sample is valid") }
 }
 
 // The records' reviews, in order of time, product and reviewer.
