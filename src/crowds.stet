@@ -75,9 +75,13 @@ fn Index.new(timeline: Timeline, history: History, criteria: Criteria) -> Index 
     }
   }
 
-  reviews = ByProduct.new(timeline, 0)
   review_times = timeline.times.of_each_review()
-  slots_end = timeline.layout.end_of(criteria.min_shared)
+  reviews = ByProduct.new(timeline, 0)
+  var ranks = List.filled(timeline.layout.end_of(criteria.min_shared), u32(0))
+  for owner in owners {
+    ranks[owner.start..owner.start + owner.count].fill(owner.rank)
+  }
+
   var products = List.filled(total, u32(0)), next = copy starts
   var list_times = List<UnixTime>.filled(total, 0)
   var entries = List.filled(total, Entry { crowd_start: 0, crowd_end: 0 })
@@ -86,8 +90,8 @@ fn Index.new(timeline: Timeline, history: History, criteria: Criteria) -> Index 
     first = crowds.size
     times.clear()
     for review in reviews.of(product) {
-      if history.slots[review] < slots_end {
-        crowds.push(timeline.layout.owner(history.slots[review]).rank)
+      if ranks.get(history.slots[review]) is some(rank) {
+        crowds.push(rank)
         times.push(review_times[review])
       }
     }

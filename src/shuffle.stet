@@ -3,11 +3,10 @@
 // A shuffle only swaps the authors of two reviews from the same *period*. So every product keeps
 // its reviews at their exact times, and every reviewer stays as busy in each period as they really
 // were. The rush is still there, and all that's lost is who chose which product.
-import hint
 import random
 import cpu/simd512
-import ./codes { Code }
-import ./slots { Layout, Owner, row_size }
+import ./codes { Code, no_code }
+import ./slots { Owner, page_size, row_size }
 import ./timeline { ByProduct, History, Timeline, Times }
 
 const min_period_seconds = 24 * 60 * 60
@@ -45,7 +44,8 @@ pub type Shuffler {
   timeline: read Timeline,
   period_ends: List<Size>,
   with_shared_codes: ByProduct,
-  giants_end: Size,  // The slots before this one are giants'.
+  ends: Ends,
+  page_runs: List<(u32, u32)>,  // where the run on each page starts and ends, if it has many
   giant_reviews: GiantReviews,
 }
 
@@ -55,13 +55,22 @@ pub fn Shuffler.new(
   min_reviews: Size = min_period_reviews,
   giant_size: Size = min_giant_reviews,
 ) -> Shuffler {
-  require giant_size > row_size
+  require giant_size > page_size
 
-  giants_end = timeline.layout.end_of(giant_size)
+  layout = timeline.layout
+  ends = Ends {
+    giants: u32(layout.end_of(giant_size)),
+    many_pages: u32(layout.end_of(page_size + 1)),
+    one_page: u32(layout.end_of(2 * row_size + 1)),
+    two_rows: u32(layout.end_of(row_size + 1)),
+  }
+
   var giant_reviews = GiantReviews()
-  for review, slot in timeline.real.slots {
-    if slot < giants_end {
-      giant_reviews.add((timeline.layout.owner(slot).rank, timeline.products[review]))
+  if ends.giants > 0 {
+    for review, slot in timeline.real.slots {
+      if slot < ends.giants {
+        giant_reviews.add((layout.owner(slot).rank, timeline.products[review]))
+      }
     }
   }
 
@@ -69,7 +78,11 @@ pub fn Shuffler.new(
     timeline,
     period_ends: period_ends(timeline.times, min_reviews),
     with_shared_codes: ByProduct.new(timeline, timeline.codes.first_shared),
-    giants_end,
+    ends,
+    page_runs: List.filled_by(ends.many_pages / page_size, page => {
+      owner = layout.owner(u32(page * page_size))
+      (owner.start, owner.start + owner.count)
+    }),
     giant_reviews,
   }
 }
@@ -82,69 +95,112 @@ pub fn Shuffler.shuffle(self, edit rng: random.Rng) -> History {
 
   var history = copy @timeline.real, giant_reviews = copy @giant_reviews, start: Size = 0
   for end in @period_ends {
-    @shuffle_period(
-      edit history.slots,
-      edit history.codes,
-      edit giant_reviews,
-      start,
-      end,
-      edit rng,
-    )
+    @shuffle_period(edit history, edit giant_reviews, start, end, edit rng)
     start = end
   }
 
   history
 }
 
-// A swap would spend most of its time waiting for memory. So its partner is drawn this many swaps
-// ahead, and halfway from there the two authors' rows are fetched.
-const lead = 64
+// A swap would spend most of its time waiting for memory. So its partner's slot is fetched twice
+// this many swaps ahead, and then the two authors' runs this many ahead.
+const lead = 32
 
-simd fn Shuffler.shuffle_period(
+// The partners are drawn this many at a time.
+const batch_size = 1 << 14
+
+fn Shuffler.shuffle_period(
   self,
-  edit slots: [u32],
-  edit codes: [Code],
+  edit history: History,
   edit giant_reviews: GiantReviews,
   start: Size,
   end: Size,
   edit rng: random.Rng,
 ) {
-  require start <= end <= slots.size
+  // The spare partners at the end are only prefetched.
+  var partners = List.filled(min(batch_size, end - start) + 2 * lead, u32(start))
+  for first in start..end by batch_size {
+    count = min(batch_size, end - first)
+    draw(edit partners[..count], start, first, edit rng)
+    var done: Size = 0
+    while done < count {
+      done += @swap_until_doubt(
+        edit history.slots,
+        edit history.codes,
+        first + done,
+        partners[done..count + 2 * lead],
+      )
+      if done == count { break }
+
+      (review, partner) = (first + done, partners[done])
+      if @approve(history, edit giant_reviews, review, partner) {
+        history.codes.swap(history.slots[review], history.slots[partner])
+        history.slots.swap(review, partner)
+      }
+
+      done += 1
+    }
+  }
+}
+
+simd fn draw(edit partners: [u32], start: Size, first: Size, edit rng: random.Rng) {
+  require start <= first, first + partners.size <= u32.max_value()
+
+  var local = copy rng
+  for i, edit partner in partners { partner = u32(local.between(start, first + i)) }
+  rng = local
+}
+
+// Swaps the reviews from `first` on with their partners, until one of the two authors may already
+// have the other's product. Returns how many it has swapped.
+simd fn Shuffler.swap_until_doubt(
+  self,
+  edit slots: [u32],
+  edit codes: [Code],
+  first: Size,
+  partners: [u32],
+) -> Size {
+  require partners.size >= 2 * lead, first + partners.size - 2 * lead <= slots.size
 
   simd512.enable()
-  layout = @timeline.layout
-  long_end = layout.end_of(row_size + 1)
-  var partners = [u32(0); lead]
-  for review in start..min(start + lead, end) {
-    partners[review % lead] = u32(rng.between(start, review))
-  }
-
-  for review in start..end {
-    partner = partners[review % lead]
-    if review + lead < end {
-      drawn = rng.between(start, review + lead)
-      partners[review % lead] = u32(drawn)
-      slots.prefetch(drawn)
-
-      soon = review + lead / 2
-      codes.prefetch(slots[soon])
-      codes.prefetch(slots[partners[soon % lead]])
+  ends = copy @ends
+  for i in 0..partners.size - 2 * lead {
+    slots.prefetch(partners[i + 2 * lead])
+    if first + i + lead < slots.size {
+      (soon, soon_partner) = (slots[first + i + lead], slots[partners[i + lead]])
+      codes.prefetch(soon)
+      codes.prefetch(soon_partner)
+      busier = min(soon, soon_partner)
+      codes.prefetch(busier ^ (u32(busier < ends.two_rows) * row_size))
     }
 
-    (a, b) = (slots[review], slots[partner])
+    (a, b) = (slots[first + i], slots[partners[i]])
     (a_code, b_code) = (codes[a], codes[b])
-    var may_repeat = row_has(codes, a, b_code) | row_has(codes, b, a_code)
-    if min(a, b) < long_end {
-      (long, short) = (min(a, b), max(a, b))
-      may_repeat |= long < @giants_end
-        or run_has(codes, layout.first_in_row(long), codes[short])
-        or (short < long_end and run_has(codes, layout.first_in_row(short), codes[long]))
+
+    // A lower slot is a busier reviewer's.
+    if min(a, b) < ends.two_rows {
+      (busier, quieter) = (min(a, b), max(a, b))
+      if @run_may_have(codes, busier, codes[quieter]) { return i }
+      if row_has(codes, quieter, codes[busier]) { return i }
+      if quieter < ends.two_rows and @run_may_have(codes, quieter, codes[busier]) { return i }
+    } else {
+      if row_has(codes, a, b_code) { return i }
+      if row_has(codes, b, a_code) { return i }
     }
 
-    if may_repeat and not @approve(slots, codes, edit giant_reviews, review, partner) { continue }
-    slots.swap(review, partner)
+    (slots[first + i], slots[partners[i]]) = (b, a)
     (codes[a], codes[b]) = (b_code, a_code)
   }
+
+  partners.size - 2 * lead
+}
+
+// The slots before each of these are in runs of at least that length.
+data Ends { giants: u32, many_pages: u32, one_page: u32, two_rows: u32 }
+
+// Flipping some of these bits of a slot gives one in each row of its run, if that's at most a page.
+inline fn Ends.row_bits(self, slot: Size) -> Size {
+  Int(slot < @two_rows) * row_size + Int(slot < @one_page) * 2 * row_size
 }
 
 // Looks at the whole row that a slot is in, whoever owns the rest of it.
@@ -158,53 +214,78 @@ inline fn row_has(codes: [Code], slot: u32, code: Code) -> Bool {
   found != 0
 }
 
-inline fn run_has(codes: [Code], owner: Owner, code: Code) -> Bool {
-  var is_found = false
-  for slot in owner.start..owner.start + owner.count by row_size {
-    is_found |= row_has(codes, slot, code)
+// Looks at the rows that `row_bits` lead to. Looking at some twice is quicker than a branch.
+inline fn run_has(codes: [Code], slot: Size, row_bits: Size, code: Code) -> Bool {
+  page = codes.chunk(slot / page_size, page_size)
+  first = slot & (3 * row_size)
+  var least = [no_code; row_size]
+  for n in 0..4 {
+    row = page[first ^ (row_bits & (n * row_size))..][..row_size]
+    for k in 0..row_size { least[k] = min(least[k], row[k] ^ code) }
   }
 
+  var found: u32 = 0
+  for k in 0..row_size {
+    found |= if least[k] == 0 { u32(1) << k } else { 0 }
+  }
+
+  found != 0
+}
+
+inline fn Shuffler.run_may_have(self, codes: [Code], slot: u32, code: Code) -> Bool {
+  if slot >= @ends.many_pages { return run_has(codes, slot, @ends.row_bits(slot), code) }
+  if slot < @ends.giants { return true }
+  (start, end) = @page_runs[slot / page_size]
+  var is_found = false
+  for page in start..end by page_size { is_found |= run_has(codes, page, 3 * row_size, code) }
   is_found
 }
 
-// Says whether two reviews may swap authors. If so, it notes the swap in `giant_reviews`.
+// Says whether two reviews may swap authors. If so, it notes the swap in `giant_reviews`. It goes
+// by the codes where it can, since they're in the cache and the products aren't.
 fn Shuffler.approve(
   self,
-  slots: [u32],
-  codes: [Code],
+  history: History,
   edit giant_reviews: GiantReviews,
   first: Size,
   second: Size,
 ) -> Bool {
-  hint.no_inline()
-  (a, a_product) = (@timeline.layout.owner(slots[first]), @timeline.products[first])
-  (b, b_product) = (@timeline.layout.owner(slots[second]), @timeline.products[second])
-  if a_product == b_product { return true }
-  if @has_reviewed(slots, codes, giant_reviews, a, b_product) { return false }
-  if @has_reviewed(slots, codes, giant_reviews, b, a_product) { return false }
+  products = @timeline.products[..]
+  code = history.code_of(first)
+  if code == history.code_of(second) {
+    if not @timeline.codes.is_shared(code) or products[first] == products[second] { return true }
+  }
 
-  for (owner, lost, gained) in [(a, a_product, b_product), (b, b_product, a_product)] {
-    if owner.start < @giants_end {
-      _ = giant_reviews.swap_remove((owner.rank, lost))
-      giant_reviews.add((owner.rank, gained))
+  a = @timeline.layout.owner(history.slots[first])
+  b = @timeline.layout.owner(history.slots[second])
+  if @has_reviewed(history, giant_reviews, a, second) { return false }
+  if @has_reviewed(history, giant_reviews, b, first) { return false }
+
+  for (owner, lost, gained) in [(a, first, second), (b, second, first)] {
+    if owner.start < @ends.giants {
+      _ = giant_reviews.swap_remove((owner.rank, products[lost]))
+      giant_reviews.add((owner.rank, products[gained]))
     }
   }
 
   true
 }
 
+// Says whether `owner` has reviewed the product that `review` is of.
 fn Shuffler.has_reviewed(
   self,
-  slots: [u32],
-  codes: [Code],
+  history: History,
   giant_reviews: GiantReviews,
   owner: Owner,
-  product: u32,
+  review: Size,
 ) -> Bool {
-  if owner.start < @giants_end { return giant_reviews.has((owner.rank, product)) }
+  if owner.start < @ends.giants {
+    return giant_reviews.has((owner.rank, @timeline.products[review]))
+  }
 
-  code = @timeline.codes.of_product[product]
-  if not codes[owner.start..owner.start + owner.count].has(code) { return false }
+  code = history.code_of(review)
+  if not history.codes[owner.start..owner.start + owner.count].has(code) { return false }
   not @timeline.codes.is_shared(code)
-    or @with_shared_codes.of(product).any(review => owner.has(slots[review]))
+    or @with_shared_codes.of(@timeline.products[review])
+      .any(other => owner.has(history.slots[other]))
 }

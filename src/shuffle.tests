@@ -34,13 +34,13 @@ test "a shuffle keeps every reviewer's and every product's count" (seed: u32, si
   expect distinct_counts(timeline, history) == distinct_counts(timeline, timeline.real)
 }
 
-// Some reviewers here have runs of several rows, and may be giants. Codes may be shared.
-test "a shuffle is the plain version's" (seed: u32, size: u8, least: u8, codes: u8, giants: u8) {
+// Some reviewers here have runs of several rows. Codes may be shared.
+test "a shuffle is the plain version's" (seed: u32, size: u8, least: u8, codes: u8) {
   rows = samples.lopsided_shop(seed, 2 * Int(size), 4 * day)
   input = samples.records_of(rows)
   timeline = Timeline.new(input, Int.max_value(), 1 + u16(codes))
   var rng = random.new(seed), plain_rng = random.new(seed)
-  history = Shuffler.new(timeline, least, row_size + 1 + giants / 2).shuffle(edit rng)
+  history = Shuffler.new(timeline, least).shuffle(edit rng)
   expected = plain.History.new(rows, Int.max_value()).shuffled(least, edit plain_rng)
   expect authors_in(timeline, history).map(rank => "{input.name_of(timeline.reviewers[rank])}")
     == expected.reviews.map(row => row.reviewer)
@@ -91,7 +91,25 @@ test "a shared code doesn't stop a swap, and a repeated product does" {
   shuffler = Shuffler.new(timeline)
   real = timeline.real
   var no_giants = GiantReviews()
-  expect not shuffler.approve(real.slots, real.codes, edit no_giants, 0, 2)
-  expect not shuffler.approve(real.slots, real.codes, edit no_giants, 2, 0)
-  expect shuffler.approve(real.slots, real.codes, edit no_giants, 0, 3)
+  expect not shuffler.approve(real, edit no_giants, 0, 2)
+  expect not shuffler.approve(real, edit no_giants, 2, 0)
+  expect shuffler.approve(real, edit no_giants, 0, 3)
+}
+
+test "reviewers with runs of every length are shuffled as in the plain version" {
+  set_time_limit(120s)
+  var rng = random.new(1), plain_rng = random.new(2), rows = List<Row>()
+  for reviewer, count in [400, 300, 200, 129, 128, 65, 64, 33, 33, 32, 17] + [3].repeat(300) {
+    for product in rng.sample(samples.items(0, 900), count) {
+      rows.push(Row { reviewer: "r{reviewer}", product, time: rng.below(day) })
+    }
+  }
+
+  input = samples.records_of(rows)
+  timeline = Timeline.new(input, Int.max_value(), each(no_code, 500))
+  rng = random.new(2)
+  history = Shuffler.new(timeline, giant_size: 300).shuffle(edit rng)
+  expected = plain.History.new(rows, Int.max_value()).shuffled(500, edit plain_rng)
+  expect authors_in(timeline, history).map(rank => "{input.name_of(timeline.reviewers[rank])}")
+    == expected.reviews.map(row => row.reviewer)
 }

@@ -17,6 +17,8 @@ test "a long run has rows to itself, and short ones share a row if they fit" {
   expect layout.slot_count() == 160
   expect layout.end_of(34) == 0 and layout.end_of(13) == 64 and layout.end_of(12) == 128
   expect layout.classes_from(12).size == 2
+  expect owners_in(layout_of([129, 65, 64, 33])).map(owner => Int(owner.start))
+    == [0, 256, 384, 448]
 }
 
 test "every reviewer has slots of their own" (sizes: List<u8>, is_sparse: Bool) {

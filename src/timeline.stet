@@ -5,15 +5,17 @@ import parallel
 import sorted/numbers
 import ./codes { Code, Codes, no_code }
 import ./records { Records, Shard, UnixTime }
-import ./slots { Layout, row_size }
+import ./slots { Layout, page_size }
 import ./weights { Rarity }
 
 // Says who wrote each of a timeline's reviews, whether really or after a shuffle.
 pub data History {
   slots: List<u32>,  // For each review, this has one of its author's slots.
-  // For each slot, this has the code of its review's product, and then a spare row.
+  // For each slot, this has the code of its review's product, and then a spare page.
   codes: List<Code>,
 }
+
+pub fn History.code_of(self, review: Size) -> Code { @codes[@slots[review]] }
 
 pub type Timeline {
   pub readonly products: List<u32>,  // for each review
@@ -54,7 +56,7 @@ pub fn Timeline.new(input: Records, bestseller_size: Int, max_codes: Code = no_c
     }
   })
 
-  var slot_codes = List.filled(layout.slot_count() + row_size, no_code)
+  var slot_codes = List.filled(layout.slot_count() + page_size, no_code)
   for i, slot in review_slots {
     if review_slots.get(i + 32) is some(soon) { slot_codes.prefetch(soon) }
     slot_codes[slot] = product_codes.of_product[products[i]]
