@@ -38,10 +38,10 @@ pub fn search(timeline: Timeline, history: History, criteria: Criteria, edit boa
 
 // Roughly how many reviewers a search meets, counting each meeting once.
 pub fn total_size(timeline: Timeline, window: Int) -> Int {
-  times = timeline.times.of_each_review()
+  times = timeline.times
   var recent = List.filled(timeline.rarities.size, u32(0)), oldest: Size = 0, total = 0
   for review, product in timeline.products {
-    while times[review] - times[oldest] >= window {
+    while times.of(review) - times.of(oldest) >= window {
       recent[timeline.products[oldest]] -= 1
       oldest += 1
     }
@@ -75,7 +75,6 @@ fn Index.new(timeline: Timeline, history: History, criteria: Criteria) -> Index 
     }
   }
 
-  review_times = timeline.times.of_each_review()
   reviews = ByProduct.new(timeline, 0)
   var ranks = List.filled(timeline.layout.end_of(criteria.min_shared), u32(0))
   for owner in owners {
@@ -92,7 +91,7 @@ fn Index.new(timeline: Timeline, history: History, criteria: Criteria) -> Index 
     for review in reviews.of(product) {
       if ranks.get(history.slots[review]) is some(rank) {
         crowds.push(rank)
-        times.push(review_times[review])
+        times.push(timeline.times.of(review))
       }
     }
 

@@ -13,6 +13,7 @@ import cpu/simd512
 import ./codes { Code }
 import ./crowds
 import ./pairs { Bars, Criteria, Level, Scoreboard }
+import ./places
 import ./runs
 import ./shortlist { Shortlist }
 import ./slots { row_size }
@@ -39,9 +40,9 @@ pub fn search(
   runs.sort(classes, edit history.codes)
   prefixes = Prefixes.new(timeline, history.codes, criteria.min_shared, board.bars)
   var scan = Scan.new(timeline, criteria.min_shared), shortlist = Shortlist.new()
-  var shortlist_size = first_shortlist_size
+  var shortlist_size = if board.is_real { max_shortlist_size } else { first_shortlist_size }
   for code, rarity in timeline.codes.rarities {
-    (start, end) = (Int(prefixes.starts[code]), Int(prefixes.starts[code + 1]))
+    (start, end) = (Int(prefixes.starts[code]), Int(prefixes.ends[code]))
     if end - start > u16.max_value() { return false }
     if end - start < 2 { continue }
 
@@ -85,49 +86,60 @@ fn Budget.spend(edit self, steps: Int) -> Bool {
 data Prefix { start: u32, size: u16, level: Level }
 
 // For each code, the prefixes that lead up to it and could help to beat a bar, busiest first.
-type Prefixes { starts: List<u32>, all: List<Prefix> }
+type Prefixes { starts: List<u32>, ends: List<u32>, all: List<Prefix> }
 
-fn Prefixes.new(timeline: Timeline, codes: [Code], min_shared: Int, bars: Bars) -> Prefixes {
+simd fn Prefixes.new(timeline: Timeline, codes: [Code], min_shared: Int, bars: Bars) -> Prefixes {
   classes = timeline.layout.classes_from(min_shared)
   rarities = timeline.codes.rarities[..]
-  var starts = List.filled(rarities.size + 1, u32(0)), least_sizes = List<u16>()
+  var ends = List.filled(code_count, u32(0))
   for class in classes {
-    lowest_bar = bars.get(pairs.level(class.count), pairs.level(u32(min_shared)))
     for i in 0..class.size {
       start = class.owner(i).start
-      var most = 0, least_size = 0
-      for size, code in codes[start..start + class.count] {
-        most += rarities[code]
-        is_wanted = (most > lowest_bar) & (size + 1 >= min_shared)
-        starts[Int(code) + 1] += u32(is_wanted)
-        least_size += Int(not is_wanted)
-      }
-
-      least_sizes.push(u16(least_size))
+      for code in codes[start + min_shared - 1..start + class.count] { ends[code] += 1 }
     }
   }
 
-  for code in 1..starts.size { starts[code] += starts[code - 1] }
-  var all = List.filled(starts[rarities.size], Prefix { start: 0, size: 0, level: 0 })
-  var next = copy starts
+  var total: u32 = 0
+  for edit end in ends[..rarities.size] { total += replace(edit end, total) }
+  var prefixes = Prefixes {
+    starts: copy ends,
+    ends,
+    all: List.filled(total, Prefix { start: 0, size: 0, level: 0 }),
+  }
+
+  var waiting = List<(u32, Prefix)>()
   for class in classes {
     level = pairs.level(class.count)
+    lowest_bar = bars.get(level, pairs.level(u32(min_shared)))
     for i in 0..class.size {
       start = class.owner(i).start
-      for size in least_sizes[class.first_rank + i]..u16(class.count) {
-        edit at = next[codes[start + size]]
-        all[at] = Prefix { start, size, level }
-        at += 1
+      run = codes[start..start + class.count]
+      var most = run[..min_shared - 1].sum(code => Int(rarities[code]))
+      for size in min_shared - 1..run.size {
+        most += rarities[run[size]]
+        edit end = prefixes.ends[run[size]]
+        prefixes.all.prefetch(end)
+        waiting.push((end, Prefix { start, size: u16(size), level }))
+        end += u32(most > lowest_bar)
+      }
+
+      if waiting.size >= 256 {
+        for (at, prefix) in waiting { prefixes.all[at] = prefix }
+        waiting.clear()
       }
     }
   }
 
-  Prefixes { starts, all }
+  for (at, prefix) in waiting { prefixes.all[at] = prefix }
+  prefixes
 }
 
 // A code in one of the prefixes that's in an earlier one too. `at` and `earlier` are places in
 // `Scan.codes`, and the owners are the numbers of the prefixes that they're in.
 data Repeat { at: u32, earlier: u32, owner: u16, earlier_owner: u16 }
+
+// A repeat at which its prefix meets these partners for the second time or more.
+data Double { repeat: Size, partners: u64 }
 
 // The prefixes are compared with a *block* of this many at a time, which have a bit each in a mask.
 const block_size = 64
@@ -149,8 +161,9 @@ type Scan {
   last_seen: List<u32>,
   base: u32 = 1,
 
+  places: List<u32> = [],
   repeats: List<Repeat> = [],
-  doubles: List<u32> = [],  // the repeats at which a prefix has met some partner twice
+  doubles: List<Double> = [],
 }
 
 const code_count = 1 << 16
@@ -172,26 +185,20 @@ simd fn Scan.find_repeats(edit self, codes: [Code], prefixes: [Prefix], count: u
   (@base, @size) = (@base + u32(@size), size)
   lay_out(codes, prefixes, count, edit @codes, edit @owners)
   look_back(@codes[..size], @base, edit @last_seen[..code_count], edit @earlier[..size])
-  @earlier[size..size + block_size].fill(0)
+  @earlier[size..size + 64].fill(0)
 
   base = @base
-  owners = @owners[..]
-  @repeats.clear()
+  (earlier, owners) = (@earlier[..], @owners[..])
+  var found: Size = 0
   for first in 0..size by 64 {
-    earlier = @earlier[first..first + 64]
-    var found = masks.bitmask_x64(k => earlier[k] >= base)
-    while found != 0 {
-      at = first + masks.first_set_bit(found)
-      place = @earlier[at] - base
-      @repeats.push(Repeat {
-        at: u32(at),
-        earlier: place,
-        owner: owners[at],
-        earlier_owner: owners[place],
-      })
+    mask = places.mask_of(earlier[first..first + 64], place => place >= base)
+    found = places.write(mask, first, edit @places, found)
+  }
 
-      found = masks.clear_first_set_bit(found)
-    }
+  @repeats.clear()
+  for at in @places[..found] {
+    place = earlier[at] - base
+    @repeats.push(Repeat { at, earlier: place, owner: owners[at], earlier_owner: owners[place] })
   }
 }
 
@@ -199,8 +206,9 @@ fn Scan.make_room(edit self, size: Size) {
   @codes.grow_to(size, 0)
   @owners.grow_to(size, 0)
   @earlier.grow_to(size, 0)
+  @places.grow_to(size, 0)
   @partners.grow_to(size, 0)
-  @doubles.grow_to(size, 0)
+  @doubles.grow_to(size, Double { repeat: 0, partners: 0 })
 }
 
 // Copies a whole vector at a time, so it reads and writes past the end of each prefix.
@@ -213,9 +221,10 @@ inline fn lay_out(
 ) {
   var end: Size = 0
   for owner in 0..count {
-    if prefixes.get(Int(owner) + 32) is some(soon) {
+    if prefixes.get(Int(owner) + 96) is some(soon) {
       codes.prefetch(soon.start)
       codes.prefetch(Int(soon.start) + row_size - 1)
+      codes.prefetch(Int(soon.start) + soon.size)
     }
 
     prefix = prefixes[owner]
@@ -264,73 +273,67 @@ simd fn Scan.list_pairs(
     mask = partners[repeat.earlier] | (u64(0 <= bit < block_size) << (bit & 63))
     partners[repeat.at] = mask
     once = (once & (0 -% u64(repeat.owner == owner))) | head_start
-    doubles[double_count] = u32(i)
+    doubles[double_count] = Double { repeat: i, partners: once & mask }
     double_count += Int((once & mask) != 0)
     once |= mask
     owner = repeat.owner
   }
 
-  var steps = 4 * repeats.size, end: Size = 0
+  // A prefix's codes rise, so a partner's first meeting was worth no more than their second. That
+  // rules out most pairs without looking back.
+  var steps = 4 * repeats.size, limits = [Limit { owner: -1, most: 0 }; block_size]
   for double in @doubles[..double_count] {
-    if double < end { continue }
-    var start: Size = double
-    while start > 0 and repeats[start - 1].owner == repeats[double].owner { start -= 1 }
-    end = Int(double) + 1
-    while end < repeats.size and repeats[end].owner == repeats[double].owner { end += 1 }
-    steps += @list_partners(prefixes, block, repeats[start..end], rarity, bars, edit shortlist)
+    repeat = repeats[double.repeat]
+    prefix = prefixes[repeat.owner]
+    worth = Int(@rarities[@codes[repeat.at]])
+    var rest = double.partners
+    while rest != 0 {
+      bit = masks.first_set_bit(rest)
+      rest = masks.clear_first_set_bit(rest)
+      edit limit = limits[bit]
+      first_meeting = rarity + worth
+      limit.most = worth + if limit.owner == repeat.owner { limit.most } else { first_meeting }
+      limit.owner = repeat.owner
+      partner = prefixes[block + bit]
+      bar = bars.get(partner.level, prefix.level)
+      steps += 4
+      if limit.most <= bar { continue }
+
+      limit.most = Int.min_value()
+      own = repeats_around(repeats, double.repeat)
+      steps += 2 * own.size
+      if partner.start != prefix.start and @may_beat(own, bit, bar - rarity) {
+        shortlist.add(partner.start, prefix.start)
+        steps += settle_steps
+      }
+    }
   }
 
   steps
 }
 
+// The most that a prefix's meetings so far with one partner can be worth.
+data Limit { owner: Int, most: Int }
+
 // Scoring a pair exactly takes about this many steps.
 const settle_steps = 256
 
-// `repeats` are all those of one prefix.
-inline fn Scan.list_partners(
-  self,
-  prefixes: [Prefix],
-  block: Size,
-  repeats: [Repeat],
-  rarity: u16,
-  bars: Bars,
-  edit shortlist: Shortlist,
-) -> Int {
-  var once: u64 = 0, twice: u64 = 0, thrice: u64 = 0, more: u64 = 0
+// Returns all the repeats that are in the same prefix as the one at `at`.
+fn repeats_around(repeats: [Repeat], at: Size) -> [Repeat] {
+  var start = at, end = at + 1
+  while start > 0 and repeats[start - 1].owner == repeats[at].owner { start -= 1 }
+  while end < repeats.size and repeats[end].owner == repeats[at].owner { end += 1 }
+  repeats[start..end]
+}
+
+// Says whether a prefix shares enough with the partner at `bit` to be worth over `points`.
+fn Scan.may_beat(self, repeats: [Repeat], bit: Size, points: Int) -> Bool {
+  var most = 0, shared = 0
   for repeat in repeats {
-    mask = @partners[repeat.at]
-    more |= thrice & mask
-    thrice |= twice & mask
-    twice |= once & mask
-    once |= mask
+    is_shared = Int((@partners[repeat.at] >> bit) & 1)
+    most += is_shared * @rarities[@codes[repeat.at]]
+    shared += is_shared
   }
 
-  prefix = prefixes[repeats[0].owner]
-  var rest = if @min_shared == 2 { once } else { twice }, steps = 0
-  while rest != 0 {
-    bit = masks.first_set_bit(rest)
-    rest = masks.clear_first_set_bit(rest)
-    partner = prefixes[block + bit]
-    bar = bars.get(partner.level, prefix.level)
-    steps += 8
-
-    // Nothing else that they share is rarer than the code that they were found at.
-    most_shared = if ((more >> bit) & 1) == 1 { repeats.size } else { 2 + Int((thrice >> bit) & 1) }
-    if (1 + most_shared) * rarity <= bar { continue }
-
-    var most = Int(rarity), shared = 1
-    for repeat in repeats {
-      is_shared = Int((@partners[repeat.at] >> bit) & 1)
-      most += is_shared * @rarities[@codes[repeat.at]]
-      shared += is_shared
-    }
-
-    steps += 2 * repeats.size
-    if most > bar and shared >= @min_shared and partner.start != prefix.start {
-      shortlist.add(partner.start, prefix.start)
-      steps += settle_steps
-    }
-  }
-
-  steps
+  most > points and shared + 1 >= @min_shared
 }

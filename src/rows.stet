@@ -6,6 +6,7 @@ import masks
 import time
 import cpu/simd512
 import ./intake { Row, Span }
+import ./places
 import ./records { Stars, UnixTime }
 
 pub data BadInput { line: Size, reason: Text }
@@ -86,8 +87,8 @@ pub simd fn read_quickly(
   edit rows: List<Row>,
 ) -> Bool {
   simd512.enable()
-  if text.last() != '\n' or text.size > u32.max_value() { return false }
-  starts.grow_to(text.size + 65, 0)
+  if text.last() != '\n' or text.size + 65 > u32.max_value() { return false }
+  starts.grow_to(text.size + 1 + places.slack, 0)
   counts = find_cells(text, edit starts)
   if counts.quotes > 0 or counts.cells != counts.lines * columns.count { return false }
 
@@ -146,24 +147,11 @@ inline fn Counts.add_block(edit self, block: [u8], at: Size, edit starts: [u32])
   require block.size == 64, at + 65 <= u32.max_value()
 
   line_ends = masks.bitmask_x64(k => block[k] == '\n')
-  var ends = line_ends | masks.bitmask_x64(k => block[k] == ',')
+  ends = line_ends | masks.bitmask_x64(k => block[k] == ',')
   @crs += masks.bitmask_x64(k => block[k] == '\r').count_ones()
   @quotes += masks.bitmask_x64(k => block[k] == '"').count_ones()
   @lines += line_ends.count_ones()
-
-  // Writing eight at a time, whether they're needed or not, saves a branch that can't be predicted.
-  var next = @cells + 1
-  @cells += ends.count_ones()
-  loop {
-    edit out = starts[next..next + 8]
-    for k in 0..8 {
-      out[k] = u32(at + masks.first_set_bit(ends) + 1)
-      ends = masks.clear_first_set_bit(ends)
-    }
-
-    if ends == 0 { break }
-    next += 8
-  }
+  @cells = places.write(ends, at + 1, edit starts[1..], @cells)
 }
 
 // The latest time that was written like 2026-11-11T08:30:00Z, as the two words before its seconds.

@@ -3,6 +3,9 @@
 import sorted/numbers
 import ./intersect { Match }
 import ./pairs { Criteria, Pair, ReviewLists, Scoreboard }
+import ./places
+import ./ranked { Bits, Ranked }
+import ./records { UnixTime }
 import ./slots { Owner }
 import ./timeline { Timeline }
 
@@ -29,17 +32,18 @@ pub fn Shortlist.settle(
   numbers.sort_u64s(edit @packed)
   @packed.dedup()
 
-  var listed = SlotSet.new(timeline.layout.slot_count())
+  var starts = Bits.new(timeline.layout.slot_count())
   for pair in @packed {
-    listed.add(u32(pair >> 32))
-    listed.add(u32.wrap(pair))
+    starts.add(u32(pair >> 32))
+    starts.add(u32.wrap(pair))
   }
 
-  owners = listed.number().map(start => timeline.layout.owner(start))
+  owners = starts.members().map(start => timeline.layout.owner(start))
   lists = review_lists(timeline, slots, owners)
+  listed = Ranked.new(starts)
   var matches = List<Match>()
   for pair in @packed {
-    (busier, quieter) = (listed.number_of(u32(pair >> 32)), listed.number_of(u32.wrap(pair)))
+    (busier, quieter) = (listed.count_below(u32(pair >> 32)), listed.count_below(u32.wrap(pair)))
     score = lists.score(quieter, busier, timeline.rarities, criteria, edit matches) else continue
     board.add(Pair { busier: owners[busier], quieter: owners[quieter], score })
   }
@@ -48,19 +52,26 @@ pub fn Shortlist.settle(
 }
 
 // `owners` have to be in order.
-fn review_lists(timeline: Timeline, slots: [u32], owners: [Owner]) -> ReviewLists {
-  var wanted = SlotSet.new(timeline.layout.slot_count()), starts: List<u32> = [0]
+simd fn review_lists(timeline: Timeline, slots: [u32], owners: [Owner]) -> ReviewLists {
+  var owned = Bits.new(timeline.layout.slot_count()), starts: List<u32> = [0]
   for i, owner in owners {
-    for slot in owner.start..owner.start + owner.count { wanted.add(slot) }
+    for slot in owner.start..owner.start + owner.count { owned.add(slot) }
     starts.push(starts[i] + owner.count)
   }
 
-  // Each key is a product, above the number of the review's time.
-  var keys = List.filled(wanted.number().size, u64(0)), time: Size = 0
-  for review, slot in slots {
-    if wanted.has(slot) {
-      while timeline.times.starts[time + 1] <= review { time += 1 }
-      keys[wanted.number_of(slot)] = (u64(timeline.products[review]) << 32) | u64(time)
+  // Each key is a product, above the place of the review's time in `found_times`.
+  wanted = Ranked.new(owned)
+  total = starts[owners.size]
+  var keys = List.filled(total, u64(0))
+  var found_times = List<UnixTime>()
+  var found = [u32(0); 1024 + places.slack]
+  for first in 0..slots.size by 1024 {
+    count = wanted.bits.find_members(slots[first..min(first + 1024, slots.size)], edit found)
+    for i in found[..count] { timeline.products.prefetch(first + i) }
+    for i in found[..count] {
+      product = timeline.products[first + i]
+      keys[wanted.count_below(slots[first + i])] = (u64(product) << 32) | u64(found_times.size)
+      found_times.push(timeline.times.of(first + i))
     }
   }
 
@@ -68,37 +79,6 @@ fn review_lists(timeline: Timeline, slots: [u32], owners: [Owner]) -> ReviewList
   ReviewLists {
     starts,
     products: keys.map(key => u32(key >> 32)),
-    times: keys.map(key => timeline.times.values[u32.wrap(key)]),
+    times: keys.map(key => found_times[u32.wrap(key)]),
   }
-}
-
-// A bit for each slot, and once it's numbered, how many are set before each word.
-type SlotSet { words: List<u64>, counts_before: List<u32> = [] }
-
-fn SlotSet.new(slot_count: Size) -> SlotSet {
-  SlotSet { words: List.filled(slot_count.ceil_div(64), u64(0)) }
-}
-
-fn SlotSet.add(edit self, slot: u32) { @words[slot / 64] |= u64(1) << (slot % 64) }
-
-fn SlotSet.has(self, slot: u32) -> Bool { ((@words[slot / 64] >> (slot % 64)) & 1) == 1 }
-
-// Numbers the slots in order, and returns them.
-fn SlotSet.number(edit self) -> List<u32> {
-  var members = List<u32>()
-  for i, word in @words {
-    @counts_before.push(u32(members.size))
-    var rest = word
-    while rest != 0 {
-      members.push(u32(i * 64 + rest.trailing_zeros()))
-      rest &= rest - 1
-    }
-  }
-
-  members
-}
-
-fn SlotSet.number_of(self, slot: u32) -> Size {
-  before = @words[slot / 64] & ((u64(1) << (slot % 64)) - 1)
-  Int(@counts_before[slot / 64]) + before.count_ones()
 }

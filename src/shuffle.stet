@@ -7,7 +7,7 @@ import random
 import cpu/simd512
 import ./codes { Code, no_code }
 import ./slots { Owner, page_size, row_size }
-import ./timeline { ByProduct, History, Timeline, Times }
+import ./timeline { ByProduct, History, Timeline }
 
 const min_period_seconds = 24 * 60 * 60
 
@@ -16,15 +16,14 @@ const min_period_seconds = 24 * 60 * 60
 const min_period_reviews = 500
 
 // Returns where each period ends among the reviews.
-fn period_ends(times: Times, min_reviews: Size) -> List<Size> {
-  total = Int(times.starts[times.values.size])
-  var ends = List<Size>(), first: Size = 0
-  for i in 1..times.values.size {
-    end = Int(times.starts[i])
-    is_long_enough = times.values[i] - times.values[first] >= min_period_seconds
-    if is_long_enough and min(end - times.starts[first], total - end) >= min_reviews {
+fn period_ends(timeline: Timeline, min_reviews: Size) -> List<Size> {
+  (times, total) = (timeline.times.values[..], timeline.products.size)
+  var ends = List<Size>(), start = 0, start_time = times.first() else 0
+  for i, end in timeline.times.firsts.bits.members() {
+    is_long_enough = times[i] - start_time >= min_period_seconds
+    if is_long_enough and min(end - start, total - end) >= min_reviews {
       ends.push(end)
-      first = i
+      (start, start_time) = (Int(end), times[i])
     }
   }
 
@@ -76,7 +75,7 @@ pub fn Shuffler.new(
 
   Shuffler {
     timeline,
-    period_ends: period_ends(timeline.times, min_reviews),
+    period_ends: period_ends(timeline, min_reviews),
     with_shared_codes: ByProduct.new(timeline, timeline.codes.first_shared),
     ends,
     page_runs: List.filled_by(ends.many_pages / page_size, page => {

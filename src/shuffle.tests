@@ -50,7 +50,7 @@ test "a shuffle is the plain version's" (seed: u32, size: u8, least: u8, codes: 
 
 fn ends_of(times: [Int], min_reviews: Size) -> List<Size> {
   rows = List.filled_by(times.size, i => Row { reviewer: "r{i}", product: "p{i}", time: times[i] })
-  period_ends(timeline_of(rows).times, min_reviews)
+  period_ends(timeline_of(rows), min_reviews)
 }
 
 test "a period lasts a day, has enough reviews and doesn't split a tie" {

@@ -4,6 +4,7 @@
 import parallel
 import sorted/numbers
 import ./codes { Code, Codes, no_code }
+import ./ranked { Bits, Ranked }
 import ./records { Records, Shard, UnixTime }
 import ./slots { Layout, page_size }
 import ./weights { Rarity }
@@ -27,13 +28,11 @@ pub type Timeline {
   pub readonly codes: Codes,
 }
 
-// Each different time, and where its reviews start. There's one more start, for the end.
-pub data Times { values: List<UnixTime>, starts: List<u32> }
+// Each different time, and the set of reviews that are the first at their time.
+pub data Times { values: List<UnixTime>, firsts: Ranked }
 
-pub fn Times.of_each_review(self) -> List<UnixTime> {
-  var all = List<UnixTime>()
-  for i, time in @values { all.grow_to(@starts[i + 1], time) }
-  all
+pub inline fn Times.of(self, review: Size) -> UnixTime {
+  @values[@firsts.count_below(review + 1) - 1]
 }
 
 // Tests ask for fewer codes than there could be.
@@ -182,7 +181,7 @@ fn sorted_reviews(
   bounds = List.filled_by(cell_count + 1, cell => batches.sum(batch => Int(batch.starts[cell])))
   var keys = List.filled(bounds[cell_count], u64(0))
   parts = parallel.map_parts(edit keys, bounds, (cell, edit part) => {
-    var items = List<Item>(), times = Times { values: [], starts: [] }
+    var items = List<Item>(), times = List<UnixTime>(), starts = List<Size>()
     items.reserve(part.size)
     for batch in batches {
       items.extend(batch.items[batch.starts[cell]..batch.starts[cell + 1]])
@@ -192,27 +191,25 @@ fn sorted_reviews(
     for i, item in items {
       part[i] = item.key
       if i == 0 or item.time != items[i - 1].time {
-        times.values.push(item.time)
-        times.starts.push(u32(bounds[cell] + i))
+        times.push(item.time)
+        starts.push(i)
       }
     }
 
-    for i, start in times.starts {
-      end = if times.starts.get(i + 1) is some(next) { next - bounds[cell] } else { part.size }
-      sort_same_time(edit part[start - bounds[cell]..end], input, layout, reviewers)
+    for i, start in starts {
+      sort_same_time(edit part[start..starts.get(i + 1) else part.size], input, layout, reviewers)
     }
 
-    times
+    (times, starts)
   })
 
-  var times = Times { values: [], starts: [] }
-  for part in parts {
-    times.values.extend(part.values)
-    times.starts.extend(part.starts)
+  var values = List<UnixTime>(), firsts = Bits.new(keys.size)
+  for cell, (times, starts) in parts {
+    values.extend(times)
+    for start in starts { firsts.add(bounds[cell] + start) }
   }
 
-  times.starts.push(u32(keys.size))
-  (keys, times)
+  (keys, Times { values, firsts: Ranked.new(firsts) })
 }
 
 fn Batch.new(shards: [Shard], is_evidence: [Bool], cells: Cells, first_slots: [u32]) -> Batch {

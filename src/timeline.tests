@@ -16,7 +16,7 @@ test "bestsellers are left out, and the busiest reviewer comes first" {
     """)
   timeline = Timeline.new(input, 3)
   expect timeline.rarities == [0, 100, 200]
-  expect timeline.products == [1, 1, 2] and timeline.times.of_each_review() == [10, 20, 30]
+  expect timeline.products == [1, 1, 2] and [0, 1, 2].map(i => timeline.times.of(i)) == [10, 20, 30]
   expect timeline.real.slots.map(slot => timeline.layout.owner(slot).rank) == [0, 1, 0]
   expect timeline.real.slots.map(slot => timeline.real.codes[slot]) == [0, 0, 1]
   expect timeline.reviewers.map(reviewer => "{input.name_of(reviewer)}") == ["cat", "bob"]
@@ -33,7 +33,7 @@ test "reviews are in the plain version's order" (seed: u32, size: u8, span: u8, 
 
   input = samples.records_of(rows)
   timeline = Timeline.new(input, 12)
-  times = timeline.times.of_each_review()
+  times = List.filled_by(timeline.products.size, i => timeline.times.of(i))
   found = List.filled_by(times.size, i => Row {
     reviewer: input.name_of(timeline.reviewers[timeline.layout.owner(timeline.real.slots[i]).rank]),
     product: input.products.get(timeline.products[i]),
