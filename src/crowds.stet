@@ -75,7 +75,7 @@ fn Index.new(timeline: Timeline, history: History, criteria: Criteria) -> Index 
     }
   }
 
-  reviews = ByProduct.new(timeline, 0)
+  reviews = ByProduct.new(timeline, 0, 0, timeline.products.size)
   var ranks = List.filled(timeline.layout.end_of(criteria.min_shared), u32(0))
   for owner in owners {
     ranks[owner.start..owner.start + owner.count].fill(owner.rank)

@@ -31,10 +31,15 @@ const page_bytes = 4096
 pub data Intake {
   hasher: Hasher,
   products: Numbering,
-  open_pages: List<Page>,               // for each shard
-  full_pages: List<List<Page>>,         // for each shard
-  product_keys: List<(Key, u64)> = [],  // scratch space
+  open_pages: List<Page>,        // for each shard
+  full_pages: List<List<Page>>,  // for each shard
+  hashed: List<Hashed> = [],     // scratch space
 }
+
+data Hashed { product_key: Key, product_hash: u64, reviewer_key: Key, shard: Size }
+
+// What a row needs from memory is fetched this many rows ahead.
+const lead = 12
 
 pub fn Intake.new(hasher: Hasher) -> Intake {
   Intake {
@@ -48,24 +53,32 @@ pub fn Intake.new(hasher: Hasher) -> Intake {
 // `text` has to have `key_bytes` from the start of each name.
 pub simd fn Intake.add(edit self, text: [u8], rows: [Row]) {
   hasher = copy @hasher
-  @product_keys.clear()
+  @hashed.clear()
   for row in rows {
-    key = hasher.key(text, row.product.start, row.product.size)
-    hash = hasher.hash(key)
-    @products.prefetch_place(hash)
-    @product_keys.push((key, hash))
+    product_key = hasher.key(text, row.product.start, row.product.size)
+    reviewer_key = hasher.key(text, row.reviewer.start, row.reviewer.size)
+    shard = Int(hasher.hash(reviewer_key) >> (64 - shard_bits))
+    @hashed.push(Hashed {
+      product_key,
+      product_hash: hasher.hash(product_key),
+      reviewer_key,
+      shard,
+    })
   }
 
-  for (_, hash) in @product_keys { @products.prefetch_key(hash) }
   for i, row in rows {
-    (product_key, hash) = @product_keys[i]
-    product = @products.number(row.product.of(text), product_key, hash)
+    if @hashed.get(i + 2 * lead) is some(later) { @products.prefetch_place(later.product_hash) }
+    if @hashed.get(i + lead) is some(soon) {
+      @products.prefetch_key(soon.product_hash)
+      @open_pages[soon.shard].bytes.prefetch(@open_pages[soon.shard].used + 32)
+    }
 
-    key = hasher.key(text, row.reviewer.start, row.reviewer.size)
-    shard = hasher.hash(key) >> (64 - shard_bits)
+    hashed = @hashed[i]
+    product = @products.number(row.product.of(text), hashed.product_key, hashed.product_hash)
+    (key, shard) = (hashed.reviewer_key, hashed.shard)
     size = header_bytes + key.size + if key.size > key_bytes { 8 } else { 0 }
     if @open_pages[shard].used + size + key_bytes > @open_pages[shard].bytes.size {
-      @turn_page(Int(shard), size)
+      @turn_page(shard, size)
     }
 
     edit page = @open_pages[shard]
@@ -81,7 +94,6 @@ pub simd fn Intake.add(edit self, text: [u8], rows: [Row]) {
       out.store_le64(header_bytes, key.first)
       out.store_le64(header_bytes + 8, key.second)
       out.store_le64(header_bytes + 16, key.third)
-      out.prefetch(128)
     }
   }
 }

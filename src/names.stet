@@ -84,7 +84,12 @@ inline fn folded_product(a: u64, b: u64) -> u64 { a.mul_high(b) ^ (a *% b) }
 // Gives each name the next number when it's first seen. It uses the low bits of a hash.
 pub type Numbering {
   hasher: Hasher,
-  places: List<u32>,  // Each is a number plus 1, or 0 if it's free. At most a third are used.
+
+  // A free place is 0, and at most a third are used. The others have a number plus 1 in the bits
+  // that would index this list, and the rest of the name's hash above those, which saves looking at
+  // most other names' keys.
+  places: List<u32>,
+
   keys: List<Key>,
   pub readonly names: NameList,
 }
@@ -101,31 +106,52 @@ pub fn Numbering.clear(edit self) {
   @names.starts.truncate(1)
 }
 
-inline fn Numbering.home(self, hash: u64) -> Size { Int(hash & u64(@places.size - 1)) }
+inline fn Numbering.index_bits(self) -> u32 { u32(@places.size - 1) }
 
-// To look up many names, call this on them all, then `prefetch_key`, and then `number`.
+inline fn Numbering.home(self, hash: u64) -> Size { u32.wrap(hash) & @index_bits() }
+
+inline fn Numbering.next_place(self, place: Size) -> Size { (place + 1) & @index_bits() }
+
+inline fn Numbering.may_match(self, place: Size, hash: u64) -> Bool {
+  (@places[place] ^ u32.wrap(hash)) <= @index_bits()
+}
+
+// A free place has -1.
+inline fn Numbering.number_at(self, place: Size) -> Int { Int(@places[place] & @index_bits()) - 1 }
+
+inline fn Numbering.put(edit self, place: Size, number: Size, hash: u64) {
+  @places[place] = (u32.wrap(hash) & ~@index_bits()) | u32(number + 1)
+}
+
+// Call this well before `prefetch_key`, and that well before `number`.
 pub inline fn Numbering.prefetch_place(self, hash: u64) { @places.prefetch(@home(hash)) }
 
 pub inline fn Numbering.prefetch_key(self, hash: u64) {
-  @keys.prefetch(Int(@places[@home(hash)]) - 1)
+  home = @home(hash)
+  @keys.prefetch(@number_at((home + Int(not @may_match(home, hash))) & @index_bits()))
+}
+
+// Returns the place that has this name, or else the free one where it would go.
+inline fn Numbering.place_of(self, name: [u8], key: Key, hash: u64) -> Size {
+  var place = @home(hash)
+  while @places[place] != 0 {
+    if @may_match(place, hash) and @keys[@number_at(place)] == key {
+      if key.size <= key_bytes or @names.bytes_of(@number_at(place)) == name { break }
+    }
+
+    place = @next_place(place)
+  }
+
+  place
 }
 
 pub inline fn Numbering.number(edit self, name: [u8], key: Key, hash: u64) -> u32 {
-  var place = @home(hash)
-  while @places[place] != 0 {
-    number = @places[place] - 1
-    known = @keys[number]
-    difference = (known.first ^ key.first) | (known.second ^ key.second) | (known.third ^ key.third)
-    if (difference | u64(known.size ^ key.size)) == 0 {
-      if key.size <= key_bytes or @names.bytes_of(number) == name { return number }
-    }
+  place = @place_of(name, key, hash)
+  if @places[place] != 0 { return u32(@number_at(place)) }
 
-    place = (place + 1) & (@places.size - 1)
-  }
-
+  @put(place, @keys.size, hash)
   @keys.push(key)
   @names.push(name)
-  @places[place] = u32(@keys.size)
   if 3 * @keys.size > @places.size { @grow() }
   u32(@keys.size - 1)
 }
@@ -133,21 +159,40 @@ pub inline fn Numbering.number(edit self, name: [u8], key: Key, hash: u64) -> u3
 fn Numbering.grow(edit self) {
   hint.no_inline()
   @places = List.filled(2 * @places.size, u32(0))
-  for number, key in @keys {
-    var place = @home(@hasher.hash(key))
-    while @places[place] != 0 { place = (place + 1) & (@places.size - 1) }
-    @places[place] = u32(number + 1)
+  for number in 0..@keys.size {
+    if @keys.get(number + 16) is some(soon) { @prefetch_place(@hasher.hash(soon)) }
+    hash = @hasher.hash(@keys[number])
+    var place = @home(hash)
+    while @places[place] != 0 { place = @next_place(place) }
+    @put(place, number, hash)
   }
 }
 
 // Adds the names of one that has the same hasher, and returns their numbers here.
 pub fn Numbering.absorb(edit self, other: Numbering) -> List<u32> {
-  hashes = other.keys.map(key => @hasher.hash(key))
-  List.filled_by(hashes.size, i => {
-    if hashes.get(i + 32) is some(hash) { @prefetch_place(hash) }
-    if hashes.get(i + 16) is some(hash) { @prefetch_key(hash) }
-    @number(other.names.bytes_of(i), other.keys[i], hashes[i])
+  // Most of them are usually here already, and those can be found in parallel. This starts as
+  // each one's number plus 1, or 0 if it's new.
+  var numbers = List.filled(other.keys.size, u32(0))
+  numbers.parallel_chunks(4096, (first, edit part) => {
+    hashes = other.keys[first..first + part.size].map(key => @hasher.hash(key))
+    for i, edit number in part {
+      if hashes.get(i + 32) is some(hash) { @prefetch_place(hash) }
+      if hashes.get(i + 16) is some(hash) { @prefetch_key(hash) }
+      name = other.names.bytes_of(first + i)
+      number = u32(@number_at(@place_of(name, other.keys[first + i], hashes[i])) + 1)
+    }
   })
+
+  for i, edit number in numbers {
+    key = other.keys[i]
+    number = if number > 0 {
+      number - 1
+    } else {
+      @number(other.names.bytes_of(i), key, @hasher.hash(key))
+    }
+  }
+
+  numbers
 }
 
 // The first 16 bytes of a name, as numbers that sort in the same order.

@@ -59,7 +59,7 @@ pub fn Records.reviews_by(self, reviewer: u32) -> List<Review> {
 // Some of the reviewers, and their reviews. `starts` says where each one's begin and end.
 pub type Shard {
   pub readonly first_reviewer: u32 = 0,
-  pub readonly starts: List<u32>,
+  starts: List<u32>,
   names: NameList,
   reviews: List<u8>,  // Each is a product in 4 bytes, and a stamp in 6.
 }
@@ -67,6 +67,21 @@ pub type Shard {
 const review_bytes = 10
 
 pub fn Shard.reviewer_count(self) -> Size { @names.count() }
+
+pub fn Shard.review_count(self) -> Size { @starts[@reviewer_count()] }
+
+// For each review, which of the shard's reviewers wrote it. One loop over these is quicker than one
+// for each reviewer, whose length can't be predicted.
+pub fn Shard.owners(self) -> List<u32> {
+  var owners = List.filled(@review_count(), u32(0)), owner: u32 = 0
+  for i in 1..@reviewer_count() { owners[@starts[i]] = 1 }
+  for edit step in owners {
+    owner += step
+    step = owner
+  }
+
+  owners
+}
 
 pub inline fn Shard.product(self, at: Size) -> u32 { @reviews.load_le32(at * review_bytes) }
 
@@ -154,14 +169,18 @@ simd fn Builder.add_shard(edit self, take pages: List<List<Page>>, product_numbe
   @reviewers.clear()
   @entries.clear()
   for i, intake_pages in pages {
-    numbers = product_numbers[i][..]
+    first = @entries.size
     for at, page in intake_pages {
       if intake_pages.get(at + 1) is some(next) { next.prefetch() }
       page.each_row(hasher, (name, key, product, row_stamp) => {
         reviewer = @reviewers.number(name, key, hasher.hash(key))
-        @entries.push(Entry { reviewer, product: numbers[product], stamp: row_stamp })
+        @entries.push(Entry { reviewer, product, stamp: row_stamp })
       })
     }
+
+    // In a loop of their own, these can wait for memory together.
+    numbers = product_numbers[i][..]
+    for edit entry in @entries[first..] { entry.product = numbers[entry.product] }
   }
 
   var next = List.filled(@reviewers.names.count() + 1, u32(0))
@@ -182,7 +201,7 @@ inline fn Builder.keep_latest(edit self) -> Shard {
   var starts = List.filled(@reviewers.names.count() + 1, u32(0)), count: u32 = 0
   edit entries = @by_reviewer[..]
   for i in 0..entries.size {
-    if entries.get(i + 16) is some(soon) { @products.prefetch(soon.product) }
+    if entries.get(i + 32) is some(soon) { @products.prefetch(soon.product) }
     entry = copy entries[i]
     edit product = @products[entry.product]
     if product.last_kept > @kept_count + starts[entry.reviewer] {

@@ -3,6 +3,7 @@
 // A shuffle only swaps the authors of two reviews from the same *period*. So every product keeps
 // its reviews at their exact times, and every reviewer stays as busy in each period as they really
 // were. The rush is still there, and all that's lost is who chose which product.
+import parallel
 import random
 import cpu/simd512
 import ./codes { Code, no_code }
@@ -42,7 +43,7 @@ type GiantReviews = Set<(u32, u32)>
 pub type Shuffler {
   timeline: read Timeline,
   period_ends: List<Size>,
-  with_shared_codes: ByProduct,
+  with_shared_codes: List<ByProduct>,  // It's made in parts, in parallel.
   ends: Ends,
   page_runs: List<(u32, u32)>,  // where the run on each page starts and ends, if it has many
   giant_reviews: GiantReviews,
@@ -57,6 +58,7 @@ pub fn Shuffler.new(
   require giant_size > page_size
 
   layout = timeline.layout
+  review_count = timeline.products.size
   ends = Ends {
     giants: u32(layout.end_of(giant_size)),
     many_pages: u32(layout.end_of(page_size + 1)),
@@ -76,7 +78,10 @@ pub fn Shuffler.new(
   Shuffler {
     timeline,
     period_ends: period_ends(timeline, min_reviews),
-    with_shared_codes: ByProduct.new(timeline, timeline.codes.first_shared),
+    with_shared_codes: parallel.filled_by(4, part => {
+      (start, end) = (review_count * part / 4, review_count * (part + 1) / 4)
+      ByProduct.new(timeline, timeline.codes.first_shared, start, end)
+    }),
     ends,
     page_runs: List.filled_by(ends.many_pages / page_size, page => {
       owner = layout.owner(u32(page * page_size))
@@ -284,7 +289,8 @@ fn Shuffler.has_reviewed(
 
   code = history.code_of(review)
   if not history.codes[owner.start..owner.start + owner.count].has(code) { return false }
-  not @timeline.codes.is_shared(code)
-    or @with_shared_codes.of(@timeline.products[review])
-      .any(other => owner.has(history.slots[other]))
+  if not @timeline.codes.is_shared(code) { return true }
+
+  product = @timeline.products[review]
+  @with_shared_codes.any(part => part.of(product).any(other => owner.has(history.slots[other])))
 }

@@ -74,7 +74,7 @@ const cell_count = 1024
 fn Cells.new(input: Records, is_evidence: [Bool]) -> Cells {
   var sample = List<Int>()
   for shard in input.shards {
-    for at in 0..min(Int(shard.starts[shard.reviewer_count()]), 16) {
+    for at in 0..min(shard.review_count(), 16) {
       if is_evidence[shard.product(at)] { sample.push(shard.time(at)) }
     }
   }
@@ -91,23 +91,14 @@ inline fn Cells.of(self, time: Int) -> Size { ((time - @start) >> @shift).clamp(
 // People who shop at the same time then have slots near each other, which suits the shuffle.
 const max_count_by_time = 32
 
-// Returns the layout, the reviewer at each rank, and each reviewer's first slot.
+// Returns the layout, the reviewer at each rank, and for each shard, its reviewers' first slots.
 fn seat_reviewers(
   input: Records,
   is_evidence: [Bool],
   cells: Cells,
-) -> (Layout, List<u32>, List<u32>) {
-  // The reviewers are sorted by these keys, highest first.
-  keys = parallel.map(input.shards, shard => List.filled_by(shard.reviewer_count(), i => {
-    var count = 0, first_time = Int.max_value()
-    for at in shard.starts[i]..shard.starts[i + 1] {
-      count += Int(is_evidence[shard.product(at)])
-      first_time = min(first_time, shard.time(at))
-    }
-
-    u32(first_key(count) + if count <= max_count_by_time { cells.of(first_time) } else { 0 })
-  }))
-
+) -> (Layout, List<u32>, List<List<u32>>) {
+  // The reviewers are sorted by these keys, and then each key is replaced by a first slot.
+  var keys = parallel.map(input.shards, shard => sort_keys(shard, is_evidence, cells))
   var places = List.filled(first_key(max_count_by_time + 1), u32(0))
   for shard_keys in keys {
     for key in shard_keys {
@@ -117,11 +108,9 @@ fn seat_reviewers(
   }
 
   // Each place goes from a number of reviewers to the next rank for them.
-  var layout = Layout.new()
-  var rank: u32 = 0
-  var count = max_count_by_time + 1 + places.size - first_key(max_count_by_time + 1)
-  while count > 1 {
-    count -= 1
+  var layout = Layout.new(), rank: u32 = 0
+  max_count = count_in(places.size - 1)
+  for count in reverse 1..=max_count {
     first_rank = rank
     for edit place in places[first_key(count)..first_key(count + 1)] {
       rank += replace(edit place, rank)
@@ -130,23 +119,40 @@ fn seat_reviewers(
     if rank > first_rank { layout.add_class(u32(count), rank - first_rank) }
   }
 
-  var reviewers = List.filled(rank, u32(0))
-  for i, shard_keys in keys {
-    for at, key in shard_keys {
+  var reviewers = List.filled(rank, u32(0)), classes = List.filled(max_count + 1, u32(0))
+  for i, class in layout.classes { classes[class.count] = u32(i) }
+  for i, edit shard_keys in keys {
+    for at, edit key in shard_keys {
       if key < first_key(1) { continue }
-      reviewers[places[key]] = input.shards[i].first_reviewer + u32(at)
-      places[key] += 1
+      class = layout.classes[classes[count_in(key)]]
+      edit place = places[key]
+      reviewers[place] = input.shards[i].first_reviewer + u32(at)
+      key = class.owner(place - class.first_rank).start
+      place += 1
     }
   }
 
-  var first_slots = List.filled(input.reviewer_count, u32(0))
-  for class in layout.classes {
-    for i in 0..class.size {
-      first_slots[reviewers[class.first_rank + i]] = class.owner(i).start
-    }
+  (layout, reviewers, keys)
+}
+
+fn sort_keys(shard: Shard, is_evidence: [Bool], cells: Cells) -> List<u32> {
+  var counts = List.filled(shard.reviewer_count(), u32(0))
+  var first_times = List.filled(shard.reviewer_count(), Int.max_value())
+  for at, owner in shard.owners() {
+    counts[owner] += u32(is_evidence[shard.product(at)])
+    first_times[owner] = min(first_times[owner], shard.time(at))
   }
 
-  (layout, reviewers, first_slots)
+  for i, edit count in counts {
+    count =
+      u32(first_key(count) + if count <= max_count_by_time { cells.of(first_times[i]) } else { 0 })
+  }
+
+  counts
+}
+
+fn count_in(key: Int) -> Int {
+  min(key / cell_count, max_count_by_time + 1) + max(key - first_key(max_count_by_time + 1), 0)
 }
 
 fn first_key(count: Int) -> Int {
@@ -170,12 +176,13 @@ fn sorted_reviews(
   input: Records,
   is_evidence: [Bool],
   cells: Cells,
-  first_slots: [u32],
+  first_slots: [List<u32>],
   layout: Layout,
   reviewers: [u32],
 ) -> (List<u64>, Times) {
-  batches = parallel.map(input.shards.chunks(shards_per_batch).list(), shards => {
-    Batch.new(shards, is_evidence, cells, first_slots)
+  batches = parallel.filled_by(input.shards.size / shards_per_batch, i => {
+    shards = input.shards.chunk(i, shards_per_batch)
+    Batch.new(shards, is_evidence, cells, first_slots.chunk(i, shards_per_batch))
   })
 
   bounds = List.filled_by(cell_count + 1, cell => batches.sum(batch => Int(batch.starts[cell])))
@@ -212,20 +219,28 @@ fn sorted_reviews(
   (keys, Times { values, firsts: Ranked.new(firsts) })
 }
 
-fn Batch.new(shards: [Shard], is_evidence: [Bool], cells: Cells, first_slots: [u32]) -> Batch {
-  var unsorted = List<Item>(), starts = List.filled(cell_count + 1, u32(0))
-  for shard in shards {
-    for i in 0..shard.reviewer_count() {
-      var slot = first_slots[shard.first_reviewer + i]
-      for at in shard.starts[i]..shard.starts[i + 1] {
-        if not is_evidence[shard.product(at)] { continue }
-        unsorted.push(Item { time: shard.time(at), key: (u64(shard.product(at)) << 32) | slot })
-        starts[cells.of(shard.time(at)) + 1] += 1
-        slot += 1
-      }
+fn Batch.new(
+  shards: [Shard],
+  is_evidence: [Bool],
+  cells: Cells,
+  first_slots: [List<u32>],
+) -> Batch {
+  size = shards.sum(shard => shard.review_count())
+  var unsorted = List.filled(size + 1, Item { time: 0, key: 0 }), count: Size = 0
+  for i, shard in shards {
+    owners = shard.owners()
+    var slots = copy first_slots[i]
+    for at, owner in owners {
+      product = shard.product(at)
+      unsorted[count] = Item { time: shard.time(at), key: (u64(product) << 32) | slots[owner] }
+      slots[owner] += u32(is_evidence[product])
+      count += Int(is_evidence[product])
     }
   }
 
+  unsorted.truncate(count)
+  var starts = List.filled(cell_count + 1, u32(0))
+  for item in unsorted { starts[cells.of(item.time) + 1] += 1 }
   for cell in 0..cell_count { starts[cell + 1] += starts[cell] }
   var items = List.filled(unsorted.size, Item { time: 0, key: 0 }), next = copy starts
   for item in unsorted {
@@ -259,19 +274,26 @@ fn sort_same_time(edit keys: [u64], input: Records, layout: Layout, reviewers: [
 // Some of a timeline's reviews, in order of product and then time.
 pub type ByProduct { starts: List<u32>, reviews: List<u32> }
 
-// Lists the reviews of the products whose code is `first_code` or later.
-pub fn ByProduct.new(timeline: Timeline, first_code: Size) -> ByProduct {
-  is_wanted = timeline.codes.of_product.map(code => code >= first_code)
-  var starts = List.filled(is_wanted.size + 1, u32(0))
-  for product in timeline.products { starts[Int(product) + 1] += u32(is_wanted[product]) }
-  for product in 0..is_wanted.size { starts[product + 1] += starts[product] }
+// Lists the reviews in `start..end` of the products whose code is `first_code` or later.
+pub fn ByProduct.new(timeline: Timeline, first_code: Size, start: Size, end: Size) -> ByProduct {
+  products = timeline.products[start..end]
+  var next = List.filled(timeline.rarities.size, u32(0)), starts: List<u32> = [0], total: u32 = 0
+  for product in products { next[product] += 1 }
+  for product, code in timeline.codes.of_product {
+    if code >= first_code { total += next[product] }
+    starts.push(total)
+  }
 
-  var reviews = List.filled(starts[is_wanted.size], u32(0)), next = copy starts
-  for review, product in timeline.products {
-    if is_wanted[product] {
-      reviews[next[product]] = u32(review)
-      next[product] += 1
-    }
+  // The other products' reviews all go to one spare place, which is quicker than a branch.
+  for product, code in timeline.codes.of_product {
+    next[product] = if code >= first_code { starts[product] } else { total }
+  }
+
+  var reviews = List.filled(Int(total) + 1, u32(0))
+  for i, product in products {
+    edit at = next[product]
+    reviews[at] = u32(start + i)
+    at += u32(at < total)
   }
 
   ByProduct { starts, reviews }
