@@ -2,25 +2,20 @@
 import hint
 import parallel
 import splitmix
+import ./packed { Packed }
 
 // Names end to end, which saves an allocation for each.
-pub type NameList { bytes: List<u8>, starts: List<Size> }
+pub type NameList { bytes: List<u8>, starts: Packed }
 
-pub fn NameList.new() -> NameList { NameList { bytes: [], starts: [0] } }
+fn NameList.new(take bytes: List<u8>, starts: [Size]) -> NameList {
+  NameList { bytes, starts: Packed.new(starts.size, i => starts[i]) }
+}
 
 pub fn NameList.count(self) -> Size { @starts.size - 1 }
 
-pub fn NameList.bytes_of(self, number: Size) -> [u8] {
-  @bytes[@starts[number]..@starts[number + 1]]
-}
-
 pub fn NameList.get(self, number: Size) -> Str {
-  @bytes_of(number).utf8() else panic("the input was checked to be UTF-8")
-}
-
-fn NameList.push(edit self, name: [u8]) {
-  @bytes.extend(name)
-  @starts.push(@bytes.size)
+  @bytes[@starts.get(number)..@starts.get(number + 1)].utf8()
+    else panic("the input was checked to be UTF-8")
 }
 
 // A key is read as three words, so the text has to have this many bytes from a name's start.
@@ -91,19 +86,26 @@ pub type Numbering {
   places: List<u32>,
 
   keys: List<Key>,
-  pub readonly names: NameList,
+  bytes: List<u8> = [],  // the names, end to end
+  starts: List<Size> = [0],
 }
 
 pub fn Numbering.new(hasher: Hasher) -> Numbering {
-  Numbering { hasher, places: List.filled(16, u32(0)), keys: [], names: NameList.new() }
+  Numbering { hasher, places: List.filled(16, u32(0)), keys: [] }
 }
+
+pub fn Numbering.count(self) -> Size { @keys.size }
+
+pub fn Numbering.names(self) -> NameList { NameList.new(@bytes, @starts) }
+
+fn Numbering.bytes_of(self, number: Size) -> [u8] { @bytes[@starts[number]..@starts[number + 1]] }
 
 // Forgets the names, but keeps the room for as many again.
 pub fn Numbering.clear(edit self) {
   @places.fill(0)
   @keys.clear()
-  @names.bytes.clear()
-  @names.starts.truncate(1)
+  @bytes.clear()
+  @starts.truncate(1)
 }
 
 inline fn Numbering.index_bits(self) -> u32 { u32(@places.size - 1) }
@@ -136,7 +138,7 @@ inline fn Numbering.place_of(self, name: [u8], key: Key, hash: u64) -> Size {
   var place = @home(hash)
   while @places[place] != 0 {
     if @may_match(place, hash) and @keys[@number_at(place)] == key {
-      if key.size <= key_bytes or @names.bytes_of(@number_at(place)) == name { break }
+      if key.size <= key_bytes or @bytes_of(@number_at(place)) == name { break }
     }
 
     place = @next_place(place)
@@ -151,7 +153,8 @@ pub inline fn Numbering.number(edit self, name: [u8], key: Key, hash: u64) -> u3
 
   @put(place, @keys.size, hash)
   @keys.push(key)
-  @names.push(name)
+  @bytes.extend(name)
+  @starts.push(@bytes.size)
   if 3 * @keys.size > @places.size { @grow() }
   u32(@keys.size - 1)
 }
@@ -178,7 +181,7 @@ pub fn Numbering.absorb(edit self, other: Numbering) -> List<u32> {
     for i, edit number in part {
       if hashes.get(i + 32) is some(hash) { @prefetch_place(hash) }
       if hashes.get(i + 16) is some(hash) { @prefetch_key(hash) }
-      name = other.names.bytes_of(first + i)
+      name = other.bytes_of(first + i)
       number = u32(@number_at(@place_of(name, other.keys[first + i], hashes[i])) + 1)
     }
   })
@@ -188,7 +191,7 @@ pub fn Numbering.absorb(edit self, other: Numbering) -> List<u32> {
     number = if number > 0 {
       number - 1
     } else {
-      @number(other.names.bytes_of(i), key, @hasher.hash(key))
+      @number(other.bytes_of(i), key, @hasher.hash(key))
     }
   }
 
@@ -209,14 +212,15 @@ pub fn Numbering.sorted(self) -> (NameList, List<u32>) {
   parallel.sort_with(edit order, (a, b) => {
     if a.first != b.first { return a.first < b.first }
     if a.second != b.second { return a.second < b.second }
-    @names.bytes_of(a.number).less(@names.bytes_of(b.number))
+    @bytes_of(a.number).less(@bytes_of(b.number))
   })
 
-  var names = NameList.new(), positions = List.filled(order.size, u32(0))
+  var bytes = List<u8>(), starts: List<Size> = [0], positions = List.filled(order.size, u32(0))
   for position, name in order {
-    names.push(@names.bytes_of(name.number))
+    bytes.extend(@bytes_of(name.number))
+    starts.push(bytes.size)
     positions[name.number] = u32(position)
   }
 
-  (names, positions)
+  (NameList.new(bytes, starts), positions)
 }

@@ -44,5 +44,5 @@ test "a cleared numbering starts again" {
   var numbering = Numbering.new(Hasher.new(1))
   for i in 0..99 { _ = numbering.number_of("{i}") }
   numbering.clear()
-  expect numbering.number_of("7") == 0 and numbering.names.count() == 1
+  expect numbering.number_of("7") == 0 and numbering.count() == 1
 }

@@ -2,6 +2,7 @@
 import parallel
 import ./intake { Intake, Page, shard_count }
 import ./names { Hasher, NameList, Numbering }
+import ./packed { Packed }
 import ./ratings { Tally }
 
 pub type Stars = u8 where 1 <= it <= 5
@@ -48,7 +49,7 @@ pub fn Records.reviews_by(self, reviewer: u32) -> List<Review> {
   shard = @shard_of(reviewer)
   index = reviewer - shard.first_reviewer
   var reviews = List<Review>()
-  for at in shard.starts[index]..shard.starts[index + 1] {
+  for at in shard.starts.get(index)..shard.starts.get(index + 1) {
     (product, time, stars) = (shard.product(at), shard.time(at), stars_of(shard.stamp(at)))
     reviews.push(Review { reviewer, product, time, stars })
   }
@@ -59,22 +60,21 @@ pub fn Records.reviews_by(self, reviewer: u32) -> List<Review> {
 // Some of the reviewers, and their reviews. `starts` says where each one's begin and end.
 pub type Shard {
   pub readonly first_reviewer: u32 = 0,
-  starts: List<u32>,
   names: NameList,
-  reviews: List<u8>,  // Each is a product in 4 bytes, and a stamp in 6.
+  starts: Packed,
+  products: Packed,
+  stamps: Packed,
 }
-
-const review_bytes = 10
 
 pub fn Shard.reviewer_count(self) -> Size { @names.count() }
 
-pub fn Shard.review_count(self) -> Size { @starts[@reviewer_count()] }
+pub fn Shard.review_count(self) -> Size { @products.size }
 
 // For each review, which of the shard's reviewers wrote it. One loop over these is quicker than one
 // for each reviewer, whose length can't be predicted.
 pub fn Shard.owners(self) -> List<u32> {
   var owners = List.filled(@review_count(), u32(0)), owner: u32 = 0
-  for i in 1..@reviewer_count() { owners[@starts[i]] = 1 }
+  for i in 1..@reviewer_count() { owners[@starts.get(i)] = 1 }
   for edit step in owners {
     owner += step
     step = owner
@@ -83,11 +83,11 @@ pub fn Shard.owners(self) -> List<u32> {
   owners
 }
 
-pub inline fn Shard.product(self, at: Size) -> u32 { @reviews.load_le32(at * review_bytes) }
+pub inline fn Shard.product(self, at: Size) -> u32 { u32(@products.get(at)) }
 
 pub inline fn Shard.time(self, at: Size) -> Int { time_of(@stamp(at)) }
 
-inline fn Shard.stamp(self, at: Size) -> Stamp { @reviews.load_le64(at * review_bytes + 2) >> 16 }
+inline fn Shard.stamp(self, at: Size) -> Stamp { u64(@stamps.get(at)) }
 
 // The intakes have to have one hasher. The work is shared among `workers` threads.
 pub fn Records.new(take intakes: List<Intake>, workers: Size) -> Records {
@@ -128,7 +128,7 @@ pub fn Records.new(take intakes: List<Intake>, workers: Size) -> Records {
 // Returns all the products in order, and for each intake, what its numbers become.
 fn number_products(take intakes: List<Intake>) -> (NameList, List<List<u32>>) {
   var first = intakes.remove(0)
-  var numbers = [List.filled_by(first.products.names.count(), i => u32(i))].list()
+  var numbers = [List.filled_by(first.products.count(), i => u32(i))].list()
   for other in intakes { numbers.push(first.products.absorb(other.products)) }
 
   (products, positions) = first.products.sorted()
@@ -183,7 +183,7 @@ simd fn Builder.add_shard(edit self, take pages: List<List<Page>>, product_numbe
     for edit entry in @entries[first..] { entry.product = numbers[entry.product] }
   }
 
-  var next = List.filled(@reviewers.names.count() + 1, u32(0))
+  var next = List.filled(@reviewers.count() + 1, u32(0))
   for entry in @entries { next[Int(entry.reviewer) + 1] += 1 }
   for i in 1..next.size { next[i] += next[i - 1] }
   @by_reviewer.truncate(@entries.size)
@@ -198,7 +198,7 @@ simd fn Builder.add_shard(edit self, take pages: List<List<Page>>, product_numbe
 
 // Keeps each reviewer's latest review of each product.
 inline fn Builder.keep_latest(edit self) -> Shard {
-  var starts = List.filled(@reviewers.names.count() + 1, u32(0)), count: u32 = 0
+  var starts = List.filled(@reviewers.count() + 1, u32(0)), count: u32 = 0
   edit entries = @by_reviewer[..]
   for i in 0..entries.size {
     if entries.get(i + 32) is some(soon) { @products.prefetch(soon.product) }
@@ -218,13 +218,12 @@ inline fn Builder.keep_latest(edit self) -> Shard {
     }
   }
 
-  var reviews = List.filled(Int(count) * review_bytes, u8(0))
-  for i, entry in entries[..count] {
-    reviews.store_le64(i * review_bytes + 2, entry.stamp << 16)
-    reviews.store_le32(i * review_bytes, entry.product)
-  }
-
   @kept_count += count
   @replaced_count += entries.size - count
-  Shard { starts, names: copy @reviewers.names, reviews }
+  Shard {
+    names: @reviewers.names(),
+    starts: Packed.new(starts.size, i => starts[i]),
+    products: Packed.new(count, i => entries[i].product),
+    stamps: Packed.new(count, i => Int(entries[i].stamp)),
+  }
 }
