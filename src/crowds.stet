@@ -7,7 +7,7 @@
 // those who are met twice have their lists intersected.
 import parallel
 import ./intersect { Match }
-import ./pairs { Criteria, Pair, ReviewLists, Scoreboard }
+import ./pairs { Criteria, ReviewLists, Scoreboard }
 import ./records { UnixTime }
 import ./slots { Owner }
 import ./timeline { ByProduct, History, Timeline }
@@ -24,9 +24,15 @@ pub fn search(timeline: Timeline, history: History, criteria: Criteria, edit boa
     for quieter in part..index.owners.size by part_count {
       searcher.find_candidates(index, quieter)
       for busier in searcher.candidates {
-        score = index.lists.score(quieter, busier, timeline.rarities, criteria, edit matches)
-          else continue
-        found.add(Pair { busier: index.owners[busier], quieter: index.owners[quieter], score })
+        index.lists.score(
+          index.owners,
+          busier,
+          quieter,
+          timeline,
+          criteria,
+          edit matches,
+          edit found,
+        )
       }
     }
 
@@ -82,15 +88,17 @@ fn Index.new(timeline: Timeline, history: History, criteria: Criteria) -> Index 
   }
 
   var products = List.filled(total, u32(0)), next = copy starts
-  var list_times = List<UnixTime>.filled(total, 0)
+  var list_reviews = List.filled(total, u32(0))
   var entries = List.filled(total, Entry { crowd_start: 0, crowd_end: 0 })
-  var crowds = List<u32>(), times = List<UnixTime>()
+  var crowds = List<u32>(), kept = List<u32>(), times = List<UnixTime>()
   for product in 0..timeline.rarities.size {
     first = crowds.size
+    kept.clear()
     times.clear()
     for review in reviews.of(product) {
       if ranks.get(history.slots[review]) is some(rank) {
         crowds.push(rank)
+        kept.push(review)
         times.push(timeline.times.of(review))
       }
     }
@@ -103,13 +111,13 @@ fn Index.new(timeline: Timeline, history: History, criteria: Criteria) -> Index 
 
       edit at = next[crowds[first + i]]
       products[at] = u32(product)
-      list_times[at] = time
+      list_reviews[at] = kept[i]
       entries[at] = Entry { crowd_start: u32(first + low), crowd_end: u32(first + high) }
       at += 1
     }
   }
 
-  lists = ReviewLists { starts, products, times: list_times }
+  lists = ReviewLists { starts, products, reviews: list_reviews }
   Index { criteria, owners, lists, entries, crowds }
 }
 

@@ -4,7 +4,8 @@ import parallel
 import random
 import ./crowds
 import ./overlaps { Budget }
-import ./pairs { Bars, Criteria, Scoreboard }
+import ./pairs { Bars, Criteria, Pair, Scoreboard }
+import ./ranked { Bits, Ranked }
 import ./records { Records }
 import ./shuffle { Shuffler }
 import ./timeline { History, Timeline }
@@ -36,24 +37,32 @@ pub fn find(
   )
 
   bars = done.board.bars
-  linked = done.board.kept.filter(pair => pair.score > bars.of(pair))
-  var numbers = Map<u32, u32>()
+  numbered(done.board.kept.filter(pair => pair.score > bars.of(pair)), bars, input, timeline)
+}
+
+fn numbered(linked: [Pair], bars: Bars, input: Records, timeline: Timeline) -> Links {
+  var ranks = Bits.new(timeline.reviewers.size)
   for pair in linked {
-    (numbers[pair.busier.rank], numbers[pair.quieter.rank]) = (0, 0)
+    ranks.add(pair.busier.rank)
+    ranks.add(pair.quieter.rank)
   }
 
-  ranks = numbers.keys().sorted_by(rank => input.name_of(timeline.reviewers[rank]))
-  for number, rank in ranks { numbers[rank] = u32(number) }
+  reviewers = ranks.members().map(rank => timeline.reviewers[rank])
+  names = reviewers.map(reviewer => input.name_of(reviewer))
+  by_name = names.sorted_indexes((a, b) => a < b)
+  var numbers = List.filled(reviewers.size, u32(0))
+  for number, i in by_name { numbers[i] = u32(number) }
 
+  ranked = Ranked.new(ranks)
   var all = linked.map(pair => {
-    a = numbers.get(pair.busier.rank) else panic("everyone with a link has a number")
-    b = numbers.get(pair.quieter.rank) else panic("everyone with a link has a number")
+    a = numbers[ranked.count_below(pair.busier.rank)]
+    b = numbers[ranked.count_below(pair.quieter.rank)]
     Link { first: min(a, b), second: max(a, b), score: pair.score, bar: bars.of(pair) }
   })
 
-  all.sort_by_int(link => link.first * ranks.size + link.second)
+  all.sort_by_int(link => link.first * reviewers.size + link.second)
   all.dedup()
-  Links { reviewers: ranks.map(rank => timeline.reviewers[rank]), all }
+  Links { reviewers: by_name.map(i => reviewers[i]), all }
 }
 
 // The search of one history. It starts with the bars as they stand, which may still rise, so the

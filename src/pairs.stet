@@ -4,9 +4,9 @@
 // them or miss everyone else. Each pair has its own *bar*, which is the best score that any pair
 // who were at most as busy reached in any shuffled history.
 import ./intersect { Match, is_rising }
-import ./records { UnixTime }
 import ./slots { Owner }
-import ./weights { Rarity, Window }
+import ./timeline { Timeline }
+import ./weights { Window }
 
 // One shared product is a coincidence, so a pair always needs at least two.
 pub type MinShared = Int where it >= 2
@@ -16,9 +16,9 @@ pub data Criteria { window: Window, min_shared: MinShared }
 // `busier` has the lower rank.
 pub data Pair { busier: Owner, quieter: Owner, score: Int }
 
-// Each reviewer's reviews, in order of product, end to end. A history that gave someone a product
-// twice would panic here.
-pub data ReviewLists { starts: List<u32>, products: List<u32>, times: List<UnixTime> }
+// Each reviewer's reviews, in order of product, end to end. `reviews` has their places in the
+// timeline. A history that gave someone a product twice would panic here.
+pub data ReviewLists { starts: List<u32>, products: List<u32>, reviews: List<u32> }
   where every i in 1..starts.size {
     starts[i - 1] <= starts[i] <= products.size and is_rising(products[starts[i - 1]..starts[i]])
   }
@@ -30,30 +30,38 @@ fn ReviewLists.products_of(self, list: Size) -> [u32] {
   @products[@starts[list]..@starts[list + 1]]
 }
 
-// Returns none if too few of the shared products have any weight. `matches` is scratch space.
-pub fn ReviewLists.score(
+// Adds a pair to `board` if enough of their shared products have any weight. `owners` has an item
+// for each list, and `matches` is scratch space.
+pub inline fn ReviewLists.score(
   self,
-  quieter: Size,
+  owners: [Owner],
   busier: Size,
-  rarities: [Rarity],
+  quieter: Size,
+  timeline: Timeline,
   criteria: Criteria,
   edit matches: List<Match>,
-) -> Int? {
+  edit board: Scoreboard,
+) {
   products = @products_of(quieter)
   intersect.find_shared(products, @products_of(busier), edit matches)
-  if matches.size < criteria.min_shared { return none }
+  if matches.size < criteria.min_shared { return }
 
-  left = @times[@starts[quieter]..]
-  right = @times[@starts[busier]..]
-  var total = 0, counted = 0
+  // Most pairs can be ruled out without looking up their times.
+  var pair = Pair { busier: owners[busier], quieter: owners[quieter], score: 0 }, counted = 0
+  if matches.sum(shared => timeline.rarities[products[shared.left]]) <= board.bars.of(pair) {
+    return
+  }
+
+  left = @reviews[@starts[quieter]..]
+  right = @reviews[@starts[busier]..]
   for shared in matches {
-    gap = (left[shared.left] - right[shared.right]).abs()
-    weight = weights.weight(rarities[products[shared.left]], gap, criteria.window)
-    total += weight
+    gap = (timeline.times.of(left[shared.left]) - timeline.times.of(right[shared.right])).abs()
+    weight = weights.weight(timeline.rarities[products[shared.left]], gap, criteria.window)
+    pair.score += weight
     counted += Int(weight > 0)
   }
 
-  if counted >= criteria.min_shared { total } else { none }
+  if counted >= criteria.min_shared { board.add(pair) }
 }
 
 // How busy a reviewer is. The levels are 1 review, 2 to 3, 4 to 7 and so on, without bestsellers.

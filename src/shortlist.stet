@@ -2,10 +2,9 @@
 // so one pass over it finds the reviews of everyone who's listed.
 import sorted/numbers
 import ./intersect { Match }
-import ./pairs { Criteria, Pair, ReviewLists, Scoreboard }
+import ./pairs { Criteria, ReviewLists, Scoreboard }
 import ./places
 import ./ranked { Bits, Ranked }
-import ./records { UnixTime }
 import ./slots { Owner }
 import ./timeline { Timeline }
 
@@ -44,8 +43,7 @@ pub fn Shortlist.settle(
   var matches = List<Match>()
   for pair in @packed {
     (busier, quieter) = (listed.count_below(u32(pair >> 32)), listed.count_below(u32.wrap(pair)))
-    score = lists.score(quieter, busier, timeline.rarities, criteria, edit matches) else continue
-    board.add(Pair { busier: owners[busier], quieter: owners[quieter], score })
+    lists.score(owners, busier, quieter, timeline, criteria, edit matches, edit board)
   }
 
   @packed.clear()
@@ -59,19 +57,15 @@ simd fn review_lists(timeline: Timeline, slots: [u32], owners: [Owner]) -> Revie
     starts.push(starts[i] + owner.count)
   }
 
-  // Each key is a product, above the place of the review's time in `found_times`.
+  // Each key is a product, above the place of the review.
   wanted = Ranked.new(owned)
-  total = starts[owners.size]
-  var keys = List.filled(total, u64(0))
-  var found_times = List<UnixTime>()
-  var found = [u32(0); 1024 + places.slack]
+  var keys = List.filled(starts[owners.size], u64(0)), found = [u32(0); 1024 + places.slack]
   for first in 0..slots.size by 1024 {
     count = wanted.bits.find_members(slots[first..min(first + 1024, slots.size)], edit found)
-    for i in found[..count] { timeline.products.prefetch(first + i) }
     for i in found[..count] {
-      product = timeline.products[first + i]
-      keys[wanted.count_below(slots[first + i])] = (u64(product) << 32) | u64(found_times.size)
-      found_times.push(timeline.times.of(first + i))
+      review = first + i
+      timeline.products.prefetch(review + 1024)
+      keys[wanted.count_below(slots[review])] = (u64(timeline.products[review]) << 32) | u64(review)
     }
   }
 
@@ -79,6 +73,6 @@ simd fn review_lists(timeline: Timeline, slots: [u32], owners: [Owner]) -> Revie
   ReviewLists {
     starts,
     products: keys.map(key => u32(key >> 32)),
-    times: keys.map(key => found_times[u32.wrap(key)]),
+    reviews: keys.map(key => u32.wrap(key)),
   }
 }
