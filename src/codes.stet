@@ -5,6 +5,9 @@ import ./weights { Rarity }
 
 pub type Code = u16
 
+// A table of this size can be indexed by any code.
+pub const code_count = 1 << 16
+
 // No product has this code, so it fills the spare places in a vector.
 pub const no_code: Code = 0xffff
 
