@@ -17,7 +17,7 @@ pub inline fn Span.of(self, text: [u8]) -> [u8] {
 
 pub data Row { reviewer: Span, product: Span, stamp: Stamp }
 
-const shard_bits = 9
+const shard_bits = 8
 pub const shard_count = 1 << shard_bits
 
 // A page has rows end to end, and then `key_bytes` of padding. Each row is a product's number in 4

@@ -7,7 +7,7 @@ import ./rows { BadInput, Columns }
 pub data NotUtf8 {}
 
 // A piece is small enough to stay in the cache while it's read.
-pub const piece_bytes = 1 << 16
+pub const piece_bytes = 1 << 17
 
 // `fill` fills the slice that it's given unless the input ends first, and returns the count. If
 // `columns` is none, the input starts with its header. Otherwise it starts at some later row, and
