@@ -62,7 +62,18 @@ pub fn split(all: Tally, by_members: [Review], group_of: [u32?]) -> Split {
   }
 
   var totals = Split { all, outside_groups: all }
-  for review in by_members {
+  for i, review in by_members {
+    invariant every group: u32 {
+      (totals.by_group.get(group) else Tally {}).reviews
+          == by_members[..i].count(done => group_of[done.reviewer] == group)
+        and (totals.by_group.get(group) else Tally {}).stars
+          == by_members[..i].sum(done => if group_of[done.reviewer] == group {
+            Int(done.stars)
+          } else {
+            0
+          })
+    }
+
     if group_of[review.reviewer] is some(group) {
       totals.by_group.get_or_insert(group, Tally {}).add(review)
       totals.outside_groups.reviews -= 1
@@ -71,4 +82,33 @@ pub fn split(all: Tally, by_members: [Review], group_of: [u32?]) -> Split {
   }
 
   totals
+}
+
+// If `all` is the tally of a product's reviews, what a split leaves is exactly what others wrote.
+pub proof fn split_leaves_the_others(all: Tally, reviews: [Review], group_of: [u32?], group: u32) {
+  require every review in reviews { review.reviewer < group_of.size }
+  require reviews.size <= Size.max_items()
+  require all.reviews == reviews.size, all.stars == reviews.sum(review => Int(review.stars))
+
+  spec totals =
+    split(all, reviews.filter(review => group_of[review.reviewer] is not none), group_of)
+  claim totals.outside_groups.reviews == reviews.count(review => group_of[review.reviewer] is none)
+  claim totals.outside_groups.stars
+    == reviews.sum(review => if group_of[review.reviewer] is none { Int(review.stars) } else { 0 })
+  claim totals.without(group).reviews == reviews.count(review => group_of[review.reviewer] != group)
+  claim totals.without(group).stars
+    == reviews.sum(review => if group_of[review.reviewer] != group { Int(review.stars) } else { 0 })
+
+  stars_add_up(reviews, group_of, group)
+}
+
+proof fn stars_add_up(reviews: [Review], group_of: [u32?], group: u32) {
+  require every review in reviews { review.reviewer < group_of.size }
+  claim reviews.sum(review => Int(review.stars))
+    == reviews.sum(review => if group_of[review.reviewer] != group { Int(review.stars) } else { 0 })
+      + reviews
+        .filter(review => group_of[review.reviewer] is not none)
+        .sum(review => if group_of[review.reviewer] == group { Int(review.stars) } else { 0 })
+
+  if reviews.size > 0 { stars_add_up(reviews[..reviews.size - 1], group_of, group) }
 }

@@ -95,7 +95,7 @@ pub fn Shuffler.new(
 // product twice.
 pub fn Shuffler.shuffle(self, edit rng: random.Rng) -> History {
   // Each review keeps its product and each slot its owner, so nobody's count changes.
-  tested claim is_permutation(result.slots, @timeline.real.slots)
+  claim is_permutation(result.slots, @timeline.real.slots)
 
   var history = copy @timeline.real, giant_reviews = copy @giant_reviews, start: Size = 0
   for end in @period_ends {
