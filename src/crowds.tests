@@ -1,6 +1,5 @@
 import random
 import ./plain { Rules, Scored }
-import ./reading
 import ./records { Records }
 import ./samples { Row }
 
@@ -19,7 +18,7 @@ fn compare_everyone(rows: [Row], bestseller_size: Int, criteria: Criteria) -> Li
 fn ann_and_bob(score: Int) -> List<Scored> { [Scored { first: "ann", second: "bob", score }] }
 
 test "a pair's score adds up the products that they reviewed close together" {
-  input = reading.parse("""
+  input = samples.parse("""
     reviewer,product,time,rating
     ann,mug,0,5
     bob,mug,0,5

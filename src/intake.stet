@@ -2,7 +2,6 @@
 //
 // A table of millions of reviewers wouldn't fit in any cache. So the rows are first dealt into
 // *shards* by a hash of the reviewer's name, and each shard's names are numbered later.
-import hint
 import ./names { Hasher, Key, Numbering, key_bytes }
 import ./records { Stamp }
 
@@ -99,7 +98,6 @@ pub simd fn Intake.add(edit self, text: [u8], rows: [Row]) {
 }
 
 fn Intake.turn_page(edit self, shard: Size, row_size: Size) {
-  hint.no_inline()
   blank = Page { bytes: List.filled(max(page_bytes, row_size + key_bytes), u8(0)), used: 0 }
   full = replace(edit @open_pages[shard], blank)
   if full.used > 0 { @full_pages[shard].push(full) }

@@ -1,5 +1,4 @@
 // Numbers names, which are read straight from the input's bytes.
-import hint
 import parallel
 import splitmix
 import ./packed { Packed }
@@ -59,7 +58,6 @@ pub inline fn Hasher.key(self, text: [u8], start: Size, size: Size) -> Key {
 fn Hasher.hash_end(self, name: [u8]) -> u64 {
   require name.size > key_bytes
 
-  hint.no_inline()
   var hash = @salts[0]
   for at in 16..name.size by 16 {
     block = name[min(at, name.size - 16)..]
@@ -160,7 +158,6 @@ pub inline fn Numbering.number(edit self, name: [u8], key: Key, hash: u64) -> u3
 }
 
 fn Numbering.grow(edit self) {
-  hint.no_inline()
   @places = List.filled(2 * @places.size, u32(0))
   for number in 0..@keys.size {
     if @keys.get(number + 16) is some(soon) { @prefetch_place(@hasher.hash(soon)) }

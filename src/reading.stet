@@ -1,7 +1,6 @@
 // Reads review records from CSV a piece at a time, so that the input is never all in memory.
 import ./intake { Intake, Row }
 import ./names { Hasher, key_bytes }
-import ./records { Records }
 import ./rows { BadInput, Columns }
 
 pub data NotUtf8 {}
@@ -45,23 +44,6 @@ pub fn read<E>(
 
   if problem is some(e) { fail e }
   (take reader.intake, reader.columns else panic("the header has been read"))
-}
-
-pub fn parse(
-  text: [u8],
-  hasher: Hasher = Hasher.new(0),
-  workers: Size = 2,
-  piece_size: Size = piece_bytes,
-) -> Records {
-  var at: Size = 0
-  (all, _) = read(hasher, none, piece_size, (edit into) => {
-    count = min(into.size, text.size - at)
-    into[..count].copy_from(text[at..at + count])
-    at += count
-    count
-  })
-
-  Records.new([all], workers)
 }
 
 type Reader {

@@ -1,6 +1,6 @@
 import random
 import ./plain
-import ./samples
+import ./samples { parse }
 import ./reading
 
 const header = "reviewer,product,time,rating\n"

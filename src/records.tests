@@ -1,12 +1,11 @@
 import random
 import ./plain
-import ./reading
 import ./samples { Row }
 
 const header = "reviewer,product,time,rating\n"
 
 test "products are numbered in order, and a reviewer's reviews are sorted by product" {
-  input = reading.parse("{header}bob,pen,30,2\nann,pen,40,5\nbob,mug,50,1\n")
+  input = samples.parse("{header}bob,pen,30,2\nann,pen,40,5\nbob,mug,50,1\n")
   expect input.products.get(0) == "mug" and input.products.get(1) == "pen"
   expect input.tallies == [Tally { reviews: 1, stars: 1 }, Tally { reviews: 2, stars: 7 }]
   bob = u32(input.name_of(1) == "bob")
@@ -18,7 +17,7 @@ test "products are numbered in order, and a reviewer's reviews are sorted by pro
 }
 
 test "only the latest review of a product counts, and the higher one in a tie" {
-  input = reading.parse("{header}ann,mug,20,1\nann,mug,10,5\nann,pen,10,4\nann,pen,10,2\n")
+  input = samples.parse("{header}ann,mug,20,1\nann,mug,10,5\nann,pen,10,4\nann,pen,10,2\n")
   expect input.reviews_by(0).map(review => Int(review.stars)) == [1, 4]
   expect input.replaced_count == 2
 }
@@ -48,7 +47,7 @@ test "the order of the rows doesn't matter, and nor does the hasher" (
 
   expect_plain_records(samples.records_of(rows), rows)
   rng.shuffle(edit rows)
-  expect_plain_records(reading.parse(samples.csv_of(rows), Hasher.new(seed), 1 + workers), rows)
+  expect_plain_records(samples.parse(samples.csv_of(rows), Hasher.new(seed), 1 + workers), rows)
 }
 
 test "names of any size are kept, over several pages" {

@@ -1,7 +1,6 @@
 // Reads the rows in a piece of CSV. `read_quickly` takes most pieces of a typical export, and
 // leaves the rest, and the wording of every problem, to `read_any`.
 import csv
-import hint
 import masks
 import time
 import cpu/simd512
@@ -68,7 +67,6 @@ fn add_name(edit cells: List<u8>, cell: Str, column: Str, line: Size) -> Span {
 }
 
 fn parse_time(cell: [u8]) -> UnixTime? {
-  hint.no_inline()
   if cell.to_int() is some(seconds) { return UnixTime.of(seconds) }
   if time.parse(cell) is some(moment) { return UnixTime.of(moment.seconds()) }
   UnixTime.of((try time.Date.parse(try cell.utf8())).start_of_day().seconds())

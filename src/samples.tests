@@ -1,5 +1,6 @@
 // Made-up records for the tests of several modules.
 import random
+import ./names { Hasher }
 import ./pairs { Pair }
 import ./plain { Scored }
 import ./reading
@@ -17,8 +18,25 @@ pub fn csv_of(rows: [Row]) -> Text {
   text
 }
 
+pub fn parse(
+  text: [u8],
+  hasher: Hasher = Hasher.new(0),
+  workers: Size = 2,
+  piece_size: Size = reading.piece_bytes,
+) -> Records {
+  var at: Size = 0
+  (all, _) = reading.read(hasher, none, piece_size, (edit into) => {
+    count = min(into.size, text.size - at)
+    into[..count].copy_from(text[at..at + count])
+    at += count
+    count
+  })
+
+  Records.new([all], workers)
+}
+
 pub fn records_of(rows: [Row]) -> Records {
-  reading.parse(csv_of(rows)) catch _ { panic("a sample is valid") }
+  parse(csv_of(rows)) catch _ { panic("a sample is valid") }
 }
 
 // The records' reviews, in order of time, product and reviewer.

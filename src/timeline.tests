@@ -1,10 +1,9 @@
 import random
 import ./plain
-import ./reading
 import ./samples { Row }
 
 test "bestsellers are left out, and the busiest reviewer comes first" {
-  input = reading.parse("""
+  input = samples.parse("""
     reviewer,product,time,rating
     ann,hit,1,5
     bob,hit,2,5

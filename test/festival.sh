@@ -17,3 +17,8 @@ combinations=$(awk -F '[ -]' '/^Group/ { group = $2 } /^ring/ { print group, $1 
 
 # The report doesn't depend on the order of the rows, or on how the threads were scheduled.
 { head -n 1 reviews.csv; tail -n +2 reviews.csv | sort -t, -k3; } | "$PROGRAM" - | diff report -
+STET_CORES=1 "$PROGRAM" reviews.csv | diff report -
+
+# Nor does it depend on how the rows are written. Here a line break may be inside a cell.
+awk -F, '{ printf "%s,\"%s\",\"good\nvalue\",%s,%s\r\n", $4, $2, $3, $1 }' reviews.csv > quoted.csv
+"$PROGRAM" quoted.csv | diff report -
