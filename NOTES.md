@@ -14,13 +14,15 @@
 4. Everyone in a group has direct evidence that links them to several others in that group.
 5. No pair is overlooked: the links are those that comparing everyone with everyone would find.
 6. A rating "without the group" is the average of exactly the reviews that others wrote.
-7. The same records and options give the same report, whatever the order of the rows.
+7. The same records and options give the same report, whatever the order of the rows or the number of
+   cores.
 
 ## Other rules
 - Of two reviews by one reviewer of one product at the same time, the higher rating counts.
 - Names are compared exactly, so `Ann` and `ann` are two reviewers. Control characters in a name are
   shown as U+FFFD, except in JSON.
-- One bad row stops the run, and the message gives its line.
+- One bad row stops the run, and the message gives its line. If the input isn't UTF-8, that's reported
+  instead, wherever it is.
 - A date with no time means midnight UTC. Any plain number is read as seconds, even `20261111`.
 - Fractions of a second are dropped, in times and in `--window`.
 - Ratings play no part in the score, so a ring that posts low ratings is found too.
