@@ -32,7 +32,7 @@ pub fn find(
     Agenda { shuffles },
     histories_at_once,
     next: (edit agenda) => agenda.next(),
-    run: (take job) => run(shuffler, timeline, criteria, seed, job),
+    run: (take job) => run(shuffler, criteria, seed, job),
     finish: (edit agenda, take job) => agenda.finish(job),
   )
 
@@ -92,13 +92,8 @@ fn Agenda.finish(edit self, take job: Job) {
   @board.merge(take job.board)
 }
 
-fn run(
-  shuffler: Shuffler,
-  timeline: Timeline,
-  criteria: Criteria,
-  seed: Int,
-  take job: Job,
-) -> Job {
+fn run(shuffler: Shuffler, criteria: Criteria, seed: Int, take job: Job) -> Job {
+  timeline = shuffler.timeline
   var rng = random.stream(seed, job.shuffle), budget = Budget.new(timeline, criteria)
   var history = if job.board.is_real { copy timeline.real } else { shuffler.shuffle(edit rng) }
   job.is_by_crowds = job.is_by_crowds

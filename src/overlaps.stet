@@ -28,6 +28,9 @@ pub fn search(
   edit budget: Budget,
   edit board: Scoreboard,
 ) -> Bool {
+  proved require timeline.is_in_step(history.slots, history.codes)
+  claim history.slots == old history.slots
+
   classes = timeline.layout.classes_from(criteria.min_shared)
   if classes.any(class => class.count > u16.max_value()) { return false }
   if not budget.spend(classes.sum(class => Int(class.count).pow(2) / 2 * class.size)) {

@@ -10,6 +10,8 @@ import ./codes { Code, no_code }
 import ./slots { Owner, page_size, row_size }
 import ./timeline { ByProduct, History, Timeline }
 
+part proofs/shuffle
+
 const min_period_seconds = 24 * 60 * 60
 
 // On a quiet day a ring may write most of the reviews. Swapping those among themselves would leave
@@ -18,9 +20,17 @@ const min_period_reviews = 500
 
 // Returns where each period ends among the reviews.
 fn period_ends(timeline: Timeline, min_reviews: Size) -> List<Size> {
+  claim are_periods(result, timeline.products.size)
+  claim result.size == 1
+    or every i in 0..result.size { result[i] - start_of(result, i) >= min_reviews }
+
   (times, total) = (timeline.times.values[..], timeline.products.size)
   var ends = List<Size>(), start = 0, start_time = times.first() else 0
   for i, end in timeline.times.firsts.bits.members() {
+    invariant start == start_of(ends, ends.size) and 0 <= start <= total
+    invariant ends.is_empty() or total - start >= min_reviews
+    invariant every n in 0..ends.size { start_of(ends, n) + min_reviews <= ends[n] <= start }
+
     is_long_enough = times[i] - start_time >= min_period_seconds
     if is_long_enough and min(end - start, total - end) >= min_reviews {
       ends.push(end)
@@ -32,6 +42,16 @@ fn period_ends(timeline: Timeline, min_reviews: Size) -> List<Size> {
   ends
 }
 
+spec fn start_of(ends: [Size], period: Int) -> Int {
+  if 0 < period <= ends.size { ends[period - 1] } else { 0 }
+}
+
+// The periods follow each other, and cover all the reviews.
+spec fn are_periods(ends: [Size], review_count: Int) -> Bool {
+  start_of(ends, ends.size) == review_count
+    and every i in 0..ends.size { start_of(ends, i) <= ends[i] <= review_count }
+}
+
 // Someone with this many reviews is a *giant*. It would take too long to read all of their slots
 // for each swap, so their products are kept in a set.
 const min_giant_reviews = 4096
@@ -41,13 +61,14 @@ type GiantReviews = Set<(u32, u32)>
 
 // What all the shuffles of a timeline need.
 pub type Shuffler {
-  timeline: read Timeline,
+  pub readonly timeline: read Timeline,
   period_ends: List<Size>,
   with_shared_codes: List<ByProduct>,  // It's made in parts, in parallel.
   ends: Ends,
   page_runs: List<(u32, u32)>,  // where the run on each page starts and ends, if it has many
   giant_reviews: GiantReviews,
 }
+  claim are_periods(@period_ends, @timeline.products.size)
 
 // Tests ask for shorter periods and smaller giants.
 pub fn Shuffler.new(
@@ -97,9 +118,41 @@ pub fn Shuffler.shuffle(self, edit rng: random.Rng) -> History {
   // Each review keeps its product and each slot its owner, so nobody's count changes.
   claim is_permutation(result.slots, @timeline.real.slots)
 
+  // Nor does their count in any one period.
+  claim every i, end in @period_ends {
+    is_permutation(
+      result.slots[start_of(@period_ends, i)..end],
+      @timeline.real.slots[start_of(@period_ends, i)..end],
+    )
+  }
+
+  // The codes that the search reads are those of the products that each slot now has.
+  claim @timeline.is_in_step(result.slots, result.codes)
+
   var history = copy @timeline.real, giant_reviews = copy @giant_reviews, start: Size = 0
-  for end in @period_ends {
+  for i, end in @period_ends {
+    invariant start == start_of(@period_ends, i)
+    invariant @timeline.is_in_step(history.slots, history.codes)
+    invariant is_mixed(history.slots, @timeline.real.slots, 0, start)
+    invariant every n in 0..i {
+      @period_ends[n] <= start
+        and is_permutation(
+          history.slots[start_of(@period_ends, n)..@period_ends[n]],
+          @timeline.real.slots[start_of(@period_ends, n)..@period_ends[n]],
+        )
+    }
+
+    spec before = history.slots
     @shuffle_period(edit history, edit giant_reviews, start, end, edit rng)
+    prove before[start..end] == @timeline.real.slots[start..end]
+    prove history.slots[..start] == before[..start]
+    prove history.slots[..end] == before[..start] + history.slots[start..end]
+    prove @timeline.real.slots[..end] == @timeline.real.slots[..start] + before[start..end]
+    prove every n in 0..i {
+      history.slots[start_of(@period_ends, n)..@period_ends[n]]
+        == before[start_of(@period_ends, n)..@period_ends[n]]
+    }
+
     start = end
   }
 
@@ -121,23 +174,37 @@ fn Shuffler.shuffle_period(
   end: Size,
   edit rng: random.Rng,
 ) {
+  proved require start <= end <= history.slots.size
+  proved require @timeline.is_in_step(history.slots, history.codes)
+  claim @timeline.is_in_step(history.slots, history.codes)
+  claim is_mixed(history.slots, old history.slots, start, end)
+
   // The spare partners at the end are only prefetched.
   var partners = List.filled(min(batch_size, end - start) + 2 * lead, u32(start))
   for first in start..end by batch_size {
+    invariant @timeline.is_in_step(history.slots, history.codes)
+    invariant is_mixed(history.slots, old history.slots, start, end)
+
     count = min(batch_size, end - first)
     draw(edit partners[..count], start, first, edit rng)
     var done: Size = 0
     while done < count {
+      invariant @timeline.is_in_step(history.slots, history.codes)
+      invariant is_mixed(history.slots, old history.slots, start, end)
+
       done += @swap_until_doubt(
         edit history.slots,
         edit history.codes,
         first + done,
         partners[done..count + 2 * lead],
+        proof_only((start, end)),
       )
       if done == count { break }
 
       (review, partner) = (first + done, partners[done])
       if @approve(history, edit giant_reviews, review, partner) {
+        proof swap_stays_mixed(history.slots, old history.slots, start, end, review, partner)
+        proof swap_stays_in_step(@timeline, history.slots, history.codes, review, partner)
         history.codes.swap(history.slots[review], history.slots[partner])
         history.slots.swap(review, partner)
       }
@@ -149,6 +216,7 @@ fn Shuffler.shuffle_period(
 
 simd fn draw(edit partners: [u32], start: Size, first: Size, edit rng: random.Rng) {
   require start <= first, first + partners.size <= u32.max_value()
+  claim every i, partner in partners { start <= partner <= first + i }
 
   var local = copy rng
   for i, edit partner in partners { partner = u32(local.between(start, first + i)) }
@@ -163,12 +231,22 @@ simd fn Shuffler.swap_until_doubt(
   edit codes: [Code],
   first: Size,
   partners: [u32],
+  period: ProofOnly<(Size, Size)>,
 ) -> Size {
   require partners.size >= 2 * lead, first + partners.size - 2 * lead <= slots.size
+  proved require period.0 <= first and first + partners.size - 2 * lead <= period.1 <= slots.size
+  proved require every i in 0..partners.size - 2 * lead { period.0 <= partners[i] < period.1 }
+  proved require @timeline.is_in_step(slots, codes)
+  claim result <= partners.size - 2 * lead
+  claim @timeline.is_in_step(slots, codes)
+  claim is_mixed(slots, old slots, period.0, period.1)
 
   simd512.enable()
   ends = copy @ends
   for i in 0..partners.size - 2 * lead {
+    invariant @timeline.is_in_step(slots, codes)
+    invariant is_mixed(slots, old slots, period.0, period.1)
+
     slots.prefetch(partners[i + 2 * lead])
     if first + i + lead < slots.size {
       (soon, soon_partner) = (slots[first + i + lead], slots[partners[i + lead]])
@@ -192,8 +270,12 @@ simd fn Shuffler.swap_until_doubt(
       if row_has(codes, b, a_code) { return i }
     }
 
+    proof swap_stays_mixed(slots, old slots, period.0, period.1, first + i, partners[i])
+    proof swap_stays_in_step(@timeline, slots, codes, first + i, partners[i])
+    spec swapped = (slots.swapped(first + i, partners[i]), codes.swapped(a, b))
     (slots[first + i], slots[partners[i]]) = (b, a)
     (codes[a], codes[b]) = (b_code, a_code)
+    prove slots == swapped.0 and codes == swapped.1
   }
 
   partners.size - 2 * lead

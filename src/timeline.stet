@@ -31,6 +31,25 @@ pub type Timeline {
   pub readonly rarities: List<Rarity>,
   pub readonly codes: Codes,
 }
+  claim are_in_step(@real.slots, @real.codes, @products, @codes.of_product)
+
+// Each review has a slot to itself, which has the code of its product.
+pub spec fn Timeline.is_in_step(self, slots: [u32], slot_codes: [Code]) -> Bool {
+  are_in_step(slots, slot_codes, @products, @codes.of_product)
+}
+
+spec fn are_in_step(slots: [u32], slot_codes: [Code], products: [u32], of_product: [Code]) -> Bool {
+  slots.size == products.size
+    and (every i in 0..slots.size {
+      slots[i] < slot_codes.size
+        and products[i] < of_product.size
+        and slot_codes[slots[i]] == of_product[products[i]]
+        and slot_codes[slots[i]] != no_code
+    })
+    and every i in 0..slots.size {
+      every j in 0..slots.size { i == j or slots[i] != slots[j] }
+    }
+}
 
 // Tests ask for fewer codes than there could be.
 pub fn Timeline.new(input: Records, bestseller_size: Int, max_codes: Code = no_code) -> Timeline {
@@ -45,14 +64,31 @@ pub fn Timeline.new(input: Records, bestseller_size: Int, max_codes: Code = no_c
   (products, review_slots) = split_keys(keys)
   Ranking { layout, reviewers, .. } = take ranking
 
-  var slot_codes = List.filled(layout.slot_count() + page_size, no_code)
-  for i, slot in review_slots {
-    if review_slots.get(i + 32) is some(soon) { slot_codes.prefetch(soon) }
-    slot_codes[slot] = product_codes.of_product[products[i]]
+  real = History.checked(review_slots, layout.slot_count(), products, product_codes.of_product)
+  Timeline { products, times, real, layout, reviewers, rarities, codes: product_codes }
+}
+
+// Panics unless each review has a code and a slot of its own.
+fn History.checked(
+  take slots: List<u32>,
+  slot_count: Size,
+  products: [u32],
+  of_product: [Code],
+) -> History {
+  require slots.size == products.size
+  claim are_in_step(result.slots, result.codes, products, of_product)
+
+  var slot_codes = List.filled(slot_count + page_size, no_code)
+  for i, slot in slots {
+    invariant are_in_step(slots[..i], slot_codes, products[..i], of_product)
+
+    if slots.get(i + 32) is some(soon) { slot_codes.prefetch(soon) }
+    code = of_product[products[i]]
+    if code == no_code { panic("a review that isn't evidence has a slot") }
+    if replace(edit slot_codes[slot], code) != no_code { panic("two reviews have one slot") }
   }
 
-  real = History { slots: review_slots, codes: slot_codes }
-  Timeline { products, times, real, layout, reviewers, rarities, codes: product_codes }
+  History { slots, codes: slot_codes }
 }
 
 fn split_keys(take keys: List<u64>) -> (List<u32>, List<u32>) {
