@@ -31,7 +31,7 @@ pub fn Shortlist.settle(
   numbers.sort_u64s(edit @packed)
   @packed.dedup()
 
-  var starts = Bits.new(timeline.layout.slot_count())
+  var starts = Bits.new(timeline.layout.slot_count)
   for pair in @packed {
     starts.add(u32(pair >> 32))
     starts.add(u32.wrap(pair))
@@ -51,7 +51,7 @@ pub fn Shortlist.settle(
 
 // `owners` have to be in order.
 simd fn review_lists(timeline: Timeline, slots: [u32], owners: [Owner]) -> ReviewLists {
-  var owned = Bits.new(timeline.layout.slot_count()), starts: List<u32> = [0]
+  var owned = Bits.new(timeline.layout.slot_count), starts: List<u32> = [0]
   for i, owner in owners {
     for slot in owner.start..owner.start + owner.count { owned.add(slot) }
     starts.push(starts[i] + owner.count)

@@ -14,7 +14,7 @@ fn owners_in(layout: Layout) -> List<Owner> {
 test "a long run has rows to itself, and short ones share a row if they fit" {
   layout = layout_of([33, 12, 12, 12, 1])
   expect owners_in(layout).map(owner => Int(owner.start)) == [0, 64, 76, 96, 128]
-  expect layout.slot_count() == 160
+  expect layout.slot_count == 160
   expect layout.end_of(34) == 0 and layout.end_of(13) == 64 and layout.end_of(12) == 128
   expect layout.classes_from(12).size == 2
   expect owners_in(layout_of([129, 65, 64, 33])).map(owner => Int(owner.start))

@@ -64,7 +64,7 @@ pub fn Timeline.new(input: Records, bestseller_size: Int, max_codes: Code = no_c
   (products, review_slots) = split_keys(keys)
   Ranking { layout, reviewers, .. } = take ranking
 
-  real = History.checked(review_slots, layout.slot_count(), products, product_codes.of_product)
+  real = History.checked(review_slots, layout.slot_count, products, product_codes.of_product)
   Timeline { products, times, real, layout, reviewers, rarities, codes: product_codes }
 }
 
