@@ -20,6 +20,11 @@ pub type Codes {
   // Each code before this one stands for just one product.
   pub readonly first_shared: Size,
 }
+  claim every i, code in @of_product {
+    every j, other in @of_product {
+      i == j or code != other or code >= @first_shared or code == no_code
+    }
+  }
 
 // `sizes` are the products' numbers of reviews. Tests ask for fewer codes than there could be.
 pub fn Codes.new(sizes: [u32], product_rarities: [Rarity], max_codes: Code = no_code) -> Codes {
@@ -30,7 +35,10 @@ pub fn Codes.new(sizes: [u32], product_rarities: [Rarity], max_codes: Code = no_
 
   // A product has its own code if it has a fair share of the reviews that are left.
   var reviews_left = order.sum(product => Int(sizes[product])), first_shared: Size = 0
-  for product in order {
+  for i, product in order {
+    invariant first_shared == i and reviews_left == order[i..].sum(later => Int(sizes[later]))
+    invariant first_shared <= max_codes or reviews_left == 0
+
     codes_left = Int(max_codes) - first_shared
     is_room_for_all = order.size <= max_codes
     if not is_room_for_all and Int(sizes[product]) * (codes_left - 1) < reviews_left { break }
@@ -40,6 +48,11 @@ pub fn Codes.new(sizes: [u32], product_rarities: [Rarity], max_codes: Code = no_
 
   var of_product = List.filled(sizes.size, no_code), rarities = List<u16>(), reviews_done = 0
   for i, product in order {
+    invariant reviews_done >= 0
+    invariant every p, known in of_product {
+      known == no_code or known >= first_shared or (known < order.size and order[known] == p)
+    }
+
     var code = i
     if i >= first_shared {
       code = first_shared + reviews_done * (Int(max_codes) - first_shared) / reviews_left

@@ -10,6 +10,8 @@ import ./records { Records }
 import ./slots { Layout, page_size }
 import ./weights { Rarity }
 
+part proofs/timeline
+
 // Says who wrote each of a timeline's reviews, whether really or after a shuffle.
 pub data History {
   slots: List<u32>,  // For each review, this has one of its author's slots.
@@ -108,31 +110,91 @@ fn split_keys(take keys: List<u64>) -> (List<u32>, List<u32>) {
 // Some of a timeline's reviews, in order of product and then time.
 pub type ByProduct { starts: List<u32>, reviews: List<u32> }
 
+pub spec fn ByProduct.lists(self, product: Int, review: Int) -> Bool {
+  0 <= product < @starts.size - 1 and any at in 0..@reviews.size {
+    @starts[product] <= at < @starts[product + 1] and @reviews[at] == review
+  }
+}
+
 // Lists the reviews in `start..end` of the products whose code is `first_code` or later.
 pub fn ByProduct.new(timeline: Timeline, first_code: Size, start: Size, end: Size) -> ByProduct {
-  products = timeline.products[start..end]
-  var next = List.filled(timeline.rarities.size, u32(0)), starts: List<u32> = [0], total: u32 = 0
-  for product in products { next[product] += 1 }
-  for product, code in timeline.codes.of_product {
+  claim every review in start..end {
+    if timeline.codes.of_product[timeline.products[review]] >= first_code {
+      result.lists(timeline.products[review], review)
+    }
+  }
+
+  (products, of_product) = (timeline.products[start..end], timeline.codes.of_product[..])
+  var next = List.filled(of_product.size, u32(0)), starts: List<u32> = [0], total: u32 = 0
+  for i, product in products {
+    invariant every p in 0..next.size { next[p] == count_in(products[..i], p) }
+
+    next[product] += 1
+  }
+
+  for product, code in of_product {
+    invariant starts.size == product + 1 and total == starts[product]
+    invariant has_room(starts, products, of_product, first_code)
+
     if code >= first_code { total += next[product] }
     starts.push(total)
   }
 
   // The other products' reviews all go to one spare place, which is quicker than a branch.
-  for product, code in timeline.codes.of_product {
+  for product, code in of_product {
+    invariant every p in 0..product {
+      next[p] == if of_product[p] >= first_code { starts[p] } else { total }
+    }
+
     next[product] = if code >= first_code { starts[product] } else { total }
   }
 
   var reviews = List.filled(Int(total) + 1, u32(0))
   for i, product in products {
+    invariant every p in 0..next.size {
+      next[p]
+        == if of_product[p] >= first_code { starts[p] + count_in(products[..i], p) } else { total }
+    }
+
+    invariant every done in 0..i {
+      if of_product[products[done]] >= first_code {
+        place_of(starts, products, done) < next[products[done]]
+          and reviews[place_of(starts, products, done)] == start + done
+      }
+    }
+
+    prove every p in 0..next.size { count_in(products[..i], p) <= count_in(products, p) }
+    prove count_in(products[..i], product) < count_in(products, product)
+    prove every p in 0..next.size {
+      if p != product and of_product[p] >= first_code {
+        next[product] < starts[p] or next[product] >= next[p]
+      }
+    }
+
     edit at = next[product]
     reviews[at] = u32(start + i)
     at += u32(at < total)
   }
 
-  ByProduct { starts, reviews }
+  by_product = ByProduct { starts, reviews }
+  prove every review in start..end {
+    if of_product[timeline.products[review]] >= first_code {
+      by_product.lists(timeline.products[review], review)
+    }
+  } by {
+    spec product = products[review - start]
+    spec at = place_of(by_product.starts, products, review - start)
+    prove by_product.starts[product] <= at < by_product.starts[product + 1]
+    prove by_product.reviews[at] == review
+  }
+
+  by_product
 }
 
 pub fn ByProduct.of(self, product: Size) -> [u32] {
+  claim every review: u32 {
+    if @lists(product, review) { result.has(review) }
+  }
+
   @reviews[@starts[product]..@starts[product + 1]]
 }
