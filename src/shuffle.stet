@@ -7,7 +7,7 @@ import parallel
 import random
 import cpu/simd512
 import ./codes { Code, no_code }
-import ./slots { Owner, page_size, row_size }
+import ./slots { Layout, Owner, page_size, row_size }
 import ./timeline { ByProduct, History, Timeline }
 
 part proofs/shuffle
@@ -56,7 +56,7 @@ spec fn are_periods(ends: [Size], review_count: Int) -> Bool {
 // for each swap, so their products are kept in a set.
 const min_giant_reviews = 4096
 
-// It has each giant's rank with each of their products.
+// It has the start of each giant's run with each of their products.
 type GiantReviews = Set<(u32, u32)>
 
 // What all the shuffles of a timeline need.
@@ -67,7 +67,12 @@ pub type Shuffler {
   ends: Ends,
   page_runs: List<(u32, u32)>,  // where the run on each page starts and ends, if it has many
   giant_reviews: GiantReviews,
+  giant_size: ProofOnly<Size>,
 }
+  claim @ends.fit(@timeline.layout, @giant_size)
+  claim are_page_runs(@page_runs, @timeline.layout)
+  claim has_giants(@timeline, @timeline.real.slots, @ends.giants, @giant_reviews)
+  claim has_shared_codes(@with_shared_codes, @timeline)
   claim are_periods(@period_ends, @timeline.products.size)
 
 // Tests ask for shorter periods and smaller giants.
@@ -90,8 +95,13 @@ pub fn Shuffler.new(
   var giant_reviews = GiantReviews()
   if ends.giants > 0 {
     for review, slot in timeline.real.slots {
+      invariant every i in 0..review {
+        timeline.real.slots[i] >= ends.giants
+          or giant_reviews.has((layout.run_of(timeline.real.slots[i]), timeline.products[i]))
+      }
+
       if slot < ends.giants {
-        giant_reviews.add((layout.owner(slot).rank, timeline.products[review]))
+        giant_reviews.add((layout.owner(slot).start, timeline.products[review]))
       }
     }
   }
@@ -109,6 +119,7 @@ pub fn Shuffler.new(
       (owner.start, owner.start + owner.count)
     }),
     giant_reviews,
+    giant_size: proof_only(giant_size),
   }
 }
 
@@ -129,10 +140,17 @@ pub fn Shuffler.shuffle(self, edit rng: random.Rng) -> History {
   // The codes that the search reads are those of the products that each slot now has.
   claim @timeline.is_in_step(result.slots, result.codes)
 
+  // So those counts are of different products, and of different reviewers.
+  claim if @timeline.has_no_repeats(@timeline.real.slots) { @timeline.has_no_repeats(result.slots) }
+
   var history = copy @timeline.real, giant_reviews = copy @giant_reviews, start: Size = 0
   for i, end in @period_ends {
     invariant start == start_of(@period_ends, i)
     invariant @timeline.is_in_step(history.slots, history.codes)
+    invariant if @timeline.has_no_repeats(@timeline.real.slots) {
+      @is_sound(history.slots, giant_reviews)
+    }
+
     invariant is_mixed(history.slots, @timeline.real.slots, 0, start)
     invariant every n in 0..i {
       @period_ends[n] <= start
@@ -178,12 +196,15 @@ fn Shuffler.shuffle_period(
   proved require @timeline.is_in_step(history.slots, history.codes)
   claim @timeline.is_in_step(history.slots, history.codes)
   claim is_mixed(history.slots, old history.slots, start, end)
+  spec was_sound = @is_sound(old history.slots, old giant_reviews)
+  claim if was_sound { @is_sound(history.slots, giant_reviews) }
 
   // The spare partners at the end are only prefetched.
   var partners = List.filled(min(batch_size, end - start) + 2 * lead, u32(start))
   for first in start..end by batch_size {
     invariant @timeline.is_in_step(history.slots, history.codes)
     invariant is_mixed(history.slots, old history.slots, start, end)
+    invariant if was_sound { @is_sound(history.slots, giant_reviews) }
 
     count = min(batch_size, end - first)
     draw(edit partners[..count], start, first, edit rng)
@@ -191,6 +212,7 @@ fn Shuffler.shuffle_period(
     while done < count {
       invariant @timeline.is_in_step(history.slots, history.codes)
       invariant is_mixed(history.slots, old history.slots, start, end)
+      invariant if was_sound { @is_sound(history.slots, giant_reviews) }
 
       done += @swap_until_doubt(
         edit history.slots,
@@ -205,6 +227,12 @@ fn Shuffler.shuffle_period(
       if @approve(history, edit giant_reviews, review, partner) {
         proof swap_stays_mixed(history.slots, old history.slots, start, end, review, partner)
         proof swap_stays_in_step(@timeline, history.slots, history.codes, review, partner)
+        prove if was_sound {
+          @timeline.has_no_repeats(history.slots.swapped(review, partner))
+        } by {
+          swap_repeats_nothing(@timeline, history.slots, review, partner)
+        }
+
         history.codes.swap(history.slots[review], history.slots[partner])
         history.slots.swap(review, partner)
       }
@@ -240,12 +268,16 @@ simd fn Shuffler.swap_until_doubt(
   claim result <= partners.size - 2 * lead
   claim @timeline.is_in_step(slots, codes)
   claim is_mixed(slots, old slots, period.0, period.1)
+  claim if @timeline.has_no_repeats(old slots) { @timeline.has_no_repeats(slots) }
+  claim every k in 0..slots.size { slots[k] >= @ends.giants or slots[k] == (old slots)[k] }
 
   simd512.enable()
   ends = copy @ends
   for i in 0..partners.size - 2 * lead {
     invariant @timeline.is_in_step(slots, codes)
     invariant is_mixed(slots, old slots, period.0, period.1)
+    invariant if @timeline.has_no_repeats(old slots) { @timeline.has_no_repeats(slots) }
+    invariant every k in 0..slots.size { slots[k] >= @ends.giants or slots[k] == (old slots)[k] }
 
     slots.prefetch(partners[i + 2 * lead])
     if first + i + lead < slots.size {
@@ -263,13 +295,17 @@ simd fn Shuffler.swap_until_doubt(
     if min(a, b) < ends.two_rows {
       (busier, quieter) = (min(a, b), max(a, b))
       if @run_may_have(codes, busier, codes[quieter]) { return i }
-      if row_has(codes, quieter, codes[busier]) { return i }
+      if @row_has(codes, quieter, codes[busier]) { return i }
       if quieter < ends.two_rows and @run_may_have(codes, quieter, codes[busier]) { return i }
     } else {
-      if row_has(codes, a, b_code) { return i }
-      if row_has(codes, b, a_code) { return i }
+      if @row_has(codes, a, b_code) { return i }
+      if @row_has(codes, b, a_code) { return i }
     }
 
+    prove a >= @ends.giants and b >= @ends.giants
+    proof lacks_by_code(@timeline, slots, codes, a, partners[i])
+    proof lacks_by_code(@timeline, slots, codes, b, first + i)
+    proof swap_repeats_nothing(@timeline, slots, first + i, partners[i])
     proof swap_stays_mixed(slots, old slots, period.0, period.1, first + i, partners[i])
     proof swap_stays_in_step(@timeline, slots, codes, first + i, partners[i])
     spec swapped = (slots.swapped(first + i, partners[i]), codes.swapped(a, b))
@@ -290,40 +326,123 @@ inline fn Ends.row_bits(self, slot: Size) -> Size {
 }
 
 // Looks at the whole row that a slot is in, whoever owns the rest of it.
-inline fn row_has(codes: [Code], slot: u32, code: Code) -> Bool {
+inline fn Shuffler.row_has(self, codes: [Code], slot: u32, code: Code) -> Bool {
+  claim if not result and @ends.two_rows <= slot < @timeline.layout.slot_count {
+    run_lacks(@timeline.layout, codes, slot, code)
+  } by {
+    row_is_enough(self, codes, slot, code)
+  }
+
   row = codes.chunk(slot / row_size, row_size)
   var found: u32 = 0
   for k in 0..row_size {
+    invariant found != 0 or every n in 0..k { row[n] != code }
+
     found |= if row[k] == code { u32(1) << k } else { 0 }
   }
 
+  prove found != 0
+    or every other in 0..codes.size { other / row_size != slot / row_size or codes[other] != code }
   found != 0
 }
 
 // Looks at the rows that `row_bits` lead to. Looking at some twice is quicker than a branch.
 inline fn run_has(codes: [Code], slot: Size, row_bits: Size, code: Code) -> Bool {
+  proved require row_bits == 0 or row_bits == row_size or row_bits == 3 * row_size
+  claim result or every other in 0..codes.size {
+    if other / row_size == slot / row_size
+        or (row_bits == row_size and other / (2 * row_size) == slot / (2 * row_size))
+        or (row_bits == 3 * row_size and other / page_size == slot / page_size) {
+      codes[other] != code
+    }
+  }
+
   page = codes.chunk(slot / page_size, page_size)
   first = slot & (3 * row_size)
   var least = [no_code; row_size]
   for n in 0..4 {
+    invariant every done in 0..n {
+      every k in 0..row_size {
+        least[k] == 0 or page[row_start(first, row_bits, done) + k] != code
+      }
+    }
+
+    prove first ^ (row_bits & (n * row_size)) == row_start(first, row_bits, n)
     row = page[first ^ (row_bits & (n * row_size))..][..row_size]
-    for k in 0..row_size { least[k] = min(least[k], row[k] ^ code) }
+    spec before = least
+    for k in 0..row_size {
+      invariant every lane in 0..row_size {
+        least[lane] == 0 or (before[lane] != 0 and (lane >= k or row[lane] != code))
+      }
+
+      least[k] = min(least[k], row[k] ^ code)
+    }
   }
 
   var found: u32 = 0
   for k in 0..row_size {
+    invariant found != 0 or every lane in 0..k { least[lane] != 0 }
+
     found |= if least[k] == 0 { u32(1) << k } else { 0 }
+  }
+
+  prove first == slot % page_size / row_size * row_size
+  prove every other in 0..codes.size {
+    if found == 0
+        and (other / row_size == slot / row_size
+          or (row_bits == row_size and other / (2 * row_size) == slot / (2 * row_size))
+          or (row_bits == 3 * row_size and other / page_size == slot / page_size)) {
+      codes[other] != code
+    }
+  } by {
+    spec n = row_to_reach(slot, other, row_bits)
+    prove page[row_start(first, row_bits, n) + other % row_size] != code
+    prove codes[other] == page[other % page_size]
   }
 
   found != 0
 }
 
 inline fn Shuffler.run_may_have(self, codes: [Code], slot: u32, code: Code) -> Bool {
-  if slot >= @ends.many_pages { return run_has(codes, slot, @ends.row_bits(slot), code) }
+  proved require slot < @timeline.layout.slot_count
+  claim result or (slot >= @ends.giants and run_lacks(@timeline.layout, codes, slot, code))
+
+  spec layout = @timeline.layout
+  if slot >= @ends.many_pages {
+    spec row_bits = @ends.row_bits(slot)
+    prove every other: u32 {
+      if other < layout.slot_count and layout.run_of(other) == layout.run_of(slot) {
+        other / row_size == slot / row_size
+          or (row_bits == row_size and other / (2 * row_size) == slot / (2 * row_size))
+          or (row_bits == 3 * row_size and other / page_size == slot / page_size)
+      }
+    } by {
+      layout.same_run(slot, other)
+    }
+
+    return run_has(codes, slot, @ends.row_bits(slot), code)
+  }
+
   if slot < @ends.giants { return true }
   (start, end) = @page_runs[slot / page_size]
+  spec first = u32(slot / page_size * page_size)
+  prove start == layout.run_of(first) and end == layout.run_of(first) + layout.count_at(first)
+  proof layout.same_run(slot, slot)
+  prove every other: u32 {
+    if other < layout.slot_count and layout.run_of(other) == layout.run_of(slot) {
+      start <= other / page_size * page_size < end
+    }
+  } by {
+    layout.same_run(slot, other)
+  }
+
   var is_found = false
-  for page in start..end by page_size { is_found |= run_has(codes, page, 3 * row_size, code) }
+  for page in start..end by page_size {
+    invariant is_found or every other in start..min(page, codes.size) { codes[other] != code }
+
+    is_found |= run_has(codes, page, 3 * row_size, code)
+  }
+
   is_found
 }
 
@@ -336,6 +455,13 @@ fn Shuffler.approve(
   first: Size,
   second: Size,
 ) -> Bool {
+  proved require @timeline.is_in_step(history.slots, history.codes)
+  claim result or identical(giant_reviews, old giant_reviews)
+  claim if result and @is_sound(history.slots, old giant_reviews) {
+    may_swap(@timeline, history.slots, first, second)
+      and has_giants(@timeline, history.slots.swapped(first, second), @ends.giants, giant_reviews)
+  }
+
   products = @timeline.products[..]
   code = history.code_of(first)
   if code == history.code_of(second) {
@@ -344,29 +470,49 @@ fn Shuffler.approve(
 
   a = @timeline.layout.owner(history.slots[first])
   b = @timeline.layout.owner(history.slots[second])
-  if @has_reviewed(history, giant_reviews, a, second) { return false }
-  if @has_reviewed(history, giant_reviews, b, first) { return false }
+  if @has_reviewed(history, giant_reviews, a, proof_only(history.slots[first]), second) {
+    return false
+  }
+
+  if @has_reviewed(history, giant_reviews, b, proof_only(history.slots[second]), first) {
+    return false
+  }
 
   for (owner, lost, gained) in [(a, first, second), (b, second, first)] {
     if owner.start < @ends.giants {
-      _ = giant_reviews.swap_remove((owner.rank, products[lost]))
-      giant_reviews.add((owner.rank, products[gained]))
+      _ = giant_reviews.swap_remove((owner.start, products[lost]))
+      giant_reviews.add((owner.start, products[gained]))
     }
   }
 
   true
 }
 
-// Says whether `owner` has reviewed the product that `review` is of.
+// Says whether `owner`, whose run has `slot`, has reviewed the product that `review` is of.
 fn Shuffler.has_reviewed(
   self,
   history: History,
   giant_reviews: GiantReviews,
   owner: Owner,
+  slot: ProofOnly<u32>,
   review: Size,
 ) -> Bool {
+  spec layout = @timeline.layout
+  proved require @timeline.is_in_step(history.slots, history.codes)
+  proved require slot < layout.slot_count and review < history.slots.size
+  proved require owner.start == layout.run_of(slot) and owner.count == layout.count_at(slot)
+  claim if not result and has_giants(@timeline, history.slots, @ends.giants, giant_reviews) {
+    lacks(@timeline, history.slots, slot, @timeline.products[review])
+  }
+
+  prove every other in history.slots {
+    if layout.run_of(other) == owner.start { owner.start <= other < owner.start + owner.count }
+  } by {
+    layout.same_run(slot, other)
+  }
+
   if owner.start < @ends.giants {
-    return giant_reviews.has((owner.rank, @timeline.products[review]))
+    return giant_reviews.has((owner.start, @timeline.products[review]))
   }
 
   code = history.code_of(review)

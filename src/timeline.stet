@@ -34,10 +34,21 @@ pub type Timeline {
   pub readonly codes: Codes,
 }
   claim are_in_step(@real.slots, @real.codes, @products, @codes.of_product)
+  claim every slot in @real.slots { slot < @layout.slot_count }
 
 // Each review has a slot to itself, which has the code of its product.
 pub spec fn Timeline.is_in_step(self, slots: [u32], slot_codes: [Code]) -> Bool {
   are_in_step(slots, slot_codes, @products, @codes.of_product)
+    and every slot in slots { slot < @layout.slot_count }
+}
+
+// Nobody has two reviews of one product.
+pub spec fn Timeline.has_no_repeats(self, slots: [u32]) -> Bool {
+  slots.size == @products.size and every i in 0..slots.size {
+    every j in 0..slots.size {
+      i == j or @products[i] != @products[j] or @layout.run_of(slots[i]) != @layout.run_of(slots[j])
+    }
+  }
 }
 
 spec fn are_in_step(slots: [u32], slot_codes: [Code], products: [u32], of_product: [Code]) -> Bool {
@@ -79,6 +90,7 @@ fn History.checked(
 ) -> History {
   require slots.size == products.size
   claim are_in_step(result.slots, result.codes, products, of_product)
+  claim every slot in result.slots { slot < slot_count }
 
   var slot_codes = List.filled(slot_count + page_size, no_code)
   for i, slot in slots {
@@ -87,7 +99,8 @@ fn History.checked(
     if slots.get(i + 32) is some(soon) { slot_codes.prefetch(soon) }
     code = of_product[products[i]]
     if code == no_code { panic("a review that isn't evidence has a slot") }
-    if replace(edit slot_codes[slot], code) != no_code { panic("two reviews have one slot") }
+    if slot >= slot_count or slot_codes[slot] != no_code { panic("a review's slot isn't free") }
+    slot_codes[slot] = code
   }
 
   History { slots, codes: slot_codes }
