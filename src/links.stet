@@ -7,6 +7,7 @@ import ./overlaps { Budget }
 import ./pairs { Bars, Criteria, Pair, Scoreboard }
 import ./ranked { Bits, Ranked }
 import ./records { Records }
+import ./repeats
 import ./shuffle { Shuffler }
 import ./timeline { History, Timeline }
 
@@ -96,6 +97,10 @@ fn run(shuffler: Shuffler, criteria: Criteria, seed: Int, take job: Job) -> Job 
   timeline = shuffler.timeline
   var rng = random.stream(seed, job.shuffle), budget = Budget.new(timeline, criteria)
   var history = if job.board.is_real { copy timeline.real } else { shuffler.shuffle(edit rng) }
+  if job.board.is_real and repeats.has_repeat(timeline, history) {
+    panic("someone has two reviews of one product")
+  }
+
   job.is_by_crowds = job.is_by_crowds
     or not overlaps.search(timeline, edit history, criteria, edit budget, edit job.board)
   if job.is_by_crowds { crowds.search(timeline, history, criteria, edit job.board) }
