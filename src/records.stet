@@ -5,6 +5,8 @@ import ./names { Hasher, NameList, Numbering }
 import ./packed { Packed }
 import ./ratings { Tally }
 
+part proofs/records
+
 pub type Stars = u8 where 1 <= it <= 5
 
 // Seconds since 1970, in the years 0 to 9999.
@@ -21,7 +23,11 @@ pub fn stamp(time: UnixTime, stars: Stars) -> Stamp { (u64(time - earliest_time)
 
 fn time_of(of: Stamp) -> Int { Int(of >> 3) + earliest_time }
 
-fn stars_of(of: Stamp) -> u8 { u8(of & 7) }
+fn stars_of(of: Stamp) -> u8 {
+  claim result == of % 8
+
+  u8(of & 7)
+}
 
 // Products are numbered in order of their names. Reviewers' numbers depend on the hasher and on the
 // order of the rows, so nothing that's reported may. Nobody has two reviews of one product.
@@ -31,6 +37,18 @@ pub type Records {
   pub readonly shards: List<Shard>,
   pub readonly reviewer_count: Size,
   pub readonly replaced_count: Size,  // These were dropped for a later review of the same product.
+}
+  // A product's tally has just the reviews that are kept in the shards.
+  claim every product, tally in @tallies {
+    tally.reviews == reviews_of(@shards, product) and tally.stars == stars_for(@shards, product)
+  }
+
+spec fn reviews_of(shards: [Shard], product: Int) -> Int {
+  shards.sum(shard => shard.reviews_of(product))
+}
+
+spec fn stars_for(shards: [Shard], product: Int) -> Int {
+  shards.sum(shard => shard.stars_for(product))
 }
 
 pub fn Records.review_count(self) -> Int { @tallies.sum(tally => tally.reviews) }
@@ -64,6 +82,15 @@ pub type Shard {
   starts: Packed,
   products: Packed,
   stamps: Packed,
+}
+
+spec fn Shard.reviews_of(self, product: Int) -> Int {
+  range_list(0, @products.size).count(at => @products.number(at) == product)
+}
+
+spec fn Shard.stars_for(self, product: Int) -> Int {
+  range_list(0, @products.size)
+    .sum(at => if @products.number(at) == product { @stamps.number(at) % 8 } else { 0 })
 }
 
 pub fn Shard.reviewer_count(self) -> Size { @names.count() }
@@ -101,28 +128,59 @@ pub fn Records.new(take intakes: List<Intake>, workers: Size) -> Records {
   (products, product_numbers) = number_products(intakes)
   bounds = List.filled_by(workers + 1, worker => shard_count * worker / workers)
   parts = parallel.map_parts(edit pages, bounds, (_, edit part) => {
-    var builder = Builder.new(hasher, products.count())
-    for edit shard_pages in part { builder.add_shard(shard_pages.take(), product_numbers) }
-    (take builder.shards, take builder.products, builder.replaced_count)
+    build_part(edit part, hasher, products.count(), product_numbers)
   })
 
   var shards = List<Shard>(), tallies = List.filled(products.count(), Tally {})
   var reviewer_count: u32 = 0, replaced_count = 0
-  for (part_shards, part_products, part_replaced) in take parts {
-    shards.append(part_shards)
-    replaced_count += part_replaced
-    for i, edit tally in tallies {
-      tally.reviews += part_products[i].reviews
-      tally.stars += part_products[i].stars
+  for part in take parts {
+    invariant every product, tally in tallies {
+      tally.reviews == reviews_of(shards, product) and tally.stars == stars_for(shards, product)
     }
+
+    spec before = tallies
+    for i, edit tally in tallies {
+      tally.reviews += part.products[i].reviews
+      tally.stars += part.products[i].stars
+    }
+
+    replaced_count += part.replaced_count
+    shards.append(take part.shards)
   }
 
+  spec unnumbered = shards
   for edit shard in shards {
+    invariant every i, was in unnumbered {
+      shards[i].products == was.products and shards[i].stamps == was.stamps
+    }
+
     shard.first_reviewer = reviewer_count
     reviewer_count += u32(shard.reviewer_count())
   }
 
   Records { products, tallies, shards, reviewer_count, replaced_count }
+}
+
+// One worker's shards, and their totals for each product.
+type Part { shards: List<Shard>, products: List<ProductSoFar>, replaced_count: Size }
+  claim adds_up(@products, @shards)
+
+// For each of the part's shards, there are pages from each intake.
+fn build_part(
+  edit pages: [List<List<Page>>],
+  hasher: Hasher,
+  product_count: Size,
+  product_numbers: [List<u32>],
+) -> Part {
+  var builder = Builder.new(hasher, product_count)
+  for edit shard_pages in pages {
+    invariant builder.is_up_to_date()
+
+    builder.add_shard(shard_pages.take(), product_numbers)
+  }
+
+  Builder { shards, products, replaced_count, .. } = take builder
+  Part { shards, products, replaced_count }
 }
 
 // Returns all the products in order, and for each intake, what its numbers become.
@@ -165,6 +223,9 @@ fn Builder.new(hasher: Hasher, product_count: Size) -> Builder {
 
 // There are pages, and numbers for their products, from each intake.
 simd fn Builder.add_shard(edit self, take pages: List<List<Page>>, product_numbers: [List<u32>]) {
+  proved require @is_up_to_date()
+  claim @is_up_to_date()
+
   hasher = copy @hasher
   @reviewers.clear()
   @entries.clear()
@@ -193,14 +254,29 @@ simd fn Builder.add_shard(edit self, take pages: List<List<Page>>, product_numbe
     next[entry.reviewer] += 1
   }
 
-  @shards.push(@keep_latest())
+  @keep_latest()
 }
 
-// Keeps each reviewer's latest review of each product.
-inline fn Builder.keep_latest(edit self) -> Shard {
+// Adds a shard with each reviewer's latest review of each product.
+inline fn Builder.keep_latest(edit self) {
+  proved require @is_up_to_date()
+  claim @is_up_to_date()
+
   var starts = List.filled(@reviewers.count() + 1, u32(0)), count: u32 = 0
   edit entries = @by_reviewer[..]
   for i in 0..entries.size {
+    invariant count <= i
+    invariant every p, so_far in @products {
+      so_far.reviews == reviews_of(@shards, p) + reviews_in(entries[..count], p)
+        and so_far.stars == stars_for(@shards, p) + stars_in(entries[..count], p)
+    }
+
+    invariant every p, so_far in @products {
+      so_far.last_kept <= @kept_count + count
+        and (so_far.last_kept <= @kept_count
+          or entries[so_far.last_kept - @kept_count - 1].product == p)
+    }
+
     if entries.get(i + 32) is some(soon) { @products.prefetch(soon.product) }
     entry = copy entries[i]
     edit product = @products[entry.product]
@@ -220,10 +296,19 @@ inline fn Builder.keep_latest(edit self) -> Shard {
 
   @kept_count += count
   @replaced_count += entries.size - count
-  Shard {
+  shard = Shard {
     names: @reviewers.names(),
     starts: Packed.new(starts.size, i => starts[i]),
     products: Packed.new(count, i => entries[i].product),
     stamps: Packed.new(count, i => Int(entries[i].stamp)),
   }
+
+  prove every p in 0..@products.size {
+    shard.reviews_of(p) == reviews_in(entries[..count], p)
+      and shard.stars_for(p) == stars_in(entries[..count], p)
+  } by {
+    shard_has_entries(shard, entries[..count], p)
+  }
+
+  @shards.push(shard)
 }

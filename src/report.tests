@@ -1,3 +1,6 @@
+import random
+import ./names { Hasher }
+import ./plain
 import ./samples { Row, day, hour }
 
 const usual = Settings {
@@ -102,6 +105,48 @@ fn expect_sound(input: Records, report: Report) {
       }
     }
   }
+}
+
+fn plain_rating(rows: [Row]) -> Rating {
+  stars = rows.sum(row => row.stars)
+  if rows.is_empty() { return Rating { review_count: 0, average: none } }
+  hundredths = 100 * stars / rows.size + Int(2 * (100 * stars % rows.size) >= rows.size)
+  Rating { review_count: rows.size, average: Average.units(hundredths) }
+}
+
+// Works out each rating again, from the rows as they were given.
+fn expect_plain_ratings(rows: [Row], report: Report) {
+  counted = plain.latest(rows)
+  everyone = names_in(report).flat_map(names => names)
+  for group in report.groups {
+    names = group.members.map(member => member.reviewer)
+    reviewed = counted.filter(row => names.has(row.reviewer)).map(row => row.product)
+    expect group.products.map(impact => impact.product).sorted() == Set.of(reviewed).keys().sorted()
+    for impact in group.products {
+      all = counted.filter(row => row.product == impact.product)
+      expect impact.overall == plain_rating(all)
+      expect impact.by_group == plain_rating(all.filter(row => names.has(row.reviewer)))
+      expect impact.without_group == plain_rating(all.filter(row => not names.has(row.reviewer)))
+      expect impact.without_any_group
+        == plain_rating(all.filter(row => not everyone.has(row.reviewer)))
+    }
+  }
+}
+
+test "ratings are those of the reviews that count, when many were replaced" (seed: u32) {
+  var rng = random.new(seed)
+  rings = samples.ring("a", 4, ["hit0", "both"] + samples.items(300, 8))
+    + samples.ring("b", 4, ["both"] + samples.items(320, 9))
+  first_drafts = samples.festival(1, 150) + rings
+  var rows = first_drafts.flat_map(row => List.filled_by(1 + rng.below(2), _ => {
+    Row { ..row, time: row.time + rng.below(2), stars: rng.between(1, 5) }
+  }))
+
+  rng.shuffle(edit rows)
+  input = samples.parse(samples.csv_of(rows), Hasher.new(seed), 1 + seed % 5)
+  report = build(input, Settings { ..usual, bestseller_size: 40, shuffles: 2 })
+  expect report.groups.size >= 2
+  expect_plain_ratings(rows, report)
 }
 
 test "every member's evidence stands up" (seed: u32, size: u8, all_links: Bool) {
