@@ -1,13 +1,14 @@
 // Runs the whole search, and gathers what a person needs in order to judge each group.
 import json { Json }
-import ./groups { Group, MinLinks }
-import ./intersect { Match, is_rising }
+import ./evidence { Backed, Scale }
+import ./groups { MinLinks }
+import ./intersect { Match }
 import ./links { Link, ShuffleCount }
 import ./pairs { Criteria, MinShared }
 import ./ratings { Average, Tally }
 import ./records { Records, Review, UnixTime }
 import ./timeline { Timeline }
-import ./weights { Rarity, Window }
+import ./weights { Window }
 
 pub data Settings {
   window_seconds: Window,
@@ -62,7 +63,14 @@ pub fn build(input: Records, settings: Settings, workers: Size = 2) -> Report {
   criteria = Criteria { window: settings.window_seconds, min_shared: settings.min_shared }
   linked = links.find(input, timeline, criteria, settings.shuffles, settings.seed, workers)
   found = groups.find(linked.all, linked.reviewers.size, settings.min_links)
-  sources = Sources.new(input, settings, timeline.rarities, linked.reviewers, found)
+  scale = Scale {
+    input,
+    bestseller_size: settings.bestseller_size,
+    rarities: timeline.rarities,
+    criteria,
+  }
+
+  sources = Sources.new(Backed.checked(scale, linked.reviewers, found), settings)
 
   Report {
     settings,
@@ -72,59 +80,53 @@ pub fn build(input: Records, settings: Settings, workers: Size = 2) -> Report {
     product_count: input.products.count(),
     bestseller_count: input.tallies.count(tally => tally.reviews >= settings.bestseller_size),
     link_count: linked.all.size,
-    groups: List.filled_by(found.size, number => sources.finding(found[number], u32(number))),
+    groups: List.filled_by(found.size, number => sources.finding(u32(number))),
   }
 }
 
-// One member's reviews, including those of bestsellers. The two lists are in the same order.
-type History { products: List<u32>, reviews: List<Review> } where is_rising(products)
+// What the findings are made from. It only has the ratings of the members' products.
+type Sources { backed: Backed, settings: Settings, splits: Map<u32, ratings.Split> }
+  // The groups were checked against what the analyst asked for.
+  claim @backed.scale.criteria.window == @settings.window_seconds
+  claim @backed.scale.criteria.min_shared == @settings.min_shared
+  claim @backed.scale.bestseller_size == @settings.bestseller_size
+  claim every group in @backed.groups { group.min_links == @settings.min_links }
 
-// What the findings are made from. It only has the members' histories and their products' ratings.
-// Reviewers are numbered as they are in the links, and `reviewers` has their numbers in `input`.
-type Sources {
-  input: read Records,
-  settings: Settings,
-  rarities: [Rarity],
-  reviewers: [u32],
-  histories: Map<u32, History>,
-  splits: Map<u32, ratings.Split>,
-}
+  claim every product, split in @splits { @backed.scale.input.tallies.get(product) == split.all }
 
-fn Sources.new(
-  input: Records,
-  settings: Settings,
-  rarities: [Rarity],
-  reviewers: [u32],
-  found: [Group],
-) -> Sources {
-  var group_of = List<u32?>.filled(reviewers.size, none), by_members = List<Review>()
-  var histories = Map<u32, History>(), splits = Map<u32, ratings.Split>()
-  for number, group in found {
+fn Sources.new(take backed: Backed, settings: Settings) -> Sources {
+  proved require backed.scale.criteria.window == settings.window_seconds
+  proved require backed.scale.criteria.min_shared == settings.min_shared
+  proved require backed.scale.bestseller_size == settings.bestseller_size
+  proved require every group in backed.groups { group.min_links == settings.min_links }
+
+  var group_of = List<u32?>.filled(backed.reviewers.size, none), by_members = List<Review>()
+  for number, group in backed.groups {
     for member in group.members {
       group_of[member] = u32(number)
-      reviews =
-        input.reviews_by(reviewers[member]).map(review => Review { ..review, reviewer: member })
-      by_members.extend(reviews)
-      histories[member] = History { products: reviews.map(review => review.product), reviews }
+      by_members.extend(backed.history(member).reviews
+        .map(review => Review { ..review, reviewer: member }))
     }
   }
 
+  var splits = Map<u32, ratings.Split>()
   for product, reviews in by_members.group_by(review => review.product) {
-    splits[product] = ratings.split(input.tallies[product], reviews, group_of)
+    splits[product] = ratings.split(backed.scale.input.tallies[product], reviews, group_of)
   }
 
-  Sources { input, settings, rarities, reviewers, histories, splits }
+  Sources { backed, settings, splits }
 }
 
-fn Sources.history(self, member: u32) -> read History {
-  @histories.get(member) else panic("every member has reviews")
-}
+fn Sources.input(self) -> read Records { @backed.scale.input }
+
+fn Sources.name_of(self, member: u32) -> Str { @input().name_of(@backed.reviewers[member]) }
 
 fn Sources.is_bestseller(self, product: Size) -> Bool {
-  @input.tallies[product].reviews >= @settings.bestseller_size
+  @input().tallies[product].reviews >= @settings.bestseller_size
 }
 
-fn Sources.finding(self, group: Group, number: u32) -> Finding {
+fn Sources.finding(self, number: u32) -> Finding {
+  group = @backed.groups[number]
   var links_of = Map<u32, List<Link>>()
   for link in group.links.sorted_by(link => -link.score) {
     links_of.get_or_insert(link.first, []).push(link)
@@ -135,7 +137,7 @@ fn Sources.finding(self, group: Group, number: u32) -> Finding {
     @member(member, links_of.get(member) else panic("every member has links"))
   })
 
-  reviews = group.members.flat_map(member => @history(member).reviews)
+  reviews = group.members.flat_map(member => @backed.history(member).reviews)
   var products = reviews.group_by(review => review.product).map((product, by_group) => {
     @impact(product, number, by_group.map(review => review.time).sorted())
   })
@@ -149,8 +151,8 @@ fn Sources.finding(self, group: Group, number: u32) -> Finding {
 fn Sources.member(self, member: u32, strongest_first: [Link]) -> Member {
   shown = if @settings.all_links { strongest_first } else { strongest_first[..@settings.min_links] }
   Member {
-    reviewer: @input.name_of(@reviewers[member]),
-    review_count: @history(member).reviews.size,
+    reviewer: @name_of(member),
+    review_count: @backed.history(member).reviews.size,
     link_count: strongest_first.size,
     links: shown.map(link => @evidence(member, link)),
   }
@@ -158,31 +160,26 @@ fn Sources.member(self, member: u32, strongest_first: [Link]) -> Member {
 
 fn Sources.evidence(self, member: u32, link: Link) -> Evidence {
   partner = if link.first == member { link.second } else { link.first }
-  own = @history(member)
-  other = @history(partner)
+  own = @backed.history(member)
+  other = @backed.history(partner)
   var matches = List<Match>()
   intersect.find_shared(own.products, other.products, edit matches)
 
   shared = matches.map(both => {
     product = own.products[both.left]
     gap_seconds = (own.reviews[both.left].time - other.reviews[both.right].time).abs()
-    points = weights.weight(@rarities[product], gap_seconds, @settings.window_seconds)
-    Shared { product: @input.products.get(product), gap_seconds, points }
+    points = weights.weight(@backed.scale.rarities[product], gap_seconds, @settings.window_seconds)
+    Shared { product: @input().products.get(product), gap_seconds, points }
   })
 
-  Evidence {
-    partner: @input.name_of(@reviewers[partner]),
-    score: link.score,
-    bar: link.bar,
-    shared,
-  }
+  Evidence { partner: @name_of(partner), score: link.score, bar: link.bar, shared }
 }
 
 // `times` are those of the group's reviews of the product, in order.
 fn Sources.impact(self, product: u32, group: u32, times: [UnixTime]) -> Impact {
   split = @splits.get(product) else panic("every product that a member reviewed has been split")
   Impact {
-    product: @input.products.get(product),
+    product: @input().products.get(product),
     is_bestseller: @is_bestseller(product),
     first_by_group: Moment.from_seconds(times[0]),
     last_by_group: Moment.from_seconds(times[times.size - 1]),

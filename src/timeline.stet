@@ -66,6 +66,8 @@ spec fn are_in_step(slots: [u32], slot_codes: [Code], products: [u32], of_produc
 
 // Tests ask for fewer codes than there could be.
 pub fn Timeline.new(input: Records, bestseller_size: Int, max_codes: Code = no_code) -> Timeline {
+  claim weights.ignore_bestsellers(result.rarities, input.tallies, bestseller_size)
+
   sizes = input.tallies.map(tally => u32(tally.reviews))
   rarities = sizes.map(size => weights.rarity(size, input.reviewer_count, bestseller_size))
   product_codes = Codes.new(sizes, rarities, max_codes)

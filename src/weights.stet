@@ -1,5 +1,6 @@
 // What one shared product is worth as evidence. Scores are whole points, so sums and ties are
 // exact.
+import ./ratings { Tally }
 
 // 100 points for each halving of the share of reviewers who reviewed the product.
 pub type Rarity = Int where 0 <= it <= 6400
@@ -22,6 +23,13 @@ pub fn rarity(review_count: Size, reviewer_count: Size, bestseller_size: Int) ->
   if review_count >= bestseller_size { return 0 }
   halvings = (F64(reviewer_count) / F64(review_count)).log2()
   (100.0 * halvings).round().to_int(0, 6400) else panic("a size has fewer than 64 bits")
+}
+
+// Each list has an item for each product.
+pub spec fn ignore_bestsellers(rarities: [Rarity], tallies: [Tally], bestseller_size: Int) -> Bool {
+  rarities.size == tallies.size and every product, tally in tallies {
+    tally.reviews < bestseller_size or rarities[product] == 0
+  }
 }
 
 // Two reviews at the same time earn the product's whole rarity. That falls in a straight line to

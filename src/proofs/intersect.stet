@@ -1,13 +1,13 @@
 // Why both ways of intersecting give what a plain merge does.
 part of intersect
 
-spec fn all_rise(products: [u32]) -> Bool {
+pub spec fn all_rise(products: [u32]) -> Bool {
   every j in 0..products.size {
     every i in 0..j { products[i] < products[j] }
   }
 }
 
-proof fn rises_throughout(products: [u32]) {
+pub proof fn rises_throughout(products: [u32]) {
   require products.size <= Size.max_items(), is_rising(products)
   claim all_rise(products)
 }

@@ -1,0 +1,123 @@
+// Holds each group's links against the records, so that a slip in a search can't accuse anyone.
+import ./groups { Group }
+import ./intersect { Match, is_rising }
+import ./links { Link }
+import ./pairs { Criteria }
+import ./records { Records, Review }
+import ./weights { Rarity, Window }
+
+part proofs/evidence
+
+// One member's reviews, including those of bestsellers. No product is there twice.
+pub type History { pub readonly products: List<u32>, pub readonly reviews: List<Review> }
+  where is_rising(products)
+  claim @products == @reviews.map(review => review.product)
+
+fn History.new(take reviews: List<Review>) -> History {
+  claim result.reviews == reviews
+
+  History { products: reviews.map(review => review.product), reviews }
+}
+
+// What a shared product's worth depends on.
+pub data Scale { input: read Records, bestseller_size: Int, rarities: [Rarity], criteria: Criteria }
+
+// Two reviews are of one product, which isn't a bestseller, and are close enough to earn a point.
+pub spec fn Scale.is_evidence(self, own: Review, other: Review) -> Bool {
+  (gap, window) = ((own.time - other.time).abs(), @criteria.window)
+  own.product == other.product
+    and @input.tallies.get(own.product) is some(tally)
+    and tally.reviews < @bestseller_size
+    and gap < window
+    and @rarities.get(own.product) is some(rarity)
+    and rarity * (window - gap) >= window
+}
+
+pub spec fn Scale.have_enough_evidence(self, own: History, other: History) -> Bool {
+  own.reviews.count(review => other.reviews.any(theirs => @is_evidence(review, theirs)))
+    >= @criteria.min_shared
+}
+
+// The groups, with their members' histories. Reviewers are numbered as they are in the links, and
+// `reviewers` has their numbers in the records.
+pub type Backed {
+  pub readonly scale: Scale,
+  pub readonly reviewers: [u32],
+  pub readonly groups: [Group],
+  histories: Map<u32, History>,
+}
+  claim @reviewers.all_distinct(reviewer => reviewer)
+  claim every member, history in @histories {
+    member < @reviewers.size and history.reviews == @scale.input.reviews_by(@reviewers[member])
+  }
+
+  // Every link rests on enough products that are evidence, so bestsellers alone never form a group.
+  claim every group in @groups {
+    every link in group.links { is_backed(@scale, @histories, link) }
+  }
+
+spec fn is_backed(scale: Scale, histories: Map<u32, History>, link: Link) -> Bool {
+  histories.get(link.first) is some(own)
+    and histories.get(link.second) is some(other)
+    and scale.have_enough_evidence(own, other)
+}
+
+// Panics if the records don't bear a link out, which would be a bug in the search that found it.
+pub fn Backed.checked(scale: Scale, reviewers: [u32], found: [Group]) -> Backed {
+  proved require weights.ignore_bestsellers(
+    scale.rarities, scale.input.tallies, scale.bestseller_size,
+  )
+  claim result.groups == found and result.reviewers == reviewers
+  claim result.scale.criteria == scale.criteria
+    and result.scale.bestseller_size == scale.bestseller_size
+
+  in_order = reviewers.sorted()
+  if not is_rising(in_order) { panic("two members are one reviewer") }
+  proof intersect.rises_throughout(in_order)
+  proof permutation_distinct(in_order, reviewers, reviewer => reviewer)
+
+  var histories = Map<u32, History>(), matches = List<Match>()
+  for group in found {
+    for member in group.members {
+      histories[member] = History.new(scale.input.reviews_by(reviewers[member]))
+    }
+  }
+
+  for group in found {
+    for link in group.links {
+      own = histories.get(link.first) else panic("a link is between members")
+      other = histories.get(link.second) else panic("a link is between members")
+      if scale.score(own, other, edit matches) != link.score {
+        panic("the records don't bear out a link")
+      }
+    }
+  }
+
+  Backed { scale, reviewers, groups: found, histories }
+}
+
+pub fn Backed.history(self, member: u32) -> read History {
+  @histories.get(member) else panic("every member has reviews")
+}
+
+// It's none if too few products are worth points. `matches` is scratch space.
+fn Scale.score(self, own: History, other: History, edit matches: List<Match>) -> Int? {
+  proved require weights.ignore_bestsellers(@rarities, @input.tallies, @bestseller_size)
+  claim if result is not none { @have_enough_evidence(own, other) }
+
+  intersect.find_shared(own.products, other.products, edit matches)
+  var total = 0, counted = 0
+  for i, both in matches {
+    invariant counted <= matches[..i].count(done => has_evidence(self, own, other, done.left))
+
+    (review, theirs) = (own.reviews[both.left], other.reviews[both.right])
+    points =
+      weights.weight(@rarities[review.product], (review.time - theirs.time).abs(), @criteria.window)
+    prove if points > 0 { @is_evidence(review, theirs) }
+    total += points
+    counted += Int(points > 0)
+  }
+
+  proof matches_are_different_reviews(self, own, other, matches)
+  if counted >= @criteria.min_shared { total } else { none }
+}
