@@ -25,10 +25,24 @@ pub type Codes {
       i == j or code != other or code >= @first_shared or code == no_code
     }
   }
+  claim every j in 0..@rarities.size {
+    every i in 0..j { @rarities[i] <= @rarities[j] }
+  }
+
+// A search that goes by codes never takes a product to be worth less than it is.
+pub spec fn Codes.cover(self, product_rarities: [Rarity]) -> Bool {
+  every product, code in @of_product {
+    code == no_code
+      or (product < product_rarities.size
+        and code < @rarities.size
+        and @rarities[code] >= product_rarities[product])
+  }
+}
 
 // `sizes` are the products' numbers of reviews. Tests ask for fewer codes than there could be.
 pub fn Codes.new(sizes: [u32], product_rarities: [Rarity], max_codes: Code = no_code) -> Codes {
   require max_codes > 0
+  claim result.cover(product_rarities)
 
   var order = List.filled_by(sizes.size, i => u32(i)).filter(i => product_rarities[i] > 0)
   order.sort_by_int(product => -Int(sizes[product]))
@@ -53,15 +67,31 @@ pub fn Codes.new(sizes: [u32], product_rarities: [Rarity], max_codes: Code = no_
       known == no_code or known >= first_shared or (known < order.size and order[known] == p)
     }
 
+    invariant every j in 0..rarities.size {
+      every k in 0..j { rarities[k] <= rarities[j] }
+    }
+
+    invariant every p, known in of_product {
+      known == no_code
+        or (p < product_rarities.size
+          and known < rarities.size
+          and rarities[known] >= product_rarities[p])
+    }
+
     var code = i
     if i >= first_shared {
       code = first_shared + reviews_done * (Int(max_codes) - first_shared) / reviews_left
       reviews_done += sizes[product]
     }
 
+    rarity = u16(product_rarities[product])
+    if code + 1 < rarities.size or rarity < (rarities.last() else 0) {
+      panic("the codes go from common to rare")
+    }
+
     of_product[product] = u16(code)
-    rarities.grow_to(code + 1, u16(product_rarities[product]))
-    rarities[code] = u16(product_rarities[product])
+    rarities.grow_to(code + 1, rarity)
+    rarities[code] = rarity
   }
 
   Codes { of_product, rarities, first_shared }

@@ -17,6 +17,8 @@ const part_count = 8
 
 // Adds each pair that has at least `min_shared` products with some weight.
 pub fn search(timeline: Timeline, history: History, criteria: Criteria, edit board: Scoreboard) {
+  claim board.follows(old board)
+
   index = Index.new(timeline, history, criteria)
   blank = Scoreboard { bars: board.bars, is_real: board.is_real }
   parts = parallel.filled_by(part_count, part => {
@@ -39,7 +41,11 @@ pub fn search(timeline: Timeline, history: History, criteria: Criteria, edit boa
     found
   })
 
-  for part in take parts { board.merge(part) }
+  for part in take parts {
+    invariant board.follows(old board)
+
+    board.merge(part)
+  }
 }
 
 // Roughly how many reviewers a search meets, counting each meeting once.

@@ -80,6 +80,9 @@ type Agenda {
 
 // The real history comes last. It waits for some bars, or it would keep every pair that it scored.
 fn Agenda.next(edit self) -> Job? {
+  claim @board == old @board
+  claim if result is some(job) { job.board.bars == @board.bars }
+
   is_real = @started == @shuffles
   if @started > @shuffles or (is_real and @finished == 0) { return none }
   @started += 1
@@ -88,12 +91,18 @@ fn Agenda.next(edit self) -> Job? {
 }
 
 fn Agenda.finish(edit self, take job: Job) {
+  claim @board.follows(old @board)
+  claim @board.bars.are_at_least((old job).board.bars)
+    and @board.kept == old @board.kept + (old job).board.kept
+
   @finished += 1
   @is_by_crowds |= job.is_by_crowds
   @board.merge(take job.board)
 }
 
 fn run(shuffler: Shuffler, criteria: Criteria, seed: Int, take job: Job) -> Job {
+  claim result.board.follows((old job).board)
+
   timeline = shuffler.timeline
   var rng = random.stream(seed, job.shuffle), budget = Budget.new(timeline, criteria)
   var history = if job.board.is_real { copy timeline.real } else { shuffler.shuffle(edit rng) }

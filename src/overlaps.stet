@@ -30,6 +30,7 @@ pub fn search(
 ) -> Bool {
   proved require timeline.is_in_step(history.slots, history.codes)
   claim history.slots == old history.slots
+  claim board.follows(old board)
 
   classes = timeline.layout.classes_from(criteria.min_shared)
   if classes.any(class => class.count > u16.max_value()) { return false }
@@ -42,12 +43,16 @@ pub fn search(
   var scan = Scan.new(timeline, criteria.min_shared), shortlist = Shortlist.new()
   var shortlist_size = if board.is_real { max_shortlist_size } else { first_shortlist_size }
   for code, rarity in timeline.codes.rarities {
+    invariant board.follows(old board)
+
     (start, end) = (Int(prefixes.starts[code]), Int(prefixes.ends[code]))
     if end - start > u16.max_value() { return false }
     if end - start < 2 { continue }
 
     scan.find_repeats(history.codes, prefixes.all[start..], u16(end - start))
     for block in 0..end - start - 1 by block_size {
+      invariant board.follows(old board)
+
       steps = scan.list_pairs(prefixes.all[start..end], block, rarity, board.bars, edit shortlist)
       if not budget.spend(steps) { return false }
       if shortlist.size() >= shortlist_size {

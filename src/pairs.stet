@@ -42,6 +42,8 @@ pub inline fn ReviewLists.score(
   edit matches: List<Match>,
   edit board: Scoreboard,
 ) {
+  claim board.follows(old board)
+
   products = @products_of(quieter)
   intersect.find_shared(products, @products_of(busier), edit matches)
   if matches.size < criteria.min_shared { return }
@@ -73,6 +75,22 @@ pub fn level(review_count: u32) -> Level { u8(review_count.bit_width()) }
 
 // There's a bar for each level of the busier reviewer, and within that, of the quieter one.
 pub type Bars { scores: [[Int; level_count]; level_count] }
+  // A busier pair never has a lower bar.
+  claim every row in 0..level_count {
+    every column in 0..level_count {
+      every lower_row in 0..row + 1 {
+        every lower_column in 0..column + 1 {
+          @scores[lower_row][lower_column] <= @scores[row][column]
+        }
+      }
+    }
+  }
+
+pub spec fn Bars.are_at_least(self, other: Bars) -> Bool {
+  every row in 0..level_count {
+    every column in 0..level_count { @scores[row][column] >= other.scores[row][column] }
+  }
+}
 
 pub fn Bars.new() -> Bars { Bars { scores: [[0; level_count]; level_count] } }
 
@@ -82,8 +100,31 @@ pub fn Bars.of(self, pair: Pair) -> Int {
   @get(level(pair.busier.count), level(pair.quieter.count))
 }
 
+// The lowest bar that a reviewer with `count` reviews has, with any partner who has `min_shared`.
+pub fn Bars.lowest(self, count: u32, min_shared: u32) -> Int {
+  require count >= min_shared
+  claim every partner_count: u32 {
+    if partner_count >= min_shared {
+      result <= @get(level(max(count, partner_count)), level(min(count, partner_count)))
+    }
+  }
+
+  @get(level(count), level(min_shared))
+}
+
 // A score that chance gave to one pair also counts against all busier pairs.
 fn Bars.raise(edit self, busier: Level, quieter: Level, score: Int) {
+  claim every row in 0..level_count {
+    every column in 0..level_count {
+      @scores[row][column]
+        == if row >= busier and column >= quieter {
+          max((old @scores)[row][column], score)
+        } else {
+          (old @scores)[row][column]
+        }
+    }
+  }
+
   // The bars only rise with the levels, so if this one is high enough, they all are.
   if score <= @scores[busier][quieter] { return }
   for row in busier..level_count {
@@ -92,6 +133,12 @@ fn Bars.raise(edit self, busier: Level, quieter: Level, score: Int) {
 }
 
 fn Bars.merge(edit self, other: Bars) {
+  claim every row in 0..level_count {
+    every column in 0..level_count {
+      @scores[row][column] == max((old @scores)[row][column], other.scores[row][column])
+    }
+  }
+
   for row in 0..level_count {
     for column in 0..level_count {
       @scores[row][column] = max(@scores[row][column], other.scores[row][column])
@@ -103,7 +150,22 @@ fn Bars.merge(edit self, other: Bars) {
 // more than once. No other pair changes anything, so a search may skip those.
 pub data Scoreboard { bars: Bars, is_real: Bool, kept: List<Pair> = [] }
 
+// Adding this pair would tell the board nothing new.
+pub spec fn Scoreboard.covers(self, pair: Pair) -> Bool {
+  pair.score <= @bars.of(pair) or (@is_real and @kept.has(pair))
+}
+
+// No bar has fallen and no pair has been lost, so a pair that was rightly skipped still would be.
+pub spec fn Scoreboard.follows(self, earlier: Scoreboard) -> Bool {
+  @is_real == earlier.is_real
+    and @bars.are_at_least(earlier.bars)
+    and earlier.kept.is_prefix_of(@kept)
+}
+
 pub fn Scoreboard.add(edit self, pair: Pair) {
+  claim @follows(old self) and @covers(pair)
+  claim if (old self).covers(pair) or @is_real { @bars == old @bars }
+
   if not @is_real {
     @bars.raise(level(pair.busier.count), level(pair.quieter.count), pair.score)
   } else if pair.score > @bars.of(pair) {
@@ -112,6 +174,9 @@ pub fn Scoreboard.add(edit self, pair: Pair) {
 }
 
 pub fn Scoreboard.merge(edit self, take other: Scoreboard) {
+  claim @follows(old self)
+  claim @bars.are_at_least((old other).bars) and @kept == old @kept + (old other).kept
+
   @bars.merge(other.bars)
   @kept.append(take other.kept)
 }

@@ -39,7 +39,7 @@ pub simd fn Prefixes.new(
   var waiting = List<(u32, Prefix)>()
   for class in classes {
     level = pairs.level(class.count)
-    lowest_bar = bars.get(level, pairs.level(u32(min_shared)))
+    lowest_bar = bars.lowest(class.count, u32(min_shared))
     for i in 0..class.size {
       start = class.owner(i).start
       run = codes[start..start + class.count]

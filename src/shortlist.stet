@@ -27,6 +27,8 @@ pub fn Shortlist.settle(
   criteria: Criteria,
   edit board: Scoreboard,
 ) {
+  claim board.follows(old board)
+
   if @packed.is_empty() { return }
   numbers.sort_u64s(edit @packed)
   @packed.dedup()
@@ -42,6 +44,8 @@ pub fn Shortlist.settle(
   listed = Ranked.new(starts)
   var matches = List<Match>()
   for pair in @packed {
+    invariant board.follows(old board)
+
     (busier, quieter) = (listed.count_below(u32(pair >> 32)), listed.count_below(u32.wrap(pair)))
     lists.score(owners, busier, quieter, timeline, criteria, edit matches, edit board)
   }

@@ -35,6 +35,7 @@ pub type Timeline {
 }
   claim are_in_step(@real.slots, @real.codes, @products, @codes.of_product)
   claim every slot in @real.slots { slot < @layout.slot_count }
+  claim @codes.cover(@rarities)
 
 // Each review has a slot to itself, which has the code of its product.
 pub spec fn Timeline.is_in_step(self, slots: [u32], slot_codes: [Code]) -> Bool {
