@@ -8,6 +8,8 @@ import ./slots { Owner }
 import ./timeline { Timeline }
 import ./weights { Window }
 
+part proofs/pairs
+
 // One shared product is a coincidence, so a pair always needs at least two.
 pub type MinShared = Int where it >= 2
 
@@ -30,8 +32,24 @@ fn ReviewLists.products_of(self, list: Size) -> [u32] {
   @products[@starts[list]..@starts[list + 1]]
 }
 
+// What a product is worth to two reviewers, given where it is in the quieter one's list, on the
+// left, and in the busier one's.
+pub spec fn ReviewLists.points(
+  self,
+  busier: Size,
+  quieter: Size,
+  timeline: Timeline,
+  criteria: Criteria,
+  shared: Match,
+) -> Int {
+  claim 0 <= result <= @rarity(quieter, timeline, shared.left)
+
+  gap = (@time(quieter, timeline, shared.left) - @time(busier, timeline, shared.right)).abs()
+  @rarity(quieter, timeline, shared.left) * max(criteria.window - gap, 0) / criteria.window
+}
+
 // Adds a pair to `board` if enough of their shared products have any weight. `owners` has an item
-// for each list, and `matches` is scratch space.
+// for each list, and `matches` is left with the products that they share.
 pub inline fn ReviewLists.score(
   self,
   owners: [Owner],
@@ -43,22 +61,48 @@ pub inline fn ReviewLists.score(
   edit board: Scoreboard,
 ) {
   claim board.follows(old board)
+  claim intersect.are_shared(@products_of(quieter), @products_of(busier), matches)
+
+  // A pair that has a score is only skipped if it can't beat its bar. One that has none isn't
+  // added.
+  claim if matches.count(m => @points(busier, quieter, timeline, criteria, m) > 0)
+      >= criteria.min_shared {
+    board.covers(
+      owners[busier],
+      owners[quieter],
+      matches.sum(m => @points(busier, quieter, timeline, criteria, m)),
+    )
+  } else {
+    board == old board
+  }
 
   products = @products_of(quieter)
   intersect.find_shared(products, @products_of(busier), edit matches)
+  spec all = matches.map(shared => @points(busier, quieter, timeline, criteria, shared))
   if matches.size < criteria.min_shared { return }
 
   // Most pairs can be ruled out without looking up their times.
   var pair = Pair { busier: owners[busier], quieter: owners[quieter], score: 0 }, counted = 0
+  prove every shared in matches {
+    if products[shared.left] < timeline.rarities.size {
+      @rarity(quieter, timeline, shared.left) == timeline.rarities[products[shared.left]]
+    }
+  }
+
+  prove all.sum() <= matches.sum(shared => @rarity(quieter, timeline, shared.left))
   if matches.sum(shared => timeline.rarities[products[shared.left]]) <= board.bars.of(pair) {
     return
   }
 
   left = @reviews[@starts[quieter]..]
   right = @reviews[@starts[busier]..]
-  for shared in matches {
+  for i, shared in matches {
+    invariant pair.busier == owners[busier] and pair.quieter == owners[quieter]
+    invariant pair.score == all[..i].sum() and counted == all[..i].count(n => n > 0)
+
     gap = (timeline.times.of(left[shared.left]) - timeline.times.of(right[shared.right])).abs()
     weight = weights.weight(timeline.rarities[products[shared.left]], gap, criteria.window)
+    prove weight == all[i]
     pair.score += weight
     counted += Int(weight > 0)
   }
@@ -150,9 +194,12 @@ fn Bars.merge(edit self, other: Bars) {
 // more than once. No other pair changes anything, so a search may skip those.
 pub data Scoreboard { bars: Bars, is_real: Bool, kept: List<Pair> = [] }
 
-// Adding this pair would tell the board nothing new.
-pub spec fn Scoreboard.covers(self, pair: Pair) -> Bool {
-  pair.score <= @bars.of(pair) or (@is_real and @kept.has(pair))
+// Adding a pair with this score would tell the board nothing new.
+pub spec fn Scoreboard.covers(self, busier: Owner, quieter: Owner, score: Int) -> Bool {
+  score <= @bars.get(level(busier.count), level(quieter.count))
+    or (@is_real and any pair in @kept {
+      pair.busier == busier and pair.quieter == quieter and pair.score == score
+    })
 }
 
 // No bar has fallen and no pair has been lost, so a pair that was rightly skipped still would be.
@@ -163,8 +210,8 @@ pub spec fn Scoreboard.follows(self, earlier: Scoreboard) -> Bool {
 }
 
 pub fn Scoreboard.add(edit self, pair: Pair) {
-  claim @follows(old self) and @covers(pair)
-  claim if (old self).covers(pair) or @is_real { @bars == old @bars }
+  claim @follows(old self) and @covers(pair.busier, pair.quieter, pair.score)
+  claim if @is_real { @bars == old @bars }
 
   if not @is_real {
     @bars.raise(level(pair.busier.count), level(pair.quieter.count), pair.score)

@@ -58,7 +58,18 @@ pub simd fn Ranked.new(take bits: Bits) -> Ranked {
   Ranked { bits, counts_before }
 }
 
+// What `count_below` returns, for claims, which need a value for every number.
+pub spec fn Ranked.rank(self, number: Int) -> Int {
+  opaque
+
+  if number < 0 { return 0 }
+  below = (@bits.words.get(number / 32) else 0) & ((u32(1) << (number % 32)) - 1)
+  (@counts_before.get(number / 32) else 0) + u32(below).count_ones()
+}
+
 pub inline fn Ranked.count_below(self, number: Size) -> Size {
+  claim result == @rank(number)
+
   below = @bits.words[number / 32] & ((u32(1) << (number % 32)) - 1)
   Int(@counts_before[number / 32]) + below.count_ones()
 }
