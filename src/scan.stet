@@ -3,12 +3,14 @@
 import masks
 import cpu/simd512
 import ./codes { Code, code_count }
-import ./pairs { Bars }
+import ./pairs { Bars, MinShared }
 import ./places
 import ./prefixes { Prefix }
 import ./shortlist { Shortlist }
 import ./slots { row_size }
 import ./timeline { Timeline }
+
+part proofs/scan
 
 // A code in one of the prefixes that's in an earlier one too. `at` and `earlier` are places in
 // `Scan.codes`, and the owners are the numbers of the prefixes that they're in.
@@ -23,7 +25,7 @@ pub const block_size = 64
 // Scratch space for the prefixes that lead up to one code.
 pub type Scan {
   rarities: [u16],
-  min_shared: Int,
+  min_shared: MinShared,
 
   // The prefixes, end to end. The lists may be longer than `size`.
   size: Size = 0,
@@ -42,7 +44,7 @@ pub type Scan {
   doubles: List<Double> = [],
 }
 
-pub fn Scan.new(timeline: Timeline, min_shared: Int) -> Scan {
+pub fn Scan.new(timeline: Timeline, min_shared: MinShared) -> Scan {
   Scan { rarities: timeline.codes.rarities, min_shared, last_seen: List.filled(code_count, u32(0)) }
 }
 
@@ -123,6 +125,65 @@ inline fn look_back(codes: [Code], base: u32, edit last_seen: [u32], edit earlie
   for at, code in codes { earlier[at] = replace(edit last_seen[code], u32(base + at)) }
 }
 
+// `find_repeats` lists them by place, and so by prefix.
+spec fn are_in_order(repeats: [Repeat]) -> Bool {
+  every j in 0..repeats.size {
+    every i in 0..j {
+      repeats[i].at < repeats[j].at and repeats[i].owner <= repeats[j].owner
+    }
+  }
+}
+
+// Each prefix goes from common products to rare ones, if the runs are sorted.
+spec fn Scan.codes_rise(self, repeats: [Repeat]) -> Bool {
+  every j in 0..repeats.size {
+    every i in 0..j {
+      repeats[i].owner != repeats[j].owner or @worth(repeats[i]) <= @worth(repeats[j])
+    }
+  }
+}
+
+spec fn Scan.worth(self, repeat: Repeat) -> Int {
+  claim result >= 0
+
+  code = @codes.get(repeat.at) else return 0
+  @rarities.get(code) else 0
+}
+
+spec fn mask_at(partners: [u64], repeat: Repeat) -> u64 { partners.get(repeat.at) else 0 }
+
+// The repeat is in the prefix `owner`, and the block's partner at `bit` has its code too.
+spec fn meets(partners: [u64], repeat: Repeat, owner: Int, bit: Int) -> Bool {
+  repeat.owner == owner and has_bit(mask_at(partners, repeat), bit)
+}
+
+spec fn Scan.shared_count(self, repeats: [Repeat], owner: Int, bit: Int) -> Int {
+  repeats.count(repeat => meets(@partners, repeat, owner, bit))
+}
+
+spec fn Scan.shared_worth(self, repeats: [Repeat], owner: Int, bit: Int) -> Int {
+  repeats.sum(repeat => if meets(@partners, repeat, owner, bit) { @worth(repeat) } else { 0 })
+}
+
+// With the code that they lead up to, two reviewers' prefixes share enough to beat their bar.
+spec fn Scan.must_list(
+  self,
+  repeats: [Repeat],
+  prefixes: [Prefix],
+  block: Int,
+  rarity: Int,
+  bars: Bars,
+  owner: Int,
+  bit: Int,
+) -> Bool {
+  0 <= owner < prefixes.size
+    and 0 <= block + bit < prefixes.size
+    and prefixes[block + bit].start != prefixes[owner].start
+    and @shared_count(repeats, owner, bit) + 1 >= @min_shared
+    and rarity + @shared_worth(repeats, owner, bit)
+      > bars.get(prefixes[block + bit].level, prefixes[owner].level)
+}
+
 // Shortlists the pairs that may beat their bars, of those whose busier prefix is in the block that
 // starts at `block`. Returns roughly how many steps that took, and will take to settle.
 pub simd fn Scan.list_pairs(
@@ -133,37 +194,197 @@ pub simd fn Scan.list_pairs(
   bars: Bars,
   edit shortlist: Shortlist,
 ) -> Int {
+  claim shortlist.has_all(old shortlist)
+  claim if are_in_order(@repeats) and @codes_rise(@repeats) {
+    every owner in block..prefixes.size {
+      every bit in 0..block_size {
+        if @must_list(@repeats, prefixes, block, rarity, bars, owner, bit) {
+          shortlist.has(prefixes[block + bit].start, prefixes[owner].start)
+        }
+      }
+    }
+  }
+
   first = if block == 0 { 0 } else { @repeats.partition_point(repeat => repeat.owner < block) }
-  repeats = @repeats[first..]
-  edit partners = @partners[..@size]
-  edit doubles = @doubles[..]
-  partners.fill(0)
+  @partners[..@size].fill(0)
+  count = find_doubles(@repeats[first..], block, @min_shared, edit @partners, edit @doubles)
+  prove if are_in_order(@repeats) { are_in_order(@repeats[first..]) }
+  prove if @codes_rise(@repeats) { @codes_rise(@repeats[first..]) }
+  prove if are_in_order(@repeats) {
+    every repeat in @repeats[..first] { repeat.owner < block }
+  }
+
+  prove every owner in block..prefixes.size {
+    every bit in 0..block_size {
+      if are_in_order(@repeats) {
+        @shared_count(@repeats, owner, bit) == @shared_count(@repeats[first..], owner, bit)
+          and @shared_worth(@repeats, owner, bit) == @shared_worth(@repeats[first..], owner, bit)
+      }
+    }
+  }
+
+  @list_doubles(@repeats[first..], @doubles[..count], prefixes, block, rarity, bars, edit shortlist)
+}
+
+// Fills in `partners`, writes the repeats that are doubles, and returns how many there are.
+inline fn find_doubles(
+  repeats: [Repeat],
+  block: Size,
+  min_shared: Int,
+  edit partners: [u64],
+  edit doubles: [Double],
+) -> Size {
+  claim result <= doubles.size
+  claim if are_in_order(repeats) {
+    has_doubles(doubles[..result], repeats, partners, min_shared, repeats.size)
+  }
 
   // With a `min_shared` of 2, everyone starts as if they'd been met once.
-  head_start = if @min_shared == 2 { u64.max_value() } else { 0 }
+  head_start = if min_shared == 2 { u64.max_value() } else { 0 }
   var owner = -1, once: u64 = 0, double_count: Size = 0
   for i, repeat in repeats {
+    invariant double_count <= doubles.size
+      and owner == if i == 0 { -1 } else { Int(repeats[i - 1].owner) }
+    invariant if are_in_order(repeats) {
+      has_doubles(doubles[..double_count], repeats, partners, min_shared, i)
+    }
+
+    invariant if are_in_order(repeats) {
+      every done in 0..i {
+        every k in 0..block_size {
+          if meets(partners, repeats[done], owner, k) { has_bit(once, k) }
+        }
+      }
+    }
+
+    spec (once_before, partners_before, doubles_before) = (once, partners, doubles[..double_count])
     bit = Int(repeat.earlier_owner) - block
     mask = partners[repeat.earlier] | (u64(0 <= bit < block_size) << (bit & 63))
     partners[repeat.at] = mask
     once = (once & (0 -% u64(repeat.owner == owner))) | head_start
+    prove every k in 0..block_size {
+      has_bit(once, k) == (min_shared == 2 or (repeat.owner == owner and has_bit(once_before, k)))
+    }
+
+    prove every k in 0..block_size {
+      has_bit(once & mask, k) == (has_bit(once, k) and has_bit(mask, k))
+        and has_bit(once | mask, k) == (has_bit(once, k) or has_bit(mask, k))
+    }
+
+    prove if are_in_order(repeats) {
+      every done in 0..i {
+        mask_at(partners, repeats[done]) == mask_at(partners_before, repeats[done])
+      }
+    }
+
+    prove if are_in_order(repeats) {
+      has_doubles(doubles_before, repeats, partners, min_shared, i)
+    }
+
+    prove if are_in_order(repeats) {
+      every k in 0..block_size {
+        if is_double(repeats, partners, min_shared, i, k) { has_bit(once & mask, k) }
+      }
+    }
+
     doubles[double_count] = Double { repeat: i, partners: once & mask }
+    prove doubles[..double_count] == doubles_before
+    prove doubles[..double_count + 1]
+      == doubles_before + [Double { repeat: i, partners: once & mask }]
     double_count += Int((once & mask) != 0)
     once |= mask
     owner = repeat.owner
   }
 
+  double_count
+}
+
+inline fn Scan.list_doubles(
+  self,
+  repeats: [Repeat],
+  doubles: [Double],
+  prefixes: [Prefix],
+  block: Size,
+  rarity: u16,
+  bars: Bars,
+  edit shortlist: Shortlist,
+) -> Int {
+  spec is_ready = are_in_order(repeats)
+    and @codes_rise(repeats)
+    and has_doubles(doubles, repeats, @partners, @min_shared, repeats.size)
+  claim shortlist.has_all(old shortlist)
+  claim if is_ready {
+    every owner in 0..prefixes.size {
+      every bit in 0..block_size {
+        if @must_list(repeats, prefixes, block, rarity, bars, owner, bit) {
+          shortlist.has(prefixes[block + bit].start, prefixes[owner].start)
+        }
+      }
+    }
+  }
+
   // A prefix's codes rise, so a partner's first meeting was worth no more than their second. That
   // rules out most pairs without looking back.
   var steps = 4 * repeats.size, limits = [Limit { owner: -1, most: 0 }; block_size]
-  for double in @doubles[..double_count] {
+  spec var reached = 0
+  for n, double in doubles {
+    invariant shortlist.has_all(old shortlist)
+    invariant reached == if n == 0 { 0 } else { doubles[n - 1].repeat + 1 }
+    invariant every k in 0..block_size {
+      if is_ready {
+        @is_on_track(repeats, prefixes, block, rarity, bars, shortlist, k, reached, limits[k])
+      }
+    }
+
+    prove every k in 0..block_size {
+      if is_ready {
+        @is_on_track(
+          repeats,
+          prefixes,
+          block,
+          rarity,
+          bars,
+          shortlist,
+          k,
+          double.repeat + Int(not has_bit(double.partners, k)),
+          limits[k],
+        )
+      }
+    } by {
+      spec end = double.repeat + Int(not has_bit(double.partners, k))
+      prove every at in reached..end { not is_double(repeats, @partners, @min_shared, at, k) }
+      @stay_on_track(repeats, prefixes, block, rarity, bars, shortlist, k, reached, end, limits[k])
+    }
+
     repeat = repeats[double.repeat]
     prefix = prefixes[repeat.owner]
     worth = Int(@rarities[@codes[repeat.at]])
     var rest = double.partners
     while rest != 0 {
+      invariant shortlist.has_all(old shortlist)
+      invariant every k in 0..block_size {
+        if has_bit(rest, k) { has_bit(double.partners, k) }
+      }
+
+      invariant every k in 0..block_size {
+        if is_ready {
+          @is_on_track(
+            repeats,
+            prefixes,
+            block,
+            rarity,
+            bars,
+            shortlist,
+            k,
+            double.repeat + Int(not has_bit(rest, k)),
+            limits[k],
+          )
+        }
+      }
+
       bit = masks.first_set_bit(rest)
       rest = masks.clear_first_set_bit(rest)
+      spec (limit_before, listed_before) = (limits[bit], shortlist)
       edit limit = limits[bit]
       first_meeting = rarity + worth
       limit.most = worth + if limit.owner == repeat.owner { limit.most } else { first_meeting }
@@ -171,16 +392,75 @@ pub simd fn Scan.list_pairs(
       partner = prefixes[block + bit]
       bar = bars.get(partner.level, prefix.level)
       steps += 4
-      if limit.most <= bar { continue }
+      if limit.most > bar {
+        limit.most = Int.min_value()
+        own = repeats_around(repeats, double.repeat)
+        steps += 2 * own.size
+        if partner.start != prefix.start and @may_beat(own, bit, bar - rarity) {
+          shortlist.add(partner.start, prefix.start)
+          steps += settle_steps
+        }
 
-      limit.most = Int.min_value()
-      own = repeats_around(repeats, double.repeat)
-      steps += 2 * own.size
-      if partner.start != prefix.start and @may_beat(own, bit, bar - rarity) {
-        shortlist.add(partner.start, prefix.start)
-        steps += settle_steps
+        prove if is_ready
+            and @must_list(repeats, prefixes, block, rarity, bars, repeat.owner, bit) {
+          shortlist.has(partner.start, prefix.start)
+        } by {
+          @own_repeats_are_enough(repeats, own, repeat.owner, bit)
+        }
+      }
+
+      prove every a: u32 {
+        every b: u32 {
+          if listed_before.has(a, b) { shortlist.has(a, b) }
+        }
+      }
+
+      prove every owner in 0..prefixes.size {
+        if is_ready
+            and @must_list(repeats, prefixes, block, rarity, bars, owner, bit)
+            and not shortlist.has(partner.start, prefixes[owner].start) {
+          @is_tracked(
+            repeats,
+            double.repeat + 1,
+            watched(prefixes, block, rarity, bars, owner, bit),
+            limit,
+          )
+        }
+      } by {
+        @meet(
+          repeats,
+          double.repeat,
+          watched(prefixes, block, rarity, bars, owner, bit),
+          limit_before,
+          limit,
+        )
       }
     }
+
+    spec reached = double.repeat + 1
+  }
+
+  prove every k in 0..block_size {
+    if is_ready {
+      @is_on_track(repeats, prefixes, block, rarity, bars, shortlist, k, repeats.size, limits[k])
+    }
+  } by {
+    prove every at in reached..repeats.size {
+      not is_double(repeats, @partners, @min_shared, at, k)
+    }
+
+    @stay_on_track(
+      repeats,
+      prefixes,
+      block,
+      rarity,
+      bars,
+      shortlist,
+      k,
+      reached,
+      repeats.size,
+      limits[k],
+    )
   }
 
   steps
@@ -194,17 +474,40 @@ const settle_steps = 256
 
 // Returns all the repeats that are in the same prefix as the one at `at`.
 fn repeats_around(repeats: [Repeat], at: Size) -> [Repeat] {
+  require at < repeats.size
+  claim every repeat in result { repeat.owner == repeats[at].owner }
+  claim if are_in_order(repeats) {
+    result == repeats.filter(repeat => repeat.owner == repeats[at].owner)
+  }
+
   var start = at, end = at + 1
   while start > 0 and repeats[start - 1].owner == repeats[at].owner { start -= 1 }
   while end < repeats.size and repeats[end].owner == repeats[at].owner { end += 1 }
+  prove every repeat in repeats[start..end] { repeat.owner == repeats[at].owner }
+  prove if are_in_order(repeats) {
+    every repeat in repeats[..start] { repeat.owner != repeats[at].owner }
+  }
+
+  prove if are_in_order(repeats) {
+    every repeat in repeats[end..] { repeat.owner != repeats[at].owner }
+  }
+
+  prove repeats == repeats[..start] + repeats[start..end] + repeats[end..]
   repeats[start..end]
 }
 
 // Says whether a prefix shares enough with the partner at `bit` to be worth over `points`.
 fn Scan.may_beat(self, repeats: [Repeat], bit: Size, points: Int) -> Bool {
+  proved require bit < block_size
+  claim result
+    == (@worth_with(repeats, bit) > points and @count_with(repeats, bit) + 1 >= @min_shared)
+
   var most = 0, shared = 0
-  for repeat in repeats {
+  for i, repeat in repeats {
+    invariant most == @worth_with(repeats[..i], bit) and shared == @count_with(repeats[..i], bit)
+
     is_shared = Int((@partners[repeat.at] >> bit) & 1)
+    prove is_shared == Int(has_bit(mask_at(@partners, repeat), bit))
     most += is_shared * @rarities[@codes[repeat.at]]
     shared += is_shared
   }

@@ -1,4 +1,7 @@
+import random
 import ./codes { no_code }
+import ./pairs { Scoreboard, Pair }
+import ./slots { Owner }
 import ./samples
 
 test "what earlier scans saw changes nothing, even after their places have run out" {
@@ -11,4 +14,65 @@ test "what earlier scans saw changes nothing, even after their places have run o
     scan.find_repeats(run_codes, prefixes, 2)
     expect scan.repeats == [Repeat { at: 3, earlier: 1, owner: 1, earlier_owner: 0 }]
   }
+}
+
+const rarities: [u16] = [1, 1, 2, 3, 5, 5, 8, 9, 9, 13]
+
+// Scans prefixes that are a whole run each, and are all at one level.
+fn scan_of(runs: [List<Code>], min_shared: MinShared) -> (Scan, List<Prefix>) {
+  var scan = Scan { rarities, min_shared, last_seen: List.filled(code_count, u32(0)) }
+  var run_codes = List<Code>(), prefixes = List<Prefix>()
+  for run in runs {
+    prefixes.push(Prefix { start: u32(run_codes.size), size: u16(run.size), level: 1 })
+    run_codes.extend(run)
+  }
+
+  scan.find_repeats(run_codes + List.filled(row_size, no_code), prefixes, u16(runs.size))
+  (scan, prefixes)
+}
+
+fn bars_of(score: Int) -> Bars {
+  var board = Scoreboard { bars: Bars.new(), is_real: false }
+  anyone = Owner { rank: 0, start: 0, count: 1 }
+  board.add(Pair { busier: anyone, quieter: anyone, score })
+  board.bars
+}
+
+// This covers what the claim on `list_pairs` takes as given: the repeats' order, and `partners`.
+test "just the prefixes that share enough are listed" (seed: u32, size: u8, bar: u8, extra: u8) {
+  var rng = random.new(seed), shortlist = Shortlist.new(), expected = List<(u32, u32)>()
+  all_codes = List.filled_by(rarities.size, i => Code(i))
+  runs = List.filled_by(2 + size % 140, _ => rng.sample(all_codes, rng.between(1, 5)).sorted())
+  min_shared = 2 + Int(extra % 3)
+  var (scan, prefixes) = scan_of(runs, min_shared)
+  claim are_in_order(scan.repeats) and scan.codes_rise(scan.repeats)
+
+  for block in 0..runs.size by block_size {
+    _ = scan.list_pairs(prefixes, block, 13, bars_of(13 + bar % 24), edit shortlist)
+  }
+
+  for second in 0..runs.size {
+    for first in 0..second {
+      shared = runs[first].filter(code => runs[second].has(code))
+      if shared.size + 1 >= min_shared and shared.sum(code => Int(rarities[code])) > bar % 24 {
+        expected.push((prefixes[first].start, prefixes[second].start))
+      }
+    }
+  }
+
+  expect shortlist.size() == expected.size
+  claim every pair in expected { shortlist.has(pair.0, pair.1) }
+}
+
+test "the last of 65,535 prefixes meets the first, and the one before it" {
+  var runs = List.filled_by(65_535, i => [Code(i % 4)].list()), shortlist = Shortlist.new()
+  for i in [0, 65_533, 65_534] { runs[i] = [8, 9] }
+  var (scan, prefixes) = scan_of(runs, 3)
+  for block in [0, 65_536 - block_size] {
+    _ = scan.list_pairs(prefixes, block, 13, bars_of(13 + 9 + 13 - 1), edit shortlist)
+  }
+
+  expect shortlist.size() == 3
+  claim shortlist.has(prefixes[0].start, prefixes[65_534].start)
+  claim shortlist.has(prefixes[65_533].start, prefixes[65_534].start)
 }

@@ -15,7 +15,15 @@ pub fn Shortlist.new() -> Shortlist { Shortlist { packed: [] } }
 
 pub fn Shortlist.size(self) -> Size { @packed.size }
 
+pub spec fn Shortlist.has(self, busier_start: u32, quieter_start: u32) -> Bool {
+  @packed.has((u64(busier_start) << 32) | quieter_start)
+}
+
+pub spec fn Shortlist.has_all(self, other: Shortlist) -> Bool { other.packed.is_prefix_of(@packed) }
+
 pub fn Shortlist.add(edit self, busier_start: u32, quieter_start: u32) {
+  claim @has(busier_start, quieter_start) and @has_all(old self)
+
   @packed.push((u64(busier_start) << 32) | quieter_start)
 }
 
