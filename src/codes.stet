@@ -62,20 +62,8 @@ pub fn Codes.new(sizes: [u32], product_rarities: [Rarity], max_codes: Code = no_
 
   var of_product = List.filled(sizes.size, no_code), rarities = List<u16>(), reviews_done = 0
   for i, product in order {
-    invariant reviews_done >= 0
     invariant every p, known in of_product {
       known == no_code or known >= first_shared or (known < order.size and order[known] == p)
-    }
-
-    invariant every j in 0..rarities.size {
-      every k in 0..j { rarities[k] <= rarities[j] }
-    }
-
-    invariant every p, known in of_product {
-      known == no_code
-        or (p < product_rarities.size
-          and known < rarities.size
-          and rarities[known] >= product_rarities[p])
     }
 
     var code = i

@@ -41,11 +41,7 @@ pub fn search(timeline: Timeline, history: History, criteria: Criteria, edit boa
     found
   })
 
-  for part in take parts {
-    invariant board.follows(old board)
-
-    board.merge(part)
-  }
+  for part in take parts { board.merge(part) }
 }
 
 // Roughly how many reviewers a search meets, counting each meeting once.

@@ -73,8 +73,6 @@ pub fn Backed.checked(scale: Scale, reviewers: [u32], found: [Group]) -> Backed 
 
   in_order = reviewers.sorted()
   if not is_rising(in_order) { panic("two members are one reviewer") }
-  proof intersect.rises_throughout(in_order)
-  proof permutation_distinct(in_order, reviewers, reviewer => reviewer)
 
   var histories = Map<u32, History>(), matches = List<Match>()
   for group in found {
@@ -113,7 +111,6 @@ fn Scale.score(self, own: History, other: History, edit matches: List<Match>) ->
     (review, theirs) = (own.reviews[both.left], other.reviews[both.right])
     points =
       weights.weight(@rarities[review.product], (review.time - theirs.time).abs(), @criteria.window)
-    prove if points > 0 { @is_evidence(review, theirs) }
     total += points
     counted += Int(points > 0)
   }

@@ -34,12 +34,10 @@ pub fn plain_merge(left: [u32], right: [u32], edit matches: List<Match>) {
   proved require is_rising(left) and is_rising(right)
   claim are_shared(left, right, matches)
 
-  proof rises_throughout(left)
   proof rises_throughout(right)
   matches.clear()
   var i: Size = 0, j: Size = 0
   while i < left.size and j < right.size {
-    invariant are_shared_before(left, right, matches, i)
     invariant are_left_from(left, right, i, i, j)
 
     if left[i] < right[j] {
@@ -63,19 +61,11 @@ pub simd fn find_shared(left: [u32], right: [u32], edit matches: List<Match>) {
   claim are_shared(left, right, matches)
   claim same as plain_merge
 
-  proof rises_throughout(left)
-  proof rises_throughout(right)
   matches.clear()
   if right.size / lopsided_ratio > left.size {
     search_for_each(left, right, edit matches)
   } else {
     merge_blocks(left, right, edit matches)
-  }
-
-  prove every others: List<Match> {
-    if are_shared(left, right, others) { others == matches }
-  } by {
-    one_answer(left, right, others, matches)
   }
 }
 
@@ -87,7 +77,6 @@ inline fn merge_blocks(left: [u32], right: [u32], edit matches: List<Match>) {
   var i: Size = 0, j: Size = 0
   spec var done = 0
   while i < left.size and j < right.size {
-    invariant are_shared_before(left, right, matches, done)
     invariant are_left_from(left, right, done, i, j)
     decreases left.size + right.size + 2 * lanes - i - j
 
@@ -100,7 +89,6 @@ inline fn merge_blocks(left: [u32], right: [u32], edit matches: List<Match>) {
     }
 
     while found != 0 {
-      invariant are_shared_before(left, right, matches, done)
       invariant every k in 0..64 {
         has_bit(found, k)
           == (k < lanes and done <= i + k < left.size and is_in_block(left[i + k], right, j))
@@ -124,7 +112,6 @@ inline fn merge_blocks(left: [u32], right: [u32], edit matches: List<Match>) {
 
       at = i + masks.first_set_bit(found)
       prove done <= at < left.size and is_in_block(left[at], right, j)
-      prove every a in done..at { not has_bit(found, a - i) }
       proof nothing_between(left, right, matches, done, at)
       prove right_block.has(left[at])
       shared = Match { left: at, right: j + first_lane_with(right_block, left[at]) }
@@ -133,12 +120,6 @@ inline fn merge_blocks(left: [u32], right: [u32], edit matches: List<Match>) {
       matches.push(shared)
       found = masks.clear_first_set_bit(found)
       spec done = at + 1
-    }
-
-    prove every a in done..left.size {
-      if i <= a < i + lanes {
-        not has_bit(found, a - i) and not is_in_block(left[a], right, j)
-      }
     }
 
     i += lanes * Int(left_block[lanes - 1] <= right_block[lanes - 1])

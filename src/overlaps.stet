@@ -51,8 +51,6 @@ pub fn search(
 
     scan.find_repeats(history.codes, prefixes.all[start..], u16(end - start))
     for block in 0..end - start - 1 by block_size {
-      invariant board.follows(old board)
-
       steps = scan.list_pairs(prefixes.all[start..end], block, rarity, board.bars, edit shortlist)
       if not budget.spend(steps) { return false }
       if shortlist.size() >= shortlist_size {

@@ -28,9 +28,7 @@ pub inline fn Packed.new(size: Size, number_at: fn(Size) -> Int) -> Packed {
 
   width = if size == 0 { 0 } else { (most - least).bit_width().ceil_div(8) }
   mask = if width == 0 { 0 } else { u64.max_value() >> (64 - 8 * width) }
-  prove 0 <= width <= 8
-  prove mask == mask_of(width) by { cases width }
-  prove size == 0 or most - least <= mask by { cases width }
+  prove mask == mask_of(width)
 
   // Each number is read and written as a whole word, so the last has padding after it.
   var bytes = List.filled(size * width + 8, u8(0))
@@ -40,12 +38,10 @@ pub inline fn Packed.new(size: Size, number_at: fn(Size) -> Int) -> Packed {
     spec before = bytes
     word = u64(number_at(i) - least)
     bytes.store_le64(i * width, word)
-    prove bytes.load_le64(i * width) == word
     proof fits_mask(word, width)
     prove every done in 0..i {
       masked(bytes, done * width, mask) == masked(before, done * width, mask)
     } by {
-      prove done * width + width <= i * width
       later_bytes_are_masked(bytes, before, done * width, width)
     }
   }

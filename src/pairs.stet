@@ -89,7 +89,6 @@ pub inline fn ReviewLists.score(
     }
   }
 
-  prove all.sum() <= matches.sum(shared => @rarity(quieter, timeline, shared.left))
   if matches.sum(shared => timeline.rarities[products[shared.left]]) <= board.bars.of(pair) {
     return
   }
@@ -97,7 +96,6 @@ pub inline fn ReviewLists.score(
   left = @reviews[@starts[quieter]..]
   right = @reviews[@starts[busier]..]
   for i, shared in matches {
-    invariant pair.busier == owners[busier] and pair.quieter == owners[quieter]
     invariant pair.score == all[..i].sum() and counted == all[..i].count(n => n > 0)
 
     gap = (timeline.times.of(left[shared.left]) - timeline.times.of(right[shared.right])).abs()

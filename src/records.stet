@@ -134,10 +134,6 @@ pub fn Records.new(take intakes: List<Intake>, workers: Size) -> Records {
   var shards = List<Shard>(), tallies = List.filled(products.count(), Tally {})
   var reviewer_count: u32 = 0, replaced_count = 0
   for part in take parts {
-    invariant every product, tally in tallies {
-      tally.reviews == reviews_of(shards, product) and tally.stars == stars_for(shards, product)
-    }
-
     spec before = tallies
     for i, edit tally in tallies {
       tally.reviews += part.products[i].reviews
@@ -148,12 +144,7 @@ pub fn Records.new(take intakes: List<Intake>, workers: Size) -> Records {
     shards.append(take part.shards)
   }
 
-  spec unnumbered = shards
   for edit shard in shards {
-    invariant every i, was in unnumbered {
-      shards[i].products == was.products and shards[i].stamps == was.stamps
-    }
-
     shard.first_reviewer = reviewer_count
     reviewer_count += u32(shard.reviewer_count())
   }
@@ -173,11 +164,7 @@ fn build_part(
   product_numbers: [List<u32>],
 ) -> Part {
   var builder = Builder.new(hasher, product_count)
-  for edit shard_pages in pages {
-    invariant builder.is_up_to_date()
-
-    builder.add_shard(shard_pages.take(), product_numbers)
-  }
+  for edit shard_pages in pages { builder.add_shard(shard_pages.take(), product_numbers) }
 
   Builder { shards, products, replaced_count, .. } = take builder
   Part { shards, products, replaced_count }

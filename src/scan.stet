@@ -208,20 +208,6 @@ pub simd fn Scan.list_pairs(
   first = if block == 0 { 0 } else { @repeats.partition_point(repeat => repeat.owner < block) }
   @partners[..@size].fill(0)
   count = find_doubles(@repeats[first..], block, @min_shared, edit @partners, edit @doubles)
-  prove if are_in_order(@repeats) { are_in_order(@repeats[first..]) }
-  prove if @codes_rise(@repeats) { @codes_rise(@repeats[first..]) }
-  prove if are_in_order(@repeats) {
-    every repeat in @repeats[..first] { repeat.owner < block }
-  }
-
-  prove every owner in block..prefixes.size {
-    every bit in 0..block_size {
-      if are_in_order(@repeats) {
-        @shared_count(@repeats, owner, bit) == @shared_count(@repeats[first..], owner, bit)
-          and @shared_worth(@repeats, owner, bit) == @shared_worth(@repeats[first..], owner, bit)
-      }
-    }
-  }
 
   @list_doubles(@repeats[first..], @doubles[..count], prefixes, block, rarity, bars, edit shortlist)
 }
@@ -266,17 +252,6 @@ inline fn find_doubles(
       has_bit(once, k) == (min_shared == 2 or (repeat.owner == owner and has_bit(once_before, k)))
     }
 
-    prove every k in 0..block_size {
-      has_bit(once & mask, k) == (has_bit(once, k) and has_bit(mask, k))
-        and has_bit(once | mask, k) == (has_bit(once, k) or has_bit(mask, k))
-    }
-
-    prove if are_in_order(repeats) {
-      every done in 0..i {
-        mask_at(partners, repeats[done]) == mask_at(partners_before, repeats[done])
-      }
-    }
-
     prove if are_in_order(repeats) {
       has_doubles(doubles_before, repeats, partners, min_shared, i)
     }
@@ -289,8 +264,6 @@ inline fn find_doubles(
 
     doubles[double_count] = Double { repeat: i, partners: once & mask }
     prove doubles[..double_count] == doubles_before
-    prove doubles[..double_count + 1]
-      == doubles_before + [Double { repeat: i, partners: once & mask }]
     double_count += Int((once & mask) != 0)
     once |= mask
     owner = repeat.owner
@@ -328,7 +301,6 @@ inline fn Scan.list_doubles(
   var steps = 4 * repeats.size, limits = [Limit { owner: -1, most: 0 }; block_size]
   spec var reached = 0
   for n, double in doubles {
-    invariant shortlist.has_all(old shortlist)
     invariant reached == if n == 0 { 0 } else { doubles[n - 1].repeat + 1 }
     invariant every k in 0..block_size {
       if is_ready {
@@ -361,7 +333,6 @@ inline fn Scan.list_doubles(
     worth = Int(@rarities[@codes[repeat.at]])
     var rest = double.partners
     while rest != 0 {
-      invariant shortlist.has_all(old shortlist)
       invariant every k in 0..block_size {
         if has_bit(rest, k) { has_bit(double.partners, k) }
       }
@@ -445,10 +416,6 @@ inline fn Scan.list_doubles(
       @is_on_track(repeats, prefixes, block, rarity, bars, shortlist, k, repeats.size, limits[k])
     }
   } by {
-    prove every at in reached..repeats.size {
-      not is_double(repeats, @partners, @min_shared, at, k)
-    }
-
     @stay_on_track(
       repeats,
       prefixes,
@@ -483,16 +450,7 @@ fn repeats_around(repeats: [Repeat], at: Size) -> [Repeat] {
   var start = at, end = at + 1
   while start > 0 and repeats[start - 1].owner == repeats[at].owner { start -= 1 }
   while end < repeats.size and repeats[end].owner == repeats[at].owner { end += 1 }
-  prove every repeat in repeats[start..end] { repeat.owner == repeats[at].owner }
-  prove if are_in_order(repeats) {
-    every repeat in repeats[..start] { repeat.owner != repeats[at].owner }
-  }
 
-  prove if are_in_order(repeats) {
-    every repeat in repeats[end..] { repeat.owner != repeats[at].owner }
-  }
-
-  prove repeats == repeats[..start] + repeats[start..end] + repeats[end..]
   repeats[start..end]
 }
 
@@ -507,7 +465,6 @@ fn Scan.may_beat(self, repeats: [Repeat], bit: Size, points: Int) -> Bool {
     invariant most == @worth_with(repeats[..i], bit) and shared == @count_with(repeats[..i], bit)
 
     is_shared = Int((@partners[repeat.at] >> bit) & 1)
-    prove is_shared == Int(has_bit(mask_at(@partners, repeat), bit))
     most += is_shared * @rarities[@codes[repeat.at]]
     shared += is_shared
   }

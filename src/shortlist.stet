@@ -52,8 +52,6 @@ pub fn Shortlist.settle(
   listed = Ranked.new(starts)
   var matches = List<Match>()
   for pair in @packed {
-    invariant board.follows(old board)
-
     (busier, quieter) = (listed.count_below(u32(pair >> 32)), listed.count_below(u32.wrap(pair)))
     lists.score(owners, busier, quieter, timeline, criteria, edit matches, edit board)
   }

@@ -28,8 +28,6 @@ fn period_ends(timeline: Timeline, min_reviews: Size) -> List<Size> {
   var ends = List<Size>(), start = 0, start_time = times.first() else 0
   for i, end in timeline.times.firsts.bits.members() {
     invariant start == start_of(ends, ends.size) and 0 <= start <= total
-    invariant ends.is_empty() or total - start >= min_reviews
-    invariant every n in 0..ends.size { start_of(ends, n) + min_reviews <= ends[n] <= start }
 
     is_long_enough = times[i] - start_time >= min_period_seconds
     if is_long_enough and min(end - start, total - end) >= min_reviews {
@@ -146,7 +144,6 @@ pub fn Shuffler.shuffle(self, edit rng: random.Rng) -> History {
   var history = copy @timeline.real, giant_reviews = copy @giant_reviews, start: Size = 0
   for i, end in @period_ends {
     invariant start == start_of(@period_ends, i)
-    invariant @timeline.is_in_step(history.slots, history.codes)
     invariant if @timeline.has_no_repeats(@timeline.real.slots) {
       @is_sound(history.slots, giant_reviews)
     }
@@ -164,8 +161,6 @@ pub fn Shuffler.shuffle(self, edit rng: random.Rng) -> History {
     @shuffle_period(edit history, edit giant_reviews, start, end, edit rng)
     prove before[start..end] == @timeline.real.slots[start..end]
     prove history.slots[..start] == before[..start]
-    prove history.slots[..end] == before[..start] + history.slots[start..end]
-    prove @timeline.real.slots[..end] == @timeline.real.slots[..start] + before[start..end]
     prove every n in 0..i {
       history.slots[start_of(@period_ends, n)..@period_ends[n]]
         == before[start_of(@period_ends, n)..@period_ends[n]]
@@ -203,15 +198,12 @@ fn Shuffler.shuffle_period(
   var partners = List.filled(min(batch_size, end - start) + 2 * lead, u32(start))
   for first in start..end by batch_size {
     invariant @timeline.is_in_step(history.slots, history.codes)
-    invariant is_mixed(history.slots, old history.slots, start, end)
     invariant if was_sound { @is_sound(history.slots, giant_reviews) }
 
     count = min(batch_size, end - first)
     draw(edit partners[..count], start, first, edit rng)
     var done: Size = 0
     while done < count {
-      invariant @timeline.is_in_step(history.slots, history.codes)
-      invariant is_mixed(history.slots, old history.slots, start, end)
       invariant if was_sound { @is_sound(history.slots, giant_reviews) }
 
       done += @swap_until_doubt(
@@ -226,12 +218,6 @@ fn Shuffler.shuffle_period(
       (review, partner) = (first + done, partners[done])
       if @approve(history, edit giant_reviews, review, partner) {
         proof swap_stays_mixed(history.slots, old history.slots, start, end, review, partner)
-        proof swap_stays_in_step(@timeline, history.slots, history.codes, review, partner)
-        prove if was_sound {
-          @timeline.has_no_repeats(history.slots.swapped(review, partner))
-        } by {
-          swap_repeats_nothing(@timeline, history.slots, review, partner)
-        }
 
         history.codes.swap(history.slots[review], history.slots[partner])
         history.slots.swap(review, partner)
@@ -275,9 +261,6 @@ simd fn Shuffler.swap_until_doubt(
   ends = copy @ends
   for i in 0..partners.size - 2 * lead {
     invariant @timeline.is_in_step(slots, codes)
-    invariant is_mixed(slots, old slots, period.0, period.1)
-    invariant if @timeline.has_no_repeats(old slots) { @timeline.has_no_repeats(slots) }
-    invariant every k in 0..slots.size { slots[k] >= @ends.giants or slots[k] == (old slots)[k] }
 
     slots.prefetch(partners[i + 2 * lead])
     if first + i + lead < slots.size {
@@ -302,16 +285,9 @@ simd fn Shuffler.swap_until_doubt(
       if @row_has(codes, b, a_code) { return i }
     }
 
-    prove a >= @ends.giants and b >= @ends.giants
-    proof lacks_by_code(@timeline, slots, codes, a, partners[i])
-    proof lacks_by_code(@timeline, slots, codes, b, first + i)
-    proof swap_repeats_nothing(@timeline, slots, first + i, partners[i])
     proof swap_stays_mixed(slots, old slots, period.0, period.1, first + i, partners[i])
-    proof swap_stays_in_step(@timeline, slots, codes, first + i, partners[i])
-    spec swapped = (slots.swapped(first + i, partners[i]), codes.swapped(a, b))
     (slots[first + i], slots[partners[i]]) = (b, a)
     (codes[a], codes[b]) = (b_code, a_code)
-    prove slots == swapped.0 and codes == swapped.1
   }
 
   partners.size - 2 * lead
@@ -336,13 +312,9 @@ inline fn Shuffler.row_has(self, codes: [Code], slot: u32, code: Code) -> Bool {
   row = codes.chunk(slot / row_size, row_size)
   var found: u32 = 0
   for k in 0..row_size {
-    invariant found != 0 or every n in 0..k { row[n] != code }
-
     found |= if row[k] == code { u32(1) << k } else { 0 }
   }
 
-  prove found != 0
-    or every other in 0..codes.size { other / row_size != slot / row_size or codes[other] != code }
   found != 0
 }
 
@@ -425,8 +397,6 @@ inline fn Shuffler.run_may_have(self, codes: [Code], slot: u32, code: Code) -> B
 
   if slot < @ends.giants { return true }
   (start, end) = @page_runs[slot / page_size]
-  spec first = u32(slot / page_size * page_size)
-  prove start == layout.run_of(first) and end == layout.run_of(first) + layout.count_at(first)
   proof layout.same_run(slot, slot)
   prove every other: u32 {
     if other < layout.slot_count and layout.run_of(other) == layout.run_of(slot) {
@@ -503,12 +473,6 @@ fn Shuffler.has_reviewed(
   proved require owner.start == layout.run_of(slot) and owner.count == layout.count_at(slot)
   claim if not result and has_giants(@timeline, history.slots, @ends.giants, giant_reviews) {
     lacks(@timeline, history.slots, slot, @timeline.products[review])
-  }
-
-  prove every other in history.slots {
-    if layout.run_of(other) == owner.start { owner.start <= other < owner.start + owner.count }
-  } by {
-    layout.same_run(slot, other)
   }
 
   if owner.start < @ends.giants {

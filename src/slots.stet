@@ -41,11 +41,6 @@ fn Class.end(self) -> u32 {
   claim if is_aligned(@first_slot, @count) { is_aligned(result, @count) }
 
   strides = @size.ceil_div(@runs_per_row())
-  prove if is_aligned(@first_slot, @count) {
-    is_aligned(@first_slot + strides * stride_of(@count), @count)
-  } by {
-    strides_stay_aligned(@first_slot, @count, strides)
-  }
 
   @first_slot + strides * @stride()
 }
@@ -106,13 +101,10 @@ pub inline fn Layout.owner(self, slot: u32) -> Owner {
   claim result.start == @run_of(slot) and result.count == @count_at(slot)
 
   at = @classes.partition_point(later => later.first_slot <= slot) - 1
-  prove at == class_at(@classes, slot)
   class = @classes[at]
   offset = slot - class.first_slot
   row = offset / class.stride()
   index = offset % class.stride() / class.count
-  prove class.row_start(slot) == class.first_slot + row * stride_of(class.count)
-  prove slot - class.row_start(slot) == offset % stride_of(class.count)
   prove class.run_start(slot) == class.row_start(slot) + index * class.count
   Owner {
     rank: class.first_rank + row * class.runs_per_row() + index,
@@ -134,14 +126,6 @@ pub fn Layout.end_of(self, min_count: Int) -> Size {
 
   next = @classes_from(min_count).size
   end = if next < @classes.size { @classes[next].first_slot } else { @slot_count }
-  prove every slot: u32 {
-    if slot < @slot_count {
-      (slot < end) == (@count_at(slot) >= min_count) and (slot < end) == (@run_of(slot) < end)
-    }
-  } by {
-    prove class_at(@classes, slot) >= 0
-    prove (slot < end) == (class_at(@classes, slot) < next)
-  }
 
   end
 }

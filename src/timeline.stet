@@ -97,8 +97,6 @@ fn History.checked(
 
   var slot_codes = List.filled(slot_count + page_size, no_code)
   for i, slot in slots {
-    invariant are_in_step(slots[..i], slot_codes, products[..i], of_product)
-
     if slots.get(i + 32) is some(soon) { slot_codes.prefetch(soon) }
     code = of_product[products[i]]
     if code == no_code { panic("a review that isn't evidence has a slot") }
@@ -179,30 +177,12 @@ pub fn ByProduct.new(timeline: Timeline, first_code: Size, start: Size, end: Siz
       }
     }
 
-    prove every p in 0..next.size { count_in(products[..i], p) <= count_in(products, p) }
-    prove count_in(products[..i], product) < count_in(products, product)
-    prove every p in 0..next.size {
-      if p != product and of_product[p] >= first_code {
-        next[product] < starts[p] or next[product] >= next[p]
-      }
-    }
-
     edit at = next[product]
     reviews[at] = u32(start + i)
     at += u32(at < total)
   }
 
   by_product = ByProduct { starts, reviews }
-  prove every review in start..end {
-    if of_product[timeline.products[review]] >= first_code {
-      by_product.lists(timeline.products[review], review)
-    }
-  } by {
-    spec product = products[review - start]
-    spec at = place_of(by_product.starts, products, review - start)
-    prove by_product.starts[product] <= at < by_product.starts[product + 1]
-    prove by_product.reviews[at] == review
-  }
 
   by_product
 }

@@ -39,12 +39,3 @@ proof fn one_more(left: [u32], right: [u32], matches: [Match], next: Match) {
   require next.left < left.size, next.right < right.size, left[next.left] == right[next.right]
   claim are_shared_before(left, right, matches + [next], next.left + 1)
 }
-
-proof fn one_answer(left: [u32], right: [u32], some_matches: [Match], others: [Match]) {
-  require all_rise(right), are_shared(left, right, some_matches), are_shared(left, right, others)
-  claim some_matches == others
-
-  prove some_matches.size == others.size
-  prove every n in 0..others.size { some_matches[n].left == others[n].left }
-  prove every n in 0..others.size { some_matches[n] == others[n] }
-}

@@ -9,11 +9,11 @@ spec fn mask_of(width: Int) -> u64 {
 
 proof fn fits_mask(word: u64, width: Int) {
   require 0 <= width <= 8, word <= mask_of(width)
-  claim word & mask_of(width) == word by { cases width }
+  claim word & mask_of(width) == word
 }
 
 proof fn later_bytes_are_masked(bytes: [u8], others: [u8], at: Int, width: Int) {
   require 0 <= width <= 8, at >= 0, bytes.size == others.size, at + 8 <= bytes.size
   require every i in at..at + width { bytes[i] == others[i] }
-  claim masked(bytes, at, mask_of(width)) == masked(others, at, mask_of(width)) by { cases width }
+  claim masked(bytes, at, mask_of(width)) == masked(others, at, mask_of(width))
 }

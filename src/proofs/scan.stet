@@ -113,17 +113,7 @@ proof fn Scan.pass_over(
   claim @is_tracked(repeats, end, pair, limit)
   decreases end - start
 
-  if end > start {
-    @pass_over(repeats, start, end - 1, pair, limit)
-    @one_more_repeat(repeats, end - 1, pair.owner, pair.bit)
-    if meets(@partners, repeats[end - 1], pair.owner, pair.bit) {
-      prove every repeat in repeats[..end - 1] {
-        not meets(@partners, repeat, pair.owner, pair.bit)
-      }
-
-      prove @shared_count(repeats[..end - 1], pair.owner, pair.bit) == 0
-    }
-  }
+  if end > start { @pass_over(repeats, start, end - 1, pair, limit) }
 }
 
 // No meeting is worth more than a later one.
@@ -133,10 +123,7 @@ proof fn Scan.earlier_are_worth_less(self, repeats: [Repeat], at: Int, end: Int,
     <= @shared_count(repeats[..end], repeats[at].owner, bit) * @worth(repeats[at])
   decreases end
 
-  if end > 0 {
-    @earlier_are_worth_less(repeats, at, end - 1, bit)
-    @one_more_repeat(repeats, end - 1, repeats[at].owner, bit)
-  }
+  if end > 0 { @earlier_are_worth_less(repeats, at, end - 1, bit) }
 }
 
 // A meeting keeps its own pair tracked until it's over their bar. It may take the limit from
@@ -159,13 +146,7 @@ proof fn Scan.meet(self, repeats: [Repeat], at: Int, pair: Watched, limit: Limit
   @one_more_repeat(repeats, at, pair.owner, pair.bit)
   if pair.owner == next.owner {
     @earlier_are_worth_less(repeats, at, at, pair.bit)
-  } else if limit.owner == pair.owner {
-    prove any repeat in repeats[..at] { meets(@partners, repeat, pair.owner, pair.bit) }
-    prove every repeat in repeats[at..] { repeat.owner > pair.owner }
-    prove @shared_worth(repeats[at..], pair.owner, pair.bit) == 0
-    prove @shared_worth(repeats, pair.owner, pair.bit)
-      == @shared_worth(repeats[..at], pair.owner, pair.bit)
-  }
+  } else if limit.owner == pair.owner {}
 }
 
 proof fn Scan.stay_on_track(

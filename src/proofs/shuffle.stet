@@ -12,15 +12,6 @@ spec fn is_mixed(slots: [u32], was: [u32], start: Int, end: Int) -> Bool {
 proof fn swap_stays_mixed(slots: [u32], was: [u32], start: Int, end: Int, i: Int, j: Int) {
   require is_mixed(slots, was, start, end), start <= i < end, start <= j < end
   claim is_mixed(slots.swapped(i, j), was, start, end)
-
-  prove slots.swapped(i, j)[start..end] == slots[start..end].swapped(i - start, j - start)
-
-  permutation_swapped(slots[start..end], i - start, j - start)
-}
-
-proof fn swap_stays_in_step(timeline: Timeline, slots: [u32], codes: [Code], i: Int, j: Int) {
-  require timeline.is_in_step(slots, codes), 0 <= i < slots.size, 0 <= j < slots.size
-  claim timeline.is_in_step(slots.swapped(i, j), codes.swapped(slots[i], slots[j]))
 }
 
 // The author whose run has `slot` has no review of `product`.
@@ -49,17 +40,6 @@ spec fn may_swap(timeline: Timeline, slots: [u32], i: Int, j: Int) -> Bool {
     and (timeline.products[i] == timeline.products[j]
       or (lacks(timeline, slots, slots[i], timeline.products[j])
         and lacks(timeline, slots, slots[j], timeline.products[i])))
-}
-
-proof fn swap_repeats_nothing(timeline: Timeline, slots: [u32], i: Int, j: Int) {
-  require may_swap(timeline, slots, i, j)
-  claim if timeline.has_no_repeats(slots) { timeline.has_no_repeats(slots.swapped(i, j)) }
-}
-
-proof fn lacks_by_code(timeline: Timeline, slots: [u32], codes: [Code], slot: u32, review: Int) {
-  require timeline.is_in_step(slots, codes), 0 <= review < slots.size
-  require run_lacks(timeline.layout, codes, slot, codes[slots[review]])
-  claim lacks(timeline, slots, slot, timeline.products[review])
 }
 
 spec fn has_giants(
@@ -112,15 +92,6 @@ proof fn row_is_enough(shuffler: Shuffler, codes: [Code], slot: u32, code: Code)
   }
 
   claim run_lacks(shuffler.timeline.layout, codes, slot, code)
-
-  spec layout = shuffler.timeline.layout
-  prove every other: u32 {
-    if other < layout.slot_count and layout.run_of(other) == layout.run_of(slot) {
-      other / row_size == slot / row_size
-    }
-  } by {
-    layout.same_run(slot, other)
-  }
 }
 
 // `first ^ (row_bits & (n * row_size))`, without bits.

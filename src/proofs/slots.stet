@@ -32,11 +32,6 @@ spec fn is_aligned(slot: Int, count: Int) -> Bool {
 proof fn strides_stay_aligned(first_slot: Int, count: Int, strides: Int) {
   require first_slot >= 0, strides >= 0, is_aligned(first_slot, count)
   claim is_aligned(first_slot + strides * stride_of(count), count)
-
-  if count > 2 * row_size {
-    spec pages = (count + page_size - 1) / page_size
-    prove strides * stride_of(count) == strides * pages * page_size
-  }
 }
 
 // The index of the class that a slot is in.
@@ -85,9 +80,6 @@ proof fn same_row(class: Class, slot: Int, other: Int) {
   require slot >= class.first_slot
   require class.row_start(slot) <= other < class.row_start(slot) + stride_of(class.count)
   claim class.row_start(other) == class.row_start(slot)
-
-  spec stride = stride_of(class.count)
-  prove (other - class.first_slot) / stride == (slot - class.first_slot) / stride
 }
 
 proof fn in_run_page(start: Int, count: Int, slot: Int) {
