@@ -165,23 +165,37 @@ spec fn Scan.shared_worth(self, repeats: [Repeat], owner: Int, bit: Int) -> Int 
   repeats.sum(repeat => if meets(@partners, repeat, owner, bit) { @worth(repeat) } else { 0 })
 }
 
-// With the code that they lead up to, two reviewers' prefixes share enough to beat their bar.
-spec fn Scan.must_list(
-  self,
-  repeats: [Repeat],
-  prefixes: [Prefix],
-  block: Int,
+// The pairs that one call of `list_pairs` looks at.
+spec data Block {
+  scan: Scan,
+  repeats: List<Repeat>,
+  prefixes: List<Prefix>,
+  first: Int,
   rarity: Int,
   bars: Bars,
-  owner: Int,
-  bit: Int,
-) -> Bool {
-  0 <= owner < prefixes.size
-    and 0 <= block + bit < prefixes.size
-    and prefixes[block + bit].start != prefixes[owner].start
-    and @shared_count(repeats, owner, bit) + 1 >= @min_shared
-    and rarity + @shared_worth(repeats, owner, bit)
-      > bars.get(prefixes[block + bit].level, prefixes[owner].level)
+}
+
+spec fn Block.bar(self, owner: Int, bit: Int) -> Int {
+  require 0 <= owner < @prefixes.size, 0 <= @first + bit < @prefixes.size
+
+  @bars.get(@prefixes[@first + bit].level, @prefixes[owner].level)
+}
+
+// With the code that they lead up to, two reviewers' prefixes share enough to beat their bar. But
+// they aren't on the shortlist.
+spec fn Block.is_missing(self, shortlist: Shortlist, owner: Int, bit: Int) -> Bool {
+  0 <= owner < @prefixes.size
+    and 0 <= @first + bit < @prefixes.size
+    and @prefixes[@first + bit].start != @prefixes[owner].start
+    and @scan.shared_count(@repeats, owner, bit) + 1 >= @scan.min_shared
+    and @rarity + @scan.shared_worth(@repeats, owner, bit) > @bar(owner, bit)
+    and not shortlist.has(@prefixes[@first + bit].start, @prefixes[owner].start)
+}
+
+spec fn Block.is_listed(self, shortlist: Shortlist) -> Bool {
+  every owner in @first..@prefixes.size {
+    every bit in 0..block_size { not @is_missing(shortlist, owner, bit) }
+  }
 }
 
 // Shortlists the pairs that may beat their bars, of those whose busier prefix is in the block that
@@ -196,13 +210,9 @@ pub simd fn Scan.list_pairs(
 ) -> Int {
   claim shortlist.has_all(old shortlist)
   claim if are_in_order(@repeats) and @codes_rise(@repeats) {
-    every owner in block..prefixes.size {
-      every bit in 0..block_size {
-        if @must_list(@repeats, prefixes, block, rarity, bars, owner, bit) {
-          shortlist.has(prefixes[block + bit].start, prefixes[owner].start)
-        }
-      }
-    }
+    Block { scan: self, repeats: @repeats, prefixes, first: block, rarity, bars }.is_listed(
+      shortlist
+    )
   }
 
   first = if block == 0 { 0 } else { @repeats.partition_point(repeat => repeat.owner < block) }
@@ -243,7 +253,7 @@ inline fn find_doubles(
       }
     }
 
-    spec (once_before, partners_before, doubles_before) = (once, partners, doubles[..double_count])
+    spec (once_before, doubles_before) = (once, doubles[..double_count])
     bit = Int(repeat.earlier_owner) - block
     mask = partners[repeat.earlier] | (u64(0 <= bit < block_size) << (bit & 63))
     partners[repeat.at] = mask
@@ -285,16 +295,9 @@ inline fn Scan.list_doubles(
   spec is_ready = are_in_order(repeats)
     and @codes_rise(repeats)
     and has_doubles(doubles, repeats, @partners, @min_shared, repeats.size)
+  spec listing = Block { scan: self, repeats, prefixes, first: block, rarity, bars }
   claim shortlist.has_all(old shortlist)
-  claim if is_ready {
-    every owner in 0..prefixes.size {
-      every bit in 0..block_size {
-        if @must_list(repeats, prefixes, block, rarity, bars, owner, bit) {
-          shortlist.has(prefixes[block + bit].start, prefixes[owner].start)
-        }
-      }
-    }
-  }
+  claim if is_ready { listing.is_listed(shortlist) }
 
   // A prefix's codes rise, so a partner's first meeting was worth no more than their second. That
   // rules out most pairs without looking back.
@@ -303,29 +306,17 @@ inline fn Scan.list_doubles(
   for n, double in doubles {
     invariant reached == if n == 0 { 0 } else { doubles[n - 1].repeat + 1 }
     invariant every k in 0..block_size {
-      if is_ready {
-        @is_on_track(repeats, prefixes, block, rarity, bars, shortlist, k, reached, limits[k])
-      }
+      if is_ready { listing.is_on_track(shortlist, k, reached, limits[k]) }
     }
 
     prove every k in 0..block_size {
       if is_ready {
-        @is_on_track(
-          repeats,
-          prefixes,
-          block,
-          rarity,
-          bars,
-          shortlist,
-          k,
-          double.repeat + Int(not has_bit(double.partners, k)),
-          limits[k],
-        )
+        listing.is_on_track(shortlist, k, double.reach(double.partners, k), limits[k])
       }
     } by {
-      spec end = double.repeat + Int(not has_bit(double.partners, k))
+      spec end = double.reach(double.partners, k)
       prove every at in reached..end { not is_double(repeats, @partners, @min_shared, at, k) }
-      @stay_on_track(repeats, prefixes, block, rarity, bars, shortlist, k, reached, end, limits[k])
+      listing.stay_on_track(shortlist, k, reached, end, limits[k])
     }
 
     repeat = repeats[double.repeat]
@@ -339,17 +330,7 @@ inline fn Scan.list_doubles(
 
       invariant every k in 0..block_size {
         if is_ready {
-          @is_on_track(
-            repeats,
-            prefixes,
-            block,
-            rarity,
-            bars,
-            shortlist,
-            k,
-            double.repeat + Int(not has_bit(rest, k)),
-            limits[k],
-          )
+          listing.is_on_track(shortlist, k, double.reach(rest, k), limits[k])
         }
       }
 
@@ -372,10 +353,7 @@ inline fn Scan.list_doubles(
           steps += settle_steps
         }
 
-        prove if is_ready
-            and @must_list(repeats, prefixes, block, rarity, bars, repeat.owner, bit) {
-          shortlist.has(partner.start, prefix.start)
-        } by {
+        prove if is_ready { not listing.is_missing(shortlist, repeat.owner, bit) } by {
           @own_repeats_are_enough(repeats, own, repeat.owner, bit)
         }
       }
@@ -387,24 +365,11 @@ inline fn Scan.list_doubles(
       }
 
       prove every owner in 0..prefixes.size {
-        if is_ready
-            and @must_list(repeats, prefixes, block, rarity, bars, owner, bit)
-            and not shortlist.has(partner.start, prefixes[owner].start) {
-          @is_tracked(
-            repeats,
-            double.repeat + 1,
-            watched(prefixes, block, rarity, bars, owner, bit),
-            limit,
-          )
+        if is_ready and listing.is_missing(shortlist, owner, bit) {
+          @is_tracked(repeats, double.repeat + 1, listing.watched(owner, bit), limit)
         }
       } by {
-        @meet(
-          repeats,
-          double.repeat,
-          watched(prefixes, block, rarity, bars, owner, bit),
-          limit_before,
-          limit,
-        )
+        @meet(repeats, double.repeat, listing.watched(owner, bit), limit_before, limit)
       }
     }
 
@@ -412,22 +377,9 @@ inline fn Scan.list_doubles(
   }
 
   prove every k in 0..block_size {
-    if is_ready {
-      @is_on_track(repeats, prefixes, block, rarity, bars, shortlist, k, repeats.size, limits[k])
-    }
+    if is_ready { listing.is_on_track(shortlist, k, repeats.size, limits[k]) }
   } by {
-    @stay_on_track(
-      repeats,
-      prefixes,
-      block,
-      rarity,
-      bars,
-      shortlist,
-      k,
-      reached,
-      repeats.size,
-      limits[k],
-    )
+    listing.stay_on_track(shortlist, k, reached, repeats.size, limits[k])
   }
 
   steps

@@ -55,39 +55,23 @@ spec fn Scan.is_worth_listing(self, repeats: [Repeat], pair: Watched) -> Bool {
     and pair.rarity + @shared_worth(repeats, pair.owner, pair.bit) > pair.bar
 }
 
-spec fn watched(
-  prefixes: [Prefix],
-  block: Int,
-  rarity: Int,
-  bars: Bars,
-  owner: Int,
-  bit: Int,
-) -> Watched {
-  require 0 <= owner < prefixes.size, 0 <= block + bit < prefixes.size
+spec fn Block.watched(self, owner: Int, bit: Int) -> Watched {
+  require 0 <= owner < @prefixes.size, 0 <= @first + bit < @prefixes.size
 
-  Watched { owner, bit, rarity, bar: bars.get(prefixes[block + bit].level, prefixes[owner].level) }
+  Watched { owner, bit, rarity: @rarity, bar: @bar(owner, bit) }
 }
 
-// Each pair with the partner at `bit` that has to be listed either has been, or is tracked.
-spec fn Scan.is_on_track(
-  self,
-  repeats: [Repeat],
-  prefixes: [Prefix],
-  block: Int,
-  rarity: Int,
-  bars: Bars,
-  shortlist: Shortlist,
-  bit: Int,
-  end: Int,
-  limit: Limit,
-) -> Bool {
-  every owner in 0..prefixes.size {
-    if @must_list(repeats, prefixes, block, rarity, bars, owner, bit) {
-      shortlist.has(prefixes[block + bit].start, prefixes[owner].start)
-        or @is_tracked(repeats, end, watched(prefixes, block, rarity, bars, owner, bit), limit)
+// Each pair with the partner at `bit` that has yet to be listed is tracked.
+spec fn Block.is_on_track(self, shortlist: Shortlist, bit: Int, end: Int, limit: Limit) -> Bool {
+  every owner in 0..@prefixes.size {
+    if @is_missing(shortlist, owner, bit) {
+      @scan.is_tracked(@repeats, end, @watched(owner, bit), limit)
     }
   }
 }
+
+// How many repeats a partner's limit covers, while this double's partners in `rest` are left.
+spec fn Double.reach(self, rest: u64, bit: Int) -> Int { @repeat + Int(not has_bit(rest, bit)) }
 
 proof fn Scan.one_more_repeat(self, repeats: [Repeat], at: Int, owner: Int, bit: Int) {
   require 0 <= at < repeats.size
@@ -149,31 +133,27 @@ proof fn Scan.meet(self, repeats: [Repeat], at: Int, pair: Watched, limit: Limit
   } else if limit.owner == pair.owner {}
 }
 
-proof fn Scan.stay_on_track(
+proof fn Block.stay_on_track(
   self,
-  repeats: [Repeat],
-  prefixes: [Prefix],
-  block: Int,
-  rarity: Int,
-  bars: Bars,
   shortlist: Shortlist,
   bit: Int,
   start: Int,
   end: Int,
   limit: Limit,
 ) {
-  require start <= end <= repeats.size
-  require @is_on_track(repeats, prefixes, block, rarity, bars, shortlist, bit, start, limit)
-  require every at in start..end { not is_double(repeats, @partners, @min_shared, at, bit) }
-  claim @is_on_track(repeats, prefixes, block, rarity, bars, shortlist, bit, end, limit)
+  require start <= end <= @repeats.size, @is_on_track(shortlist, bit, start, limit)
+  require every at in start..end {
+    not is_double(@repeats, @scan.partners, @scan.min_shared, at, bit)
+  }
 
-  prove every owner in 0..prefixes.size {
-    if @must_list(repeats, prefixes, block, rarity, bars, owner, bit)
-        and not shortlist.has(prefixes[block + bit].start, prefixes[owner].start) {
-      @is_tracked(repeats, end, watched(prefixes, block, rarity, bars, owner, bit), limit)
+  claim @is_on_track(shortlist, bit, end, limit)
+
+  prove every owner in 0..@prefixes.size {
+    if @is_missing(shortlist, owner, bit) {
+      @scan.is_tracked(@repeats, end, @watched(owner, bit), limit)
     }
   } by {
-    @pass_over(repeats, start, end, watched(prefixes, block, rarity, bars, owner, bit), limit)
+    @scan.pass_over(@repeats, start, end, @watched(owner, bit), limit)
   }
 }
 
