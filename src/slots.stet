@@ -29,7 +29,17 @@ fn Class.stride(self) -> u32 {
   if @count <= 2 * row_size { @count.round_up(row_size) } else { @count.round_up(page_size) }
 }
 
+// Where the run of one of the class's reviewers starts.
+pub spec fn Class.start_of(self, index: Int) -> Int {
+  opaque
+
+  per_row = max(row_size / @count, 1)
+  @first_slot + index / per_row * stride_of(@count) + index % per_row * @count
+}
+
 pub inline fn Class.owner(self, index: u32) -> Owner {
+  claim result.start == @start_of(index)
+
   per_row = @runs_per_row()
   start = @first_slot + index / per_row * @stride() + index % per_row * @count
   Owner { rank: @first_rank + index, start, count: @count }
