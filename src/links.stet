@@ -3,7 +3,7 @@
 import parallel
 import random
 import ./crowds
-import ./overlaps { Budget }
+import ./overlaps { Budget, Limits }
 import ./pairs { Bars, Criteria, Pair, Scoreboard }
 import ./ranked { Bits, Ranked }
 import ./records { Records }
@@ -27,13 +27,14 @@ pub fn find(
   shuffles: ShuffleCount,
   seed: Int,
   histories_at_once: Int = 4,
+  limits: Limits = Limits {},
 ) -> Links {
   shuffler = Shuffler.new(timeline)
   done = parallel.work_through(
     Agenda { shuffles },
     histories_at_once,
     next: (edit agenda) => agenda.next(),
-    run: (take job) => run(shuffler, criteria, seed, job),
+    run: (take job) => run(shuffler, criteria, seed, limits, job),
     finish: (edit agenda, take job) => agenda.finish(job),
   )
 
@@ -100,7 +101,7 @@ fn Agenda.finish(edit self, take job: Job) {
   @board.merge(take job.board)
 }
 
-fn run(shuffler: Shuffler, criteria: Criteria, seed: Int, take job: Job) -> Job {
+fn run(shuffler: Shuffler, criteria: Criteria, seed: Int, limits: Limits, take job: Job) -> Job {
   claim result.board.follows((old job).board)
 
   timeline = shuffler.timeline
@@ -111,7 +112,7 @@ fn run(shuffler: Shuffler, criteria: Criteria, seed: Int, take job: Job) -> Job 
   }
 
   job.is_by_crowds = job.is_by_crowds
-    or not overlaps.search(timeline, edit history, criteria, edit budget, edit job.board)
+    or not overlaps.search(timeline, edit history, criteria, edit budget, edit job.board, limits)
   if job.is_by_crowds { crowds.search(timeline, history, criteria, edit job.board) }
   job
 }

@@ -48,11 +48,17 @@ test "a score that only ties with a shuffled one isn't a link" {
   expect linked_names(rows) == []
 }
 
-fn expect_plain_links(rows: [Row], rules: Rules, shuffles: ShuffleCount, seed: Int) -> Size {
+fn expect_plain_links(
+  rows: [Row],
+  rules: Rules,
+  shuffles: ShuffleCount,
+  seed: Int,
+  limits: Limits = Limits {},
+) -> Size {
   input = samples.records_of(rows)
   criteria = Criteria { window: rules.window, min_shared: rules.min_shared }
   timeline = Timeline.new(input, rules.bestseller_size)
-  found = named(input, find(input, timeline, criteria, shuffles, seed))
+  found = named(input, find(input, timeline, criteria, shuffles, seed, limits: limits))
   expect found == plain.links(rows, rules, shuffles, seed)
   found.size
 }
@@ -79,4 +85,36 @@ test "a shop that's searched by crowds has the plain version's links" {
     + samples.ring("ring", 3, samples.items(0, 4))
   rules = Rules { window: day, min_shared: 3, bestseller_size: 999 }
   expect expect_plain_links(rows, rules, 3, 1) == 3
+}
+
+test "the links are the same wherever the search by codes gives up" (
+  seed: u32,
+  size: u8,
+  most: u8,
+) {
+  rows =
+    samples.crowded_shop(seed, 100 + Int(size), 20) + samples.ring("ring", 4, samples.items(0, 5))
+  rules = Rules { window: hour, min_shared: 2 + seed % 2, bestseller_size: 99 }
+  limits = Limits { max_count: 4 + u16(most % 24), first_shortlist_size: 1, max_shortlist_size: 2 }
+  _ = expect_plain_links(rows, rules, 2, seed, limits)
+}
+
+test "if the real search gives up partway, each pair is still linked, and only once" {
+  // In the real history alone, the codes find one ring and then meet too many prefixes of `late`.
+  // The other ring's products are rarer, so it's left to the crowds.
+  var rows =
+    samples.ring("ring", 3, samples.items(0, 6)) + samples.ring("rare", 3, samples.items(10, 6))
+  for i in 0..200 {
+    rows.push(Row { reviewer: "fan{i}", product: "item{i % 6}", time: 9 * day + i * hour })
+  }
+
+  for i in 0..20 {
+    for product in ["item0", "item1", "late"] {
+      rows.push(Row { reviewer: "slow{i}", product, time: (30 + i) * day })
+    }
+  }
+
+  rules = Rules { window: hour, min_shared: 3, bestseller_size: 999 }
+  limits = Limits { max_count: 19, first_shortlist_size: 1, max_shortlist_size: 1 }
+  expect expect_plain_links(rows, rules, 2, 1, limits) == 6
 }

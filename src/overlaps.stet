@@ -16,9 +16,16 @@ import ./scan { Scan, block_size }
 import ./shortlist { Shortlist }
 import ./timeline { History, Timeline }
 
-// The first shortlists are short, so that the bars that they raise can rule out later pairs.
-const first_shortlist_size = 1 << 13
-const max_shortlist_size = 1 << 20
+// Tests ask for lower ones.
+pub data Limits {
+  // The most reviews that one reviewer may have, and the most prefixes that may lead up to one
+  // code. Both are counted in 16 bits.
+  max_count: u16 = u16.max_value(),
+
+  // The first shortlists are short, so that the bars that they raise can rule out later pairs.
+  first_shortlist_size: Size = 1 << 13,
+  max_shortlist_size: Size = 1 << 20,
+}
 
 // Returns false if it gave up. Any pairs that it has added to `board` are still right.
 pub fn search(
@@ -27,13 +34,14 @@ pub fn search(
   criteria: Criteria,
   edit budget: Budget,
   edit board: Scoreboard,
+  limits: Limits = Limits {},
 ) -> Bool {
   proved require timeline.is_in_step(history.slots, history.codes)
   claim history.slots == old history.slots
   claim board.follows(old board)
 
   classes = timeline.layout.classes_from(criteria.min_shared)
-  if classes.any(class => class.count > u16.max_value()) { return false }
+  if classes.any(class => class.count > limits.max_count) { return false }
   if not budget.spend(classes.sum(class => Int(class.count).pow(2) / 2 * class.size)) {
     return false
   }
@@ -41,12 +49,17 @@ pub fn search(
   runs.sort(classes, edit history.codes)
   prefixes = Prefixes.new(timeline, history.codes, criteria.min_shared, board.bars)
   var scan = Scan.new(timeline, criteria.min_shared), shortlist = Shortlist.new()
-  var shortlist_size = if board.is_real { max_shortlist_size } else { first_shortlist_size }
+  var shortlist_size = if board.is_real {
+    limits.max_shortlist_size
+  } else {
+    limits.first_shortlist_size
+  }
+
   for code, rarity in timeline.codes.rarities {
     invariant board.follows(old board)
 
     (start, end) = (Int(prefixes.starts[code]), Int(prefixes.ends[code]))
-    if end - start > u16.max_value() { return false }
+    if end - start > limits.max_count { return false }
     if end - start < 2 { continue }
 
     scan.find_repeats(history.codes, prefixes.all[start..], u16(end - start))
@@ -55,7 +68,7 @@ pub fn search(
       if not budget.spend(steps) { return false }
       if shortlist.size() >= shortlist_size {
         shortlist.settle(timeline, history.slots, criteria, edit board)
-        shortlist_size = min(4 * shortlist_size, max_shortlist_size)
+        shortlist_size = min(4 * shortlist_size, limits.max_shortlist_size)
       }
     }
   }

@@ -2,6 +2,7 @@ import random
 import ./codes { Code, no_code }
 import ./pairs { Bars, Pair }
 import ./plain { Rules, Scored }
+import ./records { Records }
 import ./samples { Row, day }
 import ./slots { Owner }
 
@@ -33,11 +34,11 @@ fn expect_plain_pairs(rows: [Row], rules: Rules, max_codes: Code, sample: Int) -
   var shuffled = copy some_bars, real = Scoreboard { bars: some_bars.bars, is_real: true }
   var history = copy timeline.real, budget = endless_budget(timeline)
   expect search(timeline, edit history, criteria, edit budget, edit shuffled)
+  history = copy timeline.real
   expect search(timeline, edit history, criteria, edit budget, edit real)
   expect shuffled.bars == all_bars.bars
 
-  var found = samples.named(real.kept, input, timeline)
-  found.dedup()
+  found = kept_in(real, input, timeline)
   expect found == all.filter(scored => scored.score > some_bars.bars.of(pair_of(counts, scored)))
   found.size
 }
@@ -81,4 +82,92 @@ test "the search gives up if reviews are too spread out for it" {
   var history = copy timeline.real, budget = Budget.new(timeline, criteria)
   var board = Scoreboard { bars: Bars.new(), is_real: true }
   expect not search(timeline, edit history, criteria, edit budget, edit board)
+}
+
+// At one time and with a code each, products are worth just what the limits say. So a limit that's
+// a point too low would lose one of these pairs.
+test "a pair is found if it beats its bar by one point" (seed: u32, size: u8, extra: u8) {
+  rows = samples.crowded_shop(seed, size, 1)
+  rules = Rules { window: 1, min_shared: 2 + extra % 3, bestseller_size: 99 }
+  plain_history = plain.History.new(rows, rules.bestseller_size)
+  var rng = random.new(seed)
+  input = samples.records_of(rows)
+  timeline = Timeline.new(input, rules.bestseller_size)
+  criteria = Criteria { window: 1, min_shared: rules.min_shared }
+  all = plain_history.scores(rules)
+  for chosen in rng.sample(all, min(all.size, 4)) {
+    var rival = Scoreboard { bars: Bars.new(), is_real: false }
+    anyone = Owner { rank: 0, start: 0, count: 1 }
+    rival.add(Pair { busier: anyone, quieter: anyone, score: chosen.score - 1 })
+
+    var board = Scoreboard { bars: rival.bars, is_real: true }
+    var history = copy timeline.real, budget = endless_budget(timeline)
+    expect search(timeline, edit history, criteria, edit budget, edit board)
+    expect kept_in(board, input, timeline) == all.filter(scored => scored.score >= chosen.score)
+  }
+}
+
+fn kept_in(board: Scoreboard, input: Records, timeline: Timeline) -> List<Scored> {
+  var found = samples.named(board.kept, input, timeline)
+  found.dedup()
+  found
+}
+
+test "the search by crowds finishes what the one by codes has begun, wherever its budget runs out" {
+  rows = samples.crowded_shop(7, 200, 20)
+  input = samples.records_of(rows)
+  timeline = Timeline.new(input, 99, each(no_code, 9))
+  criteria = Criteria { window: 8, min_shared: 3 }
+  all = plain.History.new(rows, 99).scores(Rules { window: 8, min_shared: 3, bestseller_size: 99 })
+  blank = Scoreboard { bars: Bars.new(), is_real: each(false, true) }
+  var whole = copy blank, steps = 100, part_done_count = 0
+  crowds.search(timeline, timeline.real, criteria, edit whole)
+
+  limits = Limits { first_shortlist_size: 1, max_shortlist_size: 4 }
+  loop {
+    var board = copy blank, history = copy timeline.real
+    var budget = Budget { timeline, window: 8, steps, has_crowds: true }
+    is_done = search(timeline, edit history, criteria, edit budget, edit board, limits)
+    if not is_done {
+      part_done_count += Int(board != blank)
+      crowds.search(timeline, history, criteria, edit board)
+    }
+
+    expect board.bars == whole.bars
+    expect kept_in(board, input, timeline) == if blank.is_real { all } else { [] }
+    if is_done { break }
+    steps *= 2
+  }
+
+  expect part_done_count >= 3
+}
+
+// Returns the pairs that it finds, or none if it gives up although it has steps left.
+fn search_to_the_limit(rows: [Row], limits: Limits = Limits {}) -> List<Scored>? {
+  input = samples.records_of(rows + [Row { reviewer: "other", product: "other", time: 0 }])
+  timeline = Timeline.new(input, Int.max_value())
+  var history = copy timeline.real, budget = endless_budget(timeline)
+  var board = Scoreboard { bars: Bars.new(), is_real: true }
+  criteria = Criteria { window: day, min_shared: 2 }
+  if not search(timeline, edit history, criteria, edit budget, edit board, limits) { return none }
+  kept_in(board, input, timeline)
+}
+
+test "the search gives up just past its limit on a reviewer's count, or on a code's prefixes" {
+  limits = Limits { max_count: 5 }
+  expect search_to_the_limit(samples.ring("a", 2, samples.items(0, 5)), limits)?.size == 1
+  expect search_to_the_limit(samples.ring("a", 2, samples.items(0, 6)), limits) is none
+  expect search_to_the_limit(samples.ring("a", 5, samples.items(0, 2)), limits)?.size == 10
+  expect search_to_the_limit(samples.ring("a", 6, samples.items(0, 2)), limits) is none
+}
+
+test "the search gives up if someone has 65,536 reviews" {
+  set_time_limit(120s)
+  expect search_to_the_limit(samples.ring("a", 1, samples.items(0, 65_536))) is none
+}
+
+test "the search gives up if 65,536 prefixes lead up to one code" {
+  set_time_limit(120s)
+  others = List.filled_by(999, i => Row { reviewer: "b{i}", product: "other", time: 0 })
+  expect search_to_the_limit(samples.ring("a", 65_536, samples.items(0, 2)) + others) is none
 }

@@ -40,12 +40,15 @@ fn bars_of(score: Int) -> Bars {
 
 // This covers what the claim on `list_pairs` takes as given: the repeats' order, and `partners`.
 test "just the prefixes that share enough are listed" (seed: u32, size: u8, bar: u8, extra: u8) {
-  var rng = random.new(seed), shortlist = Shortlist.new(), expected = List<(u32, u32)>()
+  var rng = random.new(seed), shortlist = Shortlist.new(), expected = Shortlist.new()
   all_codes = List.filled_by(rarities.size, i => Code(i))
   runs = List.filled_by(2 + size % 140, _ => rng.sample(all_codes, rng.between(1, 5)).sorted())
   min_shared = 2 + Int(extra % 3)
   var (scan, prefixes) = scan_of(runs, min_shared)
-  claim are_in_order(scan.repeats) and scan.codes_rise(scan.repeats)
+  for i in 1..scan.repeats.size {
+    (a, b) = (scan.repeats[i - 1], scan.repeats[i])
+    expect a.at < b.at and (a.owner, scan.codes[a.at]) < (b.owner, scan.codes[b.at])
+  }
 
   for block in 0..runs.size by block_size {
     _ = scan.list_pairs(prefixes, block, 13, bars_of(13 + bar % 24), edit shortlist)
@@ -55,13 +58,12 @@ test "just the prefixes that share enough are listed" (seed: u32, size: u8, bar:
     for first in 0..second {
       shared = runs[first].filter(code => runs[second].has(code))
       if shared.size + 1 >= min_shared and shared.sum(code => Int(rarities[code])) > bar % 24 {
-        expected.push((prefixes[first].start, prefixes[second].start))
+        expected.add(prefixes[first].start, prefixes[second].start)
       }
     }
   }
 
-  expect shortlist.size() == expected.size
-  claim every pair in expected { shortlist.has(pair.0, pair.1) }
+  expect shortlist.packed.sorted() == expected.packed.sorted()
 }
 
 test "the last of 65,535 prefixes meets the first, and the one before it" {
@@ -72,7 +74,10 @@ test "the last of 65,535 prefixes meets the first, and the one before it" {
     _ = scan.list_pairs(prefixes, block, 13, bars_of(13 + 9 + 13 - 1), edit shortlist)
   }
 
-  expect shortlist.size() == 3
-  claim shortlist.has(prefixes[0].start, prefixes[65_534].start)
-  claim shortlist.has(prefixes[65_533].start, prefixes[65_534].start)
+  var expected = Shortlist.new()
+  for (first, second) in [(0, 65_533), (0, 65_534), (65_533, 65_534)] {
+    expected.add(prefixes[first].start, prefixes[second].start)
+  }
+
+  expect shortlist.packed.sorted() == expected.packed
 }

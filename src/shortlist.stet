@@ -9,7 +9,7 @@ import ./slots { Owner }
 import ./timeline { Timeline }
 
 // Each pair is the start of the busier reviewer's run of slots, above that of the quieter one's.
-pub type Shortlist { packed: List<u64> }
+pub type Shortlist { pub readonly packed: List<u64> }
 
 pub fn Shortlist.new() -> Shortlist { Shortlist { packed: [] } }
 
