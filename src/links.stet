@@ -38,8 +38,7 @@ pub fn find(
     finish: (edit agenda, take job) => agenda.finish(job),
   )
 
-  bars = done.board.bars
-  numbered(done.board.kept.filter(pair => pair.score > bars.of(pair)), bars, input, timeline)
+  numbered(done.linked(), done.board.bars, input, timeline)
 }
 
 fn numbered(linked: [Pair], bars: Bars, input: Records, timeline: Timeline) -> Links {
@@ -101,8 +100,14 @@ fn Agenda.finish(edit self, take job: Job) {
   @board.merge(take job.board)
 }
 
+// The bars may have risen since a pair was kept.
+fn Agenda.linked(self) -> List<Pair> {
+  @board.kept.filter(pair => pair.score > @board.bars.of(pair))
+}
+
 fn run(shuffler: Shuffler, criteria: Criteria, seed: Int, limits: Limits, take job: Job) -> Job {
   claim result.board.follows((old job).board)
+  claim if (old job).board.is_real { repeats.has_repeat returned false }
 
   timeline = shuffler.timeline
   var rng = random.stream(seed, job.shuffle), budget = Budget.new(timeline, criteria)

@@ -118,3 +118,23 @@ test "if the real search gives up partway, each pair is still linked, and only o
   limits = Limits { max_count: 19, first_shortlist_size: 1, max_shortlist_size: 1 }
   expect expect_plain_links(rows, rules, 2, 1, limits) == 6
 }
+
+// In a test, `find` finishes each job before it starts the next. On real cores they overlap.
+test "the links don't depend on the order in which jobs finish" (seed: u32, size: u8, most: u8) {
+  rows =
+    samples.crowded_shop(seed, 100 + Int(size), 20) + samples.ring("ring", 4, samples.items(0, 5))
+  input = samples.records_of(rows)
+  timeline = Timeline.new(input, 99)
+  criteria = Criteria { window: hour, min_shared: 3 }
+  (shuffler, limits) = (Shuffler.new(timeline), Limits { max_count: 8 + u16(most % 32) })
+  var agenda = Agenda { shuffles: 5 }, running = List<Job>(), rng = random.new(seed)
+  loop {
+    while running.size < 4 and agenda.next() is some(job) { running.push(job) }
+    if running.is_empty() { break }
+    job = running.swap_remove(rng.below(running.size))
+    agenda.finish(run(shuffler, criteria, seed, limits, job))
+  }
+
+  expect named(input, numbered(agenda.linked(), agenda.board.bars, input, timeline))
+    == plain.links(rows, Rules { window: hour, min_shared: 3, bestseller_size: 99 }, 5, seed)
+}
