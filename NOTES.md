@@ -9,7 +9,8 @@
 
 ## Rules that must always hold
 1. The products that two reviewers are said to share are exactly those that a plain merge finds.
-2. A shuffled history leaves every reviewer and every product with as many reviews as before.
+2. A shuffled history leaves every reviewer and every product with as many reviews as before, in each
+   period, and nobody with two reviews of one product.
 3. Nobody is put in a group for reviewing bestsellers.
 4. Everyone in a group has direct evidence that links them to several others in that group.
 5. No pair is overlooked: the links are those that comparing everyone with everyone would find.
@@ -27,8 +28,8 @@
 - Fractions of a second are dropped, in times and in `--window`.
 - Ratings play no part in the score, so a ring that posts low ratings is found too.
 - "At most as busy" goes by levels of 1 review, 2 to 3, 4 to 7 and so on, not counting bestsellers.
-- A shuffle's period lasts at least 24 hours and has at least 500 reviews, unless there are fewer in
-  all. Reviews of bestsellers aren't counted or moved.
+- A shuffle's period has at least 500 reviews, unless there are fewer in all, and each but the last
+  lasts at least 24 hours. Reviews of bestsellers aren't counted or moved.
 - A pair that only ties with a shuffled pair isn't linked.
 - Two rings with a link between their members are reported as one group.
 - Groups are listed by the total score of their links, highest first.
