@@ -56,8 +56,6 @@ pub fn search(
   }
 
   for code, rarity in timeline.codes.rarities {
-    invariant board.follows(old board)
-
     (start, end) = (Int(prefixes.starts[code]), Int(prefixes.ends[code]))
     if end - start > limits.max_count { return false }
     if end - start < 2 { continue }

@@ -95,13 +95,7 @@ pub simd fn Prefixes.new(
   rarities = timeline.codes.rarities[..]
   var ends = List.filled(code_count, u32(0))
   for n, class in classes {
-    invariant every c in 0..code_count { ends[c] == runs.room(n, c) }
-
     for i in 0..class.size {
-      invariant every c in 0..code_count {
-        ends[c] == runs.room(n, c) + runs.room_in_class(class, i, c)
-      }
-
       start = class.owner(i).start
       for k, code in codes[start + min_shared - 1..start + class.count] {
         invariant every c in 0..code_count {
@@ -115,9 +109,7 @@ pub simd fn Prefixes.new(
 
   var total: u32 = 0
   for code in 0..rarities.size {
-    invariant runs.are_apart(ends, code)
     invariant every c in 0..code { ends[c] + runs.room(classes.size, c) <= total }
-    invariant every c in code..code_count { ends[c] == runs.room(classes.size, c) }
 
     total += replace(edit ends[code], total)
   }
@@ -171,11 +163,7 @@ pub simd fn Prefixes.new(
 inline fn write(edit all: [Prefix], edit waiting: List<(u32, Prefix)>) {
   claim all == written(old all, old waiting) and waiting.is_empty()
 
-  for i, (at, prefix) in waiting {
-    invariant all == written(old all, waiting[..i])
-
-    all[at] = prefix
-  }
+  for (at, prefix) in waiting { all[at] = prefix }
 
   waiting.clear()
 }

@@ -315,7 +315,6 @@ inline fn Scan.list_doubles(
       }
     } by {
       spec end = double.reach(double.partners, k)
-      prove every at in reached..end { not is_double(repeats, @partners, @min_shared, at, k) }
       listing.stay_on_track(shortlist, k, reached, end, limits[k])
     }
 

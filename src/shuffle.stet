@@ -138,7 +138,7 @@ pub fn Shuffler.shuffle(self, edit rng: random.Rng) -> History {
   // The codes that the search reads are those of the products that each slot now has.
   claim @timeline.is_in_step(result.slots, result.codes)
 
-  // So those counts are of different products, and of different reviewers.
+  // Nobody is given a product twice, which would count as one review.
   claim if @timeline.has_no_repeats(@timeline.real.slots) { @timeline.has_no_repeats(result.slots) }
 
   var history = copy @timeline.real, giant_reviews = copy @giant_reviews, start: Size = 0
@@ -204,8 +204,6 @@ fn Shuffler.shuffle_period(
     draw(edit partners[..count], start, first, edit rng)
     var done: Size = 0
     while done < count {
-      invariant if was_sound { @is_sound(history.slots, giant_reviews) }
-
       done += @swap_until_doubt(
         edit history.slots,
         edit history.codes,

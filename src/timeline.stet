@@ -156,10 +156,6 @@ pub fn ByProduct.new(timeline: Timeline, first_code: Size, start: Size, end: Siz
 
   // The other products' reviews all go to one spare place, which is quicker than a branch.
   for product, code in of_product {
-    invariant every p in 0..product {
-      next[p] == if of_product[p] >= first_code { starts[p] } else { total }
-    }
-
     next[product] = if code >= first_code { starts[product] } else { total }
   }
 

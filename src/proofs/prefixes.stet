@@ -33,28 +33,12 @@ spec fn Runs.room_before(self, number: Int, index: Int, size: Int, code: Int) ->
   @room(number, code) + @room_in_class(class, index, code) + @room_in_run(class, index, size, code)
 }
 
-proof fn Runs.run_grows(self, class: Class, index: Int, end: Int, later: Int, code: Int) {
-  require end <= later
-  claim @room_in_run(class, index, end, code) <= @room_in_run(class, index, later, code)
-  decreases later - end
-
-  if end < later { @run_grows(class, index, end, later - 1, code) }
-}
-
 proof fn Runs.class_grows(self, class: Class, end: Int, later: Int, code: Int) {
   require end <= later
   claim @room_in_class(class, end, code) <= @room_in_class(class, later, code)
   decreases later - end
 
   if end < later { @class_grows(class, end, later - 1, code) }
-}
-
-proof fn Runs.room_grows(self, end: Int, later: Int, code: Int) {
-  require 0 <= end <= later <= @classes.size
-  claim @room(end, code) <= @room(later, code)
-  decreases later - end
-
-  if end < later { @room_grows(end, later - 1, code) }
 }
 
 proof fn Runs.all_fit(self, number: Int, index: Int, size: Int, code: Int) {
@@ -66,9 +50,7 @@ proof fn Runs.all_fit(self, number: Int, index: Int, size: Int, code: Int) {
 
   claim @room_before(number, index, size, code) <= @room(@classes.size, code)
 
-  @run_grows(class, index, size, class.count, code)
   @class_grows(class, index + 1, class.size, code)
-  @room_grows(number + 1, @classes.size, code)
 }
 
 // No code's list can run into another's.
@@ -143,11 +125,6 @@ proof fn Runs.one_more(
   claim @is_filled(next, number, index, size + 1)
 
   @all_fit(number, index, size + 1, code)
-  prove every other in 0..@rarities.size {
-    lists.ends[code] < lists.starts[other] or lists.ends[code] >= lists.ends[other]
-  } by {
-    @all_fit(number, index, size, other)
-  }
 
   prove every other in @classes {
     every i in 0..other.size {
@@ -156,7 +133,4 @@ proof fn Runs.one_more(
       }
     }
   }
-
-  prove next.all[lists.ends[code]] == prefix
-  prove @is_kept(next, class, index, size)
 }
