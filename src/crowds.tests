@@ -66,3 +66,17 @@ test "marks from earlier searches change nothing, even after they've run out" {
 
   expect candidate_count > 100
 }
+
+// Going over everyone's marks, even once in a hundred searches, takes the square of their number.
+test "a search doesn't touch the mark of someone who's in none of its crowds" {
+  rows =
+    samples.ring("friend", 2, samples.items(0, 4)) + samples.ring("stranger", 1, ["x", "y", "z"])
+  timeline = Timeline.new(samples.records_of(rows), 99)
+  index = Index.new(timeline, timeline.real, Criteria { window: samples.day, min_shared: 3 })
+  var searcher = Search.new(index)
+  searcher.marks[2] = 1
+  for _ in 0..600 {
+    searcher.find_candidates(index, 1)
+    expect searcher.candidates == [0] and searcher.marks[2] == 1
+  }
+}
