@@ -127,10 +127,10 @@ fn Index.entries_of(self, reviewer: Size) -> [Entry] {
   @entries[@lists.starts[reviewer]..@lists.starts[reviewer + 1]]
 }
 
-// One thread's scratch space. A mark says how often a reviewer has been met, counting up from
-// `unmet`. That rises with each search, so that the marks seldom have to be cleared. They're bytes
-// because the search is limited by how many of them fit in the cache.
-type Search { marks: List<u8>, unmet: u8 = 0, crowds: List<Entry> = [], candidates: List<u32> = [] }
+// One thread's scratch space. A mark says whether a reviewer has been met once or twice, and is 0
+// between searches. They're bytes because the search is limited by how many of them fit in the
+// cache.
+type Search { marks: List<u8>, crowds: List<Entry> = [], candidates: List<u32> = [] }
 
 fn Search.new(index: Index) -> Search { Search { marks: List.filled(index.owners.size, u8(0)) } }
 
@@ -142,27 +142,23 @@ fn Search.find_candidates(edit self, index: Index, reviewer: Size) {
   @crowds.truncate(@crowds.size - (index.criteria.min_shared - 2))
   for entry in @crowds { index.crowds.prefetch(entry.crowd_start) }
 
-  if @unmet > 255 - 2 {
-    @marks.fill(0)
-    @unmet = 0
-  }
-
-  met_once = @unmet + 1
-  met_twice = @unmet + 2
-  @unmet = met_twice
-
   edit marks = @marks[..]
   @candidates.clear()
   for entry in @crowds {
     for other in index.crowds[entry.crowd_start..entry.crowd_end] {
       edit mark = marks[other]
-      if mark < met_once {
-        mark = met_once
-      } else if mark == met_once {
-        mark = met_twice
+      if mark == 0 {
+        mark = 1
+      } else if mark == 1 {
+        mark = 2
         if other < reviewer { @candidates.push(other) }
       }
     }
+  }
+
+  // There may be millions of marks, so only those that were set are cleared.
+  for entry in @crowds {
+    for other in index.crowds[entry.crowd_start..entry.crowd_end] { marks[other] = 0 }
   }
 
   for other in @candidates { index.lists.products.prefetch(index.lists.starts[other]) }

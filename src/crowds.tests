@@ -51,7 +51,7 @@ test "the search finds what comparing everyone does, when there are many pairs" 
   expect expected.size > 20 and search_all(samples.records_of(rows), 18, criteria) == expected
 }
 
-test "marks from earlier searches change nothing, even after they've run out" {
+test "earlier searches leave nothing behind that changes a later one" {
   timeline = Timeline.new(samples.records_of(samples.crowded_shop(7, 150, 20)), 18)
   index = Index.new(timeline, timeline.real, Criteria { window: 8, min_shared: 3 })
   var reused = Search.new(index), rng = random.new(1), candidate_count = 0
