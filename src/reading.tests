@@ -14,6 +14,11 @@ test "columns are found by name, and cells may be quoted" {
     == [samples.Row { reviewer: "ann", product: "mug, red", time: 7, stars: 4 }]
 }
 
+test "two columns that aren't read may have one name" {
+  expect rows_of("id,reviewer,id,product,time,rating\n1,ann,2,mug,7,4\n")
+    == [samples.Row { reviewer: "ann", product: "mug", time: 7, stars: 4 }]
+}
+
 test "a time is a timestamp, a date or a number of seconds" {
   expect time_of("2026-11-11T08:30:00Z") == 1_794_385_800
   expect time_of("2026-11-11T16:30:00.9+08:00") == 1_794_385_800
