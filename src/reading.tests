@@ -19,6 +19,31 @@ test "two columns that aren't read may have one name" {
     == [samples.Row { reviewer: "ann", product: "mug", time: 7, stars: 4 }]
 }
 
+test "a column that's read can't be named twice" {
+  expect parse("{header.trim()},{each("reviewer", "product", "time", "rating")}\n") fails BadInput {
+    line: 1,
+    ..,
+  }
+}
+
+test "other columns change nothing, whatever they're named and hold" (
+  seed: u32,
+  other_count: u8,
+  piece_size: u8,
+) {
+  var rng = random.new(seed)
+  written = samples.crowded_shop(seed, 9, 20)
+  var lines = samples.csv_of(written).lines().map(line => line.split(',').map(cell => "{cell}"))
+  others = ["", "id", "\"id\"", "Time", " rating", "\"a,\n\"\"b\"", "7", "杯"]
+  for _ in 0..other_count % 8 {
+    at = rng.below(lines[0].size + 1)
+    for edit cells in lines { cells.insert(at, others[rng.below(others.size)]) }
+  }
+
+  text = lines.map(cells => cells.join(",") + "\n").join("")
+  expect samples.rows_in(parse(text, piece_size: 1 + Int(piece_size))) == plain.latest(written)
+}
+
 test "a time is a timestamp, a date or a number of seconds" {
   expect time_of("2026-11-11T08:30:00Z") == 1_794_385_800
   expect time_of("2026-11-11T16:30:00.9+08:00") == 1_794_385_800
