@@ -16,11 +16,15 @@ pub data Columns { reviewer: Size, product: Size, time: Size, rating: Size, coun
 // `text` starts with a header. This adds the names to `cells`, and the rows' spans refer to that.
 pub fn read_any(text: Str, edit cells: List<u8>, edit rows: List<Row>) -> Columns {
   {
-    var reader = csv.named_reader(text, ',')
-    columns = find_columns(reader.names)
+    // A named reader would refuse a repeated name, even among the columns that we ignore.
+    var reader = csv.reader(text, ',')
+    _ = reader.next()
+    columns = find_columns(reader.row)
+    reader.max_cells = columns.count
     while reader.next() {
       row = reader.row
       line = reader.line
+      if row.size < columns.count { fail csv.ParseError { line, kind: :wrong_cell_count } }
       reviewer = add_name(edit cells, row[columns.reviewer], "reviewer", line)
       product = add_name(edit cells, row[columns.product], "product", line)
       seconds = parse_time(row[columns.time]) else fail BadInput { line, reason: time_rule }
@@ -30,7 +34,8 @@ pub fn read_any(text: Str, edit cells: List<u8>, edit rows: List<Row>) -> Column
 
     columns
   } catch csv.ParseError(e) {
-    fail BadInput { line: e.line, reason: "{e.kind.message()}" }
+    kind = if e.kind == :too_many_cells { csv.ErrorKind.wrong_cell_count } else { e.kind }
+    fail BadInput { line: e.line, reason: "{kind.message()}" }
   }
 }
 
@@ -48,6 +53,10 @@ fn find_columns(names: [Text]) -> Columns {
 }
 
 fn find_column(names: [Text], wanted: Str) -> Size {
+  if names.count(name => name == wanted) > 1 {
+    fail BadInput { line: 1, reason: "the header has two columns named {wanted}" }
+  }
+
   names.find_where(name => name == wanted)
     else fail BadInput { line: 1, reason: "the header has no column named {wanted}" }
 }
