@@ -78,6 +78,10 @@ test "a header is needed, but rows aren't" {
   }
 }
 
+test "a bad header is refused with its line" {
+  expect parse("\n\nreviewer,product,time\n") fails BadInput { line: 3, .. }
+}
+
 test "damaged input is read or refused" (position: u8, new_byte: Ascii?) {
   var input = copy "{header}ann,\"mug\",2026-11-11T08:30:00Z,5\nbob,pen,2026-11-11,1\n".bytes
   index = Int(position) % input.size
