@@ -167,6 +167,29 @@ test "pieces of any size give the plain version's rows, or its problem" (
   expect input.review_count() + input.replaced_count == expected.size
 }
 
+test "each blank line at the top moves a problem down a line" (blank_count: u8, piece_size: u8) {
+  good = "{header}ann,mug,1,5\n"
+  text = each(
+    "reviewer,product,rating\n",
+    "reviewer,product,time,rating,time\n",
+    "reviewer,pro\"duct,time,rating\n",
+    "{good}ann,mug,1\n",
+    "{good}ann,mug,1,5,6\n",
+    "{good} ,mug,1,5\n",
+    "{good}ann, ,1,5\n",
+    "{good}ann,mug,x,5\n",
+    "{good}ann,mug,1,6\n",
+  )
+  line = text.lines().size + blank_count
+  moved = each("\n", "\r\n").repeat(blank_count) + text
+  _ = parse(moved, piece_size: 1 + Int(piece_size)) catch BadInput(problem) {
+    expect problem.line == line
+    return
+  }
+
+  panic("that should have been refused")
+}
+
 test "input that isn't UTF-8 is refused as that, even after a bad row" {
   text =
     concat([header, each("", "a bad row\n"), "ann,mug,1,5\n".repeat(9), [u8(0xff)], ",mug,1,5\n"])
