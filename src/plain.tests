@@ -11,14 +11,14 @@ pub data Scored { first: Text, second: Text, score: Int }
 
 pub data Rules { window: Int, min_shared: Int, bestseller_size: Int }
 
-// Reads the whole text with the library.
+// Reads the whole text with the library. Unlike the program, it refuses any repeated column name.
 pub fn parse(text: Str) -> List<Row> {
   var rows = List<Row>()
   {
     var reader = csv.named_reader(text, ',')
     for name in ["reviewer", "product", "time", "rating"] {
       if not reader.names.has(name) {
-        fail BadInput { line: 1, reason: "the header has no column named {name}" }
+        fail BadInput { line: reader.line, reason: "the header has no column named {name}" }
       }
     }
 

@@ -19,7 +19,7 @@ pub fn read_any(text: Str, edit cells: List<u8>, edit rows: List<Row>) -> Column
     // A named reader would refuse a repeated name, even among the columns that we ignore.
     var reader = csv.reader(text, ',')
     _ = reader.next()
-    columns = find_columns(reader.row)
+    columns = find_columns(reader.row, reader.line)
     reader.max_cells = columns.count
     while reader.next() {
       row = reader.row
@@ -42,23 +42,23 @@ pub fn read_any(text: Str, edit cells: List<u8>, edit rows: List<Row>) -> Column
 const time_rule = "the time must be like 2026-11-11T08:30:00Z, 2026-11-11 or 1794385800"
 const rating_rule = "the rating must be a whole number from 1 to 5"
 
-fn find_columns(names: [Text]) -> Columns {
+fn find_columns(names: [Text], line: Size) -> Columns {
   Columns {
-    reviewer: find_column(names, "reviewer"),
-    product: find_column(names, "product"),
-    time: find_column(names, "time"),
-    rating: find_column(names, "rating"),
+    reviewer: find_column(names, "reviewer", line),
+    product: find_column(names, "product", line),
+    time: find_column(names, "time", line),
+    rating: find_column(names, "rating", line),
     count: names.size,
   }
 }
 
-fn find_column(names: [Text], wanted: Str) -> Size {
+fn find_column(names: [Text], wanted: Str, line: Size) -> Size {
   if names.count(name => name == wanted) > 1 {
-    fail BadInput { line: 1, reason: "the header has two columns named {wanted}" }
+    fail BadInput { line, reason: "the header has two columns named {wanted}" }
   }
 
   names.find_where(name => name == wanted)
-    else fail BadInput { line: 1, reason: "the header has no column named {wanted}" }
+    else fail BadInput { line, reason: "the header has no column named {wanted}" }
 }
 
 // A line that names just these columns, to put before a later piece of the input.
