@@ -161,6 +161,18 @@ test "the search gives up just past its limit on a reviewer's count, or on a cod
   expect search_to_the_limit(samples.ring("a", 6, samples.items(0, 2)), limits) is none
 }
 
+test "the search finds a pair at the very end of someone's 65,535 reviews" {
+  set_time_limit(120s)
+
+  // Every product has two reviews, so the codes go by name, and the pair's are the last.
+  collected = samples.items(0, 65_533).flat_map(product => [
+    Row { reviewer: "a0", product, time: 0 },
+    Row { reviewer: "fan of {product}", product, time: 0 },
+  ])
+  expect search_to_the_limit(collected + samples.ring("a", 2, ["last1", "last2"]))
+    == [Scored { first: "a0", second: "a1", score: 2978 }].list()
+}
+
 test "the search gives up if someone has 65,536 reviews" {
   set_time_limit(120s)
   expect search_to_the_limit(samples.ring("a", 1, samples.items(0, 65_536))) is none
