@@ -58,6 +58,15 @@ test "each option reaches the search" with scenarios {
   })
 }
 
+test "the size of a bestseller follows the number of reviewers" with scenarios {
+  rows =
+    List.filled_by(100, i => "r{i},{if i < 30 { "hit" } else { "p{i / 20}" }},0,5\nr{i},all,0,5\n")
+  with_tool(() => {
+    expect run_command("-", input: "reviewer,product,time,rating\n{rows.join("")}").stdout
+      .contains("Set aside 2 bestsellers (30 or more reviews).")
+  })
+}
+
 test "an option that would weaken the rules is refused" with scenarios {
   option = each("--window 0s", "--bestseller 0", "--min-shared 1", "--min-links 1", "--shuffles 0")
   with_tool(() => {

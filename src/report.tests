@@ -1,6 +1,6 @@
 import random
 import ./names { Hasher }
-import ./plain
+import ./plain { Rules, Scored }
 import ./samples { Row, day, hour }
 
 const usual = Settings {
@@ -163,4 +163,90 @@ test "a large ring's evidence stands up" {
   report = build(input, Settings { ..usual, all_links: each(false, true) })
   expect report.groups.map(group => group.link_count) == [12 * 11 / 2]
   expect_sound(input, report)
+}
+
+// What two reviewers share, worked out from the rows that count.
+fn plain_shared(counted: [Row], names: [Text], settings: Settings) -> List<Shared> {
+  everyone = Set.of(counted.map(row => row.reviewer)).size
+  by_product = counted.sorted_by(row => row.product[..]).group_by(row => copy row.product)
+  by_product.filter_map((product, reviews) => {
+    [own, other] = reviews.filter(row => names.has(row.reviewer)) else return none
+    bits = (F64(everyone).ln() - F64(reviews.size).ln()) / F64(2).ln()
+    rarity = (100.0 * bits).round().to_int() else panic("that's a small number")
+    (gap_seconds, window) = ((own.time - other.time).abs(), settings.window_seconds)
+    is_evidence = reviews.size < settings.bestseller_size and gap_seconds < window
+    points = if is_evidence { rarity * (window - gap_seconds) / window } else { 0 }
+    Shared { product, gap_seconds, points }
+  })
+}
+
+// `inside` has the links within their group, each with its bar.
+fn plain_member(name: Str, inside: [(Scored, Int)], counted: [Row], settings: Settings) -> Member {
+  own = inside
+    .filter(((pair, _)) => pair.first == name or pair.second == name)
+    .sorted_by(((pair, _)) => -pair.score)
+  shown = own.first_items(if settings.all_links { own.size } else { settings.min_links })
+  Member {
+    reviewer: name,
+    review_count: counted.count(row => row.reviewer == name),
+    link_count: own.size,
+    links: shown.map(((pair, bar)) => Evidence {
+      partner: if pair.first == name { pair.second } else { pair.first },
+      score: pair.score,
+      bar,
+      shared: plain_shared(counted, [pair.first, pair.second], settings),
+    }),
+  }
+}
+
+// Works out all that a report says about its groups again, apart from the ratings.
+fn expect_plain_findings(rows: [Row], report: Report) {
+  (settings, counted) = (report.settings, plain.latest(rows))
+  rules = Rules {
+    window: settings.window_seconds,
+    min_shared: settings.min_shared,
+    bestseller_size: settings.bestseller_size,
+  }
+
+  all_links = plain.links(rows, rules, settings.shuffles, settings.seed)
+  expect report.link_count == all_links.size
+
+  var totals = List<Int>()
+  for group in report.groups {
+    names = group.members.map(member => member.reviewer).sorted()
+    inside = all_links.filter(((pair, _)) => names.has(pair.first) and names.has(pair.second))
+    totals.push(inside.sum(((pair, _)) => pair.score))
+    expect group.link_count == inside.size
+    expect group.members == names.map(name => plain_member(name, inside, counted, settings))
+    for impact in group.products {
+      all = counted.filter(row => row.product == impact.product)
+      times = all.filter(row => names.has(row.reviewer)).map(row => row.time)
+      expect impact.is_bestseller == (all.size >= settings.bestseller_size)
+      expect times.min() == impact.first_by_group.seconds()
+      expect times.max() == impact.last_by_group.seconds()
+    }
+  }
+
+  expect totals.reversed().is_sorted()
+}
+
+test "a report says what the plain version does" (seed: u32, shuffles: u8, all_links: Bool) {
+  // One ring has more links, and the other has stronger ones.
+  var rng = random.new(seed)
+  rings = samples.ring("a", 5, ["hit0"] + samples.items(400, 6))
+    + samples.ring("b", 4, ["hit1"] + samples.items(410, 16))
+  rows =
+    samples.festival(seed, 80) + rings.map(row => Row { ..row, time: row.time + rng.below(hour) })
+  counted = plain.latest(rows)
+  sizes = counted.group_by(row => copy row.product).map((_, reviews) => reviews.size)
+
+  // This is just enough to make the first ring's hit a bestseller.
+  bestseller_size = counted.count(row => row.product == "hit0")
+  settings = Settings { ..usual, bestseller_size, shuffles: 1 + shuffles % 4, seed, all_links }
+  report = report_on(rows, settings)
+  expect report.settings == settings and not report.groups.is_empty()
+  expect (report.review_count, report.replaced_count) == (counted.size, rows.size - counted.size)
+  expect report.reviewer_count == 80 + 5 + 4 and report.product_count == sizes.size
+  expect report.bestseller_count == sizes.count(size => size >= bestseller_size)
+  expect_plain_findings(rows, report)
 }
