@@ -1,9 +1,24 @@
 # Notes
 
 ## Open questions
+- **Should a rush in one period raise the bar in all the others?** It does here, so one burst can hide
+  every ring. Among 200,000 shoppers, 72 accounts that each review 7 of the same 8 products on an
+  otherwise empty day turn "Found 40 groups" into "Found no groups". It's less extreme, but the same,
+  if they post in the last period when that's only minutes long (34 groups). A bar for each period
+  would confine the harm, but would give more stray links and a slower search. Smaller steps would be
+  to print the bars in every report, and to join a short last period to the one before.
+- **Is a flash sale a rush or a ring?** On a quiet day it's a rush, but on a busy day it's reported:
+  30 to 1,000 honest buyers who each review 6 of the same 10 products within an hour come out as one
+  group. Their products and times are just those of a large ring. To tell the two apart, the analyst
+  would have to name the products that were on sale, or ratings would have to count.
+- **Should `20261111` be refused as a time?** Here any whole number is seconds, so dates like that,
+  or a spreadsheet's day numbers, all fall within hours of each other in 1970. People who reviewed the
+  same products weeks apart are then reported as a group. Refusing such numbers would also refuse
+  made-up records that count their seconds from 0.
 - **What is a bestseller?** The spec doesn't say. Here it's a product whose number of reviewers is at
   least three times the square root of the number of all reviewers, unless the analyst gives a number.
-  A ring that's large enough to make its own products bestsellers is hidden until that's raised.
+  A ring that's large enough to make its own products bestsellers is hidden until that's raised,
+  and raising it to tens of thousands can take minutes.
 - **How many is "several others"?** Three here, and the analyst can't ask for fewer than two.
 - **Which review counts if someone reviews a product twice?** The latest, as if it were an edit.
 
@@ -24,8 +39,10 @@
   shown as U+FFFD, except in JSON.
 - One bad row stops the run, and the message gives its line. If the input isn't UTF-8, that's reported
   instead, wherever it is.
-- A date with no time means midnight UTC. Any plain number is read as seconds, even `20261111`.
-- Fractions of a second are dropped, in times and in `--window`.
+- A header that names one of the four columns twice is refused. Other names may be repeated.
+- A date with no time means midnight UTC.
+- Fractions of a second are dropped, in timestamps and in `--window`. A plain number of seconds has
+  to be whole.
 - Ratings play no part in the score, so a ring that posts low ratings is found too.
 - "At most as busy" goes by levels of 1 review, 2 to 3, 4 to 7 and so on, not counting bestsellers.
 - A shuffle's period has at least 500 reviews, unless there are fewer in all, and each but the last
