@@ -15,10 +15,11 @@ cd "$scratch"
 # `collected` products.
 cost() {
   awk -v reviewers="$1" -v span="$2" -v collected="$3" 'BEGIN {
+    start = 1000000000
     print "reviewer,product,time,rating"
     for (i = 0; i < 2 * reviewers; i++)
-      printf "r%d,p%d,%.0f,4\n", i / 2, 2 * int(i / 4) + i % 2, span * i / (2 * reviewers)
-    for (i = 0; i < collected; i++) printf "collector,thing%d,0,3\n", i
+      printf "r%d,p%d,%.0f,4\n", i / 2, 2 * int(i / 4) + i % 2, start + span * i / (2 * reviewers)
+    for (i = 0; i < collected; i++) printf "collector,thing%d,%d,3\n", i, start
   }' > reviews.csv
 
   ("$PROGRAM" --min-shared 2 --min-links 2 --shuffles 3 reviews.csv > report; times) > spent

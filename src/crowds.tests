@@ -20,14 +20,14 @@ fn ann_and_bob(score: Int) -> List<Scored> { [Scored { first: "ann", second: "bo
 test "a pair's score adds up the products that they reviewed close together" {
   input = samples.parse("""
     reviewer,product,time,rating
-    ann,mug,0,5
-    bob,mug,0,5
-    ann,pen,0,5
-    bob,pen,25,5
-    ann,hat,0,5
-    bob,hat,100,5
-    cat,cup,0,5
-    dan,cup,0,5
+    ann,mug,1970-01-01,5
+    bob,mug,1970-01-01,5
+    ann,pen,1970-01-01,5
+    bob,pen,1970-01-01T00:00:25Z,5
+    ann,hat,1970-01-01,5
+    bob,hat,1970-01-01T00:01:40Z,5
+    cat,cup,1970-01-01,5
+    dan,cup,1970-01-01,5
     """)
   expect search_all(input, 99, Criteria { window: 100, min_shared: 2 }) == ann_and_bob(100 + 75)
   expect search_all(input, 99, Criteria { window: 100, min_shared: 3 }) == []

@@ -5,6 +5,8 @@ import ./samples { Row }
 
 with Fs, Disk, FileInfo, FileControl = FakeDisk.new()
 
+const at = "1970-01-01T00:00:01Z"
+
 fn read_text(text: Str, workers: Size) -> List<Intake> {
   Fs.files["in"] = copy text.bytes
   read("in", Hasher.new(1), workers, 40)
@@ -20,12 +22,12 @@ test "a file is read in parts" (seed: u32, size: u8, workers: u8) {
 }
 
 test "a part never starts inside a quoted cell, or before the header" {
-  quoted = "\"{"bob,pen,1,5\n".repeat(each(1, 3, 30))}\",mug,2,4\n"
-  text = "{each("", "\n")}reviewer,product,time,rating\n{"ann,mug,1,5\n{quoted}".repeat(3)}"
+  quoted = "\"{"bob,pen,{at},5\n".repeat(each(1, 3, 30))}\",mug,1970-01-01T00:00:02Z,4\n"
+  text = "{each("", "\n")}reviewer,product,time,rating\n{"ann,mug,{at},5\n{quoted}".repeat(3)}"
   expect rows_in(read_text(text, each(2, 3, 4))) == plain.latest(plain.parse(text))
 }
 
 test "a bad row in a later part is refused with its line" {
-  text = "reviewer,product,time,rating\n{"ann,mug,1,5\n".repeat(30)}ann,mug,1,6\n"
+  text = "reviewer,product,time,rating\n{"ann,mug,{at},5\n".repeat(30)}ann,mug,{at},6\n"
   expect read_text(text, 4) fails BadInput { line: 32, .. }
 }

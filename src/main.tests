@@ -26,7 +26,7 @@ test "records come from a file or from standard input" with scenarios {
 
 test "bad input exits with 1, and a missing file with 2" with scenarios {
   with_tool(() => {
-    expect run_command("-", input: "{one_review}bob,mug,0,6\n") == CommandResult {
+    expect run_command("-", input: "{one_review}bob,mug,1970-01-01,6\n") == CommandResult {
       exit_code: 1,
       stderr: "ringfinder: line 3: the rating must be a whole number from 1 to 5\n",
     }
@@ -59,8 +59,10 @@ test "each option reaches the search" with scenarios {
 }
 
 test "the size of a bestseller follows the number of reviewers" with scenarios {
-  rows =
-    List.filled_by(100, i => "r{i},{if i < 30 { "hit" } else { "p{i / 20}" }},0,5\nr{i},all,0,5\n")
+  rows = List.filled_by(
+    100,
+    i => "r{i},{if i < 30 { "hit" } else { "p{i / 20}" }},1970-01-01,5\nr{i},all,1970-01-01,5\n",
+  )
   with_tool(() => {
     expect run_command("-", input: "reviewer,product,time,rating\n{rows.join("")}").stdout
       .contains("Set aside 2 bestsellers (30 or more reviews).")

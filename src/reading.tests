@@ -10,12 +10,13 @@ fn rows_of(text: Str) -> List<samples.Row> { samples.rows_in(parse(text)) }
 fn time_of(cell: Str) -> Int { rows_of("{header}ann,mug,{cell},5")[0].time }
 
 test "columns are found by name, and cells may be quoted" {
-  expect rows_of("rating,text,time,product,reviewer\r\n4,\"a,\nb\",7,\"mug, red\",ann\r\n")
-    == [samples.Row { reviewer: "ann", product: "mug, red", time: 7, stars: 4 }]
+  expect rows_of(
+    "rating,text,time,product,reviewer\r\n4,\"a,\nb\",1970-01-01T00:00:07Z,\"mug, red\",ann\r\n"
+  ) == [samples.Row { reviewer: "ann", product: "mug, red", time: 7, stars: 4 }]
 }
 
 test "two columns that aren't read may have one name" {
-  expect rows_of("id,reviewer,id,product,time,rating\n1,ann,2,mug,7,4\n")
+  expect rows_of("id,reviewer,id,product,time,rating\n1,ann,2,mug,1970-01-01T00:00:07Z,4\n")
     == [samples.Row { reviewer: "ann", product: "mug", time: 7, stars: 4 }]
 }
 
@@ -58,15 +59,15 @@ test "a time is a timestamp, a date or a number of seconds" {
 
 test "a bad row is refused with its line" {
   row = each(
-    ",mug,1,5",
-    "ann, ,1,5",
-    "ann,mug,1,0",
-    "ann,mug,1,6",
-    "ann,mug,1,4.5",
-    "ann,mug,1",
+    ",mug,1970-01-01T00:00:01Z,5",
+    "ann, ,1970-01-01T00:00:01Z,5",
+    "ann,mug,1970-01-01T00:00:01Z,0",
+    "ann,mug,1970-01-01T00:00:01Z,6",
+    "ann,mug,1970-01-01T00:00:01Z,4.5",
+    "ann,mug,1970-01-01T00:00:01Z",
     "\"ann",
   )
-  expect parse("{header}ann,pen,1,5\n\n{row}\n") fails BadInput { line: 4, .. }
+  expect parse("{header}ann,pen,1970-01-01T00:00:01Z,5\n\n{row}\n") fails BadInput { line: 4, .. }
 }
 
 test "a header is needed, but rows aren't" {
@@ -95,7 +96,10 @@ const usual_cells = [
   ("product", ["mug", "pen", "hat", "cup", "杯"]),
   (
     "time",
-    ["2026-11-11T08:30:00Z", "2026-11-11T08:30:59Z", "2026-11-11T08:31:07Z", "-7", "2026-11-11"],
+    [
+      "2026-11-11T08:30:00Z", "2026-11-11T08:30:59Z", "2026-11-11T08:31:07Z",
+      "1969-12-31T23:59:53Z", "2026-11-11", "1794385800",
+    ],
   ),
   ("rating", ["1", "2", "5", "+3", "04"]),
   ("text", ["", "good", "bad", "so so", "x"]),
@@ -107,6 +111,7 @@ const odd_cells = [
   "\u{a0}",
   "0",
   "6",
+  "-7",
   "\r",
   "a\rb",
   "\n",
@@ -137,7 +142,8 @@ fn any_export(seed: u32, row_count: Size, odd_count: Size) -> Text {
       order
         .map(i => {
           is_odd = rng.below(5 * row_count) < odd_count
-          "{if is_odd { odd_cells[rng.below(odd_cells.size)] } else { usual_cells[i].1[rng.below(5)] }}"
+          choices = if is_odd { odd_cells[..] } else { usual_cells[i].1[..] }
+          "{choices[rng.below(choices.size)]}"
         })
         .join(",")
     )
@@ -168,17 +174,17 @@ test "pieces of any size give the plain version's rows, or its problem" (
 }
 
 test "each blank line at the top moves a problem down a line" (blank_count: u8, piece_size: u8) {
-  good = "{header}ann,mug,1,5\n"
+  good = "{header}ann,mug,1970-01-01T00:00:01Z,5\n"
   text = each(
     "reviewer,product,rating\n",
     "reviewer,product,time,rating,time\n",
     "reviewer,pro\"duct,time,rating\n",
-    "{good}ann,mug,1\n",
-    "{good}ann,mug,1,5,6\n",
-    "{good} ,mug,1,5\n",
-    "{good}ann, ,1,5\n",
+    "{good}ann,mug,1970-01-01T00:00:01Z\n",
+    "{good}ann,mug,1970-01-01T00:00:01Z,5,6\n",
+    "{good} ,mug,1970-01-01T00:00:01Z,5\n",
+    "{good}ann, ,1970-01-01T00:00:01Z,5\n",
     "{good}ann,mug,x,5\n",
-    "{good}ann,mug,1,6\n",
+    "{good}ann,mug,1970-01-01T00:00:01Z,6\n",
   )
   line = text.lines().size + blank_count
   moved = each("\n", "\r\n").repeat(blank_count) + text
@@ -191,7 +197,12 @@ test "each blank line at the top moves a problem down a line" (blank_count: u8, 
 }
 
 test "input that isn't UTF-8 is refused as that, even after a bad row" {
-  text =
-    concat([header, each("", "a bad row\n"), "ann,mug,1,5\n".repeat(9), [u8(0xff)], ",mug,1,5\n"])
+  text = concat([
+    header,
+    each("", "a bad row\n"),
+    "ann,mug,1970-01-01T00:00:01Z,5\n".repeat(9),
+    [u8(0xff)],
+    ",mug,1970-01-01T00:00:01Z,5\n",
+  ])
   expect parse(text, piece_size: each(30, 999)) fails NotUtf8 {}
 }

@@ -2,10 +2,13 @@ import random
 import ./plain
 import ./samples { Row }
 
-const header = "reviewer,product,time,rating\n"
-
 test "products are numbered in order, and a reviewer's reviews are sorted by product" {
-  input = samples.parse("{header}bob,pen,30,2\nann,pen,40,5\nbob,mug,50,1\n")
+  input = samples.parse("""
+    reviewer,product,time,rating
+    bob,pen,1970-01-01T00:00:30Z,2
+    ann,pen,1970-01-01T00:00:40Z,5
+    bob,mug,1970-01-01T00:00:50Z,1
+    """)
   expect input.products.get(0) == "mug" and input.products.get(1) == "pen"
   expect input.tallies == [Tally { reviews: 1, stars: 1 }, Tally { reviews: 2, stars: 7 }]
   bob = u32(input.name_of(1) == "bob")
@@ -17,7 +20,13 @@ test "products are numbered in order, and a reviewer's reviews are sorted by pro
 }
 
 test "only the latest review of a product counts, and the higher one in a tie" {
-  input = samples.parse("{header}ann,mug,20,1\nann,mug,10,5\nann,pen,10,4\nann,pen,10,2\n")
+  input = samples.parse("""
+    reviewer,product,time,rating
+    ann,mug,1970-01-01T00:00:20Z,1
+    ann,mug,1970-01-01T00:00:10Z,5
+    ann,pen,1970-01-01T00:00:10Z,4
+    ann,pen,1970-01-01T00:00:10Z,2
+    """)
   expect input.reviews_by(0).map(review => Int(review.stars)) == [1, 4]
   expect input.replaced_count == 2
 }

@@ -6,20 +6,20 @@ fn is_read_quickly(text: Str) -> Bool {
 }
 
 test "ordinary rows are read quickly" {
-  row = "ann,mug,{each("2026-11-11T08:30:00Z", "2026-11-11", "7")},5{each("\n", "\r\n")}"
+  row = "ann,mug,{each("2026-11-11T08:30:00Z", "2026-11-11", "1794385800")},5{each("\n", "\r\n")}"
   expect is_read_quickly(row.repeat(each(1, 9)))
 }
 
 test "anything else is left to the library" {
   odd = each(
     "\n",
-    "ann,mug,7,5",
-    "\"ann\",mug,7,5\n",
-    "a\rb,mug,7,5\n",
-    "ann,mug,7\n5,ann,mug,7,5\n",
-    " ,mug,7,5\n",
-    "ann,,7,5\n",
-    "ann,mug,7,6\n",
+    "ann,mug,1970-01-01T00:00:07Z,5",
+    "\"ann\",mug,1970-01-01T00:00:07Z,5\n",
+    "a\rb,mug,1970-01-01T00:00:07Z,5\n",
+    "ann,mug,1970-01-01T00:00:07Z\n5,ann,mug,1970-01-01T00:00:07Z,5\n",
+    " ,mug,1970-01-01T00:00:07Z,5\n",
+    "ann,,1970-01-01T00:00:07Z,5\n",
+    "ann,mug,1970-01-01T00:00:07Z,6\n",
     "ann,mug,2026-11-11T08:30:61Z,5\n",
   )
   expect not is_read_quickly("ann,mug,2026-11-11T08:30:00Z,5\n{odd}")

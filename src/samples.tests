@@ -1,5 +1,6 @@
 // Made-up records for the tests of several modules.
 import random
+import time
 import ./names { Hasher }
 import ./pairs { Pair }
 import ./plain { Scored }
@@ -12,10 +13,15 @@ pub data Row { reviewer: Text, product: Text, time: Int, stars: Int = 5 }
 pub fn csv_of(rows: [Row]) -> Text {
   var text = "reviewer,product,time,rating\n"
   for row in rows {
-    text.add("{row.reviewer},{row.product},{row.time},{row.stars}\n")
+    text.add("{row.reviewer},{row.product},{written_time(row.time)},{row.stars}\n")
   }
 
   text
+}
+
+fn written_time(seconds: Int) -> Text {
+  if 100_000_000 <= seconds <= 9_999_999_999 { return "{seconds}" }
+  time.format(Moment.from_seconds(seconds)).replace(".000Z", "Z")
 }
 
 pub fn parse(

@@ -5,13 +5,13 @@ import ./samples { Row }
 test "bestsellers are left out, and the busiest reviewer comes first" {
   input = samples.parse("""
     reviewer,product,time,rating
-    ann,hit,1,5
-    bob,hit,2,5
-    cat,hit,3,5
-    dan,hit,4,5
-    bob,mug,20,5
-    cat,mug,10,5
-    cat,pen,30,5
+    ann,hit,1970-01-01T00:00:01Z,5
+    bob,hit,1970-01-01T00:00:02Z,5
+    cat,hit,1970-01-01T00:00:03Z,5
+    dan,hit,1970-01-01T00:00:04Z,5
+    bob,mug,1970-01-01T00:00:20Z,5
+    cat,mug,1970-01-01T00:00:10Z,5
+    cat,pen,1970-01-01T00:00:30Z,5
     """)
   timeline = Timeline.new(input, 3)
   expect timeline.rarities == [0, 100, 200]
