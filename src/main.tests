@@ -39,6 +39,51 @@ test "bad input exits with 1, and a missing file with 2" with scenarios {
   })
 }
 
+fn refusal_of_time(line: Int) -> CommandResult {
+  rule = "the time must be like 2026-11-11T08:30:00Z, 2026-11-11 or 1794385800"
+  CommandResult { exit_code: 1, stderr: "ringfinder: line {line}: {rule}\n" }
+}
+
+test "dates without dashes are refused" with scenarios {
+  var text = "reviewer,product,time,rating\n"
+  for (name, date) in [("ann", 20261001), ("bob", 20261015), ("cat", 20261101), ("dan", 20261115)] {
+    for product in 1..=3 { text.add("{name},p{product},{date},5\n") }
+  }
+
+  with_tool(() => { expect run_command("-", input: text) == refusal_of_time(2) })
+}
+
+test "a number just outside the range of seconds is refused with its line" with scenarios {
+  good = "reviewer,product,time,rating\nann,p1,1794385800,5\n"
+  with_tool(() => {
+    expect run_command("--json -", input: "{good}bob,p1,99999999,4\n") == refusal_of_time(3)
+    expect run_command("-", input: "{good}bob,p1,2026-11-11,4\ncat,\"p1\",10000000000,4\n")
+      == refusal_of_time(4)
+  })
+}
+
+test "the first and last seconds are read, and so are dates beyond them" with scenarios {
+  input = """
+    reviewer,product,time,rating
+    ann,p1,100000000,5
+    bob,p1,9999999999,4
+    cat,p1,1970-01-01,3
+    dan,p2,2300-01-01T00:00:00Z,3
+
+    """
+  with_tool(() => {
+    expect run_command("-", input: input) == CommandResult {
+      stdout: """
+        Read 4 reviews of 2 products by 4 reviewers.
+        Set aside 0 bestsellers (6 or more reviews).
+        0 pairs overlapped more than any as busy did in 19 shuffles.
+        Found no groups.
+
+        """,
+    }
+  })
+}
+
 test "a reader that goes away ends the tool with 141" with scenarios {
   with_tool(() => {
     process = start_command("one.csv")
