@@ -38,6 +38,7 @@ fn parse_row(reader: csv.Reader) -> Row {
 
   written = cell(reader, "time")
   seconds = written.to_int()
+      .map(n => if 100_000_000 <= n <= 9_999_999_999 { n } else { Int.max_value() })
     else time.parse(written).map(moment => moment.seconds())
     else time.Date.parse(written).map(date => date.start_of_day().seconds())
     else Int.max_value()

@@ -51,9 +51,30 @@ test "a time is a timestamp, a date or a number of seconds" {
   expect time_of("1794385800") == 1_794_385_800
   expect time_of("2026-11-11") == 1_794_355_200
   expect time_of("9999-12-31T23:59:59Z") == 253_402_300_799
+  odd_number = each("0", "-7", "46337", "20261111", "202611110830")
+  expect time_of(odd_number) fails BadInput { line: 2, .. }
+  expect time_of("2026111108") == 2_026_111_108
   expect time_of(each("", "1794385800000", "2026-02-30", "2026-11-11 08:30")) fails BadInput {
     line: 2,
     ..,
+  }
+}
+
+// Quotes send a row to the library, and so does being in the header's piece.
+test "a number is a time just if it has nine or ten digits, however it's read" (seed: u32) {
+  var rng = random.new(seed)
+  for digit_count in 1..=21 {
+    rest = List.filled_by(digit_count - 1, _ => "{rng.below(10)}").join("")
+    digits = "{rng.between(1, 9)}{rest}"
+    (sign, quote) = (["", "", "+", "00", "-"][rng.below(5)], ["", "\""][rng.below(2)])
+    text = "{header}ann,mug,2026-11-11T08:30:00Z,5\nbob,mug,{quote}{sign}{digits}{quote},5\n"
+    piece_size = rng.between(1, 99)
+    if sign != "-" and digit_count is 9 | 10 {
+      rows = samples.rows_in(parse(text, piece_size: piece_size))
+      expect rows.any(row => row.reviewer == "bob" and "{row.time}" == digits)
+    } else {
+      expect parse(text, piece_size: piece_size) fails BadInput { line: 3, .. }
+    }
   }
 }
 

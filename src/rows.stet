@@ -75,7 +75,16 @@ fn add_name(edit cells: List<u8>, cell: Str, column: Str, line: Size) -> Span {
   Span { start: cells.size - cell.size, size: cell.size }
 }
 
+// A plain number is that many seconds if it has nine or ten digits. Any other is more likely a date
+// without its dashes, a spreadsheet's day or milliseconds, and isn't a time at all.
+spec fn reads_numbers_rightly(cell: [u8], read_as: UnixTime?) -> Bool {
+  number = parsed_int(cell) else return true
+  if 100_000_000 <= number <= 9_999_999_999 { read_as == number } else { read_as is none }
+}
+
 fn parse_time(cell: [u8]) -> UnixTime? {
+  claim reads_numbers_rightly(cell, result)
+
   if cell.to_int() is some(seconds) { return UnixTime.of(seconds) }
   if time.parse(cell) is some(moment) { return UnixTime.of(moment.seconds()) }
   UnixTime.of((try time.Date.parse(try cell.utf8())).start_of_day().seconds())
@@ -166,6 +175,8 @@ inline fn Counts.add_block(edit self, block: [u8], at: Size, edit starts: [u32])
 data Minute { words: (u64, u64)? = none, start: Int = 0 }
 
 inline fn Minute.parse_time(edit self, cell: [u8]) -> UnixTime? {
+  claim reads_numbers_rightly(cell, result)
+
   if cell.size != 20 { return parse_time(cell) }
   (tens, ones) = (Int(cell[17]) - '0', Int(cell[18]) - '0')
   if cell[16] != ':' or cell[19] != 'Z' or not (0 <= tens <= 5 and 0 <= ones <= 9) {
