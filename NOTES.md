@@ -11,10 +11,6 @@
   30 to 1,000 honest buyers who each review 6 of the same 10 products within an hour come out as one
   group. Their products and times are just those of a large ring. To tell the two apart, the analyst
   would have to name the products that were on sale, or ratings would have to count.
-- **Should `20261111` be refused as a time?** Here any whole number is seconds, so dates like that,
-  or a spreadsheet's day numbers, all fall within hours of each other in 1970. People who reviewed the
-  same products weeks apart are then reported as a group. Refusing such numbers would also refuse
-  made-up records that count their seconds from 0.
 - **What is a bestseller?** The spec doesn't say. Here it's a product whose number of reviewers is at
   least three times the square root of the number of all reviewers, unless the analyst gives a number.
   A ring that's large enough to make its own products bestsellers is hidden until that's raised,
@@ -32,6 +28,7 @@
 6. A rating "without the group" is the average of exactly the reviews that others wrote.
 7. The same records and options give the same report, whatever the order of the rows or the number of
    cores.
+8. A plain number outside 100,000,000 to 9,999,999,999 never becomes a review's time.
 
 ## Other rules
 - Of two reviews by one reviewer of one product at the same time, the higher rating counts.

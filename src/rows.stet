@@ -75,8 +75,10 @@ fn add_name(edit cells: List<u8>, cell: Str, column: Str, line: Size) -> Span {
   Span { start: cells.size - cell.size, size: cell.size }
 }
 
-// A plain number is that many seconds if it has nine or ten digits. Any other is more likely a date
-// without its dashes, a spreadsheet's day or milliseconds, and isn't a time at all.
+// Any other number is more likely a date without dashes, a spreadsheet's day or milliseconds.
+type PlainSeconds = Int where 100_000_000 <= it <= 9_999_999_999
+
+// A plain number is that many seconds if it's in the range, and otherwise it's no time at all.
 spec fn reads_numbers_rightly(cell: [u8], read_as: UnixTime?) -> Bool {
   number = parsed_int(cell) else return true
   if 100_000_000 <= number <= 9_999_999_999 { read_as == number } else { read_as is none }
@@ -85,7 +87,7 @@ spec fn reads_numbers_rightly(cell: [u8], read_as: UnixTime?) -> Bool {
 fn parse_time(cell: [u8]) -> UnixTime? {
   claim reads_numbers_rightly(cell, result)
 
-  if cell.to_int() is some(seconds) { return UnixTime.of(seconds) }
+  if cell.to_int() is some(seconds) { return PlainSeconds.of(seconds) }
   if time.parse(cell) is some(moment) { return UnixTime.of(moment.seconds()) }
   UnixTime.of((try time.Date.parse(try cell.utf8())).start_of_day().seconds())
 }
