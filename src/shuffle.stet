@@ -1,54 +1,17 @@
 // Shuffled histories, which show how much reviewers overlap when nobody is coordinating.
 //
-// A shuffle only swaps the authors of two reviews from the same *period*. So every product keeps
+// A shuffle only swaps the authors of two reviews from the same period. So every product keeps
 // its reviews at their exact times, and every reviewer stays as busy in each period as they really
 // were. The rush is still there, and all that's lost is who chose which product.
 import parallel
 import random
 import cpu/simd512
 import ./codes { Code, no_code }
+import ./periods { start_of }
 import ./slots { Layout, Owner, page_size, row_size }
 import ./timeline { ByProduct, History, Timeline }
 
 part proofs/shuffle
-
-const min_period_seconds = 24 * 60 * 60
-
-// On a quiet day a ring may write most of the reviews. Swapping those among themselves would leave
-// the ring as it was, and make it look like chance, so a period runs on until it has this many.
-const min_period_reviews = 500
-
-// Returns where each period ends among the reviews.
-fn period_ends(timeline: Timeline, min_reviews: Size) -> List<Size> {
-  claim are_periods(result, timeline.products.size)
-  claim result.size == 1
-    or every i in 0..result.size { result[i] - start_of(result, i) >= min_reviews }
-
-  (times, total) = (timeline.times.values[..], timeline.products.size)
-  var ends = List<Size>(), start = 0, start_time = times.first() else 0
-  for i, end in timeline.times.firsts.bits.members() {
-    invariant start == start_of(ends, ends.size) and 0 <= start <= total
-
-    is_long_enough = times[i] - start_time >= min_period_seconds
-    if is_long_enough and min(end - start, total - end) >= min_reviews {
-      ends.push(end)
-      (start, start_time) = (Int(end), times[i])
-    }
-  }
-
-  ends.push(total)
-  ends
-}
-
-spec fn start_of(ends: [Size], period: Int) -> Int {
-  if 0 < period <= ends.size { ends[period - 1] } else { 0 }
-}
-
-// The periods follow each other, and cover all the reviews.
-spec fn are_periods(ends: [Size], review_count: Int) -> Bool {
-  start_of(ends, ends.size) == review_count
-    and every i in 0..ends.size { start_of(ends, i) <= ends[i] <= review_count }
-}
 
 // Someone with this many reviews is a *giant*. It would take too long to read all of their slots
 // for each swap, so their products are kept in a set.
@@ -60,7 +23,6 @@ type GiantReviews = Set<(u32, u32)>
 // What all the shuffles of a timeline need.
 pub type Shuffler {
   pub readonly timeline: read Timeline,
-  period_ends: List<Size>,
   with_shared_codes: List<ByProduct>,  // It's made in parts, in parallel.
   ends: Ends,
   page_runs: List<(u32, u32)>,  // where the run on each page starts and ends, if it has many
@@ -71,14 +33,9 @@ pub type Shuffler {
   claim are_page_runs(@page_runs, @timeline.layout)
   claim has_giants(@timeline, @timeline.real.slots, @ends.giants, @giant_reviews)
   claim has_shared_codes(@with_shared_codes, @timeline)
-  claim are_periods(@period_ends, @timeline.products.size)
 
-// Tests ask for shorter periods and smaller giants.
-pub fn Shuffler.new(
-  timeline: Timeline,
-  min_reviews: Size = min_period_reviews,
-  giant_size: Size = min_giant_reviews,
-) -> Shuffler {
+// Tests ask for smaller giants.
+pub fn Shuffler.new(timeline: Timeline, giant_size: Size = min_giant_reviews) -> Shuffler {
   require giant_size > page_size
 
   layout = timeline.layout
@@ -106,7 +63,6 @@ pub fn Shuffler.new(
 
   Shuffler {
     timeline,
-    period_ends: period_ends(timeline, min_reviews),
     with_shared_codes: parallel.filled_by(4, part => {
       (start, end) = (review_count * part / 4, review_count * (part + 1) / 4)
       ByProduct.new(timeline, timeline.codes.first_shared, start, end)
@@ -124,14 +80,16 @@ pub fn Shuffler.new(
 // A Fisher-Yates shuffle of each period, which skips any swap that would have someone review a
 // product twice.
 pub fn Shuffler.shuffle(self, edit rng: random.Rng) -> History {
+  spec ends = @timeline.period_ends
+
   // Each review keeps its product and each slot its owner, so nobody's count changes.
   claim is_permutation(result.slots, @timeline.real.slots)
 
   // Nor does their count in any one period.
-  claim every i, end in @period_ends {
+  claim every i, end in ends {
     is_permutation(
-      result.slots[start_of(@period_ends, i)..end],
-      @timeline.real.slots[start_of(@period_ends, i)..end],
+      result.slots[start_of(ends, i)..end],
+      @timeline.real.slots[start_of(ends, i)..end],
     )
   }
 
@@ -142,18 +100,18 @@ pub fn Shuffler.shuffle(self, edit rng: random.Rng) -> History {
   claim if @timeline.has_no_repeats(@timeline.real.slots) { @timeline.has_no_repeats(result.slots) }
 
   var history = copy @timeline.real, giant_reviews = copy @giant_reviews, start: Size = 0
-  for i, end in @period_ends {
-    invariant start == start_of(@period_ends, i)
+  for i, end in @timeline.period_ends {
+    invariant start == start_of(ends, i)
     invariant if @timeline.has_no_repeats(@timeline.real.slots) {
       @is_sound(history.slots, giant_reviews)
     }
 
     invariant is_mixed(history.slots, @timeline.real.slots, 0, start)
     invariant every n in 0..i {
-      @period_ends[n] <= start
+      ends[n] <= start
         and is_permutation(
-          history.slots[start_of(@period_ends, n)..@period_ends[n]],
-          @timeline.real.slots[start_of(@period_ends, n)..@period_ends[n]],
+          history.slots[start_of(ends, n)..ends[n]],
+          @timeline.real.slots[start_of(ends, n)..ends[n]],
         )
     }
 
@@ -162,8 +120,7 @@ pub fn Shuffler.shuffle(self, edit rng: random.Rng) -> History {
     prove before[start..end] == @timeline.real.slots[start..end]
     prove history.slots[..start] == before[..start]
     prove every n in 0..i {
-      history.slots[start_of(@period_ends, n)..@period_ends[n]]
-        == before[start_of(@period_ends, n)..@period_ends[n]]
+      history.slots[start_of(ends, n)..ends[n]] == before[start_of(ends, n)..ends[n]]
     }
 
     start = end

@@ -4,8 +4,8 @@ import ./samples { Row }
 
 const day = 86_400
 
-fn timeline_of(rows: [Row], max_codes: Code = no_code) -> Timeline {
-  Timeline.new(samples.records_of(rows), Int.max_value(), max_codes)
+fn timeline_of(rows: [Row], max_codes: Code = no_code, least: Size = 500) -> Timeline {
+  Timeline.new(samples.records_of(rows), Int.max_value(), max_codes, least)
 }
 
 fn authors_in(timeline: Timeline, history: History) -> List<u32> {
@@ -28,9 +28,9 @@ fn distinct_counts(timeline: Timeline, history: History) -> (Map<u32, Int>, Map<
 }
 
 test "a shuffle keeps every reviewer's and every product's count" (seed: u32, size: u8, least: u8) {
-  timeline = timeline_of(samples.crowded_shop(seed, 2 * Int(size), 4 * day))
+  timeline = timeline_of(samples.crowded_shop(seed, 2 * Int(size), 4 * day), least: least)
   var rng = random.new(seed)
-  history = Shuffler.new(timeline, least).shuffle(edit rng)
+  history = Shuffler.new(timeline).shuffle(edit rng)
   expect distinct_counts(timeline, history) == distinct_counts(timeline, timeline.real)
 }
 
@@ -38,9 +38,9 @@ test "a shuffle keeps every reviewer's and every product's count" (seed: u32, si
 test "a shuffle is the plain version's" (seed: u32, size: u8, least: u8, codes: u8) {
   rows = samples.lopsided_shop(seed, 2 * Int(size), 4 * day)
   input = samples.records_of(rows)
-  timeline = Timeline.new(input, Int.max_value(), 1 + u16(codes))
+  timeline = Timeline.new(input, Int.max_value(), 1 + u16(codes), least)
   var rng = random.new(seed), plain_rng = random.new(seed)
-  history = Shuffler.new(timeline, least).shuffle(edit rng)
+  history = Shuffler.new(timeline).shuffle(edit rng)
   expected = plain.History.new(rows, Int.max_value()).shuffled(least, edit plain_rng)
   expect authors_in(timeline, history).map(rank => "{input.name_of(timeline.reviewers[rank])}")
     == expected.reviews.map(row => row.reviewer)
@@ -50,7 +50,7 @@ test "a shuffle is the plain version's" (seed: u32, size: u8, least: u8, codes: 
 
 fn ends_of(times: [Int], min_reviews: Size) -> List<Size> {
   rows = List.filled_by(times.size, i => Row { reviewer: "r{i}", product: "p{i}", time: times[i] })
-  period_ends(timeline_of(rows), min_reviews)
+  timeline_of(rows, least: min_reviews).period_ends
 }
 
 test "a period lasts a day, has enough reviews and doesn't split a tie" {
@@ -61,13 +61,9 @@ test "a period lasts a day, has enough reviews and doesn't split a tie" {
 }
 
 test "reviewers stay in their own periods, and every order there is equally likely" {
-  timeline = timeline_of(List.filled_by(6, i => Row {
-    reviewer: "r{i}",
-    product: "p{i}",
-    time: i / 3 * day,
-  }))
-
-  shuffler = Shuffler.new(timeline, 1)
+  rows = List.filled_by(6, i => Row { reviewer: "r{i}", product: "p{i}", time: i / 3 * day })
+  timeline = timeline_of(rows, least: 1)
+  shuffler = Shuffler.new(timeline)
   var rng = random.new(1), seen = Map<List<u32>, Int>()
   for _ in 0..3600 {
     seen.increment(authors_in(timeline, shuffler.shuffle(edit rng)))

@@ -5,6 +5,7 @@ import parallel
 import ./cells { Cells }
 import ./codes { Code, Codes, no_code }
 import ./ordering { Times }
+import ./periods
 import ./ranking { Ranking }
 import ./records { Records }
 import ./slots { Layout, page_size }
@@ -27,6 +28,7 @@ pub fn History.code_of(self, review: Size) -> Code { @codes[@slots[review]] }
 pub type Timeline {
   pub readonly products: List<u32>,  // for each review
   pub readonly times: Times,
+  pub readonly period_ends: List<Size>,
   pub readonly real: History,
   pub readonly layout: Layout,
   pub readonly reviewers: List<u32>,  // For each rank, this has the number in `Records`.
@@ -36,6 +38,7 @@ pub type Timeline {
   claim are_in_step(@real.slots, @real.codes, @products, @codes.of_product)
   claim every slot in @real.slots { slot < @layout.slot_count }
   claim @codes.cover(@rarities)
+  claim periods.are_periods(@period_ends, @products.size)
 
 // Each review has a slot to itself, which has the code of its product.
 pub spec fn Timeline.is_in_step(self, slots: [u32], slot_codes: [Code]) -> Bool {
@@ -65,8 +68,13 @@ spec fn are_in_step(slots: [u32], slot_codes: [Code], products: [u32], of_produc
     }
 }
 
-// Tests ask for fewer codes than there could be.
-pub fn Timeline.new(input: Records, bestseller_size: Int, max_codes: Code = no_code) -> Timeline {
+// Tests ask for fewer codes than there could be, and for shorter periods.
+pub fn Timeline.new(
+  input: Records,
+  bestseller_size: Int,
+  max_codes: Code = no_code,
+  min_period_reviews: Size = periods.min_period_reviews,
+) -> Timeline {
   claim weights.ignore_bestsellers(result.rarities, input.tallies, bestseller_size)
 
   sizes = input.tallies.map(tally => u32(tally.reviews))
@@ -81,7 +89,8 @@ pub fn Timeline.new(input: Records, bestseller_size: Int, max_codes: Code = no_c
   Ranking { layout, reviewers, .. } = take ranking
 
   real = History.checked(review_slots, layout.slot_count, products, product_codes.of_product)
-  Timeline { products, times, real, layout, reviewers, rarities, codes: product_codes }
+  period_ends = periods.find_ends(times, products.size, min_period_reviews)
+  Timeline { products, times, period_ends, real, layout, reviewers, rarities, codes: product_codes }
 }
 
 // Panics unless each review has a code and a slot of its own.

@@ -1,0 +1,39 @@
+// Divides the reviews that can be evidence into *periods*, which are days unless those are quiet.
+import ./ordering { Times }
+
+const min_period_seconds = 24 * 60 * 60
+
+// On a quiet day a ring may write most of the reviews. Swapping those among themselves would leave
+// the ring as it was, and make it look like chance, so a period runs on until it has this many.
+pub const min_period_reviews = 500
+
+// Returns where each period ends among the reviews, of which there are `total`.
+pub fn find_ends(times: Times, total: Size, min_reviews: Size) -> List<Size> {
+  claim are_periods(result, total)
+  claim result.size == 1
+    or every i in 0..result.size { result[i] - start_of(result, i) >= min_reviews }
+
+  var ends = List<Size>(), start = 0, start_time = times.values.first() else 0
+  for i, end in times.firsts.bits.members() {
+    invariant start == start_of(ends, ends.size) and 0 <= start <= total
+
+    is_long_enough = times.values[i] - start_time >= min_period_seconds
+    if is_long_enough and min(end - start, total - end) >= min_reviews {
+      ends.push(end)
+      (start, start_time) = (Int(end), times.values[i])
+    }
+  }
+
+  ends.push(total)
+  ends
+}
+
+pub spec fn start_of(ends: [Size], period: Int) -> Int {
+  if 0 < period <= ends.size { ends[period - 1] } else { 0 }
+}
+
+// The periods follow each other, and cover all the reviews.
+pub spec fn are_periods(ends: [Size], review_count: Int) -> Bool {
+  start_of(ends, ends.size) == review_count
+    and every i in 0..ends.size { start_of(ends, i) <= ends[i] <= review_count }
+}
