@@ -14,7 +14,7 @@ test "records come from a file or from standard input" with scenarios {
       stdout: """
         Read 1 review of 1 product by 1 reviewer.
         Set aside 0 bestsellers (3 or more reviews).
-        0 pairs overlapped more than any as busy did in 19 shuffles.
+        0 pairs overlapped more than comparable pairs did in 19 shuffles.
         Found no groups.
 
         """,
@@ -76,7 +76,7 @@ test "the first and last seconds are read, and so are dates beyond them" with sc
       stdout: """
         Read 4 reviews of 2 products by 4 reviewers.
         Set aside 0 bestsellers (6 or more reviews).
-        0 pairs overlapped more than any as busy did in 19 shuffles.
+        0 pairs overlapped more than comparable pairs did in 19 shuffles.
         Found no groups.
 
         """,

@@ -21,7 +21,7 @@ fn summary(findings: Report) -> Text {
 
   out.add("Set aside {counted(findings.bestseller_count, "bestseller")}")
   out.add(" ({settings.bestseller_size.with_commas()} or more reviews).\n")
-  out.add("{counted(findings.link_count, "pair")} overlapped more than any as busy did")
+  out.add("{counted(findings.link_count, "pair")} overlapped more than comparable pairs did")
   out.add(" in {counted(settings.shuffles, "shuffle")}.\n")
   if findings.groups.is_empty() {
     out.add("Found no groups.\n")

@@ -47,7 +47,7 @@ test "a report is laid out in full" {
     Read 5,000 reviews of 300 products by 1,000 reviewers.
     Left out 1 review that a later one replaced.
     Set aside 2 bestsellers (95 or more reviews).
-    4 pairs overlapped more than any as busy did in 19 shuffles.
+    4 pairs overlapped more than comparable pairs did in 19 shuffles.
     Found 1 group for a person to review. Overlap isn't proof of payment.
 
     Group 1: 1 reviewer, 3 links
