@@ -3,7 +3,8 @@
 #   awk -v shoppers=5000 -v rings=2 -f demo/festival.awk > reviews.csv
 #
 # Honest reviewers are named shopperN. Member M of paid ring R is ringR-M. With
-# -v large_ring=N, there's one more ring, of N members.
+# -v large_ring=N, there's one more ring, of N members. With -v days=N, there's no festival, and the
+# shopping is spread evenly over the N days before 11 November.
 
 # This is Park and Miller's generator, since each awk has a different rand().
 function uniform() {
@@ -17,7 +18,10 @@ function below(n) { return int(uniform() * n) }
 function popular_product() { return int(exp(uniform() * log(products))) }
 
 # Half of all the shopping happens on the peak day.
-function shopping_time() { return uniform() < 0.5 ? peak + below(day) : peak - 5 * day + below(10 * day) }
+function shopping_time() {
+  if (days) return peak - below(days * day)
+  return uniform() < 0.5 ? peak + below(day) : peak - 5 * day + below(10 * day)
+}
 
 function review(reviewer, product, time, rating) {
   printf "%s,item%d,%d,%d\n", reviewer, product, time, rating

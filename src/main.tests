@@ -1,5 +1,6 @@
 // These tests run the real main on a simulated machine.
 import server/scenarios { CommandResult, run_command, start_command, write_file }
+import ./samples { Row, day, hour }
 
 const one_review = "reviewer,product,time,rating\nann,mug,2026-11-11,5\n"
 
@@ -128,5 +129,168 @@ test "a file with only a header has no groups" with scenarios {
   with_tool(() => {
     expect run_command("-", input: "reviewer,product,time,rating\n").stdout
       .ends_with("Found no groups.\n")
+  })
+}
+
+const november_11 = 1_794_355_200
+
+// On one day, 600 people write a review each, and the first `buyer_count` of them of p1 to p4. Four
+// friends review all four, an hour after each other, but `late_count` of them nine days later.
+fn shop(buyer_count: Int, late_count: Int) -> List<Row> {
+  var rows = List<Row>()
+  for i in 1..=600 {
+    product = if i <= buyer_count { "p{1 + (i - 1) % 4}" } else { "q{i}" }
+    rows.push(Row { reviewer: "s{i}", product, time: november_11 + 60 * i, stars: 2 })
+  }
+
+  for i, reviewer in ["ann", "bob", "cat", "dan"] {
+    for p in 1..=4 {
+      time = november_11 + i * hour + if p > 4 - late_count { 9 * day } else { 0 }
+      rows.push(Row { reviewer, product: "p{p}", time })
+    }
+  }
+
+  rows
+}
+
+// The accounts all review the same seven new products at once.
+fn burst(name: Str, account_count: Size, days_later: Int) -> List<Row> {
+  List.filled_by(7 * account_count, i => Row {
+    reviewer: "{name}{1 + i / 7}",
+    product: "{name}-sale{1 + i % 7}",
+    time: november_11 + days_later * day,
+  })
+}
+
+fn report_on(rows: [Row]) -> Text {
+  finished = run_command("-", input: samples.csv_of(rows))
+  expect finished.exit_code == 0 and finished.stderr == ""
+  finished.stdout
+}
+
+test "a burst on another day doesn't hide a ring" with scenarios {
+  with_tool(() => {
+    expect report_on(shop(48, 0) + burst("x", 72, 9)) == """
+      Read 1,120 reviews of 563 products by 676 reviewers.
+      Set aside 0 bestsellers (78 or more reviews).
+      6 pairs overlapped more than comparable pairs did in 19 shuffles.
+      Found 1 group for a person to review. Overlap isn't proof of payment.
+
+      Group 1: 4 reviewers, 6 links
+
+      Product  From (UTC)        Over  Group gave  Rating     Without group  Without any group
+      p1       2026-11-11 00:00  3h    5.00 (4)    2.75 (16)  2.00 (12)      2.00 (12)
+      p2       2026-11-11 00:00  3h    5.00 (4)    2.75 (16)  2.00 (12)      2.00 (12)
+      p3       2026-11-11 00:00  3h    5.00 (4)    2.75 (16)  2.00 (12)      2.00 (12)
+      p4       2026-11-11 00:00  3h    5.00 (4)    2.75 (16)  2.00 (12)      2.00 (12)
+
+      ann has 4 reviews and 3 links:
+        bob: 2,128 points, where shuffles reached 0
+          p1 (60m apart), p2 (60m apart), p3 (60m apart), p4 (60m apart)
+        cat: 2,100 points, where shuffles reached 0
+          p1 (2h apart), p2 (2h apart), p3 (2h apart), p4 (2h apart)
+        dan: 2,068 points, where shuffles reached 0
+          p1 (3h apart), p2 (3h apart), p3 (3h apart), p4 (3h apart)
+
+      bob has 4 reviews and 3 links:
+        ann: 2,128 points, where shuffles reached 0
+          p1 (60m apart), p2 (60m apart), p3 (60m apart), p4 (60m apart)
+        cat: 2,128 points, where shuffles reached 0
+          p1 (60m apart), p2 (60m apart), p3 (60m apart), p4 (60m apart)
+        dan: 2,100 points, where shuffles reached 0
+          p1 (2h apart), p2 (2h apart), p3 (2h apart), p4 (2h apart)
+
+      cat has 4 reviews and 3 links:
+        bob: 2,128 points, where shuffles reached 0
+          p1 (60m apart), p2 (60m apart), p3 (60m apart), p4 (60m apart)
+        dan: 2,128 points, where shuffles reached 0
+          p1 (60m apart), p2 (60m apart), p3 (60m apart), p4 (60m apart)
+        ann: 2,100 points, where shuffles reached 0
+          p1 (2h apart), p2 (2h apart), p3 (2h apart), p4 (2h apart)
+
+      dan has 4 reviews and 3 links:
+        cat: 2,128 points, where shuffles reached 0
+          p1 (60m apart), p2 (60m apart), p3 (60m apart), p4 (60m apart)
+        bob: 2,100 points, where shuffles reached 0
+          p1 (2h apart), p2 (2h apart), p3 (2h apart), p4 (2h apart)
+        ann: 2,068 points, where shuffles reached 0
+          p1 (3h apart), p2 (3h apart), p3 (3h apart), p4 (3h apart)
+
+      """
+  })
+}
+
+test "a pair with as many points in two periods belongs to the earlier" with scenarios {
+  with_tool(() => {
+    report = report_on(shop(48, 2) + burst("x", 72, 9))
+    expect report.contains("Found 1 group")
+    expect report
+      == report_on(shop(48, 0) + burst("x", 72, 9))
+        .replace("p3       2026-11-11", "p3       2026-11-20")
+        .replace("p4       2026-11-11", "p4       2026-11-20")
+  })
+}
+
+test "a pair with most of its points in a burst's period has that period's bar" with scenarios {
+  with_tool(() => {
+    expect report_on(shop(48, 3) + burst("x", 72, 9)) == """
+      Read 1,120 reviews of 563 products by 676 reviewers.
+      Set aside 0 bestsellers (78 or more reviews).
+      0 pairs overlapped more than comparable pairs did in 19 shuffles.
+      Found no groups.
+
+      """
+  })
+}
+
+test "with bursts in two periods of three, the weaker one sets the bar" with scenarios {
+  with_tool(() => {
+    expect report_on(shop(32, 0) + burst("x", 72, 9) + burst("y", 80, 19)) == """
+      Read 1,680 reviews of 586 products by 756 reviewers.
+      Set aside 0 bestsellers (83 or more reviews).
+      6 pairs overlapped more than comparable pairs did in 19 shuffles.
+      Found 1 group for a person to review. Overlap isn't proof of payment.
+
+      Group 1: 4 reviewers, 6 links
+
+      Product  From (UTC)        Over  Group gave  Rating     Without group  Without any group
+      p1       2026-11-11 00:00  3h    5.00 (4)    3.00 (12)  2.00 (8)       2.00 (8)
+      p2       2026-11-11 00:00  3h    5.00 (4)    3.00 (12)  2.00 (8)       2.00 (8)
+      p3       2026-11-11 00:00  3h    5.00 (4)    3.00 (12)  2.00 (8)       2.00 (8)
+      p4       2026-11-11 00:00  3h    5.00 (4)    3.00 (12)  2.00 (8)       2.00 (8)
+
+      ann has 4 reviews and 3 links:
+        bob: 2,356 points, where shuffles reached 2,268
+          p1 (60m apart), p2 (60m apart), p3 (60m apart), p4 (60m apart)
+        cat: 2,324 points, where shuffles reached 2,268
+          p1 (2h apart), p2 (2h apart), p3 (2h apart), p4 (2h apart)
+        dan: 2,292 points, where shuffles reached 2,268
+          p1 (3h apart), p2 (3h apart), p3 (3h apart), p4 (3h apart)
+
+      bob has 4 reviews and 3 links:
+        ann: 2,356 points, where shuffles reached 2,268
+          p1 (60m apart), p2 (60m apart), p3 (60m apart), p4 (60m apart)
+        cat: 2,356 points, where shuffles reached 2,268
+          p1 (60m apart), p2 (60m apart), p3 (60m apart), p4 (60m apart)
+        dan: 2,324 points, where shuffles reached 2,268
+          p1 (2h apart), p2 (2h apart), p3 (2h apart), p4 (2h apart)
+
+      cat has 4 reviews and 3 links:
+        bob: 2,356 points, where shuffles reached 2,268
+          p1 (60m apart), p2 (60m apart), p3 (60m apart), p4 (60m apart)
+        dan: 2,356 points, where shuffles reached 2,268
+          p1 (60m apart), p2 (60m apart), p3 (60m apart), p4 (60m apart)
+        ann: 2,324 points, where shuffles reached 2,268
+          p1 (2h apart), p2 (2h apart), p3 (2h apart), p4 (2h apart)
+
+      dan has 4 reviews and 3 links:
+        cat: 2,356 points, where shuffles reached 2,268
+          p1 (60m apart), p2 (60m apart), p3 (60m apart), p4 (60m apart)
+        bob: 2,324 points, where shuffles reached 2,268
+          p1 (2h apart), p2 (2h apart), p3 (2h apart), p4 (2h apart)
+        ann: 2,292 points, where shuffles reached 2,268
+          p1 (3h apart), p2 (3h apart), p3 (3h apart), p4 (3h apart)
+
+      """
   })
 }
