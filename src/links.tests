@@ -48,6 +48,37 @@ test "a score that only ties with a shuffled one isn't a link" {
   expect linked_names(rows) == []
 }
 
+// The burst comes before the festival or after it, and may score several times as much as the ring.
+test "a burst of any strength doesn't hide the ring of another period" (seed: u32) {
+  var rng = random.new(seed), rows = samples.festival(seed, 100)
+  (start, products) = ([-9, 20][rng.below(2)] * day, samples.items(500, rng.between(6, 20)))
+  for buyer in 0..rng.between(10, 19) {
+    for product in rng.sample(products, products.size - rng.below(2)) {
+      rows.push(Row { reviewer: "buyer{buyer}", product, time: start + rng.below(hour) })
+    }
+  }
+
+  // The members' other reviews make them as busy as many bursts' buyers.
+  rows.extend(samples.ring("ring", 3, samples.items(400, 5)))
+  for i in 0..9 {
+    rows.push(Row { reviewer: "ring{i % 3}", product: "own{i}", time: 0 })
+  }
+
+  // These end the festival's last period.
+  for i in 0..50 {
+    rows.push(Row { reviewer: "late{i}", product: "late{i}", time: 15 * day })
+  }
+
+  input = samples.records_of(rows)
+  found = find(input, Timeline.new(input, 40, min_period_reviews: 50), usual, 3, seed)
+  names = named(input, found).map(((pair, _)) => "{pair.first} {pair.second}")
+  expect ["ring0 ring1", "ring0 ring2", "ring1 ring2"].all(pair => names.has(pair))
+}
+
+fn timeline_of(input: Records, rules: Rules) -> Timeline {
+  Timeline.new(input, rules.bestseller_size, min_period_reviews: rules.min_period_reviews)
+}
+
 fn expect_plain_links(
   rows: [Row],
   rules: Rules,
@@ -57,7 +88,7 @@ fn expect_plain_links(
 ) -> Size {
   input = samples.records_of(rows)
   criteria = Criteria { window: rules.window, min_shared: rules.min_shared }
-  timeline = Timeline.new(input, rules.bestseller_size)
+  timeline = timeline_of(input, rules)
   found = named(input, find(input, timeline, criteria, shuffles, seed, limits: limits))
   expect found == plain.links(rows, rules, shuffles, seed)
   found.size
@@ -66,6 +97,27 @@ fn expect_plain_links(
 test "a crowded shop has the plain version's links" (seed: u32, size: u8, a: u8, b: u8, c: u8) {
   rules = Rules { window: 1 + a % 24, min_shared: 2 + b % 4, bestseller_size: 25 - Int(c % 24) }
   _ = expect_plain_links(samples.crowded_shop(seed, size, 20), rules, 1 + seed % 3, seed)
+}
+
+// Times are whole days, so that periods often tie for a pair's points, and pairs with their bars.
+test "a shop with many periods has the plain version's links, by either search" (
+  seed: u32,
+  size: u8,
+  settings: (u8, u8, u8),
+  most: u8,
+) {
+  (a, b, c) = settings
+  rows = samples.crowded_shop(seed, 60 + Int(size), 1 + a % 12)
+    .map(row => Row { ..row, time: row.time * day })
+  rules = Rules {
+    window: (1 + b % 6) * day,
+    min_shared: 2 + seed % 2,
+    bestseller_size: 99,
+    min_period_reviews: 1 + c % 40,
+  }
+
+  limits = Limits { max_count: u16(most % 48), first_shortlist_size: 1, max_shortlist_size: 16 }
+  _ = expect_plain_links(rows, rules, 1 + seed % 3, seed, limits)
 }
 
 test "a festival has the plain version's links" {
@@ -121,11 +173,20 @@ test "if the real search gives up partway, each pair is still linked, and only o
 
 // In a test, `find` finishes each job before it starts the next. On real cores they overlap.
 test "the links don't depend on the order in which jobs finish" (seed: u32, size: u8, most: u8) {
-  rows =
-    samples.crowded_shop(seed, 100 + Int(size), 20) + samples.ring("ring", 4, samples.items(0, 5))
+  // The shop is open for 20 seconds, or for up to a week.
+  shop = samples.crowded_shop(seed, 100 + Int(size), 20)
+  rows = shop.map(row => Row { ..row, time: row.time + row.time % (1 + seed % 7) * day })
+    + samples.ring("ring", 4, samples.items(0, 5))
+  rules = Rules {
+    window: each(hour, 3 * day),
+    min_shared: 3,
+    bestseller_size: 99,
+    min_period_reviews: each(500, 10),
+  }
+
   input = samples.records_of(rows)
-  timeline = Timeline.new(input, 99)
-  criteria = Criteria { window: hour, min_shared: 3 }
+  timeline = timeline_of(input, rules)
+  criteria = Criteria { window: rules.window, min_shared: 3 }
   (shuffler, limits) = (Shuffler.new(timeline), Limits { max_count: 8 + u16(most % 32) })
   var agenda = Agenda { shuffles: 5 }, running = List<Job>(), rng = random.new(seed)
   loop {
@@ -136,5 +197,5 @@ test "the links don't depend on the order in which jobs finish" (seed: u32, size
   }
 
   expect named(input, numbered(agenda.linked(), agenda.board.bars, input, timeline))
-    == plain.links(rows, Rules { window: hour, min_shared: 3, bestseller_size: 99 }, 5, seed)
+    == plain.links(rows, rules, 5, seed)
 }

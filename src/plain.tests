@@ -9,7 +9,7 @@ import ./samples { Row, day }
 // The names are in order.
 pub data Scored { first: Text, second: Text, score: Int }
 
-pub data Rules { window: Int, min_shared: Int, bestseller_size: Int }
+pub data Rules { window: Int, min_shared: Int, bestseller_size: Int, min_period_reviews: Int = 500 }
 
 // Reads the whole text with the library. Unlike the program, it refuses any repeated column name.
 pub fn parse(text: Str) -> List<Row> {
@@ -90,18 +90,30 @@ pub fn History.new(rows: [Row], bestseller_size: Int) -> History {
   history
 }
 
+// For each review, this has the number of its period.
+pub fn History.periods(self, min_period_reviews: Int) -> List<Int> {
+  var numbers = List<Int>(), start = 0, number = 0
+  for i, row in @reviews {
+    if i > 0
+        and row.time - @reviews[start].time >= day
+        and row.time > @reviews[i - 1].time
+        and min(i - start, @reviews.size - i) >= min_period_reviews {
+      (start, number) = (i, number + 1)
+    }
+
+    numbers.push(number)
+  }
+
+  numbers
+}
+
 // A Fisher-Yates shuffle of each period's authors, without the swaps that would repeat a review.
 pub fn History.shuffled(self, min_period_reviews: Int, edit rng: random.Rng) -> History {
   var rows = copy @reviews, start = 0
   var written = Set.of(rows.map(row => (row.reviewer, row.product)))
+  periods = @periods(min_period_reviews)
   for i in 0..rows.size {
-    if i > 0
-        and rows[i].time - rows[start].time >= day
-        and rows[i].time > rows[i - 1].time
-        and min(i - start, rows.size - i) >= min_period_reviews {
-      start = i
-    }
-
+    if periods[i] != periods[start] { start = i }
     j = rng.between(start, i)
     (a, a_product) = (copy rows[i].reviewer, copy rows[i].product)
     (b, b_product) = (copy rows[j].reviewer, copy rows[j].product)
@@ -120,9 +132,14 @@ pub fn History.shuffled(self, min_period_reviews: Int, edit rng: random.Rng) -> 
   History { reviews: rows, rarities: @rarities }
 }
 
-// Compares every two reviews of each product.
 pub fn History.scores(self, rules: Rules) -> List<Scored> {
-  var points = Map<(Text, Text), List<Int>>()
+  @scores_with_periods(rules).map(((pair, _)) => pair)
+}
+
+// Compares every two reviews of each product, and gives each pair with the period that it belongs to.
+pub fn History.scores_with_periods(self, rules: Rules) -> List<(Scored, Int)> {
+  periods = @periods(rules.min_period_reviews)
+  var points = Map<(Text, Text), List<(Int, Int)>>()
   for _, places in List.filled_by(@reviews.size, i => i).group_by(i => copy @reviews[i].product) {
     for i in places {
       for j in places {
@@ -130,44 +147,57 @@ pub fn History.scores(self, rules: Rules) -> List<Scored> {
         gap = (@reviews[i].time - @reviews[j].time).abs()
         weight = @rarities[i] * (rules.window - gap) / rules.window
         if weight > 0 {
-          points.get_or_insert((@reviews[i].reviewer, @reviews[j].reviewer), []).push(weight)
+          later = if @reviews[i].time > @reviews[j].time { i } else { j }
+          names = (@reviews[i].reviewer, @reviews[j].reviewer)
+          points.get_or_insert(names, []).push((periods[later], weight))
         }
       }
     }
   }
 
-  var scored = List<Scored>()
-  for (first, second), weights in points {
-    if weights.size >= rules.min_shared {
-      scored.push(Scored { first, second, score: weights.sum() })
-    }
+  var scored = List<(Scored, Int)>()
+  for (first, second), earned in points {
+    if earned.size < rules.min_shared { continue }
+    (period, _) = earned.min_by(((own, _)) => {
+      (-earned.sum(((other, weight)) => if other == own { weight } else { 0 }), own)
+    }) else panic("there are some")
+    scored.push((Scored { first, second, score: earned.sum(((_, weight)) => weight) }, period))
   }
 
-  scored.sorted_by(pair => (pair.first[..], pair.second[..]))
+  scored.sorted_by(((pair, _)) => (pair.first[..], pair.second[..]))
 }
 
-// Returns each pair that beats all the shuffled pairs who were at most as busy, and their best.
+// Returns each pair that beats the bar of its own period and those of at least half of all the
+// periods, with the highest score that wouldn't have.
 pub fn links(rows: [Row], rules: Rules, shuffles: Int, seed: Int) -> List<(Scored, Int)> {
   real = History.new(rows, rules.bestseller_size)
-  var counts = Map<Text, Int>(), best = Map<(Int, Int), Int>()
+  period_count = 1 + (real.periods(rules.min_period_reviews).last() else 0)
+  var counts = Map<Text, Int>(), best = Map<(Int, (Int, Int)), Int>()
   for row in real.reviews { counts.increment(row.reviewer) }
   for i in 0..shuffles {
     var rng = random.stream(seed, i)
-    for pair in real.shuffled(500, edit rng).scores(rules) {
-      edit score = best.get_or_insert(levels(counts, pair), 0)
+    shuffled = real.shuffled(rules.min_period_reviews, edit rng)
+    for (pair, period) in shuffled.scores_with_periods(rules) {
+      edit score = best.get_or_insert((period, levels(counts, pair)), 0)
       score = max(score, pair.score)
     }
   }
 
-  real.scores(rules).filter_map(pair => {
+  real.scores_with_periods(rules).filter_map(((pair, own)) => {
     (high, low) = levels(counts, pair)
-    var bar = 0
-    for (other_high, other_low), score in best {
-      if other_high <= high and other_low <= low { bar = max(bar, score) }
+    var bars = List.filled(period_count, 0)
+    for (period, (other_high, other_low)), score in best {
+      if other_high <= high and other_low <= low { bars[period] = max(bars[period], score) }
     }
 
-    if pair.score > bar { (pair, bar) } else { none }
+    if not is_enough(pair.score, own, bars) { return none }
+    to_beat = bars.filter(bar => not is_enough(bar, own, bars)).max() else panic("a tie loses")
+    (pair, to_beat)
   })
+}
+
+fn is_enough(score: Int, own: Int, bars: [Int]) -> Bool {
+  score > bars[own] and 2 * bars.count(bar => score > bar) >= bars.size
 }
 
 fn levels(counts: Map<Text, Int>, pair: Scored) -> (Int, Int) {
