@@ -5,7 +5,7 @@ import ./samples { Row }
 
 fn search_all(input: Records, bestseller_size: Int, criteria: Criteria) -> List<Scored> {
   timeline = Timeline.new(input, bestseller_size)
-  var board = Scoreboard { bars: pairs.Bars.new(), is_real: true }
+  var board = Scoreboard.new(timeline, is_real: true)
   search(timeline, timeline.real, criteria, edit board)
   samples.named(board.kept, input, timeline)
 }

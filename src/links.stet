@@ -4,7 +4,7 @@ import parallel
 import random
 import ./crowds
 import ./overlaps { Budget, Limits }
-import ./pairs { Bars, Criteria, Pair, Scoreboard }
+import ./pairs { Criteria, Pair, Scoreboard }
 import ./ranked { Bits, Ranked }
 import ./records { Records }
 import ./repeats
@@ -31,17 +31,17 @@ pub fn find(
 ) -> Links {
   shuffler = Shuffler.new(timeline)
   done = parallel.work_through(
-    Agenda { shuffles },
+    Agenda.new(timeline, shuffles),
     histories_at_once,
     next: (edit agenda) => agenda.next(),
     run: (take job) => run(shuffler, criteria, seed, limits, job),
     finish: (edit agenda, take job) => agenda.finish(job),
   )
 
-  numbered(done.linked(), done.board.bars, input, timeline)
+  numbered(done.linked(), done.board, input, timeline)
 }
 
-fn numbered(linked: [Pair], bars: Bars, input: Records, timeline: Timeline) -> Links {
+fn numbered(linked: [Pair], board: Scoreboard, input: Records, timeline: Timeline) -> Links {
   var ranks = Bits.new(timeline.reviewers.size)
   for pair in linked {
     ranks.add(pair.busier.rank)
@@ -58,7 +58,7 @@ fn numbered(linked: [Pair], bars: Bars, input: Records, timeline: Timeline) -> L
   var all = linked.map(pair => {
     a = numbers[ranked.count_below(pair.busier.rank)]
     b = numbers[ranked.count_below(pair.quieter.rank)]
-    Link { first: min(a, b), second: max(a, b), score: pair.score, bar: bars.of(pair) }
+    Link { first: min(a, b), second: max(a, b), score: pair.score, bar: board.bar_of(pair) }
   })
 
   all.sort_by_int(link => link.first * reviewers.size + link.second)
@@ -74,8 +74,12 @@ type Agenda {
   shuffles: Int,
   started: Int = 0,
   finished: Int = 0,
-  board: Scoreboard = Scoreboard { bars: Bars.new(), is_real: false },
+  board: Scoreboard,
   is_by_crowds: Bool = false,  // Once one job has had to search by crowds, the rest do.
+}
+
+fn Agenda.new(timeline: Timeline, shuffles: Int) -> Agenda {
+  Agenda { shuffles, board: Scoreboard.new(timeline, is_real: false) }
 }
 
 // The real history comes last. It waits for some bars, or it would keep every pair that it scored.
@@ -98,11 +102,12 @@ fn Agenda.finish(edit self, take job: Job) {
   @finished += 1
   @is_by_crowds |= job.is_by_crowds
   @board.merge(take job.board)
+  @board.bars.update_middle()
 }
 
 // The bars may have risen since a pair was kept.
 fn Agenda.linked(self) -> List<Pair> {
-  @board.kept.filter(pair => pair.score > @board.bars.of(pair))
+  @board.kept.filter(pair => pair.score > @board.bar_of(pair))
 }
 
 fn run(shuffler: Shuffler, criteria: Criteria, seed: Int, limits: Limits, take job: Job) -> Job {

@@ -188,7 +188,7 @@ test "the links don't depend on the order in which jobs finish" (seed: u32, size
   timeline = timeline_of(input, rules)
   criteria = Criteria { window: rules.window, min_shared: 3 }
   (shuffler, limits) = (Shuffler.new(timeline), Limits { max_count: 8 + u16(most % 32) })
-  var agenda = Agenda { shuffles: 5 }, running = List<Job>(), rng = random.new(seed)
+  var agenda = Agenda.new(timeline, 5), running = List<Job>(), rng = random.new(seed)
   loop {
     while running.size < 4 and agenda.next() is some(job) { running.push(job) }
     if running.is_empty() { break }
@@ -196,6 +196,6 @@ test "the links don't depend on the order in which jobs finish" (seed: u32, size
     agenda.finish(run(shuffler, criteria, seed, limits, job))
   }
 
-  expect named(input, numbered(agenda.linked(), agenda.board.bars, input, timeline))
+  expect named(input, numbered(agenda.linked(), agenda.board, input, timeline))
     == plain.links(rows, rules, 5, seed)
 }

@@ -4,7 +4,8 @@
 // Each pair is found at the rarest product that they share. Everything else that they share is in
 // their *prefixes*, which are their codes for more common products. So for each code, we lay its
 // reviewers' prefixes end to end, and look for repeats. Those show who shares enough with whom, and
-// their rarities limit the pair's score.
+// their rarities limit the pair's score. Codes don't say which period a pair belongs to, so that
+// limit is held against the middle bar, which every pair has to beat.
 //
 // This takes about the square of each reviewer's count, and ignores time. So it gives up if the
 // search by crowds would be quicker, as when the reviews are spread over many windows.
@@ -47,7 +48,7 @@ pub fn search(
   }
 
   runs.sort(classes, edit history.codes)
-  prefixes = Prefixes.new(timeline, history.codes, criteria.min_shared, board.bars)
+  prefixes = Prefixes.new(timeline, history.codes, criteria.min_shared, board.bars.middle)
   var scan = Scan.new(timeline, criteria.min_shared), shortlist = Shortlist.new()
   var shortlist_size = if board.is_real {
     limits.max_shortlist_size
@@ -62,10 +63,12 @@ pub fn search(
 
     scan.find_repeats(history.codes, prefixes.all[start..], u16(end - start))
     for block in 0..end - start - 1 by block_size {
-      steps = scan.list_pairs(prefixes.all[start..end], block, rarity, board.bars, edit shortlist)
+      steps =
+        scan.list_pairs(prefixes.all[start..end], block, rarity, board.bars.middle, edit shortlist)
       if not budget.spend(steps) { return false }
       if shortlist.size() >= shortlist_size {
         shortlist.settle(timeline, history.slots, criteria, edit board)
+        if not board.is_real { board.bars.update_middle() }
         shortlist_size = min(4 * shortlist_size, limits.max_shortlist_size)
       }
     }

@@ -1,6 +1,6 @@
 import random
 import ./codes { Code, no_code }
-import ./pairs { Bars, Pair }
+import ./pairs { Level, Pair }
 import ./plain { Rules, Scored }
 import ./records { Records }
 import ./samples { Row, day }
@@ -12,7 +12,14 @@ fn pair_of(counts: Map<Text, Int>, scored: Scored) -> Pair {
   owners = [scored.first, scored.second]
     .map(name => Owner { rank: 0, start: 0, count: u32(counts.get(name) else 0) })
     .sorted_by(owner => owner.count)
-  Pair { busier: owners[1], quieter: owners[0], score: scored.score }
+  Pair { busier: owners[1], quieter: owners[0], score: scored.score, period: 0 }
+}
+
+// The shops here have one period. Its bars may have been set by different pairs, and still be
+// equal.
+fn all_bars_of(board: Scoreboard) -> List<Int> {
+  count = pairs.level_count
+  List.filled_by(count * count, i => board.bars.get(0, Level(i / count), Level(i % count)))
 }
 
 // About one in `sample` of the pairs sets the bars. Returns how many pairs beat those.
@@ -21,25 +28,26 @@ fn expect_plain_pairs(rows: [Row], rules: Rules, max_codes: Code, sample: Int) -
   var counts = Map<Text, Int>(), rng = random.new(sample)
   for row in plain_history.reviews { counts.increment(row.reviewer) }
 
+  input = samples.records_of(rows)
+  timeline = Timeline.new(input, rules.bestseller_size, max_codes)
   all = plain_history.scores(rules)
-  var some_bars = Scoreboard { bars: Bars.new(), is_real: false }, all_bars = copy some_bars
+  var some_bars = Scoreboard.new(timeline, is_real: false), all_bars = copy some_bars
   for scored in all {
     all_bars.add(pair_of(counts, scored))
     if rng.below(sample) == 0 { some_bars.add(pair_of(counts, scored)) }
   }
 
-  input = samples.records_of(rows)
-  timeline = Timeline.new(input, rules.bestseller_size, max_codes)
+  some_bars.bars.update_middle()
   criteria = Criteria { window: rules.window, min_shared: rules.min_shared }
   var shuffled = copy some_bars, real = Scoreboard { bars: some_bars.bars, is_real: true }
   var history = copy timeline.real, budget = endless_budget(timeline)
   expect search(timeline, edit history, criteria, edit budget, edit shuffled)
   history = copy timeline.real
   expect search(timeline, edit history, criteria, edit budget, edit real)
-  expect shuffled.bars == all_bars.bars
+  expect all_bars_of(shuffled) == all_bars_of(all_bars)
 
   found = kept_in(real, input, timeline)
-  expect found == all.filter(scored => scored.score > some_bars.bars.of(pair_of(counts, scored)))
+  expect found == all.filter(scored => scored.score > some_bars.bar_of(pair_of(counts, scored)))
   found.size
 }
 
@@ -80,7 +88,7 @@ test "the search gives up if reviews are too spread out for it" {
   timeline = Timeline.new(samples.records_of(rows + samples.ring("a", 99, ["other"])), 999)
   criteria = Criteria { window: day, min_shared: 3 }
   var history = copy timeline.real, budget = Budget.new(timeline, criteria)
-  var board = Scoreboard { bars: Bars.new(), is_real: true }
+  var board = Scoreboard.new(timeline, is_real: true)
   expect not search(timeline, edit history, criteria, edit budget, edit board)
 }
 
@@ -96,9 +104,10 @@ test "a pair is found if it beats its bar by one point" (seed: u32, size: u8, ex
   criteria = Criteria { window: 1, min_shared: rules.min_shared }
   all = plain_history.scores(rules)
   for chosen in rng.sample(all, min(all.size, 4)) {
-    var rival = Scoreboard { bars: Bars.new(), is_real: false }
+    var rival = Scoreboard.new(timeline, is_real: false)
     anyone = Owner { rank: 0, start: 0, count: 1 }
-    rival.add(Pair { busier: anyone, quieter: anyone, score: chosen.score - 1 })
+    rival.add(Pair { busier: anyone, quieter: anyone, score: chosen.score - 1, period: 0 })
+    rival.bars.update_middle()
 
     var board = Scoreboard { bars: rival.bars, is_real: true }
     var history = copy timeline.real, budget = endless_budget(timeline)
@@ -119,7 +128,7 @@ test "the search by crowds finishes what the one by codes has begun, wherever it
   timeline = Timeline.new(input, 99, each(no_code, 9))
   criteria = Criteria { window: 8, min_shared: 3 }
   all = plain.History.new(rows, 99).scores(Rules { window: 8, min_shared: 3, bestseller_size: 99 })
-  blank = Scoreboard { bars: Bars.new(), is_real: each(false, true) }
+  blank = Scoreboard.new(timeline, is_real: each(false, true))
   var whole = copy blank, steps = 100, part_done_count = 0
   crowds.search(timeline, timeline.real, criteria, edit whole)
 
@@ -133,7 +142,7 @@ test "the search by crowds finishes what the one by codes has begun, wherever it
       crowds.search(timeline, history, criteria, edit board)
     }
 
-    expect board.bars == whole.bars
+    expect all_bars_of(board) == all_bars_of(whole)
     expect kept_in(board, input, timeline) == if blank.is_real { all } else { [] }
     if is_done { break }
     steps *= 2
@@ -147,7 +156,7 @@ fn search_to_the_limit(rows: [Row], limits: Limits = Limits {}) -> List<Scored>?
   input = samples.records_of(rows + [Row { reviewer: "other", product: "other", time: 0 }])
   timeline = Timeline.new(input, Int.max_value())
   var history = copy timeline.real, budget = endless_budget(timeline)
-  var board = Scoreboard { bars: Bars.new(), is_real: true }
+  var board = Scoreboard.new(timeline, is_real: true)
   criteria = Criteria { window: day, min_shared: 2 }
   if not search(timeline, edit history, criteria, edit budget, edit board, limits) { return none }
   kept_in(board, input, timeline)

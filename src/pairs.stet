@@ -1,9 +1,11 @@
 // Scores a pair of reviewers, and keeps track of the scores that a search finds.
 //
 // Busy reviewers share many products by accident, so one threshold for everyone would either accuse
-// them or miss everyone else. Each pair has its own *bar*, which is the best score that any pair
-// who were at most as busy reached in any shuffled history.
+// them or miss everyone else. So each period has a *bar* for each pair, which is the best score
+// that any pair of that period who were at most as busy reached in any shuffled history.
 import ./intersect { Match, is_rising }
+import ./period_bars { PeriodBars }
+import ./periods { Earning }
 import ./slots { Owner }
 import ./timeline { Timeline }
 import ./weights { Window }
@@ -16,7 +18,7 @@ pub type MinShared = Int where it >= 2
 pub data Criteria { window: Window, min_shared: MinShared }
 
 // `busier` has the lower rank.
-pub data Pair { busier: Owner, quieter: Owner, score: Int }
+pub data Pair { busier: Owner, quieter: Owner, score: Int, period: Size }
 
 // Each reviewer's reviews, in order of product, end to end. `reviews` has their places in the
 // timeline. A history that gave someone a product twice would panic here.
@@ -71,6 +73,7 @@ pub inline fn ReviewLists.score(
       owners[busier],
       owners[quieter],
       matches.sum(m => @points(busier, quieter, timeline, criteria, m)),
+      @period_of(busier, quieter, timeline, criteria, matches),
     )
   } else {
     board == old board
@@ -82,34 +85,57 @@ pub inline fn ReviewLists.score(
   if matches.size < criteria.min_shared { return }
 
   // Most pairs can be ruled out without looking up their times.
-  var pair = Pair { busier: owners[busier], quieter: owners[quieter], score: 0 }, counted = 0
+  middle = board.bars.middle.get(level(owners[busier].count), level(owners[quieter].count))
   prove every shared in matches {
     if products[shared.left] < timeline.rarities.size {
       @rarity(quieter, timeline, shared.left) == timeline.rarities[products[shared.left]]
     }
   }
 
-  if matches.sum(shared => timeline.rarities[products[shared.left]]) <= board.bars.of(pair) {
-    return
-  }
+  if matches.sum(shared => timeline.rarities[products[shared.left]]) <= middle { return }
 
   left = @reviews[@starts[quieter]..]
   right = @reviews[@starts[busier]..]
+  var score = 0, counted = 0
   for i, shared in matches {
-    invariant pair.score == all[..i].sum() and counted == all[..i].count(n => n > 0)
+    invariant score == all[..i].sum() and counted == all[..i].count(n => n > 0)
 
     gap = (timeline.times.of(left[shared.left]) - timeline.times.of(right[shared.right])).abs()
     weight = weights.weight(timeline.rarities[products[shared.left]], gap, criteria.window)
     prove weight == all[i]
-    pair.score += weight
+    score += weight
     counted += Int(weight > 0)
   }
 
-  if counted >= criteria.min_shared { board.add(pair) }
+  if counted < criteria.min_shared or score <= middle { return }
+  period = @period_of(busier, quieter, timeline, criteria, matches)
+  board.add(Pair { busier: owners[busier], quieter: owners[quieter], score, period })
+}
+
+// A product's points count in the period of the later of its two reviews.
+fn ReviewLists.period_of(
+  self,
+  busier: Size,
+  quieter: Size,
+  timeline: Timeline,
+  criteria: Criteria,
+  matches: [Match],
+) -> Size {
+  periods.home_of(matches.map(shared => {
+    left = @reviews[@starts[quieter] + shared.left]
+    right = @reviews[@starts[busier] + shared.right]
+    (earlier, later) = (min(left, right), max(left, right))
+    rarity = timeline.rarities[@products[@starts[quieter] + shared.left]]
+    gap = timeline.times.of(later) - timeline.times.of(earlier)
+    Earning {
+      period: timeline.period_of(later),
+      points: weights.weight(rarity, gap, criteria.window),
+    }
+  }))
 }
 
 // How busy a reviewer is. The levels are 1 review, 2 to 3, 4 to 7 and so on, without bestsellers.
-const level_count = 33
+pub const level_count = 33
 
 pub type Level = u8 where it < level_count
 
@@ -138,10 +164,6 @@ pub fn Bars.new() -> Bars { Bars { scores: [[0; level_count]; level_count] } }
 
 pub fn Bars.get(self, busier: Level, quieter: Level) -> Int { @scores[busier][quieter] }
 
-pub fn Bars.of(self, pair: Pair) -> Int {
-  @get(level(pair.busier.count), level(pair.quieter.count))
-}
-
 // The lowest bar that a reviewer with `count` reviews has, with any partner who has `min_shared`.
 pub fn Bars.lowest(self, count: u32, min_shared: u32) -> Int {
   require count >= min_shared
@@ -154,8 +176,8 @@ pub fn Bars.lowest(self, count: u32, min_shared: u32) -> Int {
   @get(level(count), level(min_shared))
 }
 
-// A score that chance gave to one pair also counts against all busier pairs.
-fn Bars.raise(edit self, busier: Level, quieter: Level, score: Int) {
+// Raises the bars of all busier pairs too.
+pub fn Bars.raise(edit self, busier: Level, quieter: Level, score: Int) {
   claim every row in 0..level_count {
     every column in 0..level_count {
       @scores[row][column]
@@ -174,7 +196,7 @@ fn Bars.raise(edit self, busier: Level, quieter: Level, score: Int) {
   }
 }
 
-fn Bars.merge(edit self, other: Bars) {
+pub fn Bars.merge(edit self, other: Bars) {
   claim every row in 0..level_count {
     every column in 0..level_count {
       @scores[row][column] == max((old @scores)[row][column], other.scores[row][column])
@@ -190,13 +212,31 @@ fn Bars.merge(edit self, other: Bars) {
 
 // In a shuffled history, a pair that beats its bar raises it. In the real one, it's kept, perhaps
 // more than once. No other pair changes anything, so a search may skip those.
-pub data Scoreboard { bars: Bars, is_real: Bool, kept: List<Pair> = [] }
+pub data Scoreboard { bars: PeriodBars, is_real: Bool, kept: List<Pair> = [] }
+
+pub fn Scoreboard.new(timeline: Timeline, is_real: Bool) -> Scoreboard {
+  Scoreboard { bars: PeriodBars.new(timeline.period_ends.size), is_real }
+}
+
+pub fn Scoreboard.bar_of(self, pair: Pair) -> Int {
+  @bars.get(pair.period, level(pair.busier.count), level(pair.quieter.count))
+}
 
 // Adding a pair with this score would tell the board nothing new.
-pub spec fn Scoreboard.covers(self, busier: Owner, quieter: Owner, score: Int) -> Bool {
-  score <= @bars.get(level(busier.count), level(quieter.count))
+pub spec fn Scoreboard.covers(
+  self,
+  busier: Owner,
+  quieter: Owner,
+  score: Int,
+  period: Int,
+) -> Bool {
+  (high, low) = (level(busier.count), level(quieter.count))
+  score <= max(@bars.own(period, high, low), @bars.middle.get(high, low))
     or (@is_real and any pair in @kept {
-      pair.busier == busier and pair.quieter == quieter and pair.score == score
+      pair.busier == busier
+        and pair.quieter == quieter
+        and pair.score == score
+        and pair.period == period
     })
 }
 
@@ -208,12 +248,12 @@ pub spec fn Scoreboard.follows(self, earlier: Scoreboard) -> Bool {
 }
 
 pub fn Scoreboard.add(edit self, pair: Pair) {
-  claim @follows(old self) and @covers(pair.busier, pair.quieter, pair.score)
+  claim @follows(old self) and @covers(pair.busier, pair.quieter, pair.score, pair.period)
   claim if @is_real { @bars == old @bars }
 
   if not @is_real {
-    @bars.raise(level(pair.busier.count), level(pair.quieter.count), pair.score)
-  } else if pair.score > @bars.of(pair) {
+    @bars.raise(pair.period, level(pair.busier.count), level(pair.quieter.count), pair.score)
+  } else if pair.score > @bar_of(pair) {
     @kept.push(pair)
   }
 }

@@ -37,3 +37,19 @@ pub spec fn are_periods(ends: [Size], review_count: Int) -> Bool {
   start_of(ends, ends.size) == review_count
     and every i in 0..ends.size { start_of(ends, i) <= ends[i] <= review_count }
 }
+
+// What one shared product is worth to a pair, and the period in which that counts.
+pub data Earning { period: Size, points: Int }
+
+// A pair belongs to the period where it earns most points, or to the earliest of those.
+pub fn home_of(earnings: [Earning]) -> Size {
+  require not earnings.is_empty()
+
+  var totals = Map<Size, Int>(), home = earnings[0].period, most = Int.min_value()
+  for earning in earnings { totals.get_or_insert(earning.period, 0) += earning.points }
+  for period, total in totals {
+    if total > most or (total == most and period < home) { (home, most) = (period, total) }
+  }
+
+  home
+}

@@ -136,7 +136,8 @@ pub fn History.scores(self, rules: Rules) -> List<Scored> {
   @scores_with_periods(rules).map(((pair, _)) => pair)
 }
 
-// Compares every two reviews of each product, and gives each pair with the period that it belongs to.
+// Compares every two reviews of each product, and gives each pair with the period that it belongs
+// to.
 pub fn History.scores_with_periods(self, rules: Rules) -> List<(Scored, Int)> {
   periods = @periods(rules.min_period_reviews)
   var points = Map<(Text, Text), List<(Int, Int)>>()
@@ -161,6 +162,7 @@ pub fn History.scores_with_periods(self, rules: Rules) -> List<(Scored, Int)> {
     (period, _) = earned.min_by(((own, _)) => {
       (-earned.sum(((other, weight)) => if other == own { weight } else { 0 }), own)
     }) else panic("there are some")
+
     scored.push((Scored { first, second, score: earned.sum(((_, weight)) => weight) }, period))
   }
 

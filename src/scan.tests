@@ -1,7 +1,5 @@
 import random
 import ./codes { no_code }
-import ./pairs { Scoreboard, Pair }
-import ./slots { Owner }
 import ./samples
 
 test "what earlier scans saw changes nothing, even after their places have run out" {
@@ -32,10 +30,9 @@ fn scan_of(runs: [List<Code>], min_shared: MinShared) -> (Scan, List<Prefix>) {
 }
 
 fn bars_of(score: Int) -> Bars {
-  var board = Scoreboard { bars: Bars.new(), is_real: false }
-  anyone = Owner { rank: 0, start: 0, count: 1 }
-  board.add(Pair { busier: anyone, quieter: anyone, score })
-  board.bars
+  var bars = Bars.new()
+  bars.raise(1, 1, score)
+  bars
 }
 
 // This covers what the claim on `list_pairs` takes as given: the repeats' order, and `partners`.

@@ -40,6 +40,10 @@ pub type Timeline {
   claim @codes.cover(@rarities)
   claim periods.are_periods(@period_ends, @products.size)
 
+pub fn Timeline.period_of(self, review: Size) -> Size {
+  @period_ends.partition_point(end => end <= review)
+}
+
 // Each review has a slot to itself, which has the code of its product.
 pub spec fn Timeline.is_in_step(self, slots: [u32], slot_codes: [Code]) -> Bool {
   are_in_step(slots, slot_codes, @products, @codes.of_product)
