@@ -10,7 +10,7 @@
 // This takes about the square of each reviewer's count, and ignores time. So it gives up if the
 // search by crowds would be quicker, as when the reviews are spread over many windows.
 import ./crowds
-import ./pairs { Criteria, Scoreboard }
+import ./pairs { Bars, Criteria, Scoreboard }
 import ./prefixes { Prefixes }
 import ./runs
 import ./scan { Scan, block_size }
@@ -23,7 +23,8 @@ pub data Limits {
   // code. Both are counted in 16 bits.
   max_count: u16 = u16.max_value(),
 
-  // The first shortlists are short, so that the bars that they raise can rule out later pairs.
+  // If a search starts with no bars, its first shortlists are short, so that the bars that they
+  // raise can rule out later pairs.
   first_shortlist_size: Size = 1 << 13,
   max_shortlist_size: Size = 1 << 20,
 }
@@ -50,13 +51,14 @@ pub fn search(
   runs.sort(classes, edit history.codes)
   prefixes = Prefixes.new(timeline, history.codes, criteria.min_shared, board.bars.middle)
   var scan = Scan.new(timeline, criteria.min_shared), shortlist = Shortlist.new()
-  var shortlist_size = if board.is_real {
+  var shortlist_size = if board.is_real or board.bars.middle != Bars.new() {
     limits.max_shortlist_size
   } else {
     limits.first_shortlist_size
   }
 
-  for code, rarity in timeline.codes.rarities {
+  for code in search_order(timeline.codes.rarities.size) {
+    rarity = timeline.codes.rarities[code]
     (start, end) = (Int(prefixes.starts[code]), Int(prefixes.ends[code]))
     if end - start > limits.max_count { return false }
     if end - start < 2 { continue }
@@ -76,6 +78,12 @@ pub fn search(
 
   shortlist.settle(timeline, history.slots, criteria, edit board)
   true
+}
+
+// The best pairs are mostly found at rare codes, so those come first, and raise the bars early. But
+// each scan prefetches for the codes after its own, so they go forward within batches.
+fn search_order(code_count: Size) -> List<Size> {
+  List.filled_by(code_count, code => Size(code)).sorted_by(code => -(code / 256))
 }
 
 // How many more steps a search may take before the one by crowds would have been quicker.

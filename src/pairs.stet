@@ -121,10 +121,20 @@ fn ReviewLists.period_of(
   criteria: Criteria,
   matches: [Match],
 ) -> Size {
+  (left, right) = (@reviews[@starts[quieter]..], @reviews[@starts[busier]..])
+  var first = u32.max_value(), last: u32 = 0
+  for shared in matches {
+    later = max(left[shared.left], right[shared.right])
+    (first, last) = (min(first, later), max(last, later))
+  }
+
+  // A burst has millions of pairs, which earn all their points in one period.
+  period = timeline.period_of(first)
+  if last < timeline.period_ends[period] { return period }
+
   periods.home_of(matches.map(shared => {
-    left = @reviews[@starts[quieter] + shared.left]
-    right = @reviews[@starts[busier] + shared.right]
-    (earlier, later) = (min(left, right), max(left, right))
+    (a, b) = (left[shared.left], right[shared.right])
+    (earlier, later) = (min(a, b), max(a, b))
     rarity = timeline.rarities[@products[@starts[quieter] + shared.left]]
     gap = timeline.times.of(later) - timeline.times.of(earlier)
     Earning {

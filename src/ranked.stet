@@ -17,6 +17,9 @@ pub inline fn Bits.has(self, number: Size) -> Bool {
 pub simd fn Bits.find_members(self, numbers: [u32], edit found: [u32]) -> Size {
   require numbers.size + places.slack <= found.size <= u32.max_value()
 
+  // Testing this first leaves the loop free to gather.
+  require every number in numbers { (number >> 5) < @words.size }
+
   simd512.enable()
   simd.enable_gathers()
   words = @words[..]

@@ -50,9 +50,25 @@ pub fn Shortlist.settle(
   owners = starts.members().map(start => timeline.layout.owner(start))
   lists = review_lists(timeline, slots, owners)
   listed = Ranked.new(starts)
+  numbered = @packed.map(pair => {
+    (u32(listed.count_below(u32(pair >> 32))), u32(listed.count_below(u32.wrap(pair))))
+  })
+
+  // The pairs are in order of the busier reviewer, so it's the quieter one's list that's far away.
   var matches = List<Match>()
-  for pair in @packed {
-    (busier, quieter) = (listed.count_below(u32(pair >> 32)), listed.count_below(u32.wrap(pair)))
+  for i, (busier, quieter) in numbered {
+    if numbered.get(i + 8) is some((_, later)) {
+      lists.starts.prefetch(later)
+      owners.prefetch(later)
+    }
+
+    if numbered.get(i + 2) is some((_, soon)) {
+      for at in lists.starts[soon]..lists.starts[soon + 1] by 16 {
+        lists.products.prefetch(at)
+        lists.reviews.prefetch(at)
+      }
+    }
+
     lists.score(owners, busier, quieter, timeline, criteria, edit matches, edit board)
   }
 

@@ -40,7 +40,8 @@ pub fn weight(product_rarity: Rarity, gap: Int, window: Window) -> Int {
   claim if gap == 0 { result == product_rarity }
   claim if gap >= window { result == 0 }
 
-  if gap >= window { 0 } else { product_rarity * (window - gap) / window }
+  // A branch here would have to wait for the two times, which are seldom in the cache.
+  product_rarity * max(window - gap, 0) / window
 }
 
 pub proof fn rarer_and_closer_never_weighs_less(
