@@ -95,7 +95,7 @@ fn Agenda.next(edit self) -> Job? {
 }
 
 fn Agenda.finish(edit self, take job: Job) {
-  claim @board.follows(old @board)
+  claim @board.follows(old @board) and @board.bars.is_up_to_date()
   claim @board.bars.are_at_least((old job).board.bars)
     and @board.kept == old @board.kept + (old job).board.kept
 

@@ -44,12 +44,29 @@ pub data Earning { period: Size, points: Int }
 // A pair belongs to the period where it earns most points, or to the earliest of those.
 pub fn home_of(earnings: [Earning]) -> Size {
   require not earnings.is_empty()
-
-  var totals = Map<Size, Int>(), home = earnings[0].period, most = Int.min_value()
-  for earning in earnings { totals.get_or_insert(earning.period, 0) += earning.points }
-  for period, total in totals {
-    if total > most or (total == most and period < home) { (home, most) = (period, total) }
+  claim every earning in earnings {
+    points_in(earnings, earning.period) < points_in(earnings, result)
+      or (points_in(earnings, earning.period) == points_in(earnings, result)
+        and result <= earning.period)
   }
 
-  home
+  claim any earning in earnings { earning.period == result }
+
+  var totals = Map<Size, Int>()
+  for i, earning in earnings {
+    invariant every period: Size {
+      (totals.get(period) else 0) == points_in(earnings[..i], period)
+    }
+
+    totals.get_or_insert(earning.period, 0) += earning.points
+  }
+
+  home = earnings.min_by(
+    earning => (-(totals.get(earning.period) else panic("it was added")), earning.period)
+  )
+  (home else panic("there are some")).period
+}
+
+spec fn points_in(earnings: [Earning], period: Int) -> Int {
+  earnings.sum(earning => if earning.period == period { earning.points } else { 0 })
 }
