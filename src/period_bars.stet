@@ -61,17 +61,12 @@ pub fn PeriodBars.get(self, period: Size, busier: Level, quieter: Level) -> Int 
     if @is_up_to_date() {
       (score > result) == (score > bars[period] and beats_half(score, bars))
     }
-  } by {
-    beating_half_is_kept(bars, bars, @middle.get(busier, quieter) + 1, score)
-    beating_half_is_kept(bars, bars, score, @middle.get(busier, quieter))
   }
 
   // However high a burst's bar is, a pair of another period never has more to beat than the bar of
   // some period without the burst.
   claim every burst in 0..bars.size {
     burst == period or any other in 0..bars.size { other != burst and result <= bars[other] }
-  } by {
-    another_is_as_high(bars, @middle.get(busier, quieter), burst)
   }
 
   max(best_of(@rivals[period], busier, quieter), @middle.get(busier, quieter))
@@ -81,9 +76,7 @@ fn best_of(rivals: [Rival], busier: Level, quieter: Level) -> Int {
   claim result == best_score(rivals, busier, quieter)
 
   var best = 0
-  for i, rival in rivals {
-    invariant best == best_score(rivals[..i], busier, quieter)
-
+  for rival in rivals {
     if rival.busier <= busier and rival.quieter <= quieter { best = max(best, rival.score) }
   }
 
@@ -137,17 +130,8 @@ pub fn PeriodBars.merge(edit self, other: PeriodBars) {
     }
   }
 
-  for period, rivals in other.rivals {
-    invariant @rivals.size == other.rivals.size
-    invariant every later in period..@rivals.size { @rivals[later] == (old @rivals)[later] }
-    invariant every done in 0..period {
-      is_merged(@rivals[done], (old @rivals)[done], other.rivals[done])
-    }
+  for period, rivals in other.rivals { add_all(edit @rivals[period], rivals) }
 
-    add_all(edit @rivals[period], rivals)
-  }
-
-  proof middle_stays_low(old @rivals, @rivals, @middle)
   proof middle_stays_low(other.rivals, @rivals, other.middle)
   @middle.merge(other.middle)
 }
@@ -155,11 +139,7 @@ pub fn PeriodBars.merge(edit self, other: PeriodBars) {
 fn add_all(edit rivals: List<Rival>, others: [Rival]) {
   claim is_merged(rivals, old rivals, others)
 
-  for i, rival in others {
-    invariant is_merged(rivals, old rivals, others[..i])
-
-    add(edit rivals, rival)
-  }
+  for rival in others { add(edit rivals, rival) }
 }
 
 pub fn PeriodBars.update_middle(edit self) {
@@ -174,7 +154,6 @@ pub fn PeriodBars.update_middle(edit self) {
     }
 
     for quieter in 0..top + 1 {
-      invariant is_low(@middle, @rivals) and @middle.are_at_least(old @middle)
       invariant every row in 0..busier + 1 {
         every column in 0..top + 1 {
           if row < busier or column < quieter { is_high_at(@middle, @rivals, row, column) }
@@ -234,7 +213,6 @@ fn middle_of(bars: [Int]) -> Int {
 
   in_order = bars.sorted()
   at = (bars.size - 1) / 2
-  proof counts_around(in_order, at)
   in_order[at]
 }
 
@@ -253,6 +231,4 @@ pub proof fn skipping_changes_no_link(
     == (score > full[period] and beats_half(score, full))
 
   beating_half_is_kept(full, found, score, score)
-  beating_half_is_kept(found, found, score, middle)
-  if score > middle { beats_as_many(found, full, score, score) }
 }

@@ -102,22 +102,3 @@ proof fn top_is_enough(middle: Bars, all: [List<Rival>], top: Level, row: Level,
     middle.get(row, column) + 1,
   )
 }
-
-// More than half of two or more periods can't all be one period.
-proof fn another_is_as_high(bars: [Int], score: Int, period: Int) {
-  require not beats_half(score, bars), 0 <= period < bars.size
-  claim bars.size == 1 or any other in 0..bars.size { other != period and score <= bars[other] }
-
-  count_with(bars, period, score - 1, bar => bar < score)
-  count_range(bars.with_item_at(period, score - 1), bar => bar >= score)
-}
-
-proof fn counts_around(bars: [Int], at: Int) {
-  require bars.is_sorted(), 0 <= at < bars.size
-  claim bars.count(bar => bar < bars[at]) <= at < bars.count(bar => bar < bars[at] + 1)
-
-  prove bars == bars[..at] + bars[at..]
-  prove bars[at..].count(bar => bar < bars[at]) == 0
-  prove bars == bars[..at + 1] + bars[at + 1..]
-  prove bars[..at + 1].count(bar => bar < bars[at] + 1) == at + 1
-}
