@@ -51,6 +51,26 @@ test "the search finds what comparing everyone does, when there are many pairs" 
   expect expected.size > 20 and search_all(samples.records_of(rows), 18, criteria) == expected
 }
 
+// A pair's period seldom decides a link, so comparing links alone would miss some wrong ones.
+test "every pair belongs to the plain version's period" (seed: u32, size: u8, a: u8, b: u8) {
+  rows =
+    samples.crowded_shop(seed, size, 12).map(row => Row { ..row, time: row.time * samples.day })
+  rules = Rules {
+    window: (1 + a % 6) * samples.day,
+    min_shared: 2,
+    bestseller_size: 99,
+    min_period_reviews: 1 + b % 30,
+  }
+
+  input = samples.records_of(rows)
+  timeline = Timeline.new(input, 99, min_period_reviews: rules.min_period_reviews)
+  var board = Scoreboard.new(timeline, is_real: true)
+  search(timeline, timeline.real, Criteria { window: rules.window, min_shared: 2 }, edit board)
+  found = board.kept.map(pair => (copy samples.named([pair], input, timeline)[0], Int(pair.period)))
+  expect found.sorted_by(((pair, _)) => (pair.first[..], pair.second[..]))
+    == plain.History.new(rows, 99).scores_with_periods(rules)
+}
+
 test "earlier searches leave nothing behind that changes a later one" {
   timeline = Timeline.new(samples.records_of(samples.crowded_shop(7, 150, 20)), 18)
   index = Index.new(timeline, timeline.real, Criteria { window: 8, min_shared: 3 })

@@ -83,6 +83,8 @@ pub fn search(
 // The best pairs are mostly found at rare codes, so those come first, and raise the bars early. But
 // each scan prefetches for the codes after its own, so they go forward within batches.
 fn search_order(code_count: Size) -> List<Size> {
+  claim every code in 0..code_count { result.has(code) }
+
   List.filled_by(code_count, code => Size(code)).sorted_by(code => -(code / 256))
 }
 
