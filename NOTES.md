@@ -6,16 +6,18 @@ None.
 ## Rules that must always hold
 1. The products that two reviewers are said to share are exactly those that a plain merge finds.
 2. A shuffled history leaves every reviewer and every product with as many reviews as before, in each
-   period, and nobody with two reviews of one product.
+   period and in each of its pools, and nobody with two reviews of one product.
 3. Nobody is put in a group for reviewing bestsellers.
 4. Everyone in a group has direct evidence that links them to several others in that group.
 5. No pair is overlooked: the links are those that comparing everyone with everyone would find,
-   under the same bars.
+   under the same bars, with a catalog or without.
 6. A rating "without the group" is the average of exactly the reviews that others wrote.
-7. The same records and options give the same report, whatever the order of the rows or the number of
-   cores.
+7. The same records, catalog and options give the same report, whatever the order of the rows in
+   either file or the number of cores.
 8. A plain number outside 100,000,000 to 9,999,999,999 never becomes a review's time.
 9. One burst, however strong, can't hide the rings of other periods by outscoring them.
+10. One family never counts as more than one product towards a link.
+11. A catalog never raises a product's points.
 
 ## Other rules
 - A flash sale on a busy day may be reported, since products and times can't tell it from a ring.
@@ -28,7 +30,11 @@ None.
   shown as U+FFFD, except in JSON.
 - One bad row stops the run, and the message gives its line. If the input isn't UTF-8, that's reported
   instead, wherever it is.
-- A header that names one of the four columns twice is refused. Other names may be repeated.
+- A header that names one of the four columns twice is refused, and so is a catalog's that names one
+  of its three twice. Other names may be repeated.
+- A catalog that isn't UTF-8 is refused with the line of its first bad byte, even after a bad row.
+- A category or family of only spaces is blank. Other names in a catalog are compared exactly, and a
+  family has nothing to do with a category of the same name.
 - A date with no time means midnight UTC.
 - Fractions of a second are dropped, in timestamps and in `--window`. A plain number of seconds has
   to be whole.
@@ -36,6 +42,10 @@ None.
 - "At most as busy" goes by levels of 1 review, 2 to 3, 4 to 7 and so on, not counting bestsellers.
 - A period has at least 500 reviews, unless there are fewer in all, and each but the last
   lasts at least 24 hours. Reviews of bestsellers aren't counted or moved.
+- The "smallest category" is the one with the fewest reviews in that period, of those that are pools.
+- A product that nearly everyone reviewed has a rarity of 0, even if `--bestseller` is higher. Its
+  reviews aren't in any period or pool, but their authors count among its category's reviewers.
+- A product that's worth no points without the catalog, such as a bestseller, is never "lowered".
 - A pair that only ties with a bar doesn't beat it.
 - Two rings with a link between their members are reported as one group.
 - Groups are listed by the total score of their links, highest first.
