@@ -6,6 +6,7 @@ import cores
 import io
 import json
 import system
+import ./catalog { Catalog }
 import ./groups
 import ./input
 import ./links
@@ -21,6 +22,7 @@ import ./weights
 // Finds groups of reviewers whose overlap is too great for a shopping rush to explain.
 data Options {
   file: cli.FileOrDash,  // CSV with the columns reviewer, product, time and rating, or - for stdin
+  catalog: cli.File?,  // CSV with the columns product, category and, optionally, family
   window: WindowOption = 72h,  // reviews this far apart aren't evidence
   // a product with N reviews isn't evidence (default: 3 * sqrt(reviewers))
   bestseller: BestsellerSize?,
@@ -52,6 +54,11 @@ fn Options.settings(self, reviewer_count: Size) -> report.Settings {
 // The ways that a run can fail. Each one holds the message for the user.
 type Failure = bad_input(Text) | read_failed(Text) | write_failed(Text)
 
+fn read_catalog(file: cli.File) -> Catalog {
+  bytes = io.reader(file.path()).read_all() catch e { fail Failure.read_failed("{e}") }
+  catalog.parse(bytes) catch e { fail Failure.bad_input("catalog line {e.line}: {e.reason}") }
+}
+
 fn read_records(file: cli.FileOrDash, workers: Size) -> records.Records {
   hasher = Hasher.new(Random.bytes(8).load_le64(0))
   intakes = input.read(file.path(), hasher, workers) catch failure {
@@ -70,8 +77,9 @@ const max_workers = 10
 
 fn run(options: Options) {
   workers = min(cores.count(), max_workers)
+  listed: Catalog? = if options.catalog is some(file) { read_catalog(file) } else { none }
   all = read_records(options.file, workers)
-  findings = report.build(all, options.settings(all.reviewer_count), workers)
+  findings = report.build(all, options.settings(all.reviewer_count), listed, workers)
   output = if options.json { json.encode(findings) + "\n" } else { render.text(findings) }
   io.with_stdout(printer => printer(output)) catch e {
     fail Failure.write_failed("the output is incomplete: {e.text()}")

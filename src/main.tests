@@ -294,3 +294,49 @@ test "with bursts in two periods of three, the weaker one sets the bar" with sce
       """
   })
 }
+
+fn run_with_catalog(listings: Str, input: Str, options: Str = "") -> CommandResult {
+  write_file("catalog.csv", listings)
+  run_command("{options} --catalog catalog.csv -", input: input)
+}
+
+test "the report counts the listed products that were reviewed" with scenarios {
+  with_tool(() => {
+    listings = "product,category\nmug,\nunsold,toys\nmug,\n"
+    input = "{one_review}ann,pen,2026-11-11,5\n"
+    expect run_with_catalog(listings, input).stdout.contains("The catalog has 1 of the products.")
+    expect run_with_catalog("product,category\n", input, "--json").stdout
+      .contains(`"bestseller_count":0,"catalog_count":0,"link_count":0`)
+    expect run_command("--json one.csv").stdout.contains(`"bestseller_count":0,"link_count":0`)
+  })
+}
+
+test "a bad catalog exits with 1, before the reviews are read" with scenarios {
+  with_tool(() => {
+    reason = "the product is already listed with another category or family"
+    expect run_with_catalog("product,category,family\np1,toys,\np2,toys,\np1,garden,\n", one_review)
+      == CommandResult { exit_code: 1, stderr: "ringfinder: catalog line 4: {reason}\n" }
+
+    no_category = CommandResult {
+      exit_code: 1,
+      stderr: "ringfinder: catalog line 1: the header has no column named category\n",
+    }
+
+    expect run_with_catalog("product,family\np1,kit\n", "{one_review}ann,p1,1794355200,9\n")
+      == no_category
+    expect run_command("--catalog catalog.csv missing.csv") == no_category
+  })
+}
+
+test "a catalog that's missing, or is standard input, exits with 2" with scenarios {
+  with_tool(() => {
+    expect run_command("--catalog missing.csv -", input: one_review) == CommandResult {
+      exit_code: 2,
+      stderr: "ringfinder: \"missing.csv\": no such file or folder\n",
+    }
+
+    refused =
+      run_command("{each("--catalog -", "--catalog=-")} one.csv", input: "product,category\n")
+    expect refused.exit_code == 2 and refused.stdout == "" and refused.stderr.contains("--catalog")
+  })
+}

@@ -21,6 +21,10 @@ fn summary(findings: Report) -> Text {
 
   out.add("Set aside {counted(findings.bestseller_count, "bestseller")}")
   out.add(" ({settings.bestseller_size.with_commas()} or more reviews).\n")
+  if findings.catalog_count is some(count) {
+    out.add("The catalog has {count.with_commas()} of the products.\n")
+  }
+
   out.add("{counted(findings.link_count, "pair")} overlapped more than comparable pairs did")
   out.add(" in {counted(settings.shuffles, "shuffle")}.\n")
   if findings.groups.is_empty() {

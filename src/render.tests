@@ -37,6 +37,7 @@ fn report_with(reviewer: Text, product: Text) -> Report {
     reviewer_count: 1000,
     product_count: 300,
     bestseller_count: 2,
+    catalog_count: none,
     link_count: 4,
     groups: [Finding { link_count: 3, members: [member], products: [impact, solo] }],
   }
@@ -61,6 +62,11 @@ test "a report is laid out in full" {
         pen (2h apart), mug (10m apart), and 1 more worth no points
 
     """
+}
+
+test "the catalog's count follows the bestsellers'" {
+  expect text(Report { ..report_with("ann", "mug"), catalog_count: 1234 })
+    .contains(" or more reviews).\nThe catalog has 1,234 of the products.\n4 pairs")
 }
 
 test "a name can't add a line or an escape sequence" {

@@ -1,5 +1,6 @@
 // Runs the whole search, and gathers what a person needs in order to judge each group.
 import json { Json }
+import ./catalog { Catalog }
 import ./evidence { Backed, Scale }
 import ./groups { MinLinks }
 import ./intersect { Match }
@@ -27,7 +28,8 @@ pub data Report {
   reviewer_count: Int,
   product_count: Int,
   bestseller_count: Int,
-  link_count: Int,  // This includes links that aren't in any group.
+  catalog_count: Int?,  // With a catalog, this is how many of the products it lists.
+  link_count: Int,      // This includes links that aren't in any group.
   groups: List<Finding>,
 }
 
@@ -58,7 +60,12 @@ pub Report is Json
 pub Rating is Json { writes_null = true }
 
 // At most `workers` histories are searched at once.
-pub fn build(input: Records, settings: Settings, workers: Size = 2) -> Report {
+pub fn build(
+  input: Records,
+  settings: Settings,
+  catalog: Catalog? = none,
+  workers: Size = 2,
+) -> Report {
   timeline = Timeline.new(input, settings.bestseller_size)
   criteria = Criteria { window: settings.window_seconds, min_shared: settings.min_shared }
   linked = links.find(input, timeline, criteria, settings.shuffles, settings.seed, workers)
@@ -79,6 +86,11 @@ pub fn build(input: Records, settings: Settings, workers: Size = 2) -> Report {
     reviewer_count: input.reviewer_count,
     product_count: input.products.count(),
     bestseller_count: input.tallies.count(tally => tally.reviews >= settings.bestseller_size),
+    catalog_count: catalog.map(listed => {
+      List
+        .filled_by(input.products.count(), i => listed.get(input.products.get(i)) is not none)
+        .count(it => it)
+    }),
     link_count: linked.all.size,
     groups: List.filled_by(found.size, number => sources.finding(u32(number))),
   }

@@ -15,50 +15,71 @@ pub data Columns { reviewer: Size, product: Size, time: Size, rating: Size, coun
 
 // `text` starts with a header. This adds the names to `cells`, and the rows' spans refer to that.
 pub fn read_any(text: Str, edit cells: List<u8>, edit rows: List<Row>) -> Columns {
-  {
-    // A named reader would refuse a repeated name, even among the columns that we ignore.
-    var reader = csv.reader(text, ',')
-    _ = reader.next()
-    columns = find_columns(reader.row, reader.line)
-    reader.max_cells = columns.count
-    while reader.next() {
-      row = reader.row
-      line = reader.line
-      if row.size < columns.count { fail csv.ParseError { line, kind: :wrong_cell_count } }
-      reviewer = add_name(edit cells, row[columns.reviewer], "reviewer", line)
-      product = add_name(edit cells, row[columns.product], "product", line)
-      seconds = parse_time(row[columns.time]) else fail BadInput { line, reason: time_rule }
-      stars = parse_stars(row[columns.rating]) else fail BadInput { line, reason: rating_rule }
-      rows.push(Row { reviewer, product, stamp: records.stamp(seconds, stars) })
-    }
-
-    columns
-  } catch csv.ParseError(e) {
-    kind = if e.kind == :too_many_cells { csv.ErrorKind.wrong_cell_count } else { e.kind }
-    fail BadInput { line: e.line, reason: "{kind.message()}" }
+  var reader = csv.reader(text, ',')
+  header = read_header(edit reader)
+  columns = find_columns(header)
+  while read_row(edit reader, header) {
+    row = reader.row
+    line = reader.line
+    reviewer = add_name(edit cells, row[columns.reviewer], "reviewer", line)
+    product = add_name(edit cells, row[columns.product], "product", line)
+    seconds = parse_time(row[columns.time]) else fail BadInput { line, reason: time_rule }
+    stars = parse_stars(row[columns.rating]) else fail BadInput { line, reason: rating_rule }
+    rows.push(Row { reviewer, product, stamp: records.stamp(seconds, stars) })
   }
+
+  columns
 }
 
 const time_rule = "the time must be like 2026-11-11T08:30:00Z, 2026-11-11 or 1794385800"
 const rating_rule = "the rating must be a whole number from 1 to 5"
 
-fn find_columns(names: [Text], line: Size) -> Columns {
+fn find_columns(header: Header) -> Columns {
   Columns {
-    reviewer: find_column(names, "reviewer", line),
-    product: find_column(names, "product", line),
-    time: find_column(names, "time", line),
-    rating: find_column(names, "rating", line),
-    count: names.size,
+    reviewer: header.column("reviewer"),
+    product: header.column("product"),
+    time: header.column("time"),
+    rating: header.column("rating"),
+    count: header.names.size,
   }
 }
 
-fn find_column(names: [Text], wanted: Str, line: Size) -> Size {
-  if names.count(name => name == wanted) > 1 {
-    fail BadInput { line, reason: "the header has two columns named {wanted}" }
+// The first row of the reviews, or of a catalog.
+pub type Header { names: List<Text>, line: Size }
+
+// A named reader would refuse a repeated name, even among the columns that we ignore.
+pub fn read_header(edit reader: csv.Reader) -> Header {
+  _ = reader.next() catch e { fail bad_csv(e) }
+  reader.max_cells = reader.row.size
+  Header { names: reader.row, line: reader.line }
+}
+
+// Moves on to the next row, which has a cell for each column, or returns false if there's none.
+pub fn read_row(edit reader: csv.Reader, header: Header) -> Bool {
+  has_row = reader.next() catch e { fail bad_csv(e) }
+  if has_row and reader.row.size < header.names.size {
+    fail bad_csv(csv.ParseError { line: reader.line, kind: :wrong_cell_count })
   }
 
-  names.find_where(name => name == wanted)
-    else fail BadInput { line, reason: "the header has no column named {wanted}" }
+  has_row
+}
+
+fn bad_csv(e: csv.ParseError) -> BadInput {
+  kind = if e.kind == :too_many_cells { csv.ErrorKind.wrong_cell_count } else { e.kind }
+  BadInput { line: e.line, reason: "{kind.message()}" }
+}
+
+pub fn Header.column(self, wanted: Str) -> Size {
+  @optional_column(wanted)
+    else fail BadInput { line: @line, reason: "the header has no column named {wanted}" }
+}
+
+pub fn Header.optional_column(self, wanted: Str) -> Size? {
+  if @names.count(name => name == wanted) > 1 {
+    fail BadInput { line: @line, reason: "the header has two columns named {wanted}" }
+  }
+
+  @names.find_where(name => name == wanted)
 }
 
 // A line that names just these columns, to put before a later piece of the input.

@@ -25,6 +25,11 @@ expect_text out 'Found no groups.'
 expect_exit 2 "$PROGRAM" missing
 expect_text err 'no such file or folder'
 
+printf 'product,category\nmug,kitchen\n' > catalog
+expect_exit 0 "$PROGRAM" --catalog catalog in
+expect_text out 'The catalog has 1 of the products.'
+expect_exit 2 "$PROGRAM" --catalog . in
+
 if [ -w /dev/full ]; then
   expect_exit 3 sh -c '"$PROGRAM" in > /dev/full'
   expect_text err 'the output is incomplete'
