@@ -37,7 +37,7 @@ data Options {
 type WindowOption = Duration where it >= 1s, "must be at least 1s"
 type BestsellerSize = Int where it >= 1
 
-Options is cli.Cli { file as "FILE" }
+Options is cli.Cli { file as "FILE", catalog as "--catalog FILE" }
 
 fn Options.settings(self, reviewer_count: Size) -> report.Settings {
   report.Settings {

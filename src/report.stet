@@ -8,6 +8,7 @@ import ./links { Link, ShuffleCount }
 import ./pairs { Criteria, MinShared }
 import ./ratings { Average, Tally }
 import ./records { Records, Review, UnixTime }
+import ./taxonomy { Taxonomy }
 import ./timeline { Timeline }
 import ./weights { Window }
 
@@ -66,6 +67,7 @@ pub fn build(
   catalog: Catalog? = none,
   workers: Size = 2,
 ) -> Report {
+  taxonomy = catalog.map(listed => Taxonomy.new(listed, input, settings.bestseller_size))
   timeline = Timeline.new(input, settings.bestseller_size)
   criteria = Criteria { window: settings.window_seconds, min_shared: settings.min_shared }
   linked = links.find(input, timeline, criteria, settings.shuffles, settings.seed, workers)
@@ -86,11 +88,7 @@ pub fn build(
     reviewer_count: input.reviewer_count,
     product_count: input.products.count(),
     bestseller_count: input.tallies.count(tally => tally.reviews >= settings.bestseller_size),
-    catalog_count: catalog.map(listed => {
-      List
-        .filled_by(input.products.count(), i => listed.get(input.products.get(i)) is not none)
-        .count(it => it)
-    }),
+    catalog_count: taxonomy?.listed_count,
     link_count: linked.all.size,
     groups: List.filled_by(found.size, number => sources.finding(u32(number))),
   }
