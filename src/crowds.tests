@@ -60,15 +60,21 @@ test "every pair belongs to the plain version's period" (seed: u32, size: u8, a:
     min_shared: 2,
     bestseller_size: 99,
     min_period_reviews: 1 + b % 30,
+    catalog: each([], samples.random_catalog(seed, rows)),
   }
 
   input = samples.records_of(rows)
-  timeline = Timeline.new(input, 99, min_period_reviews: rules.min_period_reviews)
+  timeline = Timeline.new(
+    input,
+    99,
+    min_period_reviews: rules.min_period_reviews,
+    catalog: samples.catalog_of(rules.catalog),
+  )
   var board = Scoreboard.new(timeline, is_real: true)
   search(timeline, timeline.real, Criteria { window: rules.window, min_shared: 2 }, edit board)
   found = board.kept.map(pair => (copy samples.named([pair], input, timeline)[0], Int(pair.period)))
   expect found.sorted_by(((pair, _)) => (pair.first[..], pair.second[..]))
-    == plain.History.new(rows, 99).scores_with_periods(rules)
+    == plain.History.new(rows, 99, rules.catalog).scores_with_periods(rules)
 }
 
 test "earlier searches leave nothing behind that changes a later one" {

@@ -3,7 +3,9 @@ import ./groups { Group }
 import ./intersect { Match, is_rising }
 import ./links { Link }
 import ./pairs { Criteria }
+import ./points { Share, Worth }
 import ./records { Records, Review }
+import ./taxonomy { Taxonomy }
 import ./weights { Rarity, Window }
 
 part proofs/evidence
@@ -20,7 +22,13 @@ fn History.new(take reviews: List<Review>) -> History {
 }
 
 // What a shared product's worth depends on.
-pub data Scale { input: read Records, bestseller_size: Int, rarities: [Rarity], criteria: Criteria }
+pub data Scale {
+  input: read Records,
+  bestseller_size: Int,
+  rarities: [Rarity],
+  criteria: Criteria,
+  taxonomy: read Taxonomy? = none,
+}
 
 // Two reviews are of one product, which isn't a bestseller, and are close enough to earn a point.
 pub spec fn Scale.is_evidence(self, own: Review, other: Review) -> Bool {
@@ -104,17 +112,22 @@ fn Scale.score(self, own: History, other: History, edit matches: List<Match>) ->
   claim if result is not none { @have_enough_evidence(own, other) }
 
   intersect.find_shared(own.products, other.products, edit matches)
-  var total = 0, counted = 0
-  for i, both in matches {
-    invariant counted <= matches[..i].count(done => has_evidence(self, own, other, done.left))
-
-    (review, theirs) = (own.reviews[both.left], other.reviews[both.right])
-    points =
-      weights.weight(@rarities[review.product], (review.time - theirs.time).abs(), @criteria.window)
-    total += points
-    counted += Int(points > 0)
-  }
-
+  worths = @worths(own, other, matches)
   proof matches_are_different_reviews(self, own, other, matches)
-  if counted >= @criteria.min_shared { total } else { none }
+  if worths.count(worth => worth.points > 0) < @criteria.min_shared { return none }
+  worths.sum(worth => worth.points)
+}
+
+// What each of the products that two members share is worth.
+pub fn Scale.worths(self, own: History, other: History, matches: [Match]) -> List<Worth> {
+  shares = matches.map(both => {
+    (review, theirs) = (own.reviews[both.left], other.reviews[both.right])
+    Share {
+      rarity: @rarities[review.product],
+      gap: (review.time - theirs.time).abs(),
+      kind: taxonomy.kind_of(@taxonomy, review.product),
+    }
+  })
+
+  points.worths(shares, @criteria.window)
 }

@@ -76,7 +76,12 @@ test "a burst of any strength doesn't hide the ring of another period" (seed: u3
 }
 
 fn timeline_of(input: Records, rules: Rules) -> Timeline {
-  Timeline.new(input, rules.bestseller_size, min_period_reviews: rules.min_period_reviews)
+  Timeline.new(
+    input,
+    rules.bestseller_size,
+    min_period_reviews: rules.min_period_reviews,
+    catalog: samples.catalog_of(rules.catalog),
+  )
 }
 
 fn expect_plain_links(
@@ -114,6 +119,27 @@ test "a shop with many periods has the plain version's links, by either search" 
     min_shared: 2 + seed % 2,
     bestseller_size: 99,
     min_period_reviews: 1 + c % 40,
+  }
+
+  limits = Limits { max_count: u16(most % 48), first_shortlist_size: 1, max_shortlist_size: 16 }
+  _ = expect_plain_links(rows, rules, 1 + seed % 3, seed, limits)
+}
+
+test "a shop with a catalog has the plain version's links, by either search" (
+  seed: u32,
+  size: u8,
+  settings: (u8, u8, u8),
+  most: u8,
+) {
+  (a, b, c) = settings
+  rows = samples.crowded_shop(seed, 100 + Int(size), 1 + a % 6)
+    .map(row => Row { ..row, time: row.time * day })
+  rules = Rules {
+    window: (1 + b % 6) * day,
+    min_shared: 2 + seed % 2,
+    bestseller_size: 10 + seed % 16,
+    min_period_reviews: 1 + c % 80,
+    catalog: samples.random_catalog(seed, rows),
   }
 
   limits = Limits { max_count: u16(most % 48), first_shortlist_size: 1, max_shortlist_size: 16 }

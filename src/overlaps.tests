@@ -24,12 +24,17 @@ fn all_bars_of(board: Scoreboard) -> List<Int> {
 
 // About one in `sample` of the pairs sets the bars. Returns how many pairs beat those.
 fn expect_plain_pairs(rows: [Row], rules: Rules, max_codes: Code, sample: Int) -> Size {
-  plain_history = plain.History.new(rows, rules.bestseller_size)
+  plain_history = plain.History.new(rows, rules.bestseller_size, rules.catalog)
   var counts = Map<Text, Int>(), rng = random.new(sample)
   for row in plain_history.reviews { counts.increment(row.reviewer) }
 
   input = samples.records_of(rows)
-  timeline = Timeline.new(input, rules.bestseller_size, max_codes)
+  timeline = Timeline.new(
+    input,
+    rules.bestseller_size,
+    max_codes,
+    catalog: samples.catalog_of(rules.catalog),
+  )
   all = plain_history.scores(rules)
   var some_bars = Scoreboard.new(timeline, is_real: false), all_bars = copy some_bars
   for scored in all {
@@ -66,7 +71,8 @@ test "the search finds every pair that beats its bar" (
     samples.lopsided_shop(seed, 2 * Int(size), 20)
   }
 
-  _ = expect_plain_pairs(rows, rules, 1 + u16(codes), 1 + Int(sample))
+  catalog = each([], samples.random_catalog(seed, rows))
+  _ = expect_plain_pairs(rows, Rules { ..rules, catalog }, 1 + u16(codes), 1 + Int(sample))
 }
 
 test "the search finds them when a product's reviewers fill several blocks" {
@@ -97,10 +103,11 @@ test "the search gives up if reviews are too spread out for it" {
 test "a pair is found if it beats its bar by one point" (seed: u32, size: u8, extra: u8) {
   rows = samples.crowded_shop(seed, size, 1)
   rules = Rules { window: 1, min_shared: 2 + extra % 3, bestseller_size: 99 }
-  plain_history = plain.History.new(rows, rules.bestseller_size)
+  catalog = each([], samples.random_catalog(seed, rows))
+  plain_history = plain.History.new(rows, rules.bestseller_size, catalog)
   var rng = random.new(seed)
   input = samples.records_of(rows)
-  timeline = Timeline.new(input, rules.bestseller_size)
+  timeline = Timeline.new(input, rules.bestseller_size, catalog: samples.catalog_of(catalog))
   criteria = Criteria { window: 1, min_shared: rules.min_shared }
   all = plain_history.scores(rules)
   for chosen in rng.sample(all, min(all.size, 4)) {

@@ -6,7 +6,9 @@
 import ./intersect { Match, is_rising }
 import ./period_bars { PeriodBars }
 import ./periods { Earning }
+import ./points { Share }
 import ./slots { Owner }
+import ./taxonomy
 import ./timeline { Timeline }
 import ./weights { Window }
 
@@ -108,8 +110,39 @@ pub inline fn ReviewLists.score(
   }
 
   if counted < criteria.min_shared or score <= middle { return }
+
+  // A catalog never raises a product's points, so it only matters to the pairs that are left.
+  if timeline.taxonomy is not none {
+    earned = @earned(busier, quieter, timeline, criteria, matches)
+    score = earned.sum()
+    if earned.count(n => n > 0) < criteria.min_shared or score <= middle { return }
+  }
+
   period = @period_of(busier, quieter, timeline, criteria, matches)
   board.add(Pair { busier: owners[busier], quieter: owners[quieter], score, period })
+}
+
+// What each of the shared products is worth, after any catalog has lowered it.
+fn ReviewLists.earned(
+  self,
+  busier: Size,
+  quieter: Size,
+  timeline: Timeline,
+  criteria: Criteria,
+  matches: [Match],
+) -> List<Int> {
+  (left, right) = (@reviews[@starts[quieter]..], @reviews[@starts[busier]..])
+  shares = matches.map(shared => {
+    product = @products[@starts[quieter] + shared.left]
+    gap = (timeline.times.of(left[shared.left]) - timeline.times.of(right[shared.right])).abs()
+    Share {
+      rarity: timeline.rarities[product],
+      gap,
+      kind: taxonomy.kind_of(timeline.taxonomy, product),
+    }
+  })
+
+  points.worths(shares, criteria.window).map(worth => worth.points)
 }
 
 // A product's points count in the period of the later of its two reviews.
@@ -132,15 +165,10 @@ fn ReviewLists.period_of(
   period = timeline.period_of(first)
   if last < timeline.period_ends[period] { return period }
 
-  periods.home_of(matches.map(shared => {
-    (a, b) = (left[shared.left], right[shared.right])
-    (earlier, later) = (min(a, b), max(a, b))
-    rarity = timeline.rarities[@products[@starts[quieter] + shared.left]]
-    gap = timeline.times.of(later) - timeline.times.of(earlier)
-    Earning {
-      period: timeline.period_of(later),
-      points: weights.weight(rarity, gap, criteria.window),
-    }
+  earned = @earned(busier, quieter, timeline, criteria, matches)
+  periods.home_of(List.filled_by(matches.size, i => Earning {
+    period: timeline.period_of(max(left[matches[i].left], right[matches[i].right])),
+    points: earned[i],
   }))
 }
 

@@ -4,12 +4,18 @@ import csv
 import random
 import time
 import ./rows { BadInput }
-import ./samples { Row, day }
+import ./samples { Listed, Row, day }
 
 // The names are in order.
 pub data Scored { first: Text, second: Text, score: Int }
 
-pub data Rules { window: Int, min_shared: Int, bestseller_size: Int, min_period_reviews: Int = 500 }
+pub data Rules {
+  window: Int,
+  min_shared: Int,
+  bestseller_size: Int,
+  min_period_reviews: Int = 500,
+  catalog: List<Listed> = [],
+}
 
 // Reads the whole text with the library. Unlike the program, it refuses any repeated column name.
 pub fn parse(text: Str) -> List<Row> {
@@ -69,25 +75,82 @@ pub fn latest(rows: [Row]) -> List<Row> {
   kept.values().sorted_by(row => (row.time, row.product[..], row.reviewer[..]))
 }
 
-// The reviews that can be evidence, in the same order, and the rarity of each one's product.
-pub data History { reviews: List<Row>, rarities: List<Int> }
+// The reviews that can be evidence, in the same order, and what's known of every product.
+pub data History { reviews: List<Row>, products: Map<Text, Product> }
 
-pub fn History.new(rows: [Row], bestseller_size: Int) -> History {
+// A category or family of "" is none.
+pub data Product { rarity: Int, category: Text, family: Text, rarity_in_category: Int }
+
+fn rarity_of(size: Int, among: Int) -> Int {
+  bits = (F64(among).ln() - F64(size).ln()) / F64(2).ln()
+  (100.0 * bits).round().to_int() else panic("that's a small number")
+}
+
+pub fn History.new(rows: [Row], bestseller_size: Int, catalog: [Listed] = []) -> History {
   all = latest(rows)
   everyone = Set.of(all.map(row => row.reviewer)).size
-  var sizes = Map<Text, Int>(), history = History { reviews: [], rarities: [] }
-  for row in all { sizes.increment(row.product) }
-  for row in all {
-    size = sizes.get(row.product) else panic("it was counted")
-    bits = (F64(everyone).ln() - F64(size).ln()) / F64(2).ln()
-    rarity = (100.0 * bits).round().to_int() else panic("that's a small number")
-    if size < bestseller_size and rarity > 0 {
-      history.reviews.push(row)
-      history.rarities.push(rarity)
+  listings = Map.of(catalog, listed => (listed.product, listed))
+  by_product = all.group_by(row => copy row.product)
+  var buyers = Map<Text, Set<Text>>(), products = Map<Text, Product>()
+  for product, reviews in by_product {
+    listed = listings.get(product) else continue
+    if reviews.size < bestseller_size {
+      buyers.get_or_insert(listed.category, Set()).extend(reviews.map(row => row.reviewer))
     }
   }
 
-  history
+  for product, reviews in by_product {
+    category = listings.get(product)?.category else ""
+    is_bestseller = reviews.size >= bestseller_size
+    among = buyers.get(category)?.size else everyone
+    products[product] = Product {
+      rarity: if is_bestseller { 0 } else { rarity_of(reviews.size, everyone) },
+      category,
+      family: listings.get(product)?.family else "",
+      rarity_in_category: if is_bestseller or category == "" {
+        0
+      } else {
+        rarity_of(reviews.size, among)
+      },
+    }
+  }
+
+  History { reviews: all.filter(row => products.get(row.product)?.rarity != 0), products }
+}
+
+pub fn History.product(self, name: Str) -> read Product {
+  @products.get(name) else panic("that's a product")
+}
+
+// A shared product, and what it's worth. `rule` is the one that set its points, if any did.
+pub data Earned { product: Text, gap: Int, full_points: Int, points: Int, rule: Text }
+
+// `gaps` has the time between a pair's two reviews of each product that they share.
+pub fn History.earned(self, gaps: [(Text, Int)], window: Int) -> List<Earned> {
+  var all = gaps.map(((product, gap)) => {
+    points = max(@product(product).rarity * (window - gap) / window, 0)
+    Earned { product, gap, full_points: points, points, rule: "" }
+  })
+
+  all.sort_by(earned => (-earned.points, earned.product[..]))
+  var families = List<Text>(), categories = List<Text>()
+  for edit earned in all {
+    product = @product(earned.product)
+    if product.family != "" and families.has(product.family) {
+      (earned.points, earned.rule) = (0, "family")
+      continue
+    }
+
+    if product.category != "" and categories.has(product.category) {
+      earned.points = max(product.rarity_in_category * (window - earned.gap) / window, 0)
+      earned.rule = "category"
+    }
+
+    families.push(product.family)
+    categories.push(product.category)
+  }
+
+  all
 }
 
 // For each review, this has the number of its period.
@@ -129,7 +192,7 @@ pub fn History.shuffled(self, min_period_reviews: Int, edit rng: random.Rng) -> 
     rows[j].reviewer = a
   }
 
-  History { reviews: rows, rarities: @rarities }
+  History { reviews: rows, products: @products }
 }
 
 pub fn History.scores(self, rules: Rules) -> List<Scored> {
@@ -140,24 +203,25 @@ pub fn History.scores(self, rules: Rules) -> List<Scored> {
 // to.
 pub fn History.scores_with_periods(self, rules: Rules) -> List<(Scored, Int)> {
   periods = @periods(rules.min_period_reviews)
-  var points = Map<(Text, Text), List<(Int, Int)>>()
+  var shared = Map<(Text, Text), List<(Size, Int)>>()
   for _, places in List.filled_by(@reviews.size, i => i).group_by(i => copy @reviews[i].product) {
     for i in places {
       for j in places {
         if @reviews[i].reviewer >= @reviews[j].reviewer { continue }
         gap = (@reviews[i].time - @reviews[j].time).abs()
-        weight = @rarities[i] * (rules.window - gap) / rules.window
-        if weight > 0 {
-          later = if @reviews[i].time > @reviews[j].time { i } else { j }
-          names = (@reviews[i].reviewer, @reviews[j].reviewer)
-          points.get_or_insert(names, []).push((periods[later], weight))
-        }
+        later = if @reviews[i].time > @reviews[j].time { i } else { j }
+        shared.get_or_insert((@reviews[i].reviewer, @reviews[j].reviewer), []).push((later, gap))
       }
     }
   }
 
   var scored = List<(Scored, Int)>()
-  for (first, second), earned in points {
+  for (first, second), both in shared {
+    if both.size < rules.min_shared { continue }
+    period_of = Map.of(both, ((later, _)) => (@reviews[later].product, periods[later]))
+    earned = @earned(both.map(((later, gap)) => (@reviews[later].product, gap)), rules.window)
+      .filter(one => one.points > 0)
+      .map(one => (period_of.get(one.product) else panic("it's shared"), one.points))
     if earned.size < rules.min_shared { continue }
     (period, _) = earned.min_by(((own, _)) => {
       (-earned.sum(((other, weight)) => if other == own { weight } else { 0 }), own)
@@ -172,7 +236,7 @@ pub fn History.scores_with_periods(self, rules: Rules) -> List<(Scored, Int)> {
 // Returns each pair that beats the bar of its own period and those of at least half of all the
 // periods, with the highest score that wouldn't have.
 pub fn links(rows: [Row], rules: Rules, shuffles: Int, seed: Int) -> List<(Scored, Int)> {
-  real = History.new(rows, rules.bestseller_size)
+  real = History.new(rows, rules.bestseller_size, rules.catalog)
   period_count = 1 + (real.periods(rules.min_period_reviews).last() else 0)
   var counts = Map<Text, Int>(), best = Map<(Int, (Int, Int)), Int>()
   for row in real.reviews { counts.increment(row.reviewer) }

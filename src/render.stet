@@ -93,7 +93,8 @@ fn add_link(edit out: Text, link: Evidence) {
 }
 
 fn shared_product(shared: Shared) -> Text {
-  "{safe(shared.product)} ({span(shared.gap_seconds)} apart)"
+  note = if shared.also_in is some(category) { ", also in {safe(category)}" } else { "" }
+  "{safe(shared.product)} ({span(shared.gap_seconds)} apart{note})"
 }
 
 // Rounds down, to a unit that leaves at least two of it.

@@ -6,9 +6,9 @@ import ./groups { MinLinks }
 import ./intersect { Match }
 import ./links { Link, ShuffleCount }
 import ./pairs { Criteria, MinShared }
+import ./points { Cause }
 import ./ratings { Average, Tally }
 import ./records { Records, Review, UnixTime }
-import ./taxonomy { Taxonomy }
 import ./timeline { Timeline }
 import ./weights { Window }
 
@@ -42,7 +42,13 @@ pub data Member { reviewer: Text, review_count: Int, link_count: Int, links: Lis
 // `shared` has every product that both reviewed, even those that are worth no points.
 pub data Evidence { partner: Text, score: Int, bar: Int, shared: List<Shared> }
 
-pub data Shared { product: Text, gap_seconds: Int, points: Int }
+pub data Shared {
+  product: Text,
+  gap_seconds: Int,
+  points: Int,
+  lowered_by: Cause? = none,
+  also_in: Text? = none,  // the category, if that lowered it
+}
 
 pub data Impact {
   product: Text,
@@ -58,6 +64,7 @@ pub data Impact {
 pub data Rating { review_count: Int, average: Average? }
 
 pub Report is Json
+pub Shared is Json { skip also_in }
 pub Rating is Json { writes_null = true }
 
 // At most `workers` histories are searched at once.
@@ -67,8 +74,7 @@ pub fn build(
   catalog: Catalog? = none,
   workers: Size = 2,
 ) -> Report {
-  taxonomy = catalog.map(listed => Taxonomy.new(listed, input, settings.bestseller_size))
-  timeline = Timeline.new(input, settings.bestseller_size)
+  timeline = Timeline.new(input, settings.bestseller_size, catalog: catalog)
   criteria = Criteria { window: settings.window_seconds, min_shared: settings.min_shared }
   linked = links.find(input, timeline, criteria, settings.shuffles, settings.seed, workers)
   found = groups.find(linked.all, linked.reviewers.size, settings.min_links)
@@ -77,6 +83,7 @@ pub fn build(
     bestseller_size: settings.bestseller_size,
     rarities: timeline.rarities,
     criteria,
+    taxonomy: timeline.taxonomy,
   }
 
   sources = Sources.new(Backed.checked(scale, linked.reviewers, found), settings)
@@ -88,7 +95,7 @@ pub fn build(
     reviewer_count: input.reviewer_count,
     product_count: input.products.count(),
     bestseller_count: input.tallies.count(tally => tally.reviews >= settings.bestseller_size),
-    catalog_count: taxonomy?.listed_count,
+    catalog_count: timeline.taxonomy?.listed_count,
     link_count: linked.all.size,
     groups: List.filled_by(found.size, number => sources.finding(u32(number))),
   }
@@ -135,6 +142,11 @@ fn Sources.is_bestseller(self, product: Size) -> Bool {
   @input().tallies[product].reviews >= @settings.bestseller_size
 }
 
+fn Sources.category_of(self, product: Size) -> Text? {
+  taxonomy = try @backed.scale.taxonomy
+  taxonomy.category_names[try taxonomy.kinds[product].category]
+}
+
 fn Sources.finding(self, number: u32) -> Finding {
   group = @backed.groups[number]
   var links_of = Map<u32, List<Link>>()
@@ -175,11 +187,16 @@ fn Sources.evidence(self, member: u32, link: Link) -> Evidence {
   var matches = List<Match>()
   intersect.find_shared(own.products, other.products, edit matches)
 
-  shared = matches.map(both => {
-    product = own.products[both.left]
-    gap_seconds = (own.reviews[both.left].time - other.reviews[both.right].time).abs()
-    points = weights.weight(@backed.scale.rarities[product], gap_seconds, @settings.window_seconds)
-    Shared { product: @input().products.get(product), gap_seconds, points }
+  worths = @backed.scale.worths(own, other, matches)
+  shared = List.filled_by(matches.size, i => {
+    (review, theirs) = (own.reviews[matches[i].left], other.reviews[matches[i].right])
+    Shared {
+      product: @input().products.get(review.product),
+      gap_seconds: (review.time - theirs.time).abs(),
+      points: worths[i].points,
+      lowered_by: worths[i].lowered_by,
+      also_in: if worths[i].lowered_by == :category { @category_of(review.product) } else { none },
+    }
   })
 
   Evidence { partner: @name_of(partner), score: link.score, bar: link.bar, shared }

@@ -1,6 +1,7 @@
 // Made-up records for the tests of several modules.
 import random
 import time
+import ./catalog { Catalog }
 import ./names { Hasher }
 import ./pairs { Pair }
 import ./plain { Scored }
@@ -43,6 +44,34 @@ pub fn parse(
 
 pub fn records_of(rows: [Row]) -> Records {
   parse(csv_of(rows)) catch _ { panic("a sample is valid") }
+}
+
+// A row of a catalog.
+pub data Listed { product: Text, category: Text = "", family: Text = "" }
+
+pub fn catalog_csv(listings: [Listed]) -> Text {
+  "product,category,family\n"
+    + listings.map(row => "{row.product},{row.category},{row.family}\n").join("")
+}
+
+// It's none if there are no listings.
+pub fn catalog_of(listings: [Listed]) -> Catalog? {
+  if listings.is_empty() { return none }
+  catalog.parse(catalog_csv(listings)) catch _ { panic("a sample is valid") }
+}
+
+// Lists most of the rows' products, in a few categories with families across them.
+pub fn random_catalog(seed: u32, rows: [Row]) -> List<Listed> {
+  var rng = random.new(seed), listings = List<Listed>()
+  (category_count, family_count) = (rng.between(1, 6), rng.between(1, 12))
+  for product in Set.of(rows.map(row => row.product)) {
+    if rng.chance(0.1) { continue }
+    category = if rng.chance(0.9) { "c{rng.below(category_count)}" } else { "" }
+    family = if rng.chance(0.3) { "f{rng.below(family_count)}" } else { "" }
+    listings.push(Listed { product, category, family })
+  }
+
+  listings
 }
 
 // The records' reviews, in order of time, product and reviewer.

@@ -35,6 +35,10 @@ pub fn Taxonomy.new(catalog: Catalog, input: Records, bestseller_size: Int) -> T
   Taxonomy { kinds, category_names: categories.keys(), listed_count }
 }
 
+pub fn kind_of(taxonomy: Taxonomy?, product: Size) -> Kind {
+  if taxonomy is some(known) { known.kinds[product] } else { Kind {} }
+}
+
 fn number_of(name: Str, edit numbers: Map<Text, u32>) -> u32 {
   numbers.get_or_insert(name, u32(numbers.size))
 }

@@ -2,6 +2,7 @@
 // Reviews of bestsellers are left out, so no amount of them can link two reviewers, or make one
 // look busier.
 import parallel
+import ./catalog { Catalog }
 import ./cells { Cells }
 import ./codes { Code, Codes, no_code }
 import ./ordering { Times }
@@ -9,6 +10,7 @@ import ./periods
 import ./ranking { Ranking }
 import ./records { Records }
 import ./slots { Layout, page_size }
+import ./taxonomy { Taxonomy }
 import ./weights { Rarity }
 
 part proofs/timeline
@@ -34,6 +36,7 @@ pub type Timeline {
   pub readonly reviewers: List<u32>,  // For each rank, this has the number in `Records`.
   pub readonly rarities: List<Rarity>,
   pub readonly codes: Codes,
+  pub readonly taxonomy: Taxonomy?,  // It's none without a catalog.
 }
   claim are_in_step(@real.slots, @real.codes, @products, @codes.of_product)
   claim every slot in @real.slots { slot < @layout.slot_count }
@@ -78,6 +81,7 @@ pub fn Timeline.new(
   bestseller_size: Int,
   max_codes: Code = no_code,
   min_period_reviews: Size = periods.min_period_reviews,
+  catalog: Catalog? = none,
 ) -> Timeline {
   claim weights.ignore_bestsellers(result.rarities, input.tallies, bestseller_size)
 
@@ -94,7 +98,18 @@ pub fn Timeline.new(
 
   real = History.checked(review_slots, layout.slot_count, products, product_codes.of_product)
   period_ends = periods.find_ends(times, products.size, min_period_reviews)
-  Timeline { products, times, period_ends, real, layout, reviewers, rarities, codes: product_codes }
+  taxonomy = catalog.map(listed => Taxonomy.new(listed, input, bestseller_size))
+  Timeline {
+    products,
+    times,
+    period_ends,
+    real,
+    layout,
+    reviewers,
+    rarities,
+    codes: product_codes,
+    taxonomy,
+  }
 }
 
 // Panics unless each review has a code and a slot of its own.
