@@ -340,3 +340,143 @@ test "a catalog that's missing, or is standard input, exits with 2" with scenari
     expect refused.exit_code == 2 and refused.stdout == "" and refused.stderr.contains("--catalog")
   })
 }
+
+// Four friends review all of `products`, over seven hours. So do some others, as many as each one's
+// number says, and `loner_count` more people each review a product of their own.
+fn friends_shop(products: [(Text, Int)], loner_count: Int) -> Text {
+  var rows = List<Row>(), others = 0
+  for (reviewer, hours) in [("ann", 0), ("bob", 1), ("cat", 3), ("dan", 7)] {
+    for (product, _) in products {
+      rows.push(Row { reviewer, product, time: november_11 + hours * hour })
+    }
+  }
+
+  for (product, count) in products {
+    for i in 0..count {
+      rows.push(Row {
+        reviewer: "s{others}",
+        product,
+        time: november_11 + (8 + i) * hour,
+        stars: 2,
+      })
+
+      others += 1
+    }
+  }
+
+  samples.csv_of(
+    rows + List.filled_by(loner_count, i => Row {
+      reviewer: "s{others + i}",
+      product: "x{i}",
+      time: november_11 + i % 20 * hour,
+      stars: 3,
+    })
+  )
+}
+
+fn toy_shop_report(options: Str) -> Text {
+  var listings = "product,category,family\np1,toys,\np2,toys,\np3,garden,hose\np4,toys,hose\n"
+  for product in ["unsold"] + List.filled_by(30, i => "x{i}") { listings.add("{product},toys,\n") }
+  input = friends_shop([("p1", 8), ("p2", 2), ("p3", 4), ("p4", 4), ("p5", 4)], 1200)
+  run_with_catalog(listings, input, options).stdout
+}
+
+test "the text shows what a category lowered, and what a family left with no points"
+    with scenarios {
+  with_tool(() => {
+    expect toy_shop_report("") == """
+      Read 1,242 reviews of 1,205 products by 1,226 reviewers.
+      Set aside 0 bestsellers (106 or more reviews).
+      The catalog has 34 of the products.
+      6 pairs overlapped more than comparable pairs did in 19 shuffles.
+      Found 1 group for a person to review. Overlap isn't proof of payment.
+
+      Group 1: 4 reviewers, 6 links
+
+      Product  From (UTC)        Over  Group gave  Rating     Without group  Without any group
+      p1       2026-11-11 00:00  7h    5.00 (4)    3.00 (12)  2.00 (8)       2.00 (8)
+      p2       2026-11-11 00:00  7h    5.00 (4)    4.00 (6)   2.00 (2)       2.00 (2)
+      p3       2026-11-11 00:00  7h    5.00 (4)    3.50 (8)   2.00 (4)       2.00 (4)
+      p4       2026-11-11 00:00  7h    5.00 (4)    3.50 (8)   2.00 (4)       2.00 (4)
+      p5       2026-11-11 00:00  7h    5.00 (4)    3.50 (8)   2.00 (4)       2.00 (4)
+
+      ann has 5 reviews and 3 links:
+        bob: 2,383 points, where shuffles reached 0
+          p2 (60m apart), p3 (60m apart), p5 (60m apart), p1 (60m apart, also in toys), and 1 more worth no points
+        cat: 2,316 points, where shuffles reached 0
+          p2 (3h apart), p3 (3h apart), p5 (3h apart), p1 (3h apart, also in toys), and 1 more worth no points
+        dan: 2,182 points, where shuffles reached 0
+          p2 (7h apart), p3 (7h apart), p5 (7h apart), p1 (7h apart, also in toys), and 1 more worth no points
+
+      bob has 5 reviews and 3 links:
+        ann: 2,383 points, where shuffles reached 0
+          p2 (60m apart), p3 (60m apart), p5 (60m apart), p1 (60m apart, also in toys), and 1 more worth no points
+        cat: 2,349 points, where shuffles reached 0
+          p2 (2h apart), p3 (2h apart), p5 (2h apart), p1 (2h apart, also in toys), and 1 more worth no points
+        dan: 2,216 points, where shuffles reached 0
+          p2 (6h apart), p3 (6h apart), p5 (6h apart), p1 (6h apart, also in toys), and 1 more worth no points
+
+      cat has 5 reviews and 3 links:
+        bob: 2,349 points, where shuffles reached 0
+          p2 (2h apart), p3 (2h apart), p5 (2h apart), p1 (2h apart, also in toys), and 1 more worth no points
+        ann: 2,316 points, where shuffles reached 0
+          p2 (3h apart), p3 (3h apart), p5 (3h apart), p1 (3h apart, also in toys), and 1 more worth no points
+        dan: 2,282 points, where shuffles reached 0
+          p2 (4h apart), p3 (4h apart), p5 (4h apart), p1 (4h apart, also in toys), and 1 more worth no points
+
+      dan has 5 reviews and 3 links:
+        cat: 2,282 points, where shuffles reached 0
+          p2 (4h apart), p3 (4h apart), p5 (4h apart), p1 (4h apart, also in toys), and 1 more worth no points
+        bob: 2,216 points, where shuffles reached 0
+          p2 (6h apart), p3 (6h apart), p5 (6h apart), p1 (6h apart, also in toys), and 1 more worth no points
+        ann: 2,182 points, where shuffles reached 0
+          p2 (7h apart), p3 (7h apart), p5 (7h apart), p1 (7h apart, also in toys), and 1 more worth no points
+
+      """
+  })
+}
+
+test "the JSON says what lowered a product" with scenarios {
+  with_tool(() => {
+    report = toy_shop_report("--json")
+    expect report.contains(`"bestseller_count":0,"catalog_count":34,"link_count":6,`)
+    expect report.contains(
+      `{"partner":"bob","score":2383,"bar":0,"shared":[`
+        + `{"product":"p1","gap_seconds":3600,"points":197,"lowered_by":"category"},`
+        + `{"product":"p2","gap_seconds":3600,"points":756},`
+        + `{"product":"p3","gap_seconds":3600,"points":715},`
+        + `{"product":"p4","gap_seconds":3600,"points":0,"lowered_by":"family"},`
+        + `{"product":"p5","gap_seconds":3600,"points":715}]}`
+    )
+  })
+}
+
+const no_links =
+  "0 pairs overlapped more than comparable pairs did in 19 shuffles.\nFound no groups.\n"
+
+test "a kit counts as one product" with scenarios {
+  input = friends_shop([("k1", 3), ("k2", 3), ("k3", 3), ("p1", 3)], 700)
+  listings = "family,note,category,product\nkit,\"a, b\",,k1\nkit,,,k2\nkit,,,k3\nkit,again,,k1\n"
+  with_tool(() => {
+    expect run_command("-", input: input).stdout.contains("Found 1 group")
+    expect run_with_catalog(listings, input).stdout == """
+      Read 728 reviews of 704 products by 716 reviewers.
+      Set aside 0 bestsellers (81 or more reviews).
+      The catalog has 3 of the products.
+      {no_links}
+      """
+  })
+}
+
+test "a product that all of its category's reviewers reviewed adds nothing" with scenarios {
+  input = friends_shop([("p1", 0), ("p2", 0), ("p3", 0)], 700)
+  with_tool(() => {
+    expect run_command("-", input: input).stdout.contains("Found 1 group")
+    expect run_with_catalog("product,category\np1,knots\np2,knots\n", input).stdout == """
+      Read 712 reviews of 703 products by 704 reviewers.
+      Set aside 0 bestsellers (80 or more reviews).
+      The catalog has 2 of the products.
+      {no_links}
+      """
+  })
+}

@@ -69,6 +69,18 @@ test "the catalog's count follows the bestsellers'" {
     .contains(" or more reviews).\nThe catalog has 1,234 of the products.\n4 pairs")
 }
 
+test "a category is shown as safely as any other name" {
+  shared = Shared {
+    product: "p1",
+    gap_seconds: 3600,
+    points: 5,
+    lowered_by: :category,
+    also_in: "x\n\u{1b}[2J",
+  }
+
+  expect shared_product(shared) == "p1 (60m apart, also in x\u{fffd}\u{fffd}[2J)"
+}
+
 test "a name can't add a line or an escape sequence" {
   hostile = "x\n\u{1b}[2J"
   shown = text(report_with(hostile, hostile))

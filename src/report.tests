@@ -1,7 +1,7 @@
 import random
 import ./names { Hasher }
 import ./plain { Rules, Scored }
-import ./samples { Row, day, hour }
+import ./samples { Listed, Row, day, hour }
 
 const usual = Settings {
   window_seconds: 72 * hour,
@@ -166,22 +166,37 @@ test "a large ring's evidence stands up" {
 }
 
 // What two reviewers share, worked out from the rows that count.
-fn plain_shared(counted: [Row], names: [Text], settings: Settings) -> List<Shared> {
-  everyone = Set.of(counted.map(row => row.reviewer)).size
-  by_product = counted.sorted_by(row => row.product[..]).group_by(row => copy row.product)
-  by_product.filter_map((product, reviews) => {
+fn plain_shared(
+  counted: [Row],
+  history: plain.History,
+  names: [Text],
+  window: Int,
+) -> List<Shared> {
+  gaps = counted.group_by(row => copy row.product).filter_map((product, reviews) => {
     [own, other] = reviews.filter(row => names.has(row.reviewer)) else return none
-    bits = (F64(everyone).ln() - F64(reviews.size).ln()) / F64(2).ln()
-    rarity = (100.0 * bits).round().to_int() else panic("that's a small number")
-    (gap_seconds, window) = ((own.time - other.time).abs(), settings.window_seconds)
-    is_evidence = reviews.size < settings.bestseller_size and gap_seconds < window
-    points = if is_evidence { rarity * (window - gap_seconds) / window } else { 0 }
-    Shared { product, gap_seconds, points }
+    (product, (own.time - other.time).abs())
+  })
+
+  history.earned(gaps, window).sorted_by(earned => earned.product[..]).map(earned => {
+    rule = if earned.points < earned.full_points { earned.rule } else { "" }
+    Shared {
+      product: earned.product,
+      gap_seconds: earned.gap,
+      points: earned.points,
+      lowered_by: Cause.from_name(rule),
+      also_in: if rule == "category" { history.product(earned.product).category } else { none },
+    }
   })
 }
 
 // `inside` has the links within their group, each with its bar.
-fn plain_member(name: Str, inside: [(Scored, Int)], counted: [Row], settings: Settings) -> Member {
+fn plain_member(
+  name: Str,
+  inside: [(Scored, Int)],
+  counted: [Row],
+  history: plain.History,
+  settings: Settings,
+) -> Member {
   own = inside
     .filter(((pair, _)) => pair.first == name or pair.second == name)
     .sorted_by(((pair, _)) => -pair.score)
@@ -194,20 +209,22 @@ fn plain_member(name: Str, inside: [(Scored, Int)], counted: [Row], settings: Se
       partner: if pair.first == name { pair.second } else { pair.first },
       score: pair.score,
       bar,
-      shared: plain_shared(counted, [pair.first, pair.second], settings),
+      shared: plain_shared(counted, history, [pair.first, pair.second], settings.window_seconds),
     }),
   }
 }
 
 // Works out all that a report says about its groups again, apart from the ratings.
-fn expect_plain_findings(rows: [Row], report: Report) {
+fn expect_plain_findings(rows: [Row], report: Report, catalog: [Listed] = []) {
   (settings, counted) = (report.settings, plain.latest(rows))
   rules = Rules {
     window: settings.window_seconds,
     min_shared: settings.min_shared,
     bestseller_size: settings.bestseller_size,
+    catalog,
   }
 
+  history = plain.History.new(rows, rules.bestseller_size, catalog)
   all_links = plain.links(rows, rules, settings.shuffles, settings.seed)
   expect report.link_count == all_links.size
 
@@ -217,7 +234,8 @@ fn expect_plain_findings(rows: [Row], report: Report) {
     inside = all_links.filter(((pair, _)) => names.has(pair.first) and names.has(pair.second))
     totals.push(inside.sum(((pair, _)) => pair.score))
     expect group.link_count == inside.size
-    expect group.members == names.map(name => plain_member(name, inside, counted, settings))
+    expect group.members
+      == names.map(name => plain_member(name, inside, counted, history, settings))
     for impact in group.products {
       all = counted.filter(row => row.product == impact.product)
       times = all.filter(row => names.has(row.reviewer)).map(row => row.time)
@@ -249,4 +267,23 @@ test "a report says what the plain version does" (seed: u32, shuffles: u8, all_l
   expect report.reviewer_count == 80 + 5 + 4 and report.product_count == sizes.size
   expect report.bestseller_count == sizes.count(size => size >= bestseller_size)
   expect_plain_findings(rows, report)
+}
+
+test "a report with a catalog says what the plain version does, in any order of its rows" (
+  seed: u32,
+) {
+  var rng = random.new(seed)
+  ring = samples.ring("a", 4, ["hit0", "hit1"] + samples.items(0, 8) + samples.items(400, 12))
+  rows =
+    samples.festival(seed, 80) + ring.map(row => Row { ..row, time: row.time + rng.below(hour) })
+  var listings = samples.random_catalog(seed, rows)
+  settings = Settings { ..usual, bestseller_size: 20, shuffles: 2, seed }
+  input = samples.records_of(rows)
+  report = build(input, settings, samples.catalog_of(listings))
+  expect report.catalog_count == listings.size and not report.groups.is_empty()
+  expect_sound(input, report)
+  expect_plain_findings(rows, report, listings)
+
+  rng.shuffle(edit listings)
+  expect build(input, settings, samples.catalog_of(listings + listings.first_items(9))) == report
 }
