@@ -480,3 +480,38 @@ test "a product that all of its category's reviewers reviewed adds nothing" with
       """
   })
 }
+
+// The digits are each fan's five yarns.
+const yarn_choices = """
+  02479 01369 03459 01489 03567 02679 03678 05689 02569 02369 01237 04689 02348 03479 01368
+  04678 01245 01289 01259 01568 02349 04567 01569 02379 01258 02458 03578 01235 03458 01357
+  01678 01389 01347 01578 03679 01248 01269 06789 04789 02345 01268 02579 01234 03789 01356
+  03468 01345 02678 01457 01467 13568 24578 12678 23567 12489 13458 12459 12347 13478 14578
+  45689 12357 15679 12568 24579 12359 36789 34567 34678 23479 15678 12389 23478 14568 34679
+  13679 12469 46789 12679 24689 23459 24567 25689 23469 12458 35679 34578 12345 12356 16789
+  34579 13468 56789 12456 24789 12579 26789 13459 23689 23589
+  """
+
+test "fans who fill a pool aren't linked by their taste" with scenarios {
+  var rows = List<Row>()
+  for fan, yarns in yarn_choices.words().list() {
+    for yarn in yarns.chars {
+      rows.push(Row { reviewer: "f{fan}", product: "y{yarn}", time: november_11, stars: 4 })
+    }
+  }
+
+  for i in 0..2000 {
+    rows.push(Row { reviewer: "s{i}", product: "x{i}", time: november_11, stars: 3 })
+  }
+
+  listings = List.filled_by(10, i => samples.Listed { product: "y{i}", category: "yarn" })
+  with_tool(() => {
+    expect report_on(rows).contains("Found 1 group")
+    expect run_with_catalog(samples.catalog_csv(listings), samples.csv_of(rows)).stdout == """
+      Read 2,500 reviews of 2,010 products by 2,100 reviewers.
+      Set aside 0 bestsellers (138 or more reviews).
+      The catalog has 10 of the products.
+      {no_links}
+      """
+  })
+}

@@ -15,6 +15,7 @@ pub data Rules {
   bestseller_size: Int,
   min_period_reviews: Int = 500,
   catalog: List<Listed> = [],
+  min_pool_reviews: Int = 500,
 }
 
 // Reads the whole text with the library. Unlike the program, it refuses any repeated column name.
@@ -170,14 +171,39 @@ pub fn History.periods(self, min_period_reviews: Int) -> List<Int> {
   numbers
 }
 
-// A Fisher-Yates shuffle of each period's authors, without the swaps that would repeat a review.
-pub fn History.shuffled(self, min_period_reviews: Int, edit rng: random.Rng) -> History {
-  var rows = copy @reviews, start = 0
-  var written = Set.of(rows.map(row => (row.reviewer, row.product)))
+// For each review, this has its period and the name of its pool, which is a category's or "".
+pub fn History.pools(self, min_period_reviews: Int, min_pool_reviews: Int) -> List<(Int, Text)> {
   periods = @periods(min_period_reviews)
-  for i in 0..rows.size {
-    if periods[i] != periods[start] { start = i }
-    j = rng.between(start, i)
+  var pools = List<(Int, Text)>()
+  for period, places in List.filled_by(periods.size, i => i).group_by(i => periods[i]) {
+    categories = places.map(i => @product(@reviews[i].product).category)
+    large = categories
+      .group_by(name => copy name)
+      .filter((name, all) => name != "" and all.size >= min_pool_reviews)
+    smallest = large.map((name, all) => (all.size, name)).min()
+    others = categories.count(name => not large.has(name))
+    others_pool = if others < min_pool_reviews and smallest is some((_, name)) { name } else { "" }
+    for name in categories {
+      pools.push((period, if large.has(name) { name } else { others_pool }))
+    }
+  }
+
+  pools
+}
+
+// A Fisher-Yates shuffle of each pool's authors, without the swaps that would repeat a review.
+pub fn History.shuffled(
+  self,
+  min_period_reviews: Int,
+  edit rng: random.Rng,
+  min_pool_reviews: Int = 500,
+) -> History {
+  var rows = copy @reviews, so_far = Map<(Int, Text), List<Size>>()
+  var written = Set.of(rows.map(row => (row.reviewer, row.product)))
+  for i, pool in @pools(min_period_reviews, min_pool_reviews) {
+    edit members = so_far.get_or_insert(pool, [])
+    members.push(i)
+    j = members[rng.between(0, members.size - 1)]
     (a, a_product) = (copy rows[i].reviewer, copy rows[i].product)
     (b, b_product) = (copy rows[j].reviewer, copy rows[j].product)
     if a_product != b_product {
@@ -242,7 +268,7 @@ pub fn links(rows: [Row], rules: Rules, shuffles: Int, seed: Int) -> List<(Score
   for row in real.reviews { counts.increment(row.reviewer) }
   for i in 0..shuffles {
     var rng = random.stream(seed, i)
-    shuffled = real.shuffled(rules.min_period_reviews, edit rng)
+    shuffled = real.shuffled(rules.min_period_reviews, edit rng, rules.min_pool_reviews)
     for (pair, period) in shuffled.scores_with_periods(rules) {
       edit score = best.get_or_insert((period, levels(counts, pair)), 0)
       score = max(score, pair.score)

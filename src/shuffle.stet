@@ -1,13 +1,14 @@
 // Shuffled histories, which show how much reviewers overlap when nobody is coordinating.
 //
-// A shuffle only swaps the authors of two reviews from the same period. So every product keeps
-// its reviews at their exact times, and every reviewer stays as busy in each period as they really
-// were. The rush is still there, and all that's lost is who chose which product.
+// A shuffle only swaps the authors of two reviews from the same period and pool. So every product
+// keeps its reviews at their exact times, and every reviewer stays as busy in each pool as they
+// really were. The rush is still there, and all that's lost is who chose which product.
 import parallel
 import random
 import cpu/simd512
 import ./codes { Code, no_code }
 import ./periods { start_of }
+import ./pools { Pools }
 import ./slots { Layout, Owner, page_size, row_size }
 import ./timeline { ByProduct, History, Timeline }
 
@@ -77,7 +78,7 @@ pub fn Shuffler.new(timeline: Timeline, giant_size: Size = min_giant_reviews) ->
   }
 }
 
-// A Fisher-Yates shuffle of each period, which skips any swap that would have someone review a
+// A Fisher-Yates shuffle of each pool, which skips any swap that would have someone review a
 // product twice.
 pub fn Shuffler.shuffle(self, edit rng: random.Rng) -> History {
   spec ends = @timeline.period_ends
@@ -116,7 +117,7 @@ pub fn Shuffler.shuffle(self, edit rng: random.Rng) -> History {
     }
 
     spec before = history.slots
-    @shuffle_period(edit history, edit giant_reviews, start, end, edit rng)
+    @shuffle_period(edit history, edit giant_reviews, start, end, @timeline.pools[i], edit rng)
     prove before[start..end] == @timeline.real.slots[start..end]
     prove history.slots[..start] == before[..start]
     prove every n in 0..i {
@@ -142,6 +143,7 @@ fn Shuffler.shuffle_period(
   edit giant_reviews: GiantReviews,
   start: Size,
   end: Size,
+  pools: Pools,
   edit rng: random.Rng,
 ) {
   proved require start <= end <= history.slots.size
@@ -158,7 +160,12 @@ fn Shuffler.shuffle_period(
     invariant if was_sound { @is_sound(history.slots, giant_reviews) }
 
     count = min(batch_size, end - first)
-    draw(edit partners[..count], start, first, edit rng)
+    if pools.is_one() {
+      draw(edit partners[..count], start, first, edit rng)
+    } else {
+      draw_in_pools(edit partners[..count], start, first, pools, edit rng)
+    }
+
     var done: Size = 0
     while done < count {
       done += @swap_until_doubt(
@@ -190,6 +197,18 @@ simd fn draw(edit partners: [u32], start: Size, first: Size, edit rng: random.Rn
   var local = copy rng
   for i, edit partner in partners { partner = u32(local.between(start, first + i)) }
   rng = local
+}
+
+fn draw_in_pools(
+  edit partners: [u32],
+  start: Size,
+  first: Size,
+  pools: Pools,
+  edit rng: random.Rng,
+) {
+  for i, edit partner in partners {
+    partner = u32(start + pools.draw(first + i - start, edit rng))
+  }
 }
 
 // Swaps the reviews from `first` on with their partners, until one of the two authors may already

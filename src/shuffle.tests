@@ -109,3 +109,24 @@ test "reviewers with runs of every length are shuffled as in the plain version" 
   expect authors_in(timeline, history).map(rank => "{input.name_of(timeline.reviewers[rank])}")
     == expected.reviews.map(row => row.reviewer)
 }
+
+test "a shuffle with a catalog is the plain version's, and keeps everyone's count in each pool" (
+  seed: u32,
+  size: u8,
+  least: (u8, u8),
+) {
+  rows = samples.lopsided_shop(seed, 2 * Int(size), 4 * day)
+  (input, listings) = (samples.records_of(rows), samples.random_catalog(seed, rows))
+  (period_size, pool_size) = (least.0, 1 + least.1 % 40)
+  timeline = Timeline.new(input, 9, no_code, period_size, samples.catalog_of(listings), pool_size)
+  var rng = random.new(seed), plain_rng = random.new(seed)
+  authors = authors_in(timeline, Shuffler.new(timeline).shuffle(edit rng))
+    .map(rank => "{input.name_of(timeline.reviewers[rank])}")
+  real = plain.History.new(rows, 9, listings)
+  expect authors
+    == real.shuffled(period_size, edit plain_rng, pool_size).reviews.map(row => row.reviewer)
+
+  pools = real.pools(period_size, pool_size)
+  expect List.filled_by(pools.size, i => (pools[i], authors[i])).sorted()
+    == List.filled_by(pools.size, i => (pools[i], real.reviews[i].reviewer)).sorted()
+}

@@ -7,6 +7,7 @@ import ./cells { Cells }
 import ./codes { Code, Codes, no_code }
 import ./ordering { Times }
 import ./periods
+import ./pools { Pools }
 import ./ranking { Ranking }
 import ./records { Records }
 import ./slots { Layout, page_size }
@@ -31,6 +32,7 @@ pub type Timeline {
   pub readonly products: List<u32>,  // for each review
   pub readonly times: Times,
   pub readonly period_ends: List<Size>,
+  pub readonly pools: List<Pools>,  // for each period
   pub readonly real: History,
   pub readonly layout: Layout,
   pub readonly reviewers: List<u32>,  // For each rank, this has the number in `Records`.
@@ -75,13 +77,14 @@ spec fn are_in_step(slots: [u32], slot_codes: [Code], products: [u32], of_produc
     }
 }
 
-// Tests ask for fewer codes than there could be, and for shorter periods.
+// Tests ask for fewer codes than there could be, and for smaller periods and pools.
 pub fn Timeline.new(
   input: Records,
   bestseller_size: Int,
   max_codes: Code = no_code,
   min_period_reviews: Size = periods.min_period_reviews,
   catalog: Catalog? = none,
+  min_pool_reviews: Size = pools.min_pool_reviews,
 ) -> Timeline {
   claim weights.ignore_bestsellers(result.rarities, input.tallies, bestseller_size)
 
@@ -99,10 +102,17 @@ pub fn Timeline.new(
   real = History.checked(review_slots, layout.slot_count, products, product_codes.of_product)
   period_ends = periods.find_ends(times, products.size, min_period_reviews)
   taxonomy = catalog.map(listed => Taxonomy.new(listed, input, bestseller_size))
+  period_pools = parallel.filled_by(period_ends.size, i => {
+    known = taxonomy else return Pools.one()
+    start = if i == 0 { 0 } else { period_ends[i - 1] }
+    Pools.new(products[start..period_ends[i]], known, min_pool_reviews)
+  })
+
   Timeline {
     products,
     times,
     period_ends,
+    pools: period_pools,
     real,
     layout,
     reviewers,

@@ -1,0 +1,60 @@
+// Divides a period's reviews into *pools*. A shuffle only swaps authors within a pool, so people
+// keep their tastes in it, and the bars allow for the overlap that those cause.
+import random
+import ./taxonomy { Taxonomy }
+
+// A ring may write most of a small category's reviews. As with a quiet day, swapping those among
+// themselves would make it look like chance.
+pub const min_pool_reviews = 500
+
+// A review's pool, and its place among that pool's reviews.
+data Seat { pool: u32, place: u32 }
+
+// The reviews are numbered from the start of their period. If there's only one pool, as there is
+// without a catalog, both lists are empty.
+pub type Pools { seats: List<Seat> = [], members: List<List<u32>> = [] }
+
+pub fn Pools.one() -> Pools { Pools {} }
+
+pub fn Pools.is_one(self) -> Bool { @seats.is_empty() }
+
+// `products` are those of the period's reviews.
+pub fn Pools.new(products: [u32], taxonomy: Taxonomy, min_reviews: Size) -> Pools {
+  categories = products.map(product => taxonomy.kinds[product].category)
+  var sizes = Map<u32, Int>()
+  for category in categories {
+    if category is some(number) { sizes.increment(number) }
+  }
+
+  // The large categories' pools are numbered from the smallest, which the rest may have to join.
+  large = sizes
+    .filter((_, size) => size >= min_reviews)
+    .entry_list()
+    .sorted_by(entry => (entry.value, taxonomy.category_names[entry.key][..]))
+  if large.is_empty() { return Pools.one() }
+  rest_size = products.size - large.sum(entry => entry.value)
+  rest = if rest_size < min_reviews { 0 } else { u32(large.size) }
+
+  var numbers = Map<u32, u32>()
+  for i, entry in large { numbers[entry.key] = u32(i) }
+  Pools.of(
+    categories.map(category => numbers.get(category else return rest) else rest),
+    large.size + 1,
+  )
+}
+
+fn Pools.of(pool_of_each: [u32], pool_count: Size) -> Pools {
+  var seats = List<Seat>(), members = List.filled(pool_count, List<u32>())
+  for review, pool in pool_of_each {
+    seats.push(Seat { pool, place: u32(members[pool].size) })
+    members[pool].push(u32(review))
+  }
+
+  Pools { seats, members }
+}
+
+// Picks the review itself, or an earlier one of its pool, each being equally likely.
+pub inline fn Pools.draw(self, review: Size, edit rng: random.Rng) -> u32 {
+  seat = @seats[review]
+  @members[seat.pool][rng.between(0, seat.place)]
+}
