@@ -4,8 +4,8 @@
 // Each pair is found at the rarest product that they share. Everything else that they share is in
 // their *prefixes*, which are their codes for more common products. So for each code, we lay its
 // reviewers' prefixes end to end, and look for repeats. Those show who shares enough with whom, and
-// their rarities limit the pair's score. Codes don't say which period a pair belongs to, so that
-// limit is held against the middle bar, which every pair has to beat.
+// their rarities, less any discounts, limit the pair's score. Codes don't say which period a pair
+// belongs to, so that limit is held against the middle bar, which every pair has to beat.
 //
 // This takes about the square of each reviewer's count, and ignores time. So it gives up if the
 // search by crowds would be quicker, as when the reviews are spread over many windows.
@@ -65,8 +65,14 @@ pub fn search(
 
     scan.find_repeats(history.codes, prefixes.all[start..], u16(end - start))
     for block in 0..end - start - 1 by block_size {
-      steps =
-        scan.list_pairs(prefixes.all[start..end], block, rarity, board.bars.middle, edit shortlist)
+      steps = scan.list_pairs(
+        prefixes.all[start..end],
+        block,
+        rarity,
+        timeline.discounts[code],
+        board.bars.middle,
+        edit shortlist,
+      )
       if not budget.spend(steps) { return false }
       if shortlist.size() >= shortlist_size {
         shortlist.settle(timeline, history.slots, criteria, edit board)

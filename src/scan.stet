@@ -3,6 +3,7 @@
 import masks
 import cpu/simd512
 import ./codes { Code, code_count }
+import ./discounts { Discount }
 import ./pairs { Bars, MinShared }
 import ./places
 import ./prefixes { Prefix }
@@ -25,6 +26,7 @@ pub const block_size = 64
 // Scratch space for the prefixes that lead up to one code.
 pub type Scan {
   rarities: [u16],
+  discounts: [Discount],
   min_shared: MinShared,
 
   // The prefixes, end to end. The lists may be longer than `size`.
@@ -45,7 +47,12 @@ pub type Scan {
 }
 
 pub fn Scan.new(timeline: Timeline, min_shared: MinShared) -> Scan {
-  Scan { rarities: timeline.codes.rarities, min_shared, last_seen: List.filled(code_count, u32(0)) }
+  Scan {
+    rarities: timeline.codes.rarities,
+    discounts: timeline.discounts,
+    min_shared,
+    last_seen: List.filled(code_count, u32(0)),
+  }
 }
 
 // Only the first `count` prefixes are scanned. Those after them are prefetched.
@@ -205,6 +212,7 @@ pub simd fn Scan.list_pairs(
   prefixes: [Prefix],
   block: Size,
   rarity: u16,
+  discount: Discount,
   bars: Bars,
   edit shortlist: Shortlist,
 ) -> Int {
@@ -219,7 +227,16 @@ pub simd fn Scan.list_pairs(
   @partners[..@size].fill(0)
   count = find_doubles(@repeats[first..], block, @min_shared, edit @partners, edit @doubles)
 
-  @list_doubles(@repeats[first..], @doubles[..count], prefixes, block, rarity, bars, edit shortlist)
+  @list_doubles(
+    @repeats[first..],
+    @doubles[..count],
+    prefixes,
+    block,
+    rarity,
+    discount,
+    bars,
+    edit shortlist,
+  )
 }
 
 // Fills in `partners`, writes the repeats that are doubles, and returns how many there are.
@@ -289,6 +306,7 @@ inline fn Scan.list_doubles(
   prefixes: [Prefix],
   block: Size,
   rarity: u16,
+  discount: Discount,
   bars: Bars,
   edit shortlist: Shortlist,
 ) -> Int {
@@ -347,7 +365,8 @@ inline fn Scan.list_doubles(
         limit.most = Int.min_value()
         own = repeats_around(repeats, double.repeat)
         steps += 2 * own.size
-        if partner.start != prefix.start and @may_beat(own, bit, bar - rarity) {
+        to_beat = bar - rarity + @discount_with(own, bit, discount)
+        if partner.start != prefix.start and @may_beat(own, bit, to_beat) {
           shortlist.add(partner.start, prefix.start)
           steps += settle_steps
         }
@@ -421,4 +440,17 @@ fn Scan.may_beat(self, repeats: [Repeat], bit: Size, points: Int) -> Bool {
   }
 
   most > points and shared + 1 >= @min_shared
+}
+
+// How much a prefix's products that the partner at `bit` has too are sure to lose, for being in the
+// same category as the product that they lead up to, whose discount is `lead`.
+inline fn Scan.discount_with(self, repeats: [Repeat], bit: Size, lead: Discount) -> Int {
+  if lead.points == 0 { return 0 }
+  var total = 0
+  for repeat in repeats {
+    is_shared = Int((@partners[repeat.at] >> bit) & 1)
+    total += is_shared * lead.beside(@discounts[@codes[repeat.at]])
+  }
+
+  total
 }

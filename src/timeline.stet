@@ -5,6 +5,7 @@ import parallel
 import ./catalog { Catalog }
 import ./cells { Cells }
 import ./codes { Code, Codes, no_code }
+import ./discounts { Discount }
 import ./ordering { Times }
 import ./periods
 import ./pools { Pools }
@@ -38,7 +39,8 @@ pub type Timeline {
   pub readonly reviewers: List<u32>,  // For each rank, this has the number in `Records`.
   pub readonly rarities: List<Rarity>,
   pub readonly codes: Codes,
-  pub readonly taxonomy: Taxonomy?,  // It's none without a catalog.
+  pub readonly taxonomy: Taxonomy?,        // It's none without a catalog.
+  pub readonly discounts: List<Discount>,  // for each code
 }
   claim are_in_step(@real.slots, @real.codes, @products, @codes.of_product)
   claim every slot in @real.slots { slot < @layout.slot_count }
@@ -117,6 +119,7 @@ pub fn Timeline.new(
     layout,
     reviewers,
     rarities,
+    discounts: discounts.of_codes(product_codes, rarities, taxonomy),
     codes: product_codes,
     taxonomy,
   }
