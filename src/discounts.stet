@@ -1,6 +1,6 @@
 // Lets the search by codes allow for categories. Without this, it would shortlist millions of pairs
 // who only share a taste, since the bars are set by lowered points.
-import ./codes { Codes }
+import ./codes { Codes, no_code }
 import ./taxonomy { Taxonomy }
 import ./weights { Rarity }
 
@@ -14,9 +14,30 @@ pub inline fn Discount.beside(self, other: Discount) -> Int {
 }
 
 pub fn of_codes(codes: Codes, rarities: [Rarity], taxonomy: Taxonomy?) -> List<Discount> {
+  // A discount is just what the code's one product loses.
+  claim every product, code in codes.of_product {
+    if code != no_code and result.get(code) is some(discount) and discount.points > 0 {
+      taxonomy is some(known)
+        and known.kinds.get(product) is some(kind)
+        and rarities.get(product) is some(rarity)
+        and kind.category == discount.category
+        and discount.points == rarity - kind.rarity_in_category
+    }
+  }
+
   var discounts = List.filled(codes.rarities.size, Discount {})
   known = taxonomy else return discounts
   for product, code in codes.of_product {
+    invariant every other, its_code in codes.of_product {
+      if its_code != no_code and discounts.get(its_code) is some(discount) and discount.points > 0 {
+        other < product
+          and known.kinds.get(other) is some(kind)
+          and rarities.get(other) is some(rarity)
+          and kind.category == discount.category
+          and discount.points == rarity - kind.rarity_in_category
+      }
+    }
+
     kind = known.kinds[product]
     if code < codes.first_shared and kind.category is some(category) {
       discounts[code] = Discount {

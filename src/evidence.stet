@@ -113,6 +113,12 @@ fn Scale.score(self, own: History, other: History, edit matches: List<Match>) ->
 
   intersect.find_shared(own.products, other.products, edit matches)
   worths = @worths(own, other, matches)
+  prove every i, both in matches {
+    if worths[i].points > 0 { has_evidence(self, own, other, both.left) }
+  }
+
+  prove worths.count(worth => worth.points > 0)
+    <= matches.count(both => has_evidence(self, own, other, both.left))
   proof matches_are_different_reviews(self, own, other, matches)
   if worths.count(worth => worth.points > 0) < @criteria.min_shared { return none }
   worths.sum(worth => worth.points)
@@ -120,6 +126,22 @@ fn Scale.score(self, own: History, other: History, edit matches: List<Match>) ->
 
 // What each of the products that two members share is worth.
 pub fn Scale.worths(self, own: History, other: History, matches: [Match]) -> List<Worth> {
+  claim result.size == matches.size
+  claim every i, both in matches {
+    (review, theirs) = (own.reviews[both.left], other.reviews[both.right])
+    (gap, window) = ((review.time - theirs.time).abs(), @criteria.window)
+    result[i].points <= @rarities[review.product] * max(window - gap, 0) / window
+  }
+
+  claim every j in 0..matches.size {
+    every i in 0..j {
+      (a, b) = (own.reviews[matches[i].left], own.reviews[matches[j].left])
+      if taxonomy.are_one_family(@taxonomy, a.product, b.product) {
+        result[i].points == 0 or result[j].points == 0
+      }
+    }
+  }
+
   shares = matches.map(both => {
     (review, theirs) = (own.reviews[both.left], other.reviews[both.right])
     Share {

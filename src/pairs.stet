@@ -36,8 +36,8 @@ fn ReviewLists.products_of(self, list: Size) -> [u32] {
   @products[@starts[list]..@starts[list + 1]]
 }
 
-// What a product is worth to two reviewers, given where it is in the quieter one's list, on the
-// left, and in the busier one's.
+// What a product is worth to two reviewers without a catalog, given where it is in the quieter
+// one's list, on the left, and in the busier one's.
 pub spec fn ReviewLists.points(
   self,
   busier: Size,
@@ -69,16 +69,33 @@ pub inline fn ReviewLists.score(
 
   // A pair that has a score is only skipped if it can't beat its bar. One that has none isn't
   // added.
-  claim if matches.count(m => @points(busier, quieter, timeline, criteria, m) > 0)
-      >= criteria.min_shared {
-    board.covers(
-      owners[busier],
-      owners[quieter],
-      matches.sum(m => @points(busier, quieter, timeline, criteria, m)),
-      @period_of(busier, quieter, timeline, criteria, matches),
-    )
-  } else {
-    board == old board
+  claim if timeline.taxonomy is none {
+    if matches.count(m => @points(busier, quieter, timeline, criteria, m) > 0)
+        >= criteria.min_shared {
+      board.covers(
+        owners[busier],
+        owners[quieter],
+        matches.sum(m => @points(busier, quieter, timeline, criteria, m)),
+        @period_of(busier, quieter, timeline, criteria, matches),
+      )
+    } else {
+      board == old board
+    }
+  }
+
+  // With a catalog, the same goes for the lowered points.
+  claim if timeline.taxonomy is not none {
+    lowered = @earned(busier, quieter, timeline, criteria, matches)
+    if lowered.count(n => n > 0) >= criteria.min_shared {
+      board.covers(
+        owners[busier],
+        owners[quieter],
+        lowered.sum(),
+        @period_of(busier, quieter, timeline, criteria, matches),
+      )
+    } else {
+      board == old board
+    }
   }
 
   products = @products_of(quieter)
@@ -109,6 +126,7 @@ pub inline fn ReviewLists.score(
     counted += Int(weight > 0)
   }
 
+  prove score == all.sum() and counted == all.count(n => n > 0)
   if counted < criteria.min_shared or score <= middle { return }
 
   // A catalog never raises a product's points, so it only matters to the pairs that are left.
@@ -131,6 +149,22 @@ fn ReviewLists.earned(
   criteria: Criteria,
   matches: [Match],
 ) -> List<Int> {
+  spec full = matches.map(shared => @points(busier, quieter, timeline, criteria, shared))
+  claim result.size == matches.size and every i in 0..matches.size { 0 <= result[i] <= full[i] }
+  claim result.sum() <= full.sum() and result.count(n => n > 0) <= full.count(n => n > 0)
+  claim if timeline.taxonomy is none { result == full }
+  claim every j in 0..matches.size {
+    every i in 0..j {
+      if taxonomy.are_one_family(
+        timeline.taxonomy,
+        @product(quieter, matches[i].left),
+        @product(quieter, matches[j].left),
+      ) {
+        result[i] == 0 or result[j] == 0
+      }
+    }
+  }
+
   (left, right) = (@reviews[@starts[quieter]..], @reviews[@starts[busier]..])
   shares = matches.map(shared => {
     product = @products[@starts[quieter] + shared.left]

@@ -71,6 +71,13 @@ pub fn worths(shares: [Share], window: Window) -> List<Worth> {
       and (worth.lowered_by is none) == (worth.points == shares[i].full_points(window))
   }
 
+  // Nothing is lost by a product that has neither a category nor a family.
+  claim every i, share in shares {
+    if share.kind.category is none and share.kind.family is none {
+      result[i].points == share.full_points(window)
+    }
+  }
+
   // No two products of one family both earn points.
   claim every j in 0..shares.size {
     every i in 0..j {

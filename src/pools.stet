@@ -13,6 +13,22 @@ data Seat { pool: u32, place: u32 }
 // The reviews are numbered from the start of their period. If there's only one pool, as there is
 // without a catalog, both lists are empty.
 pub type Pools { seats: List<Seat> = [], members: List<List<u32>> = [] }
+  claim every pool, reviews in @members {
+    every review in reviews { review < @seats.size and @seats[review].pool == pool }
+  }
+
+pub spec fn Pools.pool_of(self, review: Int) -> Int {
+  @seats.get(review).map(seat => seat.pool) else 0
+}
+
+pub spec fn Pools.fit(self, review_count: Int) -> Bool {
+  @seats.is_empty() or @seats.size == review_count
+}
+
+// Each of the period's slots, with the pool of the review that has it.
+pub spec fn Pools.paired_with(self, slots: [u32]) -> [(Int, u32)] {
+  range_list(0, slots.size).map(review => (@pool_of(review), slots[review]))
+}
 
 pub fn Pools.one() -> Pools { Pools {} }
 
@@ -20,6 +36,8 @@ pub fn Pools.is_one(self) -> Bool { @seats.is_empty() }
 
 // `products` are those of the period's reviews.
 pub fn Pools.new(products: [u32], taxonomy: Taxonomy, min_reviews: Size) -> Pools {
+  claim result.fit(products.size)
+
   categories = products.map(product => taxonomy.kinds[product].category)
   var sizes = Map<u32, Int>()
   for category in categories {
@@ -44,6 +62,9 @@ pub fn Pools.new(products: [u32], taxonomy: Taxonomy, min_reviews: Size) -> Pool
 }
 
 fn Pools.of(pool_of_each: [u32], pool_count: Size) -> Pools {
+  claim result.seats.size == pool_of_each.size
+  claim every review, pool in pool_of_each { result.pool_of(review) == pool }
+
   var seats = List<Seat>(), members = List.filled(pool_count, List<u32>())
   for review, pool in pool_of_each {
     seats.push(Seat { pool, place: u32(members[pool].size) })
@@ -55,6 +76,11 @@ fn Pools.of(pool_of_each: [u32], pool_count: Size) -> Pools {
 
 // Picks the review itself, or an earlier one of its pool, each being equally likely.
 pub inline fn Pools.draw(self, review: Size, edit rng: random.Rng) -> u32 {
+  claim @pool_of(result) == @pool_of(review)
+  claim every count: Int {
+    if @fit(count) { result < count }
+  }
+
   seat = @seats[review]
   @members[seat.pool][rng.between(0, seat.place)]
 }

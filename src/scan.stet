@@ -172,6 +172,20 @@ spec fn Scan.shared_worth(self, repeats: [Repeat], owner: Int, bit: Int) -> Int 
   repeats.sum(repeat => if meets(@partners, repeat, owner, bit) { @worth(repeat) } else { 0 })
 }
 
+spec fn Scan.loss(self, repeat: Repeat, lead: Discount) -> Int {
+  claim result >= 0
+
+  code = @codes.get(repeat.at) else return 0
+  own = @discounts.get(code) else return 0
+  if own.category == lead.category { min(own.points, lead.points) } else { 0 }
+}
+
+spec fn Scan.shared_loss(self, repeats: [Repeat], owner: Int, bit: Int, lead: Discount) -> Int {
+  claim result >= 0
+
+  repeats.sum(repeat => if meets(@partners, repeat, owner, bit) { @loss(repeat, lead) } else { 0 })
+}
+
 // The pairs that one call of `list_pairs` looks at.
 spec data Block {
   scan: Scan,
@@ -179,6 +193,7 @@ spec data Block {
   prefixes: List<Prefix>,
   first: Int,
   rarity: Int,
+  discount: Discount,
   bars: Bars,
 }
 
@@ -188,14 +203,17 @@ spec fn Block.bar(self, owner: Int, bit: Int) -> Int {
   @bars.get(@prefixes[@first + bit].level, @prefixes[owner].level)
 }
 
-// With the code that they lead up to, two reviewers' prefixes share enough to beat their bar. But
-// they aren't on the shortlist.
+// With the code that they lead up to, two reviewers' prefixes share enough to beat their bar, even
+// after discounts. But they aren't on the shortlist.
 spec fn Block.is_missing(self, shortlist: Shortlist, owner: Int, bit: Int) -> Bool {
   0 <= owner < @prefixes.size
     and 0 <= @first + bit < @prefixes.size
     and @prefixes[@first + bit].start != @prefixes[owner].start
     and @scan.shared_count(@repeats, owner, bit) + 1 >= @scan.min_shared
-    and @rarity + @scan.shared_worth(@repeats, owner, bit) > @bar(owner, bit)
+    and @rarity
+        + @scan.shared_worth(@repeats, owner, bit)
+        - @scan.shared_loss(@repeats, owner, bit, @discount)
+      > @bar(owner, bit)
     and not shortlist.has(@prefixes[@first + bit].start, @prefixes[owner].start)
 }
 
@@ -218,9 +236,15 @@ pub simd fn Scan.list_pairs(
 ) -> Int {
   claim shortlist.has_all(old shortlist)
   claim if are_in_order(@repeats) and @codes_rise(@repeats) {
-    Block { scan: self, repeats: @repeats, prefixes, first: block, rarity, bars }.is_listed(
-      shortlist
-    )
+    Block {
+      scan: self,
+      repeats: @repeats,
+      prefixes,
+      first: block,
+      rarity,
+      discount,
+      bars,
+    }.is_listed(shortlist)
   }
 
   first = if block == 0 { 0 } else { @repeats.partition_point(repeat => repeat.owner < block) }
@@ -313,7 +337,7 @@ inline fn Scan.list_doubles(
   spec is_ready = are_in_order(repeats)
     and @codes_rise(repeats)
     and has_doubles(doubles, repeats, @partners, @min_shared, repeats.size)
-  spec listing = Block { scan: self, repeats, prefixes, first: block, rarity, bars }
+  spec listing = Block { scan: self, repeats, prefixes, first: block, rarity, discount, bars }
   claim shortlist.has_all(old shortlist)
   claim if is_ready { listing.is_listed(shortlist) }
 
@@ -372,7 +396,7 @@ inline fn Scan.list_doubles(
         }
 
         prove if is_ready { not listing.is_missing(shortlist, repeat.owner, bit) } by {
-          @own_repeats_are_enough(repeats, own, repeat.owner, bit)
+          @own_repeats_are_enough(repeats, own, repeat.owner, bit, discount)
         }
       }
 
@@ -445,9 +469,14 @@ fn Scan.may_beat(self, repeats: [Repeat], bit: Size, points: Int) -> Bool {
 // How much a prefix's products that the partner at `bit` has too are sure to lose, for being in the
 // same category as the product that they lead up to, whose discount is `lead`.
 inline fn Scan.discount_with(self, repeats: [Repeat], bit: Size, lead: Discount) -> Int {
+  proved require bit < block_size
+  claim result == @loss_with(repeats, bit, lead)
+
   if lead.points == 0 { return 0 }
   var total = 0
-  for repeat in repeats {
+  for i, repeat in repeats {
+    invariant total == @loss_with(repeats[..i], bit, lead)
+
     is_shared = Int((@partners[repeat.at] >> bit) & 1)
     total += is_shared * lead.beside(@discounts[@codes[repeat.at]])
   }

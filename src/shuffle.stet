@@ -94,6 +94,11 @@ pub fn Shuffler.shuffle(self, edit rng: random.Rng) -> History {
     )
   }
 
+  // Nor in any one pool.
+  claim every i, end in ends {
+    keeps_pools(result.slots, @timeline.real.slots, start_of(ends, i), end, @timeline.pools[i])
+  }
+
   // The codes that the search reads are those of the products that each slot now has.
   claim @timeline.is_in_step(result.slots, result.codes)
 
@@ -114,6 +119,16 @@ pub fn Shuffler.shuffle(self, edit rng: random.Rng) -> History {
           history.slots[start_of(ends, n)..ends[n]],
           @timeline.real.slots[start_of(ends, n)..ends[n]],
         )
+    }
+
+    invariant every n in 0..i {
+      keeps_pools(
+        history.slots,
+        @timeline.real.slots,
+        start_of(ends, n),
+        ends[n],
+        @timeline.pools[n],
+      )
     }
 
     spec before = history.slots
@@ -146,10 +161,11 @@ fn Shuffler.shuffle_period(
   pools: Pools,
   edit rng: random.Rng,
 ) {
-  proved require start <= end <= history.slots.size
+  proved require start <= end <= history.slots.size and pools.fit(end - start)
   proved require @timeline.is_in_step(history.slots, history.codes)
   claim @timeline.is_in_step(history.slots, history.codes)
   claim is_mixed(history.slots, old history.slots, start, end)
+  claim keeps_pools(history.slots, old history.slots, start, end, pools)
   spec was_sound = @is_sound(old history.slots, old giant_reviews)
   claim if was_sound { @is_sound(history.slots, giant_reviews) }
 
@@ -158,6 +174,7 @@ fn Shuffler.shuffle_period(
   for first in start..end by batch_size {
     invariant @timeline.is_in_step(history.slots, history.codes)
     invariant if was_sound { @is_sound(history.slots, giant_reviews) }
+    invariant keeps_pools(history.slots, old history.slots, start, end, pools)
 
     count = min(batch_size, end - first)
     if pools.is_one() {
@@ -168,18 +185,22 @@ fn Shuffler.shuffle_period(
 
     var done: Size = 0
     while done < count {
+      invariant keeps_pools(history.slots, old history.slots, start, end, pools)
+
       done += @swap_until_doubt(
         edit history.slots,
         edit history.codes,
         first + done,
         partners[done..count + 2 * lead],
         proof_only((start, end)),
+        proof_only(pools),
       )
       if done == count { break }
 
       (review, partner) = (first + done, partners[done])
       if @approve(history, edit giant_reviews, review, partner) {
         proof swap_stays_mixed(history.slots, old history.slots, start, end, review, partner)
+        proof swap_keeps_pools(history.slots, old history.slots, start, end, pools, review, partner)
 
         history.codes.swap(history.slots[review], history.slots[partner])
         history.slots.swap(review, partner)
@@ -206,6 +227,16 @@ fn draw_in_pools(
   pools: Pools,
   edit rng: random.Rng,
 ) {
+  claim every i, partner in partners {
+    start <= partner and pools.pool_of(partner - start) == pools.pool_of(first + i - start)
+  }
+
+  claim every count: Int {
+    if pools.fit(count) {
+      every partner in partners { partner < start + count }
+    }
+  }
+
   for i, edit partner in partners {
     partner = u32(start + pools.draw(first + i - start, edit rng))
   }
@@ -220,14 +251,20 @@ simd fn Shuffler.swap_until_doubt(
   first: Size,
   partners: [u32],
   period: ProofOnly<(Size, Size)>,
+  pools: ProofOnly<Pools>,
 ) -> Size {
   require partners.size >= 2 * lead, first + partners.size - 2 * lead <= slots.size
   proved require period.0 <= first and first + partners.size - 2 * lead <= period.1 <= slots.size
   proved require every i in 0..partners.size - 2 * lead { period.0 <= partners[i] < period.1 }
+  proved require every i in 0..partners.size - 2 * lead {
+    pools.pool_of(partners[i] - period.0) == pools.pool_of(first + i - period.0)
+  }
+
   proved require @timeline.is_in_step(slots, codes)
   claim result <= partners.size - 2 * lead
   claim @timeline.is_in_step(slots, codes)
   claim is_mixed(slots, old slots, period.0, period.1)
+  claim keeps_pools(slots, old slots, period.0, period.1, pools)
   claim if @timeline.has_no_repeats(old slots) { @timeline.has_no_repeats(slots) }
   claim every k in 0..slots.size { slots[k] >= @ends.giants or slots[k] == (old slots)[k] }
 
@@ -235,6 +272,7 @@ simd fn Shuffler.swap_until_doubt(
   ends = copy @ends
   for i in 0..partners.size - 2 * lead {
     invariant @timeline.is_in_step(slots, codes)
+    invariant keeps_pools(slots, old slots, period.0, period.1, pools)
 
     slots.prefetch(partners[i + 2 * lead])
     if first + i + lead < slots.size {
@@ -260,6 +298,7 @@ simd fn Shuffler.swap_until_doubt(
     }
 
     proof swap_stays_mixed(slots, old slots, period.0, period.1, first + i, partners[i])
+    proof swap_keeps_pools(slots, old slots, period.0, period.1, pools, first + i, partners[i])
     (slots[first + i], slots[partners[i]]) = (b, a)
     (codes[a], codes[b]) = (b_code, a_code)
   }

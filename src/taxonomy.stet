@@ -39,6 +39,14 @@ pub fn kind_of(taxonomy: Taxonomy?, product: Size) -> Kind {
   if taxonomy is some(known) { known.kinds[product] } else { Kind {} }
 }
 
+pub spec fn are_one_family(taxonomy: Taxonomy?, a: Int, b: Int) -> Bool {
+  taxonomy is some(known)
+    and known.kinds.get(a) is some(first)
+    and known.kinds.get(b) is some(second)
+    and first.family is not none
+    and first.family == second.family
+}
+
 fn number_of(name: Str, edit numbers: Map<Text, u32>) -> u32 {
   numbers.get_or_insert(name, u32(numbers.size))
 }

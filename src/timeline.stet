@@ -46,6 +46,8 @@ pub type Timeline {
   claim every slot in @real.slots { slot < @layout.slot_count }
   claim @codes.cover(@rarities)
   claim periods.are_periods(@period_ends, @products.size)
+  claim @pools.size == @period_ends.size
+    and every i, end in @period_ends { @pools[i].fit(end - periods.start_of(@period_ends, i)) }
 
 pub fn Timeline.period_of(self, review: Size) -> Size {
   @period_ends.partition_point(end => end <= review)

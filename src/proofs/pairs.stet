@@ -4,6 +4,10 @@ part of pairs
 
 spec fn ReviewLists.place(self, list: Size, at: Int) -> Int { (@starts.get(list) else 0) + at }
 
+spec fn ReviewLists.product(self, list: Size, at: Int) -> Int {
+  @products.get(@place(list, at)) else 0
+}
+
 spec fn ReviewLists.rarity(self, list: Size, timeline: Timeline, at: Int) -> Int {
   claim result >= 0
 

@@ -157,7 +157,8 @@ proof fn Block.stay_on_track(
   }
 }
 
-// These are `shared_count` and `shared_worth`, for repeats that are all in one prefix.
+// These are `shared_count`, `shared_worth` and `shared_loss`, for repeats that are all in one
+// prefix.
 spec fn Scan.count_with(self, repeats: [Repeat], bit: Int) -> Int {
   repeats.count(repeat => has_bit(mask_at(@partners, repeat), bit))
 }
@@ -166,8 +167,24 @@ spec fn Scan.worth_with(self, repeats: [Repeat], bit: Int) -> Int {
   repeats.sum(repeat => if has_bit(mask_at(@partners, repeat), bit) { @worth(repeat) } else { 0 })
 }
 
-proof fn Scan.own_repeats_are_enough(self, repeats: [Repeat], own: [Repeat], owner: Int, bit: Int) {
+spec fn Scan.loss_with(self, repeats: [Repeat], bit: Int, lead: Discount) -> Int {
+  repeats.sum(repeat => if has_bit(mask_at(@partners, repeat), bit) {
+    @loss(repeat, lead)
+  } else {
+    0
+  })
+}
+
+proof fn Scan.own_repeats_are_enough(
+  self,
+  repeats: [Repeat],
+  own: [Repeat],
+  owner: Int,
+  bit: Int,
+  lead: Discount,
+) {
   require own == repeats.filter(repeat => repeat.owner == owner)
   claim @count_with(own, bit) == @shared_count(repeats, owner, bit)
   claim @worth_with(own, bit) == @shared_worth(repeats, owner, bit)
+  claim @loss_with(own, bit, lead) == @shared_loss(repeats, owner, bit, lead)
 }

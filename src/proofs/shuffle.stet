@@ -9,6 +9,29 @@ spec fn is_mixed(slots: [u32], was: [u32], start: Int, end: Int) -> Bool {
     and is_permutation(slots[start..end], was[start..end])
 }
 
+// In `start..end`, each pool has the same slots as it had.
+spec fn keeps_pools(slots: [u32], was: [u32], start: Int, end: Int, pools: Pools) -> Bool {
+  0 <= start <= end <= min(slots.size, was.size)
+    and is_permutation(pools.paired_with(slots[start..end]), pools.paired_with(was[start..end]))
+}
+
+proof fn swap_keeps_pools(
+  slots: [u32],
+  was: [u32],
+  start: Int,
+  end: Int,
+  pools: Pools,
+  i: Int,
+  j: Int,
+) {
+  require keeps_pools(slots, was, start, end, pools), start <= i < end, start <= j < end
+  require pools.pool_of(i - start) == pools.pool_of(j - start)
+  claim keeps_pools(slots.swapped(i, j), was, start, end, pools)
+
+  prove pools.paired_with(slots.swapped(i, j)[start..end])
+    == pools.paired_with(slots[start..end]).swapped(i - start, j - start)
+}
+
 proof fn swap_stays_mixed(slots: [u32], was: [u32], start: Int, end: Int, i: Int, j: Int) {
   require is_mixed(slots, was, start, end), start <= i < end, start <= j < end
   claim is_mixed(slots.swapped(i, j), was, start, end)
