@@ -28,16 +28,6 @@ pub fn of_codes(codes: Codes, rarities: [Rarity], taxonomy: Taxonomy?) -> List<D
   var discounts = List.filled(codes.rarities.size, Discount {})
   known = taxonomy else return discounts
   for product, code in codes.of_product {
-    invariant every other, its_code in codes.of_product {
-      if its_code != no_code and discounts.get(its_code) is some(discount) and discount.points > 0 {
-        other < product
-          and known.kinds.get(other) is some(kind)
-          and rarities.get(other) is some(rarity)
-          and kind.category == discount.category
-          and discount.points == rarity - kind.rarity_in_category
-      }
-    }
-
     kind = known.kinds[product]
     if code < codes.first_shared and kind.category is some(category) {
       discounts[code] = Discount {

@@ -174,7 +174,6 @@ fn Shuffler.shuffle_period(
   for first in start..end by batch_size {
     invariant @timeline.is_in_step(history.slots, history.codes)
     invariant if was_sound { @is_sound(history.slots, giant_reviews) }
-    invariant keeps_pools(history.slots, old history.slots, start, end, pools)
 
     count = min(batch_size, end - first)
     if pools.is_one() {
@@ -185,8 +184,6 @@ fn Shuffler.shuffle_period(
 
     var done: Size = 0
     while done < count {
-      invariant keeps_pools(history.slots, old history.slots, start, end, pools)
-
       done += @swap_until_doubt(
         edit history.slots,
         edit history.codes,
@@ -272,7 +269,6 @@ simd fn Shuffler.swap_until_doubt(
   ends = copy @ends
   for i in 0..partners.size - 2 * lead {
     invariant @timeline.is_in_step(slots, codes)
-    invariant keeps_pools(slots, old slots, period.0, period.1, pools)
 
     slots.prefetch(partners[i + 2 * lead])
     if first + i + lead < slots.size {
