@@ -110,16 +110,28 @@ pub fn Backed.history(self, member: u32) -> read History {
 fn Scale.score(self, own: History, other: History, edit matches: List<Match>) -> Int? {
   proved require weights.ignore_bestsellers(@rarities, @input.tallies, @bestseller_size)
   claim if result is not none { @have_enough_evidence(own, other) }
-
-  intersect.find_shared(own.products, other.products, edit matches)
-  worths = @worths(own, other, matches)
-  prove every i, both in matches {
-    if worths[i].points > 0 { has_evidence(self, own, other, both.left) }
+  claim if result is not none and @taxonomy is not none {
+    @worths(own, other, matches).count(worth => worth.points > 0) >= @criteria.min_shared
   }
 
-  prove worths.count(worth => worth.points > 0)
-    <= matches.count(both => has_evidence(self, own, other, both.left))
+  intersect.find_shared(own.products, other.products, edit matches)
+  var total = 0, counted = 0
+  for i, both in matches {
+    invariant counted <= matches[..i].count(done => has_evidence(self, own, other, done.left))
+
+    (review, theirs) = (own.reviews[both.left], other.reviews[both.right])
+    weight =
+      weights.weight(@rarities[review.product], (review.time - theirs.time).abs(), @criteria.window)
+    total += weight
+    counted += Int(weight > 0)
+  }
+
   proof matches_are_different_reviews(self, own, other, matches)
+  if counted < @criteria.min_shared { return none }
+
+  // A group may have millions of links, so the slower rule is only used if there's a catalog.
+  if @taxonomy is none { return total }
+  worths = @worths(own, other, matches)
   if worths.count(worth => worth.points > 0) < @criteria.min_shared { return none }
   worths.sum(worth => worth.points)
 }

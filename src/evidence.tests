@@ -40,6 +40,25 @@ test score_of_ann_and_bob {
   3, 101, 2  => none
 }
 
+test "the check counts a family as one product" {
+  input = shop()
+  listings = ["mug", "pen"].map(product => samples.Listed { product, family: "kit" })
+  timeline = Timeline.new(input, 12, catalog: samples.catalog_of(listings))
+  histories = friends_in(input).map(friend => History.new(input.reviews_by(friend)))
+  min_shared = each(2, 3)
+  scale = Scale {
+    input,
+    bestseller_size: 12,
+    rarities: timeline.rarities,
+    criteria: Criteria { window: 200, min_shared },
+    taxonomy: timeline.taxonomy,
+  }
+
+  var matches = List<Match>()
+  expect scale.score(histories[0], histories[1], edit matches)
+    == if min_shared == 2 { 300 + 150 } else { none }
+}
+
 // Offers the friends as a group. With a window of 200, each neighbor's score is 300 + 225 + 150.
 fn check_friends(min_shared: Int, extra_points: Int, third: Size) -> Size {
   input = shop()

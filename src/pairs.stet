@@ -140,7 +140,7 @@ pub inline fn ReviewLists.score(
   board.add(Pair { busier: owners[busier], quieter: owners[quieter], score, period })
 }
 
-// What each of the shared products is worth, after any catalog has lowered it.
+// What each of the shared products is worth, after the catalog has lowered it.
 fn ReviewLists.earned(
   self,
   busier: Size,
@@ -152,7 +152,6 @@ fn ReviewLists.earned(
   spec full = matches.map(shared => @points(busier, quieter, timeline, criteria, shared))
   claim result.size == matches.size and every i in 0..matches.size { 0 <= result[i] <= full[i] }
   claim result.sum() <= full.sum() and result.count(n => n > 0) <= full.count(n => n > 0)
-  claim if timeline.taxonomy is none { result == full }
   claim every j in 0..matches.size {
     every i in 0..j {
       if taxonomy.are_one_family(
@@ -199,10 +198,23 @@ fn ReviewLists.period_of(
   period = timeline.period_of(first)
   if last < timeline.period_ends[period] { return period }
 
-  earned = @earned(busier, quieter, timeline, criteria, matches)
-  periods.home_of(List.filled_by(matches.size, i => Earning {
-    period: timeline.period_of(max(left[matches[i].left], right[matches[i].right])),
-    points: earned[i],
+  if timeline.taxonomy is not none {
+    earned = @earned(busier, quieter, timeline, criteria, matches)
+    return periods.home_of(List.filled_by(matches.size, i => Earning {
+      period: timeline.period_of(max(left[matches[i].left], right[matches[i].right])),
+      points: earned[i],
+    }))
+  }
+
+  periods.home_of(matches.map(shared => {
+    (a, b) = (left[shared.left], right[shared.right])
+    (earlier, later) = (min(a, b), max(a, b))
+    rarity = timeline.rarities[@products[@starts[quieter] + shared.left]]
+    gap = timeline.times.of(later) - timeline.times.of(earlier)
+    Earning {
+      period: timeline.period_of(later),
+      points: weights.weight(rarity, gap, criteria.window),
+    }
   }))
 }
 
