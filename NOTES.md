@@ -1,7 +1,10 @@
 # Notes
 
 ## Open questions
-None.
+- Should a category with under 500 reviews in a period be a pool too? The catalog's ticket says no, and
+  the program follows it. But a shuffle then loses people's tastes on quiet days, and a few honest
+  shoppers can still be grouped: in 1 of 200 made-up festivals with 20 departments, where the ticket
+  expects none, and in 15 of 200 with 100. Smaller pools would hide more rings.
 
 ## Rules that must always hold
 1. The products that two reviewers are said to share are exactly those that a plain merge finds.
