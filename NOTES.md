@@ -1,26 +1,32 @@
 # Notes
 
 ## Open questions
-- Should a category with under 500 reviews in a period be a pool too? The catalog's ticket says no, and
-  the program follows it. But a shuffle then loses people's tastes on quiet days, and a few honest
-  shoppers can still be grouped: in 1 of 200 made-up festivals with 20 departments, where the ticket
-  expects none, and in 15 of 200 with 100. Smaller pools would hide more rings.
+- Should the rest of a group still be shown when clearing an account leaves them too few links? The
+  cleared list's ticket takes out only the account and its links. But rule 4 below has to hold, so the
+  groups are formed from the links that are left. Anyone with fewer than `--min-links` of those drops
+  out too, and clearing one of a group of four hides the other three, unless `--min-links` is 2.
+- Should two rings that only a cleared account joined still be one group? The ticket doesn't say. A
+  group is a connected set, so they're shown as two.
 
 ## Rules that must always hold
 1. The products that two reviewers are said to share are exactly those that a plain merge finds.
 2. A shuffled history leaves every reviewer and every product with as many reviews as before, in each
    period and in each of its pools, and nobody with two reviews of one product.
 3. Nobody is put in a group for reviewing bestsellers.
-4. Everyone in a group has direct evidence that links them to several others in that group.
+4. Everyone in a group has direct evidence that links them to several others in that group. A link
+   to a cleared account isn't one of those.
 5. No pair is overlooked: the links are those that comparing everyone with everyone would find,
    under the same bars, with a catalog or without.
 6. A rating "without the group" is the average of exactly the reviews that others wrote.
-7. The same records, catalog and options give the same report, whatever the order of the rows in
-   either file or the number of cores.
+7. The same records, catalog, cleared list and options give the same report, whatever the order of
+   the rows in any of the files or the number of cores.
 8. A plain number outside 100,000,000 to 9,999,999,999 never becomes a review's time.
 9. One burst, however strong, can't hide the rings of other periods by outscoring them.
 10. One family never counts as more than one product towards a link.
 11. A catalog never raises a product's points.
+12. A cleared account is never shown as a member, or as a member's partner.
+13. Clearing an account never changes a pair's score or bar, and never puts anyone in a group who
+    wasn't in one.
 
 ## Other rules
 - A flash sale on a busy day may be reported, since products and times can't tell it from a ring.
@@ -34,8 +40,11 @@
 - One bad row stops the run, and the message gives its line. If the input isn't UTF-8, that's reported
   instead, wherever it is.
 - A header that names one of the four columns twice is refused, and so is a catalog's that names one
-  of its three twice. Other names may be repeated.
-- A catalog that isn't UTF-8 is refused with the line of its first bad byte, even after a bad row.
+  of its three twice, or a cleared list's that names `reviewer` twice. Other names may be repeated.
+- A catalog or a cleared list that isn't UTF-8 is refused with the line of its first bad byte, even
+  after a bad row.
+- An empty line in a cleared list is skipped, as in the other files. A name that's `""` or only spaces
+  is blank.
 - A category or family of only spaces is blank. Other names in a catalog are compared exactly, and a
   family has nothing to do with a category of the same name.
 - A date with no time means midnight UTC.
@@ -51,6 +60,8 @@
 - A product that's worth no points without the catalog, such as a bestseller, is never "lowered".
 - A pair that only ties with a bar doesn't beat it.
 - Two rings with a link between their members are reported as one group.
+- A cleared account's reviews count in the ratings "without group" and "without any group", and so do
+  those of anyone who dropped out of a group with it.
 - Groups are listed by the total score of their links, highest first.
 - The text lists the products that at least two members reviewed. JSON lists all that any member did.
 - An average is rounded to two places, with halves going up. With no reviews left, it's `null` in JSON.
