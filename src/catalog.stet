@@ -10,7 +10,7 @@ pub type Catalog { listings: Map<Text, Listing> }
 pub fn Catalog.get(self, product: Str) -> read Listing? { @listings.get(product) }
 
 pub fn parse(bytes: [u8]) -> Catalog {
-  text = bytes.utf8() else fail not_utf8(bytes)
+  text = rows.text_of(bytes)
   var reader = csv.reader(text, ','), listings = Map<Text, Listing>()
   header = rows.read_header(edit reader)
   product_at = header.column("product")
@@ -38,9 +38,4 @@ pub fn parse(bytes: [u8]) -> Catalog {
 
 fn name_in(cell: Str) -> Text? {
   if cell.is_blank() { none } else { cell }
-}
-
-fn not_utf8(bytes: [u8]) -> BadInput {
-  at = bytes.find_invalid_utf8() else panic("they aren't UTF-8")
-  BadInput { line: 1 + bytes[..at].count(byte => byte == '\n'), reason: "the text isn't UTF-8" }
 }

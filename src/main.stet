@@ -7,6 +7,7 @@ import io
 import json
 import system
 import ./catalog { Catalog }
+import ./cleared { Cleared }
 import ./groups
 import ./input
 import ./links
@@ -23,6 +24,7 @@ import ./weights
 data Options {
   file: cli.FileOrDash,  // CSV with the columns reviewer, product, time and rating, or - for stdin
   catalog: cli.File?,  // CSV with the columns product, category and, optionally, family
+  cleared: cli.File?,  // CSV with the column reviewer, of accounts to leave out of the groups
   window: WindowOption = 72h,  // reviews this far apart aren't evidence
   // a product with N reviews isn't evidence (default: 3 * sqrt(reviewers))
   bestseller: BestsellerSize?,
@@ -37,7 +39,9 @@ data Options {
 type WindowOption = Duration where it >= 1s, "must be at least 1s"
 type BestsellerSize = Int where it >= 1
 
-Options is cli.Cli { file as "FILE", catalog as "--catalog FILE" }
+Options is cli.Cli {
+  file as "FILE", catalog as "--catalog FILE", cleared as "--cleared FILE"
+}
 
 fn Options.settings(self, reviewer_count: Size) -> report.Settings {
   report.Settings {
@@ -54,9 +58,18 @@ fn Options.settings(self, reviewer_count: Size) -> report.Settings {
 // The ways that a run can fail. Each one holds the message for the user.
 type Failure = bad_input(Text) | read_failed(Text) | write_failed(Text)
 
+fn read_whole(file: cli.File) -> List<u8> {
+  io.reader(file.path()).read_all() catch e { fail Failure.read_failed("{e}") }
+}
+
 fn read_catalog(file: cli.File) -> Catalog {
-  bytes = io.reader(file.path()).read_all() catch e { fail Failure.read_failed("{e}") }
+  bytes = read_whole(file)
   catalog.parse(bytes) catch e { fail Failure.bad_input("catalog line {e.line}: {e.reason}") }
+}
+
+fn read_cleared(file: cli.File) -> Cleared {
+  bytes = read_whole(file)
+  cleared.parse(bytes) catch e { fail Failure.bad_input("cleared line {e.line}: {e.reason}") }
 }
 
 fn read_records(file: cli.FileOrDash, workers: Size) -> records.Records {
@@ -78,8 +91,9 @@ const max_workers = 10
 fn run(options: Options) {
   workers = min(cores.count(), max_workers)
   listed: Catalog? = if options.catalog is some(file) { read_catalog(file) } else { none }
+  accounts: Cleared? = if options.cleared is some(file) { read_cleared(file) } else { none }
   all = read_records(options.file, workers)
-  findings = report.build(all, options.settings(all.reviewer_count), listed, workers)
+  findings = report.build(all, options.settings(all.reviewer_count), listed, accounts, workers)
   output = if options.json { json.encode(findings) + "\n" } else { render.text(findings) }
   io.with_stdout(printer => printer(output)) catch e {
     fail Failure.write_failed("the output is incomplete: {e.text()}")

@@ -515,3 +515,62 @@ test "fans who fill a pool aren't linked by their taste" with scenarios {
       """
   })
 }
+
+fn run_with_cleared(list: Str, input: Str, options: Str = "") -> CommandResult {
+  write_file("cleared.csv", list)
+  run_command("{options} --cleared cleared.csv -", input: input)
+}
+
+const two_reviews = "{one_review}bob,pen,2026-11-11,4\n"
+
+test "the report counts the cleared accounts that have reviews, even if there are none"
+    with scenarios {
+  with_tool(() => {
+    expect run_with_cleared("reviewer\n", two_reviews) == CommandResult {
+      stdout: """
+        Read 2 reviews of 2 products by 2 reviewers.
+        Set aside 0 bestsellers (5 or more reviews).
+        The cleared list has 0 of the reviewers.
+        {no_links}
+        """,
+    }
+
+    expect run_with_cleared("reviewer\nbob\nzoe\n", two_reviews, "--json").stdout
+      .contains(`"bestseller_count":0,"cleared_count":1,"link_count":0`)
+  })
+}
+
+test "a bad cleared list exits with 1, after the catalog is read and before the reviews are"
+    with scenarios {
+  with_tool(() => {
+    blank = CommandResult {
+      exit_code: 1,
+      stderr: "ringfinder: cleared line 3: the reviewer is blank\n",
+    }
+
+    bad_review = "reviewer,product,time,rating\nann,p1,1794355200,9\n"
+    expect run_with_cleared("reviewer,reason\nann,tester\n,forgot\n", bad_review) == blank
+    expect run_command("--cleared cleared.csv missing.csv") == blank
+    expect run_with_cleared("name\nann\n", two_reviews) == CommandResult {
+      exit_code: 1,
+      stderr: "ringfinder: cleared line 1: the header has no column named reviewer\n",
+    }
+
+    reason = "the product is already listed with another category or family"
+    option = each("--cleared cleared.csv", "--cleared missing.csv")
+    expect run_with_catalog("product,category\np1,toys\np1,garden\n", two_reviews, option)
+      == CommandResult { exit_code: 1, stderr: "ringfinder: catalog line 3: {reason}\n" }
+  })
+}
+
+test "a cleared list that's missing, or is standard input, exits with 2" with scenarios {
+  with_tool(() => {
+    expect run_command("--cleared missing.csv -", input: two_reviews) == CommandResult {
+      exit_code: 2,
+      stderr: "ringfinder: \"missing.csv\": no such file or folder\n",
+    }
+
+    refused = run_command("{each("--cleared -", "--cleared=-")} one.csv", input: "reviewer\n")
+    expect refused.exit_code == 2 and refused.stdout == "" and refused.stderr.contains("--cleared")
+  })
+}

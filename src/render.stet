@@ -25,6 +25,10 @@ fn summary(findings: Report) -> Text {
     out.add("The catalog has {count.with_commas()} of the products.\n")
   }
 
+  if findings.cleared_count is some(count) {
+    out.add("The cleared list has {count.with_commas()} of the reviewers.\n")
+  }
+
   out.add("{counted(findings.link_count, "pair")} overlapped more than comparable pairs did")
   out.add(" in {counted(settings.shuffles, "shuffle")}.\n")
   if findings.groups.is_empty() {

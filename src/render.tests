@@ -38,6 +38,7 @@ fn report_with(reviewer: Text, product: Text) -> Report {
     product_count: 300,
     bestseller_count: 2,
     catalog_count: none,
+    cleared_count: none,
     link_count: 4,
     groups: [Finding { link_count: 3, members: [member], products: [impact, solo] }],
   }
@@ -67,6 +68,11 @@ test "a report is laid out in full" {
 test "the catalog's count follows the bestsellers'" {
   expect text(Report { ..report_with("ann", "mug"), catalog_count: 1234 })
     .contains(" or more reviews).\nThe catalog has 1,234 of the products.\n4 pairs")
+}
+
+test "the cleared list's count comes just before the pairs'" {
+  expect text(Report { ..report_with("ann", "mug"), catalog_count: 5, cleared_count: 1000 })
+    .contains(" of the products.\nThe cleared list has 1,000 of the reviewers.\n4 pairs")
 }
 
 test "a category is shown as safely as any other name" {

@@ -1,6 +1,7 @@
 // Runs the whole search, and gathers what a person needs in order to judge each group.
 import json { Json }
 import ./catalog { Catalog }
+import ./cleared { Cleared }
 import ./evidence { Backed, Scale }
 import ./groups { MinLinks }
 import ./intersect { Match }
@@ -30,6 +31,7 @@ pub data Report {
   product_count: Int,
   bestseller_count: Int,
   catalog_count: Int?,  // With a catalog, this is how many of the products it lists.
+  cleared_count: Int?,  // With a cleared list, this is how many of the reviewers it lists.
   link_count: Int,      // This includes links that aren't in any group.
   groups: List<Finding>,
 }
@@ -72,6 +74,7 @@ pub fn build(
   input: Records,
   settings: Settings,
   catalog: Catalog? = none,
+  cleared: Cleared? = none,
   workers: Size = 2,
 ) -> Report {
   timeline = Timeline.new(input, settings.bestseller_size, catalog: catalog)
@@ -96,6 +99,7 @@ pub fn build(
     product_count: input.products.count(),
     bestseller_count: input.tallies.count(tally => tally.reviews >= settings.bestseller_size),
     catalog_count: timeline.taxonomy?.listed_count,
+    cleared_count: cleared?.count_in(input),
     link_count: linked.all.size,
     groups: List.filled_by(found.size, number => sources.finding(u32(number))),
   }

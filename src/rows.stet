@@ -44,7 +44,15 @@ fn find_columns(header: Header) -> Columns {
   }
 }
 
-// The first row of the reviews, or of a catalog.
+// The text of a file that's read whole, as a catalog or a cleared list is.
+pub fn text_of(bytes: [u8]) -> Str { bytes.utf8() else fail not_utf8(bytes) }
+
+fn not_utf8(bytes: [u8]) -> BadInput {
+  at = bytes.find_invalid_utf8() else panic("they aren't UTF-8")
+  BadInput { line: 1 + bytes[..at].count(byte => byte == '\n'), reason: "the text isn't UTF-8" }
+}
+
+// The first row of the reviews, a catalog or a cleared list.
 pub type Header { names: List<Text>, line: Size }
 
 // A named reader would refuse a repeated name, even among the columns that we ignore.

@@ -30,6 +30,11 @@ expect_exit 0 "$PROGRAM" --catalog catalog in
 expect_text out 'The catalog has 1 of the products.'
 expect_exit 2 "$PROGRAM" --catalog . in
 
+printf 'reviewer\nann\n' > cleared
+expect_exit 0 "$PROGRAM" --cleared cleared in
+expect_text out 'The cleared list has 1 of the reviewers.'
+expect_exit 2 "$PROGRAM" --cleared . in
+
 if [ -w /dev/full ]; then
   expect_exit 3 sh -c '"$PROGRAM" in > /dev/full'
   expect_text err 'the output is incomplete'

@@ -1,0 +1,34 @@
+// The analyst's list of the accounts that they've looked into and cleared.
+import csv
+import ./records { Records }
+import ./rows { BadInput }
+
+// The names are only looked up, so the order of the rows can't matter.
+pub type Cleared { names: Set<Text> }
+
+pub fn Cleared.has(self, name: Str) -> Bool { @names.has(name) }
+
+// How many of the listed accounts have reviews.
+pub fn Cleared.count_in(self, input: Records) -> Int {
+  var count = 0
+  for reviewer in 0..u32(input.reviewer_count) { count += Int(@has(input.name_of(reviewer))) }
+  count
+}
+
+pub fn parse(bytes: [u8]) -> Cleared {
+  text = rows.text_of(bytes)
+  var reader = csv.reader(text, ','), names = Set<Text>()
+  header = rows.read_header(edit reader)
+  reviewer_at = header.column("reviewer")
+
+  while rows.read_row(edit reader, header) {
+    name = reader.row[reviewer_at]
+    if name.is_blank() {
+      fail BadInput { line: reader.line, reason: "the reviewer is blank" }
+    }
+
+    names.add(name)
+  }
+
+  Cleared { names }
+}
