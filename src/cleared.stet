@@ -1,5 +1,6 @@
 // The analyst's list of the accounts that they've looked into and cleared.
 import csv
+import ./links { Links }
 import ./records { Records }
 import ./rows { BadInput }
 
@@ -13,6 +14,12 @@ pub fn Cleared.count_in(self, input: Records) -> Int {
   var count = 0
   for reviewer in 0..u32(input.reviewer_count) { count += Int(@has(input.name_of(reviewer))) }
   count
+}
+
+// Keeps just the links that have no cleared account at either end.
+pub fn Cleared.drop_links(self, edit linked: Links, input: Records) {
+  is_cleared = linked.reviewers.map(reviewer => @has(input.name_of(reviewer)))
+  linked.all.retain(link => not is_cleared[link.first] and not is_cleared[link.second])
 }
 
 pub fn parse(bytes: [u8]) -> Cleared {

@@ -574,3 +574,247 @@ test "a cleared list that's missing, or is standard input, exits with 2" with sc
     expect refused.exit_code == 2 and refused.stdout == "" and refused.stderr.contains("--cleared")
   })
 }
+
+// Each reviewer reviews LETTER1 to LETTER3, at their hour and with their stars. Two passers-by
+// review each of those too.
+fn circle(letter: Str, reviewers: [(Text, Int, Int)]) -> List<Row> {
+  var rows = List<Row>()
+  for number in 1..=3 {
+    product = "{letter}{number}"
+    passers_by: List<(Text, Int, Int)> = [("o{product}0", 1, 2), ("o{product}1", 2, 2)]
+    for (reviewer, hours, stars) in passers_by + reviewers {
+      rows.push(Row { reviewer, product, time: november_11 + hours * hour, stars })
+    }
+  }
+
+  rows
+}
+
+fn loners(count: Size) -> List<Row> {
+  List.filled_by(count, i => {
+    Row { reviewer: "s{i}", product: "x{i}", time: november_11 + 30 * i, stars: 4 }
+  })
+}
+
+const friends_and_eve: List<(Text, Int, Int)> = [
+  ("ann", 0, 5),
+  ("bob", 1, 5),
+  ("cat", 3, 5),
+  ("dan", 7, 5),
+  ("eve", 2, 3),
+]
+
+fn eves_shop() -> Text {
+  her_own = Row { reviewer: "eve", product: "p9", time: november_11, stars: 4 }
+  samples.csv_of(circle("p", friends_and_eve) + [her_own] + loners(900))
+}
+
+test "a cleared account leaves its group, and its reviews count as a shopper's" with scenarios {
+  list =
+    "reviewer,reason\neve,\"our tester, since May\"\nzoe,left\nAnn,another account\neve,again\n"
+  with_tool(() => {
+    expect run_with_cleared(list, eves_shop()).stdout == """
+      Read 922 reviews of 904 products by 911 reviewers.
+      Set aside 0 bestsellers (91 or more reviews).
+      The cleared list has 1 of the reviewers.
+      10 pairs overlapped more than comparable pairs did in 19 shuffles.
+      Found 1 group for a person to review. Overlap isn't proof of payment.
+
+      Group 1: 4 reviewers, 6 links
+
+      Product  From (UTC)        Over  Group gave  Rating    Without group  Without any group
+      p1       2026-11-11 00:00  7h    5.00 (4)    3.86 (7)  2.33 (3)       2.33 (3)
+      p2       2026-11-11 00:00  7h    5.00 (4)    3.86 (7)  2.33 (3)       2.33 (3)
+      p3       2026-11-11 00:00  7h    5.00 (4)    3.86 (7)  2.33 (3)       2.33 (3)
+
+      ann has 3 reviews and 3 links:
+        bob: 2,076 points, where shuffles reached 0
+          p1 (60m apart), p2 (60m apart), p3 (60m apart)
+        cat: 2,016 points, where shuffles reached 0
+          p1 (3h apart), p2 (3h apart), p3 (3h apart)
+        dan: 1,899 points, where shuffles reached 0
+          p1 (7h apart), p2 (7h apart), p3 (7h apart)
+
+      bob has 3 reviews and 3 links:
+        ann: 2,076 points, where shuffles reached 0
+          p1 (60m apart), p2 (60m apart), p3 (60m apart)
+        cat: 2,046 points, where shuffles reached 0
+          p1 (2h apart), p2 (2h apart), p3 (2h apart)
+        dan: 1,929 points, where shuffles reached 0
+          p1 (6h apart), p2 (6h apart), p3 (6h apart)
+
+      cat has 3 reviews and 3 links:
+        bob: 2,046 points, where shuffles reached 0
+          p1 (2h apart), p2 (2h apart), p3 (2h apart)
+        ann: 2,016 points, where shuffles reached 0
+          p1 (3h apart), p2 (3h apart), p3 (3h apart)
+        dan: 1,989 points, where shuffles reached 0
+          p1 (4h apart), p2 (4h apart), p3 (4h apart)
+
+      dan has 3 reviews and 3 links:
+        cat: 1,989 points, where shuffles reached 0
+          p1 (4h apart), p2 (4h apart), p3 (4h apart)
+        bob: 1,929 points, where shuffles reached 0
+          p1 (6h apart), p2 (6h apart), p3 (6h apart)
+        ann: 1,899 points, where shuffles reached 0
+          p1 (7h apart), p2 (7h apart), p3 (7h apart)
+
+      """
+  })
+}
+
+test "the JSON leaves out a cleared account, and the product that only it reviewed" with scenarios {
+  list = "reason,reviewer\ntester,eve\ncustomer,s800\n"
+  with_tool(() => {
+    write_file("catalog.csv", "product,category\np1,toys\n")
+    report = run_with_cleared(list, eves_shop(), "--json --catalog catalog.csv").stdout
+    expect report.contains(
+      `"catalog_count":1,"cleared_count":2,"link_count":10,"groups":[{"link_count":6,"members":[`
+        + `{"reviewer":"ann","review_count":3,"link_count":3,"links":[`
+        + `{"partner":"bob","score":2076,"bar":0,`
+    )
+
+    expect report.ends_with(
+      `"overall":{"review_count":7,"average":3.86},"by_group":{"review_count":4,"average":5.00},`
+        + `"without_group":{"review_count":3,"average":2.33},`
+        + `"without_any_group":{"review_count":3,"average":2.33}}]}]}`
+        + "\n"
+    )
+
+    expect not report.contains(`"eve"`) and not report.contains(`"p9"`)
+  })
+}
+
+test "groups are ordered by the links that they have left" with scenarios {
+  rows = circle("p", friends_and_eve + [("eli", 4, 4)])
+    + circle("q", [("fay", 0, 1), ("gus", 1, 1), ("hal", 2, 1), ("ivy", 4, 1)])
+    + [Row { reviewer: "eve", product: "q1", time: november_11 + 5 * hour, stars: 4 }]
+    + loners(1200)
+  with_tool(() => {
+    expect report_on(rows).contains("Group 1: 6 reviewers, 15 links")
+    expect run_with_cleared("reviewer\neve\neli\n", samples.csv_of(rows)).stdout == """
+      Read 1,243 reviews of 1,206 products by 1,222 reviewers.
+      Set aside 0 bestsellers (105 or more reviews).
+      The cleared list has 2 of the reviewers.
+      21 pairs overlapped more than comparable pairs did in 19 shuffles.
+      Found 2 groups for a person to review. Overlap isn't proof of payment.
+
+      Group 1: 4 reviewers, 6 links
+
+      Product  From (UTC)        Over  Group gave  Rating    Without group  Without any group
+      q1       2026-11-11 00:00  4h    1.00 (4)    1.71 (7)  2.67 (3)       2.67 (3)
+      q2       2026-11-11 00:00  4h    1.00 (4)    1.33 (6)  2.00 (2)       2.00 (2)
+      q3       2026-11-11 00:00  4h    1.00 (4)    1.33 (6)  2.00 (2)       2.00 (2)
+
+      fay has 3 reviews and 3 links:
+        gus: 2,246 points, where shuffles reached 0
+          q2 (60m apart), q3 (60m apart), q1 (60m apart)
+        hal: 2,214 points, where shuffles reached 0
+          q2 (2h apart), q3 (2h apart), q1 (2h apart)
+        ivy: 2,151 points, where shuffles reached 0
+          q2 (4h apart), q3 (4h apart), q1 (4h apart)
+
+      gus has 3 reviews and 3 links:
+        fay: 2,246 points, where shuffles reached 0
+          q2 (60m apart), q3 (60m apart), q1 (60m apart)
+        hal: 2,246 points, where shuffles reached 0
+          q2 (60m apart), q3 (60m apart), q1 (60m apart)
+        ivy: 2,183 points, where shuffles reached 0
+          q2 (3h apart), q3 (3h apart), q1 (3h apart)
+
+      hal has 3 reviews and 3 links:
+        gus: 2,246 points, where shuffles reached 0
+          q2 (60m apart), q3 (60m apart), q1 (60m apart)
+        fay: 2,214 points, where shuffles reached 0
+          q2 (2h apart), q3 (2h apart), q1 (2h apart)
+        ivy: 2,214 points, where shuffles reached 0
+          q2 (2h apart), q3 (2h apart), q1 (2h apart)
+
+      ivy has 3 reviews and 3 links:
+        hal: 2,214 points, where shuffles reached 0
+          q2 (2h apart), q3 (2h apart), q1 (2h apart)
+        gus: 2,183 points, where shuffles reached 0
+          q2 (3h apart), q3 (3h apart), q1 (3h apart)
+        fay: 2,151 points, where shuffles reached 0
+          q2 (4h apart), q3 (4h apart), q1 (4h apart)
+
+      Group 2: 4 reviewers, 6 links
+
+      Product  From (UTC)        Over  Group gave  Rating    Without group  Without any group
+      p1       2026-11-11 00:00  7h    5.00 (4)    3.88 (8)  2.75 (4)       2.75 (4)
+      p2       2026-11-11 00:00  7h    5.00 (4)    3.88 (8)  2.75 (4)       2.75 (4)
+      p3       2026-11-11 00:00  7h    5.00 (4)    3.88 (8)  2.75 (4)       2.75 (4)
+
+      ann has 3 reviews and 3 links:
+        bob: 2,145 points, where shuffles reached 0
+          p1 (60m apart), p2 (60m apart), p3 (60m apart)
+        cat: 2,085 points, where shuffles reached 0
+          p1 (3h apart), p2 (3h apart), p3 (3h apart)
+        dan: 1,965 points, where shuffles reached 0
+          p1 (7h apart), p2 (7h apart), p3 (7h apart)
+
+      bob has 3 reviews and 3 links:
+        ann: 2,145 points, where shuffles reached 0
+          p1 (60m apart), p2 (60m apart), p3 (60m apart)
+        cat: 2,115 points, where shuffles reached 0
+          p1 (2h apart), p2 (2h apart), p3 (2h apart)
+        dan: 1,995 points, where shuffles reached 0
+          p1 (6h apart), p2 (6h apart), p3 (6h apart)
+
+      cat has 3 reviews and 3 links:
+        bob: 2,115 points, where shuffles reached 0
+          p1 (2h apart), p2 (2h apart), p3 (2h apart)
+        ann: 2,085 points, where shuffles reached 0
+          p1 (3h apart), p2 (3h apart), p3 (3h apart)
+        dan: 2,055 points, where shuffles reached 0
+          p1 (4h apart), p2 (4h apart), p3 (4h apart)
+
+      dan has 3 reviews and 3 links:
+        cat: 2,055 points, where shuffles reached 0
+          p1 (4h apart), p2 (4h apart), p3 (4h apart)
+        bob: 1,995 points, where shuffles reached 0
+          p1 (6h apart), p2 (6h apart), p3 (6h apart)
+        ann: 1,965 points, where shuffles reached 0
+          p1 (7h apart), p2 (7h apart), p3 (7h apart)
+
+      """
+  })
+}
+
+test "a group that's wholly cleared isn't shown or counted" with scenarios {
+  list = "reviewer\nann\nbob\ncat\ndan\neve\n"
+  with_tool(() => {
+    write_file("catalog.csv", "product,category\np1,toys\n")
+    expect run_with_cleared(list, eves_shop(), "--catalog catalog.csv").stdout == """
+      Read 922 reviews of 904 products by 911 reviewers.
+      Set aside 0 bestsellers (91 or more reviews).
+      The catalog has 1 of the products.
+      The cleared list has 5 of the reviewers.
+      10 pairs overlapped more than comparable pairs did in 19 shuffles.
+      Found no groups.
+
+      """
+  })
+}
+
+test "those who are left with too few links aren't accused" with scenarios {
+  list = "reviewer\ndan\neve\n"
+  with_tool(() => {
+    expect run_with_cleared(list, eves_shop(), each("", "--all-links")).stdout.ends_with(
+      "10 pairs overlapped more than comparable pairs did in 19 shuffles.\nFound no groups.\n"
+    )
+    expect run_with_cleared(list, eves_shop(), "--min-links 2").stdout
+      .contains("Group 1: 3 reviewers, 3 links")
+  })
+}
+
+test "two rings that only a cleared account joined are two groups" with scenarios {
+  rows = circle("p", friends_and_eve)
+    + circle("q", [("fay", 0, 1), ("gus", 1, 1), ("hal", 2, 1), ("ivy", 4, 1), ("eve", 2, 3)])
+    + loners(1200)
+  with_tool(() => {
+    expect report_on(rows).contains("Group 1: 9 reviewers, 20 links")
+    report = run_with_cleared("reviewer\neve\n", samples.csv_of(rows)).stdout
+    expect report.contains("Group 1: 4 reviewers") and report.contains("Group 2: 4 reviewers")
+  })
+}

@@ -79,7 +79,11 @@ pub fn build(
 ) -> Report {
   timeline = Timeline.new(input, settings.bestseller_size, catalog: catalog)
   criteria = Criteria { window: settings.window_seconds, min_shared: settings.min_shared }
-  linked = links.find(input, timeline, criteria, settings.shuffles, settings.seed, workers)
+  var linked = links.find(input, timeline, criteria, settings.shuffles, settings.seed, workers)
+  link_count = linked.all.size
+
+  // This comes before the grouping, so that a link to a cleared account keeps nobody in a group.
+  if cleared is some(accounts) { accounts.drop_links(edit linked, input) }
   found = groups.find(linked.all, linked.reviewers.size, settings.min_links)
   scale = Scale {
     input,
@@ -100,7 +104,7 @@ pub fn build(
     bestseller_count: input.tallies.count(tally => tally.reviews >= settings.bestseller_size),
     catalog_count: timeline.taxonomy?.listed_count,
     cleared_count: cleared?.count_in(input),
-    link_count: linked.all.size,
+    link_count,
     groups: List.filled_by(found.size, number => sources.finding(u32(number))),
   }
 }
