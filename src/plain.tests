@@ -297,3 +297,24 @@ fn levels(counts: Map<Text, Int>, pair: Scored) -> (Int, Int) {
   b = (counts.get(pair.second) else panic("that's a reviewer")).bit_width()
   (max(a, b), min(a, b))
 }
+
+// The members of each group, in order. A cleared account is in none, and nor is anyone who has too
+// few links to those who are left.
+pub fn groups(all_links: [Scored], min_links: Int, cleared: [Text]) -> List<List<Text>> {
+  ends = all_links.flat_map(pair => [(pair.first, pair.second), (pair.second, pair.first)])
+  var left = Set.of(ends.map(((name, _)) => name)).keys().filter(name => not cleared.has(name))
+  while left.find_where(name => ends.count(((a, b)) => a == name and left.has(b)) < min_links)
+      is some(loose) {
+    _ = left.remove(loose)
+  }
+
+  var found = left.map(name => [name].list())
+  for (a, b) in ends {
+    if not (left.has(a) and left.has(b)) { continue }
+    joined = found.filter(group => group.has(a) or group.has(b)).flat_map(group => group)
+    found.retain(group => not group.has(a) and not group.has(b))
+    found.push(joined.sorted())
+  }
+
+  found.sorted()
+}

@@ -215,7 +215,12 @@ fn plain_member(
 }
 
 // Works out all that a report says about its groups again, apart from the ratings.
-fn expect_plain_findings(rows: [Row], report: Report, catalog: [Listed] = []) {
+fn expect_plain_findings(
+  rows: [Row],
+  report: Report,
+  catalog: [Listed] = [],
+  cleared_names: [Text] = [],
+) {
   (settings, counted) = (report.settings, plain.latest(rows))
   rules = Rules {
     window: settings.window_seconds,
@@ -227,6 +232,8 @@ fn expect_plain_findings(rows: [Row], report: Report, catalog: [Listed] = []) {
   history = plain.History.new(rows, rules.bestseller_size, catalog)
   all_links = plain.links(rows, rules, settings.shuffles, settings.seed)
   expect report.link_count == all_links.size
+  expect names_in(report).sorted()
+    == plain.groups(all_links.map(((pair, _)) => pair), settings.min_links, cleared_names)
 
   var totals = List<Int>()
   for group in report.groups {
@@ -286,4 +293,79 @@ test "a report with a catalog says what the plain version does, in any order of 
 
   rng.shuffle(edit listings)
   expect build(input, settings, samples.catalog_of(listings + listings.first_items(9))) == report
+}
+
+fn cleared_of(names: [Text]) -> Cleared {
+  cleared.parse("reviewer\n{names.join("\n")}") catch _ { panic("a sample is valid") }
+}
+
+// Three rings in a festival. An account in both of the first two joins them, and another hangs on
+// to the third.
+fn tangled_rings(seed: u32) -> List<Row> {
+  var rng = random.new(seed)
+  rings = samples.ring("a", rng.between(3, 6), samples.items(400, 8))
+    + samples.ring("b", rng.between(3, 6), samples.items(410, 8))
+    + samples.ring("c", rng.between(4, 6), ["hit0"] + samples.items(420, 9))
+    + samples.ring("bridge", 1, samples.items(400, 8))
+    + samples.ring("bridge", 1, samples.items(410, 8))
+    + samples.ring("hanger", 1, samples.items(420, 4))
+  samples.festival(seed, 80) + rings.map(row => Row { ..row, time: row.time + rng.below(hour) })
+}
+
+fn some_reviewers(seed: u32, rows: [Row]) -> List<Text> {
+  var rng = random.stream(seed, 1), names = List<Text>()
+  for name in Set.of(rows.map(row => row.reviewer)) {
+    if rng.chance(0.3) { names.push(name) }
+  }
+
+  names
+}
+
+test "a report with a cleared list says what the plain version does, in any order of its rows" (
+  seed: u32,
+  all_links: Bool,
+  has_catalog: Bool,
+) {
+  rows = tangled_rings(seed)
+  names = some_reviewers(seed, rows)
+  listings: List<Listed> = if has_catalog { samples.random_catalog(seed, rows) } else { [] }
+  settings = Settings {
+    ..usual,
+    bestseller_size: 20,
+    min_links: 2 + seed % 2,
+    shuffles: 2,
+    seed,
+    all_links,
+  }
+
+  (input, listed) = (samples.records_of(rows), samples.catalog_of(listings))
+  report = build(input, settings, listed, cleared_of(names))
+  expect report.cleared_count == names.size
+  expect_sound(input, report)
+  expect_plain_findings(rows, report, listings, names)
+  expect_plain_ratings(rows, report)
+  expect build(input, settings, listed, cleared_of(names.reversed() + names + ["zoe"])) == report
+}
+
+fn links_in(report: Report) -> List<(Text, Evidence)> {
+  members = report.groups.flat_map(group => group.members)
+  members.flat_map(member => member.links.map(link => (member.reviewer, link)))
+}
+
+test "clearing accounts accuses nobody new, and changes no link or count" (seed: u32) {
+  rows = tangled_rings(seed)
+  (input, names) = (samples.records_of(rows), some_reviewers(seed, rows))
+  settings = Settings { ..usual, bestseller_size: 20, shuffles: 2, seed, all_links: true }
+  before = build(input, settings)
+  after = build(input, settings, cleared: cleared_of(names))
+  expect not before.groups.is_empty()
+  expect Report { ..after, cleared_count: none, groups: before.groups } == before
+
+  earlier_links = links_in(before)
+  for (member, link) in links_in(after) {
+    expect not names.has(member) and not names.has(link.partner)
+    expect earlier_links.has((member, link))
+  }
+
+  expect build(input, settings, cleared: cleared_of([])) == Report { ..before, cleared_count: 0 }
 }

@@ -19,6 +19,16 @@ combinations=$(awk -F '[ -]' '/^Group/ { group = $2 } /^ring/ { print group, $1 
 { head -n 1 reviews.csv; tail -n +2 reviews.csv | sort -t, -k3; } | "$PROGRAM" - | diff report -
 STET_CORES=1 "$PROGRAM" reviews.csv | diff report -
 
+# Clearing every shopper and all of the first ring leaves just the other rings.
+cut -d, -f1 reviews.csv | grep -v '^ring' | uniq > cleared.csv
+grep '^ring1-' planted >> cleared.csv
+"$PROGRAM" --cleared cleared.csv reviews.csv > shorter
+grep -v '^ring1-' planted > not_cleared
+awk '$2 == "has" && $1 != "--json" { print $1 }' shorter | sort | diff not_cleared -
+grep -q '^Found 39 groups' shorter
+counted=$(awk '/^The cleared list has/ { gsub(",", ""); print $5 }' shorter)
+[ "$counted" -eq "$(tail -n +2 cleared.csv | sort -u | wc -l)" ]
+
 # Nor does it depend on how the rows are written. Here a line break may be inside a cell.
 awk -F, '{ printf "%s,\"%s\",\"good\nvalue\",%s,%s\r\n", $4, $2, $3, $1 }' reviews.csv > quoted.csv
 "$PROGRAM" quoted.csv | diff report -
