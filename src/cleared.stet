@@ -18,6 +18,19 @@ pub fn Cleared.count_in(self, input: Records) -> Int {
 
 // Keeps just the links that have no cleared account at either end.
 pub fn Cleared.drop_links(self, edit linked: Links, input: Records) {
+  claim linked.reviewers == old linked.reviewers
+  claim every link in linked.all {
+    (old linked.all).has(link)
+      and not @has(input.name_of(linked.reviewers[link.first]))
+      and not @has(input.name_of(linked.reviewers[link.second]))
+  }
+
+  claim every link in old linked.all {
+    linked.all.has(link)
+      or @has(input.name_of(linked.reviewers[link.first]))
+      or @has(input.name_of(linked.reviewers[link.second]))
+  }
+
   is_cleared = linked.reviewers.map(reviewer => @has(input.name_of(reviewer)))
   linked.all.retain(link => not is_cleared[link.first] and not is_cleared[link.second])
 }

@@ -76,6 +76,7 @@ pub fn Backed.checked(scale: Scale, reviewers: [u32], found: [Group]) -> Backed 
     scale.rarities, scale.input.tallies, scale.bestseller_size,
   )
   claim result.groups == found and result.reviewers == reviewers
+  claim identical(result.scale.input, scale.input)
   claim result.scale.criteria == scale.criteria
     and result.scale.bestseller_size == scale.bestseller_size
 

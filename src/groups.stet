@@ -24,7 +24,7 @@ fn is_before(a: Link, b: Link) -> Bool {
 
 // Panics if the links don't make a group, which would be a bug in the search that chose them.
 fn Group.checked(take group_links: List<Link>, min_links: MinLinks) -> Group {
-  claim result.min_links == min_links
+  claim result.min_links == min_links and result.links == group_links
 
   var counts = Map<u32, Int>()
   for i, link in group_links {
@@ -52,6 +52,9 @@ pub fn Group.total_score(self) -> Int { @links.sum(link => link.score) }
 // `all_links` has to be in order of its reviewers. The group with the most evidence comes first.
 pub fn find(all_links: [Link], reviewer_count: Size, min_links: MinLinks) -> List<Group> {
   claim every group in result { group.min_links == min_links }
+  claim every group in result {
+    every link in group.links { all_links.has(link) }
+  }
 
   kept = without_loose_members(all_links, reviewer_count, min_links)
   var components = graph.UnionFind.new()
@@ -60,6 +63,10 @@ pub fn find(all_links: [Link], reviewer_count: Size, min_links: MinLinks) -> Lis
 
   var found = List<Group>()
   for _, group_links in kept.group_by(link => labels[link.first]) {
+    invariant every group in found {
+      every link in group.links { kept.has(link) }
+    }
+
     found.push(Group.checked(group_links, min_links))
   }
 
@@ -69,6 +76,8 @@ pub fn find(all_links: [Link], reviewer_count: Size, min_links: MinLinks) -> Lis
 
 // Drops anyone who has too few links, and then anyone who has too few without them, and so on.
 fn without_loose_members(all_links: [Link], reviewer_count: Size, min_links: Int) -> List<Link> {
+  claim every link in result { all_links.has(link) }
+
   edges = all_links.flat_map(link => [
     (Int(link.first), Int(link.second)),
     (Int(link.second), Int(link.first)),

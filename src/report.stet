@@ -41,6 +41,10 @@ pub data Finding { link_count: Int, members: List<Member>, products: List<Impact
 
 pub data Member { reviewer: Text, review_count: Int, link_count: Int, links: List<Evidence> }
 
+spec fn Member.mentions(self, name: Str) -> Bool {
+  @reviewer == name or any link in @links { link.partner == name }
+}
+
 // `shared` has every product that both reviewed, even those that are worth no points.
 pub data Evidence { partner: Text, score: Int, bar: Int, shared: List<Shared> }
 
@@ -77,6 +81,15 @@ pub fn build(
   cleared: Cleared? = none,
   workers: Size = 2,
 ) -> Report {
+  // A cleared account is never shown as a member, or as a member's partner.
+  claim every name: Text {
+    if cleared is some(accounts) and accounts.has(name) {
+      every group in result.groups {
+        every member in group.members { not member.mentions(name) }
+      }
+    }
+  }
+
   timeline = Timeline.new(input, settings.bestseller_size, catalog: catalog)
   criteria = Criteria { window: settings.window_seconds, min_shared: settings.min_shared }
   var linked = links.find(input, timeline, criteria, settings.shuffles, settings.seed, workers)
@@ -124,6 +137,7 @@ fn Sources.new(take backed: Backed, settings: Settings) -> Sources {
   proved require backed.scale.criteria.min_shared == settings.min_shared
   proved require backed.scale.bestseller_size == settings.bestseller_size
   proved require every group in backed.groups { group.min_links == settings.min_links }
+  claim identical(result.backed, backed)
 
   var group_of = List<u32?>.filled(backed.reviewers.size, none), by_members = List<Review>()
   for number, group in backed.groups {
@@ -156,9 +170,22 @@ fn Sources.category_of(self, product: Size) -> Text? {
 }
 
 fn Sources.finding(self, number: u32) -> Finding {
+  // It names nobody but the group's members.
+  claim every name: Text {
+    if every member in @backed.groups[number].members { @name_of(member) != name } {
+      every shown in result.members { not shown.mentions(name) }
+    }
+  }
+
   group = @backed.groups[number]
   var links_of = Map<u32, List<Link>>()
   for link in group.links.sorted_by(link => -link.score) {
+    invariant every _, own in links_of {
+      every kept in own {
+        group.members.has(kept.first) and group.members.has(kept.second)
+      }
+    }
+
     links_of.get_or_insert(link.first, []).push(link)
     links_of.get_or_insert(link.second, []).push(link)
   }
@@ -179,6 +206,12 @@ fn Sources.finding(self, number: u32) -> Finding {
 }
 
 fn Sources.member(self, member: u32, strongest_first: [Link]) -> Member {
+  claim result.reviewer == @name_of(member) and result.links.size <= strongest_first.size
+  claim every i, shown in result.links {
+    link = strongest_first[i]
+    shown.partner == @name_of(if link.first == member { link.second } else { link.first })
+  }
+
   shown = if @settings.all_links { strongest_first } else { strongest_first[..@settings.min_links] }
   Member {
     reviewer: @name_of(member),
@@ -189,6 +222,9 @@ fn Sources.member(self, member: u32, strongest_first: [Link]) -> Member {
 }
 
 fn Sources.evidence(self, member: u32, link: Link) -> Evidence {
+  claim result.partner == @name_of(if link.first == member { link.second } else { link.first })
+  claim result.score == link.score and result.bar == link.bar
+
   partner = if link.first == member { link.second } else { link.first }
   own = @backed.history(member)
   other = @backed.history(partner)
