@@ -295,6 +295,106 @@ test "with bursts in two periods of three, the weaker one sets the bar" with sce
   })
 }
 
+const january_1 = 1_767_225_600
+
+// Someone reviews one of 21 products every eight hours, for ten months. On one day, seven customers
+// each review nine of them in a sitting, and any two of those have three in common.
+fn slow_shop() -> List<Row> {
+  var rows = List.filled_by(924, i => {
+    Row { reviewer: "s{i}", product: "i{i % 21}", time: january_1 + 8 * hour * i, stars: 3 + i % 3 }
+  })
+
+  for customer in 0..7 {
+    for shelf in 0..3 {
+      for step in [0, 1, 3] {
+        rows.push(Row {
+          reviewer: "b{customer}",
+          product: "i{7 * shelf + (customer + step) % 7}",
+          time: january_1 + 150 * day + customer * hour + 60 * (3 * shelf + step),
+          stars: 4,
+        })
+      }
+    }
+  }
+
+  rows
+}
+
+test "customers who only came on the same day aren't a group" with scenarios {
+  with_tool(() => {
+    expect report_on(slow_shop()) == """
+      Read 987 reviews of 21 products by 931 reviewers.
+      Set aside 0 bestsellers (92 or more reviews).
+      0 pairs overlapped more than comparable pairs did in 19 shuffles.
+      Found no groups.
+
+      """
+  })
+}
+
+test "a ring is still found in a slow shop, and those customers aren't" with scenarios {
+  var rows = slow_shop() + List.filled_by(900, i => {
+    Row { reviewer: "t{i}", product: "x{i}", time: january_1 + 330 * day + 7 * hour * i, stars: 4 }
+  })
+
+  for p in 1..=3 {
+    time = january_1 + (340 + 20 * p) * day
+    rows.push(Row { reviewer: "u{p}", product: "p{p}", time, stars: 2 })
+    for (reviewer, hours) in [("ann", 0), ("bob", 1), ("cat", 3), ("dan", 7)] {
+      rows.push(Row { reviewer, product: "p{p}", time: january_1 + 450 * day + hours * hour })
+    }
+  }
+
+  with_tool(() => {
+    expect report_on(rows) == """
+      Read 1,902 reviews of 924 products by 1,838 reviewers.
+      Set aside 0 bestsellers (129 or more reviews).
+      6 pairs overlapped more than comparable pairs did in 19 shuffles.
+      Found 1 group for a person to review. Overlap isn't proof of payment.
+
+      Group 1: 4 reviewers, 6 links
+
+      Product  From (UTC)        Over  Group gave  Rating    Without group  Without any group
+      p1       2027-03-27 00:00  7h    5.00 (4)    4.40 (5)  2.00 (1)       2.00 (1)
+      p2       2027-03-27 00:00  7h    5.00 (4)    4.40 (5)  2.00 (1)       2.00 (1)
+      p3       2027-03-27 00:00  7h    5.00 (4)    4.40 (5)  2.00 (1)       2.00 (1)
+
+      ann has 3 reviews and 3 links:
+        bob: 2,520 points, where shuffles reached 0
+          p1 (60m apart), p2 (60m apart), p3 (60m apart)
+        cat: 2,448 points, where shuffles reached 0
+          p1 (3h apart), p2 (3h apart), p3 (3h apart)
+        dan: 2,307 points, where shuffles reached 0
+          p1 (7h apart), p2 (7h apart), p3 (7h apart)
+
+      bob has 3 reviews and 3 links:
+        ann: 2,520 points, where shuffles reached 0
+          p1 (60m apart), p2 (60m apart), p3 (60m apart)
+        cat: 2,484 points, where shuffles reached 0
+          p1 (2h apart), p2 (2h apart), p3 (2h apart)
+        dan: 2,343 points, where shuffles reached 0
+          p1 (6h apart), p2 (6h apart), p3 (6h apart)
+
+      cat has 3 reviews and 3 links:
+        bob: 2,484 points, where shuffles reached 0
+          p1 (2h apart), p2 (2h apart), p3 (2h apart)
+        ann: 2,448 points, where shuffles reached 0
+          p1 (3h apart), p2 (3h apart), p3 (3h apart)
+        dan: 2,412 points, where shuffles reached 0
+          p1 (4h apart), p2 (4h apart), p3 (4h apart)
+
+      dan has 3 reviews and 3 links:
+        cat: 2,412 points, where shuffles reached 0
+          p1 (4h apart), p2 (4h apart), p3 (4h apart)
+        bob: 2,343 points, where shuffles reached 0
+          p1 (6h apart), p2 (6h apart), p3 (6h apart)
+        ann: 2,307 points, where shuffles reached 0
+          p1 (7h apart), p2 (7h apart), p3 (7h apart)
+
+      """
+  })
+}
+
 fn run_with_catalog(listings: Str, input: Str, options: Str = "") -> CommandResult {
   write_file("catalog.csv", listings)
   run_command("{options} --catalog catalog.csv -", input: input)
