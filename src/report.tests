@@ -31,6 +31,20 @@ test "an honest festival has no groups" {
   expect report_on(samples.festival(each(1, 2, 3), 600)).groups == []
 }
 
+// A bar is only the best of 19 tries, so the odd group is chance, and the seeds are fixed.
+test "at most one small, honest shop in 20 has a group, with a catalog or without" {
+  set_time_limit(120s)
+  var accused = List<u32>()
+  for seed in 0..u32(60) {
+    rows = samples.small_shop(seed)
+    listings: List<Listed> = if seed % 2 == 0 { [] } else { samples.random_catalog(seed, rows) }
+    report = build(samples.records_of(rows), usual, samples.catalog_of(listings))
+    if not report.groups.is_empty() { accused.push(seed) }
+  }
+
+  expect accused.size <= 3
+}
+
 test "people who review the same bestsellers in step aren't a group" {
   hits = List.filled_by(5, i => "hit{i}")
   rows = samples.festival(1, 600) + samples.ring("fan", 6, hits + samples.items(300, 2))

@@ -155,6 +155,25 @@ pub fn festival(seed: u32, shopper_count: Size) -> List<Row> {
   rows
 }
 
+// Up to two years of a small shop, of any shape. Each customer picks products by themselves, and
+// reviews them in one sitting. Some come on one of a few busy days.
+pub fn small_shop(seed: u32) -> List<Row> {
+  var rng = random.new(seed), rows = List<Row>()
+  (products, largest_order) = (items(0, rng.between(60, 120)), rng.between(15, 40))
+  (day_count, busy_share) = (rng.between(90, 730), 0.4 * rng.float())
+  busy_days = List.filled_by(rng.between(1, 5), _ => rng.below(day_count))
+  for shopper in 0..rng.between(100, 300) {
+    is_busy = rng.chance(busy_share)
+    date = if is_busy { busy_days[rng.below(busy_days.size)] } else { rng.below(day_count) }
+    start = date * day + rng.below(day)
+    for product in rng.sample(products, rng.between(1, largest_order)) {
+      rows.push(Row { reviewer: "shopper{shopper}", product, time: start + rng.below(hour) })
+    }
+  }
+
+  rows
+}
+
 // Members NAME0, NAME1 and so on each review all the products, within hours of each other, starting
 // in the middle of the festival's rush.
 pub fn ring(name: Str, member_count: Size, products: [Text]) -> List<Row> {
