@@ -54,6 +54,8 @@
 - "At most as busy" goes by levels of 1 review, 2 to 3, 4 to 7 and so on, not counting bestsellers.
 - A period has at least 500 reviews, unless there are fewer in all, and each but the last
   lasts at least 24 hours. Reviews of bestsellers aren't counted or moved.
+- Whether a period is long goes by its first and last reviews that can be evidence, so one late review
+  can make it long. Exactly 48 hours is long.
 - The "smallest category" is the one with the fewest reviews in that period, of those that are pools.
 - A product that nearly everyone reviewed has a rarity of 0, even if `--bestseller` is higher. Its
   reviews aren't in any period or pool, but their authors count among its category's reviewers.

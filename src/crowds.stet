@@ -92,17 +92,21 @@ fn Index.new(timeline: Timeline, history: History, criteria: Criteria) -> Index 
   var products = List.filled(total, u32(0)), next = copy starts
   var list_reviews = List.filled(total, u32(0))
   var entries = List.filled(total, Entry { crowd_start: 0, crowd_end: 0 })
-  var crowds = List<u32>(), kept = List<u32>(), times = List<UnixTime>()
+  var crowds = List<u32>(), kept = List<(u32, u32)>(), times = List<UnixTime>()
   for product in 0..timeline.rarities.size {
     first = crowds.size
     kept.clear()
     times.clear()
     for review in reviews.of(product) {
-      if ranks.get(history.slots[review]) is some(rank) {
-        crowds.push(rank)
-        kept.push(review)
-        times.push(timeline.times.of(review))
-      }
+      slot = history.slots[review]
+      if ranks.get(slot) is some(rank) { kept.push((timeline.place_in_time(review, slot), rank)) }
+    }
+
+    // They're out of order if a long period was shuffled.
+    kept.sort_by_int(((place, _)) => place)
+    for (place, rank) in kept {
+      crowds.push(rank)
+      times.push(timeline.times.of(place))
     }
 
     // The products come in order, so each reviewer's list is sorted as it fills.
@@ -113,7 +117,7 @@ fn Index.new(timeline: Timeline, history: History, criteria: Criteria) -> Index 
 
       edit at = next[crowds[first + i]]
       products[at] = u32(product)
-      list_reviews[at] = kept[i]
+      list_reviews[at] = kept[i].0
       entries[at] = Entry { crowd_start: u32(first + low), crowd_end: u32(first + high) }
       at += 1
     }

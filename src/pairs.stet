@@ -22,8 +22,8 @@ pub data Criteria { window: Window, min_shared: MinShared }
 // `busier` has the lower rank.
 pub data Pair { busier: Owner, quieter: Owner, score: Int, period: Size }
 
-// Each reviewer's reviews, in order of product, end to end. `reviews` has their places in the
-// timeline. A history that gave someone a product twice would panic here.
+// Each reviewer's reviews, in order of product, end to end. `reviews` has their places in time.
+// A history that gave someone a product twice would panic here.
 pub data ReviewLists { starts: List<u32>, products: List<u32>, reviews: List<u32> }
   where every i in 1..starts.size {
     starts[i - 1] <= starts[i] <= products.size and is_rising(products[starts[i - 1]..starts[i]])

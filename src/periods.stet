@@ -28,6 +28,15 @@ pub fn find_ends(times: Times, total: Size, min_reviews: Size) -> List<Size> {
   ends
 }
 
+// People review in sittings. Scattering those over a *long* period would put shuffled pairs further
+// apart than strangers who came on the same day, so there a shuffle leaves them their own times.
+const min_long_seconds = 2 * min_period_seconds
+
+// Says whether the period that has the reviews in `start..end` is long.
+pub fn is_long(times: Times, start: Size, end: Size) -> Bool {
+  start < end and times.of(end - 1) - times.of(start) >= min_long_seconds
+}
+
 pub spec fn start_of(ends: [Size], period: Int) -> Int {
   if 0 < period <= ends.size { ends[period - 1] } else { 0 }
 }

@@ -191,7 +191,8 @@ pub fn History.pools(self, min_period_reviews: Int, min_pool_reviews: Int) -> Li
   pools
 }
 
-// A Fisher-Yates shuffle of each pool's authors, without the swaps that would repeat a review.
+// A Fisher-Yates shuffle of each pool's authors, without the swaps that would repeat a review. In a
+// period whose reviews span two days or more, the authors take their times with them.
 pub fn History.shuffled(
   self,
   min_period_reviews: Int,
@@ -200,6 +201,11 @@ pub fn History.shuffled(
 ) -> History {
   var rows = copy @reviews, so_far = Map<(Int, Text), List<Size>>()
   var written = Set.of(rows.map(row => (row.reviewer, row.product)))
+  var spans = Map<Int, (Int, Int)>()
+  for i, period in @periods(min_period_reviews) {
+    spans[period] = (spans.get(period)?.0 else rows[i].time, rows[i].time)
+  }
+
   for i, pool in @pools(min_period_reviews, min_pool_reviews) {
     edit members = so_far.get_or_insert(pool, [])
     members.push(i)
@@ -216,9 +222,11 @@ pub fn History.shuffled(
 
     rows[i].reviewer = b
     rows[j].reviewer = a
+    (first, last) = spans.get(pool.0) else panic("that's a period")
+    if last - first >= 2 * day { (rows[i].time, rows[j].time) = (rows[j].time, rows[i].time) }
   }
 
-  History { reviews: rows, products: @products }
+  History { reviews: rows.sorted_by(row => row.time), products: @products }
 }
 
 pub fn History.scores(self, rules: Rules) -> List<Scored> {

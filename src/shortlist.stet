@@ -83,7 +83,7 @@ simd fn review_lists(timeline: Timeline, slots: [u32], owners: [Owner]) -> Revie
     starts.push(starts[i] + owner.count)
   }
 
-  // Each key is a product, above the place of the review.
+  // Each key is a product, above the review's place in time.
   wanted = Ranked.new(owned)
   var keys = List.filled(starts[owners.size], u64(0)), found = [u32(0); 1024 + places.slack]
   for first in 0..slots.size by 1024 {
@@ -91,7 +91,8 @@ simd fn review_lists(timeline: Timeline, slots: [u32], owners: [Owner]) -> Revie
     for i in found[..count] {
       review = first + i
       timeline.products.prefetch(review + 1024)
-      keys[wanted.count_below(slots[review])] = (u64(timeline.products[review]) << 32) | u64(review)
+      place = timeline.place_in_time(u32(review), slots[review])
+      keys[wanted.count_below(slots[review])] = (u64(timeline.products[review]) << 32) | place
     }
   }
 

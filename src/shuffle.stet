@@ -1,8 +1,9 @@
 // Shuffled histories, which show how much reviewers overlap when nobody is coordinating.
 //
 // A shuffle only swaps the authors of two reviews from the same period and pool. So every product
-// keeps its reviews at their exact times, and every reviewer stays as busy in each pool as they
-// really were. The rush is still there, and all that's lost is who chose which product.
+// and every reviewer stays as busy in each pool as they really were. The rush is still there, and
+// all that's lost is who chose which product. Products keep their exact times, except in a long
+// period, where reviewers do (`Timeline.place_in_time`).
 import parallel
 import random
 import cpu/simd512

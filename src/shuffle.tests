@@ -1,5 +1,6 @@
 import ./codes { no_code }
 import ./plain
+import ./records { Records }
 import ./samples { Row }
 
 const day = 86_400
@@ -10,6 +11,25 @@ fn timeline_of(rows: [Row], max_codes: Code = no_code, least: Size = 500) -> Tim
 
 fn authors_in(timeline: Timeline, history: History) -> List<u32> {
   history.slots.map(slot => timeline.layout.owner(slot).rank)
+}
+
+// Who reviewed what and when, in order.
+fn reviews_in(input: Records, timeline: Timeline, history: History) -> List<(Text, Text, Int)> {
+  authors = authors_in(timeline, history)
+  List
+    .filled_by(
+      authors.size,
+      i => (
+        "{input.name_of(timeline.reviewers[authors[i]])}",
+        "{input.products.get(timeline.products[i])}",
+        Int(timeline.times.of(timeline.place_in_time(u32(i), history.slots[i]))),
+      ),
+    )
+    .sorted()
+}
+
+fn plain_reviews(history: plain.History) -> List<(Text, Text, Int)> {
+  history.reviews.map(row => (row.reviewer, row.product, row.time)).sorted()
 }
 
 // Returns how many different products each reviewer has, and how many different reviewers each
@@ -42,8 +62,7 @@ test "a shuffle is the plain version's" (seed: u32, size: u8, least: u8, codes: 
   var rng = random.new(seed), plain_rng = random.new(seed)
   history = Shuffler.new(timeline).shuffle(edit rng)
   expected = plain.History.new(rows, Int.max_value()).shuffled(least, edit plain_rng)
-  expect authors_in(timeline, history).map(rank => "{input.name_of(timeline.reviewers[rank])}")
-    == expected.reviews.map(row => row.reviewer)
+  expect reviews_in(input, timeline, history) == plain_reviews(expected)
   expect history.slots.map(slot => history.codes[slot])
     == timeline.products.map(product => timeline.codes.of_product[product])
 }
@@ -76,6 +95,18 @@ test "reviewers stay in their own periods, and every order there is equally like
   }
 }
 
+test "reviewers keep their times if a period spans two days, and otherwise products do" {
+  span = each(2 * day - 1, 2 * day)
+  input = samples.records_of([
+    Row { reviewer: "ann", product: "hat", time: 0 },
+    Row { reviewer: "bob", product: "mug", time: span },
+  ])
+  timeline = Timeline.new(input, 9)
+  swapped = History { ..timeline.real, slots: timeline.real.slots.reversed() }
+  (anns, bobs) = if span == 2 * day { (0, span) } else { (span, 0) }
+  expect reviews_in(input, timeline, swapped) == [("ann", "mug", anns), ("bob", "hat", bobs)]
+}
+
 test "a shared code doesn't stop a swap, and a repeated product does" {
   rows = [
     Row { reviewer: "ann", product: "hat", time: 0 },
@@ -106,8 +137,7 @@ test "reviewers with runs of every length are shuffled as in the plain version" 
   rng = random.new(2)
   history = Shuffler.new(timeline, giant_size: 300).shuffle(edit rng)
   expected = plain.History.new(rows, Int.max_value()).shuffled(500, edit plain_rng)
-  expect authors_in(timeline, history).map(rank => "{input.name_of(timeline.reviewers[rank])}")
-    == expected.reviews.map(row => row.reviewer)
+  expect reviews_in(input, timeline, history) == plain_reviews(expected)
 }
 
 test "a shuffle with a catalog is the plain version's, and keeps everyone's count in each pool" (
@@ -120,11 +150,11 @@ test "a shuffle with a catalog is the plain version's, and keeps everyone's coun
   (period_size, pool_size) = (least.0, 1 + least.1 % 40)
   timeline = Timeline.new(input, 9, no_code, period_size, samples.catalog_of(listings), pool_size)
   var rng = random.new(seed), plain_rng = random.new(seed)
-  authors = authors_in(timeline, Shuffler.new(timeline).shuffle(edit rng))
-    .map(rank => "{input.name_of(timeline.reviewers[rank])}")
+  history = Shuffler.new(timeline).shuffle(edit rng)
+  authors = authors_in(timeline, history).map(rank => "{input.name_of(timeline.reviewers[rank])}")
   real = plain.History.new(rows, 9, listings)
-  expect authors
-    == real.shuffled(period_size, edit plain_rng, pool_size).reviews.map(row => row.reviewer)
+  expect reviews_in(input, timeline, history)
+    == plain_reviews(real.shuffled(period_size, edit plain_rng, pool_size))
 
   pools = real.pools(period_size, pool_size)
   expect List.filled_by(pools.size, i => (pools[i], authors[i])).sorted()

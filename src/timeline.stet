@@ -36,6 +36,10 @@ pub type Timeline {
   pub readonly pools: List<Pools>,  // for each period
   pub readonly real: History,
   pub readonly layout: Layout,
+
+  // For each slot of a long period, this has the review that really has it. It ends at the last of
+  // those.
+  real_reviews: List<u32?>,
   pub readonly reviewers: List<u32>,  // For each rank, this has the number in `Records`.
   pub readonly rarities: List<Rarity>,
   pub readonly codes: Codes,
@@ -51,6 +55,12 @@ pub type Timeline {
 
 pub fn Timeline.period_of(self, review: Size) -> Size {
   @period_ends.partition_point(end => end <= review)
+}
+
+// Returns the review whose time `review` has, in a history that gives it `slot`. In a long period,
+// the time goes with the author, so in effect it's the products that a shuffle swaps.
+pub inline fn Timeline.place_in_time(self, review: u32, slot: u32) -> u32 {
+  if slot < @real_reviews.size { @real_reviews[slot] else review } else { review }
 }
 
 // Each review has a slot to itself, which has the code of its product.
@@ -115,6 +125,7 @@ pub fn Timeline.new(
   Timeline {
     products,
     times,
+    real_reviews: real_reviews_of(real.slots, times, period_ends),
     period_ends,
     pools: period_pools,
     real,
@@ -125,6 +136,22 @@ pub fn Timeline.new(
     codes: product_codes,
     taxonomy,
   }
+}
+
+fn real_reviews_of(slots: [u32], times: Times, period_ends: [Size]) -> List<u32?> {
+  var reviews = List<u32?>(), start: Size = 0
+  for end in period_ends {
+    if periods.is_long(times, start, end) {
+      for review in start..end {
+        reviews.grow_to(Int(slots[review]) + 1, none)
+        reviews[slots[review]] = u32(review)
+      }
+    }
+
+    start = end
+  }
+
+  reviews
 }
 
 // Panics unless each review has a code and a slot of its own.
