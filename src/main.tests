@@ -604,13 +604,110 @@ test "fans who fill a pool aren't linked by their taste" with scenarios {
     rows.push(Row { reviewer: "s{i}", product: "x{i}", time: november_11, stars: 3 })
   }
 
-  listings = List.filled_by(10, i => samples.Listed { product: "y{i}", category: "yarn" })
   with_tool(() => {
     expect report_on(rows).contains("Found 1 group")
-    expect run_with_catalog(samples.catalog_csv(listings), samples.csv_of(rows)).stdout == """
+    expect run_with_catalog(yarn_catalog(10), samples.csv_of(rows)).stdout == """
       Read 2,500 reviews of 2,010 products by 2,100 reviewers.
       Set aside 0 bestsellers (138 or more reviews).
       The catalog has 10 of the products.
+      {no_links}
+      """
+  })
+}
+
+fn yarn_catalog(count: Size) -> Text {
+  samples.catalog_csv(List.filled_by(count, i => samples.Listed {
+    product: "y{i}",
+    category: "yarn",
+  }))
+}
+
+test "a ring is found when the unlisted products have 500 reviews, but are only three"
+    with scenarios {
+  var rows = List<Row>()
+  for reviewer in ["ann", "bob", "cat", "dan"] {
+    for p in 1..=3 {
+      rows.push(Row { reviewer, product: "p{p}", time: november_11 })
+    }
+  }
+
+  for i in 0..500 {
+    rows.push(Row { reviewer: "s{i}", product: "p{1 + i % 3}", time: november_11, stars: 2 })
+  }
+
+  for i in 0..3000 {
+    rows.push(Row { reviewer: "t{i}", product: "y{i % 300}", time: november_11, stars: 4 })
+  }
+
+  with_tool(() => {
+    expect run_with_catalog(yarn_catalog(300), samples.csv_of(rows)).stdout == """
+      Read 3,512 reviews of 303 products by 3,504 reviewers.
+      Set aside 0 bestsellers (178 or more reviews).
+      The catalog has 300 of the products.
+      6 pairs overlapped more than comparable pairs did in 19 shuffles.
+      Found 1 group for a person to review. Overlap isn't proof of payment.
+
+      Group 1: 4 reviewers, 6 links
+
+      Product  From (UTC)        Over  Group gave  Rating      Without group  Without any group
+      p1       2026-11-11 00:00  0s    5.00 (4)    2.07 (171)  2.00 (167)     2.00 (167)
+      p2       2026-11-11 00:00  0s    5.00 (4)    2.07 (171)  2.00 (167)     2.00 (167)
+      p3       2026-11-11 00:00  0s    5.00 (4)    2.07 (170)  2.00 (166)     2.00 (166)
+
+      ann has 3 reviews and 3 links:
+        bob: 1,309 points, where shuffles reached 0
+          p3 (0s apart), p1 (0s apart), p2 (0s apart)
+        cat: 1,309 points, where shuffles reached 0
+          p3 (0s apart), p1 (0s apart), p2 (0s apart)
+        dan: 1,309 points, where shuffles reached 0
+          p3 (0s apart), p1 (0s apart), p2 (0s apart)
+
+      bob has 3 reviews and 3 links:
+        ann: 1,309 points, where shuffles reached 0
+          p3 (0s apart), p1 (0s apart), p2 (0s apart)
+        cat: 1,309 points, where shuffles reached 0
+          p3 (0s apart), p1 (0s apart), p2 (0s apart)
+        dan: 1,309 points, where shuffles reached 0
+          p3 (0s apart), p1 (0s apart), p2 (0s apart)
+
+      cat has 3 reviews and 3 links:
+        ann: 1,309 points, where shuffles reached 0
+          p3 (0s apart), p1 (0s apart), p2 (0s apart)
+        bob: 1,309 points, where shuffles reached 0
+          p3 (0s apart), p1 (0s apart), p2 (0s apart)
+        dan: 1,309 points, where shuffles reached 0
+          p3 (0s apart), p1 (0s apart), p2 (0s apart)
+
+      dan has 3 reviews and 3 links:
+        ann: 1,309 points, where shuffles reached 0
+          p3 (0s apart), p1 (0s apart), p2 (0s apart)
+        bob: 1,309 points, where shuffles reached 0
+          p3 (0s apart), p1 (0s apart), p2 (0s apart)
+        cat: 1,309 points, where shuffles reached 0
+          p3 (0s apart), p1 (0s apart), p2 (0s apart)
+
+      """
+  })
+}
+
+test "500 unlisted products are a pool, so they don't thin out a category's fans" with scenarios {
+  var rows = List<Row>()
+  for fan in 0..55 {
+    for yarn in 0..11 {
+      if yarn == fan % 11 { continue }
+      rows.push(Row { reviewer: "f{fan}", product: "y{yarn}", time: november_11, stars: 4 })
+    }
+  }
+
+  for i in 0..500 {
+    rows.push(Row { reviewer: "s{i}", product: "x{i}", time: november_11, stars: 3 })
+  }
+
+  with_tool(() => {
+    expect run_with_catalog(yarn_catalog(11), samples.csv_of(rows)).stdout == """
+      Read 1,050 reviews of 511 products by 555 reviewers.
+      Set aside 0 bestsellers (71 or more reviews).
+      The catalog has 11 of the products.
       {no_links}
       """
   })
