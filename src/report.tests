@@ -309,6 +309,25 @@ test "a report with a catalog says what the plain version does, in any order of 
   expect build(input, settings, samples.catalog_of(listings + listings.first_items(9))) == report
 }
 
+// The large ring's products are unlisted, or in categories that are too small to be pools. It may
+// write more or fewer reviews than a pool needs, and the other ring scores less than it does.
+test "a ring outside the large categories hides neither itself nor another ring" (seed: u32) {
+  var rng = random.new(seed)
+  (stock, targets) = (samples.items(0, 300), samples.items(1000, rng.between(8, 12)))
+  listings = stock.map(product => Listed { product, category: "stock" })
+    + targets.first_items(rng.below(targets.size))
+      .map(product => Listed { product, category: "niche of {product}" })
+  large = samples.ring("a", rng.between(4, 70), targets)
+  small = samples.ring("b", 4, samples.items(2000, 6))
+  shoppers = List.filled_by(4000, i => Row { reviewer: "s{i}", product: stock[i % 300], time: 0 })
+  rows = (large + small + shoppers).map(row => Row { ..row, time: rng.below(hour) })
+
+  settings = Settings { ..usual, shuffles: 2, seed }
+  report = build(samples.records_of(rows), settings, samples.catalog_of(listings))
+  expect names_in(report).sorted()
+    == [large, small].map(ring => Set.of(ring.map(row => row.reviewer)).keys().sorted())
+}
+
 fn cleared_of(names: [Text]) -> Cleared {
   cleared.parse("reviewer\n{names.join("\n")}") catch _ { panic("a sample is valid") }
 }
