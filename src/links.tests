@@ -81,7 +81,7 @@ fn timeline_of(input: Records, rules: Rules) -> Timeline {
     rules.bestseller_size,
     min_period_reviews: rules.min_period_reviews,
     catalog: samples.catalog_of(rules.catalog),
-    min_pool_reviews: rules.min_pool_reviews,
+    min_pool_size: rules.min_pool_size,
   )
 }
 
@@ -141,7 +141,7 @@ test "a shop with a catalog has the plain version's links, by either search" (
     bestseller_size: 10 + seed % 16,
     min_period_reviews: 1 + c % 80,
     catalog: samples.random_catalog(seed, rows),
-    min_pool_reviews: 1 + seed / 16 % 24,
+    min_pool_size: 1 + seed / 16 % 24,
   }
 
   limits = Limits { max_count: u16(most % 48), first_shortlist_size: 1, max_shortlist_size: 16 }

@@ -4,8 +4,9 @@ import random
 import ./taxonomy { Taxonomy }
 
 // A ring may write most of a small category's reviews. As with a quiet day, swapping those among
-// themselves would make it look like chance.
-pub const min_pool_reviews = 500
+// themselves would make it look like chance. So a category's pool needs this many reviews. A ring
+// on a few new products could write that many of the rest, so their pool needs this many products.
+pub const min_pool_size = 500
 
 // A review's pool, and its place among that pool's reviews.
 data Seat { pool: u32, place: u32 }
@@ -35,7 +36,7 @@ pub fn Pools.one() -> Pools { Pools {} }
 pub fn Pools.is_one(self) -> Bool { @seats.is_empty() }
 
 // `products` are those of the period's reviews.
-pub fn Pools.new(products: [u32], taxonomy: Taxonomy, min_reviews: Size) -> Pools {
+pub fn Pools.new(products: [u32], taxonomy: Taxonomy, min_size: Size) -> Pools {
   claim result.fit(products.size)
 
   categories = products.map(product => taxonomy.kinds[product].category)
@@ -46,19 +47,22 @@ pub fn Pools.new(products: [u32], taxonomy: Taxonomy, min_reviews: Size) -> Pool
 
   // The large categories' pools are numbered from the smallest, which the rest may have to join.
   large = sizes
-    .filter((_, size) => size >= min_reviews)
+    .filter((_, size) => size >= min_size)
     .entry_list()
     .sorted_by(entry => (entry.value, taxonomy.category_names[entry.key][..]))
   if large.is_empty() { return Pools.one() }
-  rest_size = products.size - large.sum(entry => entry.value)
-  rest = if rest_size < min_reviews { 0 } else { u32(large.size) }
-
   var numbers = Map<u32, u32>()
   for i, entry in large { numbers[entry.key] = u32(i) }
-  Pools.of(
-    categories.map(category => numbers.get(category else return rest) else rest),
-    large.size + 1,
-  )
+  own_pools = categories.map(category => numbers.get(try category))
+
+  var other_products = Set<u32>()
+  for review, pool in own_pools {
+    if pool is none { other_products.add(products[review]) }
+    if other_products.size >= min_size { break }
+  }
+
+  rest = if other_products.size < min_size { 0 } else { u32(large.size) }
+  Pools.of(own_pools.map(pool => pool else rest), large.size + 1)
 }
 
 fn Pools.of(pool_of_each: [u32], pool_count: Size) -> Pools {

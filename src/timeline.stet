@@ -98,7 +98,7 @@ pub fn Timeline.new(
   max_codes: Code = no_code,
   min_period_reviews: Size = periods.min_period_reviews,
   catalog: Catalog? = none,
-  min_pool_reviews: Size = pools.min_pool_reviews,
+  min_pool_size: Size = pools.min_pool_size,
 ) -> Timeline {
   claim weights.ignore_bestsellers(result.rarities, input.tallies, bestseller_size)
 
@@ -119,7 +119,7 @@ pub fn Timeline.new(
   period_pools = parallel.filled_by(period_ends.size, i => {
     known = taxonomy else return Pools.one()
     start = if i == 0 { 0 } else { period_ends[i - 1] }
-    Pools.new(products[start..period_ends[i]], known, min_pool_reviews)
+    Pools.new(products[start..period_ends[i]], known, min_pool_size)
   })
 
   Timeline {
