@@ -125,6 +125,46 @@ test "an option that would weaken the rules is refused" with scenarios {
   })
 }
 
+test "a second cleared list or catalog is refused" with scenarios {
+  with_tool(() => {
+    write_file("old.csv", "reviewer\nann\n")
+    write_file("new.csv", "reviewer\nbob\n")
+    write_file("a.csv", "product,category\np1,toys\n")
+    expect run_command("--cleared old.csv --cleared new.csv -", input: one_review)
+      == refusal_of_second("--cleared")
+    expect run_command("--catalog a.csv --json --catalog a.csv -", input: one_review)
+      == refusal_of_second("--catalog")
+  })
+}
+
+fn refusal_of_second(option: Str) -> CommandResult {
+  CommandResult { exit_code: 2, stderr: "ringfinder: {option} was given twice (see --help)\n" }
+}
+
+// None of the files exists, so reading one would give another message.
+test "every other option with a value is refused a second time, before any file is read"
+    with scenarios {
+  (option, value) = each(
+    ("--window", "2h"),
+    ("--bestseller", "7"),
+    ("--min-shared", "4"),
+    ("--min-links", "5"),
+    ("--shuffles", "6"),
+    ("--seed", "1"),
+  )
+  with_tool(() => {
+    expect run_command("{option} {value} --catalog missing.csv missing.csv {option}={value}")
+      == refusal_of_second(option)
+  })
+}
+
+test "a flag may be given twice" with scenarios {
+  with_tool(() => {
+    expect run_command("--json --all-links --json --all-links one.csv")
+      == run_command("--json --all-links one.csv")
+  })
+}
+
 test "a file with only a header has no groups" with scenarios {
   with_tool(() => {
     expect run_command("-", input: "reviewer,product,time,rating\n").stdout
