@@ -47,6 +47,7 @@
   is blank.
 - A category or family of only spaces is blank. Other names in a catalog are compared exactly, and a
   family has nothing to do with a category of the same name.
+- A flag such as `--json` may be given twice.
 - A date with no time means midnight UTC.
 - Fractions of a second are dropped, in timestamps and in `--window`. A plain number of seconds has
   to be whole.
