@@ -335,6 +335,77 @@ test "with bursts in two periods of three, the weaker one sets the bar" with sce
   })
 }
 
+test "a burst that falls in two periods of three doesn't hide a ring" with scenarios {
+  var rows = [Row { reviewer: "late", product: "x0", time: november_11 + 2 * day, stars: 4 }].list()
+  for (reviewer, hours) in [("ann", 0), ("bob", 10), ("cat", 16), ("dan", 23)] {
+    for p in 1..=4 {
+      rows.push(Row { reviewer, product: "p{p}", time: november_11 + hours * hour })
+    }
+  }
+
+  for i in 0..600 {
+    product = if i < 32 { "p{1 + i % 4}" } else { "x{i}" }
+    rows.push(Row { reviewer: "s{i}", product, time: november_11 + 60 * i, stars: 2 })
+  }
+
+  for i in 0..144 {
+    time = november_11 + 20 * day + i / 72 * 60
+    for p in 0..7 {
+      rows.push(Row { reviewer: "b{i}", product: "new{i / 72}-{p}", time })
+    }
+  }
+
+  with_tool(() => {
+    expect report_on(rows) == """
+      Read 1,625 reviews of 587 products by 749 reviewers.
+      Set aside 0 bestsellers (83 or more reviews).
+      6 pairs overlapped more than comparable pairs did in 19 shuffles.
+      Found 1 group for a person to review. Overlap isn't proof of payment.
+
+      Group 1: 4 reviewers, 6 links
+
+      Product  From (UTC)        Over  Group gave  Rating     Without group  Without any group
+      p1       2026-11-11 00:00  23h   5.00 (4)    3.00 (12)  2.00 (8)       2.00 (8)
+      p2       2026-11-11 00:00  23h   5.00 (4)    3.00 (12)  2.00 (8)       2.00 (8)
+      p3       2026-11-11 00:00  23h   5.00 (4)    3.00 (12)  2.00 (8)       2.00 (8)
+      p4       2026-11-11 00:00  23h   5.00 (4)    3.00 (12)  2.00 (8)       2.00 (8)
+
+      ann has 4 reviews and 3 links:
+        bob: 2,052 points, where shuffles reached 0
+          p1 (10h apart), p2 (10h apart), p3 (10h apart), p4 (10h apart)
+        cat: 1,852 points, where shuffles reached 0
+          p1 (16h apart), p2 (16h apart), p3 (16h apart), p4 (16h apart)
+        dan: 1,620 points, where shuffles reached 0
+          p1 (23h apart), p2 (23h apart), p3 (23h apart), p4 (23h apart)
+
+      bob has 4 reviews and 3 links:
+        cat: 2,184 points, where shuffles reached 0
+          p1 (6h apart), p2 (6h apart), p3 (6h apart), p4 (6h apart)
+        ann: 2,052 points, where shuffles reached 0
+          p1 (10h apart), p2 (10h apart), p3 (10h apart), p4 (10h apart)
+        dan: 1,952 points, where shuffles reached 0
+          p1 (13h apart), p2 (13h apart), p3 (13h apart), p4 (13h apart)
+
+      cat has 4 reviews and 3 links:
+        bob: 2,184 points, where shuffles reached 0
+          p1 (6h apart), p2 (6h apart), p3 (6h apart), p4 (6h apart)
+        dan: 2,152 points, where shuffles reached 0
+          p1 (7h apart), p2 (7h apart), p3 (7h apart), p4 (7h apart)
+        ann: 1,852 points, where shuffles reached 0
+          p1 (16h apart), p2 (16h apart), p3 (16h apart), p4 (16h apart)
+
+      dan has 4 reviews and 3 links:
+        cat: 2,152 points, where shuffles reached 0
+          p1 (7h apart), p2 (7h apart), p3 (7h apart), p4 (7h apart)
+        bob: 1,952 points, where shuffles reached 0
+          p1 (13h apart), p2 (13h apart), p3 (13h apart), p4 (13h apart)
+        ann: 1,620 points, where shuffles reached 0
+          p1 (23h apart), p2 (23h apart), p3 (23h apart), p4 (23h apart)
+
+      """
+  })
+}
+
 const january_1 = 1_767_225_600
 
 // Someone reviews one of 21 products every eight hours, for ten months. On one day, seven customers
