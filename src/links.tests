@@ -75,6 +75,37 @@ test "a burst of any strength doesn't hide the ring of another period" (seed: u3
   expect ["ring0 ring1", "ring0 ring2", "ring1 ring2"].all(pair => names.has(pair))
 }
 
+// The shop is open for a day or more, and a few stray reviews shift where the later periods end.
+test "a burst of up to a day doesn't hide another period's ring, wherever it falls" (seed: u32) {
+  var rng = random.new(seed)
+  shoppers = List.filled_by(100 * [1, 1, 2, 3][rng.below(4)], i => {
+    Row { reviewer: "shopper{i}", product: "own{i}", time: 4 * day + i * day / 100 }
+  })
+
+  strays = List.filled_by(rng.between(1, 20), i => {
+    Row { reviewer: "stray{i}", product: "stray{i}", time: 8 * day + rng.below(9 * day) }
+  })
+
+  // The members' other reviews make them as busy as the burst's buyers.
+  var rows = shoppers + strays + samples.ring("ring", 3, samples.items(400, 4))
+  for i in 0..36 {
+    rows.push(Row { reviewer: "ring{i % 3}", product: "other{i}", time: 4 * day })
+  }
+
+  (start, length) = ([-9, 20][rng.below(2)] * day, rng.between(1, day))
+  for buyer in 0..rng.between(5, 20) {
+    time = start + rng.between(0, length)
+    for product in rng.sample(samples.items(500, 20), rng.between(12, 20)) {
+      rows.push(Row { reviewer: "buyer{buyer}", product, time })
+    }
+  }
+
+  input = samples.records_of(rows)
+  found = find(input, Timeline.new(input, 40, min_period_reviews: 50), usual, 3, seed)
+  names = named(input, found).map(((pair, _)) => "{pair.first} {pair.second}")
+  expect ["ring0 ring1", "ring0 ring2", "ring1 ring2"].all(pair => names.has(pair))
+}
+
 fn timeline_of(input: Records, rules: Rules) -> Timeline {
   Timeline.new(
     input,

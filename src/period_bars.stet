@@ -63,10 +63,14 @@ pub fn PeriodBars.get(self, period: Size, busier: Level, quieter: Level) -> Int 
     }
   }
 
-  // However high a burst's bar is, a pair of another period never has more to beat than the bar of
-  // some period without the burst.
-  claim every burst in 0..bars.size {
-    burst == period or any other in 0..bars.size { other != burst and result <= bars[other] }
+  // A burst of up to a day falls in at most two periods. However high their bars are, a pair of
+  // another period never has more to beat than the bar of some period without the burst.
+  claim every first in 0..bars.size {
+    every last in 0..bars.size {
+      first == period or last == period or any other in 0..bars.size {
+        other != first and other != last and result <= bars[other]
+      }
+    }
   }
 
   max(best_of(@rivals[period], busier, quieter), @middle.get(busier, quieter))
