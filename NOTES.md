@@ -1,6 +1,10 @@
 # Notes
 
 ## Open questions
+- May a burst hide a quiet day's ring by adding periods? A file with a quiet day and a festival's day
+  has two, so each pair only has its own period's bar. A burst that falls in two more makes four, and
+  then the quiet day's ring has to beat the festival's bar too. That's built as the ticket says. Rule 9
+  is taken to mean that the score to beat is never above the bar of some period without the burst.
 - Should the rest of a group still be shown when clearing an account leaves them too few links? The
   cleared list's ticket takes out only the account and its links. But rule 4 below has to hold, so the
   groups are formed from the links that are left. Anyone with fewer than `--min-links` of those drops
@@ -21,7 +25,8 @@
 7. The same records, catalog, cleared list and options give the same report, whatever the order of
    the rows in any of the files or the number of cores.
 8. A plain number outside 100,000,000 to 9,999,999,999 never becomes a review's time.
-9. One burst, however strong, can't hide the rings of other periods by outscoring them.
+9. A burst of up to a day, however strong and wherever it falls, can't hide other periods' rings by
+   outscoring them.
 10. One family never counts as more than one product towards a link.
 11. A catalog never raises a product's points.
 12. A cleared account is never shown as a member, or as a member's partner.

@@ -283,7 +283,7 @@ test "a pair with most of its points in a burst's period has that period's bar" 
   })
 }
 
-test "with bursts in two periods of three, the weaker one sets the bar" with scenarios {
+test "with bursts in two periods of three, a pair only has its own period's bar" with scenarios {
   with_tool(() => {
     expect report_on(shop(32, 0) + burst("x", 72, 9) + burst("y", 80, 19)) == """
       Read 1,680 reviews of 586 products by 756 reviewers.
@@ -300,35 +300,88 @@ test "with bursts in two periods of three, the weaker one sets the bar" with sce
       p4       2026-11-11 00:00  3h    5.00 (4)    3.00 (12)  2.00 (8)       2.00 (8)
 
       ann has 4 reviews and 3 links:
-        bob: 2,356 points, where shuffles reached 2,268
+        bob: 2,356 points, where shuffles reached 0
           p1 (60m apart), p2 (60m apart), p3 (60m apart), p4 (60m apart)
-        cat: 2,324 points, where shuffles reached 2,268
+        cat: 2,324 points, where shuffles reached 0
           p1 (2h apart), p2 (2h apart), p3 (2h apart), p4 (2h apart)
-        dan: 2,292 points, where shuffles reached 2,268
+        dan: 2,292 points, where shuffles reached 0
           p1 (3h apart), p2 (3h apart), p3 (3h apart), p4 (3h apart)
 
       bob has 4 reviews and 3 links:
-        ann: 2,356 points, where shuffles reached 2,268
+        ann: 2,356 points, where shuffles reached 0
           p1 (60m apart), p2 (60m apart), p3 (60m apart), p4 (60m apart)
-        cat: 2,356 points, where shuffles reached 2,268
+        cat: 2,356 points, where shuffles reached 0
           p1 (60m apart), p2 (60m apart), p3 (60m apart), p4 (60m apart)
-        dan: 2,324 points, where shuffles reached 2,268
+        dan: 2,324 points, where shuffles reached 0
           p1 (2h apart), p2 (2h apart), p3 (2h apart), p4 (2h apart)
 
       cat has 4 reviews and 3 links:
-        bob: 2,356 points, where shuffles reached 2,268
+        bob: 2,356 points, where shuffles reached 0
           p1 (60m apart), p2 (60m apart), p3 (60m apart), p4 (60m apart)
-        dan: 2,356 points, where shuffles reached 2,268
+        dan: 2,356 points, where shuffles reached 0
           p1 (60m apart), p2 (60m apart), p3 (60m apart), p4 (60m apart)
-        ann: 2,324 points, where shuffles reached 2,268
+        ann: 2,324 points, where shuffles reached 0
           p1 (2h apart), p2 (2h apart), p3 (2h apart), p4 (2h apart)
 
       dan has 4 reviews and 3 links:
-        cat: 2,356 points, where shuffles reached 2,268
+        cat: 2,356 points, where shuffles reached 0
           p1 (60m apart), p2 (60m apart), p3 (60m apart), p4 (60m apart)
-        bob: 2,324 points, where shuffles reached 2,268
+        bob: 2,324 points, where shuffles reached 0
           p1 (2h apart), p2 (2h apart), p3 (2h apart), p4 (2h apart)
-        ann: 2,292 points, where shuffles reached 2,268
+        ann: 2,292 points, where shuffles reached 0
+          p1 (3h apart), p2 (3h apart), p3 (3h apart), p4 (3h apart)
+
+      """
+  })
+}
+
+test "with bursts in three periods of four, the weakest one sets the bar" with scenarios {
+  rows = shop(32, 0) + burst("x", 72, 9) + burst("y", 80, 19) + burst("z", 84, 30)
+  with_tool(() => {
+    expect report_on(rows) == """
+      Read 2,268 reviews of 593 products by 840 reviewers.
+      Set aside 0 bestsellers (87 or more reviews).
+      6 pairs overlapped more than comparable pairs did in 19 shuffles.
+      Found 1 group for a person to review. Overlap isn't proof of payment.
+
+      Group 1: 4 reviewers, 6 links
+
+      Product  From (UTC)        Over  Group gave  Rating     Without group  Without any group
+      p1       2026-11-11 00:00  3h    5.00 (4)    3.00 (12)  2.00 (8)       2.00 (8)
+      p2       2026-11-11 00:00  3h    5.00 (4)    3.00 (12)  2.00 (8)       2.00 (8)
+      p3       2026-11-11 00:00  3h    5.00 (4)    3.00 (12)  2.00 (8)       2.00 (8)
+      p4       2026-11-11 00:00  3h    5.00 (4)    3.00 (12)  2.00 (8)       2.00 (8)
+
+      ann has 4 reviews and 3 links:
+        bob: 2,416 points, where shuffles reached 2,324
+          p1 (60m apart), p2 (60m apart), p3 (60m apart), p4 (60m apart)
+        cat: 2,380 points, where shuffles reached 2,324
+          p1 (2h apart), p2 (2h apart), p3 (2h apart), p4 (2h apart)
+        dan: 2,348 points, where shuffles reached 2,324
+          p1 (3h apart), p2 (3h apart), p3 (3h apart), p4 (3h apart)
+
+      bob has 4 reviews and 3 links:
+        ann: 2,416 points, where shuffles reached 2,324
+          p1 (60m apart), p2 (60m apart), p3 (60m apart), p4 (60m apart)
+        cat: 2,416 points, where shuffles reached 2,324
+          p1 (60m apart), p2 (60m apart), p3 (60m apart), p4 (60m apart)
+        dan: 2,380 points, where shuffles reached 2,324
+          p1 (2h apart), p2 (2h apart), p3 (2h apart), p4 (2h apart)
+
+      cat has 4 reviews and 3 links:
+        bob: 2,416 points, where shuffles reached 2,324
+          p1 (60m apart), p2 (60m apart), p3 (60m apart), p4 (60m apart)
+        dan: 2,416 points, where shuffles reached 2,324
+          p1 (60m apart), p2 (60m apart), p3 (60m apart), p4 (60m apart)
+        ann: 2,380 points, where shuffles reached 2,324
+          p1 (2h apart), p2 (2h apart), p3 (2h apart), p4 (2h apart)
+
+      dan has 4 reviews and 3 links:
+        cat: 2,416 points, where shuffles reached 2,324
+          p1 (60m apart), p2 (60m apart), p3 (60m apart), p4 (60m apart)
+        bob: 2,380 points, where shuffles reached 2,324
+          p1 (2h apart), p2 (2h apart), p3 (2h apart), p4 (2h apart)
+        ann: 2,348 points, where shuffles reached 2,324
           p1 (3h apart), p2 (3h apart), p3 (3h apart), p4 (3h apart)
 
       """

@@ -1,6 +1,9 @@
 // The bars of all the periods. A pair has to beat the bar of its own period, and those of at least
 // half of all the periods, which is to say the *middle* one. So one burst only hides the pairs of
-// its own period, and a period in which chance happened to give nothing doesn't link everyone.
+// its own periods, and a period in which chance happened to give nothing doesn't link everyone.
+//
+// A burst can fall in two periods, which are most of three. So with three or fewer, a pair only has
+// to beat its own period's bar, and the lowest bar serves as the middle one.
 import ./pairs { Bars, Level, level_count }
 
 part proofs/period_bars
@@ -12,15 +15,16 @@ data Rival { busier: Level, quieter: Level, score: Int }
 // may lag behind them until `update_middle`. Whatever its period, a pair that doesn't beat it can
 // neither be linked nor change what another pair has to beat, so a search may skip those.
 pub type PeriodBars { rivals: List<List<Rival>>, pub readonly middle: Bars }
-  // A score that doesn't beat the middle bar doesn't beat the bars of half of the periods.
+  // A score that doesn't beat the middle bar doesn't beat the bars of enough of the periods.
   claim every busier: Level {
     every quieter: Level {
-      not beats_half(@middle.get(busier, quieter), own_bars(@rivals, busier, quieter))
+      not beats_enough(@middle.get(busier, quieter), own_bars(@rivals, busier, quieter))
     }
   }
 
-spec fn beats_half(score: Int, bars: [Int]) -> Bool {
-  2 * bars.count(bar => bar < score) >= bars.size
+spec fn beats_enough(score: Int, bars: [Int]) -> Bool {
+  beaten = bars.count(bar => bar < score)
+  2 * beaten >= bars.size or (bars.size <= 3 and beaten >= 1)
 }
 
 // A period's own bar.
@@ -28,11 +32,11 @@ pub spec fn PeriodBars.own(self, period: Int, busier: Level, quieter: Level) -> 
   own_bars(@rivals, busier, quieter).get(period) else 0
 }
 
-// A score that beats the middle bar does beat the bars of half of the periods.
+// A score that beats the middle bar does beat the bars of enough of the periods.
 pub spec fn PeriodBars.is_up_to_date(self) -> Bool {
   every busier: Level {
     every quieter: Level {
-      beats_half(@middle.get(busier, quieter) + 1, own_bars(@rivals, busier, quieter))
+      beats_enough(@middle.get(busier, quieter) + 1, own_bars(@rivals, busier, quieter))
     }
   }
 }
@@ -59,7 +63,9 @@ pub fn PeriodBars.get(self, period: Size, busier: Level, quieter: Level) -> Int 
   claim result == max(@own(period, busier, quieter), @middle.get(busier, quieter))
   claim every score: Int {
     if @is_up_to_date() {
-      (score > result) == (score > bars[period] and beats_half(score, bars))
+      (score > result)
+        == (score > bars[period]
+          and (bars.size <= 3 or 2 * bars.count(bar => bar < score) >= bars.size))
     }
   }
 
@@ -67,10 +73,12 @@ pub fn PeriodBars.get(self, period: Size, busier: Level, quieter: Level) -> Int 
   // another period never has more to beat than the bar of some period without the burst.
   claim every first in 0..bars.size {
     every last in 0..bars.size {
-      first == period or last == period or any other in 0..bars.size {
-        other != first and other != last and result <= bars[other]
-      }
+      first == period
+        or last == period
+        or any other in 0..bars.size { other != first and other != last and result <= bars[other] }
     }
+  } by {
+    beats_all_but_two(bars, @middle.get(busier, quieter), first, last)
   }
 
   max(best_of(@rivals[period], busier, quieter), @middle.get(busier, quieter))
@@ -203,20 +211,20 @@ fn raise_middle(edit middle: Bars, all: [List<Rival>], busier: Level, quieter: L
   middle.raise(busier, quieter, score)
   prove every row: Level {
     every column: Level {
-      if row >= busier and column >= quieter { not beats_half(score, own_bars(all, row, column)) }
+      if row >= busier and column >= quieter { not beats_enough(score, own_bars(all, row, column)) }
     }
   } by {
-    beating_half_is_kept(own_bars(all, row, column), bars, score, score)
+    beating_enough_is_kept(own_bars(all, row, column), bars, score, score)
   }
 }
 
-// Returns the highest score that doesn't beat half of the bars.
+// Returns the highest score that doesn't beat enough of the bars.
 fn middle_of(bars: [Int]) -> Int {
   require not bars.is_empty()
-  claim not beats_half(result, bars) and beats_half(result + 1, bars)
+  claim not beats_enough(result, bars) and beats_enough(result + 1, bars)
 
   in_order = bars.sorted()
-  at = (bars.size - 1) / 2
+  at = if bars.size <= 3 { 0 } else { (bars.size - 1) / 2 }
   in_order[at]
 }
 
@@ -229,10 +237,10 @@ pub proof fn skipping_changes_no_link(
   period: Int,
   score: Int,
 ) {
-  require found.size == full.size, 0 <= period < found.size, not beats_half(middle, found)
+  require found.size == full.size, 0 <= period < found.size, not beats_enough(middle, found)
   require every i in 0..found.size { found[i] <= full[i] <= max(found[i], middle) }
-  claim (score > found[period] and beats_half(score, found))
-    == (score > full[period] and beats_half(score, full))
+  claim (score > found[period] and beats_enough(score, found))
+    == (score > full[period] and beats_enough(score, full))
 
-  beating_half_is_kept(full, found, score, score)
+  beating_enough_is_kept(full, found, score, score)
 }

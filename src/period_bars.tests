@@ -1,7 +1,7 @@
 type FewLevels = u8 where it < 4
 type FewPeriods = Int where 1 <= it <= 6
 
-test "a pair has to beat its own period's bar, and those of at least half of the periods" (
+test "a pair has to beat its own period's bar, and half of all the bars if there are four or more" (
   scores: List<(u8, FewLevels, FewLevels, u8)>,
   period_count: FewPeriods,
   busier: Level,
@@ -22,11 +22,13 @@ test "a pair has to beat its own period's bar, and those of at least half of the
   bars.update_middle()
   for period, own_bar in own {
     for score in 0..=256 {
-      is_enough = score > own_bar and 2 * own.count(bar => score > bar) >= period_count
+      beats_half = 2 * own.count(bar => score > bar) >= period_count
+      is_enough = score > own_bar and (period_count <= 3 or beats_half)
       expect (score > bars.get(period, busier, quieter)) == is_enough
     }
   }
 }
 
-expect middle_of([7]) == 7 and middle_of([9, 4]) == 4 and middle_of([9, 0, 4]) == 4
+expect middle_of([7]) == 7 and middle_of([9, 4]) == 4 and middle_of([9, 2, 4]) == 2
+expect middle_of([9, 0, 4, 7]) == 4
 expect middle_of([10, 9, 8, 7, 6, 5, 4, 3, 2, 1]) == 5

@@ -268,8 +268,8 @@ pub fn History.scores_with_periods(self, rules: Rules) -> List<(Scored, Int)> {
   scored.sorted_by(((pair, _)) => (pair.first[..], pair.second[..]))
 }
 
-// Returns each pair that beats the bar of its own period and those of at least half of all the
-// periods, with the highest score that wouldn't have.
+// Returns each pair that beats the bar of its own period and, with four or more, those of at least
+// half of all the periods. Each comes with the highest score that wouldn't have.
 pub fn links(rows: [Row], rules: Rules, shuffles: Int, seed: Int) -> List<(Scored, Int)> {
   real = History.new(rows, rules.bestseller_size, rules.catalog)
   period_count = 1 + (real.periods(rules.min_period_reviews).last() else 0)
@@ -298,7 +298,7 @@ pub fn links(rows: [Row], rules: Rules, shuffles: Int, seed: Int) -> List<(Score
 }
 
 fn is_enough(score: Int, own: Int, bars: [Int]) -> Bool {
-  score > bars[own] and 2 * bars.count(bar => score > bar) >= bars.size
+  score > bars[own] and (bars.size <= 3 or 2 * bars.count(bar => score > bar) >= bars.size)
 }
 
 fn levels(counts: Map<Text, Int>, pair: Scored) -> (Int, Int) {

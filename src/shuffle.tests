@@ -79,6 +79,15 @@ test "a period lasts a day, has enough reviews and doesn't split a tie" {
   expect ends_of([], 500) == [0]
 }
 
+test "the reviews of any 24 hours are in at most two periods" (hours: List<u8>, least: u8) {
+  times = hours.map(count => 3600 * Int(count)).sorted()
+  ends = ends_of(times, least % 8)
+  for first, time in times {
+    last = times.partition_point(other => other <= time + day) - 1
+    expect ends.count(end => first < end <= last) <= 1
+  }
+}
+
 test "reviewers stay in their own periods, and every order there is equally likely" {
   rows = List.filled_by(6, i => Row { reviewer: "r{i}", product: "p{i}", time: i / 3 * day })
   timeline = timeline_of(rows, least: 1)

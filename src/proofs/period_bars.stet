@@ -30,13 +30,13 @@ spec fn is_merged(merged: [Rival], a: [Rival], b: [Rival]) -> Bool {
 spec fn is_low(middle: Bars, all: [List<Rival>]) -> Bool {
   every row: Level {
     every column: Level {
-      not beats_half(middle.get(row, column), own_bars(all, row, column))
+      not beats_enough(middle.get(row, column), own_bars(all, row, column))
     }
   }
 }
 
 spec fn is_high_at(middle: Bars, all: [List<Rival>], row: Level, column: Level) -> Bool {
-  beats_half(middle.get(row, column) + 1, own_bars(all, row, column))
+  beats_enough(middle.get(row, column) + 1, own_bars(all, row, column))
 }
 
 spec fn are_up_to(all: [List<Rival>], top: Level) -> Bool {
@@ -56,14 +56,25 @@ proof fn beats_as_many(bars: [Int], other_bars: [Int], score: Int, other_score: 
   }
 }
 
-// A score that beats half still does if it rises, or the bars fall.
-proof fn beating_half_is_kept(bars: [Int], lower: [Int], score: Int, higher: Int) {
+// A score that beats enough bars still does if it rises, or they fall.
+proof fn beating_enough_is_kept(bars: [Int], lower: [Int], score: Int, higher: Int) {
   spec is_easier = score <= higher
     and bars.size == lower.size
     and every i in 0..bars.size { lower[i] <= bars[i] }
-  claim if is_easier and beats_half(score, bars) { beats_half(higher, lower) }
+  claim if is_easier and beats_enough(score, bars) { beats_enough(higher, lower) }
 
   if is_easier { beats_as_many(bars, lower, score, higher) }
+}
+
+proof fn beats_all_but_two(bars: [Int], score: Int, first: Int, last: Int) {
+  claim if every i in 0..bars.size { i == first or i == last or bars[i] < score } {
+    bars.count(bar => bar < score)
+      >= bars.size - Int(0 <= first < bars.size) - Int(0 <= last < bars.size)
+  }
+
+  decreases bars.size
+
+  if bars.size > 0 { beats_all_but_two(bars[..bars.size - 1], score, first, last) }
 }
 
 proof fn middle_stays_low(before: [List<Rival>], after: [List<Rival>], middle: Bars) {
@@ -80,11 +91,16 @@ proof fn middle_stays_low(before: [List<Rival>], after: [List<Rival>], middle: B
 
   prove every row: Level {
     every column: Level {
-      not beats_half(middle.get(row, column), own_bars(after, row, column))
+      not beats_enough(middle.get(row, column), own_bars(after, row, column))
     }
   } by {
     spec score = middle.get(row, column)
-    beating_half_is_kept(own_bars(after, row, column), own_bars(before, row, column), score, score)
+    beating_enough_is_kept(
+      own_bars(after, row, column),
+      own_bars(before, row, column),
+      score,
+      score,
+    )
   }
 }
 
@@ -95,7 +111,7 @@ proof fn top_is_enough(middle: Bars, all: [List<Rival>], top: Level, row: Level,
 
   claim is_high_at(middle, all, row, column)
 
-  beating_half_is_kept(
+  beating_enough_is_kept(
     own_bars(all, top_row, top_column),
     own_bars(all, row, column),
     middle.get(top_row, top_column) + 1,
