@@ -4,7 +4,8 @@
 #
 # Honest reviewers are named shopperN. Member M of paid ring R is ringR-M. With
 # -v large_ring=N, there's one more ring, of N members. With -v days=N, there's no festival, and the
-# shopping is spread evenly over the N days before 11 November.
+# shopping is spread evenly over the N days before 11 November. With -v even=N, shoppers pick evenly
+# from N products.
 #
 #   awk -v shoppers=50000 -v departments=20 -v catalog=catalog.csv -f demo/festival.awk > reviews.csv
 #
@@ -20,8 +21,8 @@ function uniform() {
 
 function below(n) { return int(uniform() * n) }
 
-# The Nth most popular product sells about 1/N as well as the first.
-function popular_product() { return int(exp(uniform() * log(products))) }
+# Unless sales are even, the Nth most popular product sells about 1/N as well as the first.
+function popular_product() { return even ? below(even) : int(exp(uniform() * log(products))) }
 
 # The products are dealt into the departments in turn.
 function product_in(department, rank) { return (rank - 1) * departments + department }
