@@ -10,6 +10,20 @@ fn search_all(input: Records, bestseller_size: Int, criteria: Criteria) -> List<
   samples.named(board.kept, input, timeline)
 }
 
+// Searches the real history, and returns how many marks that sets or clears, and how many pairs it
+// would score.
+pub fn work_done(timeline: Timeline, criteria: Criteria) -> (Int, Int) {
+  index = Index.new(timeline, timeline.real, criteria)
+  var searcher = Search.new(index), marks = 0, scored = 0
+  for reviewer in 0..index.owners.size {
+    searcher.find_candidates(index, reviewer)
+    marks += 2 * searcher.crowds.sum(entry => Int(entry.crowd_end - entry.crowd_start))
+    scored += searcher.candidates.size
+  }
+
+  (marks, scored)
+}
+
 fn compare_everyone(rows: [Row], bestseller_size: Int, criteria: Criteria) -> List<Scored> {
   rules = Rules { window: criteria.window, min_shared: criteria.min_shared, bestseller_size }
   plain.History.new(rows, bestseller_size).scores(rules)

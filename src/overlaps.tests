@@ -3,7 +3,7 @@ import ./codes { Code, no_code }
 import ./pairs { Level, Pair }
 import ./plain { Rules, Scored }
 import ./records { Records }
-import ./samples { Row, day }
+import ./samples { Row, day, hour }
 import ./slots { Owner }
 
 fn endless_budget(timeline: Timeline) -> Budget { Budget { timeline, window: 1, steps: 1 << 60 } }
@@ -96,6 +96,28 @@ test "the search gives up if reviews are too spread out for it" {
   var history = copy timeline.real, budget = Budget.new(timeline, criteria)
   var board = Scoreboard.new(timeline, is_real: true)
   expect not search(timeline, edit history, criteria, edit budget, edit board)
+}
+
+// The steps are only rough, so the seeds are fixed.
+test "a search never goes the way that takes twice the steps of the other" {
+  set_time_limit(120s)
+  var rng = random.new(each(0..16))
+  timeline = Timeline.new(samples.records_of(samples.busy_shop(edit rng)), Int.max_value())
+  criteria = Criteria { window: rng.between(6, 100) * hour, min_shared: 3 }
+  var endless = endless_budget(timeline), budget = Budget.new(timeline, criteria)
+  expect finishes(timeline, criteria, edit endless)
+  by_codes = endless_budget(timeline).steps - endless.steps
+  (marks, scored) = crowds.work_done(timeline, criteria)
+  by_crowds = index_steps * timeline.products.size + marks + scan.settle_steps * scored
+
+  taken = if finishes(timeline, criteria, edit budget) { by_codes } else { by_crowds }
+  expect taken < 2 * min(by_codes, by_crowds)
+}
+
+// Searches as the first shuffle does, with no bars.
+fn finishes(timeline: Timeline, criteria: Criteria, edit budget: Budget) -> Bool {
+  var history = copy timeline.real, board = Scoreboard.new(timeline, is_real: false)
+  search(timeline, edit history, criteria, edit budget, edit board)
 }
 
 // At one time and with a code each, products are worth just what the limits say. So a limit that's

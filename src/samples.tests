@@ -174,6 +174,22 @@ pub fn small_shop(seed: u32) -> List<Row> {
   rows
 }
 
+// Up to 20 days of 20,000 shoppers, who mostly write a few reviews in one sitting. They may pick
+// evenly from the products, or favor some.
+pub fn busy_shop(edit rng: random.Rng) -> List<Row> {
+  (product_count, is_even, day_count) = (rng.between(100, 600), rng.chance(0.7), rng.between(1, 20))
+  var rows = List<Row>(), start = 0
+  for shopper in 0..20_000 {
+    for i in 0..(2.0 / (rng.float() + 0.002).pow(0.6)).to_int_clamped(2, 99) {
+      if i % 5 == 0 { start = rng.below(day_count * day) }
+      product = rng.below(if is_even { product_count } else { 1 + rng.below(4 * product_count) })
+      rows.push(Row { reviewer: "r{shopper}", product: "p{product}", time: start + rng.below(hour) })
+    }
+  }
+
+  rows
+}
+
 // Members NAME0, NAME1 and so on each review all the products, within hours of each other, starting
 // in the middle of the festival's rush.
 pub fn ring(name: Str, member_count: Size, products: [Text]) -> List<Row> {

@@ -431,7 +431,7 @@ inline fn Scan.list_doubles(
 data Limit { owner: Int, most: Int }
 
 // Scoring a pair exactly takes about this many steps.
-const settle_steps = 256
+pub const settle_steps = 256
 
 // Returns all the repeats that are in the same prefix as the one at `at`.
 fn repeats_around(repeats: [Repeat], at: Size) -> [Repeat] {
