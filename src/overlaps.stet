@@ -57,7 +57,8 @@ pub fn search(
     limits.first_shortlist_size
   }
 
-  for code in search_order(timeline.codes.rarities.size) {
+  order = search_order(timeline.codes.rarities.size)
+  for done, code in order {
     rarity = timeline.codes.rarities[code]
     (start, end) = (Int(prefixes.starts[code]), Int(prefixes.ends[code]))
     if end - start > limits.max_count { return false }
@@ -73,7 +74,7 @@ pub fn search(
         board.bars.middle,
         edit shortlist,
       )
-      if not budget.spend(steps) { return false }
+      if not budget.spend(steps, 100 * done / order.size) { return false }
       if shortlist.size() >= shortlist_size {
         shortlist.settle(timeline, history.slots, criteria, edit board)
         if not board.is_real { board.bars.update_middle() }
@@ -94,23 +95,28 @@ fn search_order(code_count: Size) -> List<Size> {
   List.filled_by(code_count, code => Size(code)).sorted_by(code => -(code / 256))
 }
 
-// How many more steps a search may take before the one by crowds would have been quicker.
-pub type Budget { timeline: read Timeline, window: Int, steps: Int, has_crowds: Bool = false }
+// How many more steps a search may take before the one by crowds would have been quicker. `steps`
+// starts at what that takes to make its index, and may be overdrawn by what it takes to search it.
+pub type Budget { timeline: read Timeline, window: Int, steps: Int, meetings: Int? = none }
 
 // The search by crowds takes about this many steps for each review, just to make its index.
 const index_steps = 64
+
+// It takes about this many for each meeting, mostly to score the pairs that meet twice.
+const meeting_steps = 8
 
 pub fn Budget.new(timeline: Timeline, criteria: Criteria) -> Budget {
   Budget { timeline, window: criteria.window, steps: index_steps * timeline.products.size }
 }
 
-// Measuring the crowds takes a while, so it's left until the rest has been spent.
-fn Budget.spend(edit self, steps: Int) -> Bool {
+// A quarter of the steps for the meetings are granted at once, since the first codes may take the
+// longest. The rest come as the search goes on, so one that's on course to run out gives up early.
+fn Budget.spend(edit self, steps: Int, percent_done: Int = 0) -> Bool {
   @steps -= steps
-  if @steps < 0 and not @has_crowds {
-    @steps += crowds.total_size(@timeline, @window)
-    @has_crowds = true
-  }
+  if @steps >= 0 { return true }
 
-  @steps >= 0
+  // Measuring the crowds takes a while, so it's left until the rest has been spent.
+  meetings = @meetings else crowds.total_size(@timeline, @window)
+  @meetings = meetings
+  @steps + meeting_steps * meetings * (100 + 3 * percent_done) / 400 >= 0
 }

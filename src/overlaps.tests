@@ -114,6 +114,14 @@ test "a search never goes the way that takes twice the steps of the other" {
   expect taken < 2 * min(by_codes, by_crowds)
 }
 
+test "a search that's on course to run out of steps gives up early" {
+  timeline = Timeline.new(samples.records_of([]), 1)
+  var early = Budget { timeline, window: 1, steps: 0, meetings: 1000 }, late = copy early
+  expect not early.spend(500 * meeting_steps, percent_done: 10)
+  expect late.spend(500 * meeting_steps, percent_done: 50)
+  expect not late.spend(501 * meeting_steps, percent_done: 99)
+}
+
 // Searches as the first shuffle does, with no bars.
 fn finishes(timeline: Timeline, criteria: Criteria, edit budget: Budget) -> Bool {
   var history = copy timeline.real, board = Scoreboard.new(timeline, is_real: false)
@@ -164,7 +172,7 @@ test "the search by crowds finishes what the one by codes has begun, wherever it
   limits = Limits { first_shortlist_size: 1, max_shortlist_size: 4 }
   loop {
     var board = copy blank, history = copy timeline.real
-    var budget = Budget { timeline, window: 8, steps, has_crowds: true }
+    var budget = Budget { timeline, window: 8, steps, meetings: 0 }
     is_done = search(timeline, edit history, criteria, edit budget, edit board, limits)
     if not is_done {
       part_done_count += Int(board != blank)

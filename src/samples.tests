@@ -183,7 +183,11 @@ pub fn busy_shop(edit rng: random.Rng) -> List<Row> {
     for i in 0..(2.0 / (rng.float() + 0.002).pow(0.6)).to_int_clamped(2, 99) {
       if i % 5 == 0 { start = rng.below(day_count * day) }
       product = rng.below(if is_even { product_count } else { 1 + rng.below(4 * product_count) })
-      rows.push(Row { reviewer: "r{shopper}", product: "p{product}", time: start + rng.below(hour) })
+      rows.push(Row {
+        reviewer: "r{shopper}",
+        product: "p{product}",
+        time: start + rng.below(hour),
+      })
     }
   }
 
