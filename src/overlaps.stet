@@ -26,7 +26,9 @@ pub data Limits {
   // If a search starts with no bars, its first shortlists are short, so that the bars that they
   // raise can rule out later pairs.
   first_shortlist_size: Size = 1 << 13,
-  max_shortlist_size: Size = 1 << 20,
+
+  // A pair may be listed at several of the codes that it shares, but is scored once for each list.
+  max_shortlist_size: Size = 1 << 23,
 }
 
 // Returns false if it gave up. Any pairs that it has added to `board` are still right.
