@@ -100,6 +100,15 @@ pub fn Shuffler.shuffle(self, edit rng: random.Rng) -> History {
     keeps_pools(result.slots, @timeline.real.slots, start_of(ends, i), end, @timeline.pools[i])
   }
 
+  // A review whose time goes with its author still stays in its period.
+  claim every i, end in ends {
+    every review: u32 {
+      if start_of(ends, i) <= review < end {
+        start_of(ends, i) <= @timeline.place_in_time(review, result.slots[review]) < end
+      }
+    }
+  }
+
   // The codes that the search reads are those of the products that each slot now has.
   claim @timeline.is_in_step(result.slots, result.codes)
 

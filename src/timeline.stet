@@ -48,6 +48,7 @@ pub type Timeline {
 }
   claim are_in_step(@real.slots, @real.codes, @products, @codes.of_product)
   claim every slot in @real.slots { slot < @layout.slot_count }
+  claim have_their_slots(@real_reviews, @real.slots)
   claim @codes.cover(@rarities)
   claim periods.are_periods(@period_ends, @products.size)
   claim @pools.size == @period_ends.size
@@ -60,6 +61,8 @@ pub fn Timeline.period_of(self, review: Size) -> Size {
 // Returns the review whose time `review` has, in a history that gives it `slot`. In a long period,
 // the time goes with the author, so in effect it's the products that a shuffle swaps.
 pub inline fn Timeline.place_in_time(self, review: u32, slot: u32) -> u32 {
+  claim result == review or @real.slots.get(result) == slot
+
   if slot < @real_reviews.size { @real_reviews[slot] else review } else { review }
 }
 
@@ -138,7 +141,15 @@ pub fn Timeline.new(
   }
 }
 
+spec fn have_their_slots(reviews: [u32?], slots: [u32]) -> Bool {
+  every slot, known in reviews {
+    if known is some(review) { review < slots.size and slots[review] == slot }
+  }
+}
+
 fn real_reviews_of(slots: [u32], times: Times, period_ends: [Size]) -> List<u32?> {
+  claim have_their_slots(result, slots)
+
   var reviews = List<u32?>(), start: Size = 0
   for end in period_ends {
     if periods.is_long(times, start, end) {
