@@ -5,12 +5,6 @@
   has two, so each pair only has its own period's bar. A burst that falls in two more makes four, and
   then the quiet day's ring has to beat the festival's bar too. That's built as the ticket says. Rule 9
   is taken to mean that the score to beat is never above the bar of some period without the burst.
-- Should the rest of a group still be shown when clearing an account leaves them too few links? The
-  cleared list's ticket takes out only the account and its links. But rule 4 below has to hold, so the
-  groups are formed from the links that are left. Anyone with fewer than `--min-links` of those drops
-  out too, and clearing one of a group of four hides the other three, unless `--min-links` is 2.
-- Should two rings that only a cleared account joined still be one group? The ticket doesn't say. A
-  group is a connected set, so they're shown as two.
 
 ## Rules that must always hold
 1. The products that two reviewers are said to share are exactly those that a plain merge finds.
@@ -32,6 +26,8 @@
 12. A cleared account is never shown as a member, or as a member's partner.
 13. Clearing an account never changes a pair's score or bar, and never puts anyone in a group who
     wasn't in one.
+14. Anyone who's left with too few links by a cleared account drops out too.
+15. Two rings that only a cleared account joined are two groups.
 
 ## Other rules
 - A flash sale on a busy day may be reported, since products and times can't tell it from a ring.

@@ -1,4 +1,6 @@
 # Reviews
+Bugs 1, 3, 4 and 5 below have since been fixed, and a second `--cleared` is now refused. README.md gives
+the rest as limits.
 
 ## 2027-01-09, of c9b3035
 Two bugs were found. The commands below run from the project's top, after `stet build`.
