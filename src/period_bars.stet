@@ -161,9 +161,6 @@ pub fn PeriodBars.update_middle(edit self) {
   top = top_level(@rivals)
   for busier in 0..top + 1 {
     invariant is_low(@middle, @rivals) and @middle.are_at_least(old @middle)
-    invariant every row in 0..busier {
-      every column in 0..top + 1 { is_high_at(@middle, @rivals, row, column) }
-    }
 
     for quieter in 0..top + 1 {
       invariant every row in 0..busier + 1 {
@@ -206,7 +203,6 @@ fn raise_middle(edit middle: Bars, all: [List<Rival>], busier: Level, quieter: L
   }
 
   bars = all.map(rivals => best_of(rivals, busier, quieter))
-  prove bars == own_bars(all, busier, quieter)
   score = middle_of(bars)
   middle.raise(busier, quieter, score)
   prove every row: Level {

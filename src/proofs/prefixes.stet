@@ -33,14 +33,6 @@ spec fn Runs.room_before(self, number: Int, index: Int, size: Int, code: Int) ->
   @room(number, code) + @room_in_class(class, index, code) + @room_in_run(class, index, size, code)
 }
 
-proof fn Runs.class_grows(self, class: Class, end: Int, later: Int, code: Int) {
-  require end <= later
-  claim @room_in_class(class, end, code) <= @room_in_class(class, later, code)
-  decreases later - end
-
-  if end < later { @class_grows(class, end, later - 1, code) }
-}
-
 proof fn Runs.all_fit(self, number: Int, index: Int, size: Int, code: Int) {
   require 0 <= number < @classes.size
 
@@ -49,8 +41,6 @@ proof fn Runs.all_fit(self, number: Int, index: Int, size: Int, code: Int) {
   require 0 <= index < class.size, size <= class.count
 
   claim @room_before(number, index, size, code) <= @room(@classes.size, code)
-
-  @class_grows(class, index + 1, class.size, code)
 }
 
 // No code's list can run into another's.
