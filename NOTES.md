@@ -1,18 +1,13 @@
 # Notes
 
-## Open questions
-- May a burst hide a quiet day's ring by adding periods? A file with a quiet day and a festival's day
-  has two, so each pair only has its own period's bar. A burst that falls in two more makes four, and
-  then the quiet day's ring has to beat the festival's bar too. That's built as the ticket says. Rule 9
-  is taken to mean that the score to beat is never above the bar of some period without the burst.
-
 ## Rules that must always hold
 1. The products that two reviewers are said to share are exactly those that a plain merge finds.
 2. A shuffled history leaves every reviewer and every product with as many reviews as before, in each
    period and in each of its pools, and nobody with two reviews of one product.
 3. Nobody is put in a group for reviewing bestsellers.
 4. Everyone in a group has direct evidence that links them to several others in that group. A link
-   to a cleared account isn't one of those.
+   to a cleared account counts for nothing, so anyone whom it leaves with too few drops out, and two
+   rings that only a cleared account joined are two groups.
 5. No pair is overlooked: the links are those that comparing everyone with everyone would find,
    under the same bars, with a catalog or without.
 6. A rating "without the group" is the average of exactly the reviews that others wrote.
@@ -20,38 +15,24 @@
    the rows in any of the files or the number of cores.
 8. A plain number outside 100,000,000 to 9,999,999,999 never becomes a review's time.
 9. A burst of up to a day, however strong and wherever it falls, can't hide other periods' rings by
-   outscoring them.
-10. One family never counts as more than one product towards a link.
-11. A catalog never raises a product's points.
-12. A cleared account is never shown as a member, or as a member's partner.
-13. Clearing an account never changes a pair's score or bar, and never puts anyone in a group who
-    wasn't in one.
-14. Anyone who's left with too few links by a cleared account drops out too.
-15. Two rings that only a cleared account joined are two groups.
+   outscoring them: their score to beat is never above the bar of some period without the burst.
+10. A catalog never raises a product's points, and one family never counts as more than one product
+    towards a link.
+11. A cleared account is never shown as a member, or as a member's partner. Clearing it never changes
+    a pair's score or bar, and never puts anyone in a group who wasn't in one.
 
 ## Other rules
-- A flash sale on a busy day may be reported, since products and times can't tell it from a ring.
-- A bestseller has at least three times the square root of the number of reviewers, unless the analyst
-  gives a number.
-- "Several" is three by default, and the analyst can't ask for fewer than two.
-- The latest of someone's reviews of a product counts, as if it were an edit.
+- `--min-shared` and `--min-links` can't be under 2.
 - Of two reviews by one reviewer of one product at the same time, the higher rating counts.
-- Names are compared exactly, so `Ann` and `ann` are two reviewers. Control characters in a name are
-  shown as U+FFFD, except in JSON.
-- One bad row stops the run, and the message gives its line. If the input isn't UTF-8, that's reported
-  instead, wherever it is.
-- A header that names one of the four columns twice is refused, and so is a catalog's that names one
-  of its three twice, or a cleared list's that names `reviewer` twice. Other names may be repeated.
-- A catalog or a cleared list that isn't UTF-8 is refused with the line of its first bad byte, even
-  after a bad row.
-- An empty line in a cleared list is skipped, as in the other files. A name that's `""` or only spaces
-  is blank.
-- A category or family of only spaces is blank. Other names in a catalog are compared exactly, and a
-  family has nothing to do with a category of the same name.
-- A flag such as `--json` may be given twice.
+- Names are compared exactly in all three files, so `Ann` and `ann` are two reviewers, but one of only
+  spaces is blank. A family has nothing to do with a category of the same name.
+- Control characters in a name are shown as U+FFFD, except in JSON.
+- An empty line is skipped. One bad row stops the run, and the message gives its line.
+- A file that isn't UTF-8 is refused as that, even after a bad row. For a catalog or a cleared list,
+  the message gives the line of the first bad byte.
+- A header can't name a column that's read twice. Other names may be repeated.
 - A date with no time means midnight UTC.
-- Fractions of a second are dropped, in timestamps and in `--window`. A plain number of seconds has
-  to be whole.
+- Fractions of a second are dropped, in timestamps and in `--window`.
 - Ratings play no part in the score, so a ring that posts low ratings is found too.
 - "At most as busy" goes by levels of 1 review, 2 to 3, 4 to 7 and so on, not counting bestsellers.
 - A period has at least 500 reviews, unless there are fewer in all, and each but the last
