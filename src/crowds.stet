@@ -7,8 +7,9 @@
 // those who are met twice have their lists intersected.
 import parallel
 import ./intersect { Match }
-import ./pairs { Criteria, ReviewLists, Scoreboard }
+import ./pairs { Criteria, ReviewLists }
 import ./records { UnixTime }
+import ./scoreboard { Scoreboard }
 import ./slots { Owner }
 import ./timeline { ByProduct, History, Timeline }
 

@@ -4,10 +4,11 @@ import parallel
 import random
 import ./crowds
 import ./overlaps { Budget, Limits }
-import ./pairs { Criteria, Pair, Scoreboard }
+import ./pairs { Criteria }
 import ./ranked { Bits, Ranked }
 import ./records { Records }
 import ./repeats
+import ./scoreboard { Pair, Scoreboard }
 import ./shuffle { Shuffler }
 import ./timeline { History, Timeline }
 

@@ -9,11 +9,13 @@
 //
 // This takes about the square of each reviewer's count, and ignores time. So it gives up if the
 // search by crowds would be quicker, as when the reviews are spread over many windows.
+import ./bars { Bars }
 import ./crowds
-import ./pairs { Bars, Criteria, Scoreboard }
+import ./pairs { Criteria }
 import ./prefixes { Prefixes }
 import ./runs
 import ./scan { Scan, block_size }
+import ./scoreboard { Scoreboard }
 import ./shortlist { Shortlist }
 import ./timeline { History, Timeline }
 

@@ -1,9 +1,10 @@
 import random
+import ./bars { Level, level_count }
 import ./codes { Code, no_code }
-import ./pairs { Level, Pair }
 import ./plain { Rules, Scored }
 import ./records { Records }
 import ./samples { Row, day, hour }
+import ./scoreboard { Pair }
 import ./slots { Owner }
 
 fn endless_budget(timeline: Timeline) -> Budget { Budget { timeline, window: 1, steps: 1 << 60 } }
@@ -18,7 +19,7 @@ fn pair_of(counts: Map<Text, Int>, scored: Scored) -> Pair {
 // The shops here have one period. Its bars may have been set by different pairs, and still be
 // equal.
 fn all_bars_of(board: Scoreboard) -> List<Int> {
-  count = pairs.level_count
+  count = level_count
   List.filled_by(count * count, i => board.bars.get(0, Level(i / count), Level(i % count)))
 }
 

@@ -1,12 +1,9 @@
-// Scores a pair of reviewers, and keeps track of the scores that a search finds.
-//
-// Busy reviewers share many products by accident, so one threshold for everyone would either accuse
-// them or miss everyone else. So each period has a *bar* for each pair, which is the best score
-// that any pair of that period who were at most as busy reached in any shuffled history.
+// Scores a pair of reviewers.
+import ./bars { level_of }
 import ./intersect { Match, is_rising }
-import ./period_bars { PeriodBars }
 import ./periods { Earning }
 import ./points { Share }
+import ./scoreboard { Pair, Scoreboard }
 import ./slots { Owner }
 import ./taxonomy
 import ./timeline { Timeline }
@@ -18,9 +15,6 @@ part proofs/pairs
 pub type MinShared = Int where it >= 2
 
 pub data Criteria { window: Window, min_shared: MinShared }
-
-// `busier` has the lower rank.
-pub data Pair { busier: Owner, quieter: Owner, score: Int, period: Size }
 
 // Each reviewer's reviews, in order of product, end to end. `reviews` has their places in time.
 // A history that gave someone a product twice would panic here.
@@ -104,7 +98,7 @@ pub inline fn ReviewLists.score(
   if matches.size < criteria.min_shared { return }
 
   // Most pairs can be ruled out without looking up their times.
-  middle = board.bars.middle.get(level(owners[busier].count), level(owners[quieter].count))
+  middle = board.bars.middle.get(level_of(owners[busier].count), level_of(owners[quieter].count))
   prove every shared in matches {
     if products[shared.left] < timeline.rarities.size {
       @rarity(quieter, timeline, shared.left) == timeline.rarities[products[shared.left]]
@@ -216,136 +210,4 @@ fn ReviewLists.period_of(
       points: weights.weight(rarity, gap, criteria.window),
     }
   }))
-}
-
-// How busy a reviewer is. The levels are 1 review, 2 to 3, 4 to 7 and so on, without bestsellers.
-pub const level_count = 33
-
-pub type Level = u8 where it < level_count
-
-pub fn level(review_count: u32) -> Level { u8(review_count.bit_width()) }
-
-// There's a bar for each level of the busier reviewer, and within that, of the quieter one.
-pub type Bars { scores: [[Int; level_count]; level_count] }
-  // A busier pair never has a lower bar.
-  claim every row in 0..level_count {
-    every column in 0..level_count {
-      every lower_row in 0..row + 1 {
-        every lower_column in 0..column + 1 {
-          @scores[lower_row][lower_column] <= @scores[row][column]
-        }
-      }
-    }
-  }
-
-pub spec fn Bars.are_at_least(self, other: Bars) -> Bool {
-  every row in 0..level_count {
-    every column in 0..level_count { @scores[row][column] >= other.scores[row][column] }
-  }
-}
-
-pub fn Bars.new() -> Bars { Bars { scores: [[0; level_count]; level_count] } }
-
-pub fn Bars.get(self, busier: Level, quieter: Level) -> Int { @scores[busier][quieter] }
-
-// The lowest bar that a reviewer with `count` reviews has, with any partner who has `min_shared`.
-pub fn Bars.lowest(self, count: u32, min_shared: u32) -> Int {
-  require count >= min_shared
-  claim every partner_count: u32 {
-    if partner_count >= min_shared {
-      result <= @get(level(max(count, partner_count)), level(min(count, partner_count)))
-    }
-  }
-
-  @get(level(count), level(min_shared))
-}
-
-// Raises the bars of all busier pairs too.
-pub fn Bars.raise(edit self, busier: Level, quieter: Level, score: Int) {
-  claim every row in 0..level_count {
-    every column in 0..level_count {
-      @scores[row][column]
-        == if row >= busier and column >= quieter {
-          max((old @scores)[row][column], score)
-        } else {
-          (old @scores)[row][column]
-        }
-    }
-  }
-
-  // The bars only rise with the levels, so if this one is high enough, they all are.
-  if score <= @scores[busier][quieter] { return }
-  for row in busier..level_count {
-    for edit bar in @scores[row][quieter..] { bar = max(bar, score) }
-  }
-}
-
-pub fn Bars.merge(edit self, other: Bars) {
-  claim every row in 0..level_count {
-    every column in 0..level_count {
-      @scores[row][column] == max((old @scores)[row][column], other.scores[row][column])
-    }
-  }
-
-  for row in 0..level_count {
-    for column in 0..level_count {
-      @scores[row][column] = max(@scores[row][column], other.scores[row][column])
-    }
-  }
-}
-
-// In a shuffled history, a pair that beats its bar raises it. In the real one, it's kept, perhaps
-// more than once. No other pair changes anything, so a search may skip those.
-pub data Scoreboard { bars: PeriodBars, is_real: Bool, kept: List<Pair> = [] }
-
-pub fn Scoreboard.new(timeline: Timeline, is_real: Bool) -> Scoreboard {
-  Scoreboard { bars: PeriodBars.new(timeline.period_ends.size), is_real }
-}
-
-pub fn Scoreboard.bar_of(self, pair: Pair) -> Int {
-  @bars.get(pair.period, level(pair.busier.count), level(pair.quieter.count))
-}
-
-// Adding a pair with this score would tell the board nothing new.
-pub spec fn Scoreboard.covers(
-  self,
-  busier: Owner,
-  quieter: Owner,
-  score: Int,
-  period: Int,
-) -> Bool {
-  (high, low) = (level(busier.count), level(quieter.count))
-  score <= max(@bars.own(period, high, low), @bars.middle.get(high, low))
-    or (@is_real and any pair in @kept {
-      pair.busier == busier
-        and pair.quieter == quieter
-        and pair.score == score
-        and pair.period == period
-    })
-}
-
-// No bar has fallen and no pair has been lost, so a pair that was rightly skipped still would be.
-pub spec fn Scoreboard.follows(self, earlier: Scoreboard) -> Bool {
-  @is_real == earlier.is_real
-    and @bars.are_at_least(earlier.bars)
-    and earlier.kept.is_prefix_of(@kept)
-}
-
-pub fn Scoreboard.add(edit self, pair: Pair) {
-  claim @follows(old self) and @covers(pair.busier, pair.quieter, pair.score, pair.period)
-  claim if @is_real { @bars == old @bars }
-
-  if not @is_real {
-    @bars.raise(pair.period, level(pair.busier.count), level(pair.quieter.count), pair.score)
-  } else if pair.score > @bar_of(pair) {
-    @kept.push(pair)
-  }
-}
-
-pub fn Scoreboard.merge(edit self, take other: Scoreboard) {
-  claim @follows(old self)
-  claim @bars.are_at_least((old other).bars) and @kept == old @kept + (old other).kept
-
-  @bars.merge(other.bars)
-  @kept.append(take other.kept)
 }

@@ -4,7 +4,7 @@
 //
 // A burst can fall in two periods, which are most of three. So with three or fewer, a pair only has
 // to beat its own period's bar, and the lowest bar serves as the middle one.
-import ./pairs { Bars, Level, level_count }
+import ./bars { Bars, Level, level_count }
 
 part proofs/period_bars
 

@@ -1,7 +1,7 @@
 // A *prefix* is the part of a reviewer's sorted run that comes before one of its codes, which is to
 // say their more common products.
+import ./bars { Bars, Level, level_of }
 import ./codes { Code, code_count }
-import ./pairs { Bars, Level }
 import ./slots { Class }
 import ./timeline { Timeline }
 
@@ -42,8 +42,8 @@ spec fn Runs.could_help(self, class: Class, index: Int, size: Int) -> Bool {
   size + 1 >= @min_shared and any partner_count: u32 {
     partner_count >= @min_shared
       and @worth(class, index, size + 1) > @bars.get(
-        pairs.level(max(class.count, partner_count)),
-        pairs.level(min(class.count, partner_count)),
+        level_of(max(class.count, partner_count)),
+        level_of(min(class.count, partner_count)),
       )
   }
 }
@@ -58,7 +58,7 @@ spec fn Runs.is_kept(self, lists: Lists, class: Class, index: Int, size: Int) ->
         lists.starts[code] <= at < lists.ends[code]
           and prefix.start == class.start_of(index)
           and prefix.size == size
-          and prefix.level == pairs.level(class.count)
+          and prefix.level == level_of(class.count)
       })
 }
 
@@ -123,7 +123,7 @@ pub simd fn Prefixes.new(
   for n, class in classes {
     invariant runs.is_filled(as_lists(starts, ends, all, waiting), n, 0, 0)
 
-    level = pairs.level(class.count)
+    level = level_of(class.count)
     lowest_bar = bars.lowest(class.count, u32(min_shared))
     for i in 0..class.size {
       invariant runs.is_filled(as_lists(starts, ends, all, waiting), n, i, 0)

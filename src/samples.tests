@@ -3,10 +3,10 @@ import random
 import time
 import ./catalog { Catalog }
 import ./names { Hasher }
-import ./pairs { Pair }
 import ./plain { Scored }
 import ./reading
 import ./records { Records }
+import ./scoreboard { Pair }
 import ./timeline { Timeline }
 
 pub data Row { reviewer: Text, product: Text, time: Int, stars: Int = 5 }

@@ -2,9 +2,10 @@
 // to end, so that a few long loops do the work, and not a short one for each prefix.
 import masks
 import cpu/simd512
+import ./bars { Bars }
 import ./codes { Code, code_count }
 import ./discounts { Discount }
-import ./pairs { Bars, MinShared }
+import ./pairs { MinShared }
 import ./places
 import ./prefixes { Prefix }
 import ./shortlist { Shortlist }

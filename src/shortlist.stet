@@ -2,9 +2,10 @@
 // so one pass over it finds the reviews of everyone who's listed.
 import sorted/numbers
 import ./intersect { Match }
-import ./pairs { Criteria, ReviewLists, Scoreboard }
+import ./pairs { Criteria, ReviewLists }
 import ./places
 import ./ranked { Bits, Ranked }
+import ./scoreboard { Scoreboard }
 import ./slots { Owner }
 import ./timeline { Timeline }
 

@@ -101,7 +101,7 @@ proof fn Runs.one_more(
   require @is_filled(lists, number, index, size), 0 <= code < @rarities.size
   require prefix.start == class.start_of(index),
     prefix.size == size,
-    prefix.level == pairs.level(class.count)
+    prefix.level == level_of(class.count)
   require next.starts == lists.starts, next.ends.size == lists.ends.size
   require every other in 0..lists.ends.size {
     other == code or next.ends[other] == lists.ends[other]
