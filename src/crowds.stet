@@ -6,8 +6,7 @@
 // over their `min_shared - 2` largest crowds, and will still meet every such partner twice. Only
 // those who are met twice have their lists intersected.
 import parallel
-import ./intersect { Match }
-import ./pairs { Criteria, ReviewLists }
+import ./pairs { Criteria, ReviewLists, Scratch }
 import ./records { UnixTime }
 import ./scoreboard { Scoreboard }
 import ./slots { Owner }
@@ -23,7 +22,7 @@ pub fn search(timeline: Timeline, history: History, criteria: Criteria, edit boa
   index = Index.new(timeline, history, criteria)
   blank = Scoreboard { bars: board.bars, is_real: board.is_real }
   parts = parallel.filled_by(part_count, part => {
-    var found = copy blank, searcher = Search.new(index), matches = List<Match>()
+    var found = copy blank, searcher = Search.new(index), scratch = Scratch {}
     for quieter in part..index.owners.size by part_count {
       searcher.find_candidates(index, quieter)
       for busier in searcher.candidates {
@@ -33,7 +32,7 @@ pub fn search(timeline: Timeline, history: History, criteria: Criteria, edit boa
           quieter,
           timeline,
           criteria,
-          edit matches,
+          edit scratch,
           edit found,
         )
       }

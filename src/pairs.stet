@@ -1,4 +1,8 @@
-// Scores a pair of reviewers.
+// Scores a pair of reviewers. Each product that they share earns points, which a catalog may lower.
+// If enough products earn some, the pair's score is their sum, and it belongs to the period where
+// it earns most.
+//
+// A branch that's marked "Shortcut" only saves time. Without it, every answer would be the same.
 import ./bars { level_of }
 import ./intersect { Match, is_rising }
 import ./periods { Earning }
@@ -7,7 +11,7 @@ import ./scoreboard { Pair, Scoreboard }
 import ./slots { Owner }
 import ./taxonomy
 import ./timeline { Timeline }
-import ./weights { Window }
+import ./weights { Rarity, Window }
 
 part proofs/pairs
 
@@ -30,24 +34,11 @@ fn ReviewLists.products_of(self, list: Size) -> [u32] {
   @products[@starts[list]..@starts[list + 1]]
 }
 
-// What a product is worth to two reviewers without a catalog, given where it is in the quieter
-// one's list, on the left, and in the busier one's.
-pub spec fn ReviewLists.points(
-  self,
-  busier: Size,
-  quieter: Size,
-  timeline: Timeline,
-  criteria: Criteria,
-  shared: Match,
-) -> Int {
-  claim 0 <= result <= @rarity(quieter, timeline, shared.left)
+// Scratch space for a pair's shared products, and the points that each earns.
+pub data Scratch { matches: List<Match> = [], earned: List<Int> = [] }
 
-  gap = (@time(quieter, timeline, shared.left) - @time(busier, timeline, shared.right)).abs()
-  @rarity(quieter, timeline, shared.left) * max(criteria.window - gap, 0) / criteria.window
-}
-
-// Adds a pair to `board` if enough of their shared products have any weight. `owners` has an item
-// for each list, and `matches` is left with the products that they share.
+// Adds a pair to `board` if enough of their shared products earn points. `owners` has an item for
+// each list.
 pub inline fn ReviewLists.score(
   self,
   owners: [Owner],
@@ -55,159 +46,137 @@ pub inline fn ReviewLists.score(
   quieter: Size,
   timeline: Timeline,
   criteria: Criteria,
-  edit matches: List<Match>,
+  edit scratch: Scratch,
   edit board: Scoreboard,
 ) {
+  spec compared = Comparison { lists: self, busier, quieter, timeline, window: criteria.window }
   claim board.follows(old board)
-  claim intersect.are_shared(@products_of(quieter), @products_of(busier), matches)
+  claim intersect.are_shared(@products_of(quieter), @products_of(busier), scratch.matches)
 
   // A pair that has a score is only skipped if it can't beat its bar. One that has none isn't
   // added.
-  claim if timeline.taxonomy is none {
-    if matches.count(m => @points(busier, quieter, timeline, criteria, m) > 0)
-        >= criteria.min_shared {
-      board.covers(
-        owners[busier],
-        owners[quieter],
-        matches.sum(m => @points(busier, quieter, timeline, criteria, m)),
-        @period_of(busier, quieter, timeline, criteria, matches),
-      )
+  claim {
+    full = scratch.matches.map(shared => compared.points_by_rule(shared))
+    worths = if timeline.taxonomy is none { full } else { compared.lowered(scratch.matches) }
+    if worths.count(n => n > 0) >= criteria.min_shared {
+      home = compared.period(scratch.matches, worths)
+      board.covers(owners[busier], owners[quieter], worths.sum(), home)
     } else {
       board == old board
     }
   }
 
-  // With a catalog, the same goes for the lowered points.
-  claim if timeline.taxonomy is not none {
-    lowered = @earned(busier, quieter, timeline, criteria, matches)
-    if lowered.count(n => n > 0) >= criteria.min_shared {
-      board.covers(
-        owners[busier],
-        owners[quieter],
-        lowered.sum(),
-        @period_of(busier, quieter, timeline, criteria, matches),
-      )
-    } else {
-      board == old board
-    }
-  }
+  pair = Comparison { lists: self, busier, quieter, timeline, window: criteria.window }
+  edit matches = scratch.matches
+  intersect.find_shared(@products_of(quieter), @products_of(busier), edit matches)
 
-  products = @products_of(quieter)
-  intersect.find_shared(products, @products_of(busier), edit matches)
-  spec all = matches.map(shared => @points(busier, quieter, timeline, criteria, shared))
+  // Shortcut: every link has to beat the middle bar, and most pairs can be ruled out without
+  // looking up their times.
   if matches.size < criteria.min_shared { return }
-
-  // Most pairs can be ruled out without looking up their times.
   middle = board.bars.middle.get(level_of(owners[busier].count), level_of(owners[quieter].count))
-  prove every shared in matches {
-    if products[shared.left] < timeline.rarities.size {
-      @rarity(quieter, timeline, shared.left) == timeline.rarities[products[shared.left]]
-    }
-  }
+  if matches.sum(shared => pair.rarity(shared)) <= middle { return }
 
-  if matches.sum(shared => timeline.rarities[products[shared.left]]) <= middle { return }
+  edit earned = scratch.earned
+  earned.clear()
+  for shared in matches { earned.push(pair.full_points(shared)) }
+  prove earned == matches.map(shared => pair.points_by_rule(shared))
 
-  left = @reviews[@starts[quieter]..]
-  right = @reviews[@starts[busier]..]
-  var score = 0, counted = 0
-  for i, shared in matches {
-    invariant score == all[..i].sum() and counted == all[..i].count(n => n > 0)
+  // Shortcut: a catalog never raises a product's points, so it can't save a pair that falls short.
+  if earned.sum() <= middle or earned.count(n => n > 0) < criteria.min_shared { return }
 
-    gap = (timeline.times.of(left[shared.left]) - timeline.times.of(right[shared.right])).abs()
-    weight = weights.weight(timeline.rarities[products[shared.left]], gap, criteria.window)
-    prove weight == all[i]
-    score += weight
-    counted += Int(weight > 0)
-  }
+  if timeline.taxonomy is not none { earned = pair.lowered(matches) }
+  if earned.count(n => n > 0) < criteria.min_shared { return }
+  score = earned.sum()
 
-  prove score == all.sum() and counted == all.count(n => n > 0)
-  if counted < criteria.min_shared or score <= middle { return }
+  // Shortcut: a score this low would change nothing, whatever its period.
+  if score <= middle { return }
 
-  // A catalog never raises a product's points, so it only matters to the pairs that are left.
-  if timeline.taxonomy is not none {
-    earned = @earned(busier, quieter, timeline, criteria, matches)
-    score = earned.sum()
-    if earned.count(n => n > 0) < criteria.min_shared or score <= middle { return }
-  }
-
-  period = @period_of(busier, quieter, timeline, criteria, matches)
+  period = pair.period(matches, earned)
   board.add(Pair { busier: owners[busier], quieter: owners[quieter], score, period })
 }
 
-// What each of the shared products is worth, after the catalog has lowered it.
-fn ReviewLists.earned(
-  self,
+// Two of the lists. A `Match` says where a product is in the quieter reviewer's, on the left, and
+// in the busier one's.
+data Comparison {
+  lists: read ReviewLists,
   busier: Size,
   quieter: Size,
-  timeline: Timeline,
-  criteria: Criteria,
-  matches: [Match],
-) -> List<Int> {
-  spec full = matches.map(shared => @points(busier, quieter, timeline, criteria, shared))
+  timeline: read Timeline,
+  window: Window,
+}
+
+inline fn Comparison.product(self, shared: Match) -> u32 {
+  @lists.products[@lists.starts[@quieter] + shared.left]
+}
+
+inline fn Comparison.rarity(self, shared: Match) -> Rarity { @timeline.rarities[@product(shared)] }
+
+// The places in time of the two reviews.
+inline fn Comparison.places(self, shared: Match) -> (u32, u32) {
+  (
+    @lists.reviews[@lists.starts[@quieter] + shared.left],
+    @lists.reviews[@lists.starts[@busier] + shared.right],
+  )
+}
+
+inline fn Comparison.gap(self, shared: Match) -> Size {
+  (left, right) = @places(shared)
+  (@timeline.times.of(left) - @timeline.times.of(right)).abs()
+}
+
+// A product's points count in the period of the later of its two reviews.
+inline fn Comparison.later_place(self, shared: Match) -> u32 {
+  (left, right) = @places(shared)
+  max(left, right)
+}
+
+// What a product is worth without a catalog.
+inline fn Comparison.full_points(self, shared: Match) -> Int {
+  claim result == @points_by_rule(shared)
+
+  weights.weight(@rarity(shared), @gap(shared), @window)
+}
+
+// What each of the shared products is worth, after the catalog has lowered it.
+fn Comparison.lowered(self, matches: [Match]) -> List<Int> {
+  spec full = matches.map(shared => @points_by_rule(shared))
   claim result.size == matches.size and every i in 0..matches.size { 0 <= result[i] <= full[i] }
   claim result.sum() <= full.sum() and result.count(n => n > 0) <= full.count(n => n > 0)
   claim every j in 0..matches.size {
     every i in 0..j {
       if taxonomy.are_one_family(
-        timeline.taxonomy,
-        @product(quieter, matches[i].left),
-        @product(quieter, matches[j].left),
+        @timeline.taxonomy,
+        @lists.product(@quieter, matches[i].left),
+        @lists.product(@quieter, matches[j].left),
       ) {
         result[i] == 0 or result[j] == 0
       }
     }
   }
 
-  (left, right) = (@reviews[@starts[quieter]..], @reviews[@starts[busier]..])
-  shares = matches.map(shared => {
-    product = @products[@starts[quieter] + shared.left]
-    gap = (timeline.times.of(left[shared.left]) - timeline.times.of(right[shared.right])).abs()
-    Share {
-      rarity: timeline.rarities[product],
-      gap,
-      kind: taxonomy.kind_of(timeline.taxonomy, product),
-    }
+  shares = matches.map(shared => Share {
+    rarity: @rarity(shared),
+    gap: @gap(shared),
+    kind: taxonomy.kind_of(@timeline.taxonomy, @product(shared)),
   })
 
-  points.worths(shares, criteria.window).map(worth => worth.points)
+  points.worths(shares, @window).map(worth => worth.points)
 }
 
-// A product's points count in the period of the later of its two reviews.
-fn ReviewLists.period_of(
-  self,
-  busier: Size,
-  quieter: Size,
-  timeline: Timeline,
-  criteria: Criteria,
-  matches: [Match],
-) -> Size {
-  (left, right) = (@reviews[@starts[quieter]..], @reviews[@starts[busier]..])
+// The period that the pair belongs to, given what each of the shared products has earned.
+fn Comparison.period(self, matches: [Match], earned: [Int]) -> Size {
+  // Shortcut: a burst has millions of pairs, which earn all their points in one period.
   var first = u32.max_value(), last: u32 = 0
   for shared in matches {
-    later = max(left[shared.left], right[shared.right])
+    later = @later_place(shared)
     (first, last) = (min(first, later), max(last, later))
   }
 
-  // A burst has millions of pairs, which earn all their points in one period.
-  period = timeline.period_of(first)
-  if last < timeline.period_ends[period] { return period }
+  period = @timeline.period_of(first)
+  if last < @timeline.period_ends[period] { return period }
 
-  if timeline.taxonomy is not none {
-    earned = @earned(busier, quieter, timeline, criteria, matches)
-    return periods.home_of(List.filled_by(matches.size, i => Earning {
-      period: timeline.period_of(max(left[matches[i].left], right[matches[i].right])),
-      points: earned[i],
-    }))
-  }
-
-  periods.home_of(matches.map(shared => {
-    (a, b) = (left[shared.left], right[shared.right])
-    (earlier, later) = (min(a, b), max(a, b))
-    rarity = timeline.rarities[@products[@starts[quieter] + shared.left]]
-    gap = timeline.times.of(later) - timeline.times.of(earlier)
-    Earning {
-      period: timeline.period_of(later),
-      points: weights.weight(rarity, gap, criteria.window),
-    }
+  periods.home_of(List.filled_by(matches.size, i => Earning {
+    period: @timeline.period_of(@later_place(matches[i])),
+    points: earned[i],
   }))
 }

@@ -1,8 +1,7 @@
 // Scores a list of pairs exactly. A history only says who wrote each review, and not the reverse,
 // so one pass over it finds the reviews of everyone who's listed.
 import sorted/numbers
-import ./intersect { Match }
-import ./pairs { Criteria, ReviewLists }
+import ./pairs { Criteria, ReviewLists, Scratch }
 import ./places
 import ./ranked { Bits, Ranked }
 import ./scoreboard { Scoreboard }
@@ -56,7 +55,7 @@ pub fn Shortlist.settle(
   })
 
   // The pairs are in order of the busier reviewer, so it's the quieter one's list that's far away.
-  var matches = List<Match>()
+  var scratch = Scratch {}
   for i, (busier, quieter) in numbered {
     if numbered.get(i + 8) is some((_, later)) {
       lists.starts.prefetch(later)
@@ -70,7 +69,7 @@ pub fn Shortlist.settle(
       }
     }
 
-    lists.score(owners, busier, quieter, timeline, criteria, edit matches, edit board)
+    lists.score(owners, busier, quieter, timeline, criteria, edit scratch, edit board)
   }
 
   @packed.clear()

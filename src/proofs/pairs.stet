@@ -2,6 +2,15 @@
 // panic, so its value here doesn't matter.
 part of pairs
 
+// What a product is worth without a catalog. This repeats the code's lookups on purpose.
+spec fn Comparison.points_by_rule(self, shared: Match) -> Int {
+  claim 0 <= result <= @lists.rarity(@quieter, @timeline, shared.left)
+
+  left_time = @lists.time(@quieter, @timeline, shared.left)
+  gap = (left_time - @lists.time(@busier, @timeline, shared.right)).abs()
+  @lists.rarity(@quieter, @timeline, shared.left) * max(@window - gap, 0) / @window
+}
+
 spec fn ReviewLists.place(self, list: Size, at: Int) -> Int { (@starts.get(list) else 0) + at }
 
 spec fn ReviewLists.product(self, list: Size, at: Int) -> Int {
