@@ -6,11 +6,12 @@
 // over their `min_shared - 2` largest crowds, and will still meet every such partner twice. Only
 // those who are met twice have their lists intersected.
 import parallel
+import ./by_product { ByProduct }
 import ./pairs { Criteria, ReviewLists, Scratch }
 import ./records { UnixTime }
 import ./scoreboard { Scoreboard }
 import ./slots { Owner }
-import ./timeline { ByProduct, History, Timeline }
+import ./timeline { History, Timeline }
 
 // The reviewers are dealt into this many parts, which are searched in parallel.
 const part_count = 8

@@ -22,8 +22,19 @@ data Batch { items: List<Item>, starts: List<u32> }
 
 const shards_per_batch = 8
 
-// Returns the keys of the reviews in order, and their times.
+// Returns the reviews' products, slots and times, in order.
 pub fn sorted_reviews(
+  input: Records,
+  is_evidence: [Bool],
+  cells: Cells,
+  ranking: Ranking,
+) -> (List<u32>, List<u32>, Times) {
+  (keys, times) = sorted_keys(input, is_evidence, cells, ranking)
+  (products, slots) = split_keys(keys)
+  (products, slots, times)
+}
+
+fn sorted_keys(
   input: Records,
   is_evidence: [Bool],
   cells: Cells,
@@ -66,6 +77,20 @@ pub fn sorted_reviews(
   }
 
   (keys, Times { values, firsts: Ranked.new(firsts) })
+}
+
+fn split_keys(take keys: List<u64>) -> (List<u32>, List<u32>) {
+  part_size = 1 << 16
+  var highs = List.filled(keys.size, u32(0)), lows = List.filled(keys.size, u32(0))
+  parallel.each_index(keys.size.ceil_div(part_size), part => {
+    edit some_highs = highs.chunk_up_to(part, part_size)
+    edit some_lows = lows.chunk_up_to(part, part_size)
+    for i, key in keys.chunk_up_to(part, part_size) {
+      (some_highs[i], some_lows[i]) = (u32(key >> 32), u32.wrap(key))
+    }
+  })
+
+  (highs, lows)
 }
 
 fn Batch.new(

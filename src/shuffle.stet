@@ -7,11 +7,12 @@
 import parallel
 import random
 import cpu/simd512
+import ./by_product { ByProduct }
 import ./codes { Code, no_code }
 import ./periods { start_of }
 import ./pools { Pools }
 import ./slots { Layout, Owner, page_size, row_size }
-import ./timeline { ByProduct, History, Timeline }
+import ./timeline { History, Timeline }
 
 part proofs/shuffle
 

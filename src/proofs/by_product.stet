@@ -1,5 +1,5 @@
 // Why `ByProduct` leaves out no review.
-part of timeline
+part of by_product
 
 spec fn count_in(products: [u32], product: Int) -> Int { products.count(other => other == product) }
 
