@@ -7,6 +7,7 @@
 // those who are met twice have their lists intersected.
 import parallel
 import ./by_product { ByProduct }
+import ./long_periods { PlaceInTime }
 import ./pairs { Criteria, ReviewLists, Scratch }
 import ./records { UnixTime }
 import ./scoreboard { Scoreboard }
@@ -91,23 +92,24 @@ fn Index.new(timeline: Timeline, history: History, criteria: Criteria) -> Index 
   }
 
   var products = List.filled(total, u32(0)), next = copy starts
-  var list_reviews = List.filled(total, u32(0))
+  var places = List.filled(total, PlaceInTime(0))
   var entries = List.filled(total, Entry { crowd_start: 0, crowd_end: 0 })
-  var crowds = List<u32>(), kept = List<(u32, u32)>(), times = List<UnixTime>()
+  var crowds = List<u32>(), kept = List<(PlaceInTime, u32)>(), times = List<UnixTime>()
   for product in 0..timeline.rarities.size {
     first = crowds.size
     kept.clear()
     times.clear()
     for review in reviews.of(product) {
       slot = history.slots[review]
-      if ranks.get(slot) is some(rank) { kept.push((timeline.place_in_time(review, slot), rank)) }
+      rank = ranks.get(slot) else continue
+      kept.push((timeline.long_periods.place_in_time(review, slot), rank))
     }
 
     // They're out of order if a long period was shuffled.
-    kept.sort_by_int(((place, _)) => place)
+    kept.sort_by_int(((place, _)) => Int(place))
     for (place, rank) in kept {
       crowds.push(rank)
-      times.push(timeline.times.of(place))
+      times.push(timeline.time_at(place))
     }
 
     // The products come in order, so each reviewer's list is sorted as it fills.
@@ -118,13 +120,13 @@ fn Index.new(timeline: Timeline, history: History, criteria: Criteria) -> Index 
 
       edit at = next[crowds[first + i]]
       products[at] = u32(product)
-      list_reviews[at] = kept[i].0
+      places[at] = kept[i].0
       entries[at] = Entry { crowd_start: u32(first + low), crowd_end: u32(first + high) }
       at += 1
     }
   }
 
-  lists = ReviewLists { starts, products, reviews: list_reviews }
+  lists = ReviewLists { starts, products, places }
   Index { criteria, owners, lists, entries, crowds }
 }
 

@@ -5,6 +5,7 @@
 // A branch that's marked "Shortcut" only saves time. Without it, every answer would be the same.
 import ./bars { level_of }
 import ./intersect { Match, is_rising }
+import ./long_periods { PlaceInTime }
 import ./periods { Earning }
 import ./points { Share }
 import ./scoreboard { Pair, Scoreboard }
@@ -20,9 +21,9 @@ pub type MinShared = Int where it >= 2
 
 pub data Criteria { window: Window, min_shared: MinShared }
 
-// Each reviewer's reviews, in order of product, end to end. `reviews` has their places in time.
-// A history that gave someone a product twice would panic here.
-pub data ReviewLists { starts: List<u32>, products: List<u32>, reviews: List<u32> }
+// Each reviewer's reviews, in order of product, end to end. A history that gave someone a product
+// twice would panic here.
+pub data ReviewLists { starts: List<u32>, products: List<u32>, places: List<PlaceInTime> }
   where every i in 1..starts.size {
     starts[i - 1] <= starts[i] <= products.size and is_rising(products[starts[i - 1]..starts[i]])
   }
@@ -111,21 +112,20 @@ inline fn Comparison.product(self, shared: Match) -> u32 {
 
 inline fn Comparison.rarity(self, shared: Match) -> Rarity { @timeline.rarities[@product(shared)] }
 
-// The places in time of the two reviews.
-inline fn Comparison.places(self, shared: Match) -> (u32, u32) {
+inline fn Comparison.places(self, shared: Match) -> (PlaceInTime, PlaceInTime) {
   (
-    @lists.reviews[@lists.starts[@quieter] + shared.left],
-    @lists.reviews[@lists.starts[@busier] + shared.right],
+    @lists.places[@lists.starts[@quieter] + shared.left],
+    @lists.places[@lists.starts[@busier] + shared.right],
   )
 }
 
 inline fn Comparison.gap(self, shared: Match) -> Size {
   (left, right) = @places(shared)
-  (@timeline.times.of(left) - @timeline.times.of(right)).abs()
+  (@timeline.time_at(left) - @timeline.time_at(right)).abs()
 }
 
 // A product's points count in the period of the later of its two reviews.
-inline fn Comparison.later_place(self, shared: Match) -> u32 {
+inline fn Comparison.later_place(self, shared: Match) -> PlaceInTime {
   (left, right) = @places(shared)
   max(left, right)
 }
@@ -166,17 +166,17 @@ fn Comparison.lowered(self, matches: [Match]) -> List<Int> {
 // The period that the pair belongs to, given what each of the shared products has earned.
 fn Comparison.period(self, matches: [Match], earned: [Int]) -> Size {
   // Shortcut: a burst has millions of pairs, which earn all their points in one period.
-  var first = u32.max_value(), last: u32 = 0
+  var first = PlaceInTime(u32.max_value()), last = PlaceInTime(0)
   for shared in matches {
     later = @later_place(shared)
     (first, last) = (min(first, later), max(last, later))
   }
 
-  period = @timeline.period_of(first)
-  if last < @timeline.period_ends[period] { return period }
+  period = @timeline.period_at(first)
+  if u32(last) < @timeline.period_ends[period] { return period }
 
   periods.home_of(List.filled_by(matches.size, i => Earning {
-    period: @timeline.period_of(@later_place(matches[i])),
+    period: @timeline.period_at(@later_place(matches[i])),
     points: earned[i],
   }))
 }

@@ -1,7 +1,7 @@
 // Divides the reviews that can be evidence into *periods*, which are days unless those are quiet.
 import ./ordering { Times }
 
-const min_period_seconds = 24 * 60 * 60
+pub const min_period_seconds = 24 * 60 * 60
 
 // On a quiet day a ring may write most of the reviews. Swapping those among themselves would leave
 // the ring as it was, and make it look like chance, so a period runs on until it has this many.
@@ -26,15 +26,6 @@ pub fn find_ends(times: Times, total: Size, min_reviews: Size) -> List<Size> {
 
   ends.push(total)
   ends
-}
-
-// People review in sittings. Scattering those over a *long* period would put shuffled pairs further
-// apart than strangers who came on the same day, so there a shuffle leaves them their own times.
-const min_long_seconds = 2 * min_period_seconds
-
-// Says whether the period that has the reviews in `start..end` is long.
-pub fn is_long(times: Times, start: Size, end: Size) -> Bool {
-  start < end and times.of(end - 1) - times.of(start) >= min_long_seconds
 }
 
 pub spec fn start_of(ends: [Size], period: Int) -> Int {

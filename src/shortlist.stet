@@ -1,6 +1,7 @@
 // Scores a list of pairs exactly. A history only says who wrote each review, and not the reverse,
 // so one pass over it finds the reviews of everyone who's listed.
 import sorted/numbers
+import ./long_periods { PlaceInTime }
 import ./pairs { Criteria, ReviewLists, Scratch }
 import ./places
 import ./ranked { Bits, Ranked }
@@ -65,7 +66,7 @@ pub fn Shortlist.settle(
     if numbered.get(i + 2) is some((_, soon)) {
       for at in lists.starts[soon]..lists.starts[soon + 1] by 16 {
         lists.products.prefetch(at)
-        lists.reviews.prefetch(at)
+        lists.places.prefetch(at)
       }
     }
 
@@ -83,7 +84,6 @@ simd fn review_lists(timeline: Timeline, slots: [u32], owners: [Owner]) -> Revie
     starts.push(starts[i] + owner.count)
   }
 
-  // Each key is a product, above the review's place in time.
   wanted = Ranked.new(owned)
   var keys = List.filled(starts[owners.size], u64(0)), found = [u32(0); 1024 + places.slack]
   for first in 0..slots.size by 1024 {
@@ -91,8 +91,8 @@ simd fn review_lists(timeline: Timeline, slots: [u32], owners: [Owner]) -> Revie
     for i in found[..count] {
       review = first + i
       timeline.products.prefetch(review + 1024)
-      place = timeline.place_in_time(u32(review), slots[review])
-      keys[wanted.count_below(slots[review])] = (u64(timeline.products[review]) << 32) | place
+      place = timeline.long_periods.place_in_time(u32(review), slots[review])
+      keys[wanted.count_below(slots[review])] = key_of(timeline.products[review], place)
     }
   }
 
@@ -100,6 +100,9 @@ simd fn review_lists(timeline: Timeline, slots: [u32], owners: [Owner]) -> Revie
   ReviewLists {
     starts,
     products: keys.map(key => u32(key >> 32)),
-    reviews: keys.map(key => u32.wrap(key)),
+    places: keys.map(key => PlaceInTime(u32.wrap(key))),
   }
 }
+
+// Keys sort by product.
+inline fn key_of(product: u32, place: PlaceInTime) -> u64 { (u64(product) << 32) | u64(place) }

@@ -3,7 +3,7 @@
 // A shuffle only swaps the authors of two reviews from the same period and pool. So every product
 // and every reviewer stays as busy in each pool as they really were. The rush is still there, and
 // all that's lost is who chose which product. Products keep their exact times, except in a long
-// period, where reviewers do (`Timeline.place_in_time`).
+// period, where reviewers do (long_periods.stet).
 import parallel
 import random
 import cpu/simd512
@@ -105,7 +105,8 @@ pub fn Shuffler.shuffle(self, edit rng: random.Rng) -> History {
   claim every i, end in ends {
     every review: u32 {
       if start_of(ends, i) <= review < end {
-        start_of(ends, i) <= @timeline.place_in_time(review, result.slots[review]) < end
+        place = @timeline.long_periods.place_in_time(review, result.slots[review])
+        start_of(ends, i) <= u32(place) < end
       }
     }
   }

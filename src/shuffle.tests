@@ -22,7 +22,7 @@ fn reviews_in(input: Records, timeline: Timeline, history: History) -> List<(Tex
       i => (
         "{input.name_of(timeline.reviewers[authors[i]])}",
         "{input.products.get(timeline.products[i])}",
-        Int(timeline.times.of(timeline.place_in_time(u32(i), history.slots[i]))),
+        Int(timeline.time_at(timeline.long_periods.place_in_time(u32(i), history.slots[i]))),
       ),
     )
     .sorted()

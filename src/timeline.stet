@@ -6,11 +6,12 @@ import ./catalog { Catalog }
 import ./cells { Cells }
 import ./codes { Code, Codes, no_code }
 import ./discounts { Discount }
+import ./long_periods { LongPeriods, PlaceInTime }
 import ./ordering { Times }
 import ./periods
 import ./pools { Pools }
 import ./ranking { Ranking }
-import ./records { Records }
+import ./records { Records, UnixTime }
 import ./slots { Layout, page_size }
 import ./taxonomy { Taxonomy }
 import ./weights { Rarity }
@@ -31,13 +32,10 @@ pub type Timeline {
   pub readonly products: List<u32>,  // for each review
   pub readonly times: Times,
   pub readonly period_ends: List<Size>,
+  pub readonly long_periods: LongPeriods,
   pub readonly pools: List<Pools>,  // for each period
   pub readonly real: History,
   pub readonly layout: Layout,
-
-  // For each slot of a long period, this has the review that really has it. It ends at the last of
-  // those.
-  real_reviews: List<u32?>,
   pub readonly reviewers: List<u32>,  // For each rank, this has the number in `Records`.
   pub readonly rarities: List<Rarity>,
   pub readonly codes: Codes,
@@ -46,22 +44,16 @@ pub type Timeline {
 }
   claim are_in_step(@real.slots, @real.codes, @products, @codes.of_product)
   claim every slot in @real.slots { slot < @layout.slot_count }
-  claim have_their_slots(@real_reviews, @real.slots)
+  claim @long_periods.fit(@real.slots)
   claim @codes.cover(@rarities)
   claim periods.are_periods(@period_ends, @products.size)
   claim @pools.size == @period_ends.size
     and every i, end in @period_ends { @pools[i].fit(end - periods.start_of(@period_ends, i)) }
 
-pub fn Timeline.period_of(self, review: Size) -> Size {
-  @period_ends.partition_point(end => end <= review)
-}
+pub inline fn Timeline.time_at(self, place: PlaceInTime) -> UnixTime { @times.of(u32(place)) }
 
-// Returns the review whose time `review` has, in a history that gives it `slot`. In a long period,
-// the time goes with the author, so in effect it's the products that a shuffle swaps.
-pub inline fn Timeline.place_in_time(self, review: u32, slot: u32) -> u32 {
-  claim result == review or @real.slots.get(result) == slot
-
-  if slot < @real_reviews.size { @real_reviews[slot] else review } else { review }
+pub fn Timeline.period_at(self, place: PlaceInTime) -> Size {
+  @period_ends.partition_point(end => end <= u32(place))
 }
 
 // Each review has a slot to itself, which has the code of its product.
@@ -125,7 +117,7 @@ pub fn Timeline.new(
   Timeline {
     products,
     times,
-    real_reviews: real_reviews_of(real.slots, times, period_ends),
+    long_periods: LongPeriods.new(real.slots, times, period_ends),
     period_ends,
     pools: period_pools,
     real,
@@ -136,30 +128,6 @@ pub fn Timeline.new(
     codes: product_codes,
     taxonomy,
   }
-}
-
-spec fn have_their_slots(reviews: [u32?], slots: [u32]) -> Bool {
-  every slot, known in reviews {
-    if known is some(review) { review < slots.size and slots[review] == slot }
-  }
-}
-
-fn real_reviews_of(slots: [u32], times: Times, period_ends: [Size]) -> List<u32?> {
-  claim have_their_slots(result, slots)
-
-  var reviews = List<u32?>(), start: Size = 0
-  for end in period_ends {
-    if periods.is_long(times, start, end) {
-      for review in start..end {
-        reviews.grow_to(Int(slots[review]) + 1, none)
-        reviews[slots[review]] = u32(review)
-      }
-    }
-
-    start = end
-  }
-
-  reviews
 }
 
 // Panics unless each review has a code and a slot of its own.

@@ -1,4 +1,4 @@
-// What the claims about a pair's score look up. A place that's out of range would make the code
+// What the claims about a pair's score look up. A position that's out of range would make the code
 // panic, so its value here doesn't matter.
 part of pairs
 
@@ -11,20 +11,20 @@ spec fn Comparison.points_by_rule(self, shared: Match) -> Int {
   @lists.rarity(@quieter, @timeline, shared.left) * max(@window - gap, 0) / @window
 }
 
-spec fn ReviewLists.place(self, list: Size, at: Int) -> Int { (@starts.get(list) else 0) + at }
+spec fn ReviewLists.position(self, list: Size, at: Int) -> Int { (@starts.get(list) else 0) + at }
 
 spec fn ReviewLists.product(self, list: Size, at: Int) -> Int {
-  @products.get(@place(list, at)) else 0
+  @products.get(@position(list, at)) else 0
 }
 
 spec fn ReviewLists.rarity(self, list: Size, timeline: Timeline, at: Int) -> Int {
   claim result >= 0
 
-  product = @products.get(@place(list, at)) else return 0
+  product = @products.get(@position(list, at)) else return 0
   timeline.rarities.get(product) else 0
 }
 
 spec fn ReviewLists.time(self, list: Size, timeline: Timeline, at: Int) -> Int {
-  review = @reviews.get(@place(list, at)) else return 0
-  timeline.times.values.get(timeline.times.firsts.rank(review + 1) - 1) else 0
+  place = @places.get(@position(list, at)) else return 0
+  timeline.times.values.get(timeline.times.firsts.rank(Int(place) + 1) - 1) else 0
 }
