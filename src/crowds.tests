@@ -1,12 +1,12 @@
 import random
 import ./plain { Rules, Scored }
 import ./records { Records }
-import ./samples { Row }
+import ./samples { Row, criteria_of, timeline_of }
 
-fn search_all(input: Records, bestseller_size: Int, criteria: Criteria) -> List<Scored> {
-  timeline = Timeline.new(input, bestseller_size)
+fn search_all(input: Records, rules: Rules) -> List<Scored> {
+  timeline = timeline_of(input, rules)
   var board = Scoreboard.new(timeline, is_real: true)
-  search(timeline, timeline.real, criteria, edit board)
+  search(timeline, timeline.real, criteria_of(rules), edit board)
   samples.named(board.kept, input, timeline)
 }
 
@@ -24,9 +24,8 @@ pub fn work_done(timeline: Timeline, criteria: Criteria) -> (Int, Int) {
   (marks, scored)
 }
 
-fn compare_everyone(rows: [Row], bestseller_size: Int, criteria: Criteria) -> List<Scored> {
-  rules = Rules { window: criteria.window, min_shared: criteria.min_shared, bestseller_size }
-  plain.History.new(rows, bestseller_size).scores(rules)
+fn compare_everyone(rows: [Row], rules: Rules) -> List<Scored> {
+  plain.History.new(rows, rules.bestseller_size).scores(rules)
 }
 
 fn ann_and_bob(score: Int) -> List<Scored> { [Scored { first: "ann", second: "bob", score }] }
@@ -43,26 +42,23 @@ test "a pair's score adds up the products that they reviewed close together" {
     cat,cup,1970-01-01,5
     dan,cup,1970-01-01,5
     """)
-  expect search_all(input, 99, Criteria { window: 100, min_shared: 2 }) == ann_and_bob(100 + 75)
-  expect search_all(input, 99, Criteria { window: 100, min_shared: 3 }) == []
-  expect search_all(input, 99, Criteria { window: 200, min_shared: 3 })
-    == ann_and_bob(100 + 87 + 50)
-  expect search_all(input, 2, Criteria { window: 200, min_shared: 2 }) == []
+  expect search_all(input, Rules { window: 100, min_shared: 2 }) == ann_and_bob(100 + 75)
+  expect search_all(input, Rules { window: 100, min_shared: 3 }) == []
+  expect search_all(input, Rules { window: 200, min_shared: 3 }) == ann_and_bob(100 + 87 + 50)
+  expect search_all(input, Rules { window: 200, min_shared: 2, bestseller_size: 2 }) == []
 }
 
 test "the search finds what comparing everyone does" (seed: u32, size: u8, a: u8, b: u8, c: u8) {
   rows = samples.crowded_shop(seed, size, 20)
-  criteria = Criteria { window: 1 + a % 24, min_shared: 2 + b % 4 }
-  bestseller_size = 25 - Int(c % 24)
-  expect search_all(samples.records_of(rows), bestseller_size, criteria)
-    == compare_everyone(rows, bestseller_size, criteria)
+  rules = Rules { window: 1 + a % 24, min_shared: 2 + b % 4, bestseller_size: 25 - Int(c % 24) }
+  expect search_all(samples.records_of(rows), rules) == compare_everyone(rows, rules)
 }
 
 test "the search finds what comparing everyone does, when there are many pairs" {
   rows = samples.crowded_shop(7, 500, 20)
-  criteria = Criteria { window: each(8, 30), min_shared: each(2, 3, 5) }
-  expected = compare_everyone(rows, 18, criteria)
-  expect expected.size > 20 and search_all(samples.records_of(rows), 18, criteria) == expected
+  rules = Rules { window: each(8, 30), min_shared: each(2, 3, 5), bestseller_size: 18 }
+  expected = compare_everyone(rows, rules)
+  expect expected.size > 20 and search_all(samples.records_of(rows), rules) == expected
 }
 
 // A pair's period seldom decides a link, so comparing links alone would miss some wrong ones.
@@ -78,14 +74,9 @@ test "every pair belongs to the plain version's period" (seed: u32, size: u8, a:
   }
 
   input = samples.records_of(rows)
-  timeline = Timeline.new(
-    input,
-    99,
-    min_period_reviews: rules.min_period_reviews,
-    catalog: samples.catalog_of(rules.catalog),
-  )
+  timeline = timeline_of(input, rules)
   var board = Scoreboard.new(timeline, is_real: true)
-  search(timeline, timeline.real, Criteria { window: rules.window, min_shared: 2 }, edit board)
+  search(timeline, timeline.real, criteria_of(rules), edit board)
   found = board.kept.map(pair => (copy samples.named([pair], input, timeline)[0], Int(pair.period)))
   expect found.sorted_by(((pair, _)) => (pair.first[..], pair.second[..]))
     == plain.History.new(rows, 99, rules.catalog).scores_with_periods(rules)

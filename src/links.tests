@@ -1,5 +1,5 @@
 import ./plain { Rules, Scored }
-import ./samples { Row, day, hour }
+import ./samples { Row, criteria_of, day, hour, timeline_of }
 
 const usual = Criteria { window: 72 * hour, min_shared: 3 }
 
@@ -70,7 +70,8 @@ test "a burst of any strength doesn't hide the ring of another period" (seed: u3
   }
 
   input = samples.records_of(rows)
-  found = find(input, Timeline.new(input, 40, min_period_reviews: 50), usual, 3, seed)
+  timeline = timeline_of(input, Rules { bestseller_size: 40, min_period_reviews: 50 })
+  found = find(input, timeline, usual, 3, seed)
   names = named(input, found).map(((pair, _)) => "{pair.first} {pair.second}")
   expect ["ring0 ring1", "ring0 ring2", "ring1 ring2"].all(pair => names.has(pair))
 }
@@ -101,19 +102,10 @@ test "a burst of up to a day doesn't hide another period's ring, wherever it fal
   }
 
   input = samples.records_of(rows)
-  found = find(input, Timeline.new(input, 40, min_period_reviews: 50), usual, 3, seed)
+  timeline = timeline_of(input, Rules { bestseller_size: 40, min_period_reviews: 50 })
+  found = find(input, timeline, usual, 3, seed)
   names = named(input, found).map(((pair, _)) => "{pair.first} {pair.second}")
   expect ["ring0 ring1", "ring0 ring2", "ring1 ring2"].all(pair => names.has(pair))
-}
-
-fn timeline_of(input: Records, rules: Rules) -> Timeline {
-  Timeline.new(
-    input,
-    rules.bestseller_size,
-    min_period_reviews: rules.min_period_reviews,
-    catalog: samples.catalog_of(rules.catalog),
-    min_pool_size: rules.min_pool_size,
-  )
 }
 
 fn expect_plain_links(
@@ -124,8 +116,7 @@ fn expect_plain_links(
   limits: Limits = Limits {},
 ) -> Size {
   input = samples.records_of(rows)
-  criteria = Criteria { window: rules.window, min_shared: rules.min_shared }
-  timeline = timeline_of(input, rules)
+  (timeline, criteria) = (timeline_of(input, rules), criteria_of(rules))
   found = named(input, find(input, timeline, criteria, shuffles, seed, limits: limits))
   expect found == plain.links(rows, rules, shuffles, seed)
   found.size
@@ -244,8 +235,7 @@ test "the links don't depend on the order in which jobs finish" (seed: u32, size
   }
 
   input = samples.records_of(rows)
-  timeline = timeline_of(input, rules)
-  criteria = Criteria { window: rules.window, min_shared: 3 }
+  (timeline, criteria) = (timeline_of(input, rules), criteria_of(rules))
   (shuffler, limits) = (Shuffler.new(timeline), Limits { max_count: 8 + u16(most % 32) })
   var agenda = Agenda.new(timeline, 5), running = List<Job>(), rng = random.new(seed)
   loop {

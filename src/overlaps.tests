@@ -3,7 +3,7 @@ import ./bars { Level, level_count }
 import ./codes { Code, no_code }
 import ./plain { Rules, Scored }
 import ./records { Records }
-import ./samples { Row, day, hour }
+import ./samples { Row, criteria_of, day, hour, timeline_of }
 import ./scoreboard { Pair }
 import ./slots { Owner }
 
@@ -30,12 +30,7 @@ fn expect_plain_pairs(rows: [Row], rules: Rules, max_codes: Code, sample: Int) -
   for row in plain_history.reviews { counts.increment(row.reviewer) }
 
   input = samples.records_of(rows)
-  timeline = Timeline.new(
-    input,
-    rules.bestseller_size,
-    max_codes,
-    catalog: samples.catalog_of(rules.catalog),
-  )
+  (timeline, criteria) = (timeline_of(input, rules, max_codes), criteria_of(rules))
   all = plain_history.scores(rules)
   var some_bars = Scoreboard.new(timeline, is_real: false), all_bars = copy some_bars
   for scored in all {
@@ -44,7 +39,6 @@ fn expect_plain_pairs(rows: [Row], rules: Rules, max_codes: Code, sample: Int) -
   }
 
   some_bars.bars.update_middle()
-  criteria = Criteria { window: rules.window, min_shared: rules.min_shared }
   var shuffled = copy some_bars, real = Scoreboard { bars: some_bars.bars, is_real: true }
   var history = copy timeline.real, budget = endless_budget(timeline)
   expect search(timeline, edit history, criteria, edit budget, edit shuffled)
@@ -133,13 +127,12 @@ fn finishes(timeline: Timeline, criteria: Criteria, edit budget: Budget) -> Bool
 // a point too low would lose one of these pairs.
 test "a pair is found if it beats its bar by one point" (seed: u32, size: u8, extra: u8) {
   rows = samples.crowded_shop(seed, size, 1)
-  rules = Rules { window: 1, min_shared: 2 + extra % 3, bestseller_size: 99 }
   catalog = each([], samples.random_catalog(seed, rows))
+  rules = Rules { window: 1, min_shared: 2 + extra % 3, bestseller_size: 99, catalog }
   plain_history = plain.History.new(rows, rules.bestseller_size, catalog)
   var rng = random.new(seed)
   input = samples.records_of(rows)
-  timeline = Timeline.new(input, rules.bestseller_size, catalog: samples.catalog_of(catalog))
-  criteria = Criteria { window: 1, min_shared: rules.min_shared }
+  (timeline, criteria) = (timeline_of(input, rules), criteria_of(rules))
   all = plain_history.scores(rules)
   for chosen in rng.sample(all, min(all.size, 4)) {
     var rival = Scoreboard.new(timeline, is_real: false)
@@ -163,9 +156,9 @@ fn kept_in(board: Scoreboard, input: Records, timeline: Timeline) -> List<Scored
 test "the search by crowds finishes what the one by codes has begun, wherever its budget runs out" {
   rows = samples.crowded_shop(7, 200, 20)
   input = samples.records_of(rows)
-  timeline = Timeline.new(input, 99, each(no_code, 9))
-  criteria = Criteria { window: 8, min_shared: 3 }
-  all = plain.History.new(rows, 99).scores(Rules { window: 8, min_shared: 3, bestseller_size: 99 })
+  rules = Rules { window: 8, min_shared: 3, bestseller_size: 99 }
+  (timeline, criteria) = (timeline_of(input, rules, each(no_code, 9)), criteria_of(rules))
+  all = plain.History.new(rows, rules.bestseller_size).scores(rules)
   blank = Scoreboard.new(timeline, is_real: each(false, true))
   var whole = copy blank, steps = 100, part_done_count = 0
   crowds.search(timeline, timeline.real, criteria, edit whole)

@@ -10,9 +10,9 @@ import ./samples { Listed, Row, day }
 pub data Scored { first: Text, second: Text, score: Int }
 
 pub data Rules {
-  window: Int,
-  min_shared: Int,
-  bestseller_size: Int,
+  window: Int = 3 * day,
+  min_shared: Int = 3,
+  bestseller_size: Int = Int.max_value(),
   min_period_reviews: Int = 500,
   catalog: List<Listed> = [],
   min_pool_size: Int = 500,
@@ -172,18 +172,23 @@ pub fn History.periods(self, min_period_reviews: Int) -> List<Int> {
 }
 
 // For each review, this has its period and the name of its pool, which is a category's or "".
-pub fn History.pools(self, min_period_reviews: Int, min_pool_size: Int) -> List<(Int, Text)> {
-  periods = @periods(min_period_reviews)
+pub fn History.pools(self, rules: Rules) -> List<(Int, Text)> {
+  periods = @periods(rules.min_period_reviews)
   var pools = List<(Int, Text)>()
   for period, places in List.filled_by(periods.size, i => i).group_by(i => periods[i]) {
     categories = places.map(i => @product(@reviews[i].product).category)
     large = categories
       .group_by(name => copy name)
-      .filter((name, all) => name != "" and all.size >= min_pool_size)
+      .filter((name, all) => name != "" and all.size >= rules.min_pool_size)
     smallest = large.map((name, all) => (all.size, name)).min()
     others = Set.of(places.map(i => @reviews[i].product))
       .count(name => not large.has(@product(name).category))
-    others_pool = if others < min_pool_size and smallest is some((_, name)) { name } else { "" }
+    others_pool = if others < rules.min_pool_size and smallest is some((_, name)) {
+      name
+    } else {
+      ""
+    }
+
     for name in categories {
       pools.push((period, if large.has(name) { name } else { others_pool }))
     }
@@ -194,20 +199,15 @@ pub fn History.pools(self, min_period_reviews: Int, min_pool_size: Int) -> List<
 
 // A Fisher-Yates shuffle of each pool's authors, without the swaps that would repeat a review. In a
 // period whose reviews span two days or more, the authors take their times with them.
-pub fn History.shuffled(
-  self,
-  min_period_reviews: Int,
-  edit rng: random.Rng,
-  min_pool_size: Int = 500,
-) -> History {
+pub fn History.shuffled(self, rules: Rules, edit rng: random.Rng) -> History {
   var rows = copy @reviews, so_far = Map<(Int, Text), List<Size>>()
   var written = Set.of(rows.map(row => (row.reviewer, row.product)))
   var spans = Map<Int, (Int, Int)>()
-  for i, period in @periods(min_period_reviews) {
+  for i, period in @periods(rules.min_period_reviews) {
     spans[period] = (spans.get(period)?.0 else rows[i].time, rows[i].time)
   }
 
-  for i, pool in @pools(min_period_reviews, min_pool_size) {
+  for i, pool in @pools(rules) {
     edit members = so_far.get_or_insert(pool, [])
     members.push(i)
     j = members[rng.between(0, members.size - 1)]
@@ -277,7 +277,7 @@ pub fn links(rows: [Row], rules: Rules, shuffles: Int, seed: Int) -> List<(Score
   for row in real.reviews { counts.increment(row.reviewer) }
   for i in 0..shuffles {
     var rng = random.stream(seed, i)
-    shuffled = real.shuffled(rules.min_period_reviews, edit rng, rules.min_pool_size)
+    shuffled = real.shuffled(rules, edit rng)
     for (pair, period) in shuffled.scores_with_periods(rules) {
       edit score = best.get_or_insert((period, levels(counts, pair)), 0)
       score = max(score, pair.score)

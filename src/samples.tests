@@ -2,12 +2,14 @@
 import random
 import time
 import ./catalog { Catalog }
+import ./codes { Code, no_code }
 import ./names { Hasher }
-import ./plain { Scored }
+import ./pairs { Criteria }
+import ./plain { Rules, Scored }
 import ./reading
 import ./records { Records }
 import ./scoreboard { Pair }
-import ./timeline { Timeline }
+import ./timeline { History, Timeline }
 
 pub data Row { reviewer: Text, product: Text, time: Int, stars: Int = 5 }
 
@@ -74,6 +76,22 @@ pub fn random_catalog(seed: u32, rows: [Row]) -> List<Listed> {
   listings
 }
 
+// These two give the program the rules that the plain version has.
+pub fn timeline_of(input: Records, rules: Rules, max_codes: Code = no_code) -> Timeline {
+  Timeline.new(
+    input,
+    rules.bestseller_size,
+    max_codes,
+    rules.min_period_reviews,
+    catalog_of(rules.catalog),
+    rules.min_pool_size,
+  )
+}
+
+pub fn criteria_of(rules: Rules) -> Criteria {
+  Criteria { window: rules.window, min_shared: rules.min_shared }
+}
+
 // The records' reviews, in order of time, product and reviewer.
 pub fn rows_in(input: Records) -> List<Row> {
   var rows = List<Row>()
@@ -89,6 +107,18 @@ pub fn rows_in(input: Records) -> List<Row> {
   }
 
   rows.sorted_by(row => (row.time, row.product[..], row.reviewer[..]))
+}
+
+// Who reviewed what and when in a history, in order.
+pub fn reviews_in(input: Records, timeline: Timeline, history: History) -> List<(Text, Text, Int)> {
+  var reviews = List<(Text, Text, Int)>()
+  for i, slot in history.slots {
+    reviewer = input.name_of(timeline.reviewers[timeline.layout.owner(slot).rank])
+    time = timeline.time_at(timeline.long_periods.place_in_time(u32(i), slot))
+    reviews.push((reviewer, input.products.get(timeline.products[i]), time))
+  }
+
+  reviews.sorted()
 }
 
 // The pairs by name, in order.
