@@ -1,6 +1,5 @@
-import ./codes { no_code }
 import ./samples { Listed, Row }
-import ./timeline { Timeline }
+import ./timeline { Sizes, Timeline }
 
 test "a code has a discount if it stands for one product, which has a category" {
   reviewed = [("other", 0, 32), ("mug", 0, 8), ("pan", 4, 8), ("pen", 0, 2), ("pot", 0, 1)]
@@ -11,8 +10,7 @@ test "a code has a discount if it stands for one product, which has a category" 
   listings = ["mug", "pan", "pot"].map(product => Listed { product, category: "kitchen" })
   (input, catalog) = (samples.records_of(rows), samples.catalog_of(listings))
   kitchen = Discount { category: 0, points: 200 }
-  expect Timeline.new(input, 99, no_code, catalog: catalog).discounts
-    == [kitchen, kitchen, Discount {}, kitchen]
-  expect Timeline.new(input, 99, 3, catalog: catalog).discounts
+  expect Timeline.new(input, 99, catalog).discounts == [kitchen, kitchen, Discount {}, kitchen]
+  expect Timeline.new(input, 99, catalog, Sizes { max_codes: 3 }).discounts
     == [kitchen, Discount {}, Discount {}]
 }

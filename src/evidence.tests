@@ -43,7 +43,7 @@ test score_of_ann_and_bob {
 test "the check counts a family as one product" {
   input = shop()
   listings = ["mug", "pen"].map(product => samples.Listed { product, family: "kit" })
-  timeline = Timeline.new(input, 12, catalog: samples.catalog_of(listings))
+  timeline = Timeline.new(input, 12, samples.catalog_of(listings))
   histories = friends_in(input).map(friend => History.new(input.reviews_by(friend)))
   min_shared = each(2, 3)
   scale = Scale {

@@ -163,7 +163,8 @@ test "a shop with a catalog has the plain version's links, by either search" (
     bestseller_size: 10 + seed % 16,
     min_period_reviews: 1 + c % 80,
     catalog: samples.random_catalog(seed, rows),
-    min_pool_size: 1 + seed / 16 % 24,
+    min_pool_reviews: 1 + seed / 16 % 24,
+    min_pool_products: 1 + seed / 16 % 24,
   }
 
   limits = Limits { max_count: u16(most % 48), first_shortlist_size: 1, max_shortlist_size: 16 }

@@ -15,7 +15,8 @@ pub data Rules {
   bestseller_size: Int = Int.max_value(),
   min_period_reviews: Int = 500,
   catalog: List<Listed> = [],
-  min_pool_size: Int = 500,
+  min_pool_reviews: Int = 500,
+  min_pool_products: Int = 500,
 }
 
 // Reads the whole text with the library. Unlike the program, it refuses any repeated column name.
@@ -179,11 +180,11 @@ pub fn History.pools(self, rules: Rules) -> List<(Int, Text)> {
     categories = places.map(i => @product(@reviews[i].product).category)
     large = categories
       .group_by(name => copy name)
-      .filter((name, all) => name != "" and all.size >= rules.min_pool_size)
+      .filter((name, all) => name != "" and all.size >= rules.min_pool_reviews)
     smallest = large.map((name, all) => (all.size, name)).min()
     others = Set.of(places.map(i => @reviews[i].product))
       .count(name => not large.has(@product(name).category))
-    others_pool = if others < rules.min_pool_size and smallest is some((_, name)) {
+    others_pool = if others < rules.min_pool_products and smallest is some((_, name)) {
       name
     } else {
       ""

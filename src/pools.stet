@@ -4,9 +4,12 @@ import random
 import ./taxonomy { Taxonomy }
 
 // A ring may write most of a small category's reviews. As with a quiet day, swapping those among
-// themselves would make it look like chance. So a category's pool needs this many reviews. A ring
-// on a few new products could write that many of the rest, so their pool needs this many products.
-pub const min_pool_size = 500
+// themselves would make it look like chance. So a category's pool needs this many reviews.
+pub const min_pool_reviews = 500
+
+// A ring on a few new products could write that many of the other reviews, so their pool needs this
+// many different products.
+pub const min_pool_products = 500
 
 // A review's pool, and its place among that pool's reviews.
 data Seat { pool: u32, place: u32 }
@@ -36,7 +39,12 @@ pub fn Pools.one() -> Pools { Pools {} }
 pub fn Pools.is_one(self) -> Bool { @seats.is_empty() }
 
 // `products` are those of the period's reviews.
-pub fn Pools.new(products: [u32], taxonomy: Taxonomy, min_size: Size) -> Pools {
+pub fn Pools.new(
+  products: [u32],
+  taxonomy: Taxonomy,
+  min_reviews: Size,
+  min_products: Size,
+) -> Pools {
   claim result.fit(products.size)
 
   categories = products.map(product => taxonomy.kinds[product].category)
@@ -47,7 +55,7 @@ pub fn Pools.new(products: [u32], taxonomy: Taxonomy, min_size: Size) -> Pools {
 
   // The large categories' pools are numbered from the smallest, which the rest may have to join.
   large = sizes
-    .filter((_, size) => size >= min_size)
+    .filter((_, size) => size >= min_reviews)
     .entry_list()
     .sorted_by(entry => (entry.value, taxonomy.category_names[entry.key][..]))
   if large.is_empty() { return Pools.one() }
@@ -58,10 +66,10 @@ pub fn Pools.new(products: [u32], taxonomy: Taxonomy, min_size: Size) -> Pools {
   var other_products = Set<u32>()
   for review, pool in own_pools {
     if pool is none { other_products.add(products[review]) }
-    if other_products.size >= min_size { break }
+    if other_products.size >= min_products { break }
   }
 
-  rest = if other_products.size < min_size { 0 } else { u32(large.size) }
+  rest = if other_products.size < min_products { 0 } else { u32(large.size) }
   Pools.of(own_pools.map(pool => pool else rest), large.size + 1)
 }
 

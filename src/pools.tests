@@ -13,7 +13,7 @@ fn pools_of(sizes: [Size], unlisted_count: Size) -> List<List<u32>> {
   var products = List<u32>()
   for product, size in sizes { products.grow_by(size, u32(product)) }
   for i in 0..2 * unlisted_count { products.push(u32(3 + i % unlisted_count)) }
-  found = Pools.new(products, taxonomy, min_pool_size)
+  found = Pools.new(products, taxonomy, min_pool_reviews, min_pool_products)
   shown = products.map(product => min(product, 3))
   if found.is_one() { return [Set.of(shown).keys()] }
   found.members

@@ -1,6 +1,7 @@
 import random
 import ./codes { Code, no_code }
 import ./samples { Row }
+import ./timeline { Sizes }
 
 // Swaps two reviews' authors, even if a shuffle wouldn't.
 fn swap_authors(edit history: History, first: Size, second: Size) {
@@ -15,7 +16,8 @@ test "a repeat is found even if its author has only those two reviews" {
     Row { reviewer: "bob", product: "mug", time: 2 },
     Row { reviewer: "cat", product: "pen", time: 3 },
   ]
-  timeline = Timeline.new(samples.records_of(rows), 99, each(1, no_code))
+  timeline =
+    Timeline.new(samples.records_of(rows), 99, sizes: Sizes { max_codes: each(1, no_code) })
   var history = copy timeline.real
   expect not has_repeat(timeline, history)
   swap_authors(edit history, 0, 2)
@@ -24,7 +26,8 @@ test "a repeat is found even if its author has only those two reviews" {
 
 test "a repeat is found just when there is one" (seed: u32, size: u8, codes: u8) {
   rows = samples.lopsided_shop(seed, 20 + Int(size), 100)
-  timeline = Timeline.new(samples.records_of(rows), 999, 1 + Code(codes))
+  timeline =
+    Timeline.new(samples.records_of(rows), 999, sizes: Sizes { max_codes: 1 + Code(codes) })
   count = timeline.products.size
   var history = copy timeline.real, rng = random.new(seed)
   for _ in 0..min(count, 20) {

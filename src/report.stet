@@ -90,7 +90,7 @@ pub fn build(
     }
   }
 
-  timeline = Timeline.new(input, settings.bestseller_size, catalog: catalog)
+  timeline = Timeline.new(input, settings.bestseller_size, catalog)
   criteria = Criteria { window: settings.window_seconds, min_shared: settings.min_shared }
   var linked = links.find(input, timeline, criteria, settings.shuffles, settings.seed, workers)
   link_count = linked.all.size

@@ -9,7 +9,7 @@ import ./plain { Rules, Scored }
 import ./reading
 import ./records { Records }
 import ./scoreboard { Pair }
-import ./timeline { History, Timeline }
+import ./timeline { History, Sizes, Timeline }
 
 pub data Row { reviewer: Text, product: Text, time: Int, stars: Int = 5 }
 
@@ -78,14 +78,14 @@ pub fn random_catalog(seed: u32, rows: [Row]) -> List<Listed> {
 
 // These two give the program the rules that the plain version has.
 pub fn timeline_of(input: Records, rules: Rules, max_codes: Code = no_code) -> Timeline {
-  Timeline.new(
-    input,
-    rules.bestseller_size,
+  sizes = Sizes {
     max_codes,
-    rules.min_period_reviews,
-    catalog_of(rules.catalog),
-    rules.min_pool_size,
-  )
+    min_period_reviews: rules.min_period_reviews,
+    min_pool_reviews: rules.min_pool_reviews,
+    min_pool_products: rules.min_pool_products,
+  }
+
+  Timeline.new(input, rules.bestseller_size, catalog_of(rules.catalog), sizes)
 }
 
 pub fn criteria_of(rules: Rules) -> Criteria {

@@ -99,14 +99,15 @@ test "reviewers with runs of every length are shuffled as in the plain version" 
 test "a shuffle with a catalog is the plain version's, and keeps everyone's count in each pool" (
   seed: u32,
   size: u8,
-  least: (u8, u8),
+  least: (u8, u8, u8),
 ) {
   rows = samples.lopsided_shop(seed, 2 * Int(size), 4 * day)
   rules = Rules {
     bestseller_size: 9,
     min_period_reviews: least.0,
     catalog: samples.random_catalog(seed, rows),
-    min_pool_size: 1 + least.1 % 40,
+    min_pool_reviews: 1 + least.1 % 40,
+    min_pool_products: 1 + least.2 % 40,
   }
 
   input = records_of(rows)

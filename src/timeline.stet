@@ -84,20 +84,26 @@ spec fn are_in_step(slots: [u32], slot_codes: [Code], products: [u32], of_produc
     }
 }
 
-// Tests ask for fewer codes than there could be, and for smaller periods and pools.
+// Only tests change these, so that a small shop can have shared codes, and many periods and pools.
+pub data Sizes {
+  max_codes: Code = no_code,
+  min_period_reviews: Size = periods.min_period_reviews,
+  min_pool_reviews: Size = pools.min_pool_reviews,
+  min_pool_products: Size = pools.min_pool_products,
+}
+
 pub fn Timeline.new(
   input: Records,
   bestseller_size: Int,
-  max_codes: Code = no_code,
-  min_period_reviews: Size = periods.min_period_reviews,
   catalog: Catalog? = none,
-  min_pool_size: Size = pools.min_pool_size,
+  sizes: Sizes = Sizes {},
 ) -> Timeline {
   claim weights.ignore_bestsellers(result.rarities, input.tallies, bestseller_size)
 
-  sizes = input.tallies.map(tally => u32(tally.reviews))
-  rarities = sizes.map(size => weights.rarity(size, input.reviewer_count, bestseller_size))
-  product_codes = Codes.new(sizes, rarities, max_codes)
+  review_counts = input.tallies.map(tally => u32(tally.reviews))
+  rarities =
+    review_counts.map(count => weights.rarity(count, input.reviewer_count, bestseller_size))
+  product_codes = Codes.new(review_counts, rarities, sizes.max_codes)
   is_evidence = rarities.map(rarity => rarity > 0)
 
   cells = Cells.new(input, is_evidence)
@@ -106,12 +112,17 @@ pub fn Timeline.new(
   Ranking { layout, reviewers, .. } = take ranking
 
   real = History.checked(review_slots, layout.slot_count, products, product_codes.of_product)
-  period_ends = periods.find_ends(times, products.size, min_period_reviews)
-  taxonomy = catalog.map(listed => Taxonomy.new(listed, input, bestseller_size))
+  period_ends = periods.find_ends(times, products.size, sizes.min_period_reviews)
+  taxonomy = catalog.map(given => Taxonomy.new(given, input, bestseller_size))
   period_pools = parallel.filled_by(period_ends.size, i => {
     known = taxonomy else return Pools.one()
     start = if i == 0 { 0 } else { period_ends[i - 1] }
-    Pools.new(products[start..period_ends[i]], known, min_pool_size)
+    Pools.new(
+      products[start..period_ends[i]],
+      known,
+      sizes.min_pool_reviews,
+      sizes.min_pool_products,
+    )
   })
 
   Timeline {
