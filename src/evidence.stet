@@ -11,14 +11,14 @@ import ./weights { Rarity, Window }
 part proofs/evidence
 
 // One member's reviews, including those of bestsellers. No product is there twice.
-pub type History { pub readonly products: List<u32>, pub readonly reviews: List<Review> }
+pub type Profile { pub readonly products: List<u32>, pub readonly reviews: List<Review> }
   where is_rising(products)
   claim @products == @reviews.map(review => review.product)
 
-fn History.new(take reviews: List<Review>) -> History {
+fn Profile.new(take reviews: List<Review>) -> Profile {
   claim result.reviews == reviews
 
-  History { products: reviews.map(review => review.product), reviews }
+  Profile { products: reviews.map(review => review.product), reviews }
 }
 
 // What a shared product's worth depends on.
@@ -41,32 +41,32 @@ pub spec fn Scale.is_evidence(self, own: Review, other: Review) -> Bool {
     and rarity * (window - gap) >= window
 }
 
-pub spec fn Scale.have_enough_evidence(self, own: History, other: History) -> Bool {
+pub spec fn Scale.have_enough_evidence(self, own: Profile, other: Profile) -> Bool {
   own.reviews.count(review => other.reviews.any(theirs => @is_evidence(review, theirs)))
     >= @criteria.min_shared
 }
 
-// The groups, with their members' histories. Reviewers are numbered as they are in the links, and
+// The groups, with their members' profiles. Reviewers are numbered as they are in the links, and
 // `reviewers` has their numbers in the records.
 pub type Backed {
   pub readonly scale: Scale,
   pub readonly reviewers: [u32],
   pub readonly groups: [Group],
-  histories: Map<u32, History>,
+  profiles: Map<u32, Profile>,
 }
   claim @reviewers.all_distinct(reviewer => reviewer)
-  claim every member, history in @histories {
-    member < @reviewers.size and history.reviews == @scale.input.reviews_by(@reviewers[member])
+  claim every member, profile in @profiles {
+    member < @reviewers.size and profile.reviews == @scale.input.reviews_by(@reviewers[member])
   }
 
   // Every link rests on enough products that are evidence, so bestsellers alone never form a group.
   claim every group in @groups {
-    every link in group.links { is_backed(@scale, @histories, link) }
+    every link in group.links { is_backed(@scale, @profiles, link) }
   }
 
-spec fn is_backed(scale: Scale, histories: Map<u32, History>, link: Link) -> Bool {
-  histories.get(link.first) is some(own)
-    and histories.get(link.second) is some(other)
+spec fn is_backed(scale: Scale, profiles: Map<u32, Profile>, link: Link) -> Bool {
+  profiles.get(link.first) is some(own)
+    and profiles.get(link.second) is some(other)
     and scale.have_enough_evidence(own, other)
 }
 
@@ -83,32 +83,32 @@ pub fn Backed.checked(scale: Scale, reviewers: [u32], found: [Group]) -> Backed 
   in_order = reviewers.sorted()
   if not is_rising(in_order) { panic("two members are one reviewer") }
 
-  var histories = Map<u32, History>(), matches = List<Match>()
+  var profiles = Map<u32, Profile>(), matches = List<Match>()
   for group in found {
     for member in group.members {
-      histories[member] = History.new(scale.input.reviews_by(reviewers[member]))
+      profiles[member] = Profile.new(scale.input.reviews_by(reviewers[member]))
     }
   }
 
   for group in found {
     for link in group.links {
-      own = histories.get(link.first) else panic("a link is between members")
-      other = histories.get(link.second) else panic("a link is between members")
+      own = profiles.get(link.first) else panic("a link is between members")
+      other = profiles.get(link.second) else panic("a link is between members")
       if scale.score(own, other, edit matches) != link.score {
         panic("the records don't bear out a link")
       }
     }
   }
 
-  Backed { scale, reviewers, groups: found, histories }
+  Backed { scale, reviewers, groups: found, profiles }
 }
 
-pub fn Backed.history(self, member: u32) -> read History {
-  @histories.get(member) else panic("every member has reviews")
+pub fn Backed.profile(self, member: u32) -> read Profile {
+  @profiles.get(member) else panic("every member has reviews")
 }
 
 // It's none if too few products are worth points. `matches` is scratch space.
-fn Scale.score(self, own: History, other: History, edit matches: List<Match>) -> Int? {
+fn Scale.score(self, own: Profile, other: Profile, edit matches: List<Match>) -> Int? {
   proved require weights.ignore_bestsellers(@rarities, @input.tallies, @bestseller_size)
   claim if result is not none { @have_enough_evidence(own, other) }
   claim if result is not none and @taxonomy is not none {
@@ -138,7 +138,7 @@ fn Scale.score(self, own: History, other: History, edit matches: List<Match>) ->
 }
 
 // What each of the products that two members share is worth.
-pub fn Scale.worths(self, own: History, other: History, matches: [Match]) -> List<Worth> {
+pub fn Scale.worths(self, own: Profile, other: Profile, matches: [Match]) -> List<Worth> {
   claim result.size == matches.size
   claim every i, both in matches {
     (review, theirs) = (own.reviews[both.left], other.reviews[both.right])

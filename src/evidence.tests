@@ -26,9 +26,9 @@ fn score_of_ann_and_bob(bestseller_size: Int, window: Window, min_shared: Int) -
   input = shop()
   rarities = Timeline.new(input, bestseller_size).rarities
   scale = Scale { input, bestseller_size, rarities, criteria: Criteria { window, min_shared } }
-  histories = friends_in(input).map(friend => History.new(input.reviews_by(friend)))
+  profiles = friends_in(input).map(friend => Profile.new(input.reviews_by(friend)))
   var matches = List<Match>()
-  scale.score(histories[0], histories[1], edit matches)
+  scale.score(profiles[0], profiles[1], edit matches)
 }
 
 // The rare products have a rarity of 300, and the hit's is 100 unless it's a bestseller.
@@ -44,7 +44,7 @@ test "the check counts a family as one product" {
   input = shop()
   listings = ["mug", "pen"].map(product => samples.Listed { product, family: "kit" })
   timeline = Timeline.new(input, 12, samples.catalog_of(listings))
-  histories = friends_in(input).map(friend => History.new(input.reviews_by(friend)))
+  profiles = friends_in(input).map(friend => Profile.new(input.reviews_by(friend)))
   min_shared = each(2, 3)
   scale = Scale {
     input,
@@ -55,7 +55,7 @@ test "the check counts a family as one product" {
   }
 
   var matches = List<Match>()
-  expect scale.score(histories[0], histories[1], edit matches)
+  expect scale.score(profiles[0], profiles[1], edit matches)
     == if min_shared == 2 { 300 + 150 } else { none }
 }
 

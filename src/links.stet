@@ -2,13 +2,13 @@
 // the shuffled histories set for it.
 import parallel
 import random
-import ./crowds
-import ./overlaps { Budget, Limits }
 import ./pairs { Criteria }
 import ./ranked { Bits, Ranked }
 import ./records { Records }
 import ./repeats
 import ./scoreboard { Pair, Scoreboard }
+import ./search_by_codes { Budget, Limits }
+import ./search_by_crowds
 import ./shuffle { Shuffler }
 import ./timeline { History, Timeline }
 
@@ -123,7 +123,17 @@ fn run(shuffler: Shuffler, criteria: Criteria, seed: Int, limits: Limits, take j
   }
 
   job.is_by_crowds = job.is_by_crowds
-    or not overlaps.search(timeline, edit history, criteria, edit budget, edit job.board, limits)
-  if job.is_by_crowds { crowds.search(timeline, history, criteria, edit job.board) }
+    or not search_by_codes.run(
+      timeline,
+      edit history,
+      criteria,
+      edit budget,
+      edit job.board,
+      limits,
+    )
+  if job.is_by_crowds {
+    search_by_crowds.run(timeline, history, criteria, edit job.board)
+  }
+
   job
 }

@@ -78,7 +78,7 @@ pub fn latest(rows: [Row]) -> List<Row> {
 }
 
 // The reviews that can be evidence, in the same order, and what's known of every product.
-pub data History { reviews: List<Row>, products: Map<Text, Product> }
+pub data Shop { reviews: List<Row>, products: Map<Text, Product> }
 
 // A category or family of "" is none.
 pub data Product { rarity: Int, category: Text, family: Text, rarity_in_category: Int }
@@ -88,7 +88,7 @@ fn rarity_of(size: Int, among: Int) -> Int {
   (100.0 * bits).round().to_int() else panic("that's a small number")
 }
 
-pub fn History.new(rows: [Row], bestseller_size: Int, catalog: [Listed] = []) -> History {
+pub fn Shop.new(rows: [Row], bestseller_size: Int, catalog: [Listed] = []) -> Shop {
   all = latest(rows)
   everyone = Set.of(all.map(row => row.reviewer)).size
   listings = Map.of(catalog, listed => (listed.product, listed))
@@ -117,10 +117,10 @@ pub fn History.new(rows: [Row], bestseller_size: Int, catalog: [Listed] = []) ->
     }
   }
 
-  History { reviews: all.filter(row => products.get(row.product)?.rarity != 0), products }
+  Shop { reviews: all.filter(row => products.get(row.product)?.rarity != 0), products }
 }
 
-pub fn History.product(self, name: Str) -> read Product {
+pub fn Shop.product(self, name: Str) -> read Product {
   @products.get(name) else panic("that's a product")
 }
 
@@ -128,7 +128,7 @@ pub fn History.product(self, name: Str) -> read Product {
 pub data Earned { product: Text, gap: Int, full_points: Int, points: Int, rule: Text }
 
 // `gaps` has the time between a pair's two reviews of each product that they share.
-pub fn History.earned(self, gaps: [(Text, Int)], window: Int) -> List<Earned> {
+pub fn Shop.earned(self, gaps: [(Text, Int)], window: Int) -> List<Earned> {
   var all = gaps.map(((product, gap)) => {
     points = max(@product(product).rarity * (window - gap) / window, 0)
     Earned { product, gap, full_points: points, points, rule: "" }
@@ -156,7 +156,7 @@ pub fn History.earned(self, gaps: [(Text, Int)], window: Int) -> List<Earned> {
 }
 
 // For each review, this has the number of its period.
-pub fn History.periods(self, min_period_reviews: Int) -> List<Int> {
+pub fn Shop.periods(self, min_period_reviews: Int) -> List<Int> {
   var numbers = List<Int>(), start = 0, number = 0
   for i, row in @reviews {
     if i > 0
@@ -173,7 +173,7 @@ pub fn History.periods(self, min_period_reviews: Int) -> List<Int> {
 }
 
 // For each review, this has its period and the name of its pool, which is a category's or "".
-pub fn History.pools(self, rules: Rules) -> List<(Int, Text)> {
+pub fn Shop.pools(self, rules: Rules) -> List<(Int, Text)> {
   periods = @periods(rules.min_period_reviews)
   var pools = List<(Int, Text)>()
   for period, places in List.filled_by(periods.size, i => i).group_by(i => periods[i]) {
@@ -200,7 +200,7 @@ pub fn History.pools(self, rules: Rules) -> List<(Int, Text)> {
 
 // A Fisher-Yates shuffle of each pool's authors, without the swaps that would repeat a review. In a
 // period whose reviews span two days or more, the authors take their times with them.
-pub fn History.shuffled(self, rules: Rules, edit rng: random.Rng) -> History {
+pub fn Shop.shuffled(self, rules: Rules, edit rng: random.Rng) -> Shop {
   var rows = copy @reviews, so_far = Map<(Int, Text), List<Size>>()
   var written = Set.of(rows.map(row => (row.reviewer, row.product)))
   var spans = Map<Int, (Int, Int)>()
@@ -228,16 +228,16 @@ pub fn History.shuffled(self, rules: Rules, edit rng: random.Rng) -> History {
     if last - first >= 2 * day { (rows[i].time, rows[j].time) = (rows[j].time, rows[i].time) }
   }
 
-  History { reviews: rows.sorted_by(row => row.time), products: @products }
+  Shop { reviews: rows.sorted_by(row => row.time), products: @products }
 }
 
-pub fn History.scores(self, rules: Rules) -> List<Scored> {
+pub fn Shop.scores(self, rules: Rules) -> List<Scored> {
   @scores_with_periods(rules).map(((pair, _)) => pair)
 }
 
 // Compares every two reviews of each product, and gives each pair with the period that it belongs
 // to.
-pub fn History.scores_with_periods(self, rules: Rules) -> List<(Scored, Int)> {
+pub fn Shop.scores_with_periods(self, rules: Rules) -> List<(Scored, Int)> {
   periods = @periods(rules.min_period_reviews)
   var shared = Map<(Text, Text), List<(Size, Int)>>()
   for _, places in List.filled_by(@reviews.size, i => i).group_by(i => copy @reviews[i].product) {
@@ -272,7 +272,7 @@ pub fn History.scores_with_periods(self, rules: Rules) -> List<(Scored, Int)> {
 // Returns each pair that beats the bar of its own period and, with four or more, those of at least
 // half of all the periods. Each comes with the highest score that wouldn't have.
 pub fn links(rows: [Row], rules: Rules, shuffles: Int, seed: Int) -> List<(Scored, Int)> {
-  real = History.new(rows, rules.bestseller_size, rules.catalog)
+  real = Shop.new(rows, rules.bestseller_size, rules.catalog)
   period_count = 1 + (real.periods(rules.min_period_reviews).last() else 0)
   var counts = Map<Text, Int>(), best = Map<(Int, (Int, Int)), Int>()
   for row in real.reviews { counts.increment(row.reviewer) }

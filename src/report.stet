@@ -83,7 +83,7 @@ pub fn build(
 ) -> Report {
   // A cleared account is never shown as a member, or as a member's partner.
   claim every name: Text {
-    if cleared is some(accounts) and accounts.has(name) {
+    if cleared is some(list) and list.has(name) {
       every group in result.groups {
         every member in group.members { not member.mentions(name) }
       }
@@ -96,7 +96,7 @@ pub fn build(
   link_count = linked.all.size
 
   // This comes before the grouping, so that a link to a cleared account keeps nobody in a group.
-  if cleared is some(accounts) { accounts.drop_links(edit linked, input) }
+  if cleared is some(list) { list.drop_links(edit linked, input) }
   found = groups.find(linked.all, linked.reviewers.size, settings.min_links)
   scale = Scale {
     input,
@@ -143,7 +143,7 @@ fn Sources.new(take backed: Backed, settings: Settings) -> Sources {
   for number, group in backed.groups {
     for member in group.members {
       group_of[member] = u32(number)
-      by_members.extend(backed.history(member).reviews
+      by_members.extend(backed.profile(member).reviews
         .map(review => Review { ..review, reviewer: member }))
     }
   }
@@ -194,7 +194,7 @@ fn Sources.finding(self, number: u32) -> Finding {
     @member(member, links_of.get(member) else panic("every member has links"))
   })
 
-  reviews = group.members.flat_map(member => @backed.history(member).reviews)
+  reviews = group.members.flat_map(member => @backed.profile(member).reviews)
   var products = reviews.group_by(review => review.product).map((product, by_group) => {
     @impact(product, number, by_group.map(review => review.time).sorted())
   })
@@ -215,7 +215,7 @@ fn Sources.member(self, member: u32, strongest_first: [Link]) -> Member {
   shown = if @settings.all_links { strongest_first } else { strongest_first[..@settings.min_links] }
   Member {
     reviewer: @name_of(member),
-    review_count: @backed.history(member).reviews.size,
+    review_count: @backed.profile(member).reviews.size,
     link_count: strongest_first.size,
     links: shown.map(link => @evidence(member, link)),
   }
@@ -226,8 +226,8 @@ fn Sources.evidence(self, member: u32, link: Link) -> Evidence {
   claim result.score == link.score and result.bar == link.bar
 
   partner = if link.first == member { link.second } else { link.first }
-  own = @backed.history(member)
-  other = @backed.history(partner)
+  own = @backed.profile(member)
+  other = @backed.profile(partner)
   var matches = List<Match>()
   intersect.find_shared(own.products, other.products, edit matches)
 

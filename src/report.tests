@@ -180,25 +180,20 @@ test "a large ring's evidence stands up" {
 }
 
 // What two reviewers share, worked out from the rows that count.
-fn plain_shared(
-  counted: [Row],
-  history: plain.History,
-  names: [Text],
-  window: Int,
-) -> List<Shared> {
+fn plain_shared(counted: [Row], shop: plain.Shop, names: [Text], window: Int) -> List<Shared> {
   gaps = counted.group_by(row => copy row.product).filter_map((product, reviews) => {
     [own, other] = reviews.filter(row => names.has(row.reviewer)) else return none
     (product, (own.time - other.time).abs())
   })
 
-  history.earned(gaps, window).sorted_by(earned => earned.product[..]).map(earned => {
+  shop.earned(gaps, window).sorted_by(earned => earned.product[..]).map(earned => {
     rule = if earned.points < earned.full_points { earned.rule } else { "" }
     Shared {
       product: earned.product,
       gap_seconds: earned.gap,
       points: earned.points,
       lowered_by: Cause.from_name(rule),
-      also_in: if rule == "category" { history.product(earned.product).category } else { none },
+      also_in: if rule == "category" { shop.product(earned.product).category } else { none },
     }
   })
 }
@@ -208,7 +203,7 @@ fn plain_member(
   name: Str,
   inside: [(Scored, Int)],
   counted: [Row],
-  history: plain.History,
+  shop: plain.Shop,
   settings: Settings,
 ) -> Member {
   own = inside
@@ -223,7 +218,7 @@ fn plain_member(
       partner: if pair.first == name { pair.second } else { pair.first },
       score: pair.score,
       bar,
-      shared: plain_shared(counted, history, [pair.first, pair.second], settings.window_seconds),
+      shared: plain_shared(counted, shop, [pair.first, pair.second], settings.window_seconds),
     }),
   }
 }
@@ -243,7 +238,7 @@ fn expect_plain_findings(
     catalog,
   }
 
-  history = plain.History.new(rows, rules.bestseller_size, catalog)
+  shop = plain.Shop.new(rows, rules.bestseller_size, catalog)
   all_links = plain.links(rows, rules, settings.shuffles, settings.seed)
   expect report.link_count == all_links.size
   expect names_in(report).sorted()
@@ -255,8 +250,7 @@ fn expect_plain_findings(
     inside = all_links.filter(((pair, _)) => names.has(pair.first) and names.has(pair.second))
     totals.push(inside.sum(((pair, _)) => pair.score))
     expect group.link_count == inside.size
-    expect group.members
-      == names.map(name => plain_member(name, inside, counted, history, settings))
+    expect group.members == names.map(name => plain_member(name, inside, counted, shop, settings))
     for impact in group.products {
       all = counted.filter(row => row.product == impact.product)
       times = all.filter(row => names.has(row.reviewer)).map(row => row.time)

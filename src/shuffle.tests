@@ -6,8 +6,8 @@ fn authors_in(timeline: Timeline, history: History) -> List<u32> {
   history.slots.map(slot => timeline.layout.owner(slot).rank)
 }
 
-fn plain_reviews(history: plain.History) -> List<(Text, Text, Int)> {
-  history.reviews.map(row => (row.reviewer, row.product, row.time)).sorted()
+fn plain_reviews(shop: plain.Shop) -> List<(Text, Text, Int)> {
+  shop.reviews.map(row => (row.reviewer, row.product, row.time)).sorted()
 }
 
 // Returns how many different products each reviewer has, and how many different reviewers each
@@ -41,7 +41,7 @@ test "a shuffle is the plain version's" (seed: u32, size: u8, least: u8, codes: 
   timeline = timeline_of(input, rules, max_codes: 1 + u16(codes))
   var rng = random.new(seed), plain_rng = random.new(seed)
   history = Shuffler.new(timeline).shuffle(edit rng)
-  expected = plain.History.new(rows, Int.max_value()).shuffled(rules, edit plain_rng)
+  expected = plain.Shop.new(rows, Int.max_value()).shuffled(rules, edit plain_rng)
   expect reviews_in(input, timeline, history) == plain_reviews(expected)
   expect history.slots.map(slot => history.codes[slot])
     == timeline.products.map(product => timeline.codes.of_product[product])
@@ -92,7 +92,7 @@ test "reviewers with runs of every length are shuffled as in the plain version" 
   timeline = timeline_of(input, Rules {}, max_codes: each(no_code, 500))
   rng = random.new(2)
   history = Shuffler.new(timeline, giant_size: 300).shuffle(edit rng)
-  expected = plain.History.new(rows, Int.max_value()).shuffled(Rules {}, edit plain_rng)
+  expected = plain.Shop.new(rows, Int.max_value()).shuffled(Rules {}, edit plain_rng)
   expect reviews_in(input, timeline, history) == plain_reviews(expected)
 }
 
@@ -115,7 +115,7 @@ test "a shuffle with a catalog is the plain version's, and keeps everyone's coun
   var rng = random.new(seed), plain_rng = random.new(seed)
   history = Shuffler.new(timeline).shuffle(edit rng)
   authors = authors_in(timeline, history).map(rank => "{input.name_of(timeline.reviewers[rank])}")
-  real = plain.History.new(rows, rules.bestseller_size, rules.catalog)
+  real = plain.Shop.new(rows, rules.bestseller_size, rules.catalog)
   expect reviews_in(input, timeline, history) == plain_reviews(real.shuffled(rules, edit plain_rng))
 
   pools = real.pools(rules)

@@ -39,7 +39,7 @@ test "reviews are in the plain version's order" (seed: u32, size: u8, span: u8, 
     time: times[i],
   })
 
-  expect found == plain.History.new(rows, 12).reviews
+  expect found == plain.Shop.new(rows, 12).reviews
   expect Set.of(timeline.real.slots).size == times.size
   expect timeline.layout.classes.sum(class => class.count * class.size) == times.size
 }

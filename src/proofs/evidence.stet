@@ -1,15 +1,15 @@
 // Why counting the shared products that earn points counts no review twice.
 part of evidence
 
-spec fn has_evidence(scale: Scale, own: History, other: History, at: Int) -> Bool {
+spec fn has_evidence(scale: Scale, own: Profile, other: Profile, at: Int) -> Bool {
   own.reviews.get(at) is some(review)
     and other.reviews.any(theirs => scale.is_evidence(review, theirs))
 }
 
 proof fn matches_are_different_reviews(
   scale: Scale,
-  own: History,
-  other: History,
+  own: Profile,
+  other: Profile,
   matches: [Match],
 ) {
   require intersect.are_shared(own.products, other.products, matches)

@@ -1,5 +1,5 @@
-// Finds the pairs that may beat their bars, going only by their products' codes, and then scores
-// those few exactly.
+// The main search. It finds the pairs that may beat their bars, going only by their products'
+// codes, and then scores those few exactly.
 //
 // Each pair is found at the rarest product that they share. Everything else that they share is in
 // their *prefixes*, which are their codes for more common products. So for each code, we lay its
@@ -10,12 +10,12 @@
 // This takes about the square of each reviewer's count, and ignores time. So it gives up if the
 // search by crowds would be quicker, as when the reviews are spread over many windows.
 import ./bars { Bars }
-import ./crowds
 import ./pairs { Criteria }
 import ./prefixes { Prefixes }
 import ./runs
 import ./scan { Scan, block_size }
 import ./scoreboard { Scoreboard }
+import ./search_by_crowds
 import ./shortlist { Shortlist }
 import ./timeline { History, Timeline }
 
@@ -34,7 +34,7 @@ pub data Limits {
 }
 
 // Returns false if it gave up. Any pairs that it has added to `board` are still right.
-pub fn search(
+pub fn run(
   timeline: Timeline,
   edit history: History,
   criteria: Criteria,
@@ -120,7 +120,7 @@ fn Budget.spend(edit self, steps: Int, percent_done: Int = 0) -> Bool {
   if @steps >= 0 { return true }
 
   // Measuring the crowds takes a while, so it's left until the rest has been spent.
-  meetings = @meetings else crowds.total_size(@timeline, @window)
+  meetings = @meetings else search_by_crowds.total_size(@timeline, @window)
   @meetings = meetings
   @steps + meeting_steps * meetings * (100 + 3 * percent_done) / 400 >= 0
 }

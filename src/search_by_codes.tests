@@ -25,13 +25,13 @@ fn all_bars_of(board: Scoreboard) -> List<Int> {
 
 // About one in `sample` of the pairs sets the bars. Returns how many pairs beat those.
 fn expect_plain_pairs(rows: [Row], rules: Rules, max_codes: Code, sample: Int) -> Size {
-  plain_history = plain.History.new(rows, rules.bestseller_size, rules.catalog)
+  shop = plain.Shop.new(rows, rules.bestseller_size, rules.catalog)
   var counts = Map<Text, Int>(), rng = random.new(sample)
-  for row in plain_history.reviews { counts.increment(row.reviewer) }
+  for row in shop.reviews { counts.increment(row.reviewer) }
 
   input = samples.records_of(rows)
   (timeline, criteria) = (timeline_of(input, rules, max_codes), criteria_of(rules))
-  all = plain_history.scores(rules)
+  all = shop.scores(rules)
   var some_bars = Scoreboard.new(timeline, is_real: false), all_bars = copy some_bars
   for scored in all {
     all_bars.add(pair_of(counts, scored))
@@ -41,9 +41,9 @@ fn expect_plain_pairs(rows: [Row], rules: Rules, max_codes: Code, sample: Int) -
   some_bars.bars.update_middle()
   var shuffled = copy some_bars, real = Scoreboard { bars: some_bars.bars, is_real: true }
   var history = copy timeline.real, budget = endless_budget(timeline)
-  expect search(timeline, edit history, criteria, edit budget, edit shuffled)
+  expect run(timeline, edit history, criteria, edit budget, edit shuffled)
   history = copy timeline.real
-  expect search(timeline, edit history, criteria, edit budget, edit real)
+  expect run(timeline, edit history, criteria, edit budget, edit real)
   expect all_bars_of(shuffled) == all_bars_of(all_bars)
 
   found = kept_in(real, input, timeline)
@@ -90,7 +90,7 @@ test "the search gives up if reviews are too spread out for it" {
   criteria = Criteria { window: day, min_shared: 3 }
   var history = copy timeline.real, budget = Budget.new(timeline, criteria)
   var board = Scoreboard.new(timeline, is_real: true)
-  expect not search(timeline, edit history, criteria, edit budget, edit board)
+  expect not run(timeline, edit history, criteria, edit budget, edit board)
 }
 
 // The steps are only rough, so the seeds are fixed.
@@ -102,7 +102,7 @@ test "a search never goes the way that takes twice the steps of the other" {
   var endless = endless_budget(timeline), budget = Budget.new(timeline, criteria)
   expect finishes(timeline, criteria, edit endless)
   by_codes = endless_budget(timeline).steps - endless.steps
-  (marks, scored) = crowds.work_done(timeline, criteria)
+  (marks, scored) = search_by_crowds.work_done(timeline, criteria)
   by_crowds = index_steps * timeline.products.size + marks + scan.settle_steps * scored
 
   taken = if finishes(timeline, criteria, edit budget) { by_codes } else { by_crowds }
@@ -120,7 +120,7 @@ test "a search that's on course to run out of steps gives up early" {
 // Searches as the first shuffle does, with no bars.
 fn finishes(timeline: Timeline, criteria: Criteria, edit budget: Budget) -> Bool {
   var history = copy timeline.real, board = Scoreboard.new(timeline, is_real: false)
-  search(timeline, edit history, criteria, edit budget, edit board)
+  run(timeline, edit history, criteria, edit budget, edit board)
 }
 
 // At one time and with a code each, products are worth just what the limits say. So a limit that's
@@ -129,11 +129,11 @@ test "a pair is found if it beats its bar by one point" (seed: u32, size: u8, ex
   rows = samples.crowded_shop(seed, size, 1)
   catalog = each([], samples.random_catalog(seed, rows))
   rules = Rules { window: 1, min_shared: 2 + extra % 3, bestseller_size: 99, catalog }
-  plain_history = plain.History.new(rows, rules.bestseller_size, catalog)
+  shop = plain.Shop.new(rows, rules.bestseller_size, catalog)
   var rng = random.new(seed)
   input = samples.records_of(rows)
   (timeline, criteria) = (timeline_of(input, rules), criteria_of(rules))
-  all = plain_history.scores(rules)
+  all = shop.scores(rules)
   for chosen in rng.sample(all, min(all.size, 4)) {
     var rival = Scoreboard.new(timeline, is_real: false)
     anyone = Owner { rank: 0, start: 0, count: 1 }
@@ -142,7 +142,7 @@ test "a pair is found if it beats its bar by one point" (seed: u32, size: u8, ex
 
     var board = Scoreboard { bars: rival.bars, is_real: true }
     var history = copy timeline.real, budget = endless_budget(timeline)
-    expect search(timeline, edit history, criteria, edit budget, edit board)
+    expect run(timeline, edit history, criteria, edit budget, edit board)
     expect kept_in(board, input, timeline) == all.filter(scored => scored.score >= chosen.score)
   }
 }
@@ -158,19 +158,19 @@ test "the search by crowds finishes what the one by codes has begun, wherever it
   input = samples.records_of(rows)
   rules = Rules { window: 8, min_shared: 3, bestseller_size: 99 }
   (timeline, criteria) = (timeline_of(input, rules, each(no_code, 9)), criteria_of(rules))
-  all = plain.History.new(rows, rules.bestseller_size).scores(rules)
+  all = plain.Shop.new(rows, rules.bestseller_size).scores(rules)
   blank = Scoreboard.new(timeline, is_real: each(false, true))
   var whole = copy blank, steps = 100, part_done_count = 0
-  crowds.search(timeline, timeline.real, criteria, edit whole)
+  search_by_crowds.run(timeline, timeline.real, criteria, edit whole)
 
   limits = Limits { first_shortlist_size: 1, max_shortlist_size: 4 }
   loop {
     var board = copy blank, history = copy timeline.real
     var budget = Budget { timeline, window: 8, steps, meetings: 0 }
-    is_done = search(timeline, edit history, criteria, edit budget, edit board, limits)
+    is_done = run(timeline, edit history, criteria, edit budget, edit board, limits)
     if not is_done {
       part_done_count += Int(board != blank)
-      crowds.search(timeline, history, criteria, edit board)
+      search_by_crowds.run(timeline, history, criteria, edit board)
     }
 
     expect all_bars_of(board) == all_bars_of(whole)
@@ -189,7 +189,7 @@ fn search_to_the_limit(rows: [Row], limits: Limits = Limits {}) -> List<Scored>?
   var history = copy timeline.real, budget = endless_budget(timeline)
   var board = Scoreboard.new(timeline, is_real: true)
   criteria = Criteria { window: day, min_shared: 2 }
-  if not search(timeline, edit history, criteria, edit budget, edit board, limits) { return none }
+  if not run(timeline, edit history, criteria, edit budget, edit board, limits) { return none }
   kept_in(board, input, timeline)
 }
 

@@ -6,7 +6,7 @@ import ./samples { Row, criteria_of, timeline_of }
 fn search_all(input: Records, rules: Rules) -> List<Scored> {
   timeline = timeline_of(input, rules)
   var board = Scoreboard.new(timeline, is_real: true)
-  search(timeline, timeline.real, criteria_of(rules), edit board)
+  run(timeline, timeline.real, criteria_of(rules), edit board)
   samples.named(board.kept, input, timeline)
 }
 
@@ -25,7 +25,7 @@ pub fn work_done(timeline: Timeline, criteria: Criteria) -> (Int, Int) {
 }
 
 fn compare_everyone(rows: [Row], rules: Rules) -> List<Scored> {
-  plain.History.new(rows, rules.bestseller_size).scores(rules)
+  plain.Shop.new(rows, rules.bestseller_size).scores(rules)
 }
 
 fn ann_and_bob(score: Int) -> List<Scored> { [Scored { first: "ann", second: "bob", score }] }
@@ -76,10 +76,10 @@ test "every pair belongs to the plain version's period" (seed: u32, size: u8, a:
   input = samples.records_of(rows)
   timeline = timeline_of(input, rules)
   var board = Scoreboard.new(timeline, is_real: true)
-  search(timeline, timeline.real, criteria_of(rules), edit board)
+  run(timeline, timeline.real, criteria_of(rules), edit board)
   found = board.kept.map(pair => (copy samples.named([pair], input, timeline)[0], Int(pair.period)))
   expect found.sorted_by(((pair, _)) => (pair.first[..], pair.second[..]))
-    == plain.History.new(rows, 99, rules.catalog).scores_with_periods(rules)
+    == plain.Shop.new(rows, 99, rules.catalog).scores_with_periods(rules)
 }
 
 test "earlier searches leave nothing behind that changes a later one" {

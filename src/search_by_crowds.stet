@@ -1,4 +1,5 @@
-// Scores every pair of reviewers that has enough in common, in a real or a shuffled history.
+// The search that takes over when the one by codes gives up. It scores every pair of reviewers that
+// has enough in common, in a real or a shuffled history.
 //
 // Almost all pairs share too little to have a score, and are ruled out without being visited. A
 // review's *crowd* is the reviews of the same product that are within the window of it. If a pair
@@ -18,7 +19,7 @@ import ./timeline { History, Timeline }
 const part_count = 8
 
 // Adds each pair that has at least `min_shared` products with some weight.
-pub fn search(timeline: Timeline, history: History, criteria: Criteria, edit board: Scoreboard) {
+pub fn run(timeline: Timeline, history: History, criteria: Criteria, edit board: Scoreboard) {
   claim board.follows(old board)
 
   index = Index.new(timeline, history, criteria)
