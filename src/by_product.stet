@@ -61,9 +61,7 @@ pub fn ByProduct.new(timeline: Timeline, first_code: Size, start: Size, end: Siz
     at += u32(at < total)
   }
 
-  by_product = ByProduct { starts, reviews }
-
-  by_product
+  ByProduct { starts, reviews }
 }
 
 pub fn ByProduct.of(self, product: Size) -> [u32] {

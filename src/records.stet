@@ -134,7 +134,6 @@ pub fn Records.new(take intakes: List<Intake>, workers: Size) -> Records {
   var shards = List<Shard>(), tallies = List.filled(products.count(), Tally {})
   var reviewer_count: u32 = 0, replaced_count = 0
   for part in take parts {
-    spec before = tallies
     for i, edit tally in tallies {
       tally.reviews += part.products[i].reviews
       tally.stars += part.products[i].stars

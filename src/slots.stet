@@ -51,7 +51,6 @@ fn Class.end(self) -> u32 {
   claim if is_aligned(@first_slot, @count) { is_aligned(result, @count) }
 
   strides = @size.ceil_div(@runs_per_row())
-
   @first_slot + strides * @stride()
 }
 
@@ -135,7 +134,5 @@ pub fn Layout.end_of(self, min_count: Int) -> Size {
   claim @is_end_of(result, min_count)
 
   next = @classes_from(min_count).size
-  end = if next < @classes.size { @classes[next].first_slot } else { @slot_count }
-
-  end
+  if next < @classes.size { @classes[next].first_slot } else { @slot_count }
 }

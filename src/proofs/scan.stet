@@ -128,9 +128,7 @@ proof fn Scan.meet(self, repeats: [Repeat], at: Int, pair: Watched, limit: Limit
   claim @is_tracked(repeats, at + 1, pair, next)
 
   @one_more_repeat(repeats, at, pair.owner, pair.bit)
-  if pair.owner == next.owner {
-    @earlier_are_worth_less(repeats, at, at, pair.bit)
-  } else if limit.owner == pair.owner {}
+  if pair.owner == next.owner { @earlier_are_worth_less(repeats, at, at, pair.bit) }
 }
 
 proof fn Block.stay_on_track(
