@@ -1,6 +1,5 @@
 // The analyst's catalog, which gives products their categories and families.
-import csv
-import ./rows { BadInput }
+import ./sheet { Sheet }
 
 pub data Listing { category: Text?, family: Text? }
 
@@ -9,33 +8,23 @@ pub type Catalog { listings: Map<Text, Listing> }
 
 pub fn Catalog.get(self, product: Str) -> read Listing? { @listings.get(product) }
 
-pub fn parse(bytes: [u8]) -> Catalog {
-  text = rows.text_of(bytes)
-  var reader = csv.reader(text, ','), listings = Map<Text, Listing>()
-  header = rows.read_header(edit reader)
-  product_at = header.column("product")
-  category_at = header.column("category")
-  family_at = header.optional_column("family")
+pub fn Catalog.parse(bytes: [u8]) -> Catalog {
+  var sheet = Sheet.of_file(bytes), listings = Map<Text, Listing>()
+  product_at = sheet.column("product")
+  category_at = sheet.column("category")
+  family_at = sheet.optional_column("family")
 
-  while rows.read_row(edit reader, header) {
-    (row, line) = (reader.row[..], reader.line)
-    if row[product_at].is_blank() { fail BadInput { line, reason: "the product is blank" } }
+  while sheet.next_row() {
+    product = sheet.name(product_at)
     listing = Listing {
-      category: name_in(row[category_at]),
-      family: if family_at is some(at) { name_in(row[at]) } else { none },
+      category: sheet.optional_name(category_at),
+      family: if family_at is some(at) { sheet.optional_name(at) } else { none },
     }
 
-    if listings.get_or_insert(row[product_at], listing) != listing {
-      fail BadInput {
-        line,
-        reason: "the product is already listed with another category or family",
-      }
+    if listings.get_or_insert(product, listing) != listing {
+      fail sheet.bad_row("the product is already listed with another category or family")
     }
   }
 
   Catalog { listings }
-}
-
-fn name_in(cell: Str) -> Text? {
-  if cell.is_blank() { none } else { cell }
 }

@@ -1,7 +1,7 @@
-fn listing_in(text: Str, product: Str) -> Listing? { copy try parse(text).get(product) }
+fn listing_in(text: Str, product: Str) -> Listing? { copy try Catalog.parse(text).get(product) }
 
 fn problem_in(bytes: [u8]) -> Text {
-  _ = parse(bytes) catch e { return "{e.line}: {e.reason}" }
+  _ = Catalog.parse(bytes) catch e { return "{e.line}: {e.reason}" }
   "none"
 }
 

@@ -1,8 +1,7 @@
 // The analyst's list of the accounts that they've looked into and cleared.
-import csv
 import ./links { Links }
 import ./records { Records }
-import ./rows { BadInput }
+import ./sheet { Sheet }
 
 // The names are only looked up, so the order of the rows can't matter.
 pub type Cleared { names: Set<Text> }
@@ -35,20 +34,9 @@ pub fn Cleared.drop_links(self, edit linked: Links, input: Records) {
   linked.all.retain(link => not is_cleared[link.first] and not is_cleared[link.second])
 }
 
-pub fn parse(bytes: [u8]) -> Cleared {
-  text = rows.text_of(bytes)
-  var reader = csv.reader(text, ','), names = Set<Text>()
-  header = rows.read_header(edit reader)
-  reviewer_at = header.column("reviewer")
-
-  while rows.read_row(edit reader, header) {
-    name = reader.row[reviewer_at]
-    if name.is_blank() {
-      fail BadInput { line: reader.line, reason: "the reviewer is blank" }
-    }
-
-    names.add(name)
-  }
-
+pub fn Cleared.parse(bytes: [u8]) -> Cleared {
+  var sheet = Sheet.of_file(bytes), names = Set<Text>()
+  reviewer_at = sheet.column("reviewer")
+  while sheet.next_row() { names.add(sheet.name(reviewer_at)) }
   Cleared { names }
 }

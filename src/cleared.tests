@@ -1,9 +1,9 @@
 import ./samples { Row }
 
-fn names_in(text: Str) -> List<Text> { parse(text).names.keys() }
+fn names_in(text: Str) -> List<Text> { Cleared.parse(text).names.keys() }
 
 fn problem_in(bytes: [u8]) -> Text {
-  _ = parse(bytes) catch e { return "{e.line}: {e.reason}" }
+  _ = Cleared.parse(bytes) catch e { return "{e.line}: {e.reason}" }
   "none"
 }
 
@@ -34,6 +34,6 @@ test "an account is counted once, if it has reviews under exactly that name" {
   reviews = [("ann", "mug"), ("ann", "pen"), ("bob", "mug"), ("cat", "mug"), ("dan", "mug")]
   input =
     samples.records_of(reviews.map(((reviewer, product)) => Row { reviewer, product, time: 0 }))
-  expect parse("reviewer\nann\nann\nBob\n cat\nmug\nzoe\n").count_in(input) == 1
-  expect parse("reviewer\ndan\ncat\nbob\nann\n").count_in(input) == 4
+  expect Cleared.parse("reviewer\nann\nann\nBob\n cat\nmug\nzoe\n").count_in(input) == 1
+  expect Cleared.parse("reviewer\ndan\ncat\nbob\nann\n").count_in(input) == 4
 }

@@ -4,7 +4,8 @@ import io
 import ./intake { Intake }
 import ./names { Hasher }
 import ./reading { NotUtf8, piece_bytes }
-import ./rows { BadInput, Columns }
+import ./rows { Columns }
+import ./sheet { BadInput }
 
 const min_part_bytes = 1 << 20
 

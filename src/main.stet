@@ -17,7 +17,7 @@ import ./reading
 import ./records
 import ./render
 import ./report
-import ./rows
+import ./sheet { BadInput }
 import ./weights
 
 // Finds groups of reviewers whose overlap is too great for a shopping rush to explain.
@@ -58,18 +58,10 @@ fn Options.settings(self, reviewer_count: Size) -> report.Settings {
 // The ways that a run can fail. Each one holds the message for the user.
 type Failure = bad_input(Text) | read_failed(Text) | write_failed(Text)
 
-fn read_whole(file: cli.File) -> List<u8> {
-  io.reader(file.path()).read_all() catch e { fail Failure.read_failed("{e}") }
-}
-
-fn read_catalog(file: cli.File) -> Catalog {
-  bytes = read_whole(file)
-  catalog.parse(bytes) catch e { fail Failure.bad_input("catalog line {e.line}: {e.reason}") }
-}
-
-fn read_cleared(file: cli.File) -> Cleared {
-  bytes = read_whole(file)
-  cleared.parse(bytes) catch e { fail Failure.bad_input("cleared line {e.line}: {e.reason}") }
+// Reads the catalog or the cleared list, if there is one. A message calls it `label`.
+fn read_list<T: Owned>(file: cli.File?, label: Str, parse: fn([u8]) -> T fails BadInput) -> T? {
+  bytes = io.reader((try file).path()).read_all() catch e { fail Failure.read_failed("{e}") }
+  parse(bytes) catch e { fail Failure.bad_input("{label} line {e.line}: {e.reason}") }
 }
 
 fn read_records(file: cli.FileOrDash, workers: Size) -> records.Records {
@@ -78,7 +70,7 @@ fn read_records(file: cli.FileOrDash, workers: Size) -> records.Records {
     fail match failure {
       io.Error(e) => Failure.read_failed("{e}")
       reading.NotUtf8(_) => Failure.bad_input("the input isn't UTF-8")
-      rows.BadInput(e) => Failure.bad_input("line {e.line}: {e.reason}")
+      BadInput(e) => Failure.bad_input("line {e.line}: {e.reason}")
     }
   }
 
@@ -90,10 +82,10 @@ const max_workers = 10
 
 fn run(options: Options) {
   workers = min(cores.count(), max_workers)
-  listed: Catalog? = if options.catalog is some(file) { read_catalog(file) } else { none }
-  accounts: Cleared? = if options.cleared is some(file) { read_cleared(file) } else { none }
+  catalog = read_list(options.catalog, "catalog", Catalog.parse)
+  cleared = read_list(options.cleared, "cleared", Cleared.parse)
   all = read_records(options.file, workers)
-  findings = report.build(all, options.settings(all.reviewer_count), listed, accounts, workers)
+  findings = report.build(all, options.settings(all.reviewer_count), catalog, cleared, workers)
   output = if options.json { json.encode(findings) + "\n" } else { render.text(findings) }
   io.with_stdout(printer => printer(output)) catch e {
     fail Failure.write_failed("the output is incomplete: {e.text()}")

@@ -3,8 +3,8 @@
 import csv
 import random
 import time
-import ./rows { BadInput }
 import ./samples { Listed, Row, day }
+import ./sheet { BadInput }
 
 // The names are in order.
 pub data Scored { first: Text, second: Text, score: Int }

@@ -1,7 +1,8 @@
 // Reads review records from CSV a piece at a time, so that the input is never all in memory.
 import ./intake { Intake, Row }
 import ./names { Hasher, key_bytes }
-import ./rows { BadInput, Columns }
+import ./rows { Columns }
+import ./sheet { BadInput }
 
 pub data NotUtf8 {}
 

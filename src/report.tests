@@ -323,7 +323,7 @@ test "a ring outside the large categories hides neither itself nor another ring"
 }
 
 fn cleared_of(names: [Text]) -> Cleared {
-  cleared.parse("reviewer\n{names.join("\n")}") catch _ { panic("a sample is valid") }
+  Cleared.parse("reviewer\n{names.join("\n")}") catch _ { panic("a sample is valid") }
 }
 
 // Three rings in a festival. An account in both of the first two joins them, and another hangs on

@@ -1,30 +1,25 @@
-// Reads the rows in a piece of CSV. `read_quickly` takes most pieces of a typical export, and
+// Reads the reviews in a piece of CSV. `read_quickly` takes most pieces of a typical export, and
 // leaves the rest, and the wording of every problem, to `read_any`.
-import csv
 import masks
 import time
 import cpu/simd512
 import ./intake { Row, Span }
 import ./places
 import ./records { Stars, UnixTime }
-
-pub data BadInput { line: Size, reason: Text }
+import ./sheet { Sheet }
 
 // Where each of the columns that we read is in a row, and how many there are in all.
 pub data Columns { reviewer: Size, product: Size, time: Size, rating: Size, count: Size }
 
 // `text` starts with a header. This adds the names to `cells`, and the rows' spans refer to that.
 pub fn read_any(text: Str, edit cells: List<u8>, edit rows: List<Row>) -> Columns {
-  var reader = csv.reader(text, ',')
-  header = read_header(edit reader)
-  columns = find_columns(header)
-  while read_row(edit reader, header) {
-    row = reader.row
-    line = reader.line
-    reviewer = add_name(edit cells, row[columns.reviewer], "reviewer", line)
-    product = add_name(edit cells, row[columns.product], "product", line)
-    seconds = parse_time(row[columns.time]) else fail BadInput { line, reason: time_rule }
-    stars = parse_stars(row[columns.rating]) else fail BadInput { line, reason: rating_rule }
+  var sheet = Sheet.new(text)
+  columns = find_columns(sheet)
+  while sheet.next_row() {
+    reviewer = add_name(edit cells, sheet.name(columns.reviewer))
+    product = add_name(edit cells, sheet.name(columns.product))
+    seconds = parse_time(sheet.cell(columns.time)) else fail sheet.bad_row(time_rule)
+    stars = parse_stars(sheet.cell(columns.rating)) else fail sheet.bad_row(rating_rule)
     rows.push(Row { reviewer, product, stamp: records.stamp(seconds, stars) })
   }
 
@@ -34,60 +29,14 @@ pub fn read_any(text: Str, edit cells: List<u8>, edit rows: List<Row>) -> Column
 const time_rule = "the time must be like 2026-11-11T08:30:00Z, 2026-11-11 or 1794385800"
 const rating_rule = "the rating must be a whole number from 1 to 5"
 
-fn find_columns(header: Header) -> Columns {
+fn find_columns(sheet: Sheet) -> Columns {
   Columns {
-    reviewer: header.column("reviewer"),
-    product: header.column("product"),
-    time: header.column("time"),
-    rating: header.column("rating"),
-    count: header.names.size,
+    reviewer: sheet.column("reviewer"),
+    product: sheet.column("product"),
+    time: sheet.column("time"),
+    rating: sheet.column("rating"),
+    count: sheet.column_count(),
   }
-}
-
-// The text of a file that's read whole, as a catalog or a cleared list is.
-pub fn text_of(bytes: [u8]) -> Str { bytes.utf8() else fail not_utf8(bytes) }
-
-fn not_utf8(bytes: [u8]) -> BadInput {
-  at = bytes.find_invalid_utf8() else panic("they aren't UTF-8")
-  BadInput { line: 1 + bytes[..at].count(byte => byte == '\n'), reason: "the text isn't UTF-8" }
-}
-
-// The first row of the reviews, a catalog or a cleared list.
-pub type Header { names: List<Text>, line: Size }
-
-// A named reader would refuse a repeated name, even among the columns that we ignore.
-pub fn read_header(edit reader: csv.Reader) -> Header {
-  _ = reader.next() catch e { fail bad_csv(e) }
-  reader.max_cells = reader.row.size
-  Header { names: reader.row, line: reader.line }
-}
-
-// Moves on to the next row, which has a cell for each column, or returns false if there's none.
-pub fn read_row(edit reader: csv.Reader, header: Header) -> Bool {
-  has_row = reader.next() catch e { fail bad_csv(e) }
-  if has_row and reader.row.size < header.names.size {
-    fail bad_csv(csv.ParseError { line: reader.line, kind: :wrong_cell_count })
-  }
-
-  has_row
-}
-
-fn bad_csv(e: csv.ParseError) -> BadInput {
-  kind = if e.kind == :too_many_cells { csv.ErrorKind.wrong_cell_count } else { e.kind }
-  BadInput { line: e.line, reason: "{kind.message()}" }
-}
-
-pub fn Header.column(self, wanted: Str) -> Size {
-  @optional_column(wanted)
-    else fail BadInput { line: @line, reason: "the header has no column named {wanted}" }
-}
-
-pub fn Header.optional_column(self, wanted: Str) -> Size? {
-  if @names.count(name => name == wanted) > 1 {
-    fail BadInput { line: @line, reason: "the header has two columns named {wanted}" }
-  }
-
-  @names.find_where(name => name == wanted)
 }
 
 // A line that names just these columns, to put before a later piece of the input.
@@ -98,10 +47,9 @@ pub fn Columns.header(self) -> Text {
   names.join(",") + "\n"
 }
 
-fn add_name(edit cells: List<u8>, cell: Str, column: Str, line: Size) -> Span {
-  if cell.is_blank() { fail BadInput { line, reason: "the {column} is blank" } }
-  cells.extend(cell)
-  Span { start: cells.size - cell.size, size: cell.size }
+fn add_name(edit cells: List<u8>, name: Str) -> Span {
+  cells.extend(name)
+  Span { start: cells.size - name.size, size: name.size }
 }
 
 // Any other number is more likely a date without dashes, a spreadsheet's day or milliseconds.

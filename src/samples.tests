@@ -59,7 +59,7 @@ pub fn catalog_csv(listings: [Listed]) -> Text {
 // It's none if there are no listings.
 pub fn catalog_of(listings: [Listed]) -> Catalog? {
   if listings.is_empty() { return none }
-  catalog.parse(catalog_csv(listings)) catch _ { panic("a sample is valid") }
+  Catalog.parse(catalog_csv(listings)) catch _ { panic("a sample is valid") }
 }
 
 // Lists most of the rows' products, in a few categories with families across them.

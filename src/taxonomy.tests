@@ -6,7 +6,7 @@ test "a category's reviewers are counted once each, and not for its bestsellers"
     List.filled_by(end - first, i => Row { reviewer: "r{first + i}", product, time: 0 })
   })
 
-  listed = catalog.parse("""
+  listed = Catalog.parse("""
     product,category,family
     unsold,toys,kit
     pen,,set
