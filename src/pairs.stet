@@ -78,23 +78,27 @@ pub inline fn ReviewLists.score(
   if matches.sum(shared => pair.rarity(shared)) <= middle { return }
 
   edit earned = scratch.earned
-  earned.clear()
-  for shared in matches { earned.push(pair.full_points(shared)) }
-  prove earned == matches.map(shared => pair.points_by_rule(shared))
+  var total = pair.fill_full_points(matches, edit earned)
 
   // Shortcut: a catalog never raises a product's points, so it can't save a pair that falls short.
-  if earned.sum() <= middle or earned.count(n => n > 0) < criteria.min_shared { return }
+  if total.product_count < criteria.min_shared or total.score <= middle { return }
 
-  if timeline.taxonomy is not none { earned = pair.lowered(matches) }
-  if earned.count(n => n > 0) < criteria.min_shared { return }
-  score = earned.sum()
+  if timeline.taxonomy is not none {
+    earned = pair.lowered(matches)
+    total = Total { score: earned.sum(), product_count: earned.count(n => n > 0) }
+  }
+
+  if total.product_count < criteria.min_shared { return }
 
   // Shortcut: a score this low would change nothing, whatever its period.
-  if score <= middle { return }
+  if total.score <= middle { return }
 
   period = pair.period(matches, earned)
-  board.add(Pair { busier: owners[busier], quieter: owners[quieter], score, period })
+  board.add(Pair { busier: owners[busier], quieter: owners[quieter], score: total.score, period })
 }
+
+// A pair's points in all, and how many products earned any.
+data Total { score: Int = 0, product_count: Int = 0 }
 
 // Two of the lists. A `Match` says where a product is in the quieter reviewer's, on the left, and
 // in the busier one's.
@@ -130,11 +134,22 @@ inline fn Comparison.later_place(self, shared: Match) -> PlaceInTime {
   max(left, right)
 }
 
-// What a product is worth without a catalog.
-inline fn Comparison.full_points(self, shared: Match) -> Int {
-  claim result == @points_by_rule(shared)
+// Sets `earned` to what each of the shared products is worth without a catalog. Millions of pairs
+// get this far, so it adds those up as it goes.
+inline fn Comparison.fill_full_points(self, matches: [Match], edit earned: List<Int>) -> Total {
+  claim earned == matches.map(shared => @points_by_rule(shared))
+  claim result.score == earned.sum() and result.product_count == earned.count(n => n > 0)
 
-  weights.weight(@rarity(shared), @gap(shared), @window)
+  var total = Total {}
+  earned.clear()
+  for shared in matches {
+    worth = weights.weight(@rarity(shared), @gap(shared), @window)
+    earned.push(worth)
+    total.score += worth
+    total.product_count += Int(worth > 0)
+  }
+
+  total
 }
 
 // What each of the shared products is worth, after the catalog has lowered it.
@@ -163,8 +178,9 @@ fn Comparison.lowered(self, matches: [Match]) -> List<Int> {
   points.worths(shares, @window).map(worth => worth.points)
 }
 
-// The period that the pair belongs to, given what each of the shared products has earned.
-fn Comparison.period(self, matches: [Match], earned: [Int]) -> Size {
+// The period that the pair belongs to, given what each of the shared products has earned. A burst
+// is measurably slower unless this is inline.
+inline fn Comparison.period(self, matches: [Match], earned: [Int]) -> Size {
   // Shortcut: a burst has millions of pairs, which earn all their points in one period.
   var first = PlaceInTime(u32.max_value()), last = PlaceInTime(0)
   for shared in matches {
