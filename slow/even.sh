@@ -5,6 +5,7 @@
 #
 #   PROGRAM="$PWD/tmp/main" slow/even.sh
 set -eu
+. "$(dirname "$0")/timer.sh"
 
 demo=$(cd "$(dirname "$0")/../demo" && pwd)
 scratch=$(mktemp -d)
@@ -12,15 +13,9 @@ trap 'rm -r "$scratch"' EXIT
 cd "$scratch"
 awk -v shoppers=1000000 -v rings=0 -v even=2000 -f "$demo/festival.awk" > reviews.csv
 
-# Prints the processor time that a run takes, in seconds.
-cost() {
-  ("$PROGRAM" "$@" reviews.csv > report; times) > spent
-  awk -F '[ms ]' 'NR == 2 { printf "%.0f\n", 60 * ($1 + $4) + $2 + $5 }' spent
-}
-
-wide=$(cost --window 30d)
-usual=$(cost)
-echo "$usual s, and $wide s with --window 30d"
+wide=$(cpu_ms --window 30d reviews.csv)
+usual=$(cpu_ms reviews.csv)
+echo "$usual ms, and $wide ms with --window 30d"
 grep -q '^35 pairs overlapped' report
 grep -q '^Found no groups' report
 [ "$usual" -le $((4 * wide)) ]

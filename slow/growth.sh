@@ -5,6 +5,7 @@
 #
 #   PROGRAM="$PWD/tmp/main" slow/growth.sh
 set -eu
+. "$(dirname "$0")/timer.sh"
 
 scratch=$(mktemp -d)
 trap 'rm -r "$scratch"' EXIT
@@ -22,9 +23,8 @@ cost() {
     for (i = 0; i < collected; i++) printf "collector,thing%d,%d,3\n", i, start
   }' > reviews.csv
 
-  ("$PROGRAM" --min-shared 2 --min-links 2 --shuffles 3 reviews.csv > report; times) > spent
+  cpu_ms --min-shared 2 --min-links 2 --shuffles 3 reviews.csv
   grep -q '^Found no groups' report
-  awk -F '[ms ]' 'NR == 2 { printf "%.0f\n", 1000 * (60 * ($1 + $4) + $2 + $5) }' spent
 }
 
 check() {

@@ -2,6 +2,7 @@
 # Runs the built program, $PROGRAM, on a made-up festival whose shoppers have tastes, and where 300
 # of them buy a kit. With the catalog, it has to report every ring and no honest shopper.
 set -eu
+. "$(dirname "$0")/members.sh"
 
 awk -v shoppers="${SHOPPERS:-50000}" -v departments="${DEPARTMENTS:-20}" -v kit_buyers=300 -v rings=9 \
   -v catalog=catalog.csv -f "$(dirname "$0")/../demo/festival.awk" > reviews.csv
@@ -10,8 +11,8 @@ awk -v shoppers="${SHOPPERS:-50000}" -v departments="${DEPARTMENTS:-20}" -v kit_
 grep -q '^shopper' accused
 
 "$PROGRAM" --catalog catalog.csv reviews.csv > report
-cut -d, -f1 reviews.csv | grep '^ring' | sort -u > planted
-awk '$2 == "has" && $1 != "--json" { print $1 }' report | sort | diff planted -
+reviewers '^ring' > planted
+members report | diff planted -
 grep -q '^Found 9 groups' report
 
 # The report doesn't depend on the order of either file's rows, or on the number of cores.

@@ -2,13 +2,13 @@
 # Runs the built program, $PROGRAM, on a made-up festival. It has to report each planted ring as a
 # group of its own, with all of its members and no honest shopper.
 set -eu
+. "$(dirname "$0")/members.sh"
 
 awk -v shoppers="${SHOPPERS:-200000}" -v rings=40 -f "$(dirname "$0")/../demo/festival.awk" > reviews.csv
 "$PROGRAM" reviews.csv > report
 
-cut -d, -f1 reviews.csv | grep '^ring' | sort -u > planted
-awk '$2 == "has" && $1 != "--json" { print $1 }' report | sort > reported
-diff planted reported
+reviewers '^ring' > planted
+members report | diff planted -
 
 # There are 40 groups, and 40 combinations of a group and a ring.
 grep -q '^Found 40 groups' report
@@ -24,7 +24,7 @@ cut -d, -f1 reviews.csv | grep -v '^ring' | uniq > cleared.csv
 grep '^ring1-' planted >> cleared.csv
 "$PROGRAM" --cleared cleared.csv reviews.csv > shorter
 grep -v '^ring1-' planted > not_cleared
-awk '$2 == "has" && $1 != "--json" { print $1 }' shorter | sort | diff not_cleared -
+members shorter | diff not_cleared -
 grep -q '^Found 39 groups' shorter
 counted=$(awk '/^The cleared list has/ { gsub(",", ""); print $5 }' shorter)
 [ "$counted" -eq "$(tail -n +2 cleared.csv | sort -u | wc -l)" ]

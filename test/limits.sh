@@ -2,6 +2,7 @@
 # Runs the built program, $PROGRAM, on either side of the two 16-bit limits of the search by codes.
 # Whichever search it ends up using, it has to report the planted rings and nobody else.
 set -eu
+. "$(dirname "$0")/members.sh"
 
 # `regulars` people each review the same three products, a day after each other, and one account
 # reviews `collected` products. There are more products than codes.
@@ -21,8 +22,8 @@ check() {
   }' > reviews.csv
 
   "$PROGRAM" --bestseller 999999 --shuffles 3 reviews.csv > report
-  cut -d, -f1 reviews.csv | grep '^ring' | sort -u > planted
-  awk '$2 == "has" && $1 != "--json" { print $1 }' report | sort | diff planted -
+  reviewers '^ring' > planted
+  members report | diff planted -
   grep -q '^Found 2 groups' report
 }
 

@@ -2,6 +2,7 @@
 # Runs the built program, $PROGRAM, on a festival with a catalog and 30 rings, and 100 more accounts
 # who review six unlisted products. It has to report all 31 groups, and no honest shopper.
 set -eu
+. "$(dirname "$0")/members.sh"
 
 awk -v shoppers=50000 -v departments=20 -v rings=30 -v catalog=catalog.csv \
   -f "$(dirname "$0")/../demo/festival.awk" > reviews.csv
@@ -14,5 +15,5 @@ awk 'BEGIN {
 "$PROGRAM" --catalog catalog.csv reviews.csv > report
 grep '^Found' report
 grep -q '^Found 31 groups' report
-cut -d, -f1 reviews.csv | grep -e '^ring' -e '^paid' | sort -u > planted
-awk '$2 == "has" && $1 != "--json" { print $1 }' report | sort | diff planted -
+reviewers '^ring|^paid' > planted
+members report | diff planted -
