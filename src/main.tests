@@ -1,6 +1,9 @@
 // These tests run the real main on a simulated machine.
 import server/scenarios { CommandResult, run_command, start_command, write_file }
-import ./samples { Row, day, hour }
+import ./end_to_end/shops {
+  Friend, friends, friends_at, in_step, loners, november_11, numbered, passers_by, shoppers,
+}
+import ./samples { Listed, Row, day, hour }
 
 const one_review = "reviewer,product,time,rating\nann,mug,2026-11-11,5\n"
 
@@ -172,34 +175,26 @@ test "a file with only a header has no groups" with scenarios {
   })
 }
 
-const november_11 = 1_794_355_200
+const four_products: List<Text> = numbered("p", 1, 4)
+const hourly_friends: List<Friend> = friends_at([0, 1, 2, 3])
 
-// On one day, 600 people write a review each, and the first `buyer_count` of them of p1 to p4. Four
-// friends review all four, an hour after each other, but `late_count` of them nine days later.
-fn shop(buyer_count: Int, late_count: Int) -> List<Row> {
-  var rows = List<Row>()
-  for i in 1..=600 {
-    product = if i <= buyer_count { "p{1 + (i - 1) % 4}" } else { "q{i}" }
-    rows.push(Row { reviewer: "s{i}", product, time: november_11 + 60 * i, stars: 2 })
-  }
+// 600 shoppers come a minute apart, and the first `buyer_count` of them take turns at p1 to p4.
+fn quiet_day(buyer_count: Size, start: Int = november_11 + 60) -> List<Row> {
+  products = four_products.repeat(buyer_count / 4) + numbered("x", buyer_count, 600 - buyer_count)
+  shoppers("s", products, stars: 2, step: 60, start: start)
+}
 
-  for i, reviewer in ["ann", "bob", "cat", "dan"] {
-    for p in 1..=4 {
-      time = november_11 + i * hour + if p > 4 - late_count { 9 * day } else { 0 }
-      rows.push(Row { reviewer, product: "p{p}", time })
-    }
-  }
-
-  rows
+// On that day the friends review p1 to p4, but `late_count` of those nine days later.
+fn shop(buyer_count: Size, late_count: Size = 0) -> List<Row> {
+  quiet_day(buyer_count)
+    + in_step(hourly_friends, four_products.first_items(4 - late_count))
+    + in_step(hourly_friends, four_products.last_items(late_count), november_11 + 9 * day)
 }
 
 // The accounts all review the same seven new products at once.
-fn burst(name: Str, account_count: Size, days_later: Int) -> List<Row> {
-  List.filled_by(7 * account_count, i => Row {
-    reviewer: "{name}{1 + i / 7}",
-    product: "{name}-sale{1 + i % 7}",
-    time: november_11 + days_later * day,
-  })
+fn burst(name: Str, account_count: Size, days_later: Int, seconds_later: Int = 0) -> List<Row> {
+  accounts = numbered(name, 1, account_count).map(account => Friend { name: account, hours: 0 })
+  in_step(accounts, numbered("{name}-sale", 1, 7), november_11 + days_later * day + seconds_later)
 }
 
 fn report_on(rows: [Row]) -> Text {
@@ -210,7 +205,7 @@ fn report_on(rows: [Row]) -> Text {
 
 test "a burst on another day doesn't hide a ring" with scenarios {
   with_tool(() => {
-    expect report_on(shop(48, 0) + burst("x", 72, 9)) == """
+    expect report_on(shop(48) + burst("x", 72, 9)) == """
       Read 1,120 reviews of 563 products by 676 reviewers.
       Set aside 0 bestsellers (78 or more reviews).
       6 pairs overlapped more than comparable pairs did in 19 shuffles.
@@ -262,10 +257,10 @@ test "a burst on another day doesn't hide a ring" with scenarios {
 
 test "a pair with as many points in two periods belongs to the earlier" with scenarios {
   with_tool(() => {
-    report = report_on(shop(48, 2) + burst("x", 72, 9))
+    report = report_on(shop(48, late_count: 2) + burst("x", 72, 9))
     expect report.contains("Found 1 group")
     expect report
-      == report_on(shop(48, 0) + burst("x", 72, 9))
+      == report_on(shop(48) + burst("x", 72, 9))
         .replace("p3       2026-11-11", "p3       2026-11-20")
         .replace("p4       2026-11-11", "p4       2026-11-20")
   })
@@ -273,7 +268,7 @@ test "a pair with as many points in two periods belongs to the earlier" with sce
 
 test "a pair with most of its points in a burst's period has that period's bar" with scenarios {
   with_tool(() => {
-    expect report_on(shop(48, 3) + burst("x", 72, 9)) == """
+    expect report_on(shop(48, late_count: 3) + burst("x", 72, 9)) == """
       Read 1,120 reviews of 563 products by 676 reviewers.
       Set aside 0 bestsellers (78 or more reviews).
       0 pairs overlapped more than comparable pairs did in 19 shuffles.
@@ -285,7 +280,7 @@ test "a pair with most of its points in a burst's period has that period's bar" 
 
 test "with bursts in two periods of three, a pair only has its own period's bar" with scenarios {
   with_tool(() => {
-    expect report_on(shop(32, 0) + burst("x", 72, 9) + burst("y", 80, 19)) == """
+    expect report_on(shop(32) + burst("x", 72, 9) + burst("y", 80, 19)) == """
       Read 1,680 reviews of 586 products by 756 reviewers.
       Set aside 0 bestsellers (83 or more reviews).
       6 pairs overlapped more than comparable pairs did in 19 shuffles.
@@ -336,7 +331,7 @@ test "with bursts in two periods of three, a pair only has its own period's bar"
 }
 
 test "with bursts in three periods of four, the weakest one sets the bar" with scenarios {
-  rows = shop(32, 0) + burst("x", 72, 9) + burst("y", 80, 19) + burst("z", 84, 30)
+  rows = shop(32) + burst("x", 72, 9) + burst("y", 80, 19) + burst("z", 84, 30)
   with_tool(() => {
     expect report_on(rows) == """
       Read 2,268 reviews of 593 products by 840 reviewers.
@@ -389,25 +384,14 @@ test "with bursts in three periods of four, the weakest one sets the bar" with s
 }
 
 test "a burst that falls in two periods of three doesn't hide a ring" with scenarios {
-  var rows = [Row { reviewer: "late", product: "x0", time: november_11 + 2 * day, stars: 4 }].list()
-  for (reviewer, hours) in [("ann", 0), ("bob", 10), ("cat", 16), ("dan", 23)] {
-    for p in 1..=4 {
-      rows.push(Row { reviewer, product: "p{p}", time: november_11 + hours * hour })
-    }
-  }
+  spread_friends = friends_at([0, 10, 16, 23])
 
-  for i in 0..600 {
-    product = if i < 32 { "p{1 + i % 4}" } else { "x{i}" }
-    rows.push(Row { reviewer: "s{i}", product, time: november_11 + 60 * i, stars: 2 })
-  }
-
-  for i in 0..144 {
-    time = november_11 + 20 * day + i / 72 * 60
-    for p in 0..7 {
-      rows.push(Row { reviewer: "b{i}", product: "new{i / 72}-{p}", time })
-    }
-  }
-
+  // The late review begins a period that ends between the burst's two halves.
+  rows = quiet_day(32, start: november_11)
+    + in_step(spread_friends, four_products)
+    + shoppers("late", ["x0"], stars: 4, start: november_11 + 2 * day)
+    + burst("x", 72, 20)
+    + burst("y", 72, 20, seconds_later: 60)
   with_tool(() => {
     expect report_on(rows) == """
       Read 1,625 reviews of 587 products by 749 reviewers.
@@ -497,18 +481,11 @@ test "customers who only came on the same day aren't a group" with scenarios {
 }
 
 test "a ring is still found in a slow shop, and those customers aren't" with scenarios {
-  var rows = slow_shop() + List.filled_by(900, i => {
-    Row { reviewer: "t{i}", product: "x{i}", time: january_1 + 330 * day + 7 * hour * i, stars: 4 }
-  })
-
-  for p in 1..=3 {
-    time = january_1 + (340 + 20 * p) * day
-    rows.push(Row { reviewer: "u{p}", product: "p{p}", time, stars: 2 })
-    for (reviewer, hours) in [("ann", 0), ("bob", 1), ("cat", 3), ("dan", 7)] {
-      rows.push(Row { reviewer, product: "p{p}", time: january_1 + 450 * day + hours * hour })
-    }
-  }
-
+  products = numbered("p", 1, 3)
+  rows = slow_shop()
+    + shoppers("t", numbered("x", 0, 900), stars: 4, step: 7 * hour, start: january_1 + 330 * day)
+    + shoppers("u", products, stars: 2, step: 20 * day, start: january_1 + 360 * day)
+    + in_step(friends, products, january_1 + 450 * day)
   with_tool(() => {
     expect report_on(rows) == """
       Read 1,902 reviews of 924 products by 1,838 reviewers.
@@ -605,42 +582,20 @@ test "a catalog that's missing, or is standard input, exits with 2" with scenari
   })
 }
 
-// Four friends review all of `products`, over seven hours. So do some others, as many as each one's
-// number says, and `loner_count` more people each review a product of their own.
-fn friends_shop(products: [(Text, Int)], loner_count: Int) -> Text {
-  var rows = List<Row>(), others = 0
-  for (reviewer, hours) in [("ann", 0), ("bob", 1), ("cat", 3), ("dan", 7)] {
-    for (product, _) in products {
-      rows.push(Row { reviewer, product, time: november_11 + hours * hour })
-    }
-  }
-
-  for (product, count) in products {
-    for i in 0..count {
-      rows.push(Row {
-        reviewer: "s{others}",
-        product,
-        time: november_11 + (8 + i) * hour,
-        stars: 2,
-      })
-
-      others += 1
-    }
-  }
-
+// The friends review all of `products`, and so do as many passers-by as each one's number says.
+fn friends_shop(products: [(Text, Int)], loner_count: Size) -> Text {
+  var others = loners(loner_count, stars: 3)
+  for i, edit row in others { row.time = november_11 + i % 20 * hour }
   samples.csv_of(
-    rows + List.filled_by(loner_count, i => Row {
-      reviewer: "s{others + i}",
-      product: "x{i}",
-      time: november_11 + i % 20 * hour,
-      stars: 3,
-    })
+    in_step(friends, products.map(((product, _)) => product))
+      + products.flat_map(((product, count)) => passers_by([product], count, first_hour: 8))
+      + others
   )
 }
 
 fn toy_shop_report(options: Str) -> Text {
   var listings = "product,category,family\np1,toys,\np2,toys,\np3,garden,hose\np4,toys,hose\n"
-  for product in ["unsold"] + List.filled_by(30, i => "x{i}") { listings.add("{product},toys,\n") }
+  for product in ["unsold"] + numbered("x", 0, 30) { listings.add("{product},toys,\n") }
   input = friends_shop([("p1", 8), ("p2", 2), ("p3", 4), ("p4", 4), ("p5", 4)], 1200)
   run_with_catalog(listings, input, options).stdout
 }
@@ -757,15 +712,9 @@ const yarn_choices = """
   """
 
 test "fans who fill a pool aren't linked by their taste" with scenarios {
-  var rows = List<Row>()
+  var rows = loners(2000, stars: 3, step: 0)
   for fan, yarns in yarn_choices.words().list() {
-    for yarn in yarns.chars {
-      rows.push(Row { reviewer: "f{fan}", product: "y{yarn}", time: november_11, stars: 4 })
-    }
-  }
-
-  for i in 0..2000 {
-    rows.push(Row { reviewer: "s{i}", product: "x{i}", time: november_11, stars: 3 })
+    rows.extend(fan_of(fan, yarns.char_list().map(yarn => "y{yarn}")))
   }
 
   with_tool(() => {
@@ -779,30 +728,20 @@ test "fans who fill a pool aren't linked by their taste" with scenarios {
   })
 }
 
+fn fan_of(number: Int, yarns: [Text]) -> List<Row> {
+  in_step([Friend { name: "f{number}", hours: 0, stars: 4 }], yarns)
+}
+
 fn yarn_catalog(count: Size) -> Text {
-  samples.catalog_csv(List.filled_by(count, i => samples.Listed {
-    product: "y{i}",
-    category: "yarn",
-  }))
+  samples.catalog_csv(numbered("y", 0, count).map(product => Listed { product, category: "yarn" }))
 }
 
 test "a ring is found when the unlisted products have 500 reviews, but are only three"
     with scenarios {
-  var rows = List<Row>()
-  for reviewer in ["ann", "bob", "cat", "dan"] {
-    for p in 1..=3 {
-      rows.push(Row { reviewer, product: "p{p}", time: november_11 })
-    }
-  }
-
-  for i in 0..500 {
-    rows.push(Row { reviewer: "s{i}", product: "p{1 + i % 3}", time: november_11, stars: 2 })
-  }
-
-  for i in 0..3000 {
-    rows.push(Row { reviewer: "t{i}", product: "y{i % 300}", time: november_11, stars: 4 })
-  }
-
+  (together, products) = (friends_at([0, 0, 0, 0]), numbered("p", 1, 3))
+  rows = in_step(together, products)
+    + shoppers("s", products.repeat(167).first_items(500), stars: 2)
+    + shoppers("t", numbered("y", 0, 300).repeat(10), stars: 4)
   with_tool(() => {
     expect run_with_catalog(yarn_catalog(300), samples.csv_of(rows)).stdout == """
       Read 3,512 reviews of 303 products by 3,504 reviewers.
@@ -855,16 +794,9 @@ test "a ring is found when the unlisted products have 500 reviews, but are only 
 }
 
 test "500 unlisted products are a pool, so they don't thin out a category's fans" with scenarios {
-  var rows = List<Row>()
+  var rows = loners(500, stars: 3, step: 0)
   for fan in 0..55 {
-    for yarn in 0..11 {
-      if yarn == fan % 11 { continue }
-      rows.push(Row { reviewer: "f{fan}", product: "y{yarn}", time: november_11, stars: 4 })
-    }
-  }
-
-  for i in 0..500 {
-    rows.push(Row { reviewer: "s{i}", product: "x{i}", time: november_11, stars: 3 })
+    rows.extend(fan_of(fan, numbered("y", 0, 11).filter(yarn => yarn != "y{fan % 11}")))
   }
 
   with_tool(() => {
@@ -936,38 +868,18 @@ test "a cleared list that's missing, or is standard input, exits with 2" with sc
   })
 }
 
-// Each reviewer reviews LETTER1 to LETTER3, at their hour and with their stars. Two passers-by
-// review each of those too.
-fn circle(letter: Str, reviewers: [(Text, Int, Int)]) -> List<Row> {
-  var rows = List<Row>()
-  for number in 1..=3 {
-    product = "{letter}{number}"
-    passers_by: List<(Text, Int, Int)> = [("o{product}0", 1, 2), ("o{product}1", 2, 2)]
-    for (reviewer, hours, stars) in passers_by + reviewers {
-      rows.push(Row { reviewer, product, time: november_11 + hours * hour, stars })
-    }
-  }
-
-  rows
+// The reviewers all review LETTER1 to LETTER3, and so do two passers-by each.
+fn circle(letter: Str, reviewers: [Friend]) -> List<Row> {
+  products = numbered(letter, 1, 3)
+  in_step(reviewers, products) + passers_by(products, 2, first_hour: 1)
 }
 
-fn loners(count: Size) -> List<Row> {
-  List.filled_by(count, i => {
-    Row { reviewer: "s{i}", product: "x{i}", time: november_11 + 30 * i, stars: 4 }
-  })
-}
-
-const friends_and_eve: List<(Text, Int, Int)> = [
-  ("ann", 0, 5),
-  ("bob", 1, 5),
-  ("cat", 3, 5),
-  ("dan", 7, 5),
-  ("eve", 2, 3),
-]
+const eve = Friend { name: "eve", hours: 2, stars: 3 }
+const critics: List<Friend> = friends_at([0, 1, 2, 4], "fay gus hal ivy", stars: 1)
 
 fn eves_shop() -> Text {
   her_own = Row { reviewer: "eve", product: "p9", time: november_11, stars: 4 }
-  samples.csv_of(circle("p", friends_and_eve) + [her_own] + loners(900))
+  samples.csv_of(circle("p", friends + [eve]) + [her_own] + loners(900))
 }
 
 test "a cleared account leaves its group, and its reviews count as a shopper's" with scenarios {
@@ -1047,8 +959,8 @@ test "the JSON leaves out a cleared account, and the product that only it review
 }
 
 test "groups are ordered by the links that they have left" with scenarios {
-  rows = circle("p", friends_and_eve + [("eli", 4, 4)])
-    + circle("q", [("fay", 0, 1), ("gus", 1, 1), ("hal", 2, 1), ("ivy", 4, 1)])
+  rows = circle("p", friends + [eve, Friend { name: "eli", hours: 4, stars: 4 }])
+    + circle("q", critics)
     + [Row { reviewer: "eve", product: "q1", time: november_11 + 5 * hour, stars: 4 }]
     + loners(1200)
   with_tool(() => {
@@ -1170,9 +1082,7 @@ test "those who are left with too few links aren't accused" with scenarios {
 }
 
 test "two rings that only a cleared account joined are two groups" with scenarios {
-  rows = circle("p", friends_and_eve)
-    + circle("q", [("fay", 0, 1), ("gus", 1, 1), ("hal", 2, 1), ("ivy", 4, 1), ("eve", 2, 3)])
-    + loners(1200)
+  rows = circle("p", friends + [eve]) + circle("q", critics + [eve]) + loners(1200)
   with_tool(() => {
     expect report_on(rows).contains("Group 1: 9 reviewers, 20 links")
     report = run_with_cleared("reviewer\neve\n", samples.csv_of(rows)).stdout
