@@ -1,5 +1,6 @@
 // These tests run the real main on a simulated machine.
 import server/scenarios { CommandResult, run_command, start_command, write_file }
+import ./end_to_end/expected { Group, Ratings, Summary }
 import ./end_to_end/shops {
   Friend, friends, friends_at, in_step, loners, november_11, numbered, passers_by, shoppers,
 }
@@ -204,54 +205,16 @@ fn report_on(rows: [Row]) -> Text {
 }
 
 test "a burst on another day doesn't hide a ring" with scenarios {
+  summary = Summary { reviews: 1120, products: 563, reviewers: 676, bestseller_size: 78, links: 6 }
+  group = Group {
+    members: hourly_friends,
+    ratings: [Ratings { of: ["p1", "p2", "p3", "p4"], overall: "2.75 (16)", without: "2.00 (12)" }],
+    points_by_hours_apart: [(1, 2128), (2, 2100), (3, 2068)],
+    bar: 0,
+  }
+
   with_tool(() => {
-    expect report_on(shop(48) + burst("x", 72, 9)) == """
-      Read 1,120 reviews of 563 products by 676 reviewers.
-      Set aside 0 bestsellers (78 or more reviews).
-      6 pairs overlapped more than comparable pairs did in 19 shuffles.
-      Found 1 group for a person to review. Overlap isn't proof of payment.
-
-      Group 1: 4 reviewers, 6 links
-
-      Product  From (UTC)        Over  Group gave  Rating     Without group  Without any group
-      p1       2026-11-11 00:00  3h    5.00 (4)    2.75 (16)  2.00 (12)      2.00 (12)
-      p2       2026-11-11 00:00  3h    5.00 (4)    2.75 (16)  2.00 (12)      2.00 (12)
-      p3       2026-11-11 00:00  3h    5.00 (4)    2.75 (16)  2.00 (12)      2.00 (12)
-      p4       2026-11-11 00:00  3h    5.00 (4)    2.75 (16)  2.00 (12)      2.00 (12)
-
-      ann has 4 reviews and 3 links:
-        bob: 2,128 points, where shuffles reached 0
-          p1 (60m apart), p2 (60m apart), p3 (60m apart), p4 (60m apart)
-        cat: 2,100 points, where shuffles reached 0
-          p1 (2h apart), p2 (2h apart), p3 (2h apart), p4 (2h apart)
-        dan: 2,068 points, where shuffles reached 0
-          p1 (3h apart), p2 (3h apart), p3 (3h apart), p4 (3h apart)
-
-      bob has 4 reviews and 3 links:
-        ann: 2,128 points, where shuffles reached 0
-          p1 (60m apart), p2 (60m apart), p3 (60m apart), p4 (60m apart)
-        cat: 2,128 points, where shuffles reached 0
-          p1 (60m apart), p2 (60m apart), p3 (60m apart), p4 (60m apart)
-        dan: 2,100 points, where shuffles reached 0
-          p1 (2h apart), p2 (2h apart), p3 (2h apart), p4 (2h apart)
-
-      cat has 4 reviews and 3 links:
-        bob: 2,128 points, where shuffles reached 0
-          p1 (60m apart), p2 (60m apart), p3 (60m apart), p4 (60m apart)
-        dan: 2,128 points, where shuffles reached 0
-          p1 (60m apart), p2 (60m apart), p3 (60m apart), p4 (60m apart)
-        ann: 2,100 points, where shuffles reached 0
-          p1 (2h apart), p2 (2h apart), p3 (2h apart), p4 (2h apart)
-
-      dan has 4 reviews and 3 links:
-        cat: 2,128 points, where shuffles reached 0
-          p1 (60m apart), p2 (60m apart), p3 (60m apart), p4 (60m apart)
-        bob: 2,100 points, where shuffles reached 0
-          p1 (2h apart), p2 (2h apart), p3 (2h apart), p4 (2h apart)
-        ann: 2,068 points, where shuffles reached 0
-          p1 (3h apart), p2 (3h apart), p3 (3h apart), p4 (3h apart)
-
-      """
+    expect report_on(shop(48) + burst("x", 72, 9)) == expected.report(summary, [group])
   })
 }
 
@@ -267,120 +230,38 @@ test "a pair with as many points in two periods belongs to the earlier" with sce
 }
 
 test "a pair with most of its points in a burst's period has that period's bar" with scenarios {
+  summary = Summary { reviews: 1120, products: 563, reviewers: 676, bestseller_size: 78, links: 0 }
   with_tool(() => {
-    expect report_on(shop(48, late_count: 3) + burst("x", 72, 9)) == """
-      Read 1,120 reviews of 563 products by 676 reviewers.
-      Set aside 0 bestsellers (78 or more reviews).
-      0 pairs overlapped more than comparable pairs did in 19 shuffles.
-      Found no groups.
-
-      """
+    expect report_on(shop(48, late_count: 3) + burst("x", 72, 9)) == expected.report(summary)
   })
 }
 
 test "with bursts in two periods of three, a pair only has its own period's bar" with scenarios {
+  summary = Summary { reviews: 1680, products: 586, reviewers: 756, bestseller_size: 83, links: 6 }
+  group = Group {
+    members: hourly_friends,
+    ratings: [Ratings { of: ["p1", "p2", "p3", "p4"], overall: "3.00 (12)", without: "2.00 (8)" }],
+    points_by_hours_apart: [(1, 2356), (2, 2324), (3, 2292)],
+    bar: 0,
+  }
+
   with_tool(() => {
-    expect report_on(shop(32) + burst("x", 72, 9) + burst("y", 80, 19)) == """
-      Read 1,680 reviews of 586 products by 756 reviewers.
-      Set aside 0 bestsellers (83 or more reviews).
-      6 pairs overlapped more than comparable pairs did in 19 shuffles.
-      Found 1 group for a person to review. Overlap isn't proof of payment.
-
-      Group 1: 4 reviewers, 6 links
-
-      Product  From (UTC)        Over  Group gave  Rating     Without group  Without any group
-      p1       2026-11-11 00:00  3h    5.00 (4)    3.00 (12)  2.00 (8)       2.00 (8)
-      p2       2026-11-11 00:00  3h    5.00 (4)    3.00 (12)  2.00 (8)       2.00 (8)
-      p3       2026-11-11 00:00  3h    5.00 (4)    3.00 (12)  2.00 (8)       2.00 (8)
-      p4       2026-11-11 00:00  3h    5.00 (4)    3.00 (12)  2.00 (8)       2.00 (8)
-
-      ann has 4 reviews and 3 links:
-        bob: 2,356 points, where shuffles reached 0
-          p1 (60m apart), p2 (60m apart), p3 (60m apart), p4 (60m apart)
-        cat: 2,324 points, where shuffles reached 0
-          p1 (2h apart), p2 (2h apart), p3 (2h apart), p4 (2h apart)
-        dan: 2,292 points, where shuffles reached 0
-          p1 (3h apart), p2 (3h apart), p3 (3h apart), p4 (3h apart)
-
-      bob has 4 reviews and 3 links:
-        ann: 2,356 points, where shuffles reached 0
-          p1 (60m apart), p2 (60m apart), p3 (60m apart), p4 (60m apart)
-        cat: 2,356 points, where shuffles reached 0
-          p1 (60m apart), p2 (60m apart), p3 (60m apart), p4 (60m apart)
-        dan: 2,324 points, where shuffles reached 0
-          p1 (2h apart), p2 (2h apart), p3 (2h apart), p4 (2h apart)
-
-      cat has 4 reviews and 3 links:
-        bob: 2,356 points, where shuffles reached 0
-          p1 (60m apart), p2 (60m apart), p3 (60m apart), p4 (60m apart)
-        dan: 2,356 points, where shuffles reached 0
-          p1 (60m apart), p2 (60m apart), p3 (60m apart), p4 (60m apart)
-        ann: 2,324 points, where shuffles reached 0
-          p1 (2h apart), p2 (2h apart), p3 (2h apart), p4 (2h apart)
-
-      dan has 4 reviews and 3 links:
-        cat: 2,356 points, where shuffles reached 0
-          p1 (60m apart), p2 (60m apart), p3 (60m apart), p4 (60m apart)
-        bob: 2,324 points, where shuffles reached 0
-          p1 (2h apart), p2 (2h apart), p3 (2h apart), p4 (2h apart)
-        ann: 2,292 points, where shuffles reached 0
-          p1 (3h apart), p2 (3h apart), p3 (3h apart), p4 (3h apart)
-
-      """
+    expect report_on(shop(32) + burst("x", 72, 9) + burst("y", 80, 19))
+      == expected.report(summary, [group])
   })
 }
 
 test "with bursts in three periods of four, the weakest one sets the bar" with scenarios {
   rows = shop(32) + burst("x", 72, 9) + burst("y", 80, 19) + burst("z", 84, 30)
-  with_tool(() => {
-    expect report_on(rows) == """
-      Read 2,268 reviews of 593 products by 840 reviewers.
-      Set aside 0 bestsellers (87 or more reviews).
-      6 pairs overlapped more than comparable pairs did in 19 shuffles.
-      Found 1 group for a person to review. Overlap isn't proof of payment.
+  summary = Summary { reviews: 2268, products: 593, reviewers: 840, bestseller_size: 87, links: 6 }
+  group = Group {
+    members: hourly_friends,
+    ratings: [Ratings { of: ["p1", "p2", "p3", "p4"], overall: "3.00 (12)", without: "2.00 (8)" }],
+    points_by_hours_apart: [(1, 2416), (2, 2380), (3, 2348)],
+    bar: 2324,
+  }
 
-      Group 1: 4 reviewers, 6 links
-
-      Product  From (UTC)        Over  Group gave  Rating     Without group  Without any group
-      p1       2026-11-11 00:00  3h    5.00 (4)    3.00 (12)  2.00 (8)       2.00 (8)
-      p2       2026-11-11 00:00  3h    5.00 (4)    3.00 (12)  2.00 (8)       2.00 (8)
-      p3       2026-11-11 00:00  3h    5.00 (4)    3.00 (12)  2.00 (8)       2.00 (8)
-      p4       2026-11-11 00:00  3h    5.00 (4)    3.00 (12)  2.00 (8)       2.00 (8)
-
-      ann has 4 reviews and 3 links:
-        bob: 2,416 points, where shuffles reached 2,324
-          p1 (60m apart), p2 (60m apart), p3 (60m apart), p4 (60m apart)
-        cat: 2,380 points, where shuffles reached 2,324
-          p1 (2h apart), p2 (2h apart), p3 (2h apart), p4 (2h apart)
-        dan: 2,348 points, where shuffles reached 2,324
-          p1 (3h apart), p2 (3h apart), p3 (3h apart), p4 (3h apart)
-
-      bob has 4 reviews and 3 links:
-        ann: 2,416 points, where shuffles reached 2,324
-          p1 (60m apart), p2 (60m apart), p3 (60m apart), p4 (60m apart)
-        cat: 2,416 points, where shuffles reached 2,324
-          p1 (60m apart), p2 (60m apart), p3 (60m apart), p4 (60m apart)
-        dan: 2,380 points, where shuffles reached 2,324
-          p1 (2h apart), p2 (2h apart), p3 (2h apart), p4 (2h apart)
-
-      cat has 4 reviews and 3 links:
-        bob: 2,416 points, where shuffles reached 2,324
-          p1 (60m apart), p2 (60m apart), p3 (60m apart), p4 (60m apart)
-        dan: 2,416 points, where shuffles reached 2,324
-          p1 (60m apart), p2 (60m apart), p3 (60m apart), p4 (60m apart)
-        ann: 2,380 points, where shuffles reached 2,324
-          p1 (2h apart), p2 (2h apart), p3 (2h apart), p4 (2h apart)
-
-      dan has 4 reviews and 3 links:
-        cat: 2,416 points, where shuffles reached 2,324
-          p1 (60m apart), p2 (60m apart), p3 (60m apart), p4 (60m apart)
-        bob: 2,380 points, where shuffles reached 2,324
-          p1 (2h apart), p2 (2h apart), p3 (2h apart), p4 (2h apart)
-        ann: 2,348 points, where shuffles reached 2,324
-          p1 (3h apart), p2 (3h apart), p3 (3h apart), p4 (3h apart)
-
-      """
-  })
+  with_tool(() => { expect report_on(rows) == expected.report(summary, [group]) })
 }
 
 test "a burst that falls in two periods of three doesn't hide a ring" with scenarios {
@@ -392,55 +273,15 @@ test "a burst that falls in two periods of three doesn't hide a ring" with scena
     + shoppers("late", ["x0"], stars: 4, start: november_11 + 2 * day)
     + burst("x", 72, 20)
     + burst("y", 72, 20, seconds_later: 60)
-  with_tool(() => {
-    expect report_on(rows) == """
-      Read 1,625 reviews of 587 products by 749 reviewers.
-      Set aside 0 bestsellers (83 or more reviews).
-      6 pairs overlapped more than comparable pairs did in 19 shuffles.
-      Found 1 group for a person to review. Overlap isn't proof of payment.
+  summary = Summary { reviews: 1625, products: 587, reviewers: 749, bestseller_size: 83, links: 6 }
+  group = Group {
+    members: spread_friends,
+    ratings: [Ratings { of: ["p1", "p2", "p3", "p4"], overall: "3.00 (12)", without: "2.00 (8)" }],
+    points_by_hours_apart: [(6, 2184), (7, 2152), (10, 2052), (13, 1952), (16, 1852), (23, 1620)],
+    bar: 0,
+  }
 
-      Group 1: 4 reviewers, 6 links
-
-      Product  From (UTC)        Over  Group gave  Rating     Without group  Without any group
-      p1       2026-11-11 00:00  23h   5.00 (4)    3.00 (12)  2.00 (8)       2.00 (8)
-      p2       2026-11-11 00:00  23h   5.00 (4)    3.00 (12)  2.00 (8)       2.00 (8)
-      p3       2026-11-11 00:00  23h   5.00 (4)    3.00 (12)  2.00 (8)       2.00 (8)
-      p4       2026-11-11 00:00  23h   5.00 (4)    3.00 (12)  2.00 (8)       2.00 (8)
-
-      ann has 4 reviews and 3 links:
-        bob: 2,052 points, where shuffles reached 0
-          p1 (10h apart), p2 (10h apart), p3 (10h apart), p4 (10h apart)
-        cat: 1,852 points, where shuffles reached 0
-          p1 (16h apart), p2 (16h apart), p3 (16h apart), p4 (16h apart)
-        dan: 1,620 points, where shuffles reached 0
-          p1 (23h apart), p2 (23h apart), p3 (23h apart), p4 (23h apart)
-
-      bob has 4 reviews and 3 links:
-        cat: 2,184 points, where shuffles reached 0
-          p1 (6h apart), p2 (6h apart), p3 (6h apart), p4 (6h apart)
-        ann: 2,052 points, where shuffles reached 0
-          p1 (10h apart), p2 (10h apart), p3 (10h apart), p4 (10h apart)
-        dan: 1,952 points, where shuffles reached 0
-          p1 (13h apart), p2 (13h apart), p3 (13h apart), p4 (13h apart)
-
-      cat has 4 reviews and 3 links:
-        bob: 2,184 points, where shuffles reached 0
-          p1 (6h apart), p2 (6h apart), p3 (6h apart), p4 (6h apart)
-        dan: 2,152 points, where shuffles reached 0
-          p1 (7h apart), p2 (7h apart), p3 (7h apart), p4 (7h apart)
-        ann: 1,852 points, where shuffles reached 0
-          p1 (16h apart), p2 (16h apart), p3 (16h apart), p4 (16h apart)
-
-      dan has 4 reviews and 3 links:
-        cat: 2,152 points, where shuffles reached 0
-          p1 (7h apart), p2 (7h apart), p3 (7h apart), p4 (7h apart)
-        bob: 1,952 points, where shuffles reached 0
-          p1 (13h apart), p2 (13h apart), p3 (13h apart), p4 (13h apart)
-        ann: 1,620 points, where shuffles reached 0
-          p1 (23h apart), p2 (23h apart), p3 (23h apart), p4 (23h apart)
-
-      """
-  })
+  with_tool(() => { expect report_on(rows) == expected.report(summary, [group]) })
 }
 
 const january_1 = 1_767_225_600
@@ -469,15 +310,8 @@ fn slow_shop() -> List<Row> {
 }
 
 test "customers who only came on the same day aren't a group" with scenarios {
-  with_tool(() => {
-    expect report_on(slow_shop()) == """
-      Read 987 reviews of 21 products by 931 reviewers.
-      Set aside 0 bestsellers (92 or more reviews).
-      0 pairs overlapped more than comparable pairs did in 19 shuffles.
-      Found no groups.
-
-      """
-  })
+  summary = Summary { reviews: 987, products: 21, reviewers: 931, bestseller_size: 92, links: 0 }
+  with_tool(() => { expect report_on(slow_shop()) == expected.report(summary) })
 }
 
 test "a ring is still found in a slow shop, and those customers aren't" with scenarios {
@@ -486,54 +320,22 @@ test "a ring is still found in a slow shop, and those customers aren't" with sce
     + shoppers("t", numbered("x", 0, 900), stars: 4, step: 7 * hour, start: january_1 + 330 * day)
     + shoppers("u", products, stars: 2, step: 20 * day, start: january_1 + 360 * day)
     + in_step(friends, products, january_1 + 450 * day)
-  with_tool(() => {
-    expect report_on(rows) == """
-      Read 1,902 reviews of 924 products by 1,838 reviewers.
-      Set aside 0 bestsellers (129 or more reviews).
-      6 pairs overlapped more than comparable pairs did in 19 shuffles.
-      Found 1 group for a person to review. Overlap isn't proof of payment.
+  summary = Summary {
+    reviews: 1902,
+    products: 924,
+    reviewers: 1838,
+    bestseller_size: 129,
+    links: 6,
+  }
 
-      Group 1: 4 reviewers, 6 links
+  group = Group {
+    ratings: [Ratings { of: ["p1", "p2", "p3"], overall: "4.40 (5)", without: "2.00 (1)" }],
+    points_by_hours_apart: [(1, 2520), (2, 2484), (3, 2448), (4, 2412), (6, 2343), (7, 2307)],
+    bar: 0,
+    date: "2027-03-27",
+  }
 
-      Product  From (UTC)        Over  Group gave  Rating    Without group  Without any group
-      p1       2027-03-27 00:00  7h    5.00 (4)    4.40 (5)  2.00 (1)       2.00 (1)
-      p2       2027-03-27 00:00  7h    5.00 (4)    4.40 (5)  2.00 (1)       2.00 (1)
-      p3       2027-03-27 00:00  7h    5.00 (4)    4.40 (5)  2.00 (1)       2.00 (1)
-
-      ann has 3 reviews and 3 links:
-        bob: 2,520 points, where shuffles reached 0
-          p1 (60m apart), p2 (60m apart), p3 (60m apart)
-        cat: 2,448 points, where shuffles reached 0
-          p1 (3h apart), p2 (3h apart), p3 (3h apart)
-        dan: 2,307 points, where shuffles reached 0
-          p1 (7h apart), p2 (7h apart), p3 (7h apart)
-
-      bob has 3 reviews and 3 links:
-        ann: 2,520 points, where shuffles reached 0
-          p1 (60m apart), p2 (60m apart), p3 (60m apart)
-        cat: 2,484 points, where shuffles reached 0
-          p1 (2h apart), p2 (2h apart), p3 (2h apart)
-        dan: 2,343 points, where shuffles reached 0
-          p1 (6h apart), p2 (6h apart), p3 (6h apart)
-
-      cat has 3 reviews and 3 links:
-        bob: 2,484 points, where shuffles reached 0
-          p1 (2h apart), p2 (2h apart), p3 (2h apart)
-        ann: 2,448 points, where shuffles reached 0
-          p1 (3h apart), p2 (3h apart), p3 (3h apart)
-        dan: 2,412 points, where shuffles reached 0
-          p1 (4h apart), p2 (4h apart), p3 (4h apart)
-
-      dan has 3 reviews and 3 links:
-        cat: 2,412 points, where shuffles reached 0
-          p1 (4h apart), p2 (4h apart), p3 (4h apart)
-        bob: 2,343 points, where shuffles reached 0
-          p1 (6h apart), p2 (6h apart), p3 (6h apart)
-        ann: 2,307 points, where shuffles reached 0
-          p1 (7h apart), p2 (7h apart), p3 (7h apart)
-
-      """
-  })
+  with_tool(() => { expect report_on(rows) == expected.report(summary, [group]) })
 }
 
 fn run_with_catalog(listings: Str, input: Str, options: Str = "") -> CommandResult {
@@ -602,56 +404,29 @@ fn toy_shop_report(options: Str) -> Text {
 
 test "the text shows what a category lowered, and what a family left with no points"
     with scenarios {
+  summary = Summary {
+    reviews: 1242,
+    products: 1205,
+    reviewers: 1226,
+    bestseller_size: 106,
+    listed: 34,
+    links: 6,
+  }
+
+  group = Group {
+    ratings: [
+      Ratings { of: ["p1"], overall: "3.00 (12)", without: "2.00 (8)" },
+      Ratings { of: ["p2"], overall: "4.00 (6)", without: "2.00 (2)" },
+      Ratings { of: ["p3", "p4", "p5"], overall: "3.50 (8)", without: "2.00 (4)" },
+    ],
+    points_by_hours_apart: [(1, 2383), (2, 2349), (3, 2316), (4, 2282), (6, 2216), (7, 2182)],
+    bar: 0,
+    evidence: "p2 (GAP apart), p3 (GAP apart), p5 (GAP apart), p1 (GAP apart, also in toys),"
+      + " and 1 more worth no points",
+  }
+
   with_tool(() => {
-    expect toy_shop_report("") == """
-      Read 1,242 reviews of 1,205 products by 1,226 reviewers.
-      Set aside 0 bestsellers (106 or more reviews).
-      The catalog has 34 of the products.
-      6 pairs overlapped more than comparable pairs did in 19 shuffles.
-      Found 1 group for a person to review. Overlap isn't proof of payment.
-
-      Group 1: 4 reviewers, 6 links
-
-      Product  From (UTC)        Over  Group gave  Rating     Without group  Without any group
-      p1       2026-11-11 00:00  7h    5.00 (4)    3.00 (12)  2.00 (8)       2.00 (8)
-      p2       2026-11-11 00:00  7h    5.00 (4)    4.00 (6)   2.00 (2)       2.00 (2)
-      p3       2026-11-11 00:00  7h    5.00 (4)    3.50 (8)   2.00 (4)       2.00 (4)
-      p4       2026-11-11 00:00  7h    5.00 (4)    3.50 (8)   2.00 (4)       2.00 (4)
-      p5       2026-11-11 00:00  7h    5.00 (4)    3.50 (8)   2.00 (4)       2.00 (4)
-
-      ann has 5 reviews and 3 links:
-        bob: 2,383 points, where shuffles reached 0
-          p2 (60m apart), p3 (60m apart), p5 (60m apart), p1 (60m apart, also in toys), and 1 more worth no points
-        cat: 2,316 points, where shuffles reached 0
-          p2 (3h apart), p3 (3h apart), p5 (3h apart), p1 (3h apart, also in toys), and 1 more worth no points
-        dan: 2,182 points, where shuffles reached 0
-          p2 (7h apart), p3 (7h apart), p5 (7h apart), p1 (7h apart, also in toys), and 1 more worth no points
-
-      bob has 5 reviews and 3 links:
-        ann: 2,383 points, where shuffles reached 0
-          p2 (60m apart), p3 (60m apart), p5 (60m apart), p1 (60m apart, also in toys), and 1 more worth no points
-        cat: 2,349 points, where shuffles reached 0
-          p2 (2h apart), p3 (2h apart), p5 (2h apart), p1 (2h apart, also in toys), and 1 more worth no points
-        dan: 2,216 points, where shuffles reached 0
-          p2 (6h apart), p3 (6h apart), p5 (6h apart), p1 (6h apart, also in toys), and 1 more worth no points
-
-      cat has 5 reviews and 3 links:
-        bob: 2,349 points, where shuffles reached 0
-          p2 (2h apart), p3 (2h apart), p5 (2h apart), p1 (2h apart, also in toys), and 1 more worth no points
-        ann: 2,316 points, where shuffles reached 0
-          p2 (3h apart), p3 (3h apart), p5 (3h apart), p1 (3h apart, also in toys), and 1 more worth no points
-        dan: 2,282 points, where shuffles reached 0
-          p2 (4h apart), p3 (4h apart), p5 (4h apart), p1 (4h apart, also in toys), and 1 more worth no points
-
-      dan has 5 reviews and 3 links:
-        cat: 2,282 points, where shuffles reached 0
-          p2 (4h apart), p3 (4h apart), p5 (4h apart), p1 (4h apart, also in toys), and 1 more worth no points
-        bob: 2,216 points, where shuffles reached 0
-          p2 (6h apart), p3 (6h apart), p5 (6h apart), p1 (6h apart, also in toys), and 1 more worth no points
-        ann: 2,182 points, where shuffles reached 0
-          p2 (7h apart), p3 (7h apart), p5 (7h apart), p1 (7h apart, also in toys), and 1 more worth no points
-
-      """
+    expect toy_shop_report("") == expected.report(summary, [group])
   })
 }
 
@@ -670,33 +445,39 @@ test "the JSON says what lowered a product" with scenarios {
   })
 }
 
-const no_links =
-  "0 pairs overlapped more than comparable pairs did in 19 shuffles.\nFound no groups.\n"
-
 test "a kit counts as one product" with scenarios {
   input = friends_shop([("k1", 3), ("k2", 3), ("k3", 3), ("p1", 3)], 700)
   listings = "family,note,category,product\nkit,\"a, b\",,k1\nkit,,,k2\nkit,,,k3\nkit,again,,k1\n"
+  summary = Summary {
+    reviews: 728,
+    products: 704,
+    reviewers: 716,
+    bestseller_size: 81,
+    listed: 3,
+    links: 0,
+  }
+
   with_tool(() => {
     expect run_command("-", input: input).stdout.contains("Found 1 group")
-    expect run_with_catalog(listings, input).stdout == """
-      Read 728 reviews of 704 products by 716 reviewers.
-      Set aside 0 bestsellers (81 or more reviews).
-      The catalog has 3 of the products.
-      {no_links}
-      """
+    expect run_with_catalog(listings, input).stdout == expected.report(summary)
   })
 }
 
 test "a product that all of its category's reviewers reviewed adds nothing" with scenarios {
   input = friends_shop([("p1", 0), ("p2", 0), ("p3", 0)], 700)
+  summary = Summary {
+    reviews: 712,
+    products: 703,
+    reviewers: 704,
+    bestseller_size: 80,
+    listed: 2,
+    links: 0,
+  }
+
   with_tool(() => {
     expect run_command("-", input: input).stdout.contains("Found 1 group")
-    expect run_with_catalog("product,category\np1,knots\np2,knots\n", input).stdout == """
-      Read 712 reviews of 703 products by 704 reviewers.
-      Set aside 0 bestsellers (80 or more reviews).
-      The catalog has 2 of the products.
-      {no_links}
-      """
+    expect run_with_catalog("product,category\np1,knots\np2,knots\n", input).stdout
+      == expected.report(summary)
   })
 }
 
@@ -717,14 +498,19 @@ test "fans who fill a pool aren't linked by their taste" with scenarios {
     rows.extend(fan_of(fan, yarns.char_list().map(yarn => "y{yarn}")))
   }
 
+  summary = Summary {
+    reviews: 2500,
+    products: 2010,
+    reviewers: 2100,
+    bestseller_size: 138,
+    listed: 10,
+    links: 0,
+  }
+
   with_tool(() => {
     expect report_on(rows).contains("Found 1 group")
-    expect run_with_catalog(yarn_catalog(10), samples.csv_of(rows)).stdout == """
-      Read 2,500 reviews of 2,010 products by 2,100 reviewers.
-      Set aside 0 bestsellers (138 or more reviews).
-      The catalog has 10 of the products.
-      {no_links}
-      """
+    expect run_with_catalog(yarn_catalog(10), samples.csv_of(rows)).stdout
+      == expected.report(summary)
   })
 }
 
@@ -742,54 +528,29 @@ test "a ring is found when the unlisted products have 500 reviews, but are only 
   rows = in_step(together, products)
     + shoppers("s", products.repeat(167).first_items(500), stars: 2)
     + shoppers("t", numbered("y", 0, 300).repeat(10), stars: 4)
+  summary = Summary {
+    reviews: 3512,
+    products: 303,
+    reviewers: 3504,
+    bestseller_size: 178,
+    listed: 300,
+    links: 6,
+  }
+
+  group = Group {
+    members: together,
+    ratings: [
+      Ratings { of: ["p1", "p2"], overall: "2.07 (171)", without: "2.00 (167)" },
+      Ratings { of: ["p3"], overall: "2.07 (170)", without: "2.00 (166)" },
+    ],
+    points_by_hours_apart: [(0, 1309)],
+    bar: 0,
+    evidence: "p3 (GAP apart), p1 (GAP apart), p2 (GAP apart)",
+  }
+
   with_tool(() => {
-    expect run_with_catalog(yarn_catalog(300), samples.csv_of(rows)).stdout == """
-      Read 3,512 reviews of 303 products by 3,504 reviewers.
-      Set aside 0 bestsellers (178 or more reviews).
-      The catalog has 300 of the products.
-      6 pairs overlapped more than comparable pairs did in 19 shuffles.
-      Found 1 group for a person to review. Overlap isn't proof of payment.
-
-      Group 1: 4 reviewers, 6 links
-
-      Product  From (UTC)        Over  Group gave  Rating      Without group  Without any group
-      p1       2026-11-11 00:00  0s    5.00 (4)    2.07 (171)  2.00 (167)     2.00 (167)
-      p2       2026-11-11 00:00  0s    5.00 (4)    2.07 (171)  2.00 (167)     2.00 (167)
-      p3       2026-11-11 00:00  0s    5.00 (4)    2.07 (170)  2.00 (166)     2.00 (166)
-
-      ann has 3 reviews and 3 links:
-        bob: 1,309 points, where shuffles reached 0
-          p3 (0s apart), p1 (0s apart), p2 (0s apart)
-        cat: 1,309 points, where shuffles reached 0
-          p3 (0s apart), p1 (0s apart), p2 (0s apart)
-        dan: 1,309 points, where shuffles reached 0
-          p3 (0s apart), p1 (0s apart), p2 (0s apart)
-
-      bob has 3 reviews and 3 links:
-        ann: 1,309 points, where shuffles reached 0
-          p3 (0s apart), p1 (0s apart), p2 (0s apart)
-        cat: 1,309 points, where shuffles reached 0
-          p3 (0s apart), p1 (0s apart), p2 (0s apart)
-        dan: 1,309 points, where shuffles reached 0
-          p3 (0s apart), p1 (0s apart), p2 (0s apart)
-
-      cat has 3 reviews and 3 links:
-        ann: 1,309 points, where shuffles reached 0
-          p3 (0s apart), p1 (0s apart), p2 (0s apart)
-        bob: 1,309 points, where shuffles reached 0
-          p3 (0s apart), p1 (0s apart), p2 (0s apart)
-        dan: 1,309 points, where shuffles reached 0
-          p3 (0s apart), p1 (0s apart), p2 (0s apart)
-
-      dan has 3 reviews and 3 links:
-        ann: 1,309 points, where shuffles reached 0
-          p3 (0s apart), p1 (0s apart), p2 (0s apart)
-        bob: 1,309 points, where shuffles reached 0
-          p3 (0s apart), p1 (0s apart), p2 (0s apart)
-        cat: 1,309 points, where shuffles reached 0
-          p3 (0s apart), p1 (0s apart), p2 (0s apart)
-
-      """
+    expect run_with_catalog(yarn_catalog(300), samples.csv_of(rows)).stdout
+      == expected.report(summary, [group])
   })
 }
 
@@ -799,13 +560,18 @@ test "500 unlisted products are a pool, so they don't thin out a category's fans
     rows.extend(fan_of(fan, numbered("y", 0, 11).filter(yarn => yarn != "y{fan % 11}")))
   }
 
+  summary = Summary {
+    reviews: 1050,
+    products: 511,
+    reviewers: 555,
+    bestseller_size: 71,
+    listed: 11,
+    links: 0,
+  }
+
   with_tool(() => {
-    expect run_with_catalog(yarn_catalog(11), samples.csv_of(rows)).stdout == """
-      Read 1,050 reviews of 511 products by 555 reviewers.
-      Set aside 0 bestsellers (71 or more reviews).
-      The catalog has 11 of the products.
-      {no_links}
-      """
+    expect run_with_catalog(yarn_catalog(11), samples.csv_of(rows)).stdout
+      == expected.report(summary)
   })
 }
 
@@ -818,16 +584,10 @@ const two_reviews = "{one_review}bob,pen,2026-11-11,4\n"
 
 test "the report counts the cleared accounts that have reviews, even if there are none"
     with scenarios {
+  summary = Summary { reviews: 2, products: 2, reviewers: 2, bestseller_size: 5, cleared: 0 }
   with_tool(() => {
-    expect run_with_cleared("reviewer\n", two_reviews) == CommandResult {
-      stdout: """
-        Read 2 reviews of 2 products by 2 reviewers.
-        Set aside 0 bestsellers (5 or more reviews).
-        The cleared list has 0 of the reviewers.
-        {no_links}
-        """,
-    }
-
+    expect run_with_cleared("reviewer\n", two_reviews)
+      == CommandResult { stdout: expected.report(summary) }
     expect run_with_cleared("reviewer\nbob\nzoe\n", two_reviews, "--json").stdout
       .contains(`"bestseller_count":0,"cleared_count":1,"link_count":0`)
   })
@@ -885,54 +645,23 @@ fn eves_shop() -> Text {
 test "a cleared account leaves its group, and its reviews count as a shopper's" with scenarios {
   list =
     "reviewer,reason\neve,\"our tester, since May\"\nzoe,left\nAnn,another account\neve,again\n"
+  summary = Summary {
+    reviews: 922,
+    products: 904,
+    reviewers: 911,
+    bestseller_size: 91,
+    cleared: 1,
+    links: 10,
+  }
+
+  group = Group {
+    ratings: [Ratings { of: ["p1", "p2", "p3"], overall: "3.86 (7)", without: "2.33 (3)" }],
+    points_by_hours_apart: [(1, 2076), (2, 2046), (3, 2016), (4, 1989), (6, 1929), (7, 1899)],
+    bar: 0,
+  }
+
   with_tool(() => {
-    expect run_with_cleared(list, eves_shop()).stdout == """
-      Read 922 reviews of 904 products by 911 reviewers.
-      Set aside 0 bestsellers (91 or more reviews).
-      The cleared list has 1 of the reviewers.
-      10 pairs overlapped more than comparable pairs did in 19 shuffles.
-      Found 1 group for a person to review. Overlap isn't proof of payment.
-
-      Group 1: 4 reviewers, 6 links
-
-      Product  From (UTC)        Over  Group gave  Rating    Without group  Without any group
-      p1       2026-11-11 00:00  7h    5.00 (4)    3.86 (7)  2.33 (3)       2.33 (3)
-      p2       2026-11-11 00:00  7h    5.00 (4)    3.86 (7)  2.33 (3)       2.33 (3)
-      p3       2026-11-11 00:00  7h    5.00 (4)    3.86 (7)  2.33 (3)       2.33 (3)
-
-      ann has 3 reviews and 3 links:
-        bob: 2,076 points, where shuffles reached 0
-          p1 (60m apart), p2 (60m apart), p3 (60m apart)
-        cat: 2,016 points, where shuffles reached 0
-          p1 (3h apart), p2 (3h apart), p3 (3h apart)
-        dan: 1,899 points, where shuffles reached 0
-          p1 (7h apart), p2 (7h apart), p3 (7h apart)
-
-      bob has 3 reviews and 3 links:
-        ann: 2,076 points, where shuffles reached 0
-          p1 (60m apart), p2 (60m apart), p3 (60m apart)
-        cat: 2,046 points, where shuffles reached 0
-          p1 (2h apart), p2 (2h apart), p3 (2h apart)
-        dan: 1,929 points, where shuffles reached 0
-          p1 (6h apart), p2 (6h apart), p3 (6h apart)
-
-      cat has 3 reviews and 3 links:
-        bob: 2,046 points, where shuffles reached 0
-          p1 (2h apart), p2 (2h apart), p3 (2h apart)
-        ann: 2,016 points, where shuffles reached 0
-          p1 (3h apart), p2 (3h apart), p3 (3h apart)
-        dan: 1,989 points, where shuffles reached 0
-          p1 (4h apart), p2 (4h apart), p3 (4h apart)
-
-      dan has 3 reviews and 3 links:
-        cat: 1,989 points, where shuffles reached 0
-          p1 (4h apart), p2 (4h apart), p3 (4h apart)
-        bob: 1,929 points, where shuffles reached 0
-          p1 (6h apart), p2 (6h apart), p3 (6h apart)
-        ann: 1,899 points, where shuffles reached 0
-          p1 (7h apart), p2 (7h apart), p3 (7h apart)
-
-      """
+    expect run_with_cleared(list, eves_shop()).stdout == expected.report(summary, [group])
   })
 }
 
@@ -963,110 +692,55 @@ test "groups are ordered by the links that they have left" with scenarios {
     + circle("q", critics)
     + [Row { reviewer: "eve", product: "q1", time: november_11 + 5 * hour, stars: 4 }]
     + loners(1200)
+  summary = Summary {
+    reviews: 1243,
+    products: 1206,
+    reviewers: 1222,
+    bestseller_size: 105,
+    cleared: 2,
+    links: 21,
+  }
+
+  first = Group {
+    members: critics,
+    ratings: [
+      Ratings { of: ["q1"], overall: "1.71 (7)", without: "2.67 (3)" },
+      Ratings { of: ["q2", "q3"], overall: "1.33 (6)", without: "2.00 (2)" },
+    ],
+    points_by_hours_apart: [(1, 2246), (2, 2214), (3, 2183), (4, 2151)],
+    bar: 0,
+    evidence: "q2 (GAP apart), q3 (GAP apart), q1 (GAP apart)",
+  }
+
+  second = Group {
+    ratings: [Ratings { of: ["p1", "p2", "p3"], overall: "3.88 (8)", without: "2.75 (4)" }],
+    points_by_hours_apart: [(1, 2145), (2, 2115), (3, 2085), (4, 2055), (6, 1995), (7, 1965)],
+    bar: 0,
+  }
+
   with_tool(() => {
     expect report_on(rows).contains("Group 1: 6 reviewers, 15 links")
-    expect run_with_cleared("reviewer\neve\neli\n", samples.csv_of(rows)).stdout == """
-      Read 1,243 reviews of 1,206 products by 1,222 reviewers.
-      Set aside 0 bestsellers (105 or more reviews).
-      The cleared list has 2 of the reviewers.
-      21 pairs overlapped more than comparable pairs did in 19 shuffles.
-      Found 2 groups for a person to review. Overlap isn't proof of payment.
-
-      Group 1: 4 reviewers, 6 links
-
-      Product  From (UTC)        Over  Group gave  Rating    Without group  Without any group
-      q1       2026-11-11 00:00  4h    1.00 (4)    1.71 (7)  2.67 (3)       2.67 (3)
-      q2       2026-11-11 00:00  4h    1.00 (4)    1.33 (6)  2.00 (2)       2.00 (2)
-      q3       2026-11-11 00:00  4h    1.00 (4)    1.33 (6)  2.00 (2)       2.00 (2)
-
-      fay has 3 reviews and 3 links:
-        gus: 2,246 points, where shuffles reached 0
-          q2 (60m apart), q3 (60m apart), q1 (60m apart)
-        hal: 2,214 points, where shuffles reached 0
-          q2 (2h apart), q3 (2h apart), q1 (2h apart)
-        ivy: 2,151 points, where shuffles reached 0
-          q2 (4h apart), q3 (4h apart), q1 (4h apart)
-
-      gus has 3 reviews and 3 links:
-        fay: 2,246 points, where shuffles reached 0
-          q2 (60m apart), q3 (60m apart), q1 (60m apart)
-        hal: 2,246 points, where shuffles reached 0
-          q2 (60m apart), q3 (60m apart), q1 (60m apart)
-        ivy: 2,183 points, where shuffles reached 0
-          q2 (3h apart), q3 (3h apart), q1 (3h apart)
-
-      hal has 3 reviews and 3 links:
-        gus: 2,246 points, where shuffles reached 0
-          q2 (60m apart), q3 (60m apart), q1 (60m apart)
-        fay: 2,214 points, where shuffles reached 0
-          q2 (2h apart), q3 (2h apart), q1 (2h apart)
-        ivy: 2,214 points, where shuffles reached 0
-          q2 (2h apart), q3 (2h apart), q1 (2h apart)
-
-      ivy has 3 reviews and 3 links:
-        hal: 2,214 points, where shuffles reached 0
-          q2 (2h apart), q3 (2h apart), q1 (2h apart)
-        gus: 2,183 points, where shuffles reached 0
-          q2 (3h apart), q3 (3h apart), q1 (3h apart)
-        fay: 2,151 points, where shuffles reached 0
-          q2 (4h apart), q3 (4h apart), q1 (4h apart)
-
-      Group 2: 4 reviewers, 6 links
-
-      Product  From (UTC)        Over  Group gave  Rating    Without group  Without any group
-      p1       2026-11-11 00:00  7h    5.00 (4)    3.88 (8)  2.75 (4)       2.75 (4)
-      p2       2026-11-11 00:00  7h    5.00 (4)    3.88 (8)  2.75 (4)       2.75 (4)
-      p3       2026-11-11 00:00  7h    5.00 (4)    3.88 (8)  2.75 (4)       2.75 (4)
-
-      ann has 3 reviews and 3 links:
-        bob: 2,145 points, where shuffles reached 0
-          p1 (60m apart), p2 (60m apart), p3 (60m apart)
-        cat: 2,085 points, where shuffles reached 0
-          p1 (3h apart), p2 (3h apart), p3 (3h apart)
-        dan: 1,965 points, where shuffles reached 0
-          p1 (7h apart), p2 (7h apart), p3 (7h apart)
-
-      bob has 3 reviews and 3 links:
-        ann: 2,145 points, where shuffles reached 0
-          p1 (60m apart), p2 (60m apart), p3 (60m apart)
-        cat: 2,115 points, where shuffles reached 0
-          p1 (2h apart), p2 (2h apart), p3 (2h apart)
-        dan: 1,995 points, where shuffles reached 0
-          p1 (6h apart), p2 (6h apart), p3 (6h apart)
-
-      cat has 3 reviews and 3 links:
-        bob: 2,115 points, where shuffles reached 0
-          p1 (2h apart), p2 (2h apart), p3 (2h apart)
-        ann: 2,085 points, where shuffles reached 0
-          p1 (3h apart), p2 (3h apart), p3 (3h apart)
-        dan: 2,055 points, where shuffles reached 0
-          p1 (4h apart), p2 (4h apart), p3 (4h apart)
-
-      dan has 3 reviews and 3 links:
-        cat: 2,055 points, where shuffles reached 0
-          p1 (4h apart), p2 (4h apart), p3 (4h apart)
-        bob: 1,995 points, where shuffles reached 0
-          p1 (6h apart), p2 (6h apart), p3 (6h apart)
-        ann: 1,965 points, where shuffles reached 0
-          p1 (7h apart), p2 (7h apart), p3 (7h apart)
-
-      """
+    expect run_with_cleared("reviewer\neve\neli\n", samples.csv_of(rows)).stdout
+      == expected.report(summary, [first, second])
   })
 }
 
 test "a group that's wholly cleared isn't shown or counted" with scenarios {
   list = "reviewer\nann\nbob\ncat\ndan\neve\n"
+  summary = Summary {
+    reviews: 922,
+    products: 904,
+    reviewers: 911,
+    bestseller_size: 91,
+    listed: 1,
+    cleared: 5,
+    links: 10,
+  }
+
   with_tool(() => {
     write_file("catalog.csv", "product,category\np1,toys\n")
-    expect run_with_cleared(list, eves_shop(), "--catalog catalog.csv").stdout == """
-      Read 922 reviews of 904 products by 911 reviewers.
-      Set aside 0 bestsellers (91 or more reviews).
-      The catalog has 1 of the products.
-      The cleared list has 5 of the reviewers.
-      10 pairs overlapped more than comparable pairs did in 19 shuffles.
-      Found no groups.
-
-      """
+    expect run_with_cleared(list, eves_shop(), "--catalog catalog.csv").stdout
+      == expected.report(summary)
   })
 }
 
