@@ -57,6 +57,15 @@ test "bad input exits with 1, and a missing file with 2" with scenarios {
   })
 }
 
+test "a rating of 4.5 is refused, and an empty line counts towards its line" with scenarios {
+  with_tool(() => {
+    expect run_command("-", input: "{one_review}\nbob,mug,2026-11-11,4.5\n") == CommandResult {
+      exit_code: 1,
+      stderr: "ringfinder: line 4: the rating must be a whole number from 1 to 5\n",
+    }
+  })
+}
+
 fn refusal_of_time(line: Int) -> CommandResult {
   rule = "the time must be like 2026-11-11T08:30:00Z, 2026-11-11 or 1794385800"
   CommandResult { exit_code: 1, stderr: "ringfinder: line {line}: {rule}\n" }

@@ -188,3 +188,107 @@ test "two rings that only a cleared account joined are two groups" with scenario
     expect report.contains("Group 1: 4 reviewers") and report.contains("Group 2: 4 reviewers")
   })
 }
+
+// The first circle reviews p1 to p3, and the second q1 to q3.
+fn two_circles(first: [Friend], second: [Friend]) -> Text {
+  (ps, qs) = (numbered("p", 1, 3), numbered("q", 1, 3))
+  samples.csv_of(
+    in_step(first, ps)
+      + passers_by(ps, 2, first_hour: 9)
+      + in_step(second, qs)
+      + passers_by(qs, 1, first_hour: 9)
+      + loners(2400)
+  )
+}
+
+test "each of two rings that a cleared account joined has its own ratings" with scenarios {
+  slow_critics = friends_at([0, 1, 3, 8], "fay gus hal ivy", stars: 1)
+  input = two_circles(friends + [eve], slow_critics + [eve])
+  summary = Summary {
+    reviews: 2439,
+    products: 2406,
+    reviewers: 2418,
+    bestseller_size: 148,
+    cleared: 1,
+    links: 20,
+  }
+
+  first = Group {
+    members: slow_critics,
+    ratings: [Ratings { of: ["q1", "q2", "q3"], overall: "1.50 (6)", without: "2.50 (2)" }],
+    points_by_hours_apart: [(1, 2556), (2, 2520), (3, 2484), (5, 2412), (7, 2340), (8, 2304)],
+    bar: 0,
+  }
+
+  second = Group {
+    ratings: [Ratings { of: ["p1", "p2", "p3"], overall: "3.86 (7)", without: "2.33 (3)" }],
+    points_by_hours_apart: [(1, 2493), (2, 2457), (3, 2421), (4, 2388), (6, 2316), (7, 2283)],
+    bar: 0,
+  }
+
+  with_tool(() => {
+    expect run_with_cleared("reviewer\neve\n", input)
+      == CommandResult { stdout: expected.report(summary, [first, second]) }
+  })
+}
+
+// Fay is linked to Ann, Bob and Eve. This is written out, since the members' products differ.
+test "someone who needed a cleared account's link drops out, and counts as a shopper"
+    with scenarios {
+  ann_and_bob = friends_at([0, 1], "ann bob")
+  input = two_circles(friends, ann_and_bob + [Friend { name: "fay", hours: 4, stars: 4 }, eve])
+  with_tool(() => {
+    finished = run_with_cleared("reviewer\neve\n", input)
+    expect finished.exit_code == 0 and finished.stderr == ""
+    expect finished.stdout == """
+      Read 2,433 reviews of 2,406 products by 2,415 reviewers.
+      Set aside 0 bestsellers (148 or more reviews).
+      The cleared list has 1 of the reviewers.
+      11 pairs overlapped more than comparable pairs did in 19 shuffles.
+      Found 1 group for a person to review. Overlap isn't proof of payment.
+
+      Group 1: 4 reviewers, 6 links
+
+      Product  From (UTC)        Over  Group gave  Rating    Without group  Without any group
+      p1       2026-11-11 00:00  7h    5.00 (4)    4.00 (6)  2.00 (2)       2.00 (2)
+      p2       2026-11-11 00:00  7h    5.00 (4)    4.00 (6)  2.00 (2)       2.00 (2)
+      p3       2026-11-11 00:00  7h    5.00 (4)    4.00 (6)  2.00 (2)       2.00 (2)
+      q1       2026-11-11 00:00  60m   5.00 (2)    3.80 (5)  3.00 (3)       3.00 (3)
+      q2       2026-11-11 00:00  60m   5.00 (2)    3.80 (5)  3.00 (3)       3.00 (3)
+      q3       2026-11-11 00:00  60m   5.00 (2)    3.80 (5)  3.00 (3)       3.00 (3)
+
+      ann has 6 reviews and 3 links:
+        bob: 5,193 points, where shuffles reached 0
+          q1 (60m apart), q2 (60m apart), q3 (60m apart), p1 (60m apart), p2 (60m apart), p3 (60m apart)
+        cat: 2,484 points, where shuffles reached 0
+          p1 (3h apart), p2 (3h apart), p3 (3h apart)
+        dan: 2,340 points, where shuffles reached 0
+          p1 (7h apart), p2 (7h apart), p3 (7h apart)
+
+      bob has 6 reviews and 3 links:
+        ann: 5,193 points, where shuffles reached 0
+          q1 (60m apart), q2 (60m apart), q3 (60m apart), p1 (60m apart), p2 (60m apart), p3 (60m apart)
+        cat: 2,520 points, where shuffles reached 0
+          p1 (2h apart), p2 (2h apart), p3 (2h apart)
+        dan: 2,376 points, where shuffles reached 0
+          p1 (6h apart), p2 (6h apart), p3 (6h apart)
+
+      cat has 3 reviews and 3 links:
+        bob: 2,520 points, where shuffles reached 0
+          p1 (2h apart), p2 (2h apart), p3 (2h apart)
+        ann: 2,484 points, where shuffles reached 0
+          p1 (3h apart), p2 (3h apart), p3 (3h apart)
+        dan: 2,448 points, where shuffles reached 0
+          p1 (4h apart), p2 (4h apart), p3 (4h apart)
+
+      dan has 3 reviews and 3 links:
+        cat: 2,448 points, where shuffles reached 0
+          p1 (4h apart), p2 (4h apart), p3 (4h apart)
+        bob: 2,376 points, where shuffles reached 0
+          p1 (6h apart), p2 (6h apart), p3 (6h apart)
+        ann: 2,340 points, where shuffles reached 0
+          p1 (7h apart), p2 (7h apart), p3 (7h apart)
+
+      """
+  })
+}
